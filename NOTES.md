@@ -1,0 +1,31 @@
+# Notes
+
+## Open questions
+- **What is "new evidence"?** If any finding would do, two teams could bounce a fault for ever by repeating a measurement. So it's a finding that still stands, was recorded after that team last had the fault, and clears a component that was suspect when the fault left them. If nothing was suspect then, any later finding counts.
+- **Do "last good" and "first bad" go by time or by the signal?** By the signal. With no good finding the suspects begin at the first component, and with no bad one they run to the last.
+- **Is there one list of components?** A base station has a downlink, an uplink and more, so an architect may list several signal paths. Each fault is on one.
+- **What if a path changes under a fault?** An open fault follows the path as it is now. A closed one keeps the path as it was.
+
+## Rules that always hold
+Who may do what:
+- A visitor sees nothing. Nor does someone who has joined, until an architect puts them on a team.
+- An engineer on a team sees every fault, path and team. They can open a fault, record a finding on any open fault, comment, and reopen a fault.
+- Only the team that owns a fault can hand it off or ask the architect for an order. Only they or an architect can close it.
+- Only an architect changes the teams, who is on them, and the signal paths. Only an architect can order a fault to a team, or set aside someone else's finding. Only architects see email addresses.
+- An admin is an architect who also gives out roles.
+
+Evidence:
+- The suspects are exactly the components after the last good finding, up to and including the first bad one.
+- Findings contradict each other if the signal is good at or after a point where it's bad. The fault then goes to the architect's desk. Until that's settled, its team can't hand it off or close it, and only an architect can set a finding aside.
+- Nobody records a finding in another's name. A finding is never changed or erased: it's set aside, with a reason, and stays on the record.
+
+Ownership:
+- An open fault has exactly one owning team. It starts with the team of the engineer who opens it, or with the team that an architect picks.
+- A team can hand a fault only to another team that owns a suspect.
+- A fault can't return to a team that has had it, without new evidence or the architect's order.
+- Every change of owner is on the record, and the record is never rewritten.
+- Only a suspect can be named as the cause, and a team can name only its own component.
+- A closed fault takes no findings and doesn't change hands. Reopening it leaves it with the team that had it.
+
+## Other rules
+- A person is on one team at most.
