@@ -1,0 +1,13 @@
+// The engineering teams.
+import ../../src/teams
+import ./layout { Shell }
+
+view TeamsScreen() at "/" in Shell {
+  live all_teams = await Server.teams.list()
+
+  <h1>"Teams"</h1>
+  if @all_teams.is_empty() { <p class="empty">"There are no teams yet."</p> }
+  <ul class="list">
+    for team in @all_teams { <li>{team.name}</li> }
+  </ul>
+}
