@@ -10,3 +10,14 @@
 .sign-in-again > .row { order: -1 }
 .sign-in-again::backdrop { background: var(--background) }
 fieldset[name=code] { display: contents }
+
+.form-dialog { width: 32rem }
+.form-dialog > h2 { margin-block-end: 1rem }
+.form-dialog footer { justify-content: flex-end }
+
+.cards { display: grid; gap: 1rem; grid-template-columns: repeat(auto-fill, minmax(min(100%, 20rem), 1fr)) }
+.cards > * { align-content: start }
+.chips { display: flex; flex-wrap: wrap; gap: .5rem 1rem; margin: 0; padding: 0; list-style: none }
+.chips > li { display: flex; align-items: center; gap: .4rem }
+.chips:empty { display: none }
+.eyebrow { font-size: .72rem; font-weight: 600; letter-spacing: .06em; text-transform: uppercase; color: var(--muted-foreground) }

@@ -1,17 +1,48 @@
 // Who may see what. State's tables are private, so queries and mutations get their rows from these
-// functions, each of which takes a Viewer.
+// functions, which take a Viewer.
 part of state
 
 // Someone who may see the board. Only this module can make one, so a query can't skip the check.
-pub check Viewer { pub readonly id: Text }
+pub check Viewer { pub readonly actor: Actor }
 
-pub fn State.viewer(self, user: User) -> Viewer {
-  if not roles.is_architect(user.role) {
+pub fn State.viewer(self, user: User) -> Viewer { @admit(user.id, user.role) }
+
+// A mutation asks by its Tx, since that's who the rules will judge.
+pub fn State.writer(self, tx: Tx) -> Viewer { @admit(tx.user_id, tx.role) }
+
+fn State.admit(self, user_id: Str, rank: Int) -> Viewer {
+  claim succeeds == (rank >= Role.architect.rank() or @memberships.has(user_id))
+
+  actor = @actor(user_id, rank)
+  if not actor.is_let_in() {
     fail calls.forbidden("You'll see the board once an architect has put you on a team.")
   }
 
-  Viewer { id: user.id }
+  Viewer { actor }
 }
+
+fn State.actor(self, user_id: Str, rank: Int) -> Actor {
+  // The rules and the mutations both call this, so only this claim would notice a mistake in it.
+  claim result.id == user_id and result.team == @memberships.get(user_id)
+  claim result.is_architect == (rank >= Role.architect.rank())
+
+  Actor { id: user_id, team: @memberships.get(user_id), is_architect: roles.is_architect(rank) }
+}
+
+// ## Teams
+
+// This is all that someone may learn while they wait to be put on a team.
+pub fn State.own_team_name(self, user: User) -> Text? { @teams.get(try @memberships.get(user.id)) }
 
 // The teams' names, by id.
 pub fn State.team_names(self, _viewer: Viewer) -> Map<Text, Name> { @teams.all().to_map() }
+
+pub fn State.team_name(self, _viewer: Viewer, id: Str) -> Name {
+  @teams.get(id) else fail calls.not_found("That team has been removed.")
+}
+
+pub fn State.team_of(self, _viewer: Viewer, user_id: Str) -> Text? { @memberships.get(user_id) }
+
+pub fn State.member_ids(self, _viewer: Viewer, team: Str) -> List<Text> {
+  @memberships.all().keys().filter(id => @memberships.get(id) == team)
+}

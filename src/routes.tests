@@ -3,7 +3,7 @@ import server/scenarios { anonymous }
 import server/two_worlds
 import ./account { joined, signed_in }
 import ./main { play }
-import ./people { invited }
+import ./people { id_of, invited }
 
 // Everyone works on one board, so this tests the roles. It finds each export by itself, and fails
 // if one lets in someone whom `set_up_users` lists as refused.
@@ -27,24 +27,42 @@ test "only an architect can tell what a member's email address is" with scenario
   })
 }
 
-// List what a lower role may use after `except`, so that a route that's added later is refused too.
-const only_for_admins = """
+// Each list has what a role may use after `except`, so a route that's added later is refused too.
+const not_for_architects = """
   /_calls/people/* except /_calls/people/list /_calls/people/invite /_calls/people/withdraw
-  /_calls/people/set_disabled
+  /_calls/people/set_disabled /_calls/people/set_team
   """
 
-// This is called for each of two users, on one server. If the test can't make an export work, it
-// prints a line to add here, and a release waits for that.
+const not_for_engineers = """
+  /_calls/people/* /_calls/teams/* except /_calls/teams/list /_calls/teams/profiles
+  """
+
+const not_for_newcomers = """
+  /_calls/* except /_calls/account/* /_calls/reset/* /_calls/session /_calls/sign_out
+  """
+
+// This is called for each of two engineers, on one server.
 fn set_up_users(name: Str) -> Customer {
-  (user, signed_out, admin) = (joined(name), joined("old-{name}"), signed_in("admin"))
+  (engineer, newcomer) = (joined(name), joined("new-{name}"))
+  (signed_out, admin) = (joined("old-{name}"), signed_in("admin"))
   expect signed_out.post("/_calls/sign_out", "").status() == 204
-  ((clerk, _), (leaver, leaver_id)) =
-    (invited("clerk-{name}", :architect), invited("left-{name}", :architect))
+  ((architect, _), (leaver, leaver_id)) =
+    (invited("architect-{name}", :architect), invited("left-{name}", :architect))
+  admin.send(Server.people.set_disabled(leaver_id, true))
+
+  team = admin.send(Server.teams.add("Team {name}"))
+  admin.send(Server.people.set_team(id_of(admin, name), team))
+
   Customer {
-    people: [user],
-    staff: [copy admin, copy clerk],  // They may see every user's data.
+    people: [copy engineer, copy newcomer],
+    staff: [admin, copy architect],
     staff_only: ["/_calls/people/*"],
-    refused: [(signed_out, "/_calls/account/me"), (clerk, only_for_admins)],
-    leavers: [(leaver, admin.new_call(Server.people.set_disabled(leaver_id, true)))],
+    refused: [
+      (signed_out, "/_calls/account/me"),
+      (leaver, not_for_newcomers),
+      (newcomer, not_for_newcomers),
+      (engineer, not_for_engineers),
+      (architect, not_for_architects),
+    ],
   }
 }

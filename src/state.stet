@@ -8,6 +8,7 @@ import server/backend { User }
 import server/members
 import server/saved_state { Tx }
 import server/store
+import ./actor { Actor }
 import ./roles
 import ./roles { Role }
 
@@ -23,6 +24,7 @@ pub type State {
   // By user id. These are shown to others, and email addresses aren't.
   pub names: store.Table<Text, UserName> = store.Table(),
   teams: store.Table<Text, Name> = store.Table(),
+  memberships: store.Table<Text, Text> = store.Table(),  // each user's team
 }
 
 pub State is store.Tables
@@ -42,3 +44,8 @@ pub const store_options: saved_state.Options = saved_state.Options {
 // These test nothing themselves, since the rules judge whatever they do.
 
 pub fn State.put_team(edit self, id: Str, name: Name) { @teams.put(id, name) }
+pub fn State.remove_team(edit self, id: Str) { @teams.remove(id) }
+
+pub fn State.set_team(edit self, user_id: Str, team: Text?) {
+  if team is some(id) { @memberships.put(user_id, id) } else { @memberships.remove(user_id) }
+}

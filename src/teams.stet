@@ -1,9 +1,57 @@
-// The engineering teams.
-import server/backend { User }
-import ./state { Name, State }
+// The engineering teams, which an architect sets up.
+import calls { Edit }
+import unicode
+import server/backend { Staff, Tx, User }
+import ./account
+import ./state { State, Viewer }
+
+pub type Name = state.Name
 
 pub data Team { key id: Text, name: Name }
+pub data TeamProfile { team: Team, members: List<Text> }
 
-export query list(user: User, db: State) -> List<Team> {
-  db.team_names(db.viewer(user)).map((id, name) => Team { id, name })
+export query list(user: User, db: State) -> List<Team> { all_teams(db, db.viewer(user)) }
+
+pub fn all_teams(db: State, viewer: Viewer) -> List<Team> {
+  db.team_names(viewer).map((id, name) => Team { id, name }).sorted_by(it => unicode.lower(it.name))
+}
+
+export query profiles(user: User, db: State) -> List<TeamProfile> {
+  viewer = db.viewer(user)
+  all_teams(db, viewer).map(team => TeamProfile {
+    team,
+    members: db.member_ids(viewer, team.id).map(id => account.name_of(db, id)).sorted(),
+  })
+}
+
+export mutation add(_: Staff, edit db: State, edit tx: Tx, name: Name) -> Text {
+  id = tx.new_id()
+  check_name_is_free(db, db.writer(tx), id, name)
+  db.put_team(id, name)
+  id
+}
+
+export mutation rename(_: Staff, edit db: State, edit tx: Tx, id: Text, name: Edit<Name>) -> Name {
+  viewer = db.writer(tx)
+  new_name = name.over(db.team_name(viewer, id))
+  check_name_is_free(db, viewer, id, new_name)
+  db.put_team(id, new_name)
+  new_name
+}
+
+export mutation remove(_: Staff, edit db: State, edit tx: Tx, id: Text) {
+  viewer = db.writer(tx)
+  if not db.member_ids(viewer, id).is_empty() {
+    fail calls.invalid("Move this team's people to another team first.")
+  }
+
+  db.remove_team(id)
+}
+
+fn check_name_is_free(db: State, viewer: Viewer, id: Str, name: Str) {
+  for other_id, other_name in db.team_names(viewer) {
+    if other_id != id and unicode.name_key(other_name) == unicode.name_key(name) {
+      fail calls.invalid("There's already a team called {other_name}.")
+    }
+  }
 }

@@ -1,13 +1,104 @@
-// The engineering teams.
-import ../../src/teams
+// The engineering teams, and who is on each.
+import avatar { Avatar }
+import editing { Draft }
+import icons { Icon }
+import widgets/dialog
+import ../../src/account
+import ../../src/teams { Team, TeamProfile }
+import ./forms { Field, FormButtons, FormDialog }
 import ./layout { Shell }
 
 view TeamsScreen() at "/" in Shell {
-  live all_teams = await Server.teams.list()
+  live me = await Server.account.me()
+  live profiles = await Server.teams.profiles()
+  var is_adding = false
 
-  <h1>"Teams"</h1>
-  if @all_teams.is_empty() { <p class="empty">"There are no teams yet."</p> }
-  <ul class="list">
-    for team in @all_teams { <li>{team.name}</li> }
-  </ul>
+  <title>"Teams"</title>
+  <header>
+    <hgroup><h1>"Teams"</h1><p>"Who owns what, and where the faults are now."</p></hgroup>
+    if @me.is_architect {
+      <button class="primary" on.click={@is_adding = true}>
+        <Icon name={icons.plus}/>"Add a team"
+      </button>
+    }
+  </header>
+  if @profiles.is_empty() { <p class="empty">"There are no teams yet."</p> }
+  <div class="cards">
+    for profile in @profiles key profile.team.id {
+      <TeamCard profile={profile} may_edit={@me.is_architect}/>
+    }
+  </div>
+  if @is_adding { <NewTeamDialog on.close={@is_adding = false}/> }
+}
+
+view TeamCard(profile: TeamProfile, may_edit: Bool) {
+  <article class="card stack team">
+    <header class="row">
+      <h2>{profile.team.name}</h2>
+      if may_edit { <TeamButtons team={profile.team}/> }
+    </header>
+    <h3 class="eyebrow">"People"</h3>
+    if profile.members.is_empty() { <p class="muted">"Nobody is on this team yet."</p> }
+    <ul class="chips members">
+      for i, name in profile.members key i {
+        <li><Avatar name={name}/><span class="name">{name}</span></li>
+      }
+    </ul>
+  </article>
+}
+
+view TeamButtons(team: Team) {
+  var is_renaming = false
+
+  <div class="end">
+    <button class="ghost icon small" aria-label="Rename {team.name}" on.click={@is_renaming = true}>
+      <Icon name={icons.pencil}/>
+    </button>
+    <button
+      class="ghost icon small"
+      aria-label="Remove {team.name}"
+      on.click={
+        if await dialog.confirm("Remove {team.name}?", accept: "Remove", is_destructive: true) {
+          await Server.teams.remove(team.id)
+        }
+      }
+    >
+      <Icon name={icons.trash}/>
+    </button>
+  </div>
+  if @is_renaming {
+    <RenameDialog team={team} on.close={@is_renaming = false}/>
+  }
+}
+
+view NewTeamDialog(on.close) {
+  <FormDialog title="New team" on.close={on.close()}>
+    <form
+      on.submit={
+        _ = await Server.teams.add(form)
+        on.close()
+      }
+    >
+      <Field label="Name" name="name" placeholder="Baseband" required autofocus/>
+      <FormButtons action="Add" on.cancel={on.close()}/>
+    </form>
+  </FormDialog>
+}
+
+view RenameDialog(team: Team, on.close) {
+  var draft = Draft.of(team.name)
+
+  <FormDialog title="Rename the team" on.close={on.close()}>
+    <form
+      edits={edit @draft}
+      key={team.id}
+      on.submit={
+        await Server.teams.rename(team.id, form)
+        on.close()
+      }
+    >
+      <Field label="Name" value={edit @draft} required autofocus/>
+      <FormButtons action="Save" on.cancel={on.close()}/>
+    </form>
+  </FormDialog>
 }
