@@ -6,6 +6,7 @@ part of state
 pub check Viewer { pub readonly actor: Actor }
 
 pub fn State.viewer(self, user: User) -> Viewer { @admit(user.id, user.role) }
+pub fn State.architect(self, staff: Staff) -> Viewer { @admit(staff.id, staff.role) }
 
 // A mutation asks by its Tx, since that's who the rules will judge.
 pub fn State.writer(self, tx: Tx) -> Viewer { @admit(tx.user_id, tx.role) }
@@ -40,6 +41,8 @@ pub fn State.team_names(self, _viewer: Viewer) -> Map<Text, Name> { @teams.all()
 pub fn State.team_name(self, _viewer: Viewer, id: Str) -> Name {
   @teams.get(id) else fail calls.not_found("That team has been removed.")
 }
+
+pub fn State.check_team_exists(self, viewer: Viewer, id: Str) { _ = @team_name(viewer, id) }
 
 pub fn State.team_of(self, _viewer: Viewer, user_id: Str) -> Text? { @memberships.get(user_id) }
 

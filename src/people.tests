@@ -1,15 +1,16 @@
-import test_tabs { open_tab }
+import test_tabs { css, open_tab }
 import server/scenarios { TestClient, anonymous, checkpoint }
 import ./account { mailed_code, signed_in }
 import ./main { play }
 import ./people
 import ./reset
 import ./roles { Role }
+import ./teams
 
 // Returns someone whom the admin has invited, and their account's id.
-pub fn invited(name: Str, role: Role = :engineer) -> (TestClient, Text) {
+pub fn invited(name: Str, role: Role = :engineer, team: Text? = none) -> (TestClient, Text) {
   (admin, since) = (signed_in("admin"), checkpoint())
-  admin.send(Server.people.invite(name, "{name}@example.com", role))
+  admin.send(Server.people.invite(name, "{name}@example.com", role, team))
   anonymous().send(Server.reset.set_password(mailed_code(name, since), "a-password"))
   (signed_in(name), id_of(admin, name))
 }
@@ -24,6 +25,7 @@ test "an admin invites someone as an architect, demotes them, and disables them"
   play(() => {
     (office, since) = (signed_in("admin").open_tab("/account"), checkpoint())
     office.click("People")
+    office.click("Invite someone")
     office.type("Their name", "ann")
     office.type("Their email", "ann@example.com")
     office.type("Their role", "architect")
@@ -32,9 +34,11 @@ test "an admin invites someone as an architect, demotes them, and disables them"
 
     ann = signed_in("ann")
     expect ann.send(Server.people.list()).size == 2
-    office.click("Make ann@example.com engineer")
+    office.click("Account of ann@example.com")
+    office.click("Make engineer")
     expect ann.send(Server.people.list()) fails e and e.kind is :forbidden
-    office.click("Disable ann@example.com")
+    office.click("Account of ann@example.com")
+    office.click("Disable")
     expect ann.send(Server.people.list()) fails e and e.kind is :signed_out
   })
 }
@@ -56,5 +60,19 @@ test "an admin can disable another, even the first, but not themselves" with sce
     ann.send(Server.people.set_disabled(id_of(ann, "admin"), true))
     expect first.send(Server.people.list()) fails e and e.kind is :signed_out
     expect ann.send(Server.people.set_disabled(ann_id, true)) fails e and e.kind is :forbidden
+  })
+}
+
+test "an architect moves someone to another team" with scenarios, test_tabs {
+  play(() => {
+    (ada, _) = invited("ada", :architect)
+    (radio, _) = (ada.send(Server.teams.add("Radio")), ada.send(Server.teams.add("Baseband")))
+    _ = invited("ann", team: radio)
+    tab = ada.open_tab("/people")
+    expect tab.texts(css("td strong")) == ["ada", "Admin", "ann"]
+    expect tab.has_text("Team of ann@example.com", "Radio")
+    tab.click("Team of ann@example.com")
+    tab.click("Baseband")
+    expect tab.has_text("Team of ann@example.com", "Baseband")
   })
 }
