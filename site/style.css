@@ -21,3 +21,10 @@ fieldset[name=code] { display: contents }
 .chips > li { display: flex; align-items: center; gap: .4rem }
 .chips:empty { display: none }
 .eyebrow { font-size: .72rem; font-weight: 600; letter-spacing: .06em; text-transform: uppercase; color: var(--muted-foreground) }
+.cards.roomy { grid-template-columns: repeat(auto-fill, minmax(min(100%, 28rem), 1fr)); align-items: start }
+.two-lines { display: grid; min-width: 0 }
+
+.components { counter-reset: component }
+.component { flex: 1; display: flex; flex-wrap: wrap; align-items: baseline; gap: 0 .6rem; counter-increment: component }
+.component::before { content: counter(component); min-width: 1.2em; color: var(--muted-foreground); font-variant-numeric: tabular-nums }
+.new-component > div { flex: 1 1 8rem }

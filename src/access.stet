@@ -49,3 +49,11 @@ pub fn State.team_of(self, _viewer: Viewer, user_id: Str) -> Text? { @membership
 pub fn State.member_ids(self, _viewer: Viewer, team: Str) -> List<Text> {
   @memberships.all().keys().filter(id => @memberships.get(id) == team)
 }
+
+// ## Signal paths
+
+pub fn State.all_paths(self, _viewer: Viewer) -> Map<Text, SignalPath> { @paths.all().to_map() }
+
+pub fn State.path(self, _viewer: Viewer, id: Str) -> SignalPath {
+  @paths.get(id) else fail calls.not_found("That signal path has been removed.")
+}

@@ -3,6 +3,7 @@ import server/scenarios { anonymous }
 import server/two_worlds
 import ./account { joined, signed_in }
 import ./main { play }
+import ./paths { ComponentDetails }
 import ./people { id_of, invited }
 
 // Everyone works on one board, so this tests the roles. It finds each export by itself, and fails
@@ -34,7 +35,8 @@ const not_for_architects = """
   """
 
 const not_for_engineers = """
-  /_calls/people/* /_calls/teams/* except /_calls/teams/list /_calls/teams/profiles
+  /_calls/people/* /_calls/teams/* /_calls/paths/*
+  except /_calls/teams/list /_calls/teams/profiles /_calls/paths/list
   """
 
 const not_for_newcomers = """
@@ -52,6 +54,10 @@ fn set_up_users(name: Str) -> Customer {
 
   team = admin.send(Server.teams.add("Team {name}"))
   admin.send(Server.people.set_team(id_of(admin, name), team))
+  path = admin.send(Server.paths.add("Path {name}"))
+  mixer = admin.send(Server.paths.add_component(path, ComponentDetails { name: "Mixer", team }))
+  filter = admin.send(Server.paths.add_component(path, ComponentDetails { name: "Filter", team }))
+  admin.send(Server.paths.move_component(path, filter, mixer))
 
   Customer {
     people: [copy engineer, copy newcomer],

@@ -9,7 +9,7 @@ pub State is saved_state.Stored {
 
   fn rules(before: State, after: State, edit tx: Tx) {
     // A new table won't compile until it's listed here.
-    State { names, teams, memberships } = after
+    State { names, teams, memberships, paths } = after
     is_architect = roles.is_architect(tx.role)
 
     only_own_name = names.all_changes(before.names, (id, _, _) => id == tx.user_id)
@@ -17,6 +17,7 @@ pub State is saved_state.Stored {
 
     same_setup = teams.all_changes(before.teams, (_, _, _) => false)
       and memberships.all_changes(before.memberships, (_, _, _) => false)
+      and paths.all_changes(before.paths, (_, _, _) => false)
     kept_setup = tx.keeps_rule("only an architect changes the setup", same_setup or is_architect)
     proved require kept_setup
   }

@@ -8,16 +8,14 @@ import server/backend { Staff, User }
 import server/members
 import server/saved_state { Tx }
 import server/store
-import ./actor { Actor }
+import ./model/actor { Actor }
+import ./model/signal_path { SignalPath }
+import ./model/texts { Name }
 import ./roles
 import ./roles { Role }
 
-// A form shows the message that follows each `where`.
 pub type UserName = Text
   where not it.is_blank() and it.char_count() <= 100, "Enter a name of up to 100 characters."
-
-pub type Name = Text
-  where not it.is_blank() and it.char_count() <= 60, "Enter a name of up to 60 characters."
 
 // All but `names` are private, so other modules can read them only with a Viewer.
 pub type State {
@@ -25,6 +23,7 @@ pub type State {
   pub names: store.Table<Text, UserName> = store.Table(),
   teams: store.Table<Text, Name> = store.Table(),
   memberships: store.Table<Text, Text> = store.Table(),  // each user's team
+  paths: store.Table<Text, SignalPath> = store.Table(),
 }
 
 pub State is store.Tables
@@ -49,3 +48,6 @@ pub fn State.remove_team(edit self, id: Str) { @teams.remove(id) }
 pub fn State.set_team(edit self, user_id: Str, team: Text?) {
   if team is some(id) { @memberships.put(user_id, id) } else { @memberships.remove(user_id) }
 }
+
+pub fn State.put_path(edit self, id: Str, take path: SignalPath) { @paths.put(id, path) }
+pub fn State.remove_path(edit self, id: Str) { @paths.remove(id) }

@@ -19,5 +19,7 @@ test "only an architect sets someone else's name" {
 test "only an architect changes the setup" {
   user_id = each("ada", "ann")
   expect is_allowed(user_id, db => db.teams.put("core", "Core")) == (user_id == "ada")
+  expect is_allowed(user_id, db => db.put_path("up", SignalPath { name: "Uplink" }))
+    == (user_id == "ada")
   expect is_allowed(user_id, db => db.set_team("ann", "core")) == (user_id == "ada")
 }

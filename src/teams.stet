@@ -3,12 +3,11 @@ import calls { Edit }
 import unicode
 import server/backend { Staff, Tx, User }
 import ./account
+import ./model/texts { Name }
 import ./state { State, Viewer }
 
-pub type Name = state.Name
-
 pub data Team { key id: Text, name: Name }
-pub data TeamProfile { team: Team, members: List<Text> }
+pub data TeamProfile { team: Team, members: List<Text>, components: List<Text> }
 
 export query list(user: User, db: State) -> List<Team> { all_teams(db, db.viewer(user)) }
 
@@ -21,7 +20,20 @@ export query profiles(user: User, db: State) -> List<TeamProfile> {
   all_teams(db, viewer).map(team => TeamProfile {
     team,
     members: db.member_ids(viewer, team.id).map(id => account.name_of(db, id)).sorted(),
+    components: components_of(db, viewer, team.id),
   })
+}
+
+// A component that's on several paths, as an antenna is, is named once.
+fn components_of(db: State, viewer: Viewer, team: Str) -> List<Text> {
+  var names = List<Text>()
+  for _, path in db.all_paths(viewer) {
+    for component in path.components {
+      if component.team == team and not names.has(component.name) { names.push(component.name) }
+    }
+  }
+
+  names
 }
 
 export mutation add(_: Staff, edit db: State, edit tx: Tx, name: Name) -> Text {
@@ -43,6 +55,10 @@ export mutation remove(_: Staff, edit db: State, edit tx: Tx, id: Text) {
   viewer = db.writer(tx)
   if not db.member_ids(viewer, id).is_empty() {
     fail calls.invalid("Move this team's people to another team first.")
+  }
+
+  if not components_of(db, viewer, id).is_empty() {
+    fail calls.invalid("Give this team's components to another team first.")
   }
 
   db.remove_team(id)

@@ -1,4 +1,5 @@
 // The parts that the forms share.
+import icons { Icon }
 import widgets/dialog
 
 // An input and its label. If what's typed is refused, Stet puts the reason after the label, inside
@@ -17,4 +18,19 @@ pub view FormButtons(action: Str, on.cancel) {
     <button type="button" on.click={on.cancel()}>"Cancel"</button>
     <button class="primary">{action}</button>
   </footer>
+}
+
+// Asks first, and sends `on.confirm` only if the person agrees.
+pub view RemoveButton(name: Str, on.confirm) {
+  <button
+    class="ghost icon small"
+    aria-label="Remove {name}"
+    on.click={
+      if await dialog.confirm("Remove {name}?", accept: "Remove", is_destructive: true) {
+        await on.confirm()
+      }
+    }
+  >
+    <Icon name={icons.trash}/>
+  </button>
 }

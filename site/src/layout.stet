@@ -35,6 +35,9 @@ pub view Shell(children: view()) in Layout {
       <a class="brand" href="/"><Icon name={icons.radio_tower}/>"Fault Board"</a>
       <nav>
         <a href="/" aria-current={current_if("")}><Icon name={icons.users}/>"Teams"</a>
+        <a href="/paths" aria-current={current_if("paths")}>
+          <Icon name={icons.waypoints}/>"Paths"
+        </a>
         if @me.is_architect {
           <a href="/people" aria-current={current_if("people")}>
             <Icon name={icons.contact}/>"People"

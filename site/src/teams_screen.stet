@@ -2,10 +2,9 @@
 import avatar { Avatar }
 import editing { Draft }
 import icons { Icon }
-import widgets/dialog
 import ../../src/account
 import ../../src/teams { Team, TeamProfile }
-import ./forms { Field, FormButtons, FormDialog }
+import ./forms { Field, FormButtons, FormDialog, RemoveButton }
 import ./layout { Shell }
 
 view TeamsScreen() at "/" in Shell {
@@ -44,6 +43,14 @@ view TeamCard(profile: TeamProfile, may_edit: Bool) {
         <li><Avatar name={name}/><span class="name">{name}</span></li>
       }
     </ul>
+    <h3 class="eyebrow">"Components"</h3>
+    <p class="owned">
+      if profile.components.is_empty() {
+        <span class="muted">"None yet."</span>
+      } else {
+        {profile.components.join(" · ")}
+      }
+    </p>
   </article>
 }
 
@@ -54,17 +61,7 @@ view TeamButtons(team: Team) {
     <button class="ghost icon small" aria-label="Rename {team.name}" on.click={@is_renaming = true}>
       <Icon name={icons.pencil}/>
     </button>
-    <button
-      class="ghost icon small"
-      aria-label="Remove {team.name}"
-      on.click={
-        if await dialog.confirm("Remove {team.name}?", accept: "Remove", is_destructive: true) {
-          await Server.teams.remove(team.id)
-        }
-      }
-    >
-      <Icon name={icons.trash}/>
-    </button>
+    <RemoveButton name={team.name} on.confirm={await Server.teams.remove(team.id)}/>
   </div>
   if @is_renaming {
     <RenameDialog team={team} on.close={@is_renaming = false}/>

@@ -1,0 +1,138 @@
+// The signal paths and their components, which an architect lists.
+import calls { Edit }
+import unicode
+import server/backend { Staff, Tx, User }
+import ./model/signal_path { Component, SignalPath, position_of }
+import ./model/texts { Name }
+import ./state { State, Viewer }
+
+pub data ComponentDetails { name: Name, team: Text }
+pub data ListedComponent { key id: Text, details: ComponentDetails, team_name: Text }
+pub data ListedPath { key id: Text, name: Name, components: List<ListedComponent> }
+
+export query list(user: User, db: State) -> List<ListedPath> {
+  viewer = db.viewer(user)
+  db.all_paths(viewer).map((id, path) => ListedPath {
+    id,
+    name: path.name,
+    components: path.components.map(component => ListedComponent {
+      id: component.id,
+      details: ComponentDetails { name: component.name, team: component.team },
+      team_name: db.team_name(viewer, component.team),
+    }),
+  })
+}
+
+export mutation add(_: Staff, edit db: State, edit tx: Tx, name: Name) -> Text {
+  id = tx.new_id()
+  check_name_is_free(db, db.writer(tx), id, name)
+  db.put_path(id, SignalPath { name })
+  id
+}
+
+export mutation rename(_: Staff, edit db: State, edit tx: Tx, id: Text, name: Edit<Name>) -> Name {
+  viewer = db.writer(tx)
+  var path = db.path(viewer, id)
+  path.name = name.over(path.name)
+  check_name_is_free(db, viewer, id, path.name)
+  db.put_path(id, path)
+  path.name
+}
+
+export mutation remove(_: Staff, edit db: State, edit tx: Tx, id: Text) {
+  _ = db.path(db.writer(tx), id)
+  db.remove_path(id)
+}
+
+fn check_name_is_free(db: State, viewer: Viewer, id: Str, name: Str) {
+  for other_id, other in db.all_paths(viewer) {
+    if other_id != id and unicode.name_key(other.name) == unicode.name_key(name) {
+      fail calls.invalid("There's already a path called {other.name}.")
+    }
+  }
+}
+
+// ## Components
+
+// Adds it at the end of the path.
+export mutation add_component(
+  _: Staff,
+  edit db: State,
+  edit tx: Tx,
+  path_id: Text,
+  details: ComponentDetails,
+) -> Text {
+  viewer = db.writer(tx)
+  var path = db.path(viewer, path_id)
+  id = tx.new_id()
+  path.components.push(checked_component(db, viewer, path, id, details))
+  db.put_path(path_id, path)
+  id
+}
+
+export mutation change_component(
+  _: Staff,
+  edit db: State,
+  edit tx: Tx,
+  path_id: Text,
+  id: Text,
+  change: Edit<ComponentDetails>,
+) -> ComponentDetails {
+  viewer = db.writer(tx)
+  var path = db.path(viewer, path_id)
+  at = find_component(path.components, id)
+  details =
+    change.over(ComponentDetails { name: path.components[at].name, team: path.components[at].team })
+  path.components[at] = checked_component(db, viewer, path, id, details)
+  db.put_path(path_id, path)
+  details
+}
+
+// Puts a component just ahead of the one whose id is `before`, or else at the end.
+export mutation move_component(
+  _: Staff,
+  edit db: State,
+  edit tx: Tx,
+  path_id: Text,
+  id: Text,
+  before: Text?,
+) {
+  var path = db.path(db.writer(tx), path_id)
+  moved = path.components.remove(find_component(path.components, id))
+  at = if before is some(next) {
+    find_component(path.components, next)
+  } else {
+    path.components.size
+  }
+
+  path.components.insert(at, moved)
+  db.put_path(path_id, path)
+}
+
+export mutation remove_component(_: Staff, edit db: State, edit tx: Tx, path_id: Text, id: Text) {
+  viewer = db.writer(tx)
+  var path = db.path(viewer, path_id)
+  _ = path.components.remove(find_component(path.components, id))
+  db.put_path(path_id, path)
+}
+
+pub fn find_component(components: [Component], id: Str) -> Size {
+  position_of(components, id) else fail calls.invalid("That component is no longer on this path.")
+}
+
+fn checked_component(
+  db: State,
+  viewer: Viewer,
+  path: SignalPath,
+  id: Str,
+  details: ComponentDetails,
+) -> Component {
+  db.check_team_exists(viewer, details.team)
+  for other in path.components {
+    if other.id != id and unicode.name_key(other.name) == unicode.name_key(details.name) {
+      fail calls.invalid("This path already has a component called {other.name}.")
+    }
+  }
+
+  Component { id, name: details.name, team: details.team }
+}

@@ -1,0 +1,44 @@
+import test_tabs { css }
+import server/scenarios
+import ./account { signed_in }
+import ./main { play }
+import ./people { invited }
+import ./teams
+
+test "an architect lists a path, and an engineer reads it in order" with scenarios, test_tabs {
+  play(() => {
+    admin = signed_in("admin")
+    (radio, baseband) =
+      (admin.send(Server.teams.add("Radio")), admin.send(Server.teams.add("Baseband")))
+    tab = admin.open_tab("/paths")
+    expect tab.is_visible("No signal path has been listed yet.")
+    tab.click("Add a path")
+    tab.type("Name", "Downlink")
+    tab.click("Add")
+    for name in ["Mixer", "Encoder", "Filter", "Spare", "mixer"] {
+      tab.type("Next component of Downlink", name)
+      tab.type("Owner of the next component of Downlink", radio)
+      tab.click("Add to Downlink")
+    }
+
+    expect tab.is_visible("This path already has a component called Mixer.")
+    tab.click("Edit Encoder")
+    tab.type("Owned by", baseband)
+    tab.click("Save")
+    tab.click("Remove Spare")
+    tab.click("Remove")
+    tab.focus("Move Encoder")
+    for key in ["space", "arrowup", "space"] { tab.press(key) }
+    tab.click("Rename Downlink")
+    tab.type("Name", "5G downlink")
+    tab.click("Save")
+
+    reader = invited("ann", team: radio).0.open_tab("/paths")
+    expect reader.texts(css(".path h2")) == ["5G downlink"]
+    expect reader.texts(css(".component strong")) == ["Encoder", "Mixer", "Filter"]
+    expect reader.texts(css(".component .muted")) == ["Baseband", "Radio", "Radio"]
+    expect reader.count(css("main button")) == 0
+    expect admin.send(Server.teams.remove(baseband)) fails e
+      and e.message == "Give this team's components to another team first."
+  })
+}
