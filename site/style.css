@@ -28,3 +28,8 @@ fieldset[name=code] { display: contents }
 .component { flex: 1; display: flex; flex-wrap: wrap; align-items: baseline; gap: 0 .6rem; counter-increment: component }
 .component::before { content: counter(component); min-width: 1.2em; color: var(--muted-foreground); font-variant-numeric: tabular-nums }
 .new-component > div { flex: 1 1 8rem }
+
+.form-page { width: 100%; max-width: 40rem; margin-inline: auto }
+.pair { display: grid; grid-template-columns: 1fr 1fr; gap: 1rem; align-items: start }
+.unboxed { display: contents }
+.typed { white-space: pre-wrap; overflow-wrap: anywhere }

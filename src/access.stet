@@ -57,3 +57,18 @@ pub fn State.all_paths(self, _viewer: Viewer) -> Map<Text, SignalPath> { @paths.
 pub fn State.path(self, _viewer: Viewer, id: Str) -> SignalPath {
   @paths.get(id) else fail calls.not_found("That signal path has been removed.")
 }
+
+// ## Faults
+
+pub fn State.fault(self, _viewer: Viewer, number: Int) -> Fault {
+  @faults.get(number) else fail calls.not_found("There's no such fault.")
+}
+
+pub fn State.count_on_path(self, _viewer: Viewer, path: Str) -> Int {
+  @faults.count_by(it => it.path, path)
+}
+
+// This counts the closed faults too.
+pub fn State.count_owned_by(self, _viewer: Viewer, team: Str) -> Int {
+  @faults.count_by(it => it.owner, team)
+}

@@ -40,7 +40,10 @@ export mutation rename(_: Staff, edit db: State, edit tx: Tx, id: Text, name: Ed
 }
 
 export mutation remove(_: Staff, edit db: State, edit tx: Tx, id: Text) {
-  _ = db.path(db.writer(tx), id)
+  if db.count_on_path(db.writer(tx), id) > 0 {
+    fail calls.invalid("This path has faults on record, so it can't be removed.")
+  }
+
   db.remove_path(id)
 }
 
@@ -113,6 +116,10 @@ export mutation remove_component(_: Staff, edit db: State, edit tx: Tx, path_id:
   viewer = db.writer(tx)
   var path = db.path(viewer, path_id)
   _ = path.components.remove(find_component(path.components, id))
+  if path.components.is_empty() and db.count_on_path(viewer, path_id) > 0 {
+    fail calls.invalid("This path has faults on record, so it needs at least one component.")
+  }
+
   db.put_path(path_id, path)
 }
 

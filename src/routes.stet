@@ -4,6 +4,7 @@ import server/http
 import ./account
 import ./account_mail
 import ./teams
+import ./faults
 import ./paths
 import ./people
 import ./reset
@@ -20,6 +21,7 @@ pub fn config() -> http.Config {
 pub fn add(edit router: backend.Router) {
   account.add_routes(edit router)
   teams.add_routes(edit router)
+  faults.add_routes(edit router)
   paths.add_routes(edit router)
   people.add_routes(edit router)
   reset.add_routes(edit router)

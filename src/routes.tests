@@ -2,6 +2,8 @@ import server/access_test { Customer }
 import server/scenarios { anonymous }
 import server/two_worlds
 import ./account { joined, signed_in }
+import ./faults
+import ./lab { report }
 import ./main { play }
 import ./paths { ComponentDetails }
 import ./people { id_of, invited }
@@ -58,6 +60,7 @@ fn set_up_users(name: Str) -> Customer {
   mixer = admin.send(Server.paths.add_component(path, ComponentDetails { name: "Mixer", team }))
   filter = admin.send(Server.paths.add_component(path, ComponentDetails { name: "Filter", team }))
   admin.send(Server.paths.move_component(path, filter, mixer))
+  _ = engineer.send(Server.faults.open(path, report("Fault of {name}")))
 
   Customer {
     people: [copy engineer, copy newcomer],

@@ -9,16 +9,59 @@ pub State is saved_state.Stored {
 
   fn rules(before: State, after: State, edit tx: Tx) {
     // A new table won't compile until it's listed here.
-    State { names, teams, memberships, paths } = after
-    is_architect = roles.is_architect(tx.role)
+    State { names, teams, memberships, paths, faults } = after
+    actor = before.actor(tx.user_id, tx.role)
 
     only_own_name = names.all_changes(before.names, (id, _, _) => id == tx.user_id)
-    tx.guard_rule("only an architect sets someone else's name", only_own_name or is_architect)
+    tx.guard_rule("only an architect sets someone else's name", only_own_name or actor.is_architect)
 
     same_setup = teams.all_changes(before.teams, (_, _, _) => false)
       and memberships.all_changes(before.memberships, (_, _, _) => false)
       and paths.all_changes(before.paths, (_, _, _) => false)
-    kept_setup = tx.keeps_rule("only an architect changes the setup", same_setup or is_architect)
+    kept_setup =
+      tx.keeps_rule("only an architect changes the setup", same_setup or actor.is_architect)
     proved require kept_setup
+
+    starts_fairly = faults.all_changes(before.faults, (_, old_fault, new_fault) => {
+      now = new_fault else return false
+      old_fault is not none or changes.is_fair_start(now, actor)
+    })
+
+    kept_starts =
+      tx.keeps_rule("a fault starts with its reporter's team, and is never removed", starts_fairly)
+    proved require kept_starts
+
+    keeps_reports = all_edits(before, after, (was, now) => changes.keeps_report(was, now, actor))
+    kept_reports = tx.keeps_rule("only the people on a fault edit its report", keeps_reports)
+    proved require kept_reports
   }
+
+  // These are proved too, and a release tests them on the rows that it starts with.
+  fn invariants(before: State, after: State, edit checks: saved_state.Checks) {
+    State { teams, paths, faults, .. } = after
+
+    owners_exist = faults.all_new_values(before.faults, fault => fault.owner, id => teams.has(id))
+      and teams.all_changes(
+        before.teams,
+        (id, _, _) => teams.has(id) or faults.count_by(it => it.owner, id) == 0,
+      )
+    kept_owners = checks.keeps_rule("a fault's team exists", owners_exist)
+    proved require kept_owners
+
+    paths_exist = faults.all_new_values(before.faults, fault => fault.path, id => paths.has(id))
+      and paths.all_changes(
+        before.paths,
+        (id, _, _) => paths.has(id) or faults.count_by(it => it.path, id) == 0,
+      )
+    kept_paths = checks.keeps_rule("a fault's path exists", paths_exist)
+    proved require kept_paths
+  }
+}
+
+// Tests each fault that a change has edited, as it was and as it is now.
+fn all_edits(before: State, after: State, is_allowed: fn(Fault, Fault) -> Bool) -> Bool {
+  after.faults.all_changes(before.faults, (_, old_fault, new_fault) => {
+    (some(was), some(now)) = (old_fault, new_fault) else return true
+    is_allowed(was, now)
+  })
 }

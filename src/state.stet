@@ -9,6 +9,8 @@ import server/members
 import server/saved_state { Tx }
 import server/store
 import ./model/actor { Actor }
+import ./model/changes
+import ./model/fault { Fault }
 import ./model/signal_path { SignalPath }
 import ./model/texts { Name }
 import ./roles
@@ -17,6 +19,15 @@ import ./roles { Role }
 pub type UserName = Text
   where not it.is_blank() and it.char_count() <= 100, "Enter a name of up to 100 characters."
 
+data FaultIndexes { owner: store.Index<Text>, path: store.Index<Text> }
+
+FaultIndexes is store.Indexes<Int, Fault> {
+  fn add_keys(edit self, _number: Int, fault: Fault) {
+    @owner.add(fault.owner)
+    @path.add(fault.path)
+  }
+}
+
 // All but `names` are private, so other modules can read them only with a Viewer.
 pub type State {
   // By user id. These are shown to others, and email addresses aren't.
@@ -24,6 +35,7 @@ pub type State {
   teams: store.Table<Text, Name> = store.Table(),
   memberships: store.Table<Text, Text> = store.Table(),  // each user's team
   paths: store.Table<Text, SignalPath> = store.Table(),
+  faults: store.Table<Int, Fault, store.InMemory, FaultIndexes> = store.Table(),  // by number
 }
 
 pub State is store.Tables
@@ -51,3 +63,8 @@ pub fn State.set_team(edit self, user_id: Str, team: Text?) {
 
 pub fn State.put_path(edit self, id: Str, take path: SignalPath) { @paths.put(id, path) }
 pub fn State.remove_path(edit self, id: Str) { @paths.remove(id) }
+
+// No fault is ever removed, so a number is never used twice.
+pub fn State.next_fault_number(self) -> Int { @faults.size() + 1 }
+pub fn State.add_fault(edit self, number: Int, take fault: Fault) { @faults.insert(number, fault) }
+pub fn State.put_fault(edit self, number: Int, take fault: Fault) { @faults.put(number, fault) }

@@ -1,9 +1,28 @@
 // These tests break each rule on purpose. The mutations never do, so nothing else would notice if a
 // rule were weakened or removed.
+import ./lab { report }
+import ./model/signal_path { Component }
 
-// Ada is the architect.
-fn is_allowed(user_id: Str, make_edit: fn(edit State)) -> Bool {
-  before = State {}
+fn new_fault(opened_by: Str = "bo", owner: Str = "baseband") -> Fault {
+  Fault { path: "down", report: report(), opened_by, opened_at: Moment.epoch(), owner }
+}
+
+// Ada is the architect. Bo's team owns the encoder, and Ray's owns the mixer that follows it.
+fn state_with(fault: Fault) -> State {
+  var db = State {}, path = SignalPath { name: "Downlink" }
+  for (person, team, id) in [("bo", "baseband", "encoder"), ("ray", "radio", "mixer")] {
+    db.put_team(team, team)
+    db.set_team(person, team)
+    path.components.push(Component { id, name: id, team })
+  }
+
+  db.put_path("down", path)
+  db.faults.put(1, fault)
+  db
+}
+
+fn is_allowed(user_id: Str, fault: Fault = new_fault(), make_edit: fn(edit State)) -> Bool {
+  before = state_with(fault)
   role: Role = if user_id == "ada" { :architect } else { :engineer }
   var after = copy before, tx = saved_state.fake_tx(user_id, Moment.epoch(), role.rank())
   make_edit(edit after)
@@ -22,4 +41,29 @@ test "only an architect changes the setup" {
   expect is_allowed(user_id, db => db.put_path("up", SignalPath { name: "Uplink" }))
     == (user_id == "ada")
   expect is_allowed(user_id, db => db.set_team("ann", "core")) == (user_id == "ada")
+}
+
+// Those whom the rules allow to change a fault in this way. Mal is on no team.
+fn who_may(was: Fault, now: Fault) -> List<Str> {
+  ["ada", "bo", "ray", "mal"].filter(id => is_allowed(id, was, db => db.faults.put(1, now)))
+}
+
+test "a fault starts with its reporter's team, and is never removed" {
+  expect is_allowed("ray", db => db.faults.put(2, new_fault("ray", "radio")))
+  expect is_allowed("ada", db => db.faults.put(2, new_fault("ada", "radio")))
+  expect not is_allowed("ray", db => db.faults.put(2, new_fault("ray", "baseband")))
+  expect not is_allowed("ray", db => db.faults.put(2, new_fault("bo", "radio")))
+  expect not is_allowed("ada", db => db.faults.remove(1))
+}
+
+test "only the people on a fault edit its report" {
+  expect who_may(new_fault(), Fault { ..new_fault(), report: report("Other") }) == ["ada", "bo"]
+  expect who_may(new_fault(), new_fault("ray")).is_empty()
+}
+
+test "a fault's team and path exist" {
+  expect not is_allowed("ada", db => db.remove_team("baseband"))
+  expect not is_allowed("ada", db => db.remove_path("down"))
+  expect not is_allowed("ada", db => db.faults.put(2, new_fault("ada", "nobody")))
+  expect not is_allowed("ada", db => db.faults.put(2, Fault { ..new_fault("ada"), path: "up" }))
 }

@@ -4,8 +4,10 @@ import calls { CallError }
 import site
 import ./layout { Layout }
 import ./account_screen
+import ./fault_screen
 import ./paths_screen
 import ./people_screen
+import ./report_forms
 import ./reset_screens
 import ./sign_in { SignInForm }
 import ./teams_screen

@@ -2,3 +2,8 @@
 
 pub type Name = Text
   where not it.is_blank() and it.char_count() <= 60, "Enter a name of up to 60 characters."
+
+pub type Title = Text
+  where not it.is_blank() and it.char_count() <= 140, "Say what's wrong, in up to 140 characters."
+
+pub type Note = Text where it.char_count() <= 4_000, "Keep this to 4,000 characters."

@@ -1,0 +1,39 @@
+// One fault: its evidence, who owns it, and all that has happened to it.
+import icons { Icon }
+import widgets/relative_time { RelativeTime }
+import ../../src/faults { FaultHeading }
+import ./badges { SeverityBadge }
+import ./layout { Shell }
+import ./report_forms { ReportDialog }
+
+view FaultScreen(number: Int) at "/faults/{number}" in Shell {
+  live heading = await Server.faults.heading(number)
+
+  <title>"F-{number} {@heading.report.title}"</title>
+  <Heading heading={@heading}/>
+}
+
+view Heading(heading: FaultHeading) {
+  live report = heading.report
+  var is_editing = false
+
+  <header>
+    <hgroup>
+      <h1>{@report.title}</h1>
+      <p>
+        <SeverityBadge severity={@report.severity}/>
+        " F-{heading.number} · {@report.site} · {heading.path_name} · opened by {heading.opened_by} "
+        <RelativeTime at={heading.opened_at} is_past={true}/>
+      </p>
+    </hgroup>
+    if heading.may_edit {
+      <button class="ghost" on.click={@is_editing = true}>
+        <Icon name={icons.pencil}/>"Edit the report"
+      </button>
+    }
+  </header>
+  if not @report.description.is_blank() { <p class="typed">{@report.description}</p> }
+  if @is_editing {
+    <ReportDialog heading={heading} on.close={@is_editing = false}/>
+  }
+}

@@ -1,0 +1,70 @@
+// Opening a fault, and its report.
+import calls { Edit }
+import server/backend { Tx, User }
+import ./account
+import ./model/fault { Fault, Report }
+import ./state { State }
+
+pub data FaultHeading {
+  number: Int,
+  report: Report,
+  path_name: Text,
+  opened_by: Text,
+  opened_at: Moment,
+  may_edit: Bool,
+}
+
+export query heading(user: User, db: State, number: Int) -> FaultHeading {
+  viewer = db.viewer(user)
+  fault = db.fault(viewer, number)
+  FaultHeading {
+    number,
+    report: fault.report,
+    path_name: db.path(viewer, fault.path).name,
+    opened_by: account.name_of(db, fault.opened_by),
+    opened_at: fault.opened_at,
+    may_edit: viewer.actor.may_edit_report(fault),
+  }
+}
+
+// The fault starts with the caller's own team, unless an architect names another. Returns its
+// number.
+export mutation open(
+  edit db: State,
+  edit tx: Tx,
+  path: Text,
+  report: Report,
+  team: Text? = none,
+) -> Int {
+  viewer = db.writer(tx)
+  owner = team else viewer.actor.team else fail calls.invalid("Choose the team that starts on it.")
+  if not viewer.actor.is_architect and viewer.actor.team != owner {
+    fail calls.forbidden("A fault that you open starts with your own team.")
+  }
+
+  db.check_team_exists(viewer, owner)
+  if db.path(viewer, path).components.is_empty() {
+    fail calls.invalid("That signal path has no components yet.")
+  }
+
+  number = db.next_fault_number()
+  db.add_fault(number, Fault { path, report, opened_by: tx.user_id, opened_at: tx.now, owner })
+  number
+}
+
+export mutation edit_report(
+  edit db: State,
+  edit tx: Tx,
+  number: Int,
+  change: Edit<Report>,
+) -> Report {
+  viewer = db.writer(tx)
+  fault = db.fault(viewer, number)
+  if not viewer.actor.may_edit_report(fault) {
+    fail calls.forbidden("Only its reporter, its team or an architect can edit a fault's report.")
+  }
+
+  report = change.over(fault.report)
+  if report != fault.report { db.put_fault(number, Fault { ..fault, report }) }
+  report
+}

@@ -1,0 +1,54 @@
+// The scenes' shared cast: an architect, three teams with an engineer each, and one signal path.
+import server/scenarios { TestClient }
+import ./faults
+import ./model/fault { Report, Severity }
+import ./model/texts { Title }
+import ./paths { ComponentDetails }
+import ./people { invited }
+import ./teams
+
+pub data Lab {
+  ada: TestClient,  // the architect, who is on no team
+  bo: TestClient,   // on Baseband
+  tia: TestClient,  // on Transport
+  ray: TestClient,  // on Radio
+  path: Text,
+  ids: Map<Text, Text>,  // of the teams and the components, by name
+}
+
+const components = [
+  ("Scheduler", "Baseband"), ("Encoder", "Baseband"), ("Fronthaul", "Transport"),
+  ("Mixer", "Radio"), ("Amplifier", "Radio"),
+]
+
+pub fn Lab.new() -> Lab {
+  (ada, _) = invited("ada", :architect)
+  var ids = Map<Text, Text>()
+  for team in ["Baseband", "Transport", "Radio"] { ids[team] = ada.send(Server.teams.add(team)) }
+  path = ada.send(Server.paths.add("Downlink"))
+  for (name, team) in components {
+    ids[name] =
+      ada.send(Server.paths.add_component(path, ComponentDetails { name, team: id_in(ids, team) }))
+  }
+
+  Lab {
+    ada,
+    bo: invited("bo", team: id_in(ids, "Baseband")).0,
+    tia: invited("tia", team: id_in(ids, "Transport")).0,
+    ray: invited("ray", team: id_in(ids, "Radio")).0,
+    path,
+    ids,
+  }
+}
+
+fn id_in(ids: Map<Text, Text>, name: Str) -> Text { ids.get(name) else panic("not in the lab") }
+
+pub fn Lab.id(self, name: Str) -> Text { id_in(@ids, name) }
+
+pub fn report(title: Title = "No carrier", severity: Severity = :major) -> Report {
+  Report { title, site: "Rig 4", severity, description: "" }
+}
+
+pub fn Lab.open(self, who: TestClient, title: Title = "No carrier", severity: Severity = :major) {
+  _ = who.send(Server.faults.open(@path, report(title, severity)))
+}
