@@ -72,3 +72,7 @@ pub fn State.count_on_path(self, _viewer: Viewer, path: Str) -> Int {
 pub fn State.count_owned_by(self, _viewer: Viewer, team: Str) -> Int {
   @faults.count_by(it => it.owner, team)
 }
+
+pub fn State.history_of(self, _viewer: Viewer, number: Int) -> List<Entry> {
+  @history.all().under(number).values()
+}

@@ -2,6 +2,7 @@
 import calls { Edit }
 import server/backend { Tx, User }
 import ./account
+import ./model/entry { Event }
 import ./model/fault { Fault, Report }
 import ./state { State }
 
@@ -42,13 +43,14 @@ export mutation open(
     fail calls.forbidden("A fault that you open starts with your own team.")
   }
 
-  db.check_team_exists(viewer, owner)
+  event = Event { kind: :opened, summary: "opened it with {db.team_name(viewer, owner)}" }
   if db.path(viewer, path).components.is_empty() {
     fail calls.invalid("That signal path has no components yet.")
   }
 
   number = db.next_fault_number()
-  db.add_fault(number, Fault { path, report, opened_by: tx.user_id, opened_at: tx.now, owner })
+  fault = Fault { path, report, opened_by: tx.user_id, opened_at: tx.now, owner }
+  db.add_fault(edit tx, number, fault, event)
   number
 }
 
@@ -65,6 +67,10 @@ export mutation edit_report(
   }
 
   report = change.over(fault.report)
-  if report != fault.report { db.put_fault(number, Fault { ..fault, report }) }
+  event = Event { kind: :edited, summary: "edited the report" }
+  if report != fault.report {
+    db.save_fault(edit tx, number, Fault { ..fault, report }, event)
+  }
+
   report
 }

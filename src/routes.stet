@@ -5,6 +5,7 @@ import ./account
 import ./account_mail
 import ./teams
 import ./faults
+import ./history
 import ./paths
 import ./people
 import ./reset
@@ -22,6 +23,7 @@ pub fn add(edit router: backend.Router) {
   account.add_routes(edit router)
   teams.add_routes(edit router)
   faults.add_routes(edit router)
+  history.add_routes(edit router)
   paths.add_routes(edit router)
   people.add_routes(edit router)
   reset.add_routes(edit router)

@@ -9,7 +9,7 @@ pub State is saved_state.Stored {
 
   fn rules(before: State, after: State, edit tx: Tx) {
     // A new table won't compile until it's listed here.
-    State { names, teams, memberships, paths, faults } = after
+    State { names, teams, memberships, paths, faults, history } = after
     actor = before.actor(tx.user_id, tx.role)
 
     only_own_name = names.all_changes(before.names, (id, _, _) => id == tx.user_id)
@@ -34,6 +34,22 @@ pub State is saved_state.Stored {
     keeps_reports = all_edits(before, after, (was, now) => changes.keeps_report(was, now, actor))
     kept_reports = tx.keeps_rule("only the people on a fault edit its report", keeps_reports)
     proved require kept_reports
+
+    is_on_record = history.all_old_rows(before.history, _ => false)
+      and history.all_new_values(
+        before.history,
+        entry => entry.by,
+        id => id == actor.id and actor.is_let_in(),
+      )
+      and faults.all_changes(
+        before.faults,
+        (number, _, _) => history.count_under(number) > before.history.count_under(number),
+      )
+    kept_history = tx.keeps_rule(
+      "each change to a fault is logged, and the log is never rewritten",
+      is_on_record,
+    )
+    proved require kept_history
   }
 
   // These are proved too, and a release tests them on the rows that it starts with.

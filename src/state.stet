@@ -10,6 +10,7 @@ import server/saved_state { Tx }
 import server/store
 import ./model/actor { Actor }
 import ./model/changes
+import ./model/entry { Entry, Event }
 import ./model/fault { Fault }
 import ./model/signal_path { SignalPath }
 import ./model/texts { Name }
@@ -36,6 +37,7 @@ pub type State {
   memberships: store.Table<Text, Text> = store.Table(),  // each user's team
   paths: store.Table<Text, SignalPath> = store.Table(),
   faults: store.Table<Int, Fault, store.InMemory, FaultIndexes> = store.Table(),  // by number
+  history: store.Table<(Int, Text), Entry> = store.Table(),  // by fault, and then in order
 }
 
 pub State is store.Tables
@@ -66,5 +68,17 @@ pub fn State.remove_path(edit self, id: Str) { @paths.remove(id) }
 
 // No fault is ever removed, so a number is never used twice.
 pub fn State.next_fault_number(self) -> Int { @faults.size() + 1 }
-pub fn State.add_fault(edit self, number: Int, take fault: Fault) { @faults.insert(number, fault) }
-pub fn State.put_fault(edit self, number: Int, take fault: Fault) { @faults.put(number, fault) }
+
+pub fn State.add_fault(edit self, edit tx: Tx, number: Int, take fault: Fault, take event: Event) {
+  @faults.insert(number, fault)
+  @log(edit tx, number, event)
+}
+
+pub fn State.save_fault(edit self, edit tx: Tx, number: Int, take fault: Fault, take event: Event) {
+  @faults.put(number, fault)
+  @log(edit tx, number, event)
+}
+
+pub fn State.log(edit self, edit tx: Tx, number: Int, take event: Event) {
+  @history.insert((number, tx.new_id()), Entry { event, by: tx.user_id, at: tx.now })
+}

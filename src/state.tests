@@ -18,10 +18,25 @@ fn state_with(fault: Fault) -> State {
 
   db.put_path("down", path)
   db.faults.put(1, fault)
+  db.history.put((1, "first"), entry_by("bo"))
   db
 }
 
+fn entry_by(user_id: Str) -> Entry {
+  Entry { event: Event { kind: :edited, summary: "" }, by: user_id, at: Moment.epoch() }
+}
+
+// Logs whatever the edit does to the faults, so that the rule about history doesn't hide the
+// others.
 fn is_allowed(user_id: Str, fault: Fault = new_fault(), make_edit: fn(edit State)) -> Bool {
+  passes(user_id, fault, db => {
+    make_edit(edit db)
+    if db.faults.get(1) != fault { db.history.put((1, "new"), entry_by(user_id)) }
+    if db.faults.has(2) { db.history.put((2, "new"), entry_by(user_id)) }
+  })
+}
+
+fn passes(user_id: Str, fault: Fault = new_fault(), make_edit: fn(edit State)) -> Bool {
   before = state_with(fault)
   role: Role = if user_id == "ada" { :architect } else { :engineer }
   var after = copy before, tx = saved_state.fake_tx(user_id, Moment.epoch(), role.rank())
@@ -66,4 +81,13 @@ test "a fault's team and path exist" {
   expect not is_allowed("ada", db => db.remove_path("down"))
   expect not is_allowed("ada", db => db.faults.put(2, new_fault("ada", "nobody")))
   expect not is_allowed("ada", db => db.faults.put(2, Fault { ..new_fault("ada"), path: "up" }))
+}
+
+test "each change to a fault is logged, and the log is never rewritten" {
+  expect passes("bo", db => db.history.put((1, "new"), entry_by("bo")))
+  expect not passes("bo", db => db.history.put((1, "new"), entry_by("ray")))
+  expect not passes("mal", db => db.history.put((1, "new"), entry_by("mal")))
+  expect not passes("ada", db => db.history.put((1, "first"), entry_by("ada")))
+  expect not passes("ada", db => db.history.remove((1, "first")))
+  expect not passes("ada", db => db.faults.put(2, new_fault("ada")))
 }

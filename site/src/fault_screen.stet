@@ -2,15 +2,19 @@
 import icons { Icon }
 import widgets/relative_time { RelativeTime }
 import ../../src/faults { FaultHeading }
+import ../../src/history
 import ./badges { SeverityBadge }
 import ./layout { Shell }
 import ./report_forms { ReportDialog }
+import ./timeline { Timeline }
 
 view FaultScreen(number: Int) at "/faults/{number}" in Shell {
   live heading = await Server.faults.heading(number)
+  live entries = await Server.history.list(number)
 
   <title>"F-{number} {@heading.report.title}"</title>
   <Heading heading={@heading}/>
+  <Timeline number={number} entries={@entries}/>
 }
 
 view Heading(heading: FaultHeading) {

@@ -1,0 +1,22 @@
+// What has happened to a fault, and what people have said about it.
+import server/backend { Tx, User }
+import ./account
+import ./model/entry { Event }
+import ./model/texts { Reason }
+import ./state { State }
+
+pub data ListedEntry { event: Event, author: Text, at: Moment }
+
+// The newest comes first.
+export query list(user: User, db: State, number: Int) -> List<ListedEntry> {
+  db.history_of(db.viewer(user), number).reversed().map(entry => ListedEntry {
+    event: entry.event,
+    author: account.name_of(db, entry.by),
+    at: entry.at,
+  })
+}
+
+export mutation comment(edit db: State, edit tx: Tx, number: Int, text: Reason) {
+  _ = db.fault(db.writer(tx), number)
+  db.log(edit tx, number, Event { kind: :commented, summary: "commented", note: text })
+}

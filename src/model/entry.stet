@@ -1,0 +1,10 @@
+// One line of a fault's history.
+import ./texts { Note }
+
+pub type EntryKind = opened | edited | commented
+
+// `summary` follows its author's name, as in "handed it to Radio". It's saved as words, so that it
+// still says what happened after a team or a component has been renamed or removed.
+pub data Event { kind: EntryKind, summary: Text, note: Note = "" }
+
+pub data Entry { event: Event, by: Text, at: Moment }
