@@ -76,3 +76,15 @@ pub fn State.count_owned_by(self, _viewer: Viewer, team: Str) -> Int {
 pub fn State.history_of(self, _viewer: Viewer, number: Int) -> List<Entry> {
   @history.all().under(number).values()
 }
+
+pub fn State.components(self, _viewer: Viewer, fault: Fault) -> List<Component> {
+  @components_of(fault)
+}
+
+fn State.components_of(self, fault: Fault) -> List<Component> {
+  @paths.get(fault.path)?.components else []
+}
+
+pub fn State.faults_on_path(self, _viewer: Viewer, path: Str) -> List<(Int, Fault)> {
+  @faults.all_with_key(it => it.path, path).to_list()
+}

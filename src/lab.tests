@@ -1,8 +1,10 @@
 // The scenes' shared cast: an architect, three teams with an engineer each, and one signal path.
 import server/scenarios { TestClient }
+import /share/diagnosis { Signal }
 import ./faults
+import ./findings
 import ./model/fault { Report, Severity }
-import ./model/texts { Title }
+import ./model/texts { Note, Title }
 import ./paths { ComponentDetails }
 import ./people { invited }
 import ./teams
@@ -51,4 +53,27 @@ pub fn report(title: Title = "No carrier", severity: Severity = :major) -> Repor
 
 pub fn Lab.open(self, who: TestClient, title: Title = "No carrier", severity: Severity = :major) {
   _ = who.send(Server.faults.open(@path, report(title, severity)))
+}
+
+// The helpers below act on the first fault, unless they're given another's number.
+
+pub fn Lab.record(
+  self,
+  who: TestClient,
+  signal: Signal,
+  component: Str,
+  number: Int = 1,
+  note: Note = "",
+) {
+  who.send(Server.findings.record(number, @id(component), signal, note))
+}
+
+pub fn Lab.suspects(self, number: Int = 1) -> List<Text> {
+  shown = @ada.send(Server.findings.of_fault(number))
+  var names = List<Text>()
+  for position, component in shown.components {
+    if shown.suspects.has(position) { names.push(component.details.name) }
+  }
+
+  names
 }

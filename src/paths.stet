@@ -15,12 +15,17 @@ export query list(user: User, db: State) -> List<ListedPath> {
   db.all_paths(viewer).map((id, path) => ListedPath {
     id,
     name: path.name,
-    components: path.components.map(component => ListedComponent {
-      id: component.id,
-      details: ComponentDetails { name: component.name, team: component.team },
-      team_name: db.team_name(viewer, component.team),
-    }),
+    components: path.components.map(component => listed_component(db, viewer, component)),
   })
+}
+
+pub fn listed_component(db: State, viewer: Viewer, component: Component) -> ListedComponent {
+  Component { id, name, team } = component
+  ListedComponent {
+    id,
+    details: ComponentDetails { name, team },
+    team_name: db.team_name(viewer, team),
+  }
 }
 
 export mutation add(_: Staff, edit db: State, edit tx: Tx, name: Name) -> Text {
@@ -115,12 +120,24 @@ export mutation move_component(
 export mutation remove_component(_: Staff, edit db: State, edit tx: Tx, path_id: Text, id: Text) {
   viewer = db.writer(tx)
   var path = db.path(viewer, path_id)
+  check_no_findings(db, viewer, path_id, id)
   _ = path.components.remove(find_component(path.components, id))
   if path.components.is_empty() and db.count_on_path(viewer, path_id) > 0 {
     fail calls.invalid("This path has faults on record, so it needs at least one component.")
   }
 
   db.put_path(path_id, path)
+}
+
+// Without its component, a finding would silently stop counting.
+fn check_no_findings(db: State, viewer: Viewer, path_id: Str, component: Str) {
+  for (number, fault) in db.faults_on_path(viewer, path_id) {
+    if fault.findings.any(it => it.component == component and it.set_aside is none) {
+      fail calls.invalid(
+        "F-{number} has a finding after this component. Set that aside, or close the fault."
+      )
+    }
+  }
 }
 
 pub fn find_component(components: [Component], id: Str) -> Size {

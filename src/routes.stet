@@ -5,6 +5,7 @@ import ./account
 import ./account_mail
 import ./teams
 import ./faults
+import ./findings
 import ./history
 import ./paths
 import ./people
@@ -23,6 +24,7 @@ pub fn add(edit router: backend.Router) {
   account.add_routes(edit router)
   teams.add_routes(edit router)
   faults.add_routes(edit router)
+  findings.add_routes(edit router)
   history.add_routes(edit router)
   paths.add_routes(edit router)
   people.add_routes(edit router)

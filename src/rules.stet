@@ -35,6 +35,10 @@ pub State is saved_state.Stored {
     kept_reports = tx.keeps_rule("only the people on a fault edit its report", keeps_reports)
     proved require kept_reports
 
+    keeps_findings = all_edits(before, after, (was, now) => changes.keeps_findings(was, now, actor))
+    kept_findings = tx.keeps_rule("a finding is never forged, changed or erased", keeps_findings)
+    proved require kept_findings
+
     is_on_record = history.all_old_rows(before.history, _ => false)
       and history.all_new_values(
         before.history,

@@ -12,7 +12,7 @@ import ./model/actor { Actor }
 import ./model/changes
 import ./model/entry { Entry, Event }
 import ./model/fault { Fault }
-import ./model/signal_path { SignalPath }
+import ./model/signal_path { Component, SignalPath }
 import ./model/texts { Name }
 import ./roles
 import ./roles { Role }

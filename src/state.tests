@@ -1,7 +1,8 @@
 // These tests break each rule on purpose. The mutations never do, so nothing else would notice if a
 // rule were weakened or removed.
+import /share/diagnosis { Signal }
 import ./lab { report }
-import ./model/signal_path { Component }
+import ./model/fault { Finding }
 
 fn new_fault(opened_by: Str = "bo", owner: Str = "baseband") -> Fault {
   Fault { path: "down", report: report(), opened_by, opened_at: Moment.epoch(), owner }
@@ -90,4 +91,26 @@ test "each change to a fault is logged, and the log is never rewritten" {
   expect not passes("ada", db => db.history.put((1, "first"), entry_by("ada")))
   expect not passes("ada", db => db.history.remove((1, "first")))
   expect not passes("ada", db => db.faults.put(2, new_fault("ada")))
+}
+
+fn found(take fault: Fault, by: Str, signal: Signal, component: Str) -> Fault {
+  fault.findings.push(Finding {
+    component,
+    component_name: "It",
+    signal,
+    note: "",
+    by,
+    at: Moment.epoch(),
+  })
+
+  fault
+}
+
+test "a finding is never forged, changed or erased" {
+  measured = found(new_fault(), "ray", :good, "encoder")
+  expect who_may(new_fault(), measured) == ["ray"]
+  expect who_may(new_fault(), found(new_fault(), "mal", :good, "encoder")).is_empty()
+  expect who_may(measured, found(new_fault(), "ray", :bad, "encoder")).is_empty()
+  expect who_may(measured, new_fault()).is_empty()
+  expect not is_allowed("bo", db => db.faults.put(2, measured))
 }

@@ -44,7 +44,9 @@ view TimelineEntry(entry: ListedEntry) {
 }
 
 table icon_for(kind: EntryKind) -> icons.Drawing {
-  :opened    => icons.flag
-  :edited    => icons.pencil
-  :commented => icons.message_square
+  :opened     => icons.flag
+  :edited     => icons.pencil
+  :commented  => icons.message_square
+  :found_good => icons.check
+  :found_bad  => icons.x
 }

@@ -1,5 +1,6 @@
 // A fault, as it's saved.
-import ./texts { Name, Note, Title }
+import /share/diagnosis { Signal }
+import ./texts { Name, Note, Reason, Title }
 
 pub table Severity | title: Str {
   critical         | "Critical"
@@ -10,6 +11,24 @@ pub table Severity | title: Str {
 // What went wrong, and at which base station or test rig.
 pub data Report { title: Title, site: Name, severity: Severity, description: Note }
 
+// How the signal looked after a component. It keeps that component's name, in case it's removed.
+pub data Finding {
+  component: Text,
+  component_name: Name,
+  signal: Signal,
+  note: Note,
+  by: Text,
+  at: Moment,
+  set_aside: Reason? = none,  // why it no longer counts
+}
+
 // `path` is a signal path's id, and `owner` is a team's. There's no way to write a fault that has
 // no owner, or two.
-pub data Fault { path: Text, report: Report, opened_by: Text, opened_at: Moment, owner: Text }
+pub data Fault {
+  path: Text,
+  report: Report,
+  opened_by: Text,
+  opened_at: Moment,
+  owner: Text,
+  findings: List<Finding> = [],  // oldest first
+}

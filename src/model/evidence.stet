@@ -1,0 +1,69 @@
+// What a fault's findings say about the components of its path.
+import /share/diagnosis
+import /share/diagnosis { Reading, Stretch }
+import ./fault { Fault, Finding }
+import ./signal_path { Component, position_of }
+
+// Gives none for a finding that doesn't count: it has been set aside, or its component has gone.
+pub fn reading_of(finding: Finding, components: [Component]) -> Reading? {
+  claim (result is not none)
+    == (finding.set_aside is none and any c in components { c.id == finding.component })
+  claim if result is some(reading) {
+    reading.signal == finding.signal and components.get(reading.position)?.id == finding.component
+  }
+
+  if finding.set_aside is not none { return none }
+  Reading { position: try position_of(components, finding.component), signal: finding.signal }
+}
+
+pub fn readings(fault: Fault, components: [Component]) -> List<Reading> {
+  fault.findings.filter_map(finding => reading_of(finding, components))
+}
+
+pub fn stretch(fault: Fault, components: [Component]) -> Stretch {
+  // A component is suspect just if it comes after every good finding, and after no bad one.
+  claim every position: Int {
+    result.has(position)
+      == (0 <= position < components.size and every finding in fault.findings {
+        if reading_of(finding, components) is some(reading) {
+          if finding.signal is :good {
+            position > reading.position
+          } else {
+            position <= reading.position
+          }
+        }
+      })
+  }
+
+  diagnosis.suspects(components.size, readings(fault, components))
+}
+
+pub fn suspects(fault: Fault, components: [Component]) -> [Component] {
+  from components
+
+  found = stretch(fault, components)
+  if found.size() == 0 { components[..0] } else { components[found.start..found.end] }
+}
+
+pub fn is_contradictory(fault: Fault, components: [Component]) -> Bool {
+  diagnosis.is_contradictory(readings(fault, components))
+}
+
+// How far the search for the cause has come.
+pub table Stage | title: Str {
+  contradictory | "Contradictory"
+  unmeasured    | "Unmeasured"
+  narrowing     | "Narrowing"
+  pinpointed    | "Pinpointed"
+  all_clear     | "All clear"
+}
+
+pub fn stage(fault: Fault, components: [Component]) -> Stage {
+  if is_contradictory(fault, components) { return :contradictory }
+  if readings(fault, components).is_empty() { return :unmeasured }
+  match stretch(fault, components).size() {
+    0 => :all_clear
+    1 => :pinpointed
+    else => :narrowing
+  }
+}
