@@ -33,3 +33,9 @@ fieldset[name=code] { display: contents }
 .pair { display: grid; grid-template-columns: 1fr 1fr; gap: 1rem; align-items: start }
 .unboxed { display: contents }
 .typed { white-space: pre-wrap; overflow-wrap: anywhere }
+
+:root { --disputed: light-dark(#9327c4, #dba1fa) }
+.badge.disputed { color: var(--disputed); background: color-mix(in srgb, var(--disputed) 13%, var(--card)) }
+.verdict { flex: 1 1 20rem; display: grid; gap: .4rem }
+.findings > li { align-items: start }
+.findings > li > div { display: grid; gap: .25rem }

@@ -1,5 +1,6 @@
 import tasks
-import server/scenarios
+import test_tabs { css }
+import server/scenarios { becomes_true }
 import ./lab { Lab }
 import ./main { play }
 
@@ -45,5 +46,58 @@ test "findings that arrive at the same time are all kept" {
 
     expect lab.ada.send(Server.findings.of_fault(1)).findings.size == 3
     expect lab.suspects() == ["Fronthaul", "Mixer"]
+  })
+}
+
+// ## Through the page
+
+test "the drawing and the advice follow each finding" with test_tabs {
+  play(() => {
+    lab = Lab()
+    lab.open(lab.bo)
+    tab = lab.bo.open_tab("/faults/1")
+    expect tab.count(css(".suspect")) == 5 and tab.is_visible("Every component is still suspect")
+    expect tab.is_visible("Measure after Encoder next, to halve the suspects.")
+
+    tab.click("Record a finding")
+    tab.click("Record")
+    expect tab.is_visible("Say whether the signal looked good or bad.")
+    tab.click("Looked bad")
+    expect tab.is_visible("This leaves 2 suspects, Scheduler and Encoder.")
+    tab.click("Looked good")
+    expect tab.is_visible("This leaves 3 suspects, from Fronthaul to Amplifier.")
+    tab.type("What did you measure?", "EVM 1.2%")
+    tab.click("Record")
+    expect tab.texts(css(".suspect strong")) == ["Fronthaul", "Mixer", "Amplifier"]
+    expect tab.name_of(css(".suggested")) == "After Fronthaul: not measured"
+
+    tab.click("After Mixer: not measured")
+    tab.click("Looked bad")
+    tab.click("Record")
+    expect tab.texts(css(".suspect strong")) == ["Fronthaul", "Mixer"]
+    expect tab.texts(css("li:has(.wire-good) strong")) == ["Scheduler", "Encoder"]
+    expect tab.texts(css("li:has(.wire-bad) strong")) == ["Mixer", "Amplifier"]
+    expect tab.name_of(css(".probe-good")) == "After Encoder: good"
+    expect tab.name_of(css(".probe-bad")) == "After Mixer: bad"
+    expect tab.texts(css(".finding")) == ["Bad after Mixer", "Good after Encoder"]
+    expect tab.texts(css(".findings .typed")) == ["EVM 1.2%"]
+
+    lab.record(lab.tia, :good, "Fronthaul")
+    expect becomes_true(15s, () => tab.is_visible("Down to one suspect, Mixer"))
+    expect tab.count(css(".suggested")) == 0
+  })
+}
+
+test "the form warns of a finding that adds nothing, or contradicts another" with test_tabs {
+  play(() => {
+    lab = Lab()
+    lab.open(lab.bo)
+    lab.record(lab.bo, :good, "Fronthaul")
+    tab = lab.ray.open_tab("/faults/1")
+    tab.click("After Encoder: not measured")
+    tab.click("Looked good")
+    expect tab.is_visible("This agrees with what's known, and clears no suspect.")
+    tab.click("Looked bad")
+    expect tab.has_text(css(".forecast"), "so the fault goes to the architect")
   })
 }

@@ -2,19 +2,29 @@
 import icons { Icon }
 import widgets/relative_time { RelativeTime }
 import ../../src/faults { FaultHeading }
+import ../../src/findings
 import ../../src/history
 import ./badges { SeverityBadge }
+import ./evidence_panel { EvidencePanel }
+import ./findings_list { FindingsList }
 import ./layout { Shell }
 import ./report_forms { ReportDialog }
 import ./timeline { Timeline }
 
 view FaultScreen(number: Int) at "/faults/{number}" in Shell {
   live heading = await Server.faults.heading(number)
+  live evidence = await Server.findings.of_fault(number)
   live entries = await Server.history.list(number)
 
   <title>"F-{number} {@heading.report.title}"</title>
   <Heading heading={@heading}/>
-  <Timeline number={number} entries={@entries}/>
+  <EvidencePanel number={number} evidence={@evidence}/>
+  <div class="cards roomy">
+    <div class="stack">
+      <FindingsList evidence={@evidence}/>
+    </div>
+    <Timeline number={number} entries={@entries}/>
+  </div>
 }
 
 view Heading(heading: FaultHeading) {

@@ -10,3 +10,5 @@
 
 .marker { --tone: var(--muted-foreground); display: grid; place-items: center; height: 1.75rem; border-radius: 50%; color: var(--tone); background: color-mix(in srgb, var(--tone) 13%, var(--card)) }
 .entry-commented .typed { color: var(--foreground) }
+.entry-found_good .marker { --tone: var(--success) }
+.entry-found_bad .marker { --tone: var(--destructive) }

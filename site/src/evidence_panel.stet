@@ -1,0 +1,62 @@
+// What the findings say: the drawing, a sentence about it, and what to do next.
+import icons { Icon }
+import ../../src/findings { Evidence }
+import ../../src/paths { ListedComponent }
+import ./badges { StageBadge }
+import ./finding_dialog { FindingDialog, describe }
+import ./signal_chain { SignalChain }
+
+pub view EvidencePanel(number: Int, evidence: Evidence) {
+  var probed: Text? = none  // the component that a finding is being written for
+
+  <section class="card stack" aria-label="Suspects">
+    <header class="row">
+      <div class="verdict">
+        <h2>{verdict(evidence)}</h2>
+        <p class="muted">
+          <StageBadge stage={evidence.stage}/> " " <span class="advice">{advice(evidence)}</span>
+        </p>
+      </div>
+      <button
+        class="primary end"
+        on.click={@probed = suggestion(evidence)?.id else evidence.components.first()?.id}
+      >
+        <Icon name={icons.activity}/>"Record a finding"
+      </button>
+    </header>
+    <SignalChain evidence={evidence} on.probe={@probed = value}/>
+  </section>
+  if @probed is some(component) {
+    <FindingDialog
+      number={number}
+      evidence={evidence}
+      first_choice={component}
+      on.close={@probed = none}
+    />
+  }
+}
+
+fn suggestion(evidence: Evidence) -> ListedComponent? {
+  evidence.components.get(try evidence.suspects.midpoint())
+}
+
+fn verdict(evidence: Evidence) -> Text {
+  match evidence.stage {
+    :unmeasured => "Every component is still suspect"
+    :narrowing | :pinpointed => "Down to {describe(evidence.suspects, evidence.components)}"
+    :all_clear => "The signal is good at the end of the path"
+    :contradictory => "The findings contradict each other"
+  }
+}
+
+fn advice(evidence: Evidence) -> Text {
+  if suggestion(evidence) is some(component) {
+    return "Measure after {component.details.name} next, to halve the suspects."
+  }
+
+  match evidence.stage {
+    :all_clear => "Nothing is suspect. Close the fault, or set aside a finding that's wrong."
+    :contradictory => "A bad signal can't turn good again. It's on the architect's desk."
+    else => "It's for that component's team to fix."
+  }
+}
