@@ -68,9 +68,11 @@ pub fn State.count_on_path(self, _viewer: Viewer, path: Str) -> Int {
   @faults.count_by(it => it.path, path)
 }
 
-// This counts the closed faults too.
-pub fn State.count_owned_by(self, _viewer: Viewer, team: Str) -> Int {
-  @faults.count_by(it => it.owner, team)
+pub fn State.all_faults(self, _viewer: Viewer) -> List<(Int, Fault)> { @faults.all().to_list() }
+
+pub fn State.has_had_faults(self, _viewer: Viewer, team: Str) -> Bool {
+  @faults.count_by(it => it.owner, team) > 0
+    or @faults.all().values().any(fault => fault.handoffs.any(handoff => handoff.from == team))
 }
 
 pub fn State.history_of(self, _viewer: Viewer, number: Int) -> List<Entry> {

@@ -1,13 +1,35 @@
 // Opening a fault, and its report.
-import calls { Edit }
+import calls { Edit, Seen }
 import server/backend { Tx, User }
 import ./account
 import ./model/entry { Event }
+import ./model/evidence
 import ./model/fault { Fault, Report }
-import ./state { State }
+import ./model/signal_path { Component }
+import ./state { State, Viewer }
+
+// A fault as someone saw it when they decided on it. The suspects are here because a change to the
+// path can alter them, and leave the fault's revision as it was.
+pub data Standing { number: Int, revision: Int, suspects: List<Component> }
+
+fn standing(db: State, viewer: Viewer, number: Int, fault: Fault) -> Standing {
+  Standing {
+    number,
+    revision: fault.revision,
+    suspects: evidence.suspects(fault, db.components(viewer, fault)),
+  }
+}
+
+// Returns the fault that someone is deciding on, unless it has changed since they saw it.
+pub fn as_seen(db: State, viewer: Viewer, seen: Seen<Standing>) -> Fault {
+  fault = db.fault(viewer, seen.value.number)
+  seen.check_unchanged(standing(db, viewer, seen.value.number, fault))
+  fault
+}
 
 pub data FaultHeading {
   number: Int,
+  standing: Standing,
   report: Report,
   path_name: Text,
   opened_by: Text,
@@ -20,6 +42,7 @@ export query heading(user: User, db: State, number: Int) -> FaultHeading {
   fault = db.fault(viewer, number)
   FaultHeading {
     number,
+    standing: standing(db, viewer, number, fault),
     report: fault.report,
     path_name: db.path(viewer, fault.path).name,
     opened_by: account.name_of(db, fault.opened_by),

@@ -1,8 +1,10 @@
 // The scenes' shared cast: an architect, three teams with an engineer each, and one signal path.
+import calls { Seen }
 import server/scenarios { TestClient }
 import /share/diagnosis { Signal }
-import ./faults
+import ./faults { Standing }
 import ./findings
+import ./handoffs
 import ./model/fault { Report, Severity }
 import ./model/texts { Note, Title }
 import ./paths { ComponentDetails }
@@ -76,4 +78,20 @@ pub fn Lab.suspects(self, number: Int = 1) -> List<Text> {
   }
 
   names
+}
+
+pub fn Lab.seen(self, number: Int = 1) -> Seen<Standing> {
+  Seen.of(@ada.send(Server.faults.heading(number)).standing)
+}
+
+pub fn Lab.hand_off(self, who: TestClient, team: Str, number: Int = 1) {
+  who.send(Server.handoffs.hand_off(@seen(number), @id(team)))
+}
+
+pub fn Lab.order(self, who: TestClient, team: Str, number: Int = 1) {
+  who.send(Server.handoffs.order(@seen(number), @id(team), "Have another look."))
+}
+
+pub fn Lab.owner(self, number: Int = 1) -> Text {
+  @ada.send(Server.handoffs.custody(number)).owner_name
 }

@@ -6,6 +6,7 @@ import ./account_mail
 import ./teams
 import ./faults
 import ./findings
+import ./handoffs
 import ./history
 import ./paths
 import ./people
@@ -25,6 +26,7 @@ pub fn add(edit router: backend.Router) {
   teams.add_routes(edit router)
   faults.add_routes(edit router)
   findings.add_routes(edit router)
+  handoffs.add_routes(edit router)
   history.add_routes(edit router)
   paths.add_routes(edit router)
   people.add_routes(edit router)

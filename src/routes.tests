@@ -37,7 +37,7 @@ const not_for_architects = """
   """
 
 const not_for_engineers = """
-  /_calls/people/* /_calls/teams/* /_calls/paths/*
+  /_calls/people/* /_calls/teams/* /_calls/paths/* /_calls/handoffs/order
   except /_calls/teams/list /_calls/teams/profiles /_calls/paths/list
   """
 
@@ -60,6 +60,12 @@ fn set_up_users(name: Str) -> Customer {
   mixer = admin.send(Server.paths.add_component(path, ComponentDetails { name: "Mixer", team }))
   filter = admin.send(Server.paths.add_component(path, ComponentDetails { name: "Filter", team }))
   admin.send(Server.paths.move_component(path, filter, mixer))
+  other_team = admin.send(Server.teams.add("Other team {name}"))
+  _ = admin.send(Server.paths.add_component(path, ComponentDetails {
+    name: "Antenna",
+    team: other_team,
+  }))
+
   _ = engineer.send(Server.faults.open(path, report("Fault of {name}")))
 
   Customer {

@@ -39,6 +39,20 @@ pub State is saved_state.Stored {
     kept_findings = tx.keeps_rule("a finding is never forged, changed or erased", keeps_findings)
     proved require kept_findings
 
+    follows_evidence = all_edits(before, after, (was, now) => {
+      changes.follows_evidence(was, now, before.components_of(was), actor)
+    })
+
+    kept_moves = tx.keeps_rule("a fault moves only by the evidence, or by order", follows_evidence)
+    proved require kept_moves
+
+    records_handoffs = all_edits(before, after, (was, now) => {
+      changes.records_handoffs(was, now, before.components_of(was), tx.now)
+    })
+
+    kept_handoffs = tx.keeps_rule("every change of owner is on the record", records_handoffs)
+    proved require kept_handoffs
+
     is_on_record = history.all_old_rows(before.history, _ => false)
       and history.all_new_values(
         before.history,

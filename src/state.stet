@@ -75,6 +75,7 @@ pub fn State.add_fault(edit self, edit tx: Tx, number: Int, take fault: Fault, t
 }
 
 pub fn State.save_fault(edit self, edit tx: Tx, number: Int, take fault: Fault, take event: Event) {
+  fault.revision += 1
   @faults.put(number, fault)
   @log(edit tx, number, event)
 }

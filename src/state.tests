@@ -3,6 +3,7 @@
 import /share/diagnosis { Signal }
 import ./lab { report }
 import ./model/fault { Finding }
+import ./model/ownership
 
 fn new_fault(opened_by: Str = "bo", owner: Str = "baseband") -> Fault {
   Fault { path: "down", report: report(), opened_by, opened_at: Moment.epoch(), owner }
@@ -60,8 +61,9 @@ test "only an architect changes the setup" {
 }
 
 // Those whom the rules allow to change a fault in this way. Mal is on no team.
-fn who_may(was: Fault, now: Fault) -> List<Str> {
-  ["ada", "bo", "ray", "mal"].filter(id => is_allowed(id, was, db => db.faults.put(1, now)))
+fn who_may(was: Fault, now: Fault) -> List<Text> {
+  everyone: List<Text> = ["ada", "bo", "ray", "mal"]
+  everyone.filter(id => is_allowed(id, was, db => db.faults.put(1, now)))
 }
 
 test "a fault starts with its reporter's team, and is never removed" {
@@ -113,4 +115,29 @@ test "a finding is never forged, changed or erased" {
   expect who_may(measured, found(new_fault(), "ray", :bad, "encoder")).is_empty()
   expect who_may(measured, new_fault()).is_empty()
   expect not is_allowed("bo", db => db.faults.put(2, measured))
+}
+
+fn handed(take fault: Fault, team: Str) -> Fault {
+  fault.handoffs.push(
+    ownership.departure(fault, state_with(fault).components_of(fault), Moment.epoch())
+  )
+  fault.owner = team
+  fault
+}
+
+fn who_may_hand(fault: Fault, team: Str) -> List<Text> { who_may(fault, handed(fault, team)) }
+
+test "a fault moves only by the evidence, or by order" {
+  expect who_may_hand(new_fault(), "radio") == ["ada", "bo"]
+  expect who_may_hand(found(new_fault(), "bo", :bad, "encoder"), "radio") == ["ada"]
+
+  with_radio = handed(new_fault(), "radio")
+  expect who_may_hand(with_radio, "baseband") == ["ada"]
+  expect who_may_hand(found(with_radio, "ray", :bad, "encoder"), "baseband") == ["ada", "ray"]
+}
+
+test "every change of owner is on the record" {
+  unrecorded = new_fault(owner: "radio")
+  expect who_may(new_fault(), unrecorded).is_empty()
+  expect who_may(handed(new_fault(), "radio"), unrecorded).is_empty()
 }

@@ -61,7 +61,7 @@ export mutation remove(_: Staff, edit db: State, edit tx: Tx, id: Text) {
     fail calls.invalid("Give this team's components to another team first.")
   }
 
-  if db.count_owned_by(viewer, id) > 0 {
+  if db.has_had_faults(viewer, id) {
     fail calls.invalid("This team has had faults, so it stays on the record. You can rename it.")
   }
 

@@ -12,3 +12,5 @@
 .entry-commented .typed { color: var(--foreground) }
 .entry-found_good .marker { --tone: var(--success) }
 .entry-found_bad .marker { --tone: var(--destructive) }
+.entry-handed_off .marker { --tone: var(--primary-text) }
+.entry-ordered .marker { --tone: var(--disputed) }

@@ -49,4 +49,6 @@ table icon_for(kind: EntryKind) -> icons.Drawing {
   :commented  => icons.message_square
   :found_good => icons.check
   :found_bad  => icons.x
+  :handed_off => icons.arrow_right
+  :ordered    => icons.gavel
 }

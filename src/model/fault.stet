@@ -22,6 +22,10 @@ pub data Finding {
   set_aside: Reason? = none,  // why it no longer counts
 }
 
+// A fault's leaving the team `from`, with what was known then. Later evidence is new or not by
+// this.
+pub data Handoff { from: Text, at: Moment, finding_count: Size, suspects: List<Text> }
+
 // `path` is a signal path's id, and `owner` is a team's. There's no way to write a fault that has
 // no owner, or two.
 pub data Fault {
@@ -31,4 +35,6 @@ pub data Fault {
   opened_at: Moment,
   owner: Text,
   findings: List<Finding> = [],  // oldest first
+  handoffs: List<Handoff> = [],  // oldest first
+  revision: Int = 0,             // goes up with each change
 }

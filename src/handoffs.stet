@@ -1,0 +1,127 @@
+// Passing a fault from one team to another.
+import calls { Seen }
+import time
+import server/backend { Now, Staff, Tx, User }
+import ./faults
+import ./faults { Standing }
+import ./model/entry { Event }
+import ./model/evidence
+import ./model/fault { Fault }
+import ./model/ownership
+import ./model/ownership { Obstacle }
+import ./model/texts { Note, Reason }
+import ./state { State, Viewer }
+
+// Another team that owns some of the suspects. `refusal` says why it can't be handed the fault.
+pub data Offer { key team: Text, team_name: Text, suspects: List<Text>, refusal: Text? }
+
+// One team's turn with a fault.
+pub data Turn { team_name: Text, length: time.Milliseconds }
+
+pub data Custody {
+  owner: Text,
+  owner_name: Text,
+  turns: List<Turn>,  // oldest first
+  offers: List<Offer>,
+  may_hand_off: Bool,
+  may_order: Bool,
+}
+
+export query custody(user: User, db: State, now: Now, number: Int) -> Custody {
+  viewer = db.viewer(user)
+  fault = db.fault(viewer, number)
+  Custody {
+    owner: fault.owner,
+    owner_name: db.team_name(viewer, fault.owner),
+    turns: turns(db, viewer, fault, now),
+    offers: offers(db, viewer, fault),
+    may_hand_off: viewer.actor.owns(fault),
+    may_order: viewer.actor.is_architect,
+  }
+}
+
+fn turns(db: State, viewer: Viewer, fault: Fault, until: Moment) -> List<Turn> {
+  var found = List<Turn>(), since = fault.opened_at
+  for handoff in fault.handoffs {
+    found.push(Turn { team_name: db.team_name(viewer, handoff.from), length: handoff.at - since })
+    since = handoff.at
+  }
+
+  found.push(Turn { team_name: db.team_name(viewer, fault.owner), length: until - since })
+  found
+}
+
+fn offers(db: State, viewer: Viewer, fault: Fault) -> List<Offer> {
+  components = db.components(viewer, fault)
+  var by_team = Map<Text, List<Text>>()
+  for suspect in evidence.suspects(fault, components) {
+    if suspect.team != fault.owner { by_team.get_or_insert(suspect.team, []).push(suspect.name) }
+  }
+
+  by_team.map((team, suspects) => {
+    team_name = db.team_name(viewer, team)
+    refusal = ownership.obstacle(fault, components, team).map(it => explain(it, team_name))
+    Offer { team, team_name, suspects, refusal }
+  })
+}
+
+fn explain(obstacle: Obstacle, team_name: Str) -> Text {
+  match obstacle {
+    :already_theirs => "{team_name} already owns this fault."
+    :contradictory => "The findings contradict each other, so the architect has to rule first."
+    :owns_no_suspect => "{team_name} owns none of the suspects."
+    :no_new_evidence =>
+      "{team_name} has had this fault. To go back, it needs new evidence or the architect's order."
+  }
+}
+
+export mutation hand_off(
+  edit db: State,
+  edit tx: Tx,
+  seen: Seen<Standing>,
+  team: Text,
+  note: Note = "",
+) {
+  viewer = db.writer(tx)
+  fault = faults.as_seen(db, viewer, seen)
+  (owner_name, team_name) = (db.team_name(viewer, fault.owner), db.team_name(viewer, team))
+  if not viewer.actor.owns(fault) {
+    fail calls.forbidden("{owner_name} owns this fault, so only they can hand it off.")
+  }
+
+  if ownership.obstacle(fault, db.components(viewer, fault), team) is some(obstacle) {
+    fail calls.invalid(explain(obstacle, team_name))
+  }
+
+  event = Event { kind: :handed_off, summary: "handed it from {owner_name} to {team_name}", note }
+  db.save_fault(edit tx, seen.value.number, moved(db, viewer, fault, team, tx.now), event)
+}
+
+// An architect can send a fault to any team, whatever the evidence says.
+export mutation order(
+  _: Staff,
+  edit db: State,
+  edit tx: Tx,
+  seen: Seen<Standing>,
+  team: Text,
+  reason: Reason,
+) {
+  viewer = db.writer(tx)
+  fault = faults.as_seen(db, viewer, seen)
+  (owner_name, team_name) = (db.team_name(viewer, fault.owner), db.team_name(viewer, team))
+  if team == fault.owner { fail calls.invalid(explain(:already_theirs, team_name)) }
+
+  event = Event {
+    kind: :ordered,
+    summary: "ordered it from {owner_name} to {team_name}",
+    note: reason,
+  }
+
+  db.save_fault(edit tx, seen.value.number, moved(db, viewer, fault, team, tx.now), event)
+}
+
+fn moved(db: State, viewer: Viewer, take fault: Fault, team: Str, at: Moment) -> Fault {
+  fault.handoffs.push(ownership.departure(fault, db.components(viewer, fault), at))
+  fault.owner = team
+  fault
+}

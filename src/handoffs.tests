@@ -1,0 +1,129 @@
+import tasks
+import server/scenarios
+import ./lab { Lab }
+import ./main { play }
+import ./people { id_of }
+import ./teams
+
+with scenarios
+
+// Baseband owns the fault, and each of the three teams owns a suspect.
+fn lab_with_fault() -> Lab {
+  lab = Lab()
+  lab.open(lab.bo)
+  lab.record(lab.bo, :bad, "Mixer")
+  lab
+}
+
+fn needs_evidence(lab: Lab, who: scenarios.TestClient, team: Str) -> Bool {
+  lab.hand_off(who, team) fails e
+    and e.message.contains("needs new evidence or the architect's order")
+}
+
+test "only its own team hands a fault off, and only to a team that owns a suspect" {
+  play(() => {
+    lab = lab_with_fault()
+    lab.record(lab.tia, :bad, "Fronthaul")
+    expect lab.hand_off(lab.bo, "Radio") fails e and e.message == "Radio owns none of the suspects."
+    expect lab.hand_off(lab.bo, "Baseband") fails e
+      and e.message == "Baseband already owns this fault."
+    expect lab.hand_off(lab.tia, "Transport") fails e and e.kind is :forbidden
+    expect lab.order(lab.tia, "Transport") fails e and e.kind is :forbidden
+    lab.hand_off(lab.bo, "Transport")
+    expect lab.owner() == "Transport"
+  })
+}
+
+test "a fault can't go back, even by way of a third team" {
+  play(() => {
+    lab = lab_with_fault()
+    lab.hand_off(lab.bo, "Transport")
+    expect needs_evidence(lab, lab.tia, "Baseband")
+    lab.hand_off(lab.tia, "Radio")
+    expect needs_evidence(lab, lab.ray, "Baseband") and needs_evidence(lab, lab.ray, "Transport")
+  })
+}
+
+test "evidence is new only if it clears a suspect, and it pays for one return to a team" {
+  play(() => {
+    lab = lab_with_fault()
+    lab.hand_off(lab.bo, "Transport")
+    lab.record(lab.tia, :bad, "Mixer")
+    lab.record(lab.tia, :bad, "Amplifier")
+    expect needs_evidence(lab, lab.tia, "Baseband")
+
+    lab.record(lab.tia, :bad, "Fronthaul")
+    lab.hand_off(lab.tia, "Baseband")
+    expect needs_evidence(lab, lab.bo, "Transport")
+    lab.record(lab.bo, :good, "Scheduler")
+    lab.hand_off(lab.bo, "Transport")
+    expect needs_evidence(lab, lab.tia, "Baseband")
+  })
+}
+
+test "an architect's order needs no evidence, and can't just be bounced back" {
+  play(() => {
+    lab = lab_with_fault()
+    lab.hand_off(lab.bo, "Transport")
+    lab.order(lab.ada, "Baseband")
+    expect lab.owner() == "Baseband" and needs_evidence(lab, lab.bo, "Transport")
+    expect lab.order(lab.ada, "Baseband") fails e
+      and e.message == "Baseband already owns this fault."
+  })
+}
+
+test "a team that once had a fault stays on the record" {
+  play(() => {
+    var lab = lab_with_fault()
+    lab.ids["Field"] = lab.ada.send(Server.teams.add("Field"))
+    lab.order(lab.ada, "Field")
+    lab.order(lab.ada, "Radio")
+    expect lab.ada.send(Server.teams.remove(lab.id("Field"))) fails e
+      and e.message.contains("has had faults")
+  })
+}
+
+test "someone who has changed teams no longer speaks for the old one" {
+  play(() => {
+    lab = lab_with_fault()
+    lab.ada.send(Server.people.set_team(id_of(lab.ada, "bo"), lab.id("Radio")))
+    expect lab.hand_off(lab.bo, "Transport") fails e and e.kind is :forbidden
+  })
+}
+
+test "a handoff that's delayed until the fault has come back is refused" {
+  play(() => {
+    lab = lab_with_fault()
+    late = Server.handoffs.hand_off(lab.seen(), lab.id("Radio"))
+    lab.hand_off(lab.bo, "Transport")
+    lab.order(lab.ada, "Baseband")
+    expect lab.bo.send(late) fails e and e.code == "changed_elsewhere"
+  })
+}
+
+test "of two handoffs and an order that race, exactly one is made" {
+  play(() => {
+    lab = lab_with_fault()
+    seen = lab.seen()
+    replies = simulate(only: [], () => tasks.map_index(3, i => match i {
+      0 => lab.bo.post_call(Server.handoffs.hand_off(seen, lab.id("Radio")))
+      1 => lab.bo.post_call(Server.handoffs.hand_off(seen, lab.id("Transport")))
+      else => lab.ada.post_call(Server.handoffs.order(seen, lab.id("Radio"), "Have a look."))
+    }))
+
+    expect replies.count(reply => reply.status() == 200) == 1
+    expect lab.ada.send(Server.handoffs.custody(1)).turns.size == 2
+  })
+}
+
+test "a handoff is made once, even if the server crashes or its disk fails" {
+  play(() => {
+    lab = lab_with_fault()
+    same_call = lab.bo.with_header("idempotency-key", "handoff")
+    handing_off = Server.handoffs.hand_off(lab.seen(), lab.id("Radio"))
+    _ = simulate(() => same_call.post_call(handing_off))
+    same_call.send(handing_off)
+    expect lab.ada.send(Server.handoffs.custody(1)).turns.map(it => it.team_name)
+      == ["Baseband", "Radio"]
+  })
+}

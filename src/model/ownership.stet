@@ -1,0 +1,90 @@
+// Where the evidence lets a fault go.
+import ./evidence
+import ./fault { Fault, Finding, Handoff }
+import ./signal_path { Component, position_of }
+
+pub type Obstacle = already_theirs | contradictory | owns_no_suspect | no_new_evidence
+
+// Why a fault's own team can't hand it to `team`, or none if they can.
+pub fn obstacle(fault: Fault, components: [Component], team: Str) -> Obstacle? {
+  spec owns_a_suspect = any position in 0..components.size {
+    evidence.stretch(fault, components).has(position) and components[position].team == team
+  }
+
+  claim (result is none)
+    == (team != fault.owner and owns_a_suspect and may_return(fault, components, team))
+
+  if team == fault.owner { return :already_theirs }
+  if not evidence.suspects(fault, components).any(suspect => suspect.team == team) {
+    return if evidence.is_contradictory(fault, components) {
+      :contradictory
+    } else {
+      :owns_no_suspect
+    }
+  }
+
+  if may_return(fault, components, team) { none } else { :no_new_evidence }
+}
+
+// This is true of a team that has never had the fault. For any other, what counts is the last time
+// that it left them.
+pub fn may_return(fault: Fault, components: [Component], team: Str) -> Bool {
+  left = fault.handoffs.last_where(handoff => handoff.from == team) else return true
+  fault.findings.any(
+    finding => not repeats(finding, known_at(fault, left))
+      and clears_a_suspect(finding, components, left)
+  )
+}
+
+// This includes those that have been set aside. Otherwise a team could withdraw a finding, record
+// it again, and bounce the fault for ever.
+fn known_at(fault: Fault, handoff: Handoff) -> [Finding] {
+  from fault
+
+  fault.findings[..min(handoff.finding_count, fault.findings.size)]
+}
+
+fn repeats(finding: Finding, known: [Finding]) -> Bool {
+  known.any(earlier => earlier.component == finding.component and earlier.signal == finding.signal)
+}
+
+// An architect can move a fault that has no suspects, and then any finding that stands is progress.
+fn clears_a_suspect(finding: Finding, components: [Component], handoff: Handoff) -> Bool {
+  reading = evidence.reading_of(finding, components) else return false
+  handoff.suspects.is_empty()
+    or handoff.suspects.any(
+      id => position_of(components, id) is some(position) and reading.clears(position)
+    )
+}
+
+// The record of the fault's leaving its present team.
+pub fn departure(fault: Fault, components: [Component], at: Moment) -> Handoff {
+  claim result.from == fault.owner and result.finding_count == fault.findings.size
+
+  Handoff {
+    from: fault.owner,
+    at,
+    finding_count: fault.findings.size,
+    suspects: evidence.suspects(fault, components).map(suspect => suspect.id),
+  }
+}
+
+// ## What this means for the people who rely on it
+
+// Once a team has let a fault go, no team can hand it back to them while every finding since then
+// has been set aside, or only repeats an older one. That covers there being none.
+pub proof fn a_fault_does_not_bounce(fault: Fault, components: [Component], last: Size) {
+  require last < fault.handoffs.size
+
+  spec left = fault.handoffs[last]
+
+  require every later in last + 1..fault.handoffs.size { fault.handoffs[later].from != left.from }
+  require every i in left.finding_count..fault.findings.size {
+    fault.findings[i].set_aside is not none or any j in 0..left.finding_count {
+      fault.findings[j].component == fault.findings[i].component
+        and fault.findings[j].signal == fault.findings[i].signal
+    }
+  }
+
+  claim obstacle(fault, components, left.from) is not none
+}
