@@ -1,5 +1,6 @@
 import tasks
-import server/scenarios
+import test_tabs { css }
+import server/scenarios { TestClient, becomes_true, wait }
 import ./lab { Lab }
 import ./main { play }
 import ./people { id_of }
@@ -15,7 +16,7 @@ fn lab_with_fault() -> Lab {
   lab
 }
 
-fn needs_evidence(lab: Lab, who: scenarios.TestClient, team: Str) -> Bool {
+fn needs_evidence(lab: Lab, who: TestClient, team: Str) -> Bool {
   lab.hand_off(who, team) fails e
     and e.message.contains("needs new evidence or the architect's order")
 }
@@ -125,5 +126,53 @@ test "a handoff is made once, even if the server crashes or its disk fails" {
     same_call.send(handing_off)
     expect lab.ada.send(Server.handoffs.custody(1)).turns.map(it => it.team_name)
       == ["Baseband", "Radio"]
+  })
+}
+
+// ## Through the page
+
+test "each person is offered just the moves that they may make" with test_tabs {
+  play(() => {
+    lab = lab_with_fault()
+    wait(3h)
+    bo = lab.bo.open_tab("/faults/1")
+    expect bo.texts(css(".offer")) == ["Transport owns Fronthaul", "Radio owns Mixer"]
+    bo.click("Hand to Transport")
+    bo.type("A note for them (optional)", "Check the link.")
+    bo.click("Hand it over")
+    expect bo.is_visible("Owned by Transport") and bo.is_visible("Check the link.")
+    expect bo.count(css(".offers button")) == 0 and not bo.is_visible("Order a move")
+    bo.close()
+
+    wait(20m)
+    tia = lab.tia.open_tab("/faults/1")
+    expect tia.texts(css(".turns li")) == ["Baseband 3 h", "Transport 20 min"]
+    expect tia.texts(css(".offer")) == ["Baseband owns Scheduler, Encoder", "Radio owns Mixer"]
+    expect tia.texts(css(".offers button")) == ["Hand to Radio"]
+    expect tia.has_text(css(".offers"), "Baseband has had this fault.")
+
+    ada = lab.ada.open_tab("/faults/1")
+    ada.click("Order a move")
+    ada.type("Send it to", lab.id("Baseband"))
+    ada.type("Why?", " ")
+    ada.click("Give the order")
+    expect ada.is_visible("Write a few words, up to 4,000 characters.")
+    ada.type("Why?", "It began with your release.")
+    ada.click("Give the order")
+    expect becomes_true(15s, () => tia.is_visible("Owned by Baseband"))
+  })
+}
+
+test "a handoff is stopped if the evidence changes while its form is open" with test_tabs {
+  play(() => {
+    lab = lab_with_fault()
+    tab = lab.bo.open_tab("/faults/1")
+    tab.click("Hand to Radio")
+    lab.record(lab.ray, :bad, "Fronthaul")
+    wait(15s)
+    tab.click("Hand it over")
+    expect tab.has_text(css("dialog"), "has changed since")
+    tab.click("Hand it over")
+    expect tab.is_visible("Radio owns none of the suspects.") and lab.owner() == "Baseband"
   })
 }

@@ -1,26 +1,32 @@
 // One fault: its evidence, who owns it, and all that has happened to it.
+import calls
 import icons { Icon }
 import widgets/relative_time { RelativeTime }
 import ../../src/faults { FaultHeading }
 import ../../src/findings
+import ../../src/handoffs
 import ../../src/history
 import ./badges { SeverityBadge }
 import ./evidence_panel { EvidencePanel }
 import ./findings_list { FindingsList }
 import ./layout { Shell }
+import ./ownership_panel { OwnershipPanel }
 import ./report_forms { ReportDialog }
 import ./timeline { Timeline }
 
 view FaultScreen(number: Int) at "/faults/{number}" in Shell {
   live heading = await Server.faults.heading(number)
   live evidence = await Server.findings.of_fault(number)
+  live custody = await Server.handoffs.custody(number)
   live entries = await Server.history.list(number)
+  live decision = calls.deciding_on(@heading.standing)
 
   <title>"F-{number} {@heading.report.title}"</title>
   <Heading heading={@heading}/>
   <EvidencePanel number={number} evidence={@evidence}/>
   <div class="cards roomy">
     <div class="stack">
+      <OwnershipPanel custody={@custody} seen={@decision.seen}/>
       <FindingsList evidence={@evidence}/>
     </div>
     <Timeline number={number} entries={@entries}/>

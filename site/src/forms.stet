@@ -1,6 +1,7 @@
 // The parts that the forms share.
 import icons { Icon }
 import widgets/dialog
+import ../../src/model/texts { Reason }
 
 // An input and its label. If what's typed is refused, Stet puts the reason after the label, inside
 // the div.
@@ -37,4 +38,20 @@ pub view RemoveButton(name: Str, on.confirm) {
   >
     <Icon name={icons.trash}/>
   </button>
+}
+
+// Asks why, and closes once `on.decide` has succeeded.
+pub view ReasonDialog(title: Str, action: Str, label: Str = "Why?", on.decide: Reason, on.close, children: view()) {
+  fn decide(reason: Reason) {
+    await on.decide(reason)
+    await on.close()
+  }
+
+  <FormDialog title={title} on.close={on.close()}>
+    <form on.submit={await decide(form)}>
+      children()
+      <TextField label={label} name="reason" required/>
+      <FormButtons action={action} on.cancel={on.close()}/>
+    </form>
+  </FormDialog>
 }

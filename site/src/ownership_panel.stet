@@ -1,0 +1,55 @@
+// Who owns a fault, who has had it, and where it can go next.
+import calls { Seen }
+import icons { Icon }
+import ../../src/faults { Standing }
+import ../../src/handoffs { Custody, Offer }
+import ./forms { FormButtons, FormDialog, TextField }
+import ./orders { OrderButton }
+import ./turns { Turns }
+
+pub view OwnershipPanel(custody: Custody, seen: Seen<Standing>) {
+  var chosen: Offer? = none
+
+  <section class="card stack" aria-label="Ownership">
+    <h2>"Owned by {custody.owner_name}"</h2>
+    <Turns turns={custody.turns}/>
+    <h3 class="eyebrow">"Where the evidence points"</h3>
+    if custody.offers.is_empty() {
+      <p class="muted">"No other team owns a suspect."</p>
+    } else {
+      <ul class="list offers">
+        for offer in custody.offers {
+          <OfferRow offer={offer} may_hand_off={custody.may_hand_off} on.choose={@chosen = offer}/>
+        }
+      </ul>
+    }
+    <footer class="row">
+      if custody.may_order { <OrderButton custody={custody} seen={seen}/> }
+    </footer>
+  </section>
+  if @chosen is some(offer) { <HandoffDialog offer={offer} seen={seen} on.close={@chosen = none}/> }
+}
+
+view OfferRow(offer: Offer, may_hand_off: Bool, on.choose) {
+  <li>
+    <div>
+      <span class="offer"><strong>{offer.team_name}</strong> " owns {offer.suspects.join(", ")}"</span>
+      if offer.refusal is some(refusal) { <small>{refusal}</small> }
+    </div>
+    if offer.refusal is not none {
+      <Icon name={icons.lock} class="muted"/>
+    } else if may_hand_off {
+      <button on.click={on.choose()}>"Hand to {offer.team_name}"<Icon name={icons.arrow_right}/></button>
+    }
+  </li>
+}
+
+view HandoffDialog(offer: Offer, seen: Seen<Standing>, on.close) {
+  <FormDialog title="Hand this fault to {offer.team_name}?" on.close={on.close()}>
+    <form on.submit={await Server.handoffs.hand_off(seen, offer.team, form); on.close()}>
+      <p class="muted">"It can't come back to you without new evidence or the architect's order."</p>
+      <TextField label="A note for them (optional)" name="note"/>
+      <FormButtons action="Hand it over" on.cancel={on.close()}/>
+    </form>
+  </FormDialog>
+}
