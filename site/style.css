@@ -39,3 +39,5 @@ fieldset[name=code] { display: contents }
 .verdict { flex: 1 1 20rem; display: grid; gap: .4rem }
 .findings > li { align-items: start }
 .findings > li > div { display: grid; gap: .25rem }
+.set-aside .finding { filter: grayscale(1) }
+.set-aside :is(strong, p.typed) { color: var(--muted-foreground); text-decoration: line-through }

@@ -1,12 +1,15 @@
 // Recording how the signal looked after a component, and showing what that leaves suspect.
+import calls { Seen }
 import server/backend { Tx, User }
 import /share/diagnosis { Reading, Signal, Stretch }
 import ./account
+import ./faults
+import ./faults { Standing }
 import ./model/entry { Event }
 import ./model/evidence
 import ./model/evidence { Stage }
 import ./model/fault { Finding }
-import ./model/texts { Note }
+import ./model/texts { Note, Reason }
 import ./paths
 import ./paths { ListedComponent }
 import ./state { State }
@@ -18,6 +21,9 @@ pub data ListedFinding {
   note: Text,
   author: Text,
   at: Moment,
+  set_aside: Text?,  // why it no longer counts
+  is_contradicted: Bool,
+  may_set_aside: Bool,
 }
 
 pub data Evidence {
@@ -40,14 +46,17 @@ export query of_fault(user: User, db: State, number: Int) -> Evidence {
   }
 
   for index, finding in fault.findings {
-    Finding { component_name, signal, note, by, at, .. } = finding
+    reading = evidence.reading_of(finding, components)
     shown.findings.push(ListedFinding {
       index,
-      component_name,
-      signal,
-      note,
-      author: account.name_of(db, by),
-      at,
+      component_name: finding.component_name,
+      signal: finding.signal,
+      note: finding.note,
+      author: account.name_of(db, finding.by),
+      at: finding.at,
+      set_aside: finding.set_aside,
+      is_contradicted: reading is some(own) and shown.readings.any(other => own.contradicts(other)),
+      may_set_aside: viewer.actor.set_aside_refusal(finding, shown.stage is :contradictory) is none,
     })
   }
 
@@ -79,4 +88,28 @@ export mutation record(
   summary = "found the signal {signal.name} after {component_name}"
   event = Event { kind: if signal is :good { :found_good } else { :found_bad }, summary, note }
   db.save_fault(edit tx, number, fault, event)
+}
+
+export mutation set_aside(
+  edit db: State,
+  edit tx: Tx,
+  seen: Seen<Standing>,
+  index: Int,
+  reason: Reason,
+) {
+  viewer = db.writer(tx)
+  var fault = faults.as_seen(db, viewer, seen)
+  finding = fault.findings.get(index) else fail calls.not_found("There's no such finding.")
+  is_contradictory = evidence.is_contradictory(fault, db.components(viewer, fault))
+  if viewer.actor.set_aside_refusal(finding, is_contradictory) is some(refusal) {
+    fail calls.forbidden(refusal)
+  }
+
+  summary = "set aside “{finding.signal.name} after {finding.component_name}”"
+  fault.findings[index].set_aside = reason
+  db.save_fault(edit tx, seen.value.number, fault, Event {
+    kind: :set_aside,
+    summary,
+    note: reason,
+  })
 }

@@ -4,6 +4,7 @@ import time
 import server/backend { Now, Staff, Tx, User }
 import ./faults
 import ./faults { Standing }
+import ./model/actor { awaits_ruling }
 import ./model/entry { Event }
 import ./model/evidence
 import ./model/fault { Fault }
@@ -68,7 +69,7 @@ fn offers(db: State, viewer: Viewer, fault: Fault) -> List<Offer> {
 fn explain(obstacle: Obstacle, team_name: Str) -> Text {
   match obstacle {
     :already_theirs => "{team_name} already owns this fault."
-    :contradictory => "The findings contradict each other, so the architect has to rule first."
+    :contradictory => awaits_ruling
     :owns_no_suspect => "{team_name} owns none of the suspects."
     :no_new_evidence =>
       "{team_name} has had this fault. To go back, it needs new evidence or the architect's order."

@@ -95,3 +95,7 @@ pub fn Lab.order(self, who: TestClient, team: Str, number: Int = 1) {
 pub fn Lab.owner(self, number: Int = 1) -> Text {
   @ada.send(Server.handoffs.custody(number)).owner_name
 }
+
+pub fn Lab.set_aside(self, who: TestClient, index: Int, number: Int = 1) {
+  who.send(Server.findings.set_aside(@seen(number), index, "The probe was loose."))
+}

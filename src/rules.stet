@@ -35,7 +35,10 @@ pub State is saved_state.Stored {
     kept_reports = tx.keeps_rule("only the people on a fault edit its report", keeps_reports)
     proved require kept_reports
 
-    keeps_findings = all_edits(before, after, (was, now) => changes.keeps_findings(was, now, actor))
+    keeps_findings = all_edits(before, after, (was, now) => {
+      changes.keeps_findings(was, now, before.components_of(was), actor)
+    })
+
     kept_findings = tx.keeps_rule("a finding is never forged, changed or erased", keeps_findings)
     proved require kept_findings
 

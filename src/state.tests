@@ -141,3 +141,16 @@ test "every change of owner is on the record" {
   expect who_may(new_fault(), unrecorded).is_empty()
   expect who_may(handed(new_fault(), "radio"), unrecorded).is_empty()
 }
+
+fn first_set_aside(take fault: Fault) -> Fault {
+  fault.findings[0].set_aside = "It was wrong."
+  fault
+}
+
+test "a finding is set aside for good, by an architect, or by its author if there's no dispute" {
+  measured = found(new_fault(), "ray", :good, "encoder")
+  disputed = found(measured, "bo", :bad, "encoder")
+  expect who_may(measured, first_set_aside(measured)) == ["ada", "ray"]
+  expect who_may(disputed, first_set_aside(disputed)) == ["ada"]
+  expect who_may(first_set_aside(measured), measured).is_empty()
+}

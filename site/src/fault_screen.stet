@@ -27,7 +27,7 @@ view FaultScreen(number: Int) at "/faults/{number}" in Shell {
   <div class="cards roomy">
     <div class="stack">
       <OwnershipPanel custody={@custody} seen={@decision.seen}/>
-      <FindingsList evidence={@evidence}/>
+      <FindingsList evidence={@evidence} seen={@decision.seen}/>
     </div>
     <Timeline number={number} entries={@entries}/>
   </div>

@@ -41,7 +41,14 @@ pub view RemoveButton(name: Str, on.confirm) {
 }
 
 // Asks why, and closes once `on.decide` has succeeded.
-pub view ReasonDialog(title: Str, action: Str, label: Str = "Why?", on.decide: Reason, on.close, children: view()) {
+pub view ReasonDialog(
+  title: Str,
+  action: Str,
+  label: Str = "Why?",
+  on.decide: Reason,
+  on.close,
+  children: view(),
+) {
   fn decide(reason: Reason) {
     await on.decide(reason)
     await on.close()

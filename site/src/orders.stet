@@ -11,7 +11,14 @@ pub view OrderButton(custody: Custody, seen: Seen<Standing>) {
   var is_ordering = false
   var team = ""
 
-  <button on.click={@team = ""; @is_ordering = true}><Icon name={icons.gavel}/>"Order a move"</button>
+  <button
+    on.click={
+      @team = ""
+      @is_ordering = true
+    }
+  >
+    <Icon name={icons.gavel}/>"Order a move"
+  </button>
   if @is_ordering {
     <ReasonDialog
       title="Order this fault to another team"
@@ -23,7 +30,9 @@ pub view OrderButton(custody: Custody, seen: Seen<Standing>) {
         "Send it to"
         <select value={edit @team} required>
           <option value="">"Choose a team"</option>
-          for choice in (@all_teams else []) if choice.id != custody.owner { <option value={choice.id}>{choice.name}</option> }
+          for choice in (@all_teams else []) if choice.id != custody.owner {
+            <option value={choice.id}>{choice.name}</option>
+          }
         </select>
       </label>
     </ReasonDialog>

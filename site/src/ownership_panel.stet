@@ -27,27 +27,40 @@ pub view OwnershipPanel(custody: Custody, seen: Seen<Standing>) {
       if custody.may_order { <OrderButton custody={custody} seen={seen}/> }
     </footer>
   </section>
-  if @chosen is some(offer) { <HandoffDialog offer={offer} seen={seen} on.close={@chosen = none}/> }
+  if @chosen is some(offer) {
+    <HandoffDialog offer={offer} seen={seen} on.close={@chosen = none}/>
+  }
 }
 
 view OfferRow(offer: Offer, may_hand_off: Bool, on.choose) {
   <li>
     <div>
-      <span class="offer"><strong>{offer.team_name}</strong> " owns {offer.suspects.join(", ")}"</span>
+      <span class="offer">
+        <strong>{offer.team_name}</strong> " owns {offer.suspects.join(", ")}"
+      </span>
       if offer.refusal is some(refusal) { <small>{refusal}</small> }
     </div>
     if offer.refusal is not none {
       <Icon name={icons.lock} class="muted"/>
     } else if may_hand_off {
-      <button on.click={on.choose()}>"Hand to {offer.team_name}"<Icon name={icons.arrow_right}/></button>
+      <button on.click={on.choose()}>
+        "Hand to {offer.team_name}"<Icon name={icons.arrow_right}/>
+      </button>
     }
   </li>
 }
 
 view HandoffDialog(offer: Offer, seen: Seen<Standing>, on.close) {
   <FormDialog title="Hand this fault to {offer.team_name}?" on.close={on.close()}>
-    <form on.submit={await Server.handoffs.hand_off(seen, offer.team, form); on.close()}>
-      <p class="muted">"It can't come back to you without new evidence or the architect's order."</p>
+    <form
+      on.submit={
+        await Server.handoffs.hand_off(seen, offer.team, form)
+        on.close()
+      }
+    >
+      <p class="muted">
+        "It can't come back to you without new evidence or the architect's order."
+      </p>
       <TextField label="A note for them (optional)" name="note"/>
       <FormButtons action="Hand it over" on.cancel={on.close()}/>
     </form>

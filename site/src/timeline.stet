@@ -49,6 +49,7 @@ table icon_for(kind: EntryKind) -> icons.Drawing {
   :commented  => icons.message_square
   :found_good => icons.check
   :found_bad  => icons.x
+  :set_aside  => icons.eraser
   :handed_off => icons.arrow_right
   :ordered    => icons.gavel
 }

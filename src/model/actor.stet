@@ -1,5 +1,5 @@
 // Who may do what to a fault.
-import ./fault { Fault }
+import ./fault { Fault, Finding }
 
 // All that the rules need to know about the person who is acting. `team` is a team's id.
 pub data Actor { id: Text, team: Text?, is_architect: Bool }
@@ -10,4 +10,18 @@ pub fn Actor.owns(self, fault: Fault) -> Bool { @team == fault.owner }
 
 pub fn Actor.may_edit_report(self, fault: Fault) -> Bool {
   @is_architect or @owns(fault) or @id == fault.opened_by
+}
+
+pub const awaits_ruling = "The findings contradict each other, so the architect has to rule first."
+
+// Why they may not set this finding aside, or none if they may.
+pub fn Actor.set_aside_refusal(self, finding: Finding, is_contradictory: Bool) -> Text? {
+  if finding.set_aside is not none { return "That finding has already been set aside." }
+  if @is_architect { return none }
+  if is_contradictory { return awaits_ruling }
+  if finding.by != @id {
+    return "Only its author or an architect can set a finding aside."
+  }
+
+  none
 }

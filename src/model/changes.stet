@@ -1,6 +1,7 @@
 // How a fault may change. rules.stet holds every change to these, whichever mutation made it.
 import ./actor { Actor }
-import ./fault { Fault }
+import ./evidence
+import ./fault { Fault, Finding }
 import ./ownership
 import ./signal_path { Component }
 
@@ -16,11 +17,21 @@ pub fn keeps_report(was: Fault, now: Fault, actor: Actor) -> Bool {
     and (now.report == was.report or actor.may_edit_report(was))
 }
 
-pub fn keeps_findings(was: Fault, now: Fault, actor: Actor) -> Bool {
-  count = was.findings.size
-  now.findings.size >= count
-    and now.findings[..count] == was.findings
-    and now.findings[count..].all(finding => finding.by == actor.id)
+pub fn keeps_findings(was: Fault, now: Fault, components: [Component], actor: Actor) -> Bool {
+  if now.findings.size < was.findings.size { return false }
+  is_contradictory = evidence.is_contradictory(was, components)
+  for i, finding in now.findings {
+    if not keeps_finding(was.findings.get(i), finding, is_contradictory, actor) { return false }
+  }
+
+  true
+}
+
+// A new finding is in its author's name, and all that can happen to it later is to be set aside.
+fn keeps_finding(earlier: Finding?, now: Finding, is_contradictory: Bool, actor: Actor) -> Bool {
+  was = earlier else return now.by == actor.id
+  may_set_aside = actor.is_architect or (was.by == actor.id and not is_contradictory)
+  now == was or (may_set_aside and Finding { ..now, set_aside: none } == was)
 }
 
 pub fn follows_evidence(was: Fault, now: Fault, components: [Component], actor: Actor) -> Bool {

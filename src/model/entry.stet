@@ -1,7 +1,15 @@
 // One line of a fault's history.
 import ./texts { Note }
 
-pub type EntryKind = opened | edited | commented | found_good | found_bad | handed_off | ordered
+pub type EntryKind =
+  | opened
+  | edited
+  | commented
+  | found_good
+  | found_bad
+  | set_aside
+  | handed_off
+  | ordered
 
 // `summary` follows its author's name, as in "handed it to Radio". It's saved as words, so that it
 // still says what happened after a team or a component has been renamed or removed.

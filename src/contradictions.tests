@@ -1,0 +1,87 @@
+// Findings that turn out to be wrong, and those that contradict each other.
+import test_tabs { css }
+import server/scenarios
+import ./findings
+import ./lab { Lab }
+import ./main { play }
+
+with scenarios
+
+// The second and third findings contradict each other, and the first is beyond doubt.
+fn lab_in_dispute() -> Lab {
+  lab = Lab()
+  lab.open(lab.bo)
+  lab.record(lab.ray, :bad, "Mixer")
+  lab.record(lab.bo, :good, "Fronthaul")
+  lab.record(lab.tia, :bad, "Encoder")
+  lab
+}
+
+test "an engineer can set aside their own finding, once, and nobody else's" {
+  play(() => {
+    lab = Lab()
+    lab.open(lab.bo)
+    lab.record(lab.ray, :bad, "Scheduler")
+    expect not lab.bo.send(Server.findings.of_fault(1)).findings[0].may_set_aside
+    expect lab.set_aside(lab.bo, 0) fails e
+      and e.message == "Only its author or an architect can set a finding aside."
+    lab.set_aside(lab.ray, 0)
+    expect lab.suspects().size == 5
+    expect lab.set_aside(lab.ada, 0) fails e and e.message.contains("already been set aside")
+    for index in [-1, 1] {
+      expect lab.set_aside(lab.ada, index) fails e and e.kind is :not_found
+    }
+  })
+}
+
+test "while findings contradict each other, only the architect can move things on" {
+  play(() => {
+    lab = lab_in_dispute()
+    expect lab.suspects().is_empty() and lab.owner() == "Baseband"
+    expect lab.hand_off(lab.bo, "Radio") fails e and e.message.contains("the architect has to rule")
+    expect lab.set_aside(lab.bo, 1) fails e and e.message.contains("the architect has to rule")
+    lab.order(lab.ada, "Transport")
+  })
+}
+
+test "the architect sees which findings conflict, and settles it" with test_tabs {
+  play(() => {
+    lab = lab_in_dispute()
+    tab = lab.ada.open_tab("/faults/1")
+    expect tab.is_visible("The findings contradict each other") and tab.count(css(".suspect")) == 0
+    expect tab.texts(css(".in-conflict .finding")) == ["Bad after Encoder", "Good after Fronthaul"]
+    expect tab.texts(css("li:has(.wire-disputed) strong")) == ["Encoder", "Fronthaul"]
+
+    tab.click("Set aside tia's “bad after Encoder”")
+    tab.type("Why?", "The probe was loose.")
+    tab.click("Set it aside")
+    expect tab.is_visible("Set aside: The probe was loose.") and tab.count(css(".in-conflict")) == 0
+    expect tab.texts(css(".suspect strong")) == ["Mixer"]
+    lab.hand_off(lab.bo, "Radio")
+  })
+}
+
+test "a finding that's set aside isn't new evidence, and nor is recording an old one again" {
+  play(() => {
+    lab = Lab()
+    lab.open(lab.bo)
+    lab.record(lab.tia, :bad, "Mixer")
+    lab.set_aside(lab.tia, 0)
+    lab.hand_off(lab.bo, "Transport")
+    lab.record(lab.tia, :bad, "Mixer")
+    lab.record(lab.tia, :bad, "Encoder")
+    lab.set_aside(lab.tia, 2)
+    expect lab.hand_off(lab.tia, "Baseband") fails e and e.message.contains("needs new evidence")
+  })
+}
+
+test "a fault that was moved during a dispute can go back on any fresh finding" {
+  play(() => {
+    lab = lab_in_dispute()
+    lab.order(lab.ada, "Transport")
+    lab.set_aside(lab.ada, 1)
+    expect lab.hand_off(lab.tia, "Baseband") fails e and e.message.contains("needs new evidence")
+    lab.record(lab.tia, :bad, "Fronthaul")
+    lab.hand_off(lab.tia, "Baseband")
+  })
+}
