@@ -70,9 +70,12 @@ pub fn State.count_on_path(self, _viewer: Viewer, path: Str) -> Int {
 
 pub fn State.all_faults(self, _viewer: Viewer) -> List<(Int, Fault)> { @faults.all().to_list() }
 
-pub fn State.has_had_faults(self, _viewer: Viewer, team: Str) -> Bool {
-  @faults.count_by(it => it.owner, team) > 0
-    or @faults.all().values().any(fault => fault.handoffs.any(handoff => handoff.from == team))
+// Whether any fault names this team, as an owner or on the path that it was closed with.
+pub fn State.is_on_record(self, _viewer: Viewer, team: Str) -> Bool {
+  @faults.count_by(it => it.owner, team) > 0 or @faults.all().values().any(fault => {
+    fault.handoffs.any(handoff => handoff.from == team)
+      or @components_of(fault).any(component => component.team == team)
+  })
 }
 
 pub fn State.history_of(self, _viewer: Viewer, number: Int) -> List<Entry> {
@@ -83,8 +86,9 @@ pub fn State.components(self, _viewer: Viewer, fault: Fault) -> List<Component> 
   @components_of(fault)
 }
 
+// An open fault follows its path as that is now.
 fn State.components_of(self, fault: Fault) -> List<Component> {
-  @paths.get(fault.path)?.components else []
+  fault.closure?.components else @paths.get(fault.path)?.components else []
 }
 
 pub fn State.faults_on_path(self, _viewer: Viewer, path: Str) -> List<(Int, Fault)> {

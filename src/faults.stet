@@ -27,6 +27,12 @@ pub fn as_seen(db: State, viewer: Viewer, seen: Seen<Standing>) -> Fault {
   fault
 }
 
+pub fn check_open(fault: Fault) {
+  if not fault.is_open() {
+    fail calls.invalid("This fault has been closed. Reopen it first.")
+  }
+}
+
 pub data FaultHeading {
   number: Int,
   standing: Standing,
@@ -34,12 +40,16 @@ pub data FaultHeading {
   path_name: Text,
   opened_by: Text,
   opened_at: Moment,
+  is_open: Bool,
   may_edit: Bool,
+  may_close: Bool,
+  causes: List<Component>,  // those that the viewer may blame
 }
 
 export query heading(user: User, db: State, number: Int) -> FaultHeading {
   viewer = db.viewer(user)
   fault = db.fault(viewer, number)
+  (actor, components) = (viewer.actor, db.components(viewer, fault))
   FaultHeading {
     number,
     standing: standing(db, viewer, number, fault),
@@ -47,7 +57,10 @@ export query heading(user: User, db: State, number: Int) -> FaultHeading {
     path_name: db.path(viewer, fault.path).name,
     opened_by: account.name_of(db, fault.opened_by),
     opened_at: fault.opened_at,
-    may_edit: viewer.actor.may_edit_report(fault),
+    is_open: fault.is_open(),
+    may_edit: actor.may_edit_report(fault),
+    may_close: fault.is_open() and actor.close_refusal(fault, components, none) is none,
+    causes: components.filter(it => actor.close_refusal(fault, components, it) is none),
   }
 }
 
@@ -72,7 +85,15 @@ export mutation open(
   }
 
   number = db.next_fault_number()
-  fault = Fault { path, report, opened_by: tx.user_id, opened_at: tx.now, owner }
+  fault = Fault {
+    path,
+    report,
+    opened_by: tx.user_id,
+    opened_at: tx.now,
+    owner,
+    turn_began: tx.now,
+  }
+
   db.add_fault(edit tx, number, fault, event)
   number
 }

@@ -55,7 +55,8 @@ test "a fault's path and team can't be removed" {
     lab = Lab()
     field = lab.ada.send(Server.teams.add("Field support"))
     _ = lab.ada.send(Server.faults.open(lab.path, report(), field))
-    expect lab.ada.send(Server.teams.remove(field)) fails e and e.message.contains("has had faults")
+    expect lab.ada.send(Server.teams.remove(field)) fails e
+      and e.message.contains("is on a fault's record")
     expect lab.ada.send(Server.paths.remove(lab.path)) fails e and e.message.contains("has faults")
   })
 }

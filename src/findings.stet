@@ -5,10 +5,13 @@ import /share/diagnosis { Reading, Signal, Stretch }
 import ./account
 import ./faults
 import ./faults { Standing }
+import ./model/actor { Actor }
+import ./model/changes
 import ./model/entry { Event }
 import ./model/evidence
 import ./model/evidence { Stage }
-import ./model/fault { Finding }
+import ./model/fault { Fault, Finding }
+import ./model/signal_path { Component }
 import ./model/texts { Note, Reason }
 import ./paths
 import ./paths { ListedComponent }
@@ -31,6 +34,7 @@ pub data Evidence {
   components: List<ListedComponent>,
   readings: List<Reading>,
   suspects: Stretch,
+  cause: Component?,
   findings: List<ListedFinding> = [],
 }
 
@@ -43,6 +47,7 @@ export query of_fault(user: User, db: State, number: Int) -> Evidence {
     components: components.map(component => paths.listed_component(db, viewer, component)),
     readings: evidence.readings(fault, components),
     suspects: evidence.stretch(fault, components),
+    cause: fault.closure?.cause,
   }
 
   for index, finding in fault.findings {
@@ -54,9 +59,14 @@ export query of_fault(user: User, db: State, number: Int) -> Evidence {
       note: finding.note,
       author: account.name_of(db, finding.by),
       at: finding.at,
-      set_aside: finding.set_aside,
+      set_aside: if reading is none {
+        finding.set_aside else "Its component has been removed."
+      } else {
+        none
+      },
       is_contradicted: reading is some(own) and shown.readings.any(other => own.contradicts(other)),
-      may_set_aside: viewer.actor.set_aside_refusal(finding, shown.stage is :contradictory) is none,
+      may_set_aside: fault.is_open()
+        and viewer.actor.set_aside_refusal(finding, shown.stage is :contradictory) is none,
     })
   }
 
@@ -74,6 +84,7 @@ export mutation record(
 ) {
   viewer = db.writer(tx)
   var fault = db.fault(viewer, number)
+  faults.check_open(fault)
   components = db.components(viewer, fault)
   component_name = components[paths.find_component(components, component)].name
   fault.findings.push(Finding {
@@ -98,18 +109,34 @@ export mutation set_aside(
   reason: Reason,
 ) {
   viewer = db.writer(tx)
-  var fault = faults.as_seen(db, viewer, seen)
+  fault = faults.as_seen(db, viewer, seen)
+  faults.check_open(fault)
   finding = fault.findings.get(index) else fail calls.not_found("There's no such finding.")
-  is_contradictory = evidence.is_contradictory(fault, db.components(viewer, fault))
-  if viewer.actor.set_aside_refusal(finding, is_contradictory) is some(refusal) {
-    fail calls.forbidden(refusal)
-  }
-
+  changed = with_set_aside(fault, db.components(viewer, fault), viewer.actor, index, reason)
   summary = "set aside “{finding.signal.name} after {finding.component_name}”"
-  fault.findings[index].set_aside = reason
-  db.save_fault(edit tx, seen.value.number, fault, Event {
+  db.save_fault(edit tx, seen.value.number, changed, Event {
     kind: :set_aside,
     summary,
     note: reason,
   })
+}
+
+fn with_set_aside(
+  fault: Fault,
+  components: [Component],
+  actor: Actor,
+  index: Size,
+  reason: Reason,
+) -> Fault {
+  require index < fault.findings.size
+  claim if succeeds { changes.keeps_findings(fault, result, components, actor) }
+
+  is_contradictory = evidence.is_contradictory(fault, components)
+  if actor.set_aside_refusal(fault.findings[index], is_contradictory) is some(refusal) {
+    fail calls.forbidden(refusal)
+  }
+
+  var changed = copy fault
+  changed.findings[index].set_aside = reason
+  changed
 }

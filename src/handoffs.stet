@@ -24,6 +24,7 @@ pub data Custody {
   owner_name: Text,
   turns: List<Turn>,  // oldest first
   offers: List<Offer>,
+  is_open: Bool,
   may_hand_off: Bool,
   may_order: Bool,
 }
@@ -36,20 +37,19 @@ export query custody(user: User, db: State, now: Now, number: Int) -> Custody {
     owner_name: db.team_name(viewer, fault.owner),
     turns: turns(db, viewer, fault, now),
     offers: offers(db, viewer, fault),
+    is_open: fault.is_open(),
     may_hand_off: viewer.actor.owns(fault),
     may_order: viewer.actor.is_architect,
   }
 }
 
-fn turns(db: State, viewer: Viewer, fault: Fault, until: Moment) -> List<Turn> {
-  var found = List<Turn>(), since = fault.opened_at
-  for handoff in fault.handoffs {
-    found.push(Turn { team_name: db.team_name(viewer, handoff.from), length: handoff.at - since })
-    since = handoff.at
-  }
+fn turns(db: State, viewer: Viewer, fault: Fault, now: Moment) -> List<Turn> {
+  earlier = fault.handoffs.map(handoff => Turn {
+    team_name: db.team_name(viewer, handoff.from),
+    length: handoff.at - handoff.turn_began,
+  })
 
-  found.push(Turn { team_name: db.team_name(viewer, fault.owner), length: until - since })
-  found
+  earlier + [Turn { team_name: db.team_name(viewer, fault.owner), length: fault.held_for(now) }]
 }
 
 fn offers(db: State, viewer: Viewer, fault: Fault) -> List<Offer> {
@@ -85,6 +85,7 @@ export mutation hand_off(
 ) {
   viewer = db.writer(tx)
   fault = faults.as_seen(db, viewer, seen)
+  faults.check_open(fault)
   (owner_name, team_name) = (db.team_name(viewer, fault.owner), db.team_name(viewer, team))
   if not viewer.actor.owns(fault) {
     fail calls.forbidden("{owner_name} owns this fault, so only they can hand it off.")
@@ -109,6 +110,7 @@ export mutation order(
 ) {
   viewer = db.writer(tx)
   fault = faults.as_seen(db, viewer, seen)
+  faults.check_open(fault)
   (owner_name, team_name) = (db.team_name(viewer, fault.owner), db.team_name(viewer, team))
   if team == fault.owner { fail calls.invalid(explain(:already_theirs, team_name)) }
 
@@ -124,5 +126,6 @@ export mutation order(
 fn moved(db: State, viewer: Viewer, take fault: Fault, team: Str, at: Moment) -> Fault {
   fault.handoffs.push(ownership.departure(fault, db.components(viewer, fault), at))
   fault.owner = team
+  fault.turn_began = at
   fault
 }

@@ -80,7 +80,7 @@ test "a team that once had a fault stays on the record" {
     lab.order(lab.ada, "Field")
     lab.order(lab.ada, "Radio")
     expect lab.ada.send(Server.teams.remove(lab.id("Field"))) fails e
-      and e.message.contains("has had faults")
+      and e.message.contains("is on a fault's record")
   })
 }
 

@@ -2,6 +2,7 @@
 import calls { Seen }
 import server/scenarios { TestClient }
 import /share/diagnosis { Signal }
+import ./closing
 import ./faults { Standing }
 import ./findings
 import ./handoffs
@@ -98,4 +99,8 @@ pub fn Lab.owner(self, number: Int = 1) -> Text {
 
 pub fn Lab.set_aside(self, who: TestClient, index: Int, number: Int = 1) {
   who.send(Server.findings.set_aside(@seen(number), index, "The probe was loose."))
+}
+
+pub fn Lab.close(self, who: TestClient, cause: Str?, number: Int = 1) {
+  who.send(Server.closing.close(@seen(number), cause.map(name => @id(name)), "It's fixed."))
 }

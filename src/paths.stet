@@ -132,7 +132,8 @@ export mutation remove_component(_: Staff, edit db: State, edit tx: Tx, path_id:
 // Without its component, a finding would silently stop counting.
 fn check_no_findings(db: State, viewer: Viewer, path_id: Str, component: Str) {
   for (number, fault) in db.faults_on_path(viewer, path_id) {
-    if fault.findings.any(it => it.component == component and it.set_aside is none) {
+    if fault.is_open()
+        and fault.findings.any(it => it.component == component and it.set_aside is none) {
       fail calls.invalid(
         "F-{number} has a finding after this component. Set that aside, or close the fault."
       )

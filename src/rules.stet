@@ -56,6 +56,18 @@ pub State is saved_state.Stored {
     kept_handoffs = tx.keeps_rule("every change of owner is on the record", records_handoffs)
     proved require kept_handoffs
 
+    closes_fairly = all_edits(before, after, (was, now) => {
+      changes.closes_fairly(was, now, before.components_of(was), actor)
+    })
+
+    kept_blame =
+      tx.keeps_rule("only a suspect is blamed, by its own team or an architect", closes_fairly)
+    proved require kept_blame
+
+    rests = all_edits(before, after, changes.rests_while_closed)
+    kept_closed = tx.keeps_rule("a closed fault takes no findings, and doesn't move", rests)
+    proved require kept_closed
+
     is_on_record = history.all_old_rows(before.history, _ => false)
       and history.all_new_values(
         before.history,

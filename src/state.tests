@@ -2,11 +2,18 @@
 // rule were weakened or removed.
 import /share/diagnosis { Signal }
 import ./lab { report }
-import ./model/fault { Finding }
+import ./model/fault { Closure, Finding }
 import ./model/ownership
 
 fn new_fault(opened_by: Str = "bo", owner: Str = "baseband") -> Fault {
-  Fault { path: "down", report: report(), opened_by, opened_at: Moment.epoch(), owner }
+  Fault {
+    path: "down",
+    report: report(),
+    opened_by,
+    opened_at: Moment.epoch(),
+    owner,
+    turn_began: Moment.epoch(),
+  }
 }
 
 // Ada is the architect. Bo's team owns the encoder, and Ray's owns the mixer that follows it.
@@ -153,4 +160,35 @@ test "a finding is set aside for good, by an architect, or by its author if ther
   expect who_may(measured, first_set_aside(measured)) == ["ada", "ray"]
   expect who_may(disputed, first_set_aside(disputed)) == ["ada"]
   expect who_may(first_set_aside(measured), measured).is_empty()
+}
+
+fn closed(take fault: Fault, cause: Str = "") -> Fault {
+  components = state_with(fault).components_of(fault)
+  fault.closure = Closure {
+    cause: components.first_where(it => it.id == cause),
+    components,
+    at: Moment.epoch(),
+  }
+
+  fault
+}
+
+fn who_may_close(fault: Fault, cause: Str = "") -> List<Text> {
+  who_may(fault, closed(fault, cause))
+}
+
+test "only a suspect is blamed, by its own team or an architect" {
+  expect who_may_close(new_fault(), each("", "encoder")) == ["ada", "bo"]
+  expect who_may_close(new_fault(), "mixer") == ["ada"]
+
+  cleared = found(new_fault(), "bo", :good, "encoder")
+  expect who_may_close(cleared, "encoder").is_empty()
+  expect who_may_close(found(cleared, "ray", :bad, "encoder")) == ["ada"]
+}
+
+test "a closed fault takes no findings, and doesn't move" {
+  fault = closed(new_fault())
+  expect who_may(fault, found(fault, "ada", :good, "encoder")).is_empty()
+  expect who_may_hand(fault, "radio").is_empty() and who_may_close(fault, "mixer").is_empty()
+  expect who_may(fault, new_fault()) == ["ada", "bo", "ray"]
 }

@@ -61,8 +61,8 @@ export mutation remove(_: Staff, edit db: State, edit tx: Tx, id: Text) {
     fail calls.invalid("Give this team's components to another team first.")
   }
 
-  if db.has_had_faults(viewer, id) {
-    fail calls.invalid("This team has had faults, so it stays on the record. You can rename it.")
+  if db.is_on_record(viewer, id) {
+    fail calls.invalid("This team is on a fault's record, so it has to stay. You can rename it.")
   }
 
   db.remove_team(id)

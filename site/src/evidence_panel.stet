@@ -17,12 +17,14 @@ pub view EvidencePanel(number: Int, evidence: Evidence) {
           <StageBadge stage={evidence.stage}/> " " <span class="advice">{advice(evidence)}</span>
         </p>
       </div>
-      <button
-        class="primary end"
-        on.click={@probed = suggestion(evidence)?.id else evidence.components.first()?.id}
-      >
-        <Icon name={icons.activity}/>"Record a finding"
-      </button>
+      if evidence.stage is not :closed {
+        <button
+          class="primary end"
+          on.click={@probed = suggestion(evidence)?.id else evidence.components.first()?.id}
+        >
+          <Icon name={icons.activity}/>"Record a finding"
+        </button>
+      }
     </header>
     <SignalChain evidence={evidence} on.probe={@probed = value}/>
   </section>
@@ -46,10 +48,16 @@ fn verdict(evidence: Evidence) -> Text {
     :narrowing | :pinpointed => "Down to {describe(evidence.suspects, evidence.components)}"
     :all_clear => "The signal is good at the end of the path"
     :contradictory => "The findings contradict each other"
+    :closed => if evidence.cause is some(cause) {
+      "The cause was {cause.name}"
+    } else {
+      "No cause was found"
+    }
   }
 }
 
 fn advice(evidence: Evidence) -> Text {
+  if evidence.stage is :closed { return "This is the path as it was then." }
   if suggestion(evidence) is some(component) {
     return "Measure after {component.details.name} next, to halve the suspects."
   }

@@ -1,12 +1,13 @@
 // One fault: its evidence, who owns it, and all that has happened to it.
-import calls
+import calls { Seen }
 import icons { Icon }
 import widgets/relative_time { RelativeTime }
-import ../../src/faults { FaultHeading }
+import ../../src/faults { FaultHeading, Standing }
 import ../../src/findings
 import ../../src/handoffs
 import ../../src/history
 import ./badges { SeverityBadge }
+import ./closing_dialogs { CloseDialog, ReopenDialog }
 import ./evidence_panel { EvidencePanel }
 import ./findings_list { FindingsList }
 import ./layout { Shell }
@@ -22,7 +23,7 @@ view FaultScreen(number: Int) at "/faults/{number}" in Shell {
   live decision = calls.deciding_on(@heading.standing)
 
   <title>"F-{number} {@heading.report.title}"</title>
-  <Heading heading={@heading}/>
+  <Heading heading={@heading} seen={@decision.seen}/>
   <EvidencePanel number={number} evidence={@evidence}/>
   <div class="cards roomy">
     <div class="stack">
@@ -33,9 +34,11 @@ view FaultScreen(number: Int) at "/faults/{number}" in Shell {
   </div>
 }
 
-view Heading(heading: FaultHeading) {
+type Form = report | close | reopen
+
+view Heading(heading: FaultHeading, seen: Seen<Standing>) {
   live report = heading.report
-  var is_editing = false
+  var open_form: Form? = none
 
   <header>
     <hgroup>
@@ -46,14 +49,28 @@ view Heading(heading: FaultHeading) {
         <RelativeTime at={heading.opened_at} is_past={true}/>
       </p>
     </hgroup>
-    if heading.may_edit {
-      <button class="ghost" on.click={@is_editing = true}>
-        <Icon name={icons.pencil}/>"Edit the report"
-      </button>
-    }
+    <div class="row">
+      if heading.may_edit {
+        <button class="ghost" on.click={@open_form = :report}>
+          <Icon name={icons.pencil}/>"Edit the report"
+        </button>
+      }
+      if heading.may_close {
+        <button on.click={@open_form = :close}>
+          <Icon name={icons.check_check}/>"Close the fault"
+        </button>
+      }
+      if not heading.is_open {
+        <button on.click={@open_form = :reopen}><Icon name={icons.rotate_ccw}/>"Reopen"</button>
+      }
+    </div>
   </header>
   if not @report.description.is_blank() { <p class="typed">{@report.description}</p> }
-  if @is_editing {
-    <ReportDialog heading={heading} on.close={@is_editing = false}/>
+  if @open_form is some(shown) {
+    match shown {
+      :report => <ReportDialog heading={heading} on.close={@open_form = none}/>
+      :close => <CloseDialog causes={heading.causes} seen={seen} on.close={@open_form = none}/>
+      :reopen => <ReopenDialog seen={seen} on.close={@open_form = none}/>
+    }
   }
 }

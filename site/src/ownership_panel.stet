@@ -8,25 +8,37 @@ import ./orders { OrderButton }
 import ./turns { Turns }
 
 pub view OwnershipPanel(custody: Custody, seen: Seen<Standing>) {
+  <section class="card stack" aria-label="Ownership">
+    <h2>
+      if custody.is_open {
+        "Owned by {custody.owner_name}"
+      } else {
+        "Last owned by {custody.owner_name}"
+      }
+    </h2>
+    <Turns turns={custody.turns}/>
+    if custody.is_open {
+      <Offers custody={custody} seen={seen}/>
+      <div class="row">
+        if custody.may_order { <OrderButton custody={custody} seen={seen}/> }
+      </div>
+    }
+  </section>
+}
+
+view Offers(custody: Custody, seen: Seen<Standing>) {
   var chosen: Offer? = none
 
-  <section class="card stack" aria-label="Ownership">
-    <h2>"Owned by {custody.owner_name}"</h2>
-    <Turns turns={custody.turns}/>
-    <h3 class="eyebrow">"Where the evidence points"</h3>
-    if custody.offers.is_empty() {
-      <p class="muted">"No other team owns a suspect."</p>
-    } else {
-      <ul class="list offers">
-        for offer in custody.offers {
-          <OfferRow offer={offer} may_hand_off={custody.may_hand_off} on.choose={@chosen = offer}/>
-        }
-      </ul>
-    }
-    <footer class="row">
-      if custody.may_order { <OrderButton custody={custody} seen={seen}/> }
-    </footer>
-  </section>
+  <h3 class="eyebrow">"Where the evidence points"</h3>
+  if custody.offers.is_empty() {
+    <p class="muted">"No other team owns a suspect."</p>
+  } else {
+    <ul class="list offers">
+      for offer in custody.offers {
+        <OfferRow offer={offer} may_hand_off={custody.may_hand_off} on.choose={@chosen = offer}/>
+      }
+    </ul>
+  }
   if @chosen is some(offer) {
     <HandoffDialog offer={offer} seen={seen} on.close={@chosen = none}/>
   }

@@ -7,6 +7,8 @@
 .block small { font-size: .7rem }
 .suspect .block { border: 2px solid var(--warning-mark); background: var(--warning-soft); color: var(--foreground) }
 .tag { position: absolute; inset-block-start: -.6rem; justify-self: center; padding: .15rem .45rem; border-radius: 1rem; background: var(--warning); color: var(--card); font-size: .62rem; font-weight: 700; letter-spacing: .04em; text-transform: uppercase }
+.cause .block { border: 2px solid var(--destructive); background: var(--destructive-soft); color: var(--foreground) }
+.cause .tag { background: var(--destructive) }
 
 .wire { --tone: var(--input); position: relative; display: grid; place-items: center }
 .wire::before { content: ""; position: absolute; inset-inline: 0; border: 0 solid var(--tone); border-block-start-width: 3px }

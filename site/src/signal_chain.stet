@@ -36,12 +36,16 @@ fn inferred(readings: [Reading], position: Size) -> Look {
 }
 
 pub view SignalChain(evidence: Evidence, on.probe: Text) {
+  live is_open = evidence.stage is not :closed
+
   <ol class="chain" aria-label="Signal path">
     for position, component in evidence.components {
-      is_suspect = evidence.suspects.has(position)
-      <li class.suspect={is_suspect}>
+      is_suspect = @is_open and evidence.suspects.has(position)
+      is_cause = evidence.cause?.id == component.id
+      <li class.suspect={is_suspect} class.cause={is_cause}>
         <div class="block">
           if is_suspect { <span class="tag">"Suspect"</span> }
+          if is_cause { <span class="tag">"Cause"</span> }
           <strong>{component.details.name}</strong>
           <small>{component.team_name}</small>
         </div>
@@ -49,7 +53,8 @@ pub view SignalChain(evidence: Evidence, on.probe: Text) {
           <Probe
             component={component}
             look={measured(evidence.readings, position)}
-            is_suggested={evidence.suspects.midpoint() == position}
+            disabled={not @is_open}
+            is_suggested={@is_open and evidence.suspects.midpoint() == position}
             on.click={on.probe(component.id)}
           />
         </div>

@@ -52,4 +52,6 @@ table icon_for(kind: EntryKind) -> icons.Drawing {
   :set_aside  => icons.eraser
   :handed_off => icons.arrow_right
   :ordered    => icons.gavel
+  :closed     => icons.check_check
+  :reopened   => icons.rotate_ccw
 }

@@ -1,5 +1,7 @@
 // Who may do what to a fault.
+import ./evidence
 import ./fault { Fault, Finding }
+import ./signal_path { Component }
 
 // All that the rules need to know about the person who is acting. `team` is a team's id.
 pub data Actor { id: Text, team: Text?, is_architect: Bool }
@@ -21,6 +23,30 @@ pub fn Actor.set_aside_refusal(self, finding: Finding, is_contradictory: Bool) -
   if is_contradictory { return awaits_ruling }
   if finding.by != @id {
     return "Only its author or an architect can set a finding aside."
+  }
+
+  none
+}
+
+// Why they may not close this fault with this cause, or none if they may.
+pub fn Actor.close_refusal(
+  self,
+  fault: Fault,
+  components: [Component],
+  cause: Component?,
+) -> Text? {
+  if not @is_architect {
+    if not @owns(fault) { return "Only its team or an architect can close a fault." }
+    if evidence.is_contradictory(fault, components) { return awaits_ruling }
+  }
+
+  blamed = try cause
+  if not evidence.suspects(fault, components).has(blamed) {
+    return "The findings clear {blamed.name}."
+  }
+
+  if not @is_architect and @team != blamed.team {
+    return "{blamed.name} is another team's, so hand the fault to them."
   }
 
   none

@@ -9,6 +9,7 @@ pub fn is_fair_start(fault: Fault, actor: Actor) -> Bool {
   fault.opened_by == actor.id
     and fault.findings.is_empty()
     and fault.handoffs.is_empty()
+    and fault.is_open()
     and (actor.is_architect or actor.team == fault.owner)
 }
 
@@ -44,4 +45,19 @@ pub fn follows_evidence(was: Fault, now: Fault, components: [Component], actor: 
 pub fn records_handoffs(was: Fault, now: Fault, components: [Component], at: Moment) -> Bool {
   if now.owner == was.owner { return now.handoffs == was.handoffs }
   now.handoffs == was.handoffs + [ownership.departure(was, components, at)]
+}
+
+pub fn closes_fairly(was: Fault, now: Fault, components: [Component], actor: Actor) -> Bool {
+  (none, some(closure)) = (was.closure, now.closure) else return true
+  is_theirs = actor.team == was.owner and not evidence.is_contradictory(was, components)
+  cause = closure.cause else return actor.is_architect or is_theirs
+  evidence.suspects(was, components).has(cause)
+    and (actor.is_architect or (is_theirs and cause.team == was.owner))
+}
+
+pub fn rests_while_closed(was: Fault, now: Fault) -> Bool {
+  was.is_open()
+    or (now.owner == was.owner
+      and now.findings == was.findings
+      and (now.is_open() or now.closure == was.closure))
 }

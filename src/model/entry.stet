@@ -10,6 +10,8 @@ pub type EntryKind =
   | set_aside
   | handed_off
   | ordered
+  | closed
+  | reopened
 
 // `summary` follows its author's name, as in "handed it to Radio". It's saved as words, so that it
 // still says what happened after a team or a component has been renamed or removed.

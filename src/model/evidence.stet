@@ -56,9 +56,11 @@ pub table Stage | title: Str {
   narrowing     | "Narrowing"
   pinpointed    | "Pinpointed"
   all_clear     | "All clear"
+  closed        | "Closed"
 }
 
 pub fn stage(fault: Fault, components: [Component]) -> Stage {
+  if not fault.is_open() { return :closed }
   if is_contradictory(fault, components) { return :contradictory }
   if readings(fault, components).is_empty() { return :unmeasured }
   match stretch(fault, components).size() {

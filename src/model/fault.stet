@@ -1,5 +1,6 @@
 // A fault, as it's saved.
 import /share/diagnosis { Signal }
+import ./signal_path { Component }
 import ./texts { Name, Note, Reason, Title }
 
 pub table Severity | title: Str {
@@ -24,7 +25,16 @@ pub data Finding {
 
 // A fault's leaving the team `from`, with what was known then. Later evidence is new or not by
 // this.
-pub data Handoff { from: Text, at: Moment, finding_count: Size, suspects: List<Text> }
+pub data Handoff {
+  from: Text,
+  turn_began: Moment,
+  at: Moment,
+  finding_count: Size,
+  suspects: List<Text>,
+}
+
+// `components` is the path as it was, so that later changes to it don't rewrite the past.
+pub data Closure { cause: Component?, components: List<Component>, at: Moment }
 
 // `path` is a signal path's id, and `owner` is a team's. There's no way to write a fault that has
 // no owner, or two.
@@ -34,7 +44,14 @@ pub data Fault {
   opened_by: Text,
   opened_at: Moment,
   owner: Text,
+  turn_began: Moment,  // when the owner got it, moved on by any time that it has since been closed
   findings: List<Finding> = [],  // oldest first
   handoffs: List<Handoff> = [],  // oldest first
-  revision: Int = 0,             // goes up with each change
+  closure: Closure? = none,
+  revision: Int = 0,  // goes up with each change
 }
+
+pub fn Fault.is_open(self) -> Bool { @closure is none }
+
+// How long it has been open with its present team.
+pub fn Fault.held_for(self, now: Moment) -> Duration { (@closure?.at else now) - @turn_began }

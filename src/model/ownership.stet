@@ -63,6 +63,7 @@ pub fn departure(fault: Fault, components: [Component], at: Moment) -> Handoff {
 
   Handoff {
     from: fault.owner,
+    turn_began: fault.turn_began,
     at,
     finding_count: fault.findings.size,
     suspects: evidence.suspects(fault, components).map(suspect => suspect.id),

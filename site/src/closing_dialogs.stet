@@ -1,0 +1,42 @@
+// Closing a fault, and reopening it.
+import calls { Seen }
+import ../../src/closing
+import ../../src/faults { Standing }
+import ../../src/model/signal_path { Component }
+import ./forms { FormButtons, FormDialog, ReasonDialog, TextField }
+
+pub view CloseDialog(causes: [Component], seen: Seen<Standing>, on.close) {
+  <FormDialog title="Close this fault" on.close={on.close()}>
+    <form
+      on.submit={
+        await Server.closing.close(seen, form)
+        await on.close()
+      }
+    >
+      <label>
+        "Cause"
+        // With several to choose from, none is blamed by default.
+        <select name="cause" value={if causes is [only] { only.id } else { "" }}>
+          <option value="">"No cause found"</option>
+          for cause in causes { <option value={cause.id}>{cause.name}</option> }
+        </select>
+      </label>
+      <small class="muted">
+        "Only a suspect can be the cause, and a team can name only its own."
+      </small>
+      <TextField label="What was done?" name="reason" required/>
+      <FormButtons action="Close it" on.cancel={on.close()}/>
+    </form>
+  </FormDialog>
+}
+
+pub view ReopenDialog(seen: Seen<Standing>, on.close) {
+  <ReasonDialog
+    title="Reopen this fault"
+    action="Reopen it"
+    on.decide={await Server.closing.reopen(seen, value)}
+    on.close={on.close()}
+  >
+    <p class="muted">"It stays with the team that last had it, and its findings still count."</p>
+  </ReasonDialog>
+}

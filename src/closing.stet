@@ -1,0 +1,46 @@
+// Closing a fault, and reopening it.
+import calls { Seen }
+import server/backend { Tx }
+import ./faults
+import ./faults { Standing }
+import ./model/entry { Event }
+import ./model/fault { Closure }
+import ./model/texts { Reason }
+import ./paths
+import ./state { State }
+
+// `cause` is the id of the component to blame. A duplicate, or a fault that can't be reproduced,
+// has none.
+export mutation close(
+  edit db: State,
+  edit tx: Tx,
+  seen: Seen<Standing>,
+  cause: Text?,
+  reason: Reason,
+) {
+  viewer = db.writer(tx)
+  var fault = faults.as_seen(db, viewer, seen)
+  faults.check_open(fault)
+  components = db.components(viewer, fault)
+  blamed = cause.map(id => components[paths.find_component(components, id)])
+  if viewer.actor.close_refusal(fault, components, blamed) is some(refusal) {
+    fail calls.forbidden(refusal)
+  }
+
+  summary = if blamed is some(component) {
+    "closed it, with {component.name} as the cause"
+  } else {
+    "closed it without a cause"
+  }
+
+  fault.closure = Closure { cause: blamed, components, at: tx.now }
+  db.save_fault(edit tx, seen.value.number, fault, Event { kind: :closed, summary, note: reason })
+}
+
+export mutation reopen(edit db: State, edit tx: Tx, seen: Seen<Standing>, reason: Reason) {
+  var fault = faults.as_seen(db, db.writer(tx), seen)
+  closure = fault.closure.take() else fail calls.invalid("This fault is already open.")
+  fault.turn_began += tx.now - closure.at
+  event = Event { kind: :reopened, summary: "reopened it", note: reason }
+  db.save_fault(edit tx, seen.value.number, fault, event)
+}

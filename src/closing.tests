@@ -1,0 +1,96 @@
+import test_tabs { css }
+import server/scenarios { wait }
+import ./findings
+import ./handoffs
+import ./lab { Lab }
+import ./main { play }
+
+with scenarios
+
+// Baseband owns the fault, and the suspects are its Encoder and Transport's Fronthaul.
+fn lab_with_fault() -> Lab {
+  lab = Lab()
+  lab.open(lab.bo)
+  lab.record(lab.bo, :good, "Scheduler")
+  lab.record(lab.tia, :bad, "Fronthaul")
+  lab
+}
+
+test "only a suspect can be the cause, and a team can name only its own" {
+  play(() => {
+    lab = lab_with_fault()
+    expect lab.close(lab.tia, "Fronthaul") fails e
+      and e.message.contains("Only its team or an architect")
+    expect lab.close(lab.bo, "Fronthaul") fails e
+      and e.message.contains("Fronthaul is another team's")
+    expect lab.close(lab.bo, "Scheduler") fails e and e.message == "The findings clear Scheduler."
+    expect lab.close(lab.ada, "Mixer") fails e and e.message == "The findings clear Mixer."
+    lab.close(lab.ada, "Fronthaul")
+  })
+}
+
+test "a team can't close its way out of a contradiction" {
+  play(() => {
+    lab = lab_with_fault()
+    lab.record(lab.ray, :good, "Mixer")
+    expect not lab.bo.send(Server.faults.heading(1)).may_close
+    expect lab.close(lab.bo, none) fails e and e.message.contains("the architect has to rule")
+    lab.close(lab.ada, none)
+  })
+}
+
+test "a closed fault takes no findings, and doesn't change hands" {
+  play(() => {
+    lab = lab_with_fault()
+    expect lab.bo.send(Server.closing.reopen(lab.seen(), "Again.")) fails e
+      and e.message == "This fault is already open."
+    lab.close(lab.bo, none)
+    refusal = "This fault has been closed. Reopen it first."
+    expect lab.record(lab.bo, :bad, "Encoder") fails e and e.message == refusal
+    expect lab.set_aside(lab.ada, 0) fails e and e.message == refusal
+    expect lab.hand_off(lab.bo, "Transport") fails e and e.message == refusal
+    expect lab.order(lab.ada, "Radio") fails e and e.message == refusal
+    expect lab.close(lab.bo, "Encoder") fails e and e.message == refusal
+  })
+}
+
+test "a closed fault keeps its path as it was, until it's reopened" {
+  play(() => {
+    lab = lab_with_fault()
+    lab.close(lab.bo, "Encoder")
+    lab.ada.send(Server.paths.remove_component(lab.path, lab.id("Fronthaul")))
+    expect lab.suspects() == ["Encoder", "Fronthaul"]
+
+    lab.ray.send(Server.closing.reopen(lab.seen(), "It's back."))
+    expect lab.suspects() == ["Encoder", "Mixer", "Amplifier"] and lab.owner() == "Baseband"
+    expect lab.ray.send(Server.findings.of_fault(1)).findings[1].set_aside
+      == "Its component has been removed."
+  })
+}
+
+test "a fault is closed and reopened, and the time between isn't held against its team"
+    with test_tabs {
+  play(() => {
+    lab = lab_with_fault()
+    wait(10m)
+    bo = lab.bo.open_tab("/faults/1")
+    bo.click("Close the fault")
+    expect bo.texts(css("option")) == ["No cause found", "Encoder"]
+    bo.type("What was done?", "Rolled back the firmware.")
+    bo.click("Close it")
+    expect bo.is_visible("The cause was Encoder") and bo.texts(css(".cause strong")) == ["Encoder"]
+    expect not bo.is_visible("Record a finding") and bo.is_disabled("After Mixer: not measured")
+    expect bo.count(css(".offers button, .findings button, .suspect")) == 0
+    bo.close()
+
+    wait(2h)
+    expect lab.ray.send(Server.handoffs.custody(1)).turns[0].length < 11m
+    ray = lab.ray.open_tab("/faults/1")
+    ray.click("Reopen")
+    ray.type("Why?", "It's back.")
+    ray.click("Reopen it")
+    expect ray.texts(css(".suspect strong")) == ["Encoder", "Fronthaul"]
+    expect ray.texts(css(".turns li")) == ["Baseband 10 min"]
+      and not ray.is_visible("Close the fault")
+  })
+}
