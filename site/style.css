@@ -41,3 +41,4 @@ fieldset[name=code] { display: contents }
 .findings > li > div { display: grid; gap: .25rem }
 .set-aside .finding { filter: grayscale(1) }
 .set-aside :is(strong, p.typed) { color: var(--muted-foreground); text-decoration: line-through }
+.buttons:not(:has(button)) { display: none }

@@ -33,6 +33,7 @@ export mutation close(
     "closed it without a cause"
   }
 
+  fault.request = none
   fault.closure = Closure { cause: blamed, components, at: tx.now }
   db.save_fault(edit tx, seen.value.number, fault, Event { kind: :closed, summary, note: reason })
 }

@@ -24,6 +24,7 @@ pub data Custody {
   owner_name: Text,
   turns: List<Turn>,  // oldest first
   offers: List<Offer>,
+  request: Text?,
   is_open: Bool,
   may_hand_off: Bool,
   may_order: Bool,
@@ -37,6 +38,7 @@ export query custody(user: User, db: State, now: Now, number: Int) -> Custody {
     owner_name: db.team_name(viewer, fault.owner),
     turns: turns(db, viewer, fault, now),
     offers: offers(db, viewer, fault),
+    request: fault.request,
     is_open: fault.is_open(),
     may_hand_off: viewer.actor.owns(fault),
     may_order: viewer.actor.is_architect,
@@ -127,5 +129,6 @@ fn moved(db: State, viewer: Viewer, take fault: Fault, team: Str, at: Moment) ->
   fault.handoffs.push(ownership.departure(fault, db.components(viewer, fault), at))
   fault.owner = team
   fault.turn_began = at
+  fault.request = none
   fault
 }

@@ -10,6 +10,7 @@ import ./model/fault { Report, Severity }
 import ./model/texts { Note, Title }
 import ./paths { ComponentDetails }
 import ./people { invited }
+import ./requests
 import ./teams
 
 pub data Lab {
@@ -103,4 +104,8 @@ pub fn Lab.set_aside(self, who: TestClient, index: Int, number: Int = 1) {
 
 pub fn Lab.close(self, who: TestClient, cause: Str?, number: Int = 1) {
   who.send(Server.closing.close(@seen(number), cause.map(name => @id(name)), "It's fixed."))
+}
+
+pub fn Lab.ask(self, who: TestClient, number: Int = 1) {
+  who.send(Server.requests.ask(@seen(number), "We're stuck."))
 }

@@ -1,12 +1,13 @@
-// The architect's orders.
+// Asking the architect for an order, and giving one.
 import calls { Seen }
 import icons { Icon }
 import ../../src/faults { Standing }
 import ../../src/handoffs { Custody }
+import ../../src/requests
 import ../../src/teams
 import ./forms { ReasonDialog }
 
-pub view OrderButton(custody: Custody, seen: Seen<Standing>) {
+view OrderButton(custody: Custody, seen: Seen<Standing>) {
   live all_teams = Server.teams.list()
   var is_ordering = false
   var team = ""
@@ -36,5 +37,31 @@ pub view OrderButton(custody: Custody, seen: Seen<Standing>) {
         </select>
       </label>
     </ReasonDialog>
+  }
+}
+
+type Form = ask | decline
+
+// A request for an order, if there's one, and what the viewer can do about orders.
+pub view Orders(custody: Custody, seen: Seen<Standing>) {
+  var open_form: Form? = none
+
+  if custody.request is some(reason) {
+    <p class="alert warning typed request"><span><strong>"Waiting for the architect: "</strong> {reason}</span></p>
+  }
+  <div class="row buttons">
+    if custody.may_hand_off and custody.request is none {
+      <button on.click={@open_form = :ask}><Icon name={icons.hand}/>"Ask the architect"</button>
+    }
+    if custody.may_order {
+      <OrderButton custody={custody} seen={seen}/>
+      if custody.request is not none { <button on.click={@open_form = :decline}>"Decline the request"</button> }
+    }
+  </div>
+  if @open_form is some(:ask) {
+    <ReasonDialog title="Ask the architect for an order" label="Where should it go, and why?" action="Ask" on.decide={await Server.requests.ask(seen, value)} on.close={@open_form = none}/>
+  }
+  if @open_form is some(:decline) {
+    <ReasonDialog title="Leave it with {custody.owner_name}?" action="Decline" on.decide={await Server.requests.decline(seen, value)} on.close={@open_form = none}/>
   }
 }

@@ -4,7 +4,7 @@ import icons { Icon }
 import ../../src/faults { Standing }
 import ../../src/handoffs { Custody, Offer }
 import ./forms { FormButtons, FormDialog, TextField }
-import ./orders { OrderButton }
+import ./orders { Orders }
 import ./turns { Turns }
 
 pub view OwnershipPanel(custody: Custody, seen: Seen<Standing>) {
@@ -19,9 +19,7 @@ pub view OwnershipPanel(custody: Custody, seen: Seen<Standing>) {
     <Turns turns={custody.turns}/>
     if custody.is_open {
       <Offers custody={custody} seen={seen}/>
-      <div class="row">
-        if custody.may_order { <OrderButton custody={custody} seen={seen}/> }
-      </div>
+      <Orders custody={custody} seen={seen}/>
     }
   </section>
 }

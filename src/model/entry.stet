@@ -9,7 +9,7 @@ pub type EntryKind =
   | found_bad
   | set_aside
   | handed_off
-  | ordered
+  | asked | declined | ordered
   | closed
   | reopened
 

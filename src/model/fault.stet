@@ -47,6 +47,7 @@ pub data Fault {
   turn_began: Moment,  // when the owner got it, moved on by any time that it has since been closed
   findings: List<Finding> = [],  // oldest first
   handoffs: List<Handoff> = [],  // oldest first
+  request: Reason? = none,  // why its team wants the architect's order
   closure: Closure? = none,
   revision: Int = 0,  // goes up with each change
 }
