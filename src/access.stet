@@ -68,7 +68,13 @@ pub fn State.count_on_path(self, _viewer: Viewer, path: Str) -> Int {
   @faults.count_by(it => it.path, path)
 }
 
-pub fn State.all_faults(self, _viewer: Viewer) -> List<(Int, Fault)> { @faults.all().to_list() }
+pub fn State.faults_that_are(self, _viewer: Viewer, is_open: Bool) -> List<(Int, Fault)> {
+  @faults.all_with_key(it => it.is_open, is_open).to_list()
+}
+
+pub fn State.count_closed(self, _viewer: Viewer) -> Int {
+  @faults.count_by(it => it.is_open, false)
+}
 
 // Whether any fault names this team, as an owner or on the path that it was closed with.
 pub fn State.is_on_record(self, _viewer: Viewer, team: Str) -> Bool {

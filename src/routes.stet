@@ -4,6 +4,7 @@ import server/http
 import ./account
 import ./account_mail
 import ./teams
+import ./board
 import ./closing
 import ./faults
 import ./findings
@@ -26,6 +27,7 @@ pub fn config() -> http.Config {
 pub fn add(edit router: backend.Router) {
   account.add_routes(edit router)
   teams.add_routes(edit router)
+  board.add_routes(edit router)
   closing.add_routes(edit router)
   faults.add_routes(edit router)
   findings.add_routes(edit router)

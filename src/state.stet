@@ -20,12 +20,13 @@ import ./roles { Role }
 pub type UserName = Text
   where not it.is_blank() and it.char_count() <= 100, "Enter a name of up to 100 characters."
 
-data FaultIndexes { owner: store.Index<Text>, path: store.Index<Text> }
+data FaultIndexes { owner: store.Index<Text>, path: store.Index<Text>, is_open: store.Index<Bool> }
 
 FaultIndexes is store.Indexes<Int, Fault> {
   fn add_keys(edit self, _number: Int, fault: Fault) {
     @owner.add(fault.owner)
     @path.add(fault.path)
+    @is_open.add(fault.is_open())
   }
 }
 

@@ -6,7 +6,7 @@ import ./people { id_of }
 
 test "a new server has no teams, and tells a stranger nothing" with scenarios, test_tabs {
   play(() => {
-    expect signed_in("admin").open_tab("/").is_visible("There are no teams yet.")
+    expect signed_in("admin").open_tab("/teams").is_visible("There are no teams yet.")
     expect joined("mal").send(Server.teams.list()) fails e and e.kind is :forbidden
     expect anonymous().send(Server.teams.list()) fails e and e.kind is :signed_out
   })
@@ -14,7 +14,7 @@ test "a new server has no teams, and tells a stranger nothing" with scenarios, t
 
 test "an architect adds, renames and removes a team" with scenarios, test_tabs {
   play(() => {
-    tab = signed_in("admin").open_tab("/")
+    tab = signed_in("admin").open_tab("/teams")
     for name in ["Radio", "Baseband", " radio"] {
       tab.click("Add a team")
       tab.type("Name", name)
@@ -36,7 +36,7 @@ test "an architect adds, renames and removes a team" with scenarios, test_tabs {
 
 test "someone sees the board only while they're on a team" with scenarios, test_tabs {
   play(() => {
-    (admin, tab) = (signed_in("admin"), joined("ann").open_tab("/"))
+    (admin, tab) = (signed_in("admin"), joined("ann").open_tab("/teams"))
     expect tab.is_visible("You'll see the board once an architect has put you on a team.")
 
     (radio, ann_id) = (admin.send(Server.teams.add("Radio")), id_of(admin, "ann"))

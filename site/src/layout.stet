@@ -6,6 +6,7 @@ import widgets/dialog
 import widgets/toasts
 import widgets/tooltips
 import ../../src/account
+import ../../src/board
 import ./sign_in { SignInAgain }
 
 // Goes around every screen, including the sign-in form.
@@ -36,7 +37,8 @@ pub view Shell(children: view()) in Layout {
     <header>
       <a class="brand" href="/"><Icon name={icons.radio_tower}/>"Fault Board"</a>
       <nav>
-        <a href="/" aria-current={current_if("")}><Icon name={icons.users}/>"Teams"</a>
+        <a href="/" aria-current={current_if("")}><Icon name={icons.activity}/>"Faults"</a>
+        <a href="/teams" aria-current={current_if("teams")}><Icon name={icons.users}/>"Teams"</a>
         <a href="/paths" aria-current={current_if("paths")}>
           <Icon name={icons.waypoints}/>"Paths"
         </a>
@@ -47,6 +49,7 @@ pub view Shell(children: view()) in Layout {
         }
       </nav>
       <div class="row">
+        if @me.is_architect { <DeskLink/> }
         <a class="button ghost" href="/account" aria-label="Your account">
           <Avatar name={@me.name}/>
           <span class="wide-only">{@me.name}</span>
@@ -63,6 +66,19 @@ pub view Shell(children: view()) in Layout {
     </header>
     <main class="flow">children()</main>
   </div>
+}
+
+// This shows only while a fault is waiting for an architect.
+view DeskLink() {
+  live sizes = Server.board.sizes()
+  live waiting = (@sizes else []).first_where(it => it.queue is :architect)?.size else 0
+
+  if @waiting > 0 {
+    <a class="button ghost" href="/?queue=architect" aria-label="Your desk {@waiting}">
+      <Icon name={icons.gavel}/><span class="wide-only">"Your desk "</span>
+      <span class="badge disputed">"{@waiting}"</span>
+    </a>
+  }
 }
 
 fn current_if(section: Str) -> Literal? {

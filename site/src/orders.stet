@@ -47,7 +47,9 @@ pub view Orders(custody: Custody, seen: Seen<Standing>) {
   var open_form: Form? = none
 
   if custody.request is some(reason) {
-    <p class="alert warning typed request"><span><strong>"Waiting for the architect: "</strong> {reason}</span></p>
+    <p class="alert warning typed request">
+      <span><strong>"Waiting for the architect: "</strong> {reason}</span>
+    </p>
   }
   <div class="row buttons">
     if custody.may_hand_off and custody.request is none {
@@ -55,13 +57,26 @@ pub view Orders(custody: Custody, seen: Seen<Standing>) {
     }
     if custody.may_order {
       <OrderButton custody={custody} seen={seen}/>
-      if custody.request is not none { <button on.click={@open_form = :decline}>"Decline the request"</button> }
+      if custody.request is not none {
+        <button on.click={@open_form = :decline}>"Decline the request"</button>
+      }
     }
   </div>
   if @open_form is some(:ask) {
-    <ReasonDialog title="Ask the architect for an order" label="Where should it go, and why?" action="Ask" on.decide={await Server.requests.ask(seen, value)} on.close={@open_form = none}/>
+    <ReasonDialog
+      title="Ask the architect for an order"
+      label="Where should it go, and why?"
+      action="Ask"
+      on.decide={await Server.requests.ask(seen, value)}
+      on.close={@open_form = none}
+    />
   }
   if @open_form is some(:decline) {
-    <ReasonDialog title="Leave it with {custody.owner_name}?" action="Decline" on.decide={await Server.requests.decline(seen, value)} on.close={@open_form = none}/>
+    <ReasonDialog
+      title="Leave it with {custody.owner_name}?"
+      action="Decline"
+      on.decide={await Server.requests.decline(seen, value)}
+      on.close={@open_form = none}
+    />
   }
 }

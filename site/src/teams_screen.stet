@@ -7,7 +7,7 @@ import ../../src/teams { Team, TeamProfile }
 import ./forms { Field, FormButtons, FormDialog, RemoveButton }
 import ./layout { Shell }
 
-view TeamsScreen() at "/" in Shell {
+view TeamsScreen() at "/teams" in Shell {
   live me = await Server.account.me()
   live profiles = await Server.teams.profiles()
   var is_adding = false

@@ -52,8 +52,8 @@ table icon_for(kind: EntryKind) -> icons.Drawing {
   :set_aside  => icons.eraser
   :handed_off => icons.arrow_right
   :ordered    => icons.gavel
-  :asked => icons.hand
-  :declined => icons.ban
+  :asked      => icons.hand
+  :declined   => icons.ban
   :closed     => icons.check_check
   :reopened   => icons.rotate_ccw
 }

@@ -11,7 +11,7 @@ pub view Turns(turns: [Turn]) {
   </ol>
 }
 
-fn roughly(length: Duration) -> Text {
+pub fn roughly(length: Duration) -> Text {
   minutes = max(0, length.ms() / 60_000)
   if length < 1h { return "{minutes} min" }
   if length < 48h { "{minutes / 60} h" } else { "{minutes / (24 * 60)} days" }

@@ -9,7 +9,9 @@ pub type EntryKind =
   | found_bad
   | set_aside
   | handed_off
-  | asked | declined | ordered
+  | asked
+  | declined
+  | ordered
   | closed
   | reopened
 

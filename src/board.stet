@@ -1,0 +1,104 @@
+// The lists of faults.
+import fields
+import time
+import server/backend { Now, User }
+import /share/diagnosis { Stretch }
+import ./model/evidence
+import ./model/evidence { Stage }
+import ./model/fault { Fault, Severity }
+import ./model/signal_path { Component, position_of }
+import ./state { State, Viewer }
+
+pub table Queue | title: Str {
+  open          | "Open"
+  my_team       | "My team"
+  architect     | "Architect's desk"
+  closed        | "Closed"
+}
+
+pub data BoardRow {
+  number: Int,
+  title: Text,
+  reference: Text,  // as in "F-12 · Rig 4 · Downlink"
+  severity: Severity,
+  stage: Stage,
+  is_order_wanted: Bool,
+  owner: Text,
+  held_for: time.Milliseconds,
+  handoffs: Int,
+  path_length: Int,
+
+  // These are the suspects, or a closed fault's cause.
+  blamed: Stretch,
+  blamed_names: Text,
+}
+
+pub BoardRow is fields.Fields
+
+pub data QueueSize { queue: Queue, size: Int }
+
+// Closed faults come newest first. Open ones come worst first, and then oldest first.
+export query rows(user: User, db: State, now: Now, queue: Queue) -> List<BoardRow> {
+  viewer = db.viewer(user)
+  found =
+    faults_in(db, viewer, queue).map(((number, fault)) => board_row(db, viewer, number, fault, now))
+  if queue is :closed { found.reversed() } else { found.sorted_by(row => Int(row.severity)) }
+}
+
+export query sizes(user: User, db: State) -> List<QueueSize> {
+  viewer = db.viewer(user)
+  Queue.all.map(queue => QueueSize {
+    queue,
+    // The closed faults pile up, so they're counted without being read.
+    size: if queue is :closed {
+      db.count_closed(viewer)
+    } else {
+      faults_in(db, viewer, queue).size
+    },
+  })
+}
+
+fn faults_in(db: State, viewer: Viewer, queue: Queue) -> List<(Int, Fault)> {
+  db.faults_that_are(viewer, is_open: queue is not :closed).filter(((_, fault)) => match queue {
+    :open | :closed => true
+    :my_team => viewer.actor.owns(fault)
+    :architect =>
+      fault.request is not none or evidence.is_contradictory(fault, db.components(viewer, fault))
+  })
+}
+
+fn board_row(db: State, viewer: Viewer, number: Int, fault: Fault, now: Moment) -> BoardRow {
+  components = db.components(viewer, fault)
+  blamed = blamed_stretch(fault, components)
+  BoardRow {
+    number,
+    title: fault.report.title,
+    reference: "F-{number} · {fault.report.site} · {db.path(viewer, fault.path).name}",
+    severity: fault.report.severity,
+    stage: evidence.stage(fault, components),
+    is_order_wanted: fault.request is not none,
+    owner: db.team_name(viewer, fault.owner),
+    held_for: fault.held_for(now),
+    handoffs: fault.handoffs.size,
+    path_length: components.size,
+    blamed,
+    blamed_names: names_in(blamed, components),
+  }
+}
+
+fn blamed_stretch(fault: Fault, components: [Component]) -> Stretch {
+  closure = fault.closure else return evidence.stretch(fault, components)
+  if closure.cause is some(cause) and position_of(components, cause.id) is some(position) {
+    return Stretch { start: position, end: position + 1 }
+  }
+
+  Stretch { start: 0, end: 0 }
+}
+
+fn names_in(stretch: Stretch, components: [Component]) -> Text {
+  match stretch.size() {
+    0 => "None"
+    1 => components[stretch.start].name
+    else => "{components[stretch.start].name} to {components[stretch.end - 1].name}"
+  }
+}

@@ -1,0 +1,92 @@
+import test_tabs { BrowserTab, css }
+import server/scenarios { becomes_true, wait }
+import ./account { signed_in }
+import ./lab { Lab }
+import ./main { play }
+
+with scenarios
+
+pub fn busy_lab() -> Lab {
+  lab = Lab()
+  lab.open(lab.bo, "Hum", :minor)
+  lab.record(lab.bo, :good, "Scheduler")
+  lab.record(lab.bo, :bad, "Fronthaul")
+
+  lab.open(lab.bo, "Dropouts")
+  lab.record(lab.bo, :good, "Mixer", 2)
+  lab.record(lab.tia, :bad, "Encoder", 2)
+
+  lab.open(lab.ray, "Low power", :critical)
+  lab.ask(lab.ray, 3)
+
+  lab.open(lab.bo, "Bad checksums")
+  lab.close(lab.bo, "Encoder", 4)
+
+  wait(2h)
+  lab.hand_off(lab.bo, "Transport")
+  lab
+}
+
+fn titles(tab: BrowserTab) -> List<Text> { tab.texts(css(".row-link")) }
+
+fn column(tab: BrowserTab, number: Int) -> List<Text> {
+  tab.texts(css("tbody td:nth-child({number})"))
+}
+
+test "the board lists the open faults, worst first, with where each stands" with test_tabs {
+  play(() => {
+    tab = busy_lab().bo.open_tab("/")
+    expect titles(tab) == ["Low power", "Dropouts", "Hum"]
+    expect column(tab, 2) == ["Critical", "Major", "Minor"]
+    expect column(tab, 3) == ["Scheduler to Amplifier", "None", "Encoder to Fronthaul"]
+    expect tab.texts(css(".stages .badge"))
+      == ["Unmeasured", "Order wanted", "Contradictory", "Narrowing"]
+    expect column(tab, 5) == ["Radio", "Baseband", "Transport"]
+    expect column(tab, 6) == ["2 h", "2 h", "0 min"]
+    expect column(tab, 7) == ["0", "0", "1"]
+
+    tab.type("Search", "F-1")
+    expect becomes_true(2s, () => titles(tab) == ["Hum"])
+    expect [1, 2, 3, 4, 5].map(n => tab.count(css(".blamed:nth-child({n})"))) == [0, 1, 1, 0, 0]
+    tab.click("Hum")
+    expect tab.address() == "/faults/1"
+  })
+}
+
+test "each queue has its own faults, and counts them" with test_tabs {
+  play(() => {
+    lab = busy_lab()
+    tab = lab.bo.open_tab("/")
+    expect tab.texts(css("[role=tab]")) == ["Open 3", "My team 1", "Architect's desk 2", "Closed 1"]
+    tab.click("My team 1")
+    expect titles(tab) == ["Dropouts"]
+    tab.click("Closed 1")
+    expect titles(tab) == ["Bad checksums"] and column(tab, 3) == ["Encoder"]
+    tab.click("Architect's desk 2")
+    expect titles(tab) == ["Low power", "Dropouts"]
+
+    lab.set_aside(lab.ada, 0, 2)
+    lab.order(lab.ada, "Baseband", 3)
+    expect becomes_true(15s, () => tab.has_text(css("main"), "no contradictions to settle"))
+    expect tab.texts(css("[role=tab]")) == ["Open 3", "My team 2", "Architect's desk 0", "Closed 1"]
+  })
+}
+
+test "every screen tells an architect how many faults are waiting for them" with test_tabs {
+  play(() => {
+    lab = busy_lab()
+    expect not lab.bo.open_tab("/paths").is_visible("Your desk 2")
+    tab = lab.ada.open_tab("/paths")
+    tab.click("Your desk 2")
+    expect titles(tab) == ["Low power", "Dropouts"]
+  })
+}
+
+test "a new server tells the architect how to begin" with test_tabs {
+  play(() => {
+    tab = signed_in("admin").open_tab("/")
+    expect not tab.is_visible("Open a fault")
+    tab.click("1. Add the teams")
+    expect tab.is_visible("Add a team")
+  })
+}
