@@ -42,3 +42,7 @@ fieldset[name=code] { display: contents }
 .set-aside .finding { filter: grayscale(1) }
 .set-aside :is(strong, p.typed) { color: var(--muted-foreground); text-decoration: line-through }
 .buttons:not(:has(button)) { display: none }
+
+.figures { display: grid; grid-template-columns: repeat(3, 1fr); gap: .5rem; margin: 0; padding: .6rem .85rem; border-radius: var(--radius); background: var(--muted) }
+.figures dt { font-size: .8rem; color: var(--muted-foreground) }
+.figures dd { margin: 0; font-size: 1.4rem; font-weight: 600; font-variant-numeric: tabular-nums }

@@ -3,11 +3,21 @@ import calls { Edit }
 import unicode
 import server/backend { Staff, Tx, User }
 import ./account
+import ./model/evidence
+import ./model/fault { Fault }
 import ./model/texts { Name }
 import ./state { State, Viewer }
 
 pub data Team { key id: Text, name: Name }
-pub data TeamProfile { team: Team, members: List<Text>, components: List<Text> }
+
+pub data TeamProfile {
+  team: Team,
+  members: List<Text>,
+  components: List<Text>,
+  owned: Int,      // open faults
+  suspected: Int,  // open faults, whoever has them, in which it owns a suspect
+  caused: Int,     // closed faults whose cause was its component at the time
+}
 
 export query list(user: User, db: State) -> List<Team> { all_teams(db, db.viewer(user)) }
 
@@ -17,11 +27,22 @@ pub fn all_teams(db: State, viewer: Viewer) -> List<Team> {
 
 export query profiles(user: User, db: State) -> List<TeamProfile> {
   viewer = db.viewer(user)
+  open_faults = db.faults_that_are(viewer, is_open: true).map(((_, fault)) => fault)
+  suspects = open_faults.map(fault => suspected_teams(db, viewer, fault))
+  causes =
+    db.faults_that_are(viewer, is_open: false).filter_map(((_, fault)) => fault.closure?.cause)
   all_teams(db, viewer).map(team => TeamProfile {
     team,
     members: db.member_ids(viewer, team.id).map(id => account.name_of(db, id)).sorted(),
     components: components_of(db, viewer, team.id),
+    owned: open_faults.count(fault => fault.owner == team.id),
+    suspected: suspects.count(ids => ids.has(team.id)),
+    caused: causes.count(cause => cause.team == team.id),
   })
+}
+
+fn suspected_teams(db: State, viewer: Viewer, fault: Fault) -> List<Text> {
+  evidence.suspects(fault, db.components(viewer, fault)).map(suspect => suspect.team)
 }
 
 // A component that's on several paths, as an antenna is, is named once.

@@ -1,6 +1,7 @@
 import test_tabs { css }
 import server/scenarios { anonymous, becomes_true }
 import ./account { joined, signed_in }
+import ./board { busy_lab }
 import ./main { play }
 import ./people { id_of }
 
@@ -51,5 +52,18 @@ test "someone sees the board only while they're on a team" with scenarios, test_
     admin.send(Server.teams.remove(radio))
     expect admin.send(Server.people.set_team(ann_id, radio)) fails e
       and e.message == "That team has been removed."
+  })
+}
+
+test "each team's card counts the faults that it owns, is suspect in and has caused"
+    with scenarios, test_tabs {
+  play(() => {
+    lab = busy_lab()
+    lab.order(lab.ada, "Transport", 2)
+    tab = lab.ray.open_tab("/teams")
+    expect tab.texts(css(".team h2")) == ["Baseband", "Radio", "Transport"]
+    expect tab.texts(css("dd")) == ["0", "2", "1", "1", "1", "0", "2", "2", "0"]
+    expect tab.texts(css(".members .name")) == ["bo", "ray", "tia"]
+    expect tab.texts(css(".owned")) == ["Scheduler · Encoder", "Mixer · Amplifier", "Fronthaul"]
   })
 }

@@ -36,6 +36,11 @@ view TeamCard(profile: TeamProfile, may_edit: Bool) {
       <h2>{profile.team.name}</h2>
       if may_edit { <TeamButtons team={profile.team}/> }
     </header>
+    <dl class="figures">
+      <div><dt>"Owns now"</dt><dd>"{profile.owned}"</dd></div>
+      <div><dt>"Suspect in"</dt><dd>"{profile.suspected}"</dd></div>
+      <div><dt>"Cause of"</dt><dd>"{profile.caused}"</dd></div>
+    </dl>
     <h3 class="eyebrow">"People"</h3>
     if profile.members.is_empty() { <p class="muted">"Nobody is on this team yet."</p> }
     <ul class="chips members">
