@@ -1,6 +1,7 @@
 // The page. Each screen is a view with an address. To add one, write it in a file of its own and
 // import that file here.
 import calls { CallError }
+import router
 import site
 import ./layout { Layout }
 import ./account_screen
@@ -10,8 +11,8 @@ import ./paths_screen
 import ./people_screen
 import ./report_forms
 import ./reset_screens
-import ./sign_in { SignInForm }
 import ./teams_screen
+import ./welcome { Welcome }
 
 // The page's settings, which an ordinary app leaves as they are.
 const config = site.Config {}
@@ -21,11 +22,11 @@ const config = site.Config {}
 view ErrorPage(error: CallError) at else in Layout {
   // If a session has just ended, the layout is already offering a sign-in.
   if error.kind is :signed_out and not Server.session_ended {
-    <SignInForm/>
+    <Welcome/>
   } else {
     <div class="empty">
       <h1>{error.message}</h1>
-      <a href="/">"Go to the board"</a>
+      if not router.segments().is_empty() { <a href="/">"Go to the board"</a> }
     </div>
   }
 }

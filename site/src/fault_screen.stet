@@ -26,7 +26,8 @@ view FaultScreen(number: Int) at "/faults/{number}" in Shell {
   <Heading heading={@heading} seen={@decision.seen}/>
   <EvidencePanel number={number} evidence={@evidence}/>
   <div class="cards roomy">
-    <div class="stack">
+    // While the findings conflict, they matter more than the handoffs.
+    <div class="stack" class.last-first={@evidence.stage is :contradictory}>
       <OwnershipPanel custody={@custody} seen={@decision.seen}/>
       <FindingsList evidence={@evidence} seen={@decision.seen}/>
     </div>

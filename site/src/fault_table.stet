@@ -12,7 +12,7 @@ pub view FaultTable(queue: Queue, rows: List<BoardRow>) {
     data_table.column("stage", "Stage", filter: queue is not :closed),
     data_table.column("owner", "Owner", filter: true),
     data_table.column("held_for", "Held for", numeric: true, searchable: false),
-    data_table.column("handoffs", "Handoffs", searchable: false),
+    data_table.column("handoffs", "Handoffs", cell_class: "wide-only", searchable: false),
   ]
   live table = data_table.table(rows, row => "{row.number}", @columns)
 

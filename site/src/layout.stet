@@ -3,7 +3,6 @@ import avatar { Avatar }
 import icons { Icon }
 import router
 import widgets/dialog
-import widgets/toasts
 import widgets/tooltips
 import ../../src/account
 import ../../src/board
@@ -17,7 +16,6 @@ pub view Layout(children: view()) {
   // An invisible screen keeps its typing and its scroll position.
   <div class.signed-out={Server.session_ended}>children()</div>
   <dialog.ConfirmDialog/>
-  <toasts.ToastList/>
   <tooltips.Tooltips/>
 
   // The last title wins, and the screen's may be private.
@@ -37,7 +35,9 @@ pub view Shell(children: view()) in Layout {
     <header>
       <a class="brand" href="/"><Icon name={icons.radio_tower}/>"Fault Board"</a>
       <nav>
-        <a href="/" aria-current={current_if("")}><Icon name={icons.activity}/>"Faults"</a>
+        <a href="/" aria-current={current_if("") else current_if("faults")}>
+          <Icon name={icons.activity}/>"Faults"
+        </a>
         <a href="/teams" aria-current={current_if("teams")}><Icon name={icons.users}/>"Teams"</a>
         <a href="/paths" aria-current={current_if("paths")}>
           <Icon name={icons.waypoints}/>"Paths"

@@ -46,11 +46,6 @@ type Form = ask | decline
 pub view Orders(custody: Custody, seen: Seen<Standing>) {
   var open_form: Form? = none
 
-  if custody.request is some(reason) {
-    <p class="alert warning typed request">
-      <span><strong>"Waiting for the architect: "</strong> {reason}</span>
-    </p>
-  }
   <div class="row buttons">
     if custody.may_hand_off and custody.request is none {
       <button on.click={@open_form = :ask}><Icon name={icons.hand}/>"Ask the architect"</button>

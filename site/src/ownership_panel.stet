@@ -17,6 +17,11 @@ pub view OwnershipPanel(custody: Custody, seen: Seen<Standing>) {
       }
     </h2>
     <Turns turns={custody.turns}/>
+    if custody.request is some(reason) {
+      <p class="alert warning typed request">
+        <span><strong>"Waiting for the architect: "</strong> {reason}</span>
+      </p>
+    }
     if custody.is_open {
       <Offers custody={custody} seen={seen}/>
       <Orders custody={custody} seen={seen}/>
