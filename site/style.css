@@ -58,3 +58,5 @@ p > .badge { margin-inline-end: .2rem; vertical-align: baseline }
 .findings > li > div { display: grid; gap: .25rem }
 .set-aside .finding { filter: grayscale(1) }
 .set-aside :is(strong, p.typed) { color: var(--muted-foreground); text-decoration: line-through }
+.comment { gap: .5rem }
+.comment textarea { width: 100%; min-height: 3.5rem }

@@ -84,8 +84,12 @@ pub fn State.is_on_record(self, _viewer: Viewer, team: Str) -> Bool {
   })
 }
 
-pub fn State.history_of(self, _viewer: Viewer, number: Int) -> List<Entry> {
-  @history.all().under(number).values()
+pub fn State.history_of(self, _viewer: Viewer, number: Int) -> List<(Text, Entry)> {
+  @history.all().under(number).map(row => (row.key().1, row.value()))
+}
+
+pub fn State.attachment(self, _viewer: Viewer, number: Int, entry_id: Str) -> SavedFile {
+  @history.get((number, entry_id))?.file else fail calls.not_found("There's no such file.")
 }
 
 pub fn State.components(self, _viewer: Viewer, fault: Fault) -> List<Component> {

@@ -5,14 +5,17 @@ import ./model/entry { Event }
 import ./model/texts { Reason }
 import ./state { State }
 
-pub data ListedEntry { event: Event, author: Text, at: Moment }
+pub data Attachment { name: Text, is_picture: Bool }
+pub data ListedEntry { key id: Text, event: Event, author: Text, at: Moment, file: Attachment? }
 
 // The newest comes first.
 export query list(user: User, db: State, number: Int) -> List<ListedEntry> {
-  db.history_of(db.viewer(user), number).reversed().map(entry => ListedEntry {
+  db.history_of(db.viewer(user), number).reversed().map(((id, entry)) => ListedEntry {
+    id,
     event: entry.event,
     author: account.name_of(db, entry.by),
     at: entry.at,
+    file: entry.file.map(file => Attachment { name: file.name, is_picture: file.is_picture() }),
   })
 }
 

@@ -1,9 +1,10 @@
 // The server's routes.
 import server/backend
 import server/http
+import server/verbs { Verbs }
 import ./account
 import ./account_mail
-import ./teams
+import ./attachments
 import ./board
 import ./closing
 import ./faults
@@ -15,6 +16,7 @@ import ./people
 import ./requests
 import ./reset
 import ./state { database }
+import ./teams
 
 // To keep one user from filling the server, add `calls_per_tenant` (`stet doc OVERLOAD`).
 pub fn config() -> http.Config {
@@ -26,7 +28,7 @@ pub fn config() -> http.Config {
 // A file's add_routes serves its queries and mutations.
 pub fn add(edit router: backend.Router) {
   account.add_routes(edit router)
-  teams.add_routes(edit router)
+  attachments.add_routes(edit router)
   board.add_routes(edit router)
   closing.add_routes(edit router)
   faults.add_routes(edit router)
@@ -37,6 +39,8 @@ pub fn add(edit router: backend.Router) {
   people.add_routes(edit router)
   requests.add_routes(edit router)
   reset.add_routes(edit router)
+  teams.add_routes(edit router)
+  router.stream("GET /files/:number/:id", attachments.send)
   backend.add_sign_out(edit router, database)
   router.background(() => account_mail.send_codes(database))
   router.background(() => account_mail.send_links(database))

@@ -1,7 +1,9 @@
+import calls
 import server/access_test { Customer }
 import server/scenarios { anonymous }
 import server/two_worlds
 import ./account { joined, signed_in }
+import ./attachments
 import ./faults
 import ./lab { report }
 import ./main { play }
@@ -42,7 +44,7 @@ const not_for_engineers = """
   """
 
 const not_for_newcomers = """
-  /_calls/* except /_calls/account/* /_calls/reset/* /_calls/session /_calls/sign_out
+  /files/* /_calls/* except /_calls/account/* /_calls/reset/* /_calls/session /_calls/sign_out
   """
 
 // This is called for each of two engineers, on one server.
@@ -66,7 +68,12 @@ fn set_up_users(name: Str) -> Customer {
     team: other_team,
   }))
 
-  _ = engineer.send(Server.faults.open(path, report("Fault of {name}")))
+  number = engineer.send(Server.faults.open(path, report("Fault of {name}")))
+  engineer.send(Server.attachments.add(number, calls.Upload {
+    client_file_name: "a.txt",
+    client_content_type: "text/plain",
+    bytes: "a",
+  }))
 
   Customer {
     people: [copy engineer, copy newcomer],

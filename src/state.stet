@@ -5,6 +5,7 @@ part rules
 
 import calls
 import server/backend { Staff, User }
+import server/backend_uploads { SavedFile }
 import server/members
 import server/saved_state { Tx }
 import server/store
@@ -81,6 +82,12 @@ pub fn State.save_fault(edit self, edit tx: Tx, number: Int, take fault: Fault, 
   @log(edit tx, number, event)
 }
 
-pub fn State.log(edit self, edit tx: Tx, number: Int, take event: Event) {
-  @history.insert((number, tx.new_id()), Entry { event, by: tx.user_id, at: tx.now })
+pub fn State.log(
+  edit self,
+  edit tx: Tx,
+  number: Int,
+  take event: Event,
+  take file: SavedFile? = none,
+) {
+  @history.insert((number, tx.new_id()), Entry { event, by: tx.user_id, at: tx.now, file })
 }

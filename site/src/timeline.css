@@ -1,7 +1,3 @@
-.comment { display: flex; align-items: start; gap: .5rem }
-.comment > div { flex: 1; min-width: 0 }
-.comment textarea { width: 100%; min-height: 2.25rem }
-
 .timeline { margin: 0; padding: 0; list-style: none }
 .timeline li { position: relative; display: grid; grid-template-columns: 1.75rem minmax(0, 1fr); gap: .75rem; margin: 0; padding-block-end: 1rem }
 .timeline li:not(:last-child)::before { content: ""; position: absolute; inset-block: 1.75rem 0; inset-inline-start: .85rem; border-inline-start: 1px solid var(--border) }
@@ -15,3 +11,6 @@
 .entry-found_bad .marker { --tone: var(--destructive) }
 .entry-handed_off .marker { --tone: var(--primary-text) }
 .entry-ordered .marker { --tone: var(--disputed) }
+
+.attachment { display: grid; justify-items: start; gap: .25rem; width: fit-content; margin-block-start: .25rem; overflow-wrap: anywhere }
+.attachment img { max-width: 100%; max-height: 14rem; border: 1px solid var(--border); border-radius: var(--radius) }

@@ -1,36 +1,21 @@
-// A fault's history, and the box for a comment.
+// A fault's history, newest first.
 import icons { Icon }
 import widgets/relative_time { RelativeTime }
 import ../../src/history { ListedEntry }
 import ../../src/model/entry { EntryKind }
+import ./comment_form { CommentForm }
 
 pub view Timeline(number: Int, entries: [ListedEntry]) {
   <section class="card stack" aria-label="History">
     <h2>"History"</h2>
-    <form
-      class="comment"
-      on.submit={
-        await Server.history.comment(number, form)
-        form.reset()
-      }
-    >
-      <div>
-        <textarea
-          name="text"
-          aria-label="Your comment"
-          placeholder="Add a comment"
-          required
-        ></textarea>
-      </div>
-      <button>"Comment"</button>
-    </form>
+    <CommentForm number={number}/>
     <ol class="timeline">
-      for i, entry in entries key entries.size - i { <TimelineEntry entry={entry}/> }
+      for entry in entries { <TimelineEntry number={number} entry={entry}/> }
     </ol>
   </section>
 }
 
-view TimelineEntry(entry: ListedEntry) {
+view TimelineEntry(number: Int, entry: ListedEntry) {
   <li class="entry-{entry.event.kind.name}">
     <span class="marker"><Icon name={icon_for(entry.event.kind)}/></span>
     <div>
@@ -39,6 +24,14 @@ view TimelineEntry(entry: ListedEntry) {
         <small class="muted"><RelativeTime at={entry.at} is_past={true}/></small>
       </p>
       if not entry.event.note.is_blank() { <p class="typed">{entry.event.note}</p> }
+      if entry.file is some(file) {
+        <a class="attachment" href="/files/{number}/{entry.id}" rel="external" target="_blank">
+          if file.is_picture {
+            <img src="/files/{number}/{entry.id}" alt="" loading="lazy"/>
+          }
+          {file.name}
+        </a>
+      }
     </div>
   </li>
 }
@@ -47,6 +40,7 @@ table icon_for(kind: EntryKind) -> icons.Drawing {
   :opened     => icons.flag
   :edited     => icons.pencil
   :commented  => icons.message_square
+  :attached   => icons.paperclip
   :found_good => icons.check
   :found_bad  => icons.x
   :set_aside  => icons.eraser

@@ -1,10 +1,12 @@
 // One line of a fault's history.
+import server/backend_uploads { SavedFile }
 import ./texts { Note }
 
 pub type EntryKind =
   | opened
   | edited
   | commented
+  | attached
   | found_good
   | found_bad
   | set_aside
@@ -19,4 +21,4 @@ pub type EntryKind =
 // still says what happened after a team or a component has been renamed or removed.
 pub data Event { kind: EntryKind, summary: Text, note: Note = "" }
 
-pub data Entry { event: Event, by: Text, at: Moment }
+pub data Entry { event: Event, by: Text, at: Moment, file: SavedFile? = none }
