@@ -21,13 +21,15 @@ test "a file on a fault can be fetched by another team, but not by a stranger" w
     address = tab.attribute(css(".attachment"), "href") else panic("it's a link")
     expect lab.ray.get(address).contains("slot,evm")
     expect mal.get(address).status() == 403 and anonymous().get(address).status() == 401
+    expect mal.send(attaching(1)) fails e and e.kind is :forbidden
+    expect lab.bo.send(attaching(2)) fails e and e.kind is :not_found
+  })
+}
 
-    upload = calls.Upload<10_000_000> {
-      client_file_name: "a.txt",
-      client_content_type: "text/plain",
-      bytes: "a",
-    }
-
-    expect mal.send(Server.attachments.add(1, upload)) fails e and e.kind is :forbidden
+pub fn attaching(number: Int) -> calls.ExportCall<()> {
+  Server.attachments.add(number, calls.Upload {
+    client_file_name: "a.txt",
+    client_content_type: "text/plain",
+    bytes: "a",
   })
 }

@@ -1,11 +1,11 @@
-import calls
+import calls { Edit }
 import server/access_test { Customer }
 import server/scenarios { anonymous }
 import server/two_worlds
 import ./account { joined, signed_in }
-import ./attachments
+import ./attachments { attaching }
 import ./faults
-import ./lab { report }
+import ./lab { Lab, report }
 import ./main { play }
 import ./paths { ComponentDetails }
 import ./people { id_of, invited }
@@ -29,6 +29,20 @@ test "only an architect can tell what a member's email address is" with scenario
       () => admin.post_call(Server.people.invite("Ann", "ann@example.com", :engineer)),
       () => admin.post_call(Server.people.invite("Ann", "amy@example.com", :engineer)),
     )
+    _ = bo.post_call(attaching(1))
+  })
+}
+
+test "someone who is on no team can't tell that there's a fault" with scenarios {
+  set_time_limit(5m)
+  two_worlds.run(play, worlds => {
+    (lab, mal) = (Lab(), joined("mal"))
+    _ = worlds.secretly(
+      owner: lab.bo,
+      outsiders: [mal, anonymous()],
+      () => lab.bo.post_call(Server.faults.open(lab.path, report())),
+    )
+    _ = mal.post_call(attaching(1))
   })
 }
 
@@ -69,11 +83,10 @@ fn set_up_users(name: Str) -> Customer {
   }))
 
   number = engineer.send(Server.faults.open(path, report("Fault of {name}")))
-  engineer.send(Server.attachments.add(number, calls.Upload {
-    client_file_name: "a.txt",
-    client_content_type: "text/plain",
-    bytes: "a",
-  }))
+  engineer.send(attaching(number))
+  (major, minor) = (report("Fault of {name}"), report("Fault of {name}", :minor))
+  _ = engineer.send(Server.faults.edit_report(number, Edit.of(major, minor)))
+  _ = engineer.send(Server.faults.edit_report(number, Edit.of(minor, major)))
 
   Customer {
     people: [copy engineer, copy newcomer],
