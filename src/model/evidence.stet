@@ -40,12 +40,26 @@ pub fn stretch(fault: Fault, components: [Component]) -> Stretch {
 
 pub fn suspects(fault: Fault, components: [Component]) -> [Component] {
   from components
+  claim result.size == stretch(fault, components).size()
+  claim every i in 0..result.size {
+    components.get(stretch(fault, components).start + i) == result[i]
+  }
 
   found = stretch(fault, components)
   if found.size() == 0 { components[..0] } else { components[found.start..found.end] }
 }
 
 pub fn is_contradictory(fault: Fault, components: [Component]) -> Bool {
+  claim result == any good in fault.findings {
+    any bad in fault.findings {
+      good.signal is :good
+        and bad.signal is :bad
+        and reading_of(good, components) is some(later)
+        and reading_of(bad, components) is some(earlier)
+        and later.position >= earlier.position
+    }
+  }
+
   diagnosis.is_contradictory(readings(fault, components))
 }
 

@@ -29,6 +29,8 @@ pub fn obstacle(fault: Fault, components: [Component], team: Str) -> Obstacle? {
 // This is true of a team that has never had the fault. For any other, what counts is the last time
 // that it left them.
 pub fn may_return(fault: Fault, components: [Component], team: Str) -> Bool {
+  claim result or any handoff in fault.handoffs { handoff.from == team }
+
   left = fault.handoffs.last_where(handoff => handoff.from == team) else return true
   fault.findings.any(
     finding => not repeats(finding, known_at(fault, left))
