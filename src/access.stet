@@ -32,9 +32,6 @@ fn State.actor(self, user_id: Str, rank: Int) -> Actor {
 
 // ## Teams
 
-// This is all that someone may learn while they wait to be put on a team.
-pub fn State.own_team_name(self, user: User) -> Text? { @teams.get(try @memberships.get(user.id)) }
-
 // The teams' names, by id.
 pub fn State.team_names(self, _viewer: Viewer) -> Map<Text, Name> { @teams.all().to_map() }
 
@@ -84,14 +81,6 @@ pub fn State.is_on_record(self, _viewer: Viewer, team: Str) -> Bool {
   })
 }
 
-pub fn State.history_of(self, _viewer: Viewer, number: Int) -> List<(Text, Entry)> {
-  @history.all().under(number).map(row => (row.key().1, row.value()))
-}
-
-pub fn State.attachment(self, _viewer: Viewer, number: Int, entry_id: Str) -> SavedFile {
-  @history.get((number, entry_id))?.file else fail calls.not_found("There's no such file.")
-}
-
 pub fn State.components(self, _viewer: Viewer, fault: Fault) -> List<Component> {
   @components_of(fault)
 }
@@ -103,4 +92,14 @@ fn State.components_of(self, fault: Fault) -> List<Component> {
 
 pub fn State.faults_on_path(self, _viewer: Viewer, path: Str) -> List<(Int, Fault)> {
   @faults.all_with_key(it => it.path, path).to_list()
+}
+
+// ## History
+
+pub fn State.history_of(self, _viewer: Viewer, number: Int) -> List<(Text, Entry)> {
+  @history.all().under(number).map(row => (row.key().1, row.value()))
+}
+
+pub fn State.attachment(self, _viewer: Viewer, number: Int, entry_id: Str) -> SavedFile {
+  @history.get((number, entry_id))?.file else fail calls.not_found("There's no such file.")
 }

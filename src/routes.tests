@@ -22,7 +22,8 @@ test "each route refuses those whom it isn't for" with scenarios {
 test "only an architect can tell what a member's email address is" with scenarios {
   set_time_limit(5m)
   two_worlds.run(play, worlds => {
-    (admin, (bo, _)) = (signed_in("admin"), invited("bo"))
+    admin = signed_in("admin")
+    (bo, _) = invited("bo", team: admin.send(Server.teams.add("Baseband")))
     _ = worlds.secretly_either(
       owner: admin,
       outsiders: [bo, anonymous()],

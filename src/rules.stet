@@ -1,5 +1,5 @@
 // The rules that every change to the saved data has to follow. Each is tested as a change is saved,
-// and its `proved require` has `stet prove` show that no mutation can break it.
+// and a `proved require` has `stet prove` show that no mutation can break it.
 part of state
 
 pub State is saved_state.Stored {

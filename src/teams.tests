@@ -65,5 +65,9 @@ test "each team's card counts the faults that it owns, is suspect in and has cau
     expect tab.texts(css("dd")) == ["0", "2", "1", "1", "1", "0", "2", "2", "0"]
     expect tab.texts(css(".members .name")) == ["bo", "ray", "tia"]
     expect tab.texts(css(".owned")) == ["Scheduler · Encoder", "Mixer · Amplifier", "Fronthaul"]
+
+    lab.ada.send(Server.people.set_disabled(id_of(lab.ada, "bo"), true))
+    tab.reload()
+    expect tab.texts(css(".members .name")) == ["ray", "tia"]
   })
 }
