@@ -4,6 +4,7 @@ import ./findings
 import ./handoffs
 import ./lab { Lab }
 import ./main { play }
+import ./teams
 
 with scenarios
 
@@ -92,5 +93,21 @@ test "a fault is closed and reopened, and the time between isn't held against it
     expect ray.texts(css(".suspect strong")) == ["Encoder", "Fronthaul"]
     expect ray.texts(css(".turns li")) == ["Baseband 10 min"]
       and not ray.is_visible("Close the fault")
+  })
+}
+
+test "a team that's only on a closed fault's path can't be removed" {
+  play(() => {
+    lab = lab_with_fault()
+    team = lab.ada.send(Server.teams.add("Antennas"))
+    antenna = lab.ada.send(Server.paths.add_component(lab.path, paths.ComponentDetails {
+      name: "Antenna",
+      team,
+    }))
+
+    lab.close(lab.bo, none)
+    lab.ada.send(Server.paths.remove_component(lab.path, antenna))
+    expect lab.ada.send(Server.teams.remove(team)) fails e
+      and e.message.contains("is on a fault's record")
   })
 }

@@ -73,3 +73,20 @@ test "a fault is opened once, even if it's sent again after the server is killed
     expect lab.bo.send(Server.faults.heading(2)) fails e and e.message == "There's no such fault."
   })
 }
+
+test "an architect opens a fault for a team, on a path that has components" with test_tabs {
+  play(() => {
+    lab = Lab()
+    empty = lab.ada.send(Server.paths.add("Uplink"))
+    expect lab.bo.send(Server.faults.open(empty, report())) fails e
+      and e.message == "That signal path has no components yet."
+
+    tab = lab.ada.open_tab("/new-fault")
+    expect tab.texts(css("[name=path] option")) == ["Downlink"]
+    tab.type("What's wrong?", "No carrier")
+    tab.type("Site or rig", "Rig 4")
+    tab.type("First owner", lab.id("Transport"))
+    tab.click("Open the fault")
+    expect tab.is_visible("Owned by Transport")
+  })
+}

@@ -101,3 +101,14 @@ test "the form warns of a finding that adds nothing, or contradicts another" wit
     expect tab.has_text(css(".forecast"), "so the fault goes to the architect")
   })
 }
+
+test "a good signal at the end of the path leaves nobody to hand the fault to" with test_tabs {
+  play(() => {
+    lab = Lab()
+    lab.open(lab.bo)
+    lab.record(lab.ray, :good, "Amplifier")
+    tab = lab.bo.open_tab("/faults/1")
+    expect tab.is_visible("All clear") and tab.is_visible("No other team owns a suspect.")
+    expect tab.count(css(".suspect")) == 0 and tab.is_visible("Close the fault")
+  })
+}

@@ -160,6 +160,12 @@ test "each person is offered just the moves that they may make" with test_tabs {
     ada.type("Why?", "It began with your release.")
     ada.click("Give the order")
     expect becomes_true(15s, () => tia.is_visible("Owned by Baseband"))
+    expect tia.texts(css(".timeline .summary")) == [
+      "ada ordered it from Transport to Baseband",
+      "bo handed it from Baseband to Transport",
+      "bo found the signal bad after Mixer",
+      "bo opened it with Baseband",
+    ]
   })
 }
 

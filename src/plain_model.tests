@@ -1,5 +1,6 @@
 // Plays generated steps against the real server and against a plain model of the brief, which
 // shares no code with it. They have to agree on every refusal, owner and suspect.
+import random
 import server/scenarios
 import ./handoffs
 import ./lab { Lab }
@@ -14,7 +15,7 @@ const component_names: List<Text> = ["Scheduler", "Encoder", "Fronthaul", "Mixer
 const team_names: List<Text> = ["Baseband", "Transport", "Radio"]
 const team_at: List<Int> = [0, 0, 1, 2, 2]
 
-type Measurement { place: Int, is_good: Bool, is_first_of_its_kind: Bool, stands: Bool = true }
+type Measurement { place: Int, is_good: Bool, stands: Bool = true }
 
 // What was known when a team last let the fault go.
 type Parting { measured: Size, suspects: List<Int> }
@@ -35,17 +36,17 @@ fn Model.suspects(self) -> List<Int> {
 fn Model.allows(self, team: Int) -> Bool {
   if team == @owner or not @suspects().any(place => team_at[place] == team) { return false }
   parting = @partings.get(team) else return true
+  known = @measurements[..parting.measured]
   @measurements[parting.measured..].any(it => {
     it.stands
-      and it.is_first_of_its_kind
+      and not known.any(earlier => (earlier.place, earlier.is_good) == (it.place, it.is_good))
       and (parting.suspects.is_empty() or parting.suspects.any(place => not it.fits(place)))
   })
 }
 
 fn Model.measure(edit self, lab: Lab, place: Int, is_good: Bool) {
   lab.record(lab.tia, if is_good { :good } else { :bad }, component_names[place])
-  is_first_of_its_kind = not @measurements.any(it => (it.place, it.is_good) == (place, is_good))
-  @measurements.push(Measurement { place, is_good, is_first_of_its_kind })
+  @measurements.push(Measurement { place, is_good })
 }
 
 fn Model.move_to(edit self, team: TeamIndex) {
@@ -77,6 +78,28 @@ fn Model.take_step(edit self, lab: Lab, step: Step) {
 
 test "the server agrees with a plain model" (steps: Steps) with scenarios {
   set_time_limit(5m)
+  compare(steps)
+}
+
+// Arbitrary findings soon contradict each other, and then every handoff is refused. These are true.
+test "they also agree on a long search, with many tries at a handoff" with scenarios {
+  set_time_limit(5m)
+  var rng = random.new(each(0..12)), steps = List<Step>()
+  broken = rng.below(5)
+  for _ in 0..24 {
+    (place, team) = (rng.below(5), rng.below(3))
+    steps.push(match rng.below(10) {
+      0 => :order(team)
+      1 | 2 => :strike_newest
+      3 | 4 => if place < broken { :good(place) } else { :bad(place) }
+      else => :hand_off(team)
+    })
+  }
+
+  compare(steps)
+}
+
+fn compare(steps: [Step]) {
   play(() => {
     lab = Lab()
     lab.open(lab.bo)
