@@ -28,4 +28,16 @@ Ownership:
 - A closed fault takes no findings and doesn't change hands. Reopening it leaves it with the team that had it.
 
 ## Other rules
-- A person is on one team at most.
+- A person is on one team at most. Disabling their account takes them off it.
+- An engineer can set aside their own finding, unless the findings contradict each other.
+- A good signal after the last component, with no bad finding, leaves no suspect and isn't a contradiction.
+- A fault's report can be edited by its reporter, its team or an architect. Its path can't be changed, so one that's on the wrong path is closed and opened afresh.
+- A fault can be closed without a cause. Closing, reopening, ordering, asking, declining and setting aside each need a reason.
+- A team's request for an order ends when the fault moves or is closed, or when an architect declines it.
+- A decision is refused if the fault or its suspects have changed since the person saw them. A finding isn't.
+- The time that a team has held a fault leaves out any time that it was closed.
+- Two teams, two paths, or two components of one path can't share a name, whatever their capitals.
+- A team can't be removed while it has people or components, or is on a fault's record. A path that has faults can't be removed or emptied.
+- A component can't be removed while an open fault has a standing finding after it. If a fault is reopened after one has gone, the findings there no longer count.
+- An attachment is up to 10 MB, is shared just as it was uploaded, and can't be removed.
+- The app sends no mail about faults. An architect sees a count of what's on their desk on every screen.
