@@ -29,7 +29,9 @@ pub fn obstacle(fault: Fault, components: [Component], team: Str) -> Obstacle? {
 // This is true of a team that has never had the fault. For any other, what counts is the last time
 // that it left them.
 pub fn may_return(fault: Fault, components: [Component], team: Str) -> Bool {
-  claim result or any handoff in fault.handoffs { handoff.from == team }
+  claim result == every i, handoff in fault.handoffs {
+    if is_last_from(fault, team, i) { has_new_evidence(fault, components, handoff) }
+  }
 
   left = fault.handoffs.last_where(handoff => handoff.from == team) else return true
   fault.findings.any(
@@ -72,6 +74,35 @@ pub fn departure(fault: Fault, components: [Component], at: Moment) -> Handoff {
   }
 }
 
+// ## New evidence, as NOTES.md defines it
+// These judge `may_return`, so they mustn't call its helpers.
+
+spec fn is_last_from(fault: Fault, team: Str, index: Int) -> Bool {
+  fault.handoffs.get(index)?.from == team
+    and every later, handoff in fault.handoffs { later <= index or handoff.from != team }
+}
+
+spec fn has_new_evidence(fault: Fault, components: [Component], left: Handoff) -> Bool {
+  any i, finding in fault.findings {
+    i >= left.finding_count
+      and finding.set_aside is none
+      and not was_known(fault, left, finding)
+      and position_of(components, finding.component) is some(measured)
+      and (left.suspects.is_empty() or any id in left.suspects {
+        position_of(components, id) is some(suspect)
+          and (finding.signal is :good) == (suspect <= measured)
+      })
+  }
+}
+
+spec fn was_known(fault: Fault, left: Handoff, finding: Finding) -> Bool {
+  any i, earlier in fault.findings {
+    i < left.finding_count
+      and earlier.component == finding.component
+      and earlier.signal == finding.signal
+  }
+}
+
 // ## What this means for the people who rely on it
 
 // Once a team has let a fault go, no team can hand it back to them while every finding since then
@@ -90,4 +121,45 @@ pub proof fn a_fault_does_not_bounce(fault: Fault, components: [Component], last
   }
 
   claim obstacle(fault, components, left.from) is not none
+}
+
+// No team gets a fault back with all the suspects that it left with, whatever has happened to the
+// path since.
+pub proof fn a_fault_returns_narrower(fault: Fault, components: [Component], last: Size) {
+  require last < fault.handoffs.size
+
+  spec left = fault.handoffs[last]
+
+  require is_last_from(fault, left.from, last) and not left.suspects.is_empty()
+
+  claim if obstacle(fault, components, left.from) is none {
+    any id in left.suspects {
+      position_of(components, id) is some(position)
+        and not evidence.stretch(fault, components).has(position)
+    }
+  }
+}
+
+// Nor is a team stuck with a fault once it has done the work. One fresh finding that clears one of
+// those suspects lets the fault go back, as long as the earlier team still owns a suspect.
+pub proof fn new_evidence_lets_it_return(
+  fault: Fault,
+  components: [Component],
+  last: Size,
+  finding: Finding,
+  cleared: Text,
+) {
+  require last < fault.handoffs.size
+
+  spec left = fault.handoffs[last]
+
+  require is_last_from(fault, left.from, last) and left.from != fault.owner
+  require fault.findings.has(finding) and not was_known(fault, left, finding)
+  require left.suspects.has(cleared)
+    and position_of(components, cleared) is some(position)
+    and evidence.reading_of(finding, components) is some(reading)
+    and reading.clears(position)
+  require any suspect in evidence.suspects(fault, components) { suspect.team == left.from }
+
+  claim obstacle(fault, components, left.from) is none
 }

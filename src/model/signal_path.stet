@@ -7,5 +7,10 @@ pub data Component { key id: Text, name: Name, team: Text }
 pub data SignalPath { name: Name, components: List<Component> = [] }
 
 pub fn position_of(components: [Component], id: Str) -> Size? {
+  claim (result is none) == every component in components { component.id != id }
+  claim if result is some(position) {
+    components.get(position)?.id == id and every i in 0..position { components[i].id != id }
+  }
+
   components.find_where(component => component.id == id)
 }
