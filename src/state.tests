@@ -2,7 +2,7 @@
 // rule were weakened or removed.
 import /share/diagnosis { Signal }
 import ./lab { report }
-import ./model/fault { Closure, Finding }
+import ./model/fault { Closure, Finding, Handoff }
 import ./model/ownership
 
 fn new_fault(opened_by: Str = "bo", owner: Str = "baseband") -> Fault {
@@ -147,6 +147,27 @@ test "every change of owner is on the record" {
   unrecorded = new_fault(owner: "radio")
   expect who_may(new_fault(), unrecorded).is_empty()
   expect who_may(handed(new_fault(), "radio"), unrecorded).is_empty()
+}
+
+test "a handoff records just the findings and the suspects that there were" {
+  was = found(new_fault(), "bo", :good, "encoder")
+  true_record = Handoff {
+    from: "baseband",
+    turn_began: Moment.epoch(),
+    at: Moment.epoch(),
+    finding_count: 1,
+    suspects: ["mixer"],
+  }
+
+  expect who_may(was, Fault { ..was, owner: "radio", handoffs: [true_record] }) == ["ada", "bo"]
+
+  false_record = each(
+    Handoff { ..true_record, from: "radio" },
+    Handoff { ..true_record, finding_count: 0 },
+    Handoff { ..true_record, suspects: [] },
+    Handoff { ..true_record, suspects: ["encoder", "mixer"] },
+  )
+  expect who_may(was, Fault { ..was, owner: "radio", handoffs: [false_record] }).is_empty()
 }
 
 fn first_set_aside(take fault: Fault) -> Fault {

@@ -63,7 +63,14 @@ fn clears_a_suspect(finding: Finding, components: [Component], handoff: Handoff)
 
 // The record of the fault's leaving its present team.
 pub fn departure(fault: Fault, components: [Component], at: Moment) -> Handoff {
+  // The mutations and the rule that judges them both call this, so only these would notice a slip.
   claim result.from == fault.owner and result.finding_count == fault.findings.size
+  claim result.turn_began == fault.turn_began and result.at == at
+  claim every id: Text {
+    result.suspects.has(id) == any position, component in components {
+      component.id == id and evidence.stretch(fault, components).has(position)
+    }
+  }
 
   Handoff {
     from: fault.owner,
