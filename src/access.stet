@@ -85,8 +85,15 @@ pub fn State.components(self, _viewer: Viewer, fault: Fault) -> List<Component> 
   @components_of(fault)
 }
 
-// An open fault follows its path as that is now.
+// An open fault follows its path as that is now, and a closed one keeps the path as it was.
 fn State.components_of(self, fault: Fault) -> List<Component> {
+  // The rules and the mutations both call this, so only this claim would notice a mistake in it.
+  claim match (fault.closure, @paths.row(fault.path)) {
+    (some(closure), _) => result == closure.components
+    (none, some(path)) => result == path.components
+    (none, none) => result.is_empty()
+  }
+
   fault.closure?.components else @paths.get(fault.path)?.components else []
 }
 

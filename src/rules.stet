@@ -65,6 +65,13 @@ pub State is saved_state.Stored {
       tx.keeps_rule("only a suspect is blamed, by its own team or an architect", closes_fairly)
     proved require kept_blame
 
+    records_closure = all_edits(before, after, (was, now) => {
+      changes.records_closure(was, now, before.components_of(was), tx.now)
+    })
+
+    kept_closures = tx.keeps_rule("a fault is closed with its path as it was then", records_closure)
+    proved require kept_closures
+
     rests = all_edits(before, after, changes.rests_while_closed)
     kept_closed = tx.keeps_rule("a closed fault takes no findings, and doesn't move", rests)
     proved require kept_closed

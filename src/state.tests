@@ -207,6 +207,19 @@ test "only a suspect is blamed, by its own team or an architect" {
   expect who_may_close(found(cleared, "ray", :bad, "encoder")) == ["ada"]
 }
 
+test "a fault is closed with its path as it was then" {
+  var fault = closed(new_fault())
+  edit closure = fault.closure else panic("it has just been closed")
+  match each(0..4) {
+    0 => closure.components.clear()
+    1 => closure.components.reverse()
+    2 => closure.components[0].team = "radio"
+    else => closure.at += 1h
+  }
+
+  expect who_may(new_fault(), fault).is_empty()
+}
+
 test "a closed fault takes no findings, and doesn't move" {
   fault = closed(new_fault())
   expect who_may(fault, found(fault, "ada", :good, "encoder")).is_empty()

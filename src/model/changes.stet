@@ -55,6 +55,12 @@ pub fn closes_fairly(was: Fault, now: Fault, components: [Component], actor: Act
     and (actor.is_architect or (is_theirs and cause.team == was.owner))
 }
 
+// `rests_while_closed` then keeps that record as it is.
+pub fn records_closure(was: Fault, now: Fault, components: [Component], at: Moment) -> Bool {
+  (none, some(closure)) = (was.closure, now.closure) else return true
+  closure.components == components and closure.at == at
+}
+
 pub fn rests_while_closed(was: Fault, now: Fault) -> Bool {
   was.is_open()
     or (now.owner == was.owner
