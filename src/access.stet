@@ -66,6 +66,12 @@ pub fn State.count_on_path(self, _viewer: Viewer, path: Str) -> Int {
 }
 
 pub fn State.faults_that_are(self, _viewer: Viewer, is_open: Bool) -> List<(Int, Fault)> {
+  claim every number: Int {
+    if @faults.row(number) is some(fault) and (fault.closure is none) == is_open {
+      any found in result { found.0 == number and identical(found.1, fault) }
+    }
+  }
+
   @faults.all_with_key(it => it.is_open, is_open).to_list()
 }
 
@@ -110,3 +116,10 @@ pub fn State.history_of(self, _viewer: Viewer, number: Int) -> List<(Text, Entry
 pub fn State.attachment(self, _viewer: Viewer, number: Int, entry_id: Str) -> SavedFile {
   @history.get((number, entry_id))?.file else fail calls.not_found("There's no such file.")
 }
+
+// ## For claims
+// These are never built, so they need no Viewer.
+
+pub spec fn State.saved_fault(self, number: Int) -> Fault? { @faults.row(number) }
+
+pub spec fn State.saved_components(self, fault: Fault) -> List<Component> { @components_of(fault) }

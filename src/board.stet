@@ -39,6 +39,12 @@ pub data QueueSize { queue: Queue, size: Int }
 
 // Closed faults come newest first. Open ones come worst first, and then oldest first.
 export query rows(user: User, db: State, now: Now, queue: Queue) -> List<BoardRow> {
+  claim if succeeds and queue is :architect {
+    every number: Int {
+      belongs_on_desk(db, number) == any row in result { row.number == number }
+    }
+  }
+
   viewer = db.viewer(user)
   found =
     faults_in(db, viewer, queue).map(((number, fault)) => board_row(db, viewer, number, fault, now))
@@ -46,6 +52,11 @@ export query rows(user: User, db: State, now: Now, queue: Queue) -> List<BoardRo
 }
 
 export query sizes(user: User, db: State) -> List<QueueSize> {
+  // An architect is never told that their desk is empty while a fault is waiting there.
+  claim if succeeds and any number: Int { belongs_on_desk(db, number) } {
+    every count in result { count.queue is not :architect or count.size > 0 }
+  }
+
   viewer = db.viewer(user)
   Queue.all.map(queue => QueueSize {
     queue,
@@ -59,6 +70,12 @@ export query sizes(user: User, db: State) -> List<QueueSize> {
 }
 
 fn faults_in(db: State, viewer: Viewer, queue: Queue) -> List<(Int, Fault)> {
+  claim if queue is :architect {
+    every number: Int {
+      belongs_on_desk(db, number) == any found in result { found.0 == number }
+    }
+  }
+
   db.faults_that_are(viewer, is_open: queue is not :closed).filter(((_, fault)) => match queue {
     :open | :closed => true
     :my_team => viewer.actor.owns(fault)
@@ -67,7 +84,15 @@ fn faults_in(db: State, viewer: Viewer, queue: Queue) -> List<(Int, Fault)> {
   })
 }
 
+spec fn belongs_on_desk(db: State, number: Int) -> Bool {
+  db.saved_fault(number) is some(fault)
+    and fault.closure is none
+    and (evidence.is_contradictory(fault, db.saved_components(fault)) or fault.request is not none)
+}
+
 fn board_row(db: State, viewer: Viewer, number: Int, fault: Fault, now: Moment) -> BoardRow {
+  claim if succeeds { result.number == number }
+
   components = db.components(viewer, fault)
   blamed = blamed_stretch(fault, components)
   BoardRow {

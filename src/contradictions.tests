@@ -1,9 +1,10 @@
 // Findings that turn out to be wrong, and those that contradict each other.
 import test_tabs { css }
-import server/scenarios
+import server/scenarios { becomes_true }
 import ./findings
 import ./lab { Lab }
 import ./main { play }
+import ./requests
 
 with scenarios
 
@@ -83,5 +84,56 @@ test "a fault that was moved during a dispute can go back on any fresh finding" 
     expect lab.hand_off(lab.tia, "Baseband") fails e and e.message.contains("needs new evidence")
     lab.record(lab.tia, :bad, "Fronthaul")
     lab.hand_off(lab.tia, "Baseband")
+  })
+}
+
+test "a contradiction stays on the desk after a request is declined, or an order is given" {
+  play(() => {
+    lab = lab_in_dispute()
+    lab.ask(lab.bo)
+    lab.ada.send(Server.requests.decline(lab.seen(), "Not yet."))
+    expect lab.desk() == [1]
+    lab.order(lab.ada, "Radio")
+    expect lab.desk() == [1]
+  })
+}
+
+// ## Contradictions that come from the path
+
+// The findings agree for as long as the Encoder comes before the Mixer.
+fn lab_in_agreement() -> Lab {
+  lab = Lab()
+  lab.open(lab.bo)
+  lab.record(lab.bo, :good, "Encoder")
+  lab.record(lab.ray, :bad, "Mixer")
+  lab
+}
+
+test "reordering the path can put a fault on the architect's desk, and take it off" with test_tabs {
+  play(() => {
+    lab = lab_in_agreement()
+    tab = lab.ada.open_tab("/teams")
+    expect lab.desk().is_empty()
+
+    lab.move("Mixer", before: "Encoder")
+    expect lab.desk() == [1] and becomes_true(15s, () => tab.is_visible("Your desk 1"))
+    expect lab.hand_off(lab.bo, "Radio") fails e and e.message.contains("the architect has to rule")
+    expect lab.close(lab.bo, none) fails e and e.message.contains("the architect has to rule")
+    expect lab.set_aside(lab.bo, 0) fails e and e.message.contains("the architect has to rule")
+
+    lab.move("Mixer", before: "Amplifier")
+    expect lab.desk().is_empty()
+    lab.hand_off(lab.bo, "Radio")
+  })
+}
+
+test "a fault whose path was reordered while it was closed reaches the desk when it's reopened" {
+  play(() => {
+    lab = lab_in_agreement()
+    lab.close(lab.bo, none)
+    lab.move("Mixer", before: "Encoder")
+    expect lab.desk().is_empty() and lab.suspects() == ["Fronthaul", "Mixer"]
+    lab.reopen(lab.tia)
+    expect lab.desk() == [1] and lab.suspects().is_empty()
   })
 }

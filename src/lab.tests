@@ -2,6 +2,7 @@
 import calls { Seen }
 import server/scenarios { TestClient }
 import /share/diagnosis { Signal }
+import ./board
 import ./closing
 import ./faults { Standing }
 import ./findings
@@ -59,6 +60,16 @@ pub fn Lab.open(self, who: TestClient, title: Title = "No carrier", severity: Se
   _ = who.send(Server.faults.open(@path, report(title, severity)))
 }
 
+// Puts a component just ahead of another, or else at the end of the path.
+pub fn Lab.move(self, component: Str, before: Str?) {
+  @ada.send(Server.paths.move_component(@path, @id(component), before.map(name => @id(name))))
+}
+
+// The numbers of the faults on the architect's desk.
+pub fn Lab.desk(self) -> List<Int> {
+  @ada.send(Server.board.rows(:architect)).map(row => row.number)
+}
+
 // The helpers below act on the first fault, unless they're given another's number.
 
 pub fn Lab.record(
@@ -104,6 +115,10 @@ pub fn Lab.set_aside(self, who: TestClient, index: Int, number: Int = 1) {
 
 pub fn Lab.close(self, who: TestClient, cause: Str?, number: Int = 1) {
   who.send(Server.closing.close(@seen(number), cause.map(name => @id(name)), "It's fixed."))
+}
+
+pub fn Lab.reopen(self, who: TestClient, number: Int = 1) {
+  who.send(Server.closing.reopen(@seen(number), "It's back."))
 }
 
 pub fn Lab.ask(self, who: TestClient, number: Int = 1) {
