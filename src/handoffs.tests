@@ -129,6 +129,110 @@ test "a handoff is made once, even if the server crashes or its disk fails" {
   })
 }
 
+test "closing and reopening a fault doesn't let it go back, or use up new evidence" {
+  play(() => {
+    lab = lab_after_handoff()
+    lab.close(lab.tia, none)
+    lab.reopen(lab.tia)
+    expect needs_evidence(lab, lab.tia, "Baseband")
+
+    lab.record(lab.tia, :bad, "Encoder")
+    lab.close(lab.tia, none)
+    lab.reopen(lab.ray)
+    lab.hand_off(lab.tia, "Baseband")
+  })
+}
+
+// ## When the path changes between a handoff and a try at handing back
+
+// The fault has gone from Baseband to Transport, with all but the Amplifier suspect.
+fn lab_after_handoff() -> Lab {
+  lab = lab_with_fault()
+  lab.hand_off(lab.bo, "Transport")
+  lab
+}
+
+test "reordering the path isn't new evidence, even if an old finding then clears a suspect" {
+  play(() => {
+    lab = lab_after_handoff()
+    lab.move("Fronthaul", before: none)
+    expect lab.suspects() == ["Scheduler", "Encoder", "Mixer"]
+    expect needs_evidence(lab, lab.tia, "Baseband")
+    lab.record(lab.tia, :bad, "Mixer")
+    expect needs_evidence(lab, lab.tia, "Baseband")
+
+    lab.record(lab.tia, :bad, "Encoder")
+    lab.hand_off(lab.tia, "Baseband")
+  })
+}
+
+test "what a fresh finding clears goes by the path as it is at the try" {
+  play(() => {
+    lab = lab_after_handoff()
+
+    // This clears the Mixer, but only until the Mixer is ahead of it.
+    lab.record(lab.tia, :bad, "Fronthaul")
+    lab.move("Mixer", before: "Fronthaul")
+    expect needs_evidence(lab, lab.tia, "Baseband")
+
+    // This clears nothing, until the Fronthaul follows it.
+    lab.record(lab.tia, :bad, "Amplifier")
+    expect needs_evidence(lab, lab.tia, "Baseband")
+    lab.move("Fronthaul", before: none)
+    lab.hand_off(lab.tia, "Baseband")
+  })
+}
+
+test "clearing a component that only became suspect after the handoff isn't new evidence" {
+  play(() => {
+    var lab = lab_after_handoff()
+    lab.add("Clock", "Transport")
+    newcomer = each("Amplifier", "Clock")
+    lab.move(newcomer, before: "Scheduler")
+    expect lab.suspects().first() == newcomer
+    lab.record(lab.tia, :good, newcomer)
+    expect needs_evidence(lab, lab.tia, "Baseband")
+  })
+}
+
+test "giving a suspect to an earlier team isn't new evidence" {
+  play(() => {
+    lab = lab_after_handoff()
+    lab.give("Fronthaul", "Baseband")
+    expect lab.owner() == "Transport" and needs_evidence(lab, lab.tia, "Baseband")
+
+    // This clears both of the components that Baseband had when the fault left them.
+    lab.record(lab.tia, :good, "Encoder")
+    lab.hand_off(lab.tia, "Baseband")
+  })
+}
+
+test "new evidence points to the team that owns the suspect now" {
+  play(() => {
+    lab = lab_after_handoff()
+    lab.record(lab.tia, :bad, "Scheduler")
+    lab.give("Scheduler", "Radio")
+    expect lab.hand_off(lab.tia, "Baseband") fails e
+      and e.message == "Baseband owns none of the suspects."
+    lab.hand_off(lab.tia, "Radio")
+  })
+}
+
+test "once all the suspects that it left with have been removed, a fault goes back only by order" {
+  play(() => {
+    var lab = Lab()
+    lab.open(lab.bo)
+    lab.record(lab.bo, :good, "Mixer")
+    lab.hand_off(lab.bo, "Radio")
+    lab.add("Predistorter", "Baseband")
+    lab.add("Antenna", "Radio")
+    lab.remove("Amplifier")
+    lab.record(lab.ray, :bad, "Predistorter")
+    expect lab.suspects() == ["Predistorter"] and needs_evidence(lab, lab.ray, "Baseband")
+    lab.order(lab.ada, "Baseband")
+  })
+}
+
 // ## Through the page
 
 test "each person is offered just the moves that they may make" with test_tabs {

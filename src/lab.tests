@@ -1,5 +1,5 @@
 // The scenes' shared cast: an architect, three teams with an engineer each, and one signal path.
-import calls { Seen }
+import calls { Edit, Seen }
 import server/scenarios { TestClient }
 import /share/diagnosis { Signal }
 import ./board
@@ -8,7 +8,7 @@ import ./faults { Standing }
 import ./findings
 import ./handoffs
 import ./model/fault { Report, Severity }
-import ./model/texts { Note, Title }
+import ./model/texts { Name, Note, Title }
 import ./paths { ComponentDetails }
 import ./people { invited }
 import ./requests
@@ -63,6 +63,23 @@ pub fn Lab.open(self, who: TestClient, title: Title = "No carrier", severity: Se
 // Puts a component just ahead of another, or else at the end of the path.
 pub fn Lab.move(self, component: Str, before: Str?) {
   @ada.send(Server.paths.move_component(@path, @id(component), before.map(name => @id(name))))
+}
+
+pub fn Lab.give(self, component: Str, team: Str) {
+  listed = @ada.send(Server.paths.list())[0].components
+  was = listed.first_where(it => it.id == @id(component))?.details else panic("not on the path")
+  change = Edit.of(was, ComponentDetails { ..was, team: @id(team) })
+  _ = @ada.send(Server.paths.change_component(@path, @id(component), change))
+}
+
+// Adds it at the end of the path.
+pub fn Lab.add(edit self, component: Name, team: Str) {
+  details = ComponentDetails { name: component, team: @id(team) }
+  @ids[component] = @ada.send(Server.paths.add_component(@path, details))
+}
+
+pub fn Lab.remove(self, component: Str) {
+  @ada.send(Server.paths.remove_component(@path, @id(component)))
 }
 
 // The numbers of the faults on the architect's desk.
