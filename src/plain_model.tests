@@ -1,117 +1,298 @@
 // Plays generated steps against the real server and against a plain model of the brief, which
-// shares no code with it. They have to agree on every refusal, owner and suspect.
+// shares no code with it. They have to agree on every refusal, owner, suspect, offer and queue.
+import calls { CallError }
 import random
-import server/scenarios
+import server/scenarios { TestClient }
+import ./board
 import ./handoffs
 import ./lab { Lab }
 import ./main { play }
+import ./requests
 
-type Place = Int where 0 <= it <= 4
+type Place = Int where 0 <= it <= 6  // It wraps around on a shorter path.
 type TeamIndex = Int where 0 <= it <= 2
-type Step = good(Place) | bad(Place) | hand_off(TeamIndex) | order(TeamIndex) | strike_newest
-type Steps = List<Step> where it.size <= 16
+type Person = Int where 0 <= it <= 3  // the engineer on that team, or the architect
 
-const component_names: List<Text> = ["Scheduler", "Encoder", "Fronthaul", "Mixer", "Amplifier"]
+const measurer = 1
+const architect = 3
+
+type Step =
+  | good(Place)
+  | bad(Place)
+  | strike_newest(Person)
+  | hand_off(TeamIndex)
+  | order(TeamIndex)
+  | ask(Person)
+  | decline
+  | close(Person, cause: Place?)
+  | reopen(Person)
+  | move(Place, to: Place)
+  | give(Place, TeamIndex)
+  | add(TeamIndex)
+  | remove(Place)
+
+type Steps = List<Step> where it.size <= 24
+
 const team_names: List<Text> = ["Baseband", "Transport", "Radio"]
-const team_at: List<Int> = [0, 0, 1, 2, 2]
 
-type Measurement { place: Int, is_good: Bool, stands: Bool = true }
+// No name is used twice, even after its part has been removed.
+type Part { name: Text, team: TeamIndex }
+
+type Measurement { after: Text, is_good: Bool, is_struck: Bool = false }
 
 // What was known when a team last let the fault go.
-type Parting { measured: Size, suspects: List<Int> }
+type Parting { measured: Size, suspects: List<Text> }
 
 type Model {
+  path: List<Part> = [
+    Part { name: "Scheduler", team: 0 },
+    Part { name: "Encoder", team: 0 },
+    Part { name: "Fronthaul", team: 1 },
+    Part { name: "Mixer", team: 2 },
+    Part { name: "Amplifier", team: 2 },
+  ],
+  parts_added: Int = 0,
   owner: TeamIndex = 0,
   measurements: List<Measurement> = [],
   partings: Map<Int, Parting> = Map(),
+  wants_order: Bool = false,
+  closed_with: List<Part>? = none,
 }
 
-// Whether it would have come out this way if the component at `broken` were the broken one.
-fn Measurement.fits(self, broken: Int) -> Bool { @is_good == (@place < broken) }
+// ## What the rules say
 
-fn Model.suspects(self) -> List<Int> {
-  [0, 1, 2, 3, 4].filter(place => @measurements.all(it => not it.stands or it.fits(place)))
+fn Model.is_open(self) -> Bool { @closed_with is none }
+
+// The path that the fault goes by.
+fn Model.parts(self) -> List<Part> { @closed_with else @path }
+
+fn Model.place_of(self, name: Str) -> Size? { @parts().find_where(part => part.name == name) }
+
+fn Model.counts(self, measurement: Measurement) -> Bool {
+  not measurement.is_struck and @place_of(measurement.after) is not none
 }
 
-fn Model.allows(self, team: Int) -> Bool {
-  if team == @owner or not @suspects().any(place => team_at[place] == team) { return false }
+// Whether it would have come out the other way if the part at `broken` were the broken one.
+fn Model.rules_out(self, measurement: Measurement, broken: Int) -> Bool {
+  place = @place_of(measurement.after) else return false
+  not measurement.is_struck and measurement.is_good != (place < broken)
+}
+
+fn Model.may_be_broken(self, place: Int) -> Bool {
+  not @measurements.any(it => @rules_out(it, place))
+}
+
+fn Model.suspects(self) -> List<Part> {
+  @parts().filter(part => @place_of(part.name) is some(place) and @may_be_broken(place))
+}
+
+// No broken part would explain the measurements, and nor would there being none.
+fn Model.is_disputed(self) -> Bool { @suspects().is_empty() and not @may_be_broken(@parts().size) }
+
+fn Model.points_to(self, team: Int) -> Bool {
+  if team == @owner or not @suspects().any(part => part.team == team) { return false }
   parting = @partings.get(team) else return true
   known = @measurements[..parting.measured]
+  places = parting.suspects.filter_map(name => @place_of(name))
   @measurements[parting.measured..].any(it => {
-    it.stands
-      and not known.any(earlier => (earlier.place, earlier.is_good) == (it.place, it.is_good))
-      and (parting.suspects.is_empty() or parting.suspects.any(place => not it.fits(place)))
+    @counts(it)
+      and not known.any(earlier => earlier.after == it.after and earlier.is_good == it.is_good)
+      and (parting.suspects.is_empty() or places.any(place => @rules_out(it, place)))
   })
 }
 
-fn Model.measure(edit self, lab: Lab, place: Int, is_good: Bool) {
-  lab.record(lab.tia, if is_good { :good } else { :bad }, component_names[place])
-  @measurements.push(Measurement { place, is_good })
+// ## Taking a step in both
+
+fn client(lab: Lab, person: Person) -> TestClient {
+  [copy lab.bo, copy lab.tia, copy lab.ray, copy lab.ada][person]
 }
 
-fn Model.move_to(edit self, team: TeamIndex) {
-  @partings[@owner] = Parting { measured: @measurements.size, suspects: @suspects() }
-  @owner = team
+// Makes the call, expects it to succeed just if it's allowed, and returns whether it did. A refusal
+// has to be a proper one, and not the 500 that comes from breaking one of the store's rules.
+fn attempt(is_allowed: Bool, call: fn() fails CallError) -> Bool {
+  if is_allowed {
+    expect call() succeeds
+  } else {
+    expect call() fails e and e.kind is :invalid | :forbidden
+  }
+
+  is_allowed
 }
 
-fn Model.take_step(edit self, lab: Lab, step: Step) {
+fn Model.take_step(edit self, edit lab: Lab, step: Step) {
   match step {
-    :good(place) => @measure(lab, place, true)
-    :bad(place) => @measure(lab, place, false)
+    :good(place) => @measure(lab, place % @path.size, true)
+    :bad(place) => @measure(lab, place % @path.size, false)
+    :strike_newest(person) => @strike_newest(lab, person)
     :hand_off(team) => {
-      engineer = [copy lab.bo, copy lab.tia, copy lab.ray][@owner]
-      expect (lab.hand_off(engineer, team_names[team]) fails _) != @allows(team)
-      if @allows(team) { @move_to(team) }
+      is_allowed = @is_open() and @points_to(team)
+      if attempt(is_allowed, () => lab.hand_off(client(lab, @owner), team_names[team])) {
+        @pass_to(team)
+      }
     }
     :order(team) => {
-      if team == @owner { return }
-      lab.order(lab.ada, team_names[team])
-      @move_to(team)
+      is_allowed = @is_open() and team != @owner
+      if attempt(is_allowed, () => lab.order(lab.ada, team_names[team])) { @pass_to(team) }
     }
-    :strike_newest => {
-      index = @measurements.find_last_where(it => it.stands) else return
-      lab.set_aside(lab.ada, index)
-      @measurements[index].stands = false
+    :ask(person) => {
+      is_allowed = @is_open() and person == @owner and not @wants_order
+      if attempt(is_allowed, () => lab.ask(client(lab, person))) { @wants_order = true }
     }
+    :decline => {
+      declining = Server.requests.decline(lab.seen(), "Not yet.")
+      if attempt(@wants_order, () => lab.ada.send(declining)) { @wants_order = false }
+    }
+    :close(person, cause) => @close(lab, person, cause.map(place => @path[place % @path.size]))
+    :reopen(person) => {
+      if attempt(not @is_open(), () => lab.reopen(client(lab, person))) { @closed_with = none }
+    }
+    :move(from, to) => @move_part(lab, from % @path.size, to % @path.size)
+    :give(place, team) => @give_part(lab, place % @path.size, team)
+    :add(team) => @add_part(edit lab, team)
+    :remove(place) => @remove_part(lab, place % @path.size)
   }
 }
 
+fn Model.measure(edit self, lab: Lab, place: Int, is_good: Bool) {
+  (after, engineer) = (@path[place].name, client(lab, measurer))
+  if attempt(@is_open(), () => lab.record(engineer, if is_good { :good } else { :bad }, after)) {
+    @measurements.push(Measurement { after, is_good })
+  }
+}
+
+fn Model.strike_newest(edit self, lab: Lab, person: Person) {
+  index = @measurements.find_last_where(it => not it.is_struck) else return
+  may_strike = person == architect or (person == measurer and not @is_disputed())
+  if attempt(@is_open() and may_strike, () => lab.set_aside(client(lab, person), index)) {
+    @measurements[index].is_struck = true
+  }
+}
+
+fn Model.pass_to(edit self, team: TeamIndex) {
+  suspects = @suspects().map(part => part.name)
+  @partings[@owner] = Parting { measured: @measurements.size, suspects }
+  @owner = team
+  @wants_order = false
+}
+
+fn Model.close(edit self, lab: Lab, person: Person, cause: Part?) {
+  may_close = person == architect or (person == @owner and not @is_disputed())
+  may_blame = if cause is some(part) {
+    @suspects().has(part) and (person == architect or person == part.team)
+  } else {
+    true
+  }
+
+  is_allowed = @is_open() and may_close and may_blame
+  if attempt(is_allowed, () => lab.close(client(lab, person), cause?.name)) {
+    @closed_with = @path
+    @wants_order = false
+  }
+}
+
+fn Model.move_part(edit self, lab: Lab, from: Int, to: Int) {
+  part = @path.remove(from)
+  lab.move(part.name, before: @path.get(to)?.name)
+  @path.insert(to, part)
+}
+
+fn Model.give_part(edit self, lab: Lab, place: Int, team: TeamIndex) {
+  lab.give(@path[place].name, team_names[team])
+  @path[place].team = team
+}
+
+fn Model.add_part(edit self, edit lab: Lab, team: TeamIndex) {
+  @parts_added += 1
+  name = "Filter {@parts_added}"
+  lab.add(name, team_names[team])
+  @path.push(Part { name, team })
+}
+
+fn Model.remove_part(edit self, lab: Lab, place: Int) {
+  name = @path[place].name
+  is_measured = @is_open() and @measurements.any(it => it.after == name and not it.is_struck)
+  if attempt(@path.size > 1 and not is_measured, () => lab.remove(name)) { _ = @path.remove(place) }
+}
+
+fn Model.expect_same(self, lab: Lab) {
+  expect lab.suspects() == @suspects().map(part => part.name)
+
+  custody = lab.ada.send(Server.handoffs.custody(1))
+  expect custody.owner_name == team_names[@owner]
+  in_signal_order =
+    [0, 1, 2].sorted_by(team => @suspects().find_where(it => it.team == team) else 0)
+  expect custody.offers.filter(it => it.refusal is none).map(it => it.team_name)
+    == in_signal_order.filter(team => @points_to(team)).map(team => team_names[team])
+
+  // The queues are Open, My team, Architect's desk and Closed, and Bo is on the first team.
+  queues = [
+    @is_open(),
+    @is_open() and @owner == 0,
+    @is_open() and (@is_disputed() or @wants_order),
+    not @is_open(),
+  ]
+  expect lab.bo.send(Server.board.sizes()).map(it => it.size)
+    == queues.map(is_there => if is_there { 1 } else { 0 })
+}
+
+// `choose` is given the model as it stands, and how many steps have been taken.
+fn compare(step_count: Size, choose: fn(Model, Int) -> Step) {
+  play(() => {
+    var lab = Lab(), model = Model {}
+    lab.open(lab.bo)
+    for taken in 0..step_count {
+      step = choose(model, taken)
+      model.take_step(edit lab, step)
+      model.expect_same(lab)
+    }
+  })
+}
+
+// ## The tests
+
 test "the server agrees with a plain model" (steps: Steps) with scenarios {
   set_time_limit(5m)
-  compare(steps)
+  compare(steps.size, (_, taken) => steps[taken])
 }
 
 // Arbitrary findings soon contradict each other, and then every handoff is refused. These are true.
 test "they also agree on a long search, with many tries at a handoff" with scenarios {
   set_time_limit(5m)
-  var rng = random.new(each(0..12)), steps = List<Step>()
+  var rng = random.new(each(0..12))
   broken = rng.below(5)
-  for _ in 0..24 {
+  compare(24, (_, _) => {
     (place, team) = (rng.below(5), rng.below(3))
-    steps.push(match rng.below(10) {
+    match rng.below(10) {
       0 => :order(team)
-      1 | 2 => :strike_newest
+      1 | 2 => :strike_newest(architect)
       3 | 4 => if place < broken { :good(place) } else { :bad(place) }
       else => :hand_off(team)
-    })
-  }
-
-  compare(steps)
+    }
+  })
 }
 
-fn compare(steps: [Step]) {
-  play(() => {
-    lab = Lab()
-    lab.open(lab.bo)
-    var model = Model {}
-    for step in steps {
-      model.take_step(lab, step)
-      expect lab.owner() == team_names[model.owner]
-      expect lab.suspects() == model.suspects().map(place => component_names[place])
-
-      offers = lab.ada.send(Server.handoffs.custody(1)).offers.filter(it => it.refusal is none)
-      expect offers.map(it => it.team_name)
-        == [0, 1, 2].filter(team => model.allows(team)).map(team => team_names[team])
+// Each finding fits those before it, so any contradiction here comes from a change to the path.
+test "and on one where the path keeps changing, and the fault is closed and reopened"
+    with scenarios {
+  set_time_limit(5m)
+  var rng = random.new(each(0..12))
+  compare(50, (model, _) => {
+    (place, team, person) = (rng.below(7), rng.below(3), rng.below(4))
+    broken = model.path.find_last_where(part => model.suspects().has(part)) else model.path.size
+    match rng.below(24) {
+      0..=2 => :move(place, rng.below(7))
+      3 | 4 => :give(place, team)
+      5 => :add(team)
+      6 => :remove(place)
+      7..=13 if not model.is_open() => :reopen(person)
+      7 => :close(person, place)
+      8 => :close(model.owner, none)
+      9 => :ask(person)
+      10 => :decline
+      11..=14 => if place % model.path.size < broken { :good(place) } else { :bad(place) }
+      15 | 16 => :strike_newest(person)
+      17 => :order(team)
+      else => :hand_off(team)
     }
   })
 }
