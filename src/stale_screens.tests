@@ -1,0 +1,98 @@
+// A decision is refused if the fault or its suspects have changed since the person saw them.
+import calls { Seen }
+import tasks
+import server/scenarios
+import ./closing
+import ./faults { Standing }
+import ./findings
+import ./handoffs
+import ./lab { Lab }
+import ./main { play }
+import ./requests
+
+with scenarios
+
+// There's a case for each mutation that takes a Seen.
+type Decision = hand_off | order | ask | decline | set_aside | close | reopen
+
+// Baseband owns the fault, all but the Amplifier are suspect, and the decision would be allowed.
+fn lab_ready_for(decision: Decision) -> Lab {
+  lab = Lab()
+  lab.open(lab.bo)
+  lab.record(lab.bo, :bad, "Mixer")
+  if decision is :decline { lab.ask(lab.bo) }
+  if decision is :reopen { lab.close(lab.bo, none) }
+  lab
+}
+
+fn decide(lab: Lab, decision: Decision, seen: Seen<Standing>) {
+  match decision {
+    :hand_off => lab.bo.send(Server.handoffs.hand_off(seen, lab.id("Radio")))
+    :order => lab.ada.send(Server.handoffs.order(seen, lab.id("Radio"), "Have a look."))
+    :ask => lab.bo.send(Server.requests.ask(seen, "We're stuck."))
+    :decline => lab.ada.send(Server.requests.decline(seen, "Not yet."))
+    :set_aside => lab.bo.send(Server.findings.set_aside(seen, 0, "The probe was loose."))
+    :close => lab.bo.send(Server.closing.close(seen, none, "It's gone."))
+    :reopen => lab.bo.send(Server.closing.reopen(seen, "It's back."))
+  }
+}
+
+fn expect_second_look(lab: Lab, decision: Decision, stale: Seen<Standing>) {
+  expect decide(lab, decision, stale) fails e and e.code == "changed_elsewhere"
+  decide(lab, decision, lab.seen())
+}
+
+test "each decision needs a second look if the fault has changed, though its suspects haven't" {
+  decision = Decision.all[each(0..Decision.all.size)]
+  play(() => {
+    lab = lab_ready_for(decision)
+    seen = lab.seen()
+    if decision is :reopen {
+      lab.reopen(lab.tia)
+      lab.close(lab.bo, "Encoder")
+    } else {
+      lab.record(lab.tia, :bad, "Amplifier")
+    }
+
+    expect_second_look(lab, decision, seen)
+  })
+}
+
+test "so does one on an open fault whose suspects have changed, though the fault hasn't" {
+  decision = each(Decision.hand_off, :order, :ask, :decline, :set_aside, :close)
+  play(() => {
+    lab = lab_ready_for(decision)
+    seen = lab.seen()
+    if each(true, false) {
+      lab.move("Amplifier", before: "Mixer")
+    } else {
+      lab.give("Fronthaul", "Radio")
+    }
+
+    expect_second_look(lab, decision, seen)
+  })
+}
+
+test "a change to a component that isn't suspect doesn't stop a decision" {
+  play(() => {
+    lab = lab_ready_for(:hand_off)
+    seen = lab.seen()
+    lab.give("Amplifier", "Transport")
+    decide(lab, :hand_off, seen)
+    expect lab.owner() == "Radio"
+  })
+}
+
+test "if closing races with a contradictory finding, just one of them is saved" {
+  play(() => {
+    lab = lab_ready_for(:close)
+    seen = lab.seen()
+    replies = simulate(only: [], () => tasks.map_index(2, i => match i {
+      0 => lab.bo.post_call(Server.closing.close(seen, none, "It's gone."))
+      else => lab.ray.post_call(Server.findings.record(1, lab.id("Mixer"), :good))
+    }))
+
+    statuses = (replies[0].status(), replies[1].status())
+    expect statuses == if lab.desk().is_empty() { (200, 400) } else { (400, 200) }
+  })
+}
