@@ -50,6 +50,18 @@ test "another team can't edit a report" {
   })
 }
 
+test "once a fault has moved on, its reporter and its new team edit its report, but no earlier team" {
+  play(() => {
+    lab = Lab()
+    lab.open(lab.bo)
+    lab.hand_off(lab.bo, "Transport")
+    lab.hand_off(lab.tia, "Radio")
+    editing = Server.faults.edit_report(1, Edit.of(report(), report("Weak carrier")))
+    expect lab.tia.send(editing) fails e and e.kind is :forbidden
+    expect each(lab.bo, lab.ray, lab.ada).send(editing) == report("Weak carrier")
+  })
+}
+
 test "a fault's path and team can't be removed" {
   play(() => {
     lab = Lab()

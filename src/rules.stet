@@ -57,6 +57,13 @@ pub State is saved_state.Stored {
     kept_handoffs = tx.keeps_rule("every change of owner is on the record", records_handoffs)
     proved require kept_handoffs
 
+    keeps_requests = all_edits(before, after, (was, now) => changes.keeps_request(was, now, actor))
+    kept_requests = tx.keeps_rule(
+      "only its team asks for an order, and only an architect declines",
+      keeps_requests,
+    )
+    proved require kept_requests
+
     closes_fairly = all_edits(before, after, (was, now) => {
       changes.closes_fairly(was, now, before.components_of(was), actor)
     })

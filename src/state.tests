@@ -226,3 +226,18 @@ test "a closed fault takes no findings, and doesn't move" {
   expect who_may_hand(fault, "radio").is_empty() and who_may_close(fault, "mixer").is_empty()
   expect who_may(fault, new_fault()) == ["ada", "bo", "ray"]
 }
+
+fn asking(fault: Fault) -> Fault { Fault { ..fault, request: "We're stuck." } }
+
+test "only its team asks for an order, and only an architect declines" {
+  asked = asking(new_fault())
+  expect who_may(new_fault(), asked) == ["bo"] and who_may(asked, new_fault()) == ["ada"]
+  expect who_may(closed(new_fault()), closed(asked)).is_empty()
+  expect not is_allowed("ada", db => db.faults.put(2, asking(new_fault("ada"))))
+}
+
+test "a request has to end when the fault moves or is closed" {
+  asked = asking(new_fault())
+  now = each(handed(new_fault(), "radio"), closed(new_fault()))
+  expect who_may(asked, now) == ["ada", "bo"] and who_may(asked, asking(now)).is_empty()
+}

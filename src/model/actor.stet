@@ -11,6 +11,9 @@ pub fn Actor.is_let_in(self) -> Bool { @is_architect or @team is not none }
 pub fn Actor.owns(self, fault: Fault) -> Bool { @team == fault.owner }
 
 pub fn Actor.may_edit_report(self, fault: Fault) -> Bool {
+  // The rules and the mutation both call this, so only this claim would notice a mistake in it.
+  claim result == (@is_architect or @team == fault.owner or @id == fault.opened_by)
+
   @is_architect or @owns(fault) or @id == fault.opened_by
 }
 

@@ -9,6 +9,7 @@ pub fn is_fair_start(fault: Fault, actor: Actor) -> Bool {
   fault.opened_by == actor.id
     and fault.findings.is_empty()
     and fault.handoffs.is_empty()
+    and fault.request is none
     and fault.is_open()
     and (actor.is_architect or actor.team == fault.owner)
 }
@@ -45,6 +46,14 @@ pub fn follows_evidence(was: Fault, now: Fault, components: [Component], actor: 
 pub fn records_handoffs(was: Fault, now: Fault, components: [Component], at: Moment) -> Bool {
   if now.owner == was.owner { return now.handoffs == was.handoffs }
   now.handoffs == was.handoffs + [ownership.departure(was, components, at)]
+}
+
+// A request for an order is its team's. It lasts until the fault moves or is closed, or until an
+// architect declines it.
+pub fn keeps_request(was: Fault, now: Fault, actor: Actor) -> Bool {
+  if now.owner != was.owner or (was.is_open() and not now.is_open()) { return now.request is none }
+  if now.request == was.request { return true }
+  if now.request is none { actor.is_architect } else { now.is_open() and actor.team == now.owner }
 }
 
 pub fn closes_fairly(was: Fault, now: Fault, components: [Component], actor: Actor) -> Bool {
