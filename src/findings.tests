@@ -32,6 +32,18 @@ test "a component can't be removed from under a finding" {
   })
 }
 
+test "a finding on any open fault keeps its component, until it's set aside" {
+  play(() => {
+    lab = Lab()
+    lab.open(lab.bo)
+    lab.open(lab.ray)
+    lab.record(lab.ray, :bad, "Mixer", 2)
+    expect lab.remove("Mixer") fails e and e.message.contains("F-2 has a finding")
+    lab.set_aside(lab.ray, 0, 2)
+    lab.remove("Mixer")
+  })
+}
+
 test "findings that arrive at the same time are all kept" {
   play(() => {
     lab = Lab()

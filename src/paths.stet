@@ -31,7 +31,7 @@ pub fn listed_component(db: State, viewer: Viewer, component: Component) -> List
 export mutation add(_: Staff, edit db: State, edit tx: Tx, name: Name) -> Text {
   id = tx.new_id()
   check_name_is_free(db, db.writer(tx), id, name)
-  db.put_path(id, SignalPath { name })
+  db.add_path(id, SignalPath { name })
   id
 }
 

@@ -23,6 +23,16 @@ pub State is saved_state.Stored {
       tx.keeps_rule("only an architect changes the setup", same_setup or actor.is_architect)
     proved require kept_setup
 
+    keeps_measured = paths.all_changes(before.paths, (id, old_path, new_path) => {
+      (some(was), some(now)) = (old_path, new_path) else return true
+      was.components.all(component => {
+        now.components.any(it => it.id == component.id) or not after.is_measured(id, component.id)
+      })
+    })
+
+    kept_measured = tx.keeps_rule("a component isn't removed from under a finding", keeps_measured)
+    proved require kept_measured
+
     starts_fairly = faults.all_changes(before.faults, (_, old_fault, new_fault) => {
       now = new_fault else return false
       old_fault is not none or changes.is_fair_start(now, actor)
@@ -127,5 +137,12 @@ fn all_edits(before: State, after: State, is_allowed: fn(Fault, Fault) -> Bool) 
   after.faults.all_changes(before.faults, (_, old_fault, new_fault) => {
     (some(was), some(now)) = (old_fault, new_fault) else return true
     is_allowed(was, now)
+  })
+}
+
+// Whether an open fault has a standing finding after this component.
+fn State.is_measured(self, path: Str, component: Str) -> Bool {
+  @faults.all_with_key(it => it.path, path).to_list().any(((_, fault)) => {
+    fault.is_open() and fault.findings.any(it => it.component == component and it.set_aside is none)
   })
 }

@@ -65,6 +65,7 @@ pub fn State.set_team(edit self, user_id: Str, team: Text?) {
   if team is some(id) { @memberships.put(user_id, id) } else { @memberships.remove(user_id) }
 }
 
+pub fn State.add_path(edit self, id: Str, take path: SignalPath) { @paths.insert(id, path) }
 pub fn State.put_path(edit self, id: Str, take path: SignalPath) { @paths.put(id, path) }
 pub fn State.remove_path(edit self, id: Str) { @paths.remove(id) }
 

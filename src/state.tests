@@ -241,3 +241,14 @@ test "a request has to end when the fault moves or is closed" {
   now = each(handed(new_fault(), "radio"), closed(new_fault()))
   expect who_may(asked, now) == ["ada", "bo"] and who_may(asked, asking(now)).is_empty()
 }
+
+test "a component isn't removed from under a finding" {
+  measured = found(new_fault(), "bo", :bad, "mixer")
+  var shorter = state_with(measured).paths.get("down") else panic("every state here has it")
+  shorter.components.retain(it => it.id != "mixer")
+  expect not is_allowed("ada", measured, db => db.put_path("down", shorter))
+
+  unaffected =
+    each(found(new_fault(), "bo", :bad, "encoder"), first_set_aside(measured), closed(measured))
+  expect is_allowed("ada", unaffected, db => db.put_path("down", shorter))
+}
