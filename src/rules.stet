@@ -112,7 +112,7 @@ pub State is saved_state.Stored {
 
   // These are proved too, and a release tests them on the rows that it starts with.
   fn invariants(before: State, after: State, edit checks: saved_state.Checks) {
-    State { teams, paths, faults, .. } = after
+    State { teams, memberships, paths, faults, .. } = after
 
     owners_exist = faults.all_new_values(before.faults, fault => fault.owner, id => teams.has(id))
       and teams.all_changes(
@@ -129,6 +129,32 @@ pub State is saved_state.Stored {
       )
     kept_paths = checks.keeps_rule("a fault's path exists", paths_exist)
     proved require kept_paths
+
+    members_have_teams = memberships.all_new_values(
+      before.memberships,
+      team => team,
+      id => teams.has(id),
+    )
+      and teams.all_changes(
+        before.teams,
+        (id, _, _) => teams.has(id) or not memberships.all().values().has(id),
+      )
+    kept_members = checks.keeps_rule("a person's team exists", members_have_teams)
+    proved require kept_members
+
+    // Otherwise no fault on that path could be shown.
+    components_have_teams = paths.all_changes(before.paths, (_, old_path, new_path) => {
+      now = new_path else return true
+      now.components.all(
+        it => teams.has(it.team) or (old_path is some(was) and was.components.has(it))
+      )
+    })
+      and teams.all_changes(before.teams, (id, _, _) => {
+        teams.has(id) or paths.all().values().all(path => path.components.all(it => it.team != id))
+      })
+
+    kept_components = checks.keeps_rule("a component's team exists", components_have_teams)
+    proved require kept_components
   }
 }
 

@@ -64,7 +64,7 @@ test "only an architect changes the setup" {
   expect is_allowed(user_id, db => db.teams.put("core", "Core")) == (user_id == "ada")
   expect is_allowed(user_id, db => db.put_path("up", SignalPath { name: "Uplink" }))
     == (user_id == "ada")
-  expect is_allowed(user_id, db => db.set_team("ann", "core")) == (user_id == "ada")
+  expect is_allowed(user_id, db => db.set_team("ann", "radio")) == (user_id == "ada")
 }
 
 // Those whom the rules allow to change a fault in this way. Mal is on no team.
@@ -91,6 +91,28 @@ test "a fault's team and path exist" {
   expect not is_allowed("ada", db => db.remove_path("down"))
   expect not is_allowed("ada", db => db.faults.put(2, new_fault("ada", "nobody")))
   expect not is_allowed("ada", db => db.faults.put(2, Fault { ..new_fault("ada"), path: "up" }))
+}
+
+test "a person's team exists" {
+  expect not is_allowed("ada", db => db.set_team("ann", "nobody"))
+  has_moved = each(true, false)
+  expect has_moved == is_allowed("ada", db => {
+    if has_moved { db.set_team("ray", "baseband") }
+    give_mixer(edit db, "baseband")
+    db.remove_team("radio")
+  })
+}
+
+test "a component's team exists" {
+  expect not is_allowed("ada", db => give_mixer(edit db, "nobody"))
+  expect not is_allowed("ada", db => {
+    db.set_team("ray", "baseband")
+    db.remove_team("radio")
+  })
+}
+
+fn give_mixer(edit db: State, team: Str) {
+  _ = db.paths.update("down", path => { path.components[1].team = team })
 }
 
 test "each change to a fault is logged, and the log is never rewritten" {
