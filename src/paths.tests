@@ -1,6 +1,8 @@
+import calls { Edit }
 import test_tabs { css }
 import server/scenarios
 import ./account { signed_in }
+import ./lab { Lab }
 import ./main { play }
 import ./people { invited }
 import ./teams
@@ -40,5 +42,30 @@ test "an architect lists a path, and an engineer reads it in order" with scenari
     expect reader.count(css("main button")) == 0
     expect admin.send(Server.teams.remove(baseband)) fails e
       and e.message == "Give this team's components to another team first."
+  })
+}
+
+test "two paths can't share a name, but one can change its own capitals" with scenarios {
+  play(() => {
+    ada = Lab().ada
+    uplink = ada.send(Server.paths.add("Uplink"))
+    refusal = "There's already a path called Downlink."
+    expect ada.send(Server.paths.add("downlink")) fails e and e.message == refusal
+    expect ada.send(Server.paths.rename(uplink, Edit.of("Uplink", "DOWNLINK"))) fails e
+      and e.message == refusal
+    expect ada.send(Server.paths.rename(uplink, Edit.of("Uplink", "UPLINK"))) == "UPLINK"
+  })
+}
+
+test "a component can't be given another's name, or a team that isn't there" with scenarios {
+  play(() => {
+    lab = Lab()
+    mixer = ComponentDetails { name: "Mixer", team: lab.id("Radio") }
+    (changed, refusal) = each(
+      (ComponentDetails { ..mixer, name: "encoder" }, "already has a component called Encoder"),
+      (ComponentDetails { ..mixer, team: "gone" }, "That team has been removed."),
+    )
+    changing = Server.paths.change_component(lab.path, lab.id("Mixer"), Edit.of(mixer, changed))
+    expect lab.ada.send(changing) fails e and e.message.contains(refusal)
   })
 }

@@ -48,7 +48,9 @@ fn suspected_teams(db: State, viewer: Viewer, fault: Fault) -> List<Text> {
 // A component that's on several paths, as an antenna is, is named once.
 fn components_of(db: State, viewer: Viewer, team: Str) -> List<Text> {
   claim if result.is_empty() {
-    every _, path in db.all_paths(viewer) { every it in path.components { it.team != team } }
+    every _, path in db.all_paths(viewer) {
+      every it in path.components { it.team != team }
+    }
   }
 
   var names = List<Text>()

@@ -35,6 +35,16 @@ test "an architect adds, renames and removes a team" with scenarios, test_tabs {
   })
 }
 
+test "a team can't take another's name, but can change its own capitals" with scenarios {
+  play(() => {
+    admin = signed_in("admin")
+    (radio, _) = (admin.send(Server.teams.add("Radio")), admin.send(Server.teams.add("Baseband")))
+    expect admin.send(Server.teams.rename(radio, Edit.of("Radio", "BASEBAND"))) fails e
+      and e.message == "There's already a team called Baseband."
+    expect admin.send(Server.teams.rename(radio, Edit.of("Radio", "RADIO"))) == "RADIO"
+  })
+}
+
 test "someone sees the board only while they're on a team" with scenarios, test_tabs {
   play(() => {
     (admin, tab) = (signed_in("admin"), joined("ann").open_tab("/teams"))
