@@ -123,3 +123,7 @@ pub fn State.attachment(self, _viewer: Viewer, number: Int, entry_id: Str) -> Sa
 pub spec fn State.saved_fault(self, number: Int) -> Fault? { @faults.row(number) }
 
 pub spec fn State.saved_components(self, fault: Fault) -> List<Component> { @components_of(fault) }
+
+pub spec fn State.saved_team_of(self, user_id: Str) -> Text? { @memberships.row(user_id) }
+
+pub spec fn State.has_team(self, id: Str) -> Bool { @teams.row(id) is not none }

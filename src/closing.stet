@@ -18,6 +18,10 @@ export mutation close(
   cause: Text?,
   reason: Reason,
 ) {
+  claim if succeeds {
+    db.saved_fault(seen.value.number)?.closure is some(closure) and closure.cause?.id == cause
+  }
+
   viewer = db.writer(tx)
   var fault = faults.as_seen(db, viewer, seen)
   faults.check_open(fault)

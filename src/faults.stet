@@ -27,6 +27,12 @@ pub fn as_seen(db: State, viewer: Viewer, seen: Seen<Standing>) -> Fault {
   fault
 }
 
+// Whether `seen` shows this fault and its suspects as they are now.
+pub spec fn is_up_to_date(db: State, fault: Fault, seen: Seen<Standing>) -> Bool {
+  seen.value.revision == fault.revision
+    and seen.value.suspects == evidence.suspects(fault, db.saved_components(fault))
+}
+
 pub fn check_open(fault: Fault) {
   if not fault.is_open() {
     fail calls.invalid("This fault has been closed. Reopen it first.")

@@ -15,6 +15,7 @@ import ./model/signal_path { Component }
 import ./model/texts { Note, Reason }
 import ./paths
 import ./paths { ListedComponent }
+import ./roles
 import ./state { State }
 
 pub data ListedFinding {
@@ -39,6 +40,12 @@ pub data Evidence {
 }
 
 export query of_fault(user: User, db: State, number: Int) -> Evidence {
+  // The page is sent the suspects themselves, and the path that they're a stretch of.
+  claim if succeeds and db.saved_fault(number) is some(saved) {
+    result.suspects == evidence.stretch(saved, db.saved_components(saved))
+      and result.components.map(it => it.id) == db.saved_components(saved).map(it => it.id)
+  }
+
   viewer = db.viewer(user)
   fault = db.fault(viewer, number)
   components = db.components(viewer, fault)
@@ -82,6 +89,21 @@ export mutation record(
   signal: Signal,
   note: Note = "",
 ) {
+  claim succeeds
+    == (old db.saved_fault(number) is some(was)
+      and was.closure is none
+      and (old db).saved_components(was).any(it => it.id == component)
+      and (old db.saved_team_of(tx.user_id) is not none or roles.is_architect(old tx.role)))
+
+  // The rules can't see a request, so they wouldn't notice if something else were saved.
+  claim if succeeds {
+    db.saved_fault(number) is some(saved)
+      and saved.findings.last() is some(newest)
+      and newest.component == component
+      and newest.signal == signal
+      and newest.set_aside is none
+  }
+
   viewer = db.writer(tx)
   var fault = db.fault(viewer, number)
   faults.check_open(fault)

@@ -11,6 +11,7 @@ import ./model/fault { Fault }
 import ./model/ownership
 import ./model/ownership { Obstacle }
 import ./model/texts { Note, Reason }
+import ./roles
 import ./state { State, Viewer }
 
 // Another team that owns some of the suspects. `refusal` says why it can't be handed the fault.
@@ -84,6 +85,14 @@ export mutation hand_off(
   team: Text,
   note: Note = "",
 ) {
+  // The rules say what's refused. These say that all else is accepted, and goes where it was sent.
+  claim succeeds
+    == (old db.saved_fault(seen.value.number) is some(fault)
+      and can_move(old db, fault, seen, team)
+      and old db.saved_team_of(tx.user_id) == fault.owner
+      and ownership.obstacle(fault, (old db).saved_components(fault), team) is none)
+  claim if succeeds { db.saved_fault(seen.value.number)?.owner == team }
+
   viewer = db.writer(tx)
   fault = faults.as_seen(db, viewer, seen)
   faults.check_open(fault)
@@ -109,6 +118,14 @@ export mutation order(
   team: Text,
   reason: Reason,
 ) {
+  claim if roles.is_architect(old tx.role) {
+    succeeds
+      == (old db.saved_fault(seen.value.number) is some(fault)
+        and can_move(old db, fault, seen, team))
+  }
+
+  claim if succeeds { db.saved_fault(seen.value.number)?.owner == team }
+
   viewer = db.writer(tx)
   fault = faults.as_seen(db, viewer, seen)
   faults.check_open(fault)
@@ -122,6 +139,15 @@ export mutation order(
   }
 
   db.save_fault(edit tx, seen.value.number, moved(db, viewer, fault, team, tx.now), event)
+}
+
+// What any move needs, whether it's a handoff or an order.
+spec fn can_move(db: State, fault: Fault, seen: Seen<Standing>, team: Str) -> Bool {
+  fault.closure is none
+    and faults.is_up_to_date(db, fault, seen)
+    and team != fault.owner
+    and db.has_team(team)
+    and db.has_team(fault.owner)
 }
 
 fn moved(db: State, viewer: Viewer, take fault: Fault, team: Str, at: Moment) -> Fault {
