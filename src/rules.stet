@@ -14,7 +14,11 @@ pub State is saved_state.Stored {
     actor = before.actor(tx.user_id, tx.role)
 
     only_own_name = names.all_changes(before.names, (id, _, _) => id == tx.user_id)
-    tx.guard_rule("only an architect sets someone else's name", only_own_name or actor.is_architect)
+    kept_names = tx.keeps_rule(
+      "only an architect sets someone else's name",
+      only_own_name or actor.is_architect,
+    )
+    proved require kept_names
 
     same_setup = teams.all_changes(before.teams, (_, _, _) => false)
       and memberships.all_changes(before.memberships, (_, _, _) => false)
