@@ -1,8 +1,8 @@
-import calls { Edit }
+import calls { Edit, Seen }
 import server/access_test { Customer }
-import server/scenarios { anonymous }
+import server/scenarios { Reply, TestClient, anonymous, checkpoint }
 import server/two_worlds
-import ./account { joined, signed_in }
+import ./account { joined, mailed_code, signed_in }
 import ./attachments { attaching }
 import ./faults
 import ./lab { Lab, report }
@@ -32,6 +32,59 @@ test "only an architect can tell what a member's email address is" with scenario
     )
     _ = bo.post_call(attaching(1))
   })
+}
+
+// In that test nobody else ever sees Ann, so it would miss an address that's shown beside her name.
+test "nor can an engineer tell a teammate's address from their work on a fault" with scenarios {
+  set_time_limit(5m)
+  two_worlds.run(
+    play,
+    worlds => {
+      admin = signed_in("admin")
+      team = admin.send(Server.teams.add("Baseband"))
+      (bo, _) = invited("bo", team: team)
+      path = admin.send(Server.paths.add("Downlink"))
+      other_team = admin.send(Server.teams.add("Radio"))
+      details = ComponentDetails { name: "Mixer", team: other_team }
+      mixer = admin.send(Server.paths.add_component(path, details))
+      _ = worlds.secretly_either(
+        owner: admin,
+        outsiders: [copy bo],
+        () => open_and_measure(ann_at("ann", admin, team), path, mixer),
+        () => open_and_measure(ann_at("amy", admin, team), path, mixer),
+      )
+      decide_on_fault(bo, other_team)
+    },
+    // Bo is given every word in the scene, so he would sign in with Ann's address and password.
+    except: ["POST /_calls/account/sign_in"],
+  )
+}
+
+fn ann_at(mailbox: Str, admin: TestClient, team: Str) -> TestClient {
+  since = checkpoint()
+  admin.send(Server.people.invite("Ann", "{mailbox}@example.com", :engineer, team))
+  anonymous().send(Server.reset.set_password(mailed_code(mailbox, since), "a-password"))
+  signed_in(mailbox)
+}
+
+fn open_and_measure(who: TestClient, path: Str, component: Str) -> Reply {
+  number = who.send(Server.faults.open(path, report()))
+  who.post_call(Server.findings.record(number, component, :bad))
+}
+
+// two_worlds can't make up arguments for these calls by itself.
+fn decide_on_fault(who: TestClient, next_team: Str) {
+  _ = who.post_call(attaching(1))
+  _ = who.post_call(Server.handoffs.order(seen_by(who), next_team, "No."))
+  _ = who.post_call(Server.requests.decline(seen_by(who), "No."))
+  _ = who.post_call(Server.findings.set_aside(seen_by(who), 0, "No."))
+  who.send(Server.closing.close(seen_by(who), none, "No."))
+  who.send(Server.closing.reopen(seen_by(who), "No."))
+  who.send(Server.handoffs.hand_off(seen_by(who), next_team))
+}
+
+fn seen_by(who: TestClient) -> Seen<faults.Standing> {
+  Seen.of(who.send(Server.faults.heading(1)).standing)
 }
 
 test "someone who is on no team can't tell that there's a fault" with scenarios {
