@@ -5,6 +5,7 @@
 - **Do "last good" and "first bad" go by time or by the signal?** By the signal. With no good finding the suspects begin at the first component, and with no bad one they run to the last.
 - **Is there one list of components?** A base station has a downlink, an uplink and more, so an architect may list several signal paths. Each fault is on one.
 - **What if a path changes under a fault?** An open fault follows the path as it is now. A closed one keeps the path as it was.
+- **What if the path changes between a handoff and a return?** The change is never evidence by itself. The components that count are those that were suspect when the fault left, but what a finding clears, and who owns a suspect, go by the path as it is now. So clearing a component that was added since doesn't count, and if all the old suspects have been removed, only an order can send the fault back.
 
 ## Rules that always hold
 Who may do what:
@@ -16,7 +17,7 @@ Who may do what:
 
 Evidence:
 - The suspects are exactly the components after the last good finding, up to and including the first bad one.
-- Findings contradict each other if the signal is good at or after a point where it's bad. The fault then goes to the architect's desk. Until that's settled, its team can't hand it off or close it, and only an architect can set a finding aside.
+- Findings contradict each other if the signal is good at or after a point where it's bad, which reordering the path can also bring about. An open fault then goes to the architect's desk. Until that's settled, its team can't hand it off or close it, and only an architect can set a finding aside.
 - Nobody records a finding in another's name. A finding is never changed or erased: it's set aside, with a reason, and stays on the record.
 
 Ownership:

@@ -18,21 +18,40 @@ For any path and any findings:
 - The suspects are exactly the components after the last good finding, up to and including the first bad one.
 - If one component is broken and the findings are right, it stays a suspect and there's no contradiction. Contradictory findings leave no suspect.
 - The suggested measurement halves the suspects, rounding up, whichever way it turns out.
+- A team may hand a fault back to an earlier team exactly when that team owns a suspect and there's new evidence. That's a standing finding, made since the fault last left them, which repeats none from before then and clears a component that was suspect then. If nothing was suspect then, it needn't clear anything.
+- So changing the path is never enough to send a fault back, and a fault that left with suspects is never handed back with all of them.
 
-For every mutation:
-- Only an architect changes the teams, who is on them, or the paths.
-- A fault has one owner, and that team exists. Unless an architect opens it, it starts with its reporter's team.
-- Unless an architect moves it, a fault is moved only by its own team, and only to a team that owns a suspect.
-- No team can hand a fault back to an earlier one if every finding since has been set aside or repeats one from before, or if there are none. That a new finding also has to clear a suspect is only tested.
-- A finding is in its author's name, and is never erased or changed, except to be set aside by an architect, or by its author while there's no contradiction.
-- Only a suspect is named as the cause, by an architect or by the team that owns both it and the fault. A closed fault takes no findings, and doesn't move.
+For every mutation, including any that's added later:
+- Only an architect changes the teams, who is on them, the paths, or someone else's name.
+- A fault has one owner. Unless an architect opens it, it starts with its reporter's team.
+- A fault's team and path exist, and so do each person's team and the team of each component on a path.
+- Unless an architect moves it, a fault is moved only by its own team, only to a team that owns a suspect, and to an earlier team only with new evidence.
+- Each move saves which team the fault left, how many findings it had, and exactly which components were suspect. That record never changes.
+- An open fault is judged by its path as it is now. Closing it saves the path as it is then, which stays as it is until the fault is reopened.
+- A finding is in its author's name, and is never erased or changed, except to be set aside by an architect, or by its author while there's no contradiction. Its component can't be removed while it stands on an open fault.
+- Only a fault's team asks for an order. The request ends when the fault moves or is closed, and otherwise only an architect ends it.
+- Only its reporter, its team or an architect edits a fault's report.
+- Only an architect closes a fault, or its team while there's no contradiction. Only a suspect is named as the cause, and a team names only its own. A closed fault takes no findings, and doesn't move.
 - Each change to a fault adds a line to its history, and no line is ever changed. What the line says is only tested.
+
+For particular calls:
+- A handoff or an order that the rules allow is accepted if the fault and its suspects are as the person saw them, and refused if not. The fault goes to the team that was named.
+- A finding from an architect or anyone on a team is accepted, for any component of an open fault's path, and is saved with the component and the signal that were sent. Closing saves the cause that was named.
+- The architect's desk lists exactly the open faults that have contradictory findings or a request for an order, however the contradiction came about. Its count is never 0 while there's such a fault. The exact count is only tested.
+- A fault's screen is sent the true suspects, and its path's components in order.
+
+### Where the proofs stop
+
+- They end at what the server's functions return. That the page draws it, and that a query gives an answer and not an error, are only tested.
+- They trust Stet's libraries to store the rows and to say who is calling. A call that's accepted can still fail to be saved, as on a full disk.
+- They cover this build's changes, and not rows that another build saved. The rules in src/rules.stet are also checked at run time, as each change is saved, but only those that say a team or a path exists are checked on older rows, when a new release starts.
 
 ## What's only tested
 
-- That what should be allowed is allowed, and that the rules are given the right path: the current one for an open fault, and the old one for a closed fault. Handoffs and suspects are also compared with a plain model.
-- That visitors and newcomers see nothing, and engineers see no email addresses. Every table but the names is private to src/state.stet and its parts, and reading one takes a `Viewer`.
-- Stale screens, races, lost replies, crashes, requests for orders, attachments, and all that the page shows.
+- That the other calls accept what they should. A plain model is compared with the server while one fault is measured, handed on, closed and reopened, and its path's components are reordered, added, removed and given to other teams.
+- That visitors and newcomers see nothing, and engineers see no email addresses. Those tests play a scene twice, changing only the secret, and compare what an outsider is sent. Every table but the names is private to src/state.stet and its parts, and reading one takes a `Viewer`.
+- That the other decisions are refused from a stale screen, that names are unique, and that a team which is only in a fault's past can't be removed.
+- Accounts and roles, races, lost replies, crashes, the time that a team has held a fault, the board's other queues, attachments, and all that the page shows.
 
 ## Finding your way
 
