@@ -87,6 +87,16 @@ test "a fault that was moved during a dispute can go back on any fresh finding" 
   })
 }
 
+test "an order that was given during a dispute isn't undone by a finding that adds nothing" {
+  play(() => {
+    lab = lab_in_dispute()
+    lab.order(lab.ada, "Transport")
+    lab.set_aside(lab.ada, 1)
+    lab.record(lab.tia, :bad, "Amplifier")
+    expect lab.hand_off(lab.tia, "Baseband") fails e and e.message.contains("needs new evidence")
+  })
+}
+
 test "a contradiction stays on the desk after a request is declined, or an order is given" {
   play(() => {
     lab = lab_in_dispute()

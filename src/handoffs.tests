@@ -166,6 +166,15 @@ test "reordering the path isn't new evidence, even if an old finding then clears
   })
 }
 
+test "nor is a fresh finding that only clears what the old one then does" {
+  play(() => {
+    lab = lab_after_handoff()
+    lab.move("Fronthaul", before: none)
+    lab.record(lab.tia, :bad, "Amplifier")
+    expect needs_evidence(lab, lab.tia, "Baseband")
+  })
+}
+
 test "what a fresh finding clears goes by the path as it is at the try" {
   play(() => {
     lab = lab_after_handoff()
