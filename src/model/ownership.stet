@@ -147,6 +147,26 @@ pub proof fn a_fault_returns_narrower(fault: Fault, components: [Component], las
   }
 }
 
+// No team gets a fault back just to look at the same evidence. Some component has been cleared that
+// would still be suspect if nobody had measured since it left them, however it left.
+pub proof fn a_fault_returns_with_news(fault: Fault, components: [Component], last: Size) {
+  require last < fault.handoffs.size
+
+  spec left = fault.handoffs[last]
+
+  require is_last_from(fault, left.from, last)
+
+  claim if obstacle(fault, components, left.from) is none {
+    any position in 0..components.size {
+      not evidence.stretch(fault, components).has(position) and every i, finding in fault.findings {
+        if evidence.reading_of(finding, components) is some(reading) and reading.clears(position) {
+          i >= left.finding_count
+        }
+      }
+    }
+  }
+}
+
 // Nor is a team stuck with a fault once it has done the work. One fresh finding that clears one of
 // those suspects lets the fault go back, as long as the earlier team still owns a suspect.
 pub proof fn new_evidence_lets_it_return(
