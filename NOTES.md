@@ -1,7 +1,7 @@
 # Notes
 
 ## Open questions
-- **What is "new evidence"?** If any finding would do, two teams could bounce a fault for ever by repeating a measurement. So it's a finding that still stands, was recorded after the fault last left that team, doesn't repeat one from before then (even one that was set aside), and clears a component that was suspect then. If nothing was suspect then, it needn't clear anything.
+- **What is "new evidence"?** If any finding would do, two teams could bounce a fault for ever by repeating a measurement. So it's a finding that still stands, was recorded after the fault last left that team, doesn't repeat one from before then (even one that was set aside), and clears a component that no standing finding from before then clears. If anything was suspect then, it also has to clear one of those.
 - **Do "last good" and "first bad" go by time or by the signal?** By the signal. With no good finding the suspects begin at the first component, and with no bad one they run to the last.
 - **Is there one list of components?** A base station has a downlink, an uplink and more, so an architect may list several signal paths. Each fault is on one.
 - **What if a path changes under a fault?** An open fault follows the path as it is now. A closed one keeps the path as it was.

@@ -18,8 +18,8 @@ For any path and any findings:
 - The suspects are exactly the components after the last good finding, up to and including the first bad one.
 - If one component is broken and the findings are right, it stays a suspect and there's no contradiction. Contradictory findings leave no suspect.
 - The suggested measurement halves the suspects, rounding up, whichever way it turns out.
-- A team may hand a fault back to an earlier team exactly when that team owns a suspect and there's new evidence. That's a standing finding, made since the fault last left them, which repeats none from before then and clears a component that was suspect then. If nothing was suspect then, it needn't clear anything.
-- So without a fresh finding, no change to the path lets a fault be handed back. A fault that left with suspects is never handed back with all of them.
+- A team may hand a fault back to an earlier team exactly when that team owns a suspect and there's new evidence. That's a standing finding, made since the fault last left them, which repeats none from before then, and clears a component that no standing finding from before then clears. If anything was suspect then, it also has to clear one of those.
+- So without a fresh finding, no change to the path lets a fault be handed back. A fault is handed back only if the findings since it left have cleared something that the older ones don't. One that left with suspects is never handed back with all of them.
 
 For every mutation, including any that's added later:
 - Only an architect changes the teams, who is on them, the paths, or someone else's name.

@@ -76,13 +76,15 @@ test "a finding that's set aside isn't new evidence, and nor is recording an old
   })
 }
 
-test "a fault that was moved during a dispute can go back on any fresh finding" {
+test "a fault that was moved during a dispute can go back once a fresh finding narrows it" {
   play(() => {
     lab = lab_in_dispute()
     lab.order(lab.ada, "Transport")
     lab.set_aside(lab.ada, 1)
     expect lab.hand_off(lab.tia, "Baseband") fails e and e.message.contains("needs new evidence")
     lab.record(lab.tia, :bad, "Fronthaul")
+    expect lab.hand_off(lab.tia, "Baseband") fails e and e.message.contains("needs new evidence")
+    lab.record(lab.tia, :good, "Scheduler")
     lab.hand_off(lab.tia, "Baseband")
   })
 }

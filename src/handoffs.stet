@@ -74,7 +74,7 @@ fn explain(obstacle: Obstacle, team_name: Str) -> Text {
     :already_theirs => "{team_name} already owns this fault."
     :contradictory => awaits_ruling
     :owns_no_suspect => "{team_name} owns none of the suspects."
-    :no_new_evidence => "{team_name} has had this fault. To go back, it needs new evidence or the architect's order. Evidence is new if it clears a suspect, and doesn't repeat an older finding."
+    :no_new_evidence => "{team_name} has had this fault. To go back, it needs new evidence or the architect's order. Evidence is new if it clears a suspect from when they had it, and says more than the older findings."
   }
 }
 

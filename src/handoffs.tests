@@ -184,10 +184,12 @@ test "what a fresh finding clears goes by the path as it is at the try" {
     lab.move("Mixer", before: "Fronthaul")
     expect needs_evidence(lab, lab.tia, "Baseband")
 
-    // This clears nothing, until the Fronthaul follows it.
+    // This adds nothing to the finding after the Mixer, until the Mixer follows it.
     lab.record(lab.tia, :bad, "Amplifier")
     expect needs_evidence(lab, lab.tia, "Baseband")
     lab.move("Fronthaul", before: none)
+    expect needs_evidence(lab, lab.tia, "Baseband")
+    lab.move("Mixer", before: "Fronthaul")
     lab.hand_off(lab.tia, "Baseband")
   })
 }

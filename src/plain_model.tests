@@ -68,10 +68,6 @@ fn Model.parts(self) -> List<Part> { @closed_with else @path }
 
 fn Model.place_of(self, name: Str) -> Size? { @parts().find_where(part => part.name == name) }
 
-fn Model.counts(self, measurement: Measurement) -> Bool {
-  not measurement.is_struck and @place_of(measurement.after) is not none
-}
-
 // Whether it would have come out the other way if the part at `broken` were the broken one.
 fn Model.rules_out(self, measurement: Measurement, broken: Int) -> Bool {
   place = @place_of(measurement.after) else return false
@@ -94,8 +90,11 @@ fn Model.points_to(self, team: Int) -> Bool {
   parting = @partings.get(team) else return true
   known = @measurements[..parting.measured]
   places = parting.suspects.filter_map(name => @place_of(name))
+  untested = List
+    .filled_by(@parts().size, place => place)
+    .filter(place => not known.any(earlier => @rules_out(earlier, place)))
   @measurements[parting.measured..].any(it => {
-    @counts(it)
+    untested.any(place => @rules_out(it, place))
       and not known.any(earlier => earlier.after == it.after and earlier.is_good == it.is_good)
       and (parting.suspects.is_empty() or places.any(place => @rules_out(it, place)))
   })

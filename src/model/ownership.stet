@@ -1,4 +1,6 @@
 // Where the evidence lets a fault go.
+import /share/diagnosis
+import /share/diagnosis { Stretch }
 import ./evidence
 import ./fault { Fault, Finding, Handoff }
 import ./signal_path { Component, position_of }
@@ -34,8 +36,10 @@ pub fn may_return(fault: Fault, components: [Component], team: Str) -> Bool {
   }
 
   left = fault.handoffs.last_where(handoff => handoff.from == team) else return true
+  in_doubt = left_in_doubt(fault, components, left)
   fault.findings.any(
     finding => not repeats(finding, known_at(fault, left))
+      and narrows(finding, components, in_doubt)
       and clears_a_suspect(finding, components, left)
   )
 }
@@ -52,7 +56,30 @@ fn repeats(finding: Finding, known: [Finding]) -> Bool {
   known.any(earlier => earlier.component == finding.component and earlier.signal == finding.signal)
 }
 
-// An architect can move a fault that has no suspects, and then any finding that stands is progress.
+// What would be suspect now if nobody had measured since the handoff. That differs from what was
+// suspect then, once an older finding has been set aside or the path has changed.
+fn left_in_doubt(fault: Fault, components: [Component], handoff: Handoff) -> Stretch {
+  claim every position: Int {
+    result.has(position)
+      == (0 <= position < components.size and not was_cleared(fault, components, handoff, position))
+  }
+
+  readings = known_at(fault, handoff).filter_map(it => evidence.reading_of(it, components))
+  diagnosis.suspects(components.size, readings)
+}
+
+fn narrows(finding: Finding, components: [Component], stretch: Stretch) -> Bool {
+  claim result == any position: Int {
+    stretch.has(position)
+      and evidence.reading_of(finding, components) is some(reading)
+      and reading.clears(position)
+  }
+
+  reading = evidence.reading_of(finding, components) else return false
+  stretch.size() > 0 and (reading.clears(stretch.start) or reading.clears(stretch.end - 1))
+}
+
+// An architect can move a fault that has no suspects, and then there are none of those to clear.
 fn clears_a_suspect(finding: Finding, components: [Component], handoff: Handoff) -> Bool {
   reading = evidence.reading_of(finding, components) else return false
   handoff.suspects.is_empty()
@@ -95,6 +122,10 @@ spec fn has_new_evidence(fault: Fault, components: [Component], left: Handoff) -
       and finding.set_aside is none
       and not was_known(fault, left, finding)
       and position_of(components, finding.component) is some(measured)
+      and (any position in 0..components.size {
+        (finding.signal is :good) == (position <= measured)
+          and not was_cleared(fault, components, left, position)
+      })
       and (left.suspects.is_empty() or any id in left.suspects {
         position_of(components, id) is some(suspect)
           and (finding.signal is :good) == (suspect <= measured)
@@ -107,6 +138,15 @@ spec fn was_known(fault: Fault, left: Handoff, finding: Finding) -> Bool {
     i < left.finding_count
       and earlier.component == finding.component
       and earlier.signal == finding.signal
+  }
+}
+
+spec fn was_cleared(fault: Fault, components: [Component], left: Handoff, position: Int) -> Bool {
+  any i, earlier in fault.findings {
+    i < left.finding_count
+      and earlier.set_aside is none
+      and position_of(components, earlier.component) is some(measured)
+      and (earlier.signal is :good) == (position <= measured)
   }
 }
 
@@ -167,8 +207,8 @@ pub proof fn a_fault_returns_with_news(fault: Fault, components: [Component], la
   }
 }
 
-// Nor is a team stuck with a fault once it has done the work. One fresh finding that clears one of
-// those suspects lets the fault go back, as long as the earlier team still owns a suspect.
+// Nor is a team stuck with a fault once it has done the work. One fresh finding that's the first to
+// clear one of those suspects lets the fault go back, if the earlier team still owns a suspect.
 pub proof fn new_evidence_lets_it_return(
   fault: Fault,
   components: [Component],
@@ -186,6 +226,7 @@ pub proof fn new_evidence_lets_it_return(
     and position_of(components, cleared) is some(position)
     and evidence.reading_of(finding, components) is some(reading)
     and reading.clears(position)
+    and not was_cleared(fault, components, left, position)
   require any suspect in evidence.suspects(fault, components) { suspect.team == left.from }
 
   claim obstacle(fault, components, left.from) is none
