@@ -2,15 +2,26 @@
 import server/scenarios
 import ./account { joined }  // so that stet eval has it
 
-// Starts the server and runs a scene. Put any settings that the server needs here, as in "LIMIT=5".
-pub fn play(scene: fn()) {
-  settings: [Str] = [
+// Put any settings that the server needs here, as in "LIMIT=5".
+fn scene_settings() -> List<Text> {
+  [
     "ADMIN_EMAIL=admin@example.com",
     "ADMIN_PASSWORD=a-password",
     "SMTP={scenarios.mail_relay_address("smtp")}",
     "MAIL_FROM=app@example.com",
     "SITE_URL=https://app.example",
   ]
+}
 
-  scenarios.run(main, settings: settings, scene)
+// Starts the server and runs a scene.
+pub fn play(scene: fn()) { scenarios.run(main, settings: scene_settings(), scene) }
+
+// Gives a request 1 MiB in place of 256, so that a few dozen faults stand for many thousands.
+pub fn play_with_little_memory(scene: fn()) {
+  scenarios.run(serve_with_little_memory, settings: scene_settings(), scene)
+}
+
+fn serve_with_little_memory() -> u8 {
+  serve(http.Config { ..routes.config(), memory: 1 << 20 }) catch e { panic("{e}") }
+  0
 }
