@@ -1,11 +1,12 @@
 // What happens as faults and findings pile up.
 import server/scenarios
-import ./board
+import ./board { Queue }
 import ./faults
 import ./lab { Lab, report }
 import ./main { play_with_little_memory }
 import ./model/fault { Report }
 import ./model/texts { Note }
+import ./teams
 
 with scenarios
 
@@ -28,5 +29,39 @@ test "the board still loads when its faults wouldn't all fit in one request's me
     lab = Lab()
     open_many(lab)
     expect lab.ray.send(Server.board.rows(:open)).size == many
+  })
+}
+
+// There's a case for each export that goes through more than one fault.
+type Survey = rows | sizes | profiles | remove_team | remove_component
+
+test "so does each call that goes through the faults, whether they're open or closed" {
+  set_time_limit(5m)
+  (survey, is_open) = (Survey.all[each(0..Survey.all.size)], each(true, false))
+  play_with_little_memory(() => {
+    lab = Lab()
+    open_many(lab)
+    for number in 1..=many {
+      if is_open { lab.ask(lab.bo, number) } else { lab.close(lab.bo, "Encoder", number) }
+    }
+
+    (open, closed) = if is_open { (many, 0) } else { (0, many) }
+    sizes: List<Int> = [open, open, open, closed]
+    match survey {
+      :rows => {
+        for i, queue in Queue.all {
+          expect lab.bo.send(Server.board.rows(queue)).size == sizes[i]
+        }
+      }
+      :sizes => {
+        expect lab.bo.send(Server.board.sizes()).map(it => it.size) == sizes
+      }
+      :profiles => {
+        baseband = lab.bo.send(Server.teams.profiles())[0]
+        expect (baseband.owned, baseband.suspected, baseband.caused) == (open, open, closed)
+      }
+      :remove_team => lab.ada.send(Server.teams.remove(lab.ada.send(Server.teams.add("Field"))))
+      :remove_component => lab.remove("Mixer")
+    }
   })
 }
