@@ -56,6 +56,7 @@ pub fn State.path(self, _viewer: Viewer, id: Str) -> SignalPath {
 }
 
 // ## Faults
+// Together they can outgrow a request's memory, so these list numbers, to be read one at a time.
 
 pub fn State.fault(self, _viewer: Viewer, number: Int) -> Fault {
   @faults.get(number) else fail calls.not_found("There's no such fault.")
@@ -65,14 +66,13 @@ pub fn State.count_on_path(self, _viewer: Viewer, path: Str) -> Int {
   @faults.count_by(it => it.path, path)
 }
 
-pub fn State.faults_that_are(self, _viewer: Viewer, is_open: Bool) -> List<(Int, Fault)> {
+pub fn State.faults_that_are(self, _viewer: Viewer, is_open: Bool) -> List<Int> {
   claim every number: Int {
-    if @faults.row(number) is some(fault) and (fault.closure is none) == is_open {
-      any found in result { found.0 == number and identical(found.1, fault) }
-    }
+    result.has(number)
+      == (@faults.row(number) is some(fault) and (fault.closure is none) == is_open)
   }
 
-  @faults.all_with_key(it => it.is_open, is_open).to_list()
+  @faults.all_with_key(it => it.is_open, is_open).keys()
 }
 
 pub fn State.count_closed(self, _viewer: Viewer) -> Int {
@@ -81,7 +81,8 @@ pub fn State.count_closed(self, _viewer: Viewer) -> Int {
 
 // Whether any fault names this team, as an owner or on the path that it was closed with.
 pub fn State.is_on_record(self, _viewer: Viewer, team: Str) -> Bool {
-  @faults.count_by(it => it.owner, team) > 0 or @faults.all().values().any(fault => {
+  @faults.count_by(it => it.owner, team) > 0 or @faults.all().any(row => {
+    fault = row.value()
     fault.handoffs.any(handoff => handoff.from == team)
       or @components_of(fault).any(component => component.team == team)
   })
@@ -103,8 +104,8 @@ fn State.components_of(self, fault: Fault) -> List<Component> {
   fault.closure?.components else @paths.get(fault.path)?.components else []
 }
 
-pub fn State.faults_on_path(self, _viewer: Viewer, path: Str) -> List<(Int, Fault)> {
-  @faults.all_with_key(it => it.path, path).to_list()
+pub fn State.faults_on_path(self, _viewer: Viewer, path: Str) -> List<Int> {
+  @faults.all_with_key(it => it.path, path).keys()
 }
 
 // ## History

@@ -46,8 +46,7 @@ export query rows(user: User, db: State, now: Now, queue: Queue) -> List<BoardRo
   }
 
   viewer = db.viewer(user)
-  found =
-    faults_in(db, viewer, queue).map(((number, fault)) => board_row(db, viewer, number, fault, now))
+  found = faults_in(db, viewer, queue).map(number => board_row(db, viewer, number, now))
   if queue is :closed { found.reversed() } else { found.sorted_by(row => Int(row.severity)) }
 }
 
@@ -69,18 +68,18 @@ export query sizes(user: User, db: State) -> List<QueueSize> {
   })
 }
 
-fn faults_in(db: State, viewer: Viewer, queue: Queue) -> List<(Int, Fault)> {
-  claim if queue is :architect {
-    every number: Int {
-      belongs_on_desk(db, number) == any found in result { found.0 == number }
-    }
+fn faults_in(db: State, viewer: Viewer, queue: Queue) -> List<Int> {
+  claim if succeeds and queue is :architect {
+    every number: Int { belongs_on_desk(db, number) == result.has(number) }
   }
 
-  db.faults_that_are(viewer, is_open: queue is not :closed).filter(((_, fault)) => match queue {
+  db.faults_that_are(viewer, is_open: queue is not :closed).filter(number => match queue {
     :open | :closed => true
-    :my_team => viewer.actor.owns(fault)
-    :architect =>
+    :my_team => viewer.actor.owns(db.fault(viewer, number))
+    :architect => {
+      fault = db.fault(viewer, number)
       fault.request is not none or evidence.is_contradictory(fault, db.components(viewer, fault))
+    }
   })
 }
 
@@ -90,9 +89,10 @@ spec fn belongs_on_desk(db: State, number: Int) -> Bool {
     and (evidence.is_contradictory(fault, db.saved_components(fault)) or fault.request is not none)
 }
 
-fn board_row(db: State, viewer: Viewer, number: Int, fault: Fault, now: Moment) -> BoardRow {
+fn board_row(db: State, viewer: Viewer, number: Int, now: Moment) -> BoardRow {
   claim if succeeds { result.number == number }
 
+  fault = db.fault(viewer, number)
   components = db.components(viewer, fault)
   blamed = blamed_stretch(fault, components)
   BoardRow {

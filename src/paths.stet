@@ -131,7 +131,8 @@ export mutation remove_component(_: Staff, edit db: State, edit tx: Tx, path_id:
 
 // Without its component, a finding would silently stop counting.
 fn check_no_findings(db: State, viewer: Viewer, path_id: Str, component: Str) {
-  for (number, fault) in db.faults_on_path(viewer, path_id) {
+  for number in db.faults_on_path(viewer, path_id) {
+    fault = db.fault(viewer, number)
     if fault.is_open()
         and fault.findings.any(it => it.component == component and it.set_aside is none) {
       fail calls.invalid(

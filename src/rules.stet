@@ -172,7 +172,9 @@ fn all_edits(before: State, after: State, is_allowed: fn(Fault, Fault) -> Bool) 
 
 // Whether an open fault has a standing finding after this component.
 fn State.is_measured(self, path: Str, component: Str) -> Bool {
-  @faults.all_with_key(it => it.path, path).to_list().any(((_, fault)) => {
-    fault.is_open() and fault.findings.any(it => it.component == component and it.set_aside is none)
+  @faults.all_with_key(it => it.path, path).keys().any(number => {
+    @faults.get(number) is some(fault)
+      and fault.is_open()
+      and fault.findings.any(it => it.component == component and it.set_aside is none)
   })
 }

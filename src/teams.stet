@@ -27,15 +27,16 @@ pub fn all_teams(db: State, viewer: Viewer) -> List<Team> {
 
 export query profiles(user: User, db: State) -> List<TeamProfile> {
   viewer = db.viewer(user)
-  open_faults = db.faults_that_are(viewer, is_open: true).map(((_, fault)) => fault)
-  suspects = open_faults.map(fault => suspected_teams(db, viewer, fault))
-  causes =
-    db.faults_that_are(viewer, is_open: false).filter_map(((_, fault)) => fault.closure?.cause)
+  open_faults = db.faults_that_are(viewer, is_open: true)
+  owners = open_faults.map(number => db.fault(viewer, number).owner)
+  suspects = open_faults.map(number => suspected_teams(db, viewer, db.fault(viewer, number)))
+  closed_faults = db.faults_that_are(viewer, is_open: false)
+  causes = closed_faults.filter_map(number => db.fault(viewer, number).closure?.cause)
   all_teams(db, viewer).map(team => TeamProfile {
     team,
     members: db.member_ids(viewer, team.id).map(id => account.name_of(db, id)).sorted(),
     components: components_of(db, viewer, team.id),
-    owned: open_faults.count(fault => fault.owner == team.id),
+    owned: owners.count(owner => owner == team.id),
     suspected: suspects.count(ids => ids.has(team.id)),
     caused: causes.count(cause => cause.team == team.id),
   })
