@@ -3,7 +3,7 @@ import server/scenarios
 import ./board { Queue }
 import ./faults
 import ./lab { Lab, report }
-import ./main { play_with_little_memory }
+import ./main { play, play_with_little_memory }
 import ./model/fault { Report }
 import ./model/texts { Note }
 import ./teams
@@ -63,5 +63,23 @@ test "so does each call that goes through the faults, whether they're open or cl
       :remove_team => lab.ada.send(Server.teams.remove(lab.ada.send(Server.teams.add("Field"))))
       :remove_component => lab.remove("Mixer")
     }
+  })
+}
+
+test "one person can't pile findings on a fault without end, or use up anyone else's room" {
+  set_time_limit(5m)
+  play(() => {
+    lab = Lab()
+    lab.open(lab.bo)
+    for _ in 0..100 { lab.record(lab.ray, :bad, "Mixer", note: longest_note()) }
+    lab.set_aside(lab.ray, 0)
+    expect lab.record(lab.ray, :bad, "Mixer") fails e
+      and e.message.starts_with("You've recorded 100 findings on this fault")
+
+    lab.open(lab.bo)
+    lab.record(lab.ray, :bad, "Mixer", 2)
+    lab.record(lab.bo, :good, "Fronthaul")
+    lab.hand_off(lab.bo, "Radio")
+    lab.close(lab.ray, "Mixer")
   })
 }
