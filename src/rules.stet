@@ -57,6 +57,11 @@ pub State is saved_state.Stored {
     kept_findings = tx.keeps_rule("a finding is never forged, changed or erased", keeps_findings)
     proved require kept_findings
 
+    limits_findings =
+      all_edits(before, after, (was, now) => changes.limits_findings(was, now, actor))
+    kept_limit = tx.keeps_rule("nobody adds findings to a fault without end", limits_findings)
+    proved require kept_limit
+
     follows_evidence = all_edits(before, after, (was, now) => {
       changes.follows_evidence(was, now, before.components_of(was), actor)
     })

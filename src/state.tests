@@ -146,6 +146,18 @@ test "a finding is never forged, changed or erased" {
   expect not is_allowed("bo", db => db.faults.put(2, measured))
 }
 
+test "nobody adds findings to a fault without end" {
+  var fault = new_fault()
+  for _ in 0..99 { fault = found(fault, "ray", :good, "encoder") }
+  full = found(fault, "ray", :good, "encoder")
+  over = found(full, "ray", :good, "encoder")
+  expect who_may(fault, full) == ["ray"] and who_may(full, over).is_empty()
+
+  // An older release may have saved a fault that's over the limit, and work on it has to go on.
+  expect who_may(over, found(over, "bo", :bad, "mixer")) == ["bo"]
+  expect who_may(over, first_set_aside(over)) == ["ada", "ray"]
+}
+
 fn handed(take fault: Fault, team: Str) -> Fault {
   fault.handoffs.push(
     ownership.departure(fault, state_with(fault).components_of(fault), Moment.epoch())

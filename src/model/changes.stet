@@ -1,7 +1,7 @@
 // How a fault may change. rules.stet holds every change to these, whichever mutation made it.
 import ./actor { Actor }
 import ./evidence
-import ./fault { Fault, Finding }
+import ./fault { Fault, Finding, max_findings_each }
 import ./ownership
 import ./signal_path { Component }
 
@@ -34,6 +34,12 @@ fn keeps_finding(earlier: Finding?, now: Finding, is_contradictory: Bool, actor:
   was = earlier else return now.by == actor.id
   may_set_aside = actor.is_architect or (was.by == actor.id and not is_contradictory)
   now == was or (may_set_aside and Finding { ..now, set_aside: none } == was)
+}
+
+// `keeps_findings` says that any new ones are the actor's.
+pub fn limits_findings(was: Fault, now: Fault, actor: Actor) -> Bool {
+  now.findings.size == was.findings.size
+    or now.findings.count(it => it.by == actor.id) <= max_findings_each
 }
 
 pub fn follows_evidence(was: Fault, now: Fault, components: [Component], actor: Actor) -> Bool {

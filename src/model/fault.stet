@@ -52,6 +52,10 @@ pub data Fault {
   revision: Int = 0,  // goes up with each change
 }
 
+// Every change saves the whole fault again, so nobody may make one grow without end. The limit is
+// for each person, so that one can't keep the others from measuring.
+pub const max_findings_each = 100
+
 pub fn Fault.is_open(self) -> Bool { @closure is none }
 
 // How long it has been open with its present team.
