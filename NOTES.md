@@ -30,6 +30,7 @@ Ownership:
 
 ## Other rules
 - A person is on one team at most. Disabling their account takes them off it.
+- One person can record 100 findings on a fault, counting any that have been set aside.
 - An engineer can set aside their own finding, unless the findings contradict each other.
 - A good signal after the last component, with no bad finding, leaves no suspect and isn't a contradiction.
 - A fault's report can be edited by its reporter, its team or an architect. Its path can't be changed, so one that's on the wrong path is closed and opened afresh.

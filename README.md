@@ -29,6 +29,7 @@ For every mutation, including any that's added later:
 - Each move saves which team the fault left, how many findings it had, and exactly which components were suspect. That record never changes.
 - An open fault is judged by its path as it is now. Closing it saves the path as it is then, which stays as it is until the fault is reopened.
 - A finding is in its author's name, and is never erased or changed, except to be set aside by an architect, or by its author while there's no contradiction. Its component can't be removed while it stands on an open fault.
+- Nobody adds a finding to a fault on which they already have 100.
 - Only a fault's team asks for an order. The request ends when the fault moves or is closed, and otherwise only an architect ends it.
 - Only its reporter, its team or an architect edits a fault's report.
 - Only an architect closes a fault, or its team while there's no contradiction. Only a suspect is named as the cause, and a team names only its own. A closed fault takes no findings, and doesn't move.
@@ -36,7 +37,7 @@ For every mutation, including any that's added later:
 
 For particular calls:
 - A handoff or an order that the rules allow is accepted if the fault and its suspects are as the person saw them, and refused if not. The fault goes to the team that was named.
-- A finding from an architect or anyone on a team is accepted, for any component of an open fault's path, and is saved with the component and the signal that were sent. Closing saves the cause that was named.
+- A finding from an architect or anyone on a team is accepted, for any component of an open fault's path, until they've recorded 100 on that fault. It's saved with the component and the signal that were sent. Closing saves the cause that was named.
 - The architect's desk lists exactly the open faults that have contradictory findings or a request for an order, however the contradiction came about. Its count is never 0 while there's such a fault. The exact count is only tested.
 - A fault's screen is sent the true suspects, and its path's components in order.
 

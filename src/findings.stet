@@ -10,7 +10,7 @@ import ./model/changes
 import ./model/entry { Event }
 import ./model/evidence
 import ./model/evidence { Stage }
-import ./model/fault { Fault, Finding }
+import ./model/fault { Fault, Finding, max_findings_each }
 import ./model/signal_path { Component }
 import ./model/texts { Note, Reason }
 import ./paths
@@ -93,6 +93,7 @@ export mutation record(
     == (old db.saved_fault(number) is some(was)
       and was.closure is none
       and (old db).saved_components(was).any(it => it.id == component)
+      and was.findings.count(it => it.by == old tx.user_id) < 100
       and (old db.saved_team_of(tx.user_id) is not none or roles.is_architect(old tx.role)))
 
   // The rules can't see a request, so they wouldn't notice if something else were saved.
@@ -107,6 +108,13 @@ export mutation record(
   viewer = db.writer(tx)
   var fault = db.fault(viewer, number)
   faults.check_open(fault)
+  recorded = fault.findings.count(it => it.by == viewer.actor.id)
+  if recorded >= max_findings_each {
+    fail calls.invalid(
+      "You've recorded {recorded} findings on this fault, so someone else has to record any more."
+    )
+  }
+
   components = db.components(viewer, fault)
   component_name = components[paths.find_component(components, component)].name
   fault.findings.push(Finding {
