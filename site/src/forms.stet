@@ -11,11 +11,12 @@ pub view TextField(label: Str, ...textarea) {
   <div><label>{label} <textarea ...></textarea></label></div>
 }
 
+// A plain Dialog would close at a click outside it, and lose what was typed.
 pub view FormDialog(title: Str, on.close, children: view()) {
-  <dialog.Dialog class="form-dialog" aria-label={title} on.close={on.close()}>
+  <dialog.AlertDialog class="form-dialog" aria-label={title} on.close={on.close()}>
     <h2>{title}</h2>
     children()
-  </dialog.Dialog>
+  </dialog.AlertDialog>
 }
 
 pub view FormButtons(action: Str, on.cancel) {
