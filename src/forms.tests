@@ -1,6 +1,7 @@
 // What a person has entered in a form stays as they left it.
 import test_tabs { css }
 import server/scenarios { wait }
+import /share/diagnosis { Signal }
 import ./lab { Lab }
 import ./main { play }
 
@@ -36,5 +37,31 @@ test "a finding that arrives while a fault is being closed doesn't pick a cause"
     expect tab.has_text(css("dialog"), "has changed since")
     tab.click("Close it")
     expect tab.is_visible("No cause was found")
+  })
+}
+
+test "whatever is found meanwhile, a fault is closed with the cause that was shown, or not at all"
+    with test_tabs {
+  set_time_limit(5m)
+  (is_pinpointed, picks_mixer) = (each(true, false), each(true, false))
+  (signal, component) = each((Signal.good, "Fronthaul"), (:good, "Mixer"), (:bad, "Scheduler"))
+  play(() => {
+    lab = Lab()
+    lab.open(lab.bo)
+    lab.record(lab.ray, :bad, "Mixer")
+    if is_pinpointed { lab.record(lab.ray, :good, "Fronthaul") }
+    tab = lab.ada.open_tab("/faults/1")
+    tab.click("Close the fault")
+    if picks_mixer { tab.type("Cause", lab.id("Mixer")) }
+    tab.type("What was done?", "It's fixed.")
+
+    lab.record(lab.tia, signal, component)
+    wait(15s)
+    for _ in 0..2 { tab.click("Close it") }
+
+    blames_mixer = is_pinpointed or picks_mixer
+    expect tab.is_visible("No cause was found") == not blames_mixer
+    expect tab.is_visible("The cause was Mixer") == (blames_mixer and component == "Fronthaul")
+    expect tab.is_visible("Close this fault") == (blames_mixer and component != "Fronthaul")
   })
 }
