@@ -6,6 +6,10 @@ import ../../src/model/signal_path { Component }
 import ./forms { FormButtons, FormDialog, ReasonDialog, TextField }
 
 pub view CloseDialog(causes: [Component], seen: Seen<Standing>, on.close) {
+  // With several to choose from, none is blamed by default. This is a var so that it doesn't follow
+  // the findings that arrive while the form is open.
+  var first_choice = if causes is [only] { only.id } else { "" }
+
   <FormDialog title="Close this fault" on.close={on.close()}>
     <form
       on.submit={
@@ -15,8 +19,7 @@ pub view CloseDialog(causes: [Component], seen: Seen<Standing>, on.close) {
     >
       <label>
         "Cause"
-        // With several to choose from, none is blamed by default.
-        <select name="cause" value={if causes is [only] { only.id } else { "" }}>
+        <select name="cause" value={@first_choice}>
           <option value="">"No cause found"</option>
           for cause in causes { <option value={cause.id}>{cause.name}</option> }
         </select>
