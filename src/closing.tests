@@ -69,6 +69,21 @@ test "a closed fault keeps its path as it was, until it's reopened" {
   })
 }
 
+test "a finding whose component has gone isn't treated as if it still counted" with test_tabs {
+  play(() => {
+    lab = lab_with_fault()
+    lab.close(lab.bo, none)
+    lab.remove("Fronthaul")
+    tab = lab.tia.open_tab("/faults/1")
+    tab.click("Reopen")
+    expect tab.has_text(css("dialog"), "unless their component has since been removed")
+    tab.type("Why?", "It's back.")
+    tab.click("Reopen it")
+    expect tab.is_visible("Set aside: Its component has been removed.")
+    expect not tab.is_visible("Set aside tia's “bad after Fronthaul”")
+  })
+}
+
 test "a fault is closed and reopened, and the time between isn't held against its team"
     with test_tabs {
   play(() => {
