@@ -1,9 +1,11 @@
 // Plays generated steps against the real server and against a plain model of the brief, which
-// shares no code with it. They have to agree on every refusal, owner, suspect, offer and queue.
+// shares no code with it. They have to agree on every refusal, owner, finding, suspect, offer and
+// queue.
 import calls { CallError }
 import random
 import server/scenarios { TestClient }
 import ./board
+import ./findings
 import ./handoffs
 import ./lab { Lab }
 import ./main { play }
@@ -67,6 +69,10 @@ fn Model.is_open(self) -> Bool { @closed_with is none }
 fn Model.parts(self) -> List<Part> { @closed_with else @path }
 
 fn Model.place_of(self, name: Str) -> Size? { @parts().find_where(part => part.name == name) }
+
+fn Model.counts(self, measurement: Measurement) -> Bool {
+  not measurement.is_struck and @place_of(measurement.after) is not none
+}
 
 // Whether it would have come out the other way if the part at `broken` were the broken one.
 fn Model.rules_out(self, measurement: Measurement, broken: Int) -> Bool {
@@ -216,6 +222,10 @@ fn Model.remove_part(edit self, lab: Lab, place: Int) {
 fn Model.expect_same(self, lab: Lab) {
   expect lab.suspects() == @suspects().map(part => part.name)
 
+  listed = lab.ada.send(Server.findings.of_fault(1)).findings
+  expect listed.map(it => (it.set_aside is none, it.may_set_aside))
+    == @measurements.map(it => (@counts(it), @counts(it) and @is_open()))
+
   custody = lab.ada.send(Server.handoffs.custody(1))
   expect custody.owner_name == team_names[@owner]
   in_signal_order =
@@ -294,4 +304,19 @@ test "and on one where the path keeps changing, and the fault is closed and reop
       else => :hand_off(team)
     }
   })
+}
+
+// Random steps seldom remove a measured part in the short time that the fault is closed.
+test "and when a part is removed while the fault is closed" with scenarios {
+  set_time_limit(5m)
+  steps: List<Step> = [
+    :good(0),
+    :hand_off(1),
+    :bad(3),
+    :close(1, none),
+    :remove(each(0..5)),
+    :reopen(2),
+    :hand_off(0),
+  ]
+  compare(steps.size, (_, taken) => steps[taken])
 }
