@@ -73,6 +73,7 @@ export query of_fault(user: User, db: State, number: Int) -> Evidence {
       },
       is_contradicted: reading is some(own) and shown.readings.any(other => own.contradicts(other)),
       may_set_aside: fault.is_open()
+        and reading is not none
         and viewer.actor.set_aside_refusal(finding, shown.stage is :contradictory) is none,
     })
   }
