@@ -33,6 +33,7 @@ For every mutation, including any that's added later:
 - Only a fault's team asks for an order. The request ends when the fault moves or is closed, and otherwise only an architect ends it.
 - Only its reporter, its team or an architect edits a fault's report.
 - Only an architect closes a fault, or its team while there's no contradiction. Only a suspect is named as the cause, and a team names only its own. A closed fault takes no findings, and doesn't move.
+- Each change to a fault raises its revision, so a screen from before the change is never taken for an up-to-date one.
 - Each change to a fault adds a line to its history, and no line is ever changed. What the line says is only tested.
 
 For particular calls:

@@ -102,6 +102,11 @@ pub State is saved_state.Stored {
     kept_closed = tx.keeps_rule("a closed fault takes no findings, and doesn't move", rests)
     proved require kept_closed
 
+    // This is how a decision from a stale screen is recognized.
+    is_revised = all_edits(before, after, (was, now) => now.revision > was.revision)
+    kept_revisions = tx.keeps_rule("each change to a fault raises its revision", is_revised)
+    proved require kept_revisions
+
     is_on_record = history.all_old_rows(before.history, _ => false)
       and history.all_new_values(
         before.history,

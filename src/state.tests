@@ -35,12 +35,16 @@ fn entry_by(user_id: Str) -> Entry {
   Entry { event: Event { kind: :edited, summary: "" }, by: user_id, at: Moment.epoch() }
 }
 
-// Logs whatever the edit does to the faults, so that the rule about history doesn't hide the
-// others.
+// Logs and numbers whatever the edit does to the faults, so that the rules about history and
+// revisions don't hide the others.
 fn is_allowed(user_id: Str, fault: Fault = new_fault(), make_edit: fn(edit State)) -> Bool {
   passes(user_id, fault, db => {
     make_edit(edit db)
-    if db.faults.get(1) != fault { db.history.put((1, "new"), entry_by(user_id)) }
+    if db.faults.get(1) != fault {
+      _ = db.faults.update(1, changed => { changed.revision += 1 })
+      db.history.put((1, "new"), entry_by(user_id))
+    }
+
     if db.faults.has(2) { db.history.put((2, "new"), entry_by(user_id)) }
   })
 }
@@ -122,6 +126,14 @@ test "each change to a fault is logged, and the log is never rewritten" {
   expect not passes("ada", db => db.history.put((1, "first"), entry_by("ada")))
   expect not passes("ada", db => db.history.remove((1, "first")))
   expect not passes("ada", db => db.faults.put(2, new_fault("ada")))
+}
+
+test "each change to a fault raises its revision" {
+  (was, revision) = (Fault { ..new_fault(), revision: 5 }, each(4, 5, 6))
+  expect (revision == 6) == passes("bo", was, db => {
+    db.faults.put(1, Fault { ..was, report: report("Other"), revision })
+    db.history.put((1, "new"), entry_by("bo"))
+  })
 }
 
 fn found(take fault: Fault, by: Str, signal: Signal, component: Str) -> Fault {
