@@ -22,7 +22,7 @@ For any path and any findings:
 - So without a fresh finding, no change to the path lets a fault be handed back. A fault is handed back only if the findings since it left have cleared something that the older ones don't. One that left with suspects is never handed back with all of them.
 
 For every mutation, including any that's added later:
-- Only an architect changes the teams, who is on them, the paths, or someone else's name.
+- Only an architect changes the teams, who is on them, the paths, or someone else's name. Here and below, an admin counts as an architect, and an engineer never does.
 - A fault has one owner. Unless an architect opens it, it starts with its reporter's team.
 - A fault's team and path exist, and so do each person's team and the team of each component on a path.
 - Unless an architect moves it, a fault is moved only by its own team, only to a team that owns a suspect, and to an earlier team only with new evidence.
@@ -38,7 +38,7 @@ For every mutation, including any that's added later:
 
 For particular calls:
 - A handoff or an order that the rules allow is accepted if the fault and its suspects are as the person saw them, and refused if not. The fault goes to the team that was named.
-- A finding from an architect or anyone on a team is accepted, for any component of an open fault's path, until they've recorded 100 on that fault. It's saved with the component and the signal that were sent. Closing saves the cause that was named.
+- A finding from an architect or anyone on a team is accepted, for any component of an open fault's path, until they've recorded 100 on that fault. It's saved with the component and the signal that were sent. Setting a finding aside changes just the one that was named, and closing saves the cause that was named.
 - The architect's desk lists exactly the open faults that have contradictory findings or a request for an order, however the contradiction came about. Its count is never 0 while there's such a fault. The exact count is only tested.
 - A fault's screen is sent the true suspects, and its path's components in order.
 

@@ -56,6 +56,9 @@ export query sizes(user: User, db: State) -> List<QueueSize> {
     every count in result { count.queue is not :architect or count.size > 0 }
   }
 
+  // The page would show a missing count as 0.
+  claim if succeeds { result.map(it => it.queue) == Queue.all }
+
   viewer = db.viewer(user)
   Queue.all.map(queue => QueueSize {
     queue,

@@ -139,6 +139,14 @@ export mutation set_aside(
   index: Int,
   reason: Reason,
 ) {
+  // The rules would let an architect's call set aside some other finding, or all of them.
+  claim if succeeds {
+    old db.saved_fault(seen.value.number) is some(was)
+      and db.saved_fault(seen.value.number) is some(now)
+      and now.findings.get(index)?.set_aside == reason
+      and every i, finding in was.findings { i == index or now.findings.get(i) == finding }
+  }
+
   viewer = db.writer(tx)
   fault = faults.as_seen(db, viewer, seen)
   faults.check_open(fault)

@@ -22,6 +22,12 @@ pub fn with_rank(rank: Int) -> Role {
 // An admin may do all that an architect may.
 pub fn is_architect(rank: Int) -> Bool { rank >= Role.architect.rank() }
 
+// Every other claim about architects goes by their rank, and would hold if everyone had it.
+pub proof fn an_engineer_is_no_architect(role: Role) {
+  claim is_architect(role.rank()) == (role is not :engineer)
+  claim not is_architect(0)  // the rank of someone who has just joined
+}
+
 pub fn check_at_least(rank: Int, least: Role) {
   if rank < least.rank() { fail calls.forbidden("Only an {least.name} can do that.") }
 }

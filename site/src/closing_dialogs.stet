@@ -40,6 +40,8 @@ pub view ReopenDialog(seen: Seen<Standing>, on.close) {
     on.decide={await Server.closing.reopen(seen, value)}
     on.close={on.close()}
   >
-    <p class="muted">"It stays with the team that last had it. Its findings still count, unless their component has since been removed."</p>
+    <p class="muted">
+      "It stays with the team that last had it. Its findings still count, unless their component has since been removed."
+    </p>
   </ReasonDialog>
 }
