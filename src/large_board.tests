@@ -3,7 +3,7 @@ import server/scenarios
 import ./board { Queue }
 import ./faults
 import ./lab { Lab, report }
-import ./main { play, play_with_little_memory }
+import ./main { play, play_with_memory }
 import ./model/fault { Report }
 import ./model/texts { Note }
 import ./teams
@@ -12,7 +12,8 @@ with scenarios
 
 fn longest_note() -> Note { "📡".repeat(4_000) }
 
-// Together, this many faults are larger than a request's memory.
+// A request gets 1 MiB in place of 256, so that a few dozen faults are more than it can hold.
+const little = 1 << 20
 const many = 80
 
 fn open_many(lab: Lab) {
@@ -25,7 +26,7 @@ fn open_many(lab: Lab) {
 }
 
 test "the board still loads when its faults wouldn't all fit in one request's memory" {
-  play_with_little_memory(() => {
+  play_with_memory(little, () => {
     lab = Lab()
     open_many(lab)
     expect lab.ray.send(Server.board.rows(:open)).size == many
@@ -38,7 +39,7 @@ type Survey = rows | sizes | profiles | remove_team | remove_component
 test "so does each call that goes through the faults, whether they're open or closed" {
   set_time_limit(5m)
   (survey, is_open) = (Survey.all[each(0..Survey.all.size)], each(true, false))
-  play_with_little_memory(() => {
+  play_with_memory(little, () => {
     lab = Lab()
     open_many(lab)
     for number in 1..=many {

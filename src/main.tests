@@ -16,12 +16,12 @@ fn scene_settings() -> List<Text> {
 // Starts the server and runs a scene.
 pub fn play(scene: fn()) { scenarios.run(main, settings: scene_settings(), scene) }
 
-// Gives a request 1 MiB in place of 256, so that a few dozen faults stand for many thousands.
-pub fn play_with_little_memory(scene: fn()) {
-  scenarios.run(serve_with_little_memory, settings: scene_settings(), scene)
+// The same, but a request may hold only this many bytes.
+pub fn play_with_memory(memory: Int, scene: fn()) {
+  scenarios.run(() => serve_with_memory(memory), settings: scene_settings(), scene)
 }
 
-fn serve_with_little_memory() -> u8 {
-  serve(http.Config { ..routes.config(), memory: 1 << 20 }) catch e { panic("{e}") }
+fn serve_with_memory(memory: Int) -> u8 {
+  serve(http.Config { ..routes.config(), memory }) catch e { panic("{e}") }
   0
 }
