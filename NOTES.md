@@ -1,7 +1,13 @@
 # Notes
 
 ## Open questions
-- **What is "new evidence"?** If any finding would do, two teams could bounce a fault for ever by repeating a measurement. So it's a finding that still stands, was recorded after the fault last left that team, doesn't repeat one from before then (even one that was set aside), and clears a component that no standing finding from before then clears. If anything was suspect then, it also has to clear one of those.
+Please settle the first three before a release.
+- **May an engineer withdraw a finding that a move rested on?** Today they can. So Transport can record a finding, hand the fault back to Baseband on it, and set it aside. Baseband keeps the fault with no new evidence, and the architect isn't told. Someone can also undo an order that was given during a dispute, by swapping their own old finding for a weaker one. The alternative is that only an architect can set a finding aside once the fault has moved.
+- **May a team close a fault without a cause?** Today it can, even while it owns a suspect. If it then opens the fault afresh, the new one has no past, and can go straight to a team that has had it. The alternative is to leave that kind of closing to the reporter or an architect.
+- **Should people on a team have quotas?** Today only their findings on one fault are limited, to 100. With a script, one of them can still fill the server with faults, comments or files. Some 10,000 of the longest comments stop a fault's screen from loading, and each change to a fault that has 100 of the longest findings writes 3 MB, which takes a minute or so to be freed. The alternative is a limit on each person's calls and bytes, which needs figures for real use.
+- **Should a finding outlive its component?** Today a component can be removed while a fault that measured it is closed. If the fault is reopened, that finding no longer counts, so what it had cleared is suspect again. The alternative is to move it to the nearest point that's left.
+- **Should a report's earlier wording be kept?** Today the history says only who edited it, so the team that has a fault can overwrite what its reporter wrote.
+- **What is "new evidence"?** If any finding would do, two teams could bounce a fault for ever by repeating a measurement. So it's a finding that still stands, was recorded after the fault last left that team, doesn't repeat one from before then (even one that was set aside), and clears a component that no standing finding from before then clears. If anything was suspect then, it also has to clear one of those. So once the older findings leave one suspect, only an order can send the fault back.
 - **Do "last good" and "first bad" go by time or by the signal?** By the signal. With no good finding the suspects begin at the first component, and with no bad one they run to the last.
 - **Is there one list of components?** A base station has a downlink, an uplink and more, so an architect may list several signal paths. Each fault is on one.
 - **What if a path changes under a fault?** An open fault follows the path as it is now. A closed one keeps the path as it was.

@@ -45,14 +45,16 @@ For particular calls:
 ### Where the proofs stop
 
 - They end at what the server's functions return. That the page draws it, and that a query gives an answer and not an error, are only tested.
+- A move or a closing is judged by the findings that stood just before it. One that's set aside afterward doesn't undo it, and a fault that's opened afresh has no past. NOTES.md asks about both.
 - They trust Stet's libraries to store the rows and to say who is calling. A call that's accepted can still fail to be saved, as on a full disk.
 - They cover this build's changes, and not rows that another build saved. The rules in src/rules.stet are also checked at run time, as each change is saved, but only those that say a team or a path exists are checked on older rows, when a new release starts.
 
 ## What's only tested
 
-- That the other calls accept what they should. A plain model is compared with the server while one fault is measured, handed on, closed and reopened, and its path's components are reordered, added, removed and given to other teams.
+- That the other calls accept what they should, that a path is changed as was asked, and that the handoffs on offer are those that the rules allow. A plain model is compared with the server while one fault is measured, handed on, closed and reopened, and its path's components are reordered, added, removed and given to other teams.
 - That visitors and newcomers see nothing, and engineers see no email addresses. Those tests play a scene twice, changing only the secret, and compare what an outsider is sent. Every table but the names is private to src/state.stet and its parts, and reading one takes a `Viewer`.
 - That the other decisions are refused from a stale screen, that names are unique, and that a team which is only in a fault's past can't be removed.
+- That the lists of faults still load when the faults are too large for one request's memory.
 - Accounts and roles, races, lost replies, crashes, the time that a team has held a fault, the board's other queues, attachments, and all that the page shows.
 
 ## Finding your way
