@@ -110,6 +110,48 @@ test "a contradiction stays on the desk after a request is declined, or an order
   })
 }
 
+// ## Findings from before a move
+
+const has_changed_hands =
+  "This fault has changed hands since that finding, so only an architect can set it aside."
+
+test "a team can't withdraw the finding that it handed a fault back on" with test_tabs {
+  play(() => {
+    lab = Lab()
+    lab.open(lab.bo)
+    lab.hand_off(lab.bo, "Transport")
+    lab.record(lab.tia, :bad, "Encoder")
+    button = "Set aside tia's “bad after Encoder”"
+    expect lab.tia.open_tab("/faults/1").is_visible(button)
+
+    lab.hand_off(lab.tia, "Baseband")
+    expect not lab.tia.open_tab("/faults/1").is_visible(button)
+    expect lab.set_aside(lab.tia, 0) fails e and e.message == has_changed_hands
+    expect lab.suspects() == ["Scheduler", "Encoder"]
+
+    expect lab.ada.open_tab("/faults/1").is_visible(button)
+    lab.set_aside(lab.ada, 0)
+    expect lab.suspects().size == 5 and lab.owner() == "Baseband"
+  })
+}
+
+test "an order isn't undone by swapping one's own old finding for a weaker one" {
+  play(() => {
+    lab = Lab()
+    lab.open(lab.bo)
+    lab.record(lab.bo, :good, "Fronthaul")
+    lab.record(lab.ray, :bad, "Encoder")
+    lab.order(lab.ada, "Radio")
+    lab.set_aside(lab.ada, 0)
+    expect lab.set_aside(lab.ray, 1) fails e and e.message == has_changed_hands
+
+    lab.record(lab.ray, :bad, "Mixer")
+    expect lab.hand_off(lab.ray, "Baseband") fails e and e.message.contains("needs new evidence")
+    lab.set_aside(lab.ray, 2)
+    expect lab.suspects() == ["Scheduler", "Encoder"] and lab.owner() == "Radio"
+  })
+}
+
 // ## Contradictions that come from the path
 
 // The findings agree for as long as the Encoder comes before the Mixer.
