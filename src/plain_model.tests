@@ -21,7 +21,7 @@ const architect = 3
 type Step =
   | good(Place)
   | bad(Place)
-  | strike_newest(Person)
+  | strike(Person, back: Place)  // counting back from the newest measurement that stands
   | hand_off(TeamIndex)
   | order(TeamIndex)
   | ask(Person)
@@ -40,7 +40,7 @@ const team_names: List<Text> = ["Baseband", "Transport", "Radio"]
 // No name is used twice, even after its part has been removed.
 type Part { name: Text, team: TeamIndex }
 
-type Measurement { after: Text, is_good: Bool, is_struck: Bool = false }
+type Measurement { after: Text, is_good: Bool, is_struck: Bool = false, has_traveled: Bool = false }
 
 // What was known when a team last let the fault go.
 type Parting { measured: Size, suspects: List<Text> }
@@ -91,6 +91,11 @@ fn Model.suspects(self) -> List<Part> {
 // No broken part would explain the measurements, and nor would there being none.
 fn Model.is_disputed(self) -> Bool { @suspects().is_empty() and not @may_be_broken(@parts().size) }
 
+fn Model.may_strike(self, person: Person, measurement: Measurement) -> Bool {
+  is_still_theirs = person == measurer and not measurement.has_traveled and not @is_disputed()
+  @is_open() and (person == architect or is_still_theirs)
+}
+
 fn Model.points_to(self, team: Int) -> Bool {
   if team == @owner or not @suspects().any(part => part.team == team) { return false }
   parting = @partings.get(team) else return true
@@ -128,7 +133,7 @@ fn Model.take_step(edit self, edit lab: Lab, step: Step) {
   match step {
     :good(place) => @measure(lab, place % @path.size, true)
     :bad(place) => @measure(lab, place % @path.size, false)
-    :strike_newest(person) => @strike_newest(lab, person)
+    :strike(person, back) => @strike(lab, person, back)
     :hand_off(team) => {
       is_allowed = @is_open() and @points_to(team)
       if attempt(is_allowed, () => lab.hand_off(client(lab, @owner), team_names[team])) {
@@ -165,10 +170,12 @@ fn Model.measure(edit self, lab: Lab, place: Int, is_good: Bool) {
   }
 }
 
-fn Model.strike_newest(edit self, lab: Lab, person: Person) {
-  index = @measurements.find_last_where(it => not it.is_struck) else return
-  may_strike = person == architect or (person == measurer and not @is_disputed())
-  if attempt(@is_open() and may_strike, () => lab.set_aside(client(lab, person), index)) {
+fn Model.strike(edit self, lab: Lab, person: Person, back: Place) {
+  standing = List.filled_by(@measurements.size, i => i).filter(i => not @measurements[i].is_struck)
+  if standing.is_empty() { return }
+  index = standing.reversed()[back % standing.size]
+  is_allowed = @may_strike(person, @measurements[index])
+  if attempt(is_allowed, () => lab.set_aside(client(lab, person), index)) {
     @measurements[index].is_struck = true
   }
 }
@@ -176,6 +183,7 @@ fn Model.strike_newest(edit self, lab: Lab, person: Person) {
 fn Model.pass_to(edit self, team: TeamIndex) {
   suspects = @suspects().map(part => part.name)
   @partings[@owner] = Parting { measured: @measurements.size, suspects }
+  for edit measurement in @measurements { measurement.has_traveled = true }
   @owner = team
   @wants_order = false
 }
@@ -222,9 +230,11 @@ fn Model.remove_part(edit self, lab: Lab, place: Int) {
 fn Model.expect_same(self, lab: Lab) {
   expect lab.suspects() == @suspects().map(part => part.name)
 
-  listed = lab.ada.send(Server.findings.of_fault(1)).findings
-  expect listed.map(it => (it.set_aside is none, it.may_set_aside))
-    == @measurements.map(it => (@counts(it), @counts(it) and @is_open()))
+  for person in [architect, measurer] {
+    listed = client(lab, person).send(Server.findings.of_fault(1)).findings
+    expect listed.map(it => (it.set_aside is none, it.may_set_aside))
+      == @measurements.map(it => (@counts(it), @counts(it) and @may_strike(person, it)))
+  }
 
   custody = lab.ada.send(Server.handoffs.custody(1))
   expect custody.owner_name == team_names[@owner]
@@ -273,9 +283,24 @@ test "they also agree on a long search, with many tries at a handoff" with scena
     (place, team) = (rng.below(5), rng.below(3))
     match rng.below(10) {
       0 => :order(team)
-      1 | 2 => :strike_newest(architect)
+      1 | 2 => :strike(architect, 0)
       3 | 4 => if place < broken { :good(place) } else { :bad(place) }
       else => :hand_off(team)
+    }
+  })
+}
+
+test "and on one where an engineer keeps trying to take findings back" with scenarios {
+  set_time_limit(5m)
+  var rng = random.new(each(0..12))
+  broken = rng.below(5)
+  compare(24, (_, _) => {
+    (place, team) = (rng.below(5), rng.below(3))
+    match rng.below(10) {
+      0 => :order(team)
+      1 | 2 => :hand_off(team)
+      3..=6 => if place < broken { :good(place) } else { :bad(place) }
+      else => :strike(measurer, place)
     }
   })
 }
@@ -299,7 +324,7 @@ test "and on one where the path keeps changing, and the fault is closed and reop
       9 => :ask(person)
       10 => :decline
       11..=14 => if place % model.path.size < broken { :good(place) } else { :bad(place) }
-      15 | 16 => :strike_newest(person)
+      15 | 16 => :strike(person, 0)
       17 => :order(team)
       else => :hand_off(team)
     }

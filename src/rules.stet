@@ -57,6 +57,11 @@ pub State is saved_state.Stored {
     kept_findings = tx.keeps_rule("a finding is never forged, changed or erased", keeps_findings)
     proved require kept_findings
 
+    keeps_grounds = all_edits(before, after, (was, now) => changes.keeps_grounds(was, now, actor))
+    kept_grounds =
+      tx.keeps_rule("only an architect sets aside a finding from before a move", keeps_grounds)
+    proved require kept_grounds
+
     limits_findings =
       all_edits(before, after, (was, now) => changes.limits_findings(was, now, actor))
     kept_limit = tx.keeps_rule("nobody adds findings to a fault without end", limits_findings)

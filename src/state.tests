@@ -229,6 +229,17 @@ test "a finding is set aside for good, by an architect, or by its author if ther
   expect who_may(first_set_aside(measured), measured).is_empty()
 }
 
+test "only an architect sets aside a finding from before a move" {
+  measured = found(new_fault(), "bo", :good, "encoder")
+  moved = handed(measured, "radio")
+  was = each(moved, handed(moved, "baseband"))
+  expect who_may(was, first_set_aside(was)) == ["ada"]
+  expect who_may(measured, first_set_aside(moved)) == ["ada"]
+
+  measured_since = found(handed(new_fault(), "radio"), "bo", :good, "encoder")
+  expect who_may(measured_since, first_set_aside(measured_since)) == ["ada", "bo"]
+}
+
 fn closed(take fault: Fault, cause: Str = "") -> Fault {
   components = state_with(fault).components_of(fault)
   fault.closure = Closure {

@@ -36,6 +36,17 @@ fn keeps_finding(earlier: Finding?, now: Finding, is_contradictory: Bool, actor:
   now == was or (may_set_aside and Finding { ..now, set_aside: none } == was)
 }
 
+// A move may have rested on any of the findings that there were then.
+pub fn keeps_grounds(was: Fault, now: Fault, actor: Actor) -> Bool {
+  if actor.is_architect { return true }
+  for i, finding in was.findings {
+    is_changed = now.findings.get(i) != finding
+    if is_changed and now.handoffs.any(handoff => i < handoff.finding_count) { return false }
+  }
+
+  true
+}
+
 // `keeps_findings` says that any new ones are the actor's.
 pub fn limits_findings(was: Fault, now: Fault, actor: Actor) -> Bool {
   now.findings.size == was.findings.size
