@@ -1,8 +1,7 @@
 # Notes
 
 ## Open questions
-Please settle the first three before a release.
-- **May an engineer withdraw a finding that a move rested on?** Today they can. So Transport can record a finding, hand the fault back to Baseband on it, and set it aside. Baseband keeps the fault with no new evidence, and the architect isn't told. Someone can also undo an order that was given during a dispute, by swapping their own old finding for a weaker one. The alternative is that only an architect can set a finding aside once the fault has moved.
+Please settle the first two before a release.
 - **May a team close a fault without a cause?** Today it can, even while it owns a suspect. If it then opens the fault afresh, the new one has no past, and can go straight to a team that has had it. The alternative is to leave that kind of closing to the reporter or an architect.
 - **Should people on a team have quotas?** Today only their findings on one fault are limited, to 100. With a script, one of them can still fill the server with faults, comments or files. Some 10,000 of the longest comments stop a fault's screen from loading, and each change to a fault that has 100 of the longest findings writes 3 MB, which takes a minute or so to be freed. The alternative is a limit on each person's calls and bytes, which needs figures for real use.
 - **Should a finding outlive its component?** Today a component can be removed while a fault that measured it is closed. If the fault is reopened, that finding no longer counts, so what it had cleared is suspect again. The alternative is to move it to the nearest point that's left.
@@ -25,6 +24,7 @@ Evidence:
 - The suspects are exactly the components after the last good finding, up to and including the first bad one.
 - Findings contradict each other if the signal is good at or after a point where it's bad, which reordering the path can also bring about. An open fault then goes to the architect's desk. Until that's settled, its team can't hand it off or close it, and only an architect can set a finding aside.
 - Nobody records a finding in another's name. A finding is never changed or erased: it's set aside, with a reason, and stays on the record.
+- Once a fault has changed hands, by handoff or order, only an architect can set aside a finding from before that move. Setting a finding aside never moves a fault.
 
 Ownership:
 - An open fault has exactly one owning team. It starts with the team of the engineer who opens it, or with the team that an architect picks.
@@ -37,7 +37,7 @@ Ownership:
 ## Other rules
 - A person is on one team at most. Disabling their account takes them off it.
 - One person can record 100 findings on a fault, counting any that have been set aside.
-- An engineer can set aside their own finding, unless the findings contradict each other.
+- An engineer can set aside their own finding, unless the fault has changed hands since they recorded it, or the findings contradict each other.
 - A good signal after the last component, with no bad finding, leaves no suspect and isn't a contradiction.
 - A fault's report can be edited by its reporter, its team or an architect. Its path can't be changed, so one that's on the wrong path is closed and opened afresh.
 - A fault can be closed without a cause. Closing, reopening, ordering, asking, declining and setting aside each need a reason.

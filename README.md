@@ -29,6 +29,7 @@ For every mutation, including any that's added later:
 - Each move saves which team the fault left, how many findings it had, and exactly which components were suspect. That record never changes.
 - An open fault is judged by its path as it is now. Closing it saves the path as it is then, which stays as it is until the fault is reopened.
 - A finding is in its author's name, and is never erased or changed, except to be set aside by an architect, or by its author while there's no contradiction. Its component can't be removed while it stands on an open fault.
+- Once a fault has changed hands, only an architect sets aside a finding from before that move.
 - Nobody adds a finding to a fault on which they already have 100.
 - Only a fault's team asks for an order. The request ends when the fault moves or is closed, and otherwise only an architect ends it.
 - Only its reporter, its team or an architect edits a fault's report.
@@ -38,14 +39,16 @@ For every mutation, including any that's added later:
 
 For particular calls:
 - A handoff or an order that the rules allow is accepted if the fault and its suspects are as the person saw them, and refused if not. The fault goes to the team that was named.
-- A finding from an architect or anyone on a team is accepted, for any component of an open fault's path, until they've recorded 100 on that fault. It's saved with the component and the signal that were sent. Setting a finding aside changes just the one that was named, and closing saves the cause that was named.
+- A finding from an architect or anyone on a team is accepted, for any component of an open fault's path, until they've recorded 100 on that fault. It's saved with the component and the signal that were sent. Closing saves the cause that was named.
+- Setting a finding aside is accepted whenever those rules allow it and the person's screen is up to date. It changes just the finding that was named, and never moves the fault.
 - The architect's desk lists exactly the open faults that have contradictory findings or a request for an order, however the contradiction came about. Its count is never 0 while there's such a fault. The exact count is only tested.
 - A fault's screen is sent the true suspects, and its path's components in order.
 
 ### Where the proofs stop
 
 - They end at what the server's functions return. That the page draws it, and that a query gives an answer and not an error, are only tested.
-- A move or a closing is judged by the findings that stood just before it. One that's set aside afterward doesn't undo it, and a fault that's opened afresh has no past. NOTES.md asks about both.
+- A move or a closing is judged by the findings that stood just before it. One that's set aside afterward doesn't undo it.
+- The app doesn't try to tell that a new fault repeats an old one. One that's opened afresh has no past, so it can go to a team that had the old one.
 - They trust Stet's libraries to store the rows and to say who is calling. A call that's accepted can still fail to be saved, as on a full disk.
 - They cover this build's changes, and not rows that another build saved. The rules in src/rules.stet are also checked at run time, as each change is saved, but only those that say a team or a path exists are checked on older rows, when a new release starts.
 

@@ -74,7 +74,7 @@ export query of_fault(user: User, db: State, number: Int) -> Evidence {
       is_contradicted: reading is some(own) and shown.readings.any(other => own.contradicts(other)),
       may_set_aside: fault.is_open()
         and reading is not none
-        and viewer.actor.set_aside_refusal(finding, shown.stage is :contradictory) is none,
+        and viewer.actor.set_aside_refusal(fault, index, shown.stage is :contradictory) is none,
     })
   }
 
@@ -139,10 +139,24 @@ export mutation set_aside(
   index: Int,
   reason: Reason,
 ) {
-  // The rules would let an architect's call set aside some other finding, or all of them.
+  // The rules say what's refused. This says that all else is accepted.
+  claim succeeds
+    == (old db.saved_fault(seen.value.number) is some(was)
+      and was.closure is none
+      and faults.is_up_to_date(old db, was, seen)
+      and was.findings.get(index) is some(named)
+      and named.set_aside is none
+      and (roles.is_architect(old tx.role)
+        or (old db.saved_team_of(tx.user_id) is not none
+          and named.by == old tx.user_id
+          and (every handoff in was.handoffs { handoff.finding_count <= index })
+          and not evidence.is_contradictory(was, (old db).saved_components(was)))))
+
+  // The rules would let an architect's call set aside some other finding, or move the fault.
   claim if succeeds {
     old db.saved_fault(seen.value.number) is some(was)
       and db.saved_fault(seen.value.number) is some(now)
+      and now.owner == was.owner
       and now.findings.get(index)?.set_aside == reason
       and every i, finding in was.findings { i == index or now.findings.get(i) == finding }
   }
@@ -171,7 +185,7 @@ fn with_set_aside(
   claim if succeeds { changes.keeps_findings(fault, result, components, actor) }
 
   is_contradictory = evidence.is_contradictory(fault, components)
-  if actor.set_aside_refusal(fault.findings[index], is_contradictory) is some(refusal) {
+  if actor.set_aside_refusal(fault, index, is_contradictory) is some(refusal) {
     fail calls.forbidden(refusal)
   }
 

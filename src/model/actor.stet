@@ -1,6 +1,6 @@
 // Who may do what to a fault.
 import ./evidence
-import ./fault { Fault, Finding }
+import ./fault { Fault }
 import ./signal_path { Component }
 
 // All that the rules need to know about the person who is acting. `team` is a team's id.
@@ -19,11 +19,18 @@ pub fn Actor.may_edit_report(self, fault: Fault) -> Bool {
 
 pub const awaits_ruling = "The findings contradict each other, so the architect has to rule first."
 
-// Why they may not set this finding aside, or none if they may.
-pub fn Actor.set_aside_refusal(self, finding: Finding, is_contradictory: Bool) -> Text? {
+// Why they may not set aside the finding at `index`, or none if they may.
+pub fn Actor.set_aside_refusal(self, fault: Fault, index: Size, is_contradictory: Bool) -> Text? {
+  require index < fault.findings.size
+
+  finding = fault.findings[index]
   if finding.set_aside is not none { return "That finding has already been set aside." }
   if @is_architect { return none }
-  if is_contradictory { return awaits_ruling }
+  if is_contradictory { return "{awaits_ruling} Only an architect can set one aside." }
+  if fault.handoffs.any(handoff => index < handoff.finding_count) {
+    return "This fault has changed hands since that finding, so only an architect can set it aside."
+  }
+
   if finding.by != @id {
     return "Only its author or an architect can set a finding aside."
   }
