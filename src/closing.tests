@@ -1,9 +1,10 @@
 import test_tabs { css }
-import server/scenarios { wait }
+import server/scenarios { TestClient, wait }
 import ./findings
 import ./handoffs
 import ./lab { Lab }
 import ./main { play }
+import ./people { invited }
 import ./teams
 
 with scenarios
@@ -124,5 +125,69 @@ test "a team that's only on a closed fault's path can't be removed" {
     lab.ada.send(Server.paths.remove_component(lab.path, antenna))
     expect lab.ada.send(Server.teams.remove(team)) fails e
       and e.message.contains("is on a fault's record")
+  })
+}
+
+// ## Without a cause
+
+fn has_to_ask(lab: Lab, who: TestClient) -> Bool {
+  lab.close(who, none) fails e
+    and e.kind is :forbidden
+    and e.message.ends_with(
+      "Only an architect can close this fault without a cause, so use “Ask the architect”."
+    )
+}
+
+test "a team that owns the only suspect can't bury another team's report" with test_tabs {
+  play(() => {
+    lab = Lab()
+    lab.open(lab.bo)
+    lab.record(lab.bo, :good, "Encoder")
+    lab.record(lab.bo, :bad, "Fronthaul")
+    lab.hand_off(lab.bo, "Transport")
+    expect has_to_ask(lab, lab.tia)
+    tia = lab.tia.open_tab("/faults/1")
+    tia.click("Close the fault")
+    expect tia.texts(css("option")) == ["Fronthaul"]
+
+    lab.ask(lab.tia)
+    expect lab.desk() == [1]
+    ada = lab.ada.open_tab("/faults/1")
+    ada.click("Close the fault")
+    ada.type("Cause", "")
+    ada.type("What was done?", "It's a duplicate.")
+    ada.click("Close it")
+    expect ada.is_visible("No cause was found") and lab.desk().is_empty()
+  })
+}
+
+test "only its reporter can withdraw a fault, and only until it first changes hands" {
+  play(() => {
+    lab = Lab()
+    (bea, _) = invited("bea", team: lab.id("Baseband"))
+    lab.open(lab.bo)
+    expect has_to_ask(lab, bea)
+    lab.close(lab.bo, none)
+
+    lab.reopen(lab.bo)
+    lab.hand_off(lab.bo, "Transport")
+    lab.order(lab.ada, "Baseband")
+    expect has_to_ask(lab, lab.bo)
+    lab.close(lab.bo, "Encoder")
+  })
+}
+
+test "a team can close another's report without a cause once nothing is suspect" with test_tabs {
+  play(() => {
+    lab = Lab()
+    lab.open(lab.bo)
+    lab.hand_off(lab.bo, "Transport")
+    lab.record(lab.tia, :good, "Amplifier")
+    tab = lab.tia.open_tab("/faults/1")
+    tab.click("Close the fault")
+    expect tab.texts(css("option")) == ["No cause found"]
+    tab.type("What was done?", "It can't be reproduced.")
+    tab.click("Close it")
+    expect tab.is_visible("No cause was found")
   })
 }
