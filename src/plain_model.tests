@@ -15,6 +15,7 @@ type Place = Int where 0 <= it <= 6  // It wraps around on a shorter path.
 type TeamIndex = Int where 0 <= it <= 2
 type Person = Int where 0 <= it <= 3  // the engineer on that team, or the architect
 
+const reporter = 0
 const measurer = 1
 const architect = 3
 
@@ -94,6 +95,17 @@ fn Model.is_disputed(self) -> Bool { @suspects().is_empty() and not @may_be_brok
 fn Model.may_strike(self, person: Person, measurement: Measurement) -> Bool {
   is_still_theirs = person == measurer and not measurement.has_traveled and not @is_disputed()
   @is_open() and (person == architect or is_still_theirs)
+}
+
+fn Model.may_close(self, person: Person, cause: Part?) -> Bool {
+  is_theirs = person == architect or (person == @owner and not @is_disputed())
+  is_fair = if cause is some(part) {
+    @suspects().has(part) and (person == architect or person == part.team)
+  } else {
+    person == architect or @suspects().is_empty() or (person == reporter and @partings.size == 0)
+  }
+
+  @is_open() and is_theirs and is_fair
 }
 
 fn Model.points_to(self, team: Int) -> Bool {
@@ -189,15 +201,7 @@ fn Model.pass_to(edit self, team: TeamIndex) {
 }
 
 fn Model.close(edit self, lab: Lab, person: Person, cause: Part?) {
-  may_close = person == architect or (person == @owner and not @is_disputed())
-  may_blame = if cause is some(part) {
-    @suspects().has(part) and (person == architect or person == part.team)
-  } else {
-    true
-  }
-
-  is_allowed = @is_open() and may_close and may_blame
-  if attempt(is_allowed, () => lab.close(client(lab, person), cause?.name)) {
+  if attempt(@may_close(person, cause), () => lab.close(client(lab, person), cause?.name)) {
     @closed_with = @path
     @wants_order = false
   }
@@ -301,6 +305,26 @@ test "and on one where an engineer keeps trying to take findings back" with scen
       1 | 2 => :hand_off(team)
       3..=6 => if place < broken { :good(place) } else { :bad(place) }
       else => :strike(measurer, place)
+    }
+  })
+}
+
+// These findings are true too, and sometimes nothing is broken.
+test "and on one where the teams keep trying to be rid of the fault" with scenarios {
+  set_time_limit(5m)
+  seed = each(0..12)
+  var rng = random.new(seed)
+  broken = seed % 6
+  compare(24, (model, _) => {
+    (place, team, person) = (rng.below(5), rng.below(3), rng.below(4))
+    if not model.is_open() { return :reopen(person) }
+    match rng.below(10) {
+      0 => :order(team)
+      1 => :hand_off(team)
+      2..=4 => if place < broken { :good(place) } else { :bad(place) }
+      5 => :close(model.owner, place)
+      6 => :close(person, none)
+      else => :close(model.owner, none)
     }
   })
 }

@@ -96,6 +96,16 @@ pub State is saved_state.Stored {
       tx.keeps_rule("only a suspect is blamed, by its own team or an architect", closes_fairly)
     proved require kept_blame
 
+    buries_nothing = all_edits(before, after, (was, now) => {
+      changes.buries_nothing(was, now, before.components_of(was), actor)
+    })
+
+    kept_suspects = tx.keeps_rule(
+      "suspects are let off only by an architect, or by the reporter before any move",
+      buries_nothing,
+    )
+    proved require kept_suspects
+
     records_closure = all_edits(before, after, (was, now) => {
       changes.records_closure(was, now, before.components_of(was), tx.now)
     })

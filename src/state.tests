@@ -264,6 +264,15 @@ test "only a suspect is blamed, by its own team or an architect" {
   expect who_may_close(found(cleared, "ray", :bad, "encoder")) == ["ada"]
 }
 
+test "suspects are let off only by an architect, or by the reporter before any move" {
+  expect who_may_close(new_fault()) == ["ada", "bo"]
+  expect who_may(new_fault(), closed(handed(new_fault(), "radio"))) == ["ada"]
+
+  fault = each(new_fault("ray"), handed(handed(new_fault(), "radio"), "baseband"))
+  expect who_may_close(fault) == ["ada"] and who_may_close(fault, "encoder") == ["ada", "bo"]
+  expect who_may_close(found(fault, "bo", :good, "mixer")) == ["ada", "bo"]
+}
+
 test "a fault is closed with its path as it was then" {
   var fault = closed(new_fault())
   edit closure = fault.closure else panic("it has just been closed")

@@ -81,6 +81,15 @@ pub fn closes_fairly(was: Fault, now: Fault, components: [Component], actor: Act
     and (actor.is_architect or (is_theirs and cause.team == was.owner))
 }
 
+// Closing a fault without a cause lets its suspects off.
+pub fn buries_nothing(was: Fault, now: Fault, components: [Component], actor: Actor) -> Bool {
+  (none, some(closure)) = (was.closure, now.closure) else return true
+  closure.cause is not none
+    or evidence.suspects(was, components).is_empty()
+    or actor.is_architect
+    or (actor.id == was.opened_by and actor.team == was.owner and now.handoffs.is_empty())
+}
+
 // `rests_while_closed` then keeps that record as it is.
 pub fn records_closure(was: Fault, now: Fault, components: [Component], at: Moment) -> Bool {
   (none, some(closure)) = (was.closure, now.closure) else return true
