@@ -1,8 +1,7 @@
 # Notes
 
 ## Open questions
-Please settle the first two before a release.
-- **May a team close a fault without a cause?** Today it can, even while it owns a suspect. If it then opens the fault afresh, the new one has no past, and can go straight to a team that has had it. The alternative is to leave that kind of closing to the reporter or an architect.
+Please settle the first before a release.
 - **Should people on a team have quotas?** Today only their findings on one fault are limited, to 100. With a script, one of them can still fill the server with faults, comments or files. Some 10,000 of the longest comments stop a fault's screen from loading, and each change to a fault that has 100 of the longest findings writes 3 MB, which takes a minute or so to be freed. The alternative is a limit on each person's calls and bytes, which needs figures for real use.
 - **Should a finding outlive its component?** Today a component can be removed while a fault that measured it is closed. If the fault is reopened, that finding no longer counts, so what it had cleared is suspect again. The alternative is to move it to the nearest point that's left.
 - **Should a report's earlier wording be kept?** Today the history says only who edited it, so the team that has a fault can overwrite what its reporter wrote.
@@ -32,6 +31,7 @@ Ownership:
 - A fault can't return to a team that has had it, without new evidence or the architect's order.
 - Every change of owner is on the record, and the record is never rewritten.
 - Only a suspect can be named as the cause, and a team can name only its own component.
+- A fault that has suspects is closed without a cause only by an architect, or by its reporter while their team has it and it has never changed hands.
 - A closed fault takes no findings and doesn't change hands. Reopening it leaves it with the team that had it.
 
 ## Other rules
@@ -40,7 +40,9 @@ Ownership:
 - An engineer can set aside their own finding, unless the fault has changed hands since they recorded it, or the findings contradict each other.
 - A good signal after the last component, with no bad finding, leaves no suspect and isn't a contradiction.
 - A fault's report can be edited by its reporter, its team or an architect. Its path can't be changed, so one that's on the wrong path is closed and opened afresh.
-- A fault can be closed without a cause. Closing, reopening, ordering, asking, declining and setting aside each need a reason.
+- An engineer on the owning team can close a fault without a cause if they reported it and it has never changed hands, or if the findings leave no suspect. Neither applies while the findings contradict each other. Otherwise they're told to ask the architect.
+- The closing form offers only what that person may choose. If that's nothing, the fault's screen tells its team to hand it on or ask the architect.
+- Closing, reopening, ordering, asking, declining and setting aside each need a reason.
 - A team's request for an order ends when the fault moves or is closed, or when an architect declines it.
 - A decision is refused if the fault or its suspects have changed since the person saw them. A finding isn't.
 - The time that a team has held a fault leaves out any time that it was closed.

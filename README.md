@@ -34,12 +34,14 @@ For every mutation, including any that's added later:
 - Only a fault's team asks for an order. The request ends when the fault moves or is closed, and otherwise only an architect ends it.
 - Only its reporter, its team or an architect edits a fault's report.
 - Only an architect closes a fault, or its team while there's no contradiction. Only a suspect is named as the cause, and a team names only its own. A closed fault takes no findings, and doesn't move.
+- A fault that has suspects is closed without a cause only by an architect, or by its reporter while their team has it and it has never changed hands.
 - Each change to a fault raises its revision, so a screen from before the change is never taken for an up-to-date one.
 - Each change to a fault adds a line to its history, and no line is ever changed. What the line says is only tested.
 
 For particular calls:
 - A handoff or an order that the rules allow is accepted if the fault and its suspects are as the person saw them, and refused if not. The fault goes to the team that was named.
-- A finding from an architect or anyone on a team is accepted, for any component of an open fault's path, until they've recorded 100 on that fault. It's saved with the component and the signal that were sent. Closing saves the cause that was named.
+- A finding from an architect or anyone on a team is accepted, for any component of an open fault's path, until they've recorded 100 on that fault. It's saved with the component and the signal that were sent.
+- Closing saves the cause that was named. Closing without one is accepted whenever those rules allow it and the person's screen is up to date.
 - Setting a finding aside is accepted whenever those rules allow it and the person's screen is up to date. It changes just the finding that was named, and never moves the fault.
 - The architect's desk lists exactly the open faults that have contradictory findings or a request for an order, however the contradiction came about. Its count is never 0 while there's such a fault. The exact count is only tested.
 - A fault's screen is sent the true suspects, and its path's components in order.
@@ -54,7 +56,7 @@ For particular calls:
 
 ## What's only tested
 
-- That the other calls accept what they should, that a path is changed as was asked, and that the handoffs on offer are those that the rules allow. A plain model is compared with the server while one fault is measured, handed on, closed and reopened, and its path's components are reordered, added, removed and given to other teams.
+- That the other calls accept what they should, that a path is changed as was asked, and that the handoffs, the ways to close and the findings to set aside that are on offer are those that the rules allow. A plain model is compared with the server while one fault is measured, handed on, closed and reopened, and its path's components are reordered, added, removed and given to other teams.
 - That visitors and newcomers see nothing, and engineers see no email addresses. Those tests play a scene twice, changing only the secret, and compare what an outsider is sent. Every table but the names is private to src/state.stet and its parts, and reading one takes a `Viewer`.
 - That the other decisions are refused from a stale screen, that names are unique, and that a team which is only in a fault's past can't be removed.
 - That the lists of faults still load when the faults are too large for one request's memory.

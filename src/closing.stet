@@ -4,9 +4,11 @@ import server/backend { Tx }
 import ./faults
 import ./faults { Standing }
 import ./model/entry { Event }
+import ./model/evidence
 import ./model/fault { Closure }
 import ./model/texts { Reason }
 import ./paths
+import ./roles
 import ./state { State }
 
 // `cause` is the id of the component to blame. A duplicate, or a fault that can't be reproduced,
@@ -18,6 +20,19 @@ export mutation close(
   cause: Text?,
   reason: Reason,
 ) {
+  // The rules say who may not close a fault without a cause. This says that everyone else may.
+  claim if cause is none {
+    succeeds
+      == (old db.saved_fault(seen.value.number) is some(was)
+        and was.closure is none
+        and faults.is_up_to_date(old db, was, seen)
+        and (roles.is_architect(old tx.role)
+          or (old db.saved_team_of(tx.user_id) == was.owner
+            and not evidence.is_contradictory(was, (old db).saved_components(was))
+            and ((was.opened_by == old tx.user_id and was.handoffs.is_empty())
+              or evidence.stretch(was, (old db).saved_components(was)).size() == 0))))
+  }
+
   claim if succeeds {
     db.saved_fault(seen.value.number)?.closure is some(closure) and closure.cause?.id == cause
   }

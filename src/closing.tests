@@ -4,7 +4,7 @@ import ./findings
 import ./handoffs
 import ./lab { Lab }
 import ./main { play }
-import ./people { invited }
+import ./people { id_of, invited }
 import ./teams
 
 with scenarios
@@ -37,6 +37,7 @@ test "a team can't close its way out of a contradiction" {
     lab.record(lab.ray, :good, "Mixer")
     expect not lab.bo.send(Server.faults.heading(1)).may_close
     expect lab.close(lab.bo, none) fails e and e.message.contains("the architect has to rule")
+    expect has_to_ask(lab, lab.bo)
     lab.close(lab.ada, none)
   })
 }
@@ -189,5 +190,39 @@ test "a team can close another's report without a cause once nothing is suspect"
     tab.type("What was done?", "It can't be reproduced.")
     tab.click("Close it")
     expect tab.is_visible("No cause was found")
+  })
+}
+
+test "a reporter who has left the fault's team can't withdraw it" {
+  play(() => {
+    lab = lab_with_fault()
+    lab.ada.send(Server.people.set_team(id_of(lab.ada, "bo"), lab.id("Radio")))
+    expect lab.close(lab.bo, none) fails e and e.message.contains("Only its team or an architect")
+  })
+}
+
+fn notices(who: TestClient) -> List<Text> { who.open_tab("/faults/1").texts(css(".no-closing")) }
+
+test "a team that has no way to close its fault is told what to do, and nobody else is"
+    with test_tabs {
+  play(() => {
+    lab = lab_with_fault()
+    lab.hand_off(lab.bo, "Transport")
+    expect notices(lab.tia).is_empty()
+
+    lab.record(lab.tia, :bad, "Encoder")
+    expect not lab.tia.open_tab("/faults/1").is_visible("Close the fault")
+    expect notices(lab.tia) == [
+      "You can't close this fault, since your team owns no suspect. Hand it on, or ask the architect.",
+    ]
+    expect notices(lab.bo).is_empty() and notices(lab.ada).is_empty()
+
+    lab.record(lab.ray, :good, "Mixer")
+    expect notices(lab.tia) == [
+      "You can't close this fault while its findings conflict. Ask the architect, or hand it on once they've ruled.",
+    ]
+
+    lab.close(lab.ada, none)
+    expect notices(lab.tia).is_empty()
   })
 }

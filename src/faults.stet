@@ -49,6 +49,7 @@ pub data FaultHeading {
   is_open: Bool,
   may_edit: Bool,
   may_close: Bool,
+  may_name_no_cause: Bool,
   causes: List<Component>,  // those that the viewer may blame
 }
 
@@ -56,6 +57,8 @@ export query heading(user: User, db: State, number: Int) -> FaultHeading {
   viewer = db.viewer(user)
   fault = db.fault(viewer, number)
   (actor, components) = (viewer.actor, db.components(viewer, fault))
+  causes = components.filter(it => actor.close_refusal(fault, components, it) is none)
+  may_name_no_cause = actor.close_refusal(fault, components, none) is none
   FaultHeading {
     number,
     standing: standing(db, viewer, number, fault),
@@ -65,8 +68,9 @@ export query heading(user: User, db: State, number: Int) -> FaultHeading {
     opened_at: fault.opened_at,
     is_open: fault.is_open(),
     may_edit: actor.may_edit_report(fault),
-    may_close: fault.is_open() and actor.close_refusal(fault, components, none) is none,
-    causes: components.filter(it => actor.close_refusal(fault, components, it) is none),
+    may_close: fault.is_open() and (may_name_no_cause or not causes.is_empty()),
+    may_name_no_cause,
+    causes,
   }
 }
 

@@ -65,3 +65,63 @@ test "whatever is found meanwhile, a fault is closed with the cause that was sho
     expect tab.is_visible("Close this fault") == (blames_mixer and component != "Fronthaul")
   })
 }
+
+test "a team that has to name one of several causes has none picked for it" with test_tabs {
+  play(() => {
+    lab = Lab()
+    lab.open(lab.bo)
+    lab.hand_off(lab.bo, "Radio")
+    tab = lab.ray.open_tab("/faults/1")
+    tab.click("Close the fault")
+    expect tab.texts(css("option")) == ["Choose a cause", "Mixer", "Amplifier"]
+    tab.type("What was done?", "It's fixed.")
+    tab.click("Close it")
+    expect tab.is_visible("Close this fault")
+    tab.type("Cause", lab.id("Amplifier"))
+    tab.click("Close it")
+    expect tab.is_visible("The cause was Amplifier")
+  })
+}
+
+test "if “No cause found” stops being a choice, a cause isn't picked in its place" with test_tabs {
+  play(() => {
+    lab = Lab()
+    lab.open(lab.bo)
+    lab.hand_off(lab.bo, "Transport")
+    lab.record(lab.ray, :good, "Amplifier")
+    tab = lab.tia.open_tab("/faults/1")
+    tab.click("Close the fault")
+    tab.type("What was done?", "It can't be reproduced.")
+
+    lab.set_aside(lab.ray, 0)
+    wait(15s)
+    for _ in 0..2 { tab.click("Close it") }
+    expect tab.is_visible("Close this fault") and tab.is_visible("Owned by Transport")
+    expect tab.value("What was done?") == "It can't be reproduced."
+  })
+}
+
+test "nor is one picked in place of any other choice that a team has lost" with test_tabs {
+  play(() => {
+    lab = Lab()
+    lab.open(lab.bo)
+    lab.record(lab.bo, :good, "Scheduler")
+    tab = lab.bo.open_tab("/faults/1")
+    tab.click("Close the fault")
+    tab.type("What was done?", "It's gone.")
+
+    // The form began with the Encoder. Either Bo changes that, or the Encoder is given away.
+    if each(true, false) {
+      tab.type("Cause", "")
+    } else {
+      lab.give("Encoder", "Radio")
+      lab.give("Mixer", "Baseband")
+    }
+
+    lab.order(lab.ada, "Radio")
+    lab.order(lab.ada, "Baseband")
+    wait(15s)
+    for _ in 0..2 { tab.click("Close it") }
+    expect tab.is_visible("Close this fault") and tab.is_visible("Owned by Baseband")
+  })
+}

@@ -132,12 +132,12 @@ test "a handoff is made once, even if the server crashes or its disk fails" {
 test "closing and reopening a fault doesn't let it go back, or use up new evidence" {
   play(() => {
     lab = lab_after_handoff()
-    lab.close(lab.tia, none)
+    lab.close(lab.tia, "Fronthaul")
     lab.reopen(lab.tia)
     expect needs_evidence(lab, lab.tia, "Baseband")
 
     lab.record(lab.tia, :bad, "Encoder")
-    lab.close(lab.tia, none)
+    lab.close(lab.ada, none)
     lab.reopen(lab.ray)
     lab.hand_off(lab.tia, "Baseband")
   })

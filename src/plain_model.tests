@@ -10,6 +10,7 @@ import ./handoffs
 import ./lab { Lab }
 import ./main { play }
 import ./requests
+import ./faults
 
 type Place = Int where 0 <= it <= 6  // It wraps around on a shorter path.
 type TeamIndex = Int where 0 <= it <= 2
@@ -240,6 +241,16 @@ fn Model.expect_same(self, lab: Lab) {
       == @measurements.map(it => (@counts(it), @counts(it) and @may_strike(person, it)))
   }
 
+  for person in [architect, Int(@owner)] {
+    heading = client(lab, person).send(Server.faults.heading(1))
+    causes = @parts().filter(part => @may_close(person, part)).map(part => part.name)
+    expect heading.may_close == (@may_close(person, none) or not causes.is_empty())
+    if @is_open() {
+      expect heading.may_name_no_cause == @may_close(person, none)
+      expect heading.causes.map(it => it.name) == causes
+    }
+  }
+
   custody = lab.ada.send(Server.handoffs.custody(1))
   expect custody.owner_name == team_names[@owner]
   in_signal_order =
@@ -344,7 +355,7 @@ test "and on one where the path keeps changing, and the fault is closed and reop
       6 => :remove(place)
       7..=13 if not model.is_open() => :reopen(person)
       7 => :close(person, place)
-      8 => :close(model.owner, none)
+      8 => :close(if person < 2 { model.owner } else { architect }, none)
       9 => :ask(person)
       10 => :decline
       11..=14 => if place % model.path.size < broken { :good(place) } else { :bad(place) }
@@ -362,7 +373,7 @@ test "and when a part is removed while the fault is closed" with scenarios {
     :good(0),
     :hand_off(1),
     :bad(3),
-    :close(1, none),
+    :close(architect, none),
     :remove(each(0..5)),
     :reopen(2),
     :hand_off(0),

@@ -44,6 +44,8 @@ test "nor can an engineer tell a teammate's address from their work on a fault" 
       team = admin.send(Server.teams.add("Baseband"))
       (bo, _) = invited("bo", team: team)
       path = admin.send(Server.paths.add("Downlink"))
+      encoder =
+        admin.send(Server.paths.add_component(path, ComponentDetails { name: "Encoder", team }))
       other_team = admin.send(Server.teams.add("Radio"))
       details = ComponentDetails { name: "Mixer", team: other_team }
       mixer = admin.send(Server.paths.add_component(path, details))
@@ -53,7 +55,7 @@ test "nor can an engineer tell a teammate's address from their work on a fault" 
         () => open_and_measure(ann_at("ann", admin, team), path, mixer),
         () => open_and_measure(ann_at("amy", admin, team), path, mixer),
       )
-      decide_on_fault(bo, other_team)
+      decide_on_fault(bo, encoder, other_team)
     },
     // Bo is given every word in the scene, so he would sign in with Ann's address and password.
     except: ["POST /_calls/account/sign_in"],
@@ -73,12 +75,12 @@ fn open_and_measure(who: TestClient, path: Str, component: Str) -> Reply {
 }
 
 // two_worlds can't make up arguments for these calls by itself.
-fn decide_on_fault(who: TestClient, next_team: Str) {
+fn decide_on_fault(who: TestClient, cause: Text, next_team: Str) {
   _ = who.post_call(attaching(1))
   _ = who.post_call(Server.handoffs.order(seen_by(who), next_team, "No."))
   _ = who.post_call(Server.requests.decline(seen_by(who), "No."))
   _ = who.post_call(Server.findings.set_aside(seen_by(who), 0, "No."))
-  who.send(Server.closing.close(seen_by(who), none, "No."))
+  who.send(Server.closing.close(seen_by(who), cause, "No."))
   who.send(Server.closing.reopen(seen_by(who), "No."))
   who.send(Server.handoffs.hand_off(seen_by(who), next_team))
 }

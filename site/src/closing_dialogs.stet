@@ -1,14 +1,13 @@
 // Closing a fault, and reopening it.
 import calls { Seen }
 import ../../src/closing
-import ../../src/faults { Standing }
-import ../../src/model/signal_path { Component }
+import ../../src/faults { FaultHeading, Standing }
 import ./forms { FormButtons, FormDialog, ReasonDialog, TextField }
 
-pub view CloseDialog(causes: [Component], seen: Seen<Standing>, on.close) {
+pub view CloseDialog(heading: FaultHeading, seen: Seen<Standing>, on.close) {
   // With several to choose from, none is blamed by default. This is a var so that it doesn't follow
   // the findings that arrive while the form is open.
-  var first_choice = if causes is [only] { only.id } else { "" }
+  var first_choice = if heading.causes is [only] { only.id } else { "" }
 
   <FormDialog title="Close this fault" on.close={on.close()}>
     <form
@@ -19,9 +18,14 @@ pub view CloseDialog(causes: [Component], seen: Seen<Standing>, on.close) {
     >
       <label>
         "Cause"
-        <select name="cause" value={@first_choice}>
-          <option value="">"No cause found"</option>
-          for cause in causes { <option value={cause.id}>{cause.name}</option> }
+        <select name="cause" value={@first_choice} required={not heading.may_name_no_cause}>
+          if heading.may_name_no_cause {
+            <option value="">"No cause found"</option>
+          } else if @first_choice == "" {
+            // Without a blank option, the browser would pick the first cause.
+            <option value="">"Choose a cause"</option>
+          }
+          for cause in heading.causes { <option value={cause.id}>{cause.name}</option> }
         </select>
       </label>
       <small class="muted">

@@ -24,6 +24,15 @@ view FaultScreen(number: Int) at "/faults/{number}" in Shell {
 
   <title>"F-{number} {@heading.report.title}"</title>
   <Heading heading={@heading} seen={@decision.seen}/>
+  if @heading.is_open and @custody.may_hand_off and not @heading.may_close {
+    <p class="alert no-closing">
+      if @evidence.stage is :contradictory {
+        "You can't close this fault while its findings conflict. Ask the architect, or hand it on once they've ruled."
+      } else {
+        "You can't close this fault, since your team owns no suspect. Hand it on, or ask the architect."
+      }
+    </p>
+  }
   <EvidencePanel number={number} evidence={@evidence}/>
   <div class="cards roomy">
     // While the findings conflict, they matter more than the handoffs.
@@ -70,7 +79,7 @@ view Heading(heading: FaultHeading, seen: Seen<Standing>) {
   if @open_form is some(shown) {
     match shown {
       :report => <ReportDialog heading={heading} on.close={@open_form = none}/>
-      :close => <CloseDialog causes={heading.causes} seen={seen} on.close={@open_form = none}/>
+      :close => <CloseDialog heading={heading} seen={seen} on.close={@open_form = none}/>
       :reopen => <ReopenDialog seen={seen} on.close={@open_form = none}/>
     }
   }

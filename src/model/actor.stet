@@ -26,7 +26,10 @@ pub fn Actor.set_aside_refusal(self, fault: Fault, index: Size, is_contradictory
   finding = fault.findings[index]
   if finding.set_aside is not none { return "That finding has already been set aside." }
   if @is_architect { return none }
-  if is_contradictory { return "{awaits_ruling} Only an architect can set one aside." }
+  if is_contradictory {
+    return "{awaits_ruling} Only an architect can set one aside."
+  }
+
   if fault.handoffs.any(handoff => index < handoff.finding_count) {
     return "This fault has changed hands since that finding, so only an architect can set it aside."
   }
@@ -47,6 +50,7 @@ pub fn Actor.close_refusal(
 ) -> Text? {
   if not @is_architect {
     if not @owns(fault) { return "Only its team or an architect can close a fault." }
+    if cause is none { return @no_cause_refusal(fault, components) }
     if evidence.is_contradictory(fault, components) { return awaits_ruling }
   }
 
@@ -60,4 +64,13 @@ pub fn Actor.close_refusal(
   }
 
   none
+}
+
+// Why an engineer on its team may not close this fault without a cause, or none if they may.
+fn Actor.no_cause_refusal(self, fault: Fault, components: [Component]) -> Text? {
+  refusal = "Only an architect can close this fault without a cause, so use “Ask the architect”."
+  if evidence.is_contradictory(fault, components) { return "{awaits_ruling} {refusal}" }
+  if @id == fault.opened_by and fault.handoffs.is_empty() { return none }
+  if evidence.suspects(fault, components).is_empty() { return none }
+  refusal
 }
