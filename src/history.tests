@@ -1,7 +1,9 @@
 import test_tabs { css }
-import server/scenarios { wait }
-import ./lab { Lab }
+import server/scenarios { kill, start, wait }
+import ./lab { Lab, report }
 import ./main { play }
+import ./model/fault { Report }
+import ./faults
 
 with scenarios
 
@@ -19,5 +21,40 @@ test "a comment is added once, to its own fault, whatever the network does" with
     expect tab.texts(css(".timeline .typed")) == ["Seen on rig 2 as well."]
     expect lab.ray.send(Server.history.list(2)).size == 1
     expect lab.ray.send(Server.history.comment(3, "Hello?")) fails e and e.kind is :not_found
+  })
+}
+
+test "an edit's line shows all that it replaced, and reads the same after a restart"
+    with test_tabs {
+  play(() => {
+    lab = Lab()
+    was = Report { ..report("No carrier", :critical), description: "0123456789".repeat(400) }
+    _ = lab.bo.send(Server.faults.open(lab.path, was))
+    lab.hand_off(lab.bo, "Transport")
+    tab = lab.tia.open_tab("/faults/1")
+    tab.click("Edit the report")
+    tab.type("What's wrong?", "A little hum")
+    tab.type("Severity", "minor")
+    tab.type("Details", "")
+    tab.click("Save")
+
+    for is_restarted in [false, true] {
+      if is_restarted {
+        kill()
+        start([])
+        tab.reload()
+      }
+
+      expect tab.texts(css(".timeline .summary")) == [
+        "tia edited the report",
+        "bo handed it from Baseband to Transport",
+        "bo opened it with Baseband",
+      ]
+      expect tab.texts(css(".entry-edited .typed")) == [
+        "The title was: No carrier",
+        "The severity was: Critical",
+        "The description was: {was.description}",
+      ]
+    }
   })
 }
