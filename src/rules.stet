@@ -137,6 +137,16 @@ pub State is saved_state.Stored {
       is_on_record,
     )
     proved require kept_history
+
+    // The rule above says that an edit adds a line, and that the line stays.
+    records_edits = history.all_changes(before.history, (key, _, new_entry) => {
+      entry = new_entry else return true
+      (some(was), some(now)) = (before.report_of(key.0), after.report_of(key.0)) else return true
+      changes.records_edit(was, now, entry.event.replaced)
+    })
+
+    kept_edits = tx.keeps_rule("no edit loses what a report said before", records_edits)
+    proved require kept_edits
   }
 
   // These are proved too, and a release tests them on the rows that it starts with.
@@ -194,6 +204,9 @@ fn all_edits(before: State, after: State, is_allowed: fn(Fault, Fault) -> Bool) 
     is_allowed(was, now)
   })
 }
+
+// This doesn't copy the fault's findings, as `get` would.
+fn State.report_of(self, number: Int) -> Report? { @faults.read(number, it => copy it.report) }
 
 // Whether an open fault has a standing finding after this component.
 fn State.is_measured(self, path: Str, component: Str) -> Bool {

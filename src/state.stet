@@ -12,7 +12,7 @@ import server/store
 import ./model/actor { Actor }
 import ./model/changes
 import ./model/entry { Entry, Event }
-import ./model/fault { Fault }
+import ./model/fault { Fault, Report }
 import ./model/signal_path { Component, SignalPath }
 import ./model/texts { Name }
 import ./roles

@@ -2,6 +2,7 @@
 // rule were weakened or removed.
 import /share/diagnosis { Signal }
 import ./lab { report }
+import ./model/entry { Replaced }
 import ./model/fault { Closure, Finding, Handoff }
 import ./model/ownership
 
@@ -31,8 +32,12 @@ fn state_with(fault: Fault) -> State {
   db
 }
 
-fn entry_by(user_id: Str) -> Entry {
-  Entry { event: Event { kind: :edited, summary: "" }, by: user_id, at: Moment.epoch() }
+fn old_title() -> Replaced {
+  Replaced { title: report().title, site: none, severity: none, description: none }
+}
+
+fn entry_by(user_id: Str, replaced: Replaced? = none) -> Entry {
+  Entry { event: Event { kind: :edited, summary: "", replaced }, by: user_id, at: Moment.epoch() }
 }
 
 // Logs and numbers whatever the edit does to the faults, so that the rules about history and
@@ -41,8 +46,9 @@ fn is_allowed(user_id: Str, fault: Fault = new_fault(), make_edit: fn(edit State
   passes(user_id, fault, db => {
     make_edit(edit db)
     if db.faults.get(1) != fault {
+      is_retitled = db.faults.get(1)?.report != fault.report
       _ = db.faults.update(1, changed => { changed.revision += 1 })
-      db.history.put((1, "new"), entry_by(user_id))
+      db.history.put((1, "new"), entry_by(user_id, if is_retitled { old_title() } else { none }))
     }
 
     if db.faults.has(2) { db.history.put((2, "new"), entry_by(user_id)) }
@@ -132,8 +138,30 @@ test "each change to a fault raises its revision" {
   (was, revision) = (Fault { ..new_fault(), revision: 5 }, each(4, 5, 6))
   expect (revision == 6) == passes("bo", was, db => {
     db.faults.put(1, Fault { ..was, report: report("Other"), revision })
-    db.history.put((1, "new"), entry_by("bo"))
+    db.history.put((1, "new"), entry_by("bo", old_title()))
   })
+}
+
+fn may_log_as(now: Report, replaced: Replaced?) -> Bool {
+  passes("ada", db => {
+    db.faults.put(1, Fault { ..new_fault(), report: now, revision: 1 })
+    db.history.put((1, "new"), entry_by("ada", replaced))
+  })
+}
+
+test "no edit loses what a report said before" {
+  now = Report { title: "Hum", site: "Rig 2", severity: :minor, description: "It's faint." }
+  true_record = Replaced { title: "No carrier", site: "Rig 4", severity: :major, description: "" }
+  expect may_log_as(now, true_record) and not may_log_as(now, none)
+  expect not may_log_as(Report { ..now, site: "Rig 4" }, true_record)
+
+  false_record = each(
+    Replaced { ..true_record, title: "No carr" },
+    Replaced { ..true_record, site: none },
+    Replaced { ..true_record, severity: :minor },
+    Replaced { ..true_record, description: none },
+  )
+  expect not may_log_as(now, false_record)
 }
 
 fn found(take fault: Fault, by: Str, signal: Signal, component: Str) -> Fault {

@@ -1,7 +1,8 @@
 // How a fault may change. rules.stet holds every change to these, whichever mutation made it.
 import ./actor { Actor }
+import ./entry { Replaced }
 import ./evidence
-import ./fault { Fault, Finding, max_findings_each }
+import ./fault { Fault, Finding, Report, max_findings_each }
 import ./ownership
 import ./signal_path { Component }
 
@@ -17,6 +18,22 @@ pub fn is_fair_start(fault: Fault, actor: Actor) -> Bool {
 pub fn keeps_report(was: Fault, now: Fault, actor: Actor) -> Bool {
   (now.path, now.opened_by, now.opened_at) == (was.path, was.opened_by, was.opened_at)
     and (now.report == was.report or actor.may_edit_report(was))
+}
+
+pub fn records_edit(was: Report, now: Report, replaced: Replaced?) -> Bool {
+  kept = replaced else return now == was
+
+  // A new field won't compile until it's listed here.
+  Report { title, site, severity, description } = was
+  restores(kept.title, title, now.title)
+    and restores(kept.site, site, now.site)
+    and restores(kept.severity, severity, now.severity)
+    and restores(kept.description, description, now.description)
+}
+
+// A field is on the record just if it changed, and then as it was.
+fn restores<T: Equal>(kept: T?, was: T, now: T) -> Bool {
+  if kept is some(value) { value == was and now != was } else { now == was }
 }
 
 pub fn keeps_findings(was: Fault, now: Fault, components: [Component], actor: Actor) -> Bool {

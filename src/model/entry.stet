@@ -1,6 +1,7 @@
 // One line of a fault's history.
 import server/backend_uploads { SavedFile }
-import ./texts { Note }
+import ./fault { Severity }
+import ./texts { Name, Note, Title }
 
 pub type EntryKind =
   | opened
@@ -17,8 +18,11 @@ pub type EntryKind =
   | closed
   | reopened
 
+// What a report said before an edit. A field that the edit left alone is none.
+pub data Replaced { title: Title?, site: Name?, severity: Severity?, description: Note? }
+
 // `summary` follows its author's name, as in "handed it to Radio". It's saved as words, so that it
 // still says what happened after a team or a component has been renamed or removed.
-pub data Event { kind: EntryKind, summary: Text, note: Note = "" }
+pub data Event { kind: EntryKind, summary: Text, note: Note = "", replaced: Replaced? = none }
 
 pub data Entry { event: Event, by: Text, at: Moment, file: SavedFile? = none }
