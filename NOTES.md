@@ -4,7 +4,6 @@
 Please settle the first before a release.
 - **Should people on a team have quotas?** Today only their findings on one fault are limited, to 100. With a script, one of them can still fill the server with faults, comments or files. Some 10,000 of the longest comments stop a fault's screen from loading, and each change to a fault that has 100 of the longest findings writes 3 MB, which takes a minute or so to be freed. The alternative is a limit on each person's calls and bytes, which needs figures for real use.
 - **Should a finding outlive its component?** Today a component can be removed while a fault that measured it is closed. If the fault is reopened, that finding no longer counts, so what it had cleared is suspect again. The alternative is to move it to the nearest point that's left.
-- **Should a report's earlier wording be kept?** Today the history says only who edited it, so the team that has a fault can overwrite what its reporter wrote.
 - **What is "new evidence"?** If any finding would do, two teams could bounce a fault for ever by repeating a measurement. So it's a finding that still stands, was recorded after the fault last left that team, doesn't repeat one from before then (even one that was set aside), and clears a component that no standing finding from before then clears. If anything was suspect then, it also has to clear one of those. So once the older findings leave one suspect, only an order can send the fault back.
 - **Do "last good" and "first bad" go by time or by the signal?** By the signal. With no good finding the suspects begin at the first component, and with no bad one they run to the last.
 - **Is there one list of components?** A base station has a downlink, an uplink and more, so an architect may list several signal paths. Each fault is on one.
@@ -24,6 +23,7 @@ Evidence:
 - Findings contradict each other if the signal is good at or after a point where it's bad, which reordering the path can also bring about. An open fault then goes to the architect's desk. Until that's settled, its team can't hand it off or close it, and only an architect can set a finding aside.
 - Nobody records a finding in another's name. A finding is never changed or erased: it's set aside, with a reason, and stays on the record.
 - Once a fault has changed hands, by handoff or order, only an architect can set aside a finding from before that move. Setting a finding aside never moves a fault.
+- No edit loses what a report said before. Its line of history names each field that changed, and shows in full what that said.
 
 Ownership:
 - An open fault has exactly one owning team. It starts with the team of the engineer who opens it, or with the team that an architect picks.
@@ -40,6 +40,7 @@ Ownership:
 - An engineer can set aside their own finding, unless the fault has changed hands since they recorded it, or the findings contradict each other.
 - A good signal after the last component, with no bad finding, leaves no suspect and isn't a contradiction.
 - A fault's report can be edited by its reporter, its team or an architect. Its path can't be changed, so one that's on the wrong path is closed and opened afresh.
+- A line of history from a release that kept no earlier wording says only "edited the report".
 - An engineer on the owning team can close a fault without a cause if they reported it and it has never changed hands, or if the findings leave no suspect. Neither applies while the findings contradict each other. Otherwise they're told to ask the architect.
 - The closing form offers only what that person may choose. If that's nothing, the fault's screen tells its team to hand it on or ask the architect.
 - Closing, reopening, ordering, asking, declining and setting aside each need a reason.

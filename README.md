@@ -32,11 +32,11 @@ For every mutation, including any that's added later:
 - Once a fault has changed hands, only an architect sets aside a finding from before that move.
 - Nobody adds a finding to a fault on which they already have 100.
 - Only a fault's team asks for an order. The request ends when the fault moves or is closed, and otherwise only an architect ends it.
-- Only its reporter, its team or an architect edits a fault's report.
+- Only its reporter, its team or an architect edits a fault's report. The edit's line of history saves, in full, what each field that changed said before, and no other field.
 - Only an architect closes a fault, or its team while there's no contradiction. Only a suspect is named as the cause, and a team names only its own. A closed fault takes no findings, and doesn't move.
 - A fault that has suspects is closed without a cause only by an architect, or by its reporter while their team has it and it has never changed hands.
 - Each change to a fault raises its revision, so a screen from before the change is never taken for an up-to-date one.
-- Each change to a fault adds a line to its history, and no line is ever changed. What the line says is only tested.
+- Each change to a fault adds a line to its history, and no line is ever changed. What else the line says is only tested.
 
 For particular calls:
 - A handoff or an order that the rules allow is accepted if the fault and its suspects are as the person saw them, and refused if not. The fault goes to the team that was named.

@@ -2,7 +2,7 @@
 import calls { Edit, Seen }
 import server/backend { Tx, User }
 import ./account
-import ./model/entry { Event }
+import ./model/entry { Event, Replaced }
 import ./model/evidence
 import ./model/fault { Fault, Report }
 import ./model/signal_path { Component }
@@ -121,7 +121,8 @@ export mutation edit_report(
   }
 
   report = change.over(fault.report)
-  event = Event { kind: :edited, summary: "edited the report" }
+  replaced = Replaced.between(fault.report, report)
+  event = Event { kind: :edited, summary: "edited the report", replaced }
   if report != fault.report {
     db.save_fault(edit tx, number, Fault { ..fault, report }, event)
   }

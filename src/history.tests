@@ -1,3 +1,4 @@
+import calls { Edit }
 import test_tabs { css }
 import server/scenarios { kill, start, wait }
 import ./lab { Lab, report }
@@ -56,5 +57,25 @@ test "an edit's line shows all that it replaced, and reads the same after a rest
         "The description was: {was.description}",
       ]
     }
+  })
+}
+
+test "each edit keeps its own line, which says if a description had been blank" with test_tabs {
+  play(() => {
+    lab = Lab()
+    lab.open(lab.bo)
+    described = Report { ..report(), description: "Since the <b>upgrade</b>." }
+    moved = Report { ..described, site: "Rig 2", description: "Always." }
+    for (was, now) in [(report(), described), (described, moved), (moved, moved)] {
+      _ = lab.bo.send(Server.faults.edit_report(1, Edit.of(was, now)))
+    }
+
+    tab = lab.ray.open_tab("/faults/1")
+    expect tab.count(css(".entry-edited")) == 2
+    expect tab.texts(css(".entry-edited .typed")) == [
+      "The site was: Rig 4",
+      "The description was: Since the <b>upgrade</b>.",
+      "The description was blank.",
+    ]
   })
 }

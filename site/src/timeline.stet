@@ -24,6 +24,12 @@ view TimelineEntry(number: Int, entry: ListedEntry) {
         <small class="muted"><RelativeTime at={entry.at} is_past={true}/></small>
       </p>
       if not entry.event.note.is_blank() { <p class="typed">{entry.event.note}</p> }
+      if entry.event.replaced is some(replaced) {
+        <OldValue field="title" text={replaced.title}/>
+        <OldValue field="site" text={replaced.site}/>
+        <OldValue field="severity" text={replaced.severity?.title}/>
+        <OldValue field="description" text={replaced.description}/>
+      }
       if entry.file is some(file) {
         <a class="attachment" href="/files/{number}/{entry.id}" rel="external" target="_blank">
           if file.is_picture {
@@ -34,6 +40,17 @@ view TimelineEntry(number: Int, entry: ListedEntry) {
       }
     </div>
   </li>
+}
+
+view OldValue(field: Str, text: Str?) {
+  shown = text else return
+  <p class="typed">
+    if shown.is_blank() {
+      <strong>"The {field} was blank."</strong>
+    } else {
+      <strong>"The {field} was: "</strong> {shown}
+    }
+  </p>
 }
 
 table icon_for(kind: EntryKind) -> icons.Drawing {
