@@ -1,6 +1,7 @@
 import test_tabs { css, open_tab }
 import server/scenarios { TestClient, anonymous, checkpoint }
 import ./account { mailed_code, signed_in }
+import ./lab { Lab }
 import ./main { play }
 import ./people
 import ./reset
@@ -74,5 +75,44 @@ test "an architect moves someone to another team" with scenarios, test_tabs {
     tab.click("Team of ann@example.com")
     tab.click("Baseband")
     expect tab.has_text("Team of ann@example.com", "Baseband")
+  })
+}
+
+fn radio_people(lab: Lab) -> List<Text> {
+  profiles = lab.ada.send(Server.teams.profiles())
+  profiles.first_where(it => it.team.name == "Radio")?.members else panic("not listed")
+}
+
+test "someone who is disabled can't be put on a team until they're enabled"
+    with scenarios, test_tabs {
+  play(() => {
+    lab = Lab()
+    ray = id_of(lab.ada, "ray")
+    lab.ada.send(Server.people.set_disabled(ray, true))
+    expect lab.ada.send(Server.people.set_team(ray, lab.id("Radio"))) fails e
+      and e.message == "Their account has to be enabled first."
+    expect radio_people(lab).is_empty()
+    expect lab.ada.send(Server.people.set_team(ray, none)) succeeds
+
+    tab = lab.ada.open_tab("/people")
+    tab.click("Team of ray@example.com")
+    expect tab.texts(css("[role=menuitemradio]")) == ["No team"]
+    tab.press("escape")
+    tab.click("Account of ray@example.com")
+    tab.click("Enable")
+    tab.click("Team of ray@example.com")
+    tab.click("Radio")
+    expect radio_people(lab) == ["ray"]
+  })
+}
+
+test "nor does inviting them again put them on one" with scenarios {
+  play(() => {
+    lab = Lab()
+    inviting = Server.people.invite("cy", "cy@example.com", :engineer, lab.id("Radio"))
+    lab.ada.send(inviting)
+    lab.ada.send(Server.people.set_disabled(id_of(lab.ada, "cy"), true))
+    expect lab.ada.send(inviting) fails e and e.message.contains("already has an account")
+    expect radio_people(lab) == ["ray"]
   })
 }
