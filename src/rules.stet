@@ -27,6 +27,13 @@ pub State is saved_state.Stored {
       tx.keeps_rule("only an architect changes the setup", same_setup or actor.is_architect)
     proved require kept_setup
 
+    joins_enabled = memberships.all_changes(before.memberships, (id, _, team) => {
+      team is none or tx.members.get(id)?.disabled != true
+    })
+
+    kept_enabled = tx.keeps_rule("nobody is put on a team while they're disabled", joins_enabled)
+    proved require kept_enabled
+
     keeps_measured = paths.all_changes(before.paths, (id, old_path, new_path) => {
       (some(was), some(now)) = (old_path, new_path) else return true
       was.components.all(component => {

@@ -77,6 +77,24 @@ test "only an architect changes the setup" {
   expect is_allowed(user_id, db => db.set_team("ann", "radio")) == (user_id == "ada")
 }
 
+test "nobody is put on a team while they're disabled" {
+  var tx = saved_state.fake_tx("ada", Moment.epoch(), Role.architect.rank())
+  id = members.add_account(edit tx, "ann", members.no_password(), database).id
+  is_disabled = each(true, false)
+  if is_disabled {
+    members.disable(edit tx, id, members.allowed_by_app(), database)
+  }
+
+  // An older release may have left them on one, and they have to be able to come off it.
+  var before = state_with(new_fault())
+  before.set_team(id, "radio")
+  var after = copy before
+  team: Text? = each("baseband", none)
+  after.set_team(id, team)
+  saved_state.run_rules(before, after, edit tx)
+  expect (tx.broken_rule is none) == (team is none or not is_disabled)
+}
+
 // Those whom the rules allow to change a fault in this way. Mal is on no team.
 fn who_may(was: Fault, now: Fault) -> List<Text> {
   everyone: List<Text> = ["ada", "bo", "ray", "mal"]
