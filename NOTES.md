@@ -35,7 +35,7 @@ Ownership:
 - A closed fault takes no findings and doesn't change hands. Reopening it leaves it with the team that had it.
 
 ## Other rules
-- A person is on one team at most. Disabling their account takes them off it.
+- A person is on one team at most. Disabling their account takes them off it, and they can't be put on one until it's enabled. A disabled person whom an older release left on a team stays listed until an architect takes them off.
 - One person can record 100 findings on a fault, counting any that have been set aside.
 - An engineer can set aside their own finding, unless the fault has changed hands since they recorded it, or the findings contradict each other.
 - A good signal after the last component, with no bad finding, leaves no suspect and isn't a contradiction.

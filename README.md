@@ -23,6 +23,7 @@ For any path and any findings:
 
 For every mutation, including any that's added later:
 - Only an architect changes the teams, who is on them, the paths, or someone else's name. Here and below, an admin counts as an architect, and an engineer never does.
+- Nobody is put on a team while their account is disabled. That disabling takes them off their team is only tested.
 - A fault has one owner. Unless an architect opens it, it starts with its reporter's team.
 - A fault's team and path exist, and so do each person's team and the team of each component on a path.
 - Unless an architect moves it, a fault is moved only by its own team, only to a team that owns a suspect, and to an earlier team only with new evidence.

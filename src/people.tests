@@ -1,3 +1,4 @@
+import tasks
 import test_tabs { css, open_tab }
 import server/scenarios { TestClient, anonymous, checkpoint }
 import ./account { mailed_code, signed_in }
@@ -114,5 +115,20 @@ test "nor does inviting them again put them on one" with scenarios {
     lab.ada.send(Server.people.set_disabled(id_of(lab.ada, "cy"), true))
     expect lab.ada.send(inviting) fails e and e.message.contains("already has an account")
     expect radio_people(lab) == ["ray"]
+  })
+}
+
+test "nor does a move to another team that races with disabling them" with scenarios {
+  play(() => {
+    lab = Lab()
+    tia = id_of(lab.ada, "tia")
+    _ = simulate(only: [], () => tasks.map_index(2, i => match i {
+      0 => lab.ada.post_call(Server.people.set_disabled(tia, true))
+      else => lab.ada.post_call(Server.people.set_team(tia, lab.id("Radio")))
+    }))
+
+    expect lab.ada.send(Server.people.list()).first_where(it => it.id == tia) is some(listed)
+      and listed.is_disabled
+      and listed.team is none
   })
 }

@@ -68,7 +68,10 @@ view TeamMenu(person: Person, all_teams: [Team]) {
       }
       <Icon name={icons.chevron_down}/>
     }
-    for team in all_teams {
+    if person.is_disabled {
+      <menus.MenuItem disabled>"Enable their account to pick a team"</menus.MenuItem>
+    }
+    for team in all_teams if not person.is_disabled {
       <menus.RadioItem
         checked={person.team == team.id}
         on.click={await Server.people.set_team(person.id, team.id)}
