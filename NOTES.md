@@ -1,15 +1,5 @@
 # Notes
 
-## Open questions
-Please settle the first before a release.
-- **Should people on a team have quotas?** Today only their findings on one fault are limited, to 100. With a script, one of them can still fill the server with faults, comments or files. Some 10,000 of the longest comments stop a fault's screen from loading, and each change to a fault that has 100 of the longest findings writes 3 MB, which takes a minute or so to be freed. The alternative is a limit on each person's calls and bytes, which needs figures for real use.
-- **Should a finding outlive its component?** Today a component can be removed while a fault that measured it is closed. If the fault is reopened, that finding no longer counts, so what it had cleared is suspect again. The alternative is to move it to the nearest point that's left.
-- **What is "new evidence"?** If any finding would do, two teams could bounce a fault for ever by repeating a measurement. So it's a finding that still stands, was recorded after the fault last left that team, doesn't repeat one from before then (even one that was set aside), and clears a component that no standing finding from before then clears. If anything was suspect then, it also has to clear one of those. So once the older findings leave one suspect, only an order can send the fault back.
-- **Do "last good" and "first bad" go by time or by the signal?** By the signal. With no good finding the suspects begin at the first component, and with no bad one they run to the last.
-- **Is there one list of components?** A base station has a downlink, an uplink and more, so an architect may list several signal paths. Each fault is on one.
-- **What if a path changes under a fault?** An open fault follows the path as it is now. A closed one keeps the path as it was.
-- **What if the path changes between a handoff and a return?** The change is never evidence by itself. The components that count are those that were suspect when the fault left, but what a finding clears, and who owns a suspect, go by the path as it is now. So clearing a component that was added since doesn't count, and if all the old suspects have been removed, only an order can send the fault back.
-
 ## Rules that always hold
 Who may do what:
 - A visitor sees nothing. Nor does someone who has joined, until an architect puts them on a team.
@@ -19,7 +9,8 @@ Who may do what:
 - An admin is an architect who also gives out roles.
 
 Evidence:
-- The suspects are exactly the components after the last good finding, up to and including the first bad one.
+- The suspects are exactly the components after the last good finding, up to and including the first bad one. "Last" and "first" go by the signal, and not by time. With no good finding the suspects begin at the first component, and with no bad one they run to the last.
+- There may be several signal paths, and each fault is on one. An open fault follows its path as it is now. A closed one keeps the path as it was.
 - Findings contradict each other if the signal is good at or after a point where it's bad, which reordering the path can also bring about. An open fault then goes to the architect's desk. Until that's settled, its team can't hand it off or close it, and only an architect can set a finding aside.
 - Nobody records a finding in another's name. A finding is never changed or erased: it's set aside, with a reason, and stays on the record.
 - Once a fault has changed hands, by handoff or order, only an architect can set aside a finding from before that move. Setting a finding aside never moves a fault.
@@ -29,6 +20,8 @@ Ownership:
 - An open fault has exactly one owning team. It starts with the team of the engineer who opens it, or with the team that an architect picks.
 - A team can hand a fault only to another team that owns a suspect.
 - A fault can't return to a team that has had it, without new evidence or the architect's order.
+- New evidence is a finding that still stands, was recorded after the fault last left that team, doesn't repeat one from before then (even one that was set aside), and clears a component that no standing finding from before then clears. If anything was suspect then, it also has to clear one of those. So once the older findings leave one suspect, only an order can send the fault back.
+- A change to the path is never evidence by itself. The components that count are those that were suspect when the fault left, but what a finding clears, and who owns a suspect, go by the path as it is now. So clearing a component that was added since doesn't count, and if all the old suspects have been removed, only an order can send the fault back.
 - Every change of owner is on the record, and the record is never rewritten.
 - Only a suspect can be named as the cause, and a team can name only its own component.
 - A fault that has suspects is closed without a cause only by an architect, or by its reporter while their team has it and it has never changed hands.
@@ -36,18 +29,19 @@ Ownership:
 
 ## Other rules
 - A person is on one team at most. Disabling their account takes them off it, and they can't be put on one until it's enabled. A disabled person whom an older release left on a team stays listed until an architect takes them off.
-- One person can record 100 findings on a fault, counting any that have been set aside.
+- One person can record 100 findings on a fault, counting any that have been set aside. There are no other quotas.
 - An engineer can set aside their own finding, unless the fault has changed hands since they recorded it, or the findings contradict each other.
 - A good signal after the last component, with no bad finding, leaves no suspect and isn't a contradiction.
 - A fault's report can be edited by its reporter, its team or an architect. Its path can't be changed, so one that's on the wrong path is closed and opened afresh.
-- A line of history from a release that kept no earlier wording says only "edited the report".
+- The app doesn't try to tell that a new fault repeats an old one.
+- An edit that an older release saved says only "edited the report".
 - An engineer on the owning team can close a fault without a cause if they reported it and it has never changed hands, or if the findings leave no suspect. Neither applies while the findings contradict each other. Otherwise they're told to ask the architect.
 - The closing form offers only what that person may choose. If that's nothing, the fault's screen tells its team to hand it on or ask the architect.
 - Closing, reopening, ordering, asking, declining and setting aside each need a reason.
 - A team's request for an order ends when the fault moves or is closed, or when an architect declines it.
 - A decision is refused if the fault or its suspects have changed since the person saw them. A finding isn't.
 - The time that a team has held a fault leaves out any time that it was closed.
-- Two teams, two paths, or two components of one path can't share a name, whatever their capitals.
+- Two teams, two paths, or two components of one path can't share a name, whatever their capitals. Two people can.
 - A team can't be removed while it has people or components, or is on a fault's record. A path that has faults can't be removed or emptied.
 - A component can't be removed while an open fault has a standing finding after it. If a fault is reopened after one has gone, the findings there no longer count.
 - An attachment is up to 10 MB, is shared just as it was uploaded, and can't be removed.

@@ -12,6 +12,12 @@ Sign in as that admin at http://127.0.0.1:8081, and the first screen leads you t
 
 To check a change, run `stet prove --thorough` and `stet test --thorough --scripts`. The tests and `--watch` need Node 22.15 or later, and a few tests use Chromium.
 
+## Limits
+
+- Each person can record 100 findings on a fault. There are no other quotas, since an architect lets each person in and can disable them.
+- Some 10,000 of the longest comments stop a fault's screen from loading. So do some 8,000 edits of the longest report.
+- The app doesn't try to tell that a new fault repeats an old one. One that's opened afresh has no past, so it can go to a team that had the old one.
+
 ## What's proved
 
 For any path and any findings:
@@ -50,8 +56,7 @@ For particular calls:
 ### Where the proofs stop
 
 - They end at what the server's functions return. That the page draws it, and that a query gives an answer and not an error, are only tested.
-- A move or a closing is judged by the findings that stood just before it. One that's set aside afterward doesn't undo it.
-- The app doesn't try to tell that a new fault repeats an old one. One that's opened afresh has no past, so it can go to a team that had the old one.
+- A move or a closing is judged by the findings that stood just before it. One that's set aside afterward doesn't undo it, and nothing shows that a finding is true.
 - They trust Stet's libraries to store the rows and to say who is calling. A call that's accepted can still fail to be saved, as on a full disk.
 - They cover this build's changes, and not rows that another build saved. The rules in src/rules.stet are also checked at run time, as each change is saved, but only those that say a team or a path exists are checked on older rows, when a new release starts.
 
