@@ -44,6 +44,7 @@ view TimelineEntry(number: Int, entry: ListedEntry) {
 
 view OldValue(field: Str, text: Str?) {
   shown = text else return
+
   <p class="typed">
     if shown.is_blank() {
       <strong>"The {field} was blank."</strong>

@@ -30,7 +30,9 @@ pub fn Replaced.between(was: Report, now: Report) -> Replaced {
   }
 }
 
-fn if_changed<T: Equal + Copy>(was: T, now: T) -> T? { if now == was { none } else { some(was) } }
+fn if_changed<T: Equal + Copy>(was: T, now: T) -> T? {
+  if now == was { none } else { some(was) }
+}
 
 // `summary` follows its author's name, as in "handed it to Radio". It's saved as words, so that it
 // still says what happened after a team or a component has been renamed or removed.
