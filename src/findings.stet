@@ -10,7 +10,7 @@ import ./model/changes
 import ./model/entry { Event }
 import ./model/evidence
 import ./model/evidence { Stage }
-import ./model/fault { Fault, Finding, max_findings_each }
+import ./model/fault { Fault, Finding, Outdater, max_findings_each }
 import ./model/signal_path { Component }
 import ./model/texts { Note, Reason }
 import ./paths
@@ -25,7 +25,8 @@ pub data ListedFinding {
   note: Text,
   author: Text,
   at: Moment,
-  set_aside: Text?,  // why it no longer counts
+  set_aside: Text?,    // why it no longer counts, unless it's outdated
+  outdated_by: Text?,  // as in "Tia's repair of Fronthaul"
   is_contradicted: Bool,
   may_set_aside: Bool,
 }
@@ -66,11 +67,12 @@ export query of_fault(user: User, db: State, number: Int) -> Evidence {
       note: finding.note,
       author: account.name_of(db, finding.by),
       at: finding.at,
-      set_aside: if reading is none {
+      set_aside: if reading is none and finding.outdated is none {
         finding.set_aside else "Its component has been removed."
       } else {
         none
       },
+      outdated_by: finding.outdated.map(it => in_words(db, fault, it.by)),
       is_contradicted: reading is some(own) and shown.readings.any(other => own.contradicts(other)),
       may_set_aside: fault.is_open()
         and reading is not none
@@ -79,6 +81,12 @@ export query of_fault(user: User, db: State, number: Int) -> Evidence {
   }
 
   shown
+}
+
+fn in_words(db: State, fault: Fault, outdater: Outdater) -> Text {
+  :repair(index) = outdater else return "the fault's reopening"
+  repair = fault.repairs[index]
+  "{account.name_of(db, repair.by)}'s repair of {repair.component_name}"
 }
 
 // A measurement is as true on a screen that's out of date, so this takes no Seen.
@@ -104,6 +112,7 @@ export mutation record(
       and newest.component == component
       and newest.signal == signal
       and newest.set_aside is none
+      and newest.outdated is none
   }
 
   viewer = db.writer(tx)
@@ -146,6 +155,7 @@ export mutation set_aside(
       and faults.is_up_to_date(old db, was, seen)
       and was.findings.get(index) is some(named)
       and named.set_aside is none
+      and named.outdated is none
       and (roles.is_architect(old tx.role)
         or (old db.saved_team_of(tx.user_id) is not none
           and named.by == old tx.user_id

@@ -11,6 +11,7 @@ import ./model/fault { Report, Severity }
 import ./model/texts { Name, Note, Title }
 import ./paths { ComponentDetails }
 import ./people { invited }
+import ./repairs
 import ./requests
 import ./teams
 
@@ -87,6 +88,17 @@ pub fn Lab.desk(self) -> List<Int> {
   @ada.send(Server.board.rows(:architect)).map(row => row.number)
 }
 
+// Transport has the fault, and owns its one suspect, the Fronthaul.
+pub fn usual_start() -> Lab {
+  lab = Lab()
+  lab.open(lab.bo)
+  lab.record(lab.bo, :good, "Encoder")
+  lab.record(lab.bo, :bad, "Amplifier")
+  lab.record(lab.bo, :bad, "Fronthaul")
+  lab.hand_off(lab.bo, "Transport")
+  lab
+}
+
 // The helpers below act on the first fault, unless they're given another's number.
 
 pub fn Lab.record(
@@ -128,6 +140,15 @@ pub fn Lab.owner(self, number: Int = 1) -> Text {
 
 pub fn Lab.set_aside(self, who: TestClient, index: Int, number: Int = 1) {
   who.send(Server.findings.set_aside(@seen(number), index, "The probe was loose."))
+}
+
+pub fn Lab.repair(self, who: TestClient, component: Str, number: Int = 1) {
+  who.send(Server.repairs.record(@seen(number), @id(component), "Replaced it."))
+}
+
+// What outdated each finding, oldest first, or "" if nothing has.
+pub fn Lab.outdaters(self, number: Int = 1) -> List<Text> {
+  @ada.send(Server.findings.of_fault(number)).findings.map(it => it.outdated_by else "")
 }
 
 pub fn Lab.close(self, who: TestClient, cause: Str?, number: Int = 1) {

@@ -84,3 +84,15 @@ test "one person can't pile findings on a fault without end, or use up anyone el
     lab.close(lab.ray, "Mixer")
   })
 }
+
+test "findings that have been outdated still count toward their author's 100" {
+  set_time_limit(5m)
+  play(() => {
+    lab = Lab()
+    lab.open(lab.ray)
+    for _ in 0..100 { lab.record(lab.ray, :bad, "Mixer") }
+    lab.repair(lab.ray, "Mixer")
+    expect lab.record(lab.ray, :good, "Mixer") fails e
+      and e.message.starts_with("You've recorded 100 findings on this fault")
+  })
+}

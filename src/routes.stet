@@ -13,6 +13,7 @@ import ./handoffs
 import ./history
 import ./paths
 import ./people
+import ./repairs
 import ./requests
 import ./reset
 import ./state { database }
@@ -37,6 +38,7 @@ pub fn add(edit router: backend.Router) {
   history.add_routes(edit router)
   paths.add_routes(edit router)
   people.add_routes(edit router)
+  repairs.add_routes(edit router)
   requests.add_routes(edit router)
   reset.add_routes(edit router)
   teams.add_routes(edit router)

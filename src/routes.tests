@@ -82,11 +82,13 @@ fn decide_on_fault(who: TestClient, cause: Text, next_team: Str) {
   _ = who.post_call(Server.findings.set_aside(seen_by(who), 0, "No."))
   who.send(Server.closing.close(seen_by(who), cause, "No."))
   who.send(Server.closing.reopen(seen_by(who), "No."))
+  who.send(Server.repairs.record(seen_by(who), cause, "No."))
+  who.send(Server.findings.record(1, cause, :good))
   who.send(Server.handoffs.hand_off(seen_by(who), next_team))
 }
 
-fn seen_by(who: TestClient) -> Seen<faults.Standing> {
-  Seen.of(who.send(Server.faults.heading(1)).standing)
+fn seen_by(who: TestClient, number: Int = 1) -> Seen<faults.Standing> {
+  Seen.of(who.send(Server.faults.heading(number)).standing)
 }
 
 test "someone who is on no team can't tell that there's a fault" with scenarios {
@@ -143,6 +145,9 @@ fn set_up_users(name: Str) -> Customer {
   (major, minor) = (report("Fault of {name}"), report("Fault of {name}", :minor))
   _ = engineer.send(Server.faults.edit_report(number, Edit.of(major, minor)))
   _ = engineer.send(Server.faults.edit_report(number, Edit.of(minor, major)))
+
+  mended = engineer.send(Server.faults.open(path, report("Mended by {name}")))
+  engineer.send(Server.repairs.record(seen_by(engineer, mended), mixer, "Replaced it."))
 
   Customer {
     people: [copy engineer, copy newcomer],

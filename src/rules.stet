@@ -74,6 +74,27 @@ pub State is saved_state.Stored {
     kept_limit = tx.keeps_rule("nobody adds findings to a fault without end", limits_findings)
     proved require kept_limit
 
+    keeps_repairs =
+      all_edits(before, after, (was, now) => changes.keeps_repairs(was, now, actor, tx.now))
+    kept_repairs = tx.keeps_rule("a repair is never forged, changed or withdrawn", keeps_repairs)
+    proved require kept_repairs
+
+    repairs_fairly = all_edits(before, after, (was, now) => {
+      changes.repairs_fairly(was, now, before.components_of(was), actor)
+    })
+
+    kept_repairers =
+      tx.keeps_rule("only a suspect is repaired, by its own team or an architect", repairs_fairly)
+    proved require kept_repairers
+
+    outdates_exactly = all_edits(before, after, (was, now) => {
+      changes.outdates_exactly(was, now, before.components_of(was))
+    })
+
+    kept_outdating =
+      tx.keeps_rule("just the right findings are outdated, and for good", outdates_exactly)
+    proved require kept_outdating
+
     follows_evidence = all_edits(before, after, (was, now) => {
       changes.follows_evidence(was, now, before.components_of(was), actor)
     })
@@ -220,6 +241,8 @@ fn State.is_measured(self, path: Str, component: Str) -> Bool {
   @faults.all_with_key(it => it.path, path).keys().any(number => {
     @faults.get(number) is some(fault)
       and fault.is_open()
-      and fault.findings.any(it => it.component == component and it.set_aside is none)
+      and fault.findings.any(
+        it => it.component == component and it.set_aside is none and it.outdated is none
+      )
   })
 }

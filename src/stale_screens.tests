@@ -8,12 +8,13 @@ import ./findings
 import ./handoffs
 import ./lab { Lab }
 import ./main { play }
+import ./repairs
 import ./requests
 
 with scenarios
 
 // There's a case for each mutation that takes a Seen.
-type Decision = hand_off | order | ask | decline | set_aside | close | reopen
+type Decision = hand_off | order | ask | decline | set_aside | repair | close | reopen
 
 // Baseband owns the fault, all but the Amplifier are suspect, and the decision would be allowed.
 fn lab_ready_for(decision: Decision) -> Lab {
@@ -32,6 +33,7 @@ fn decide(lab: Lab, decision: Decision, seen: Seen<Standing>) {
     :ask => lab.bo.send(Server.requests.ask(seen, "We're stuck."))
     :decline => lab.ada.send(Server.requests.decline(seen, "Not yet."))
     :set_aside => lab.bo.send(Server.findings.set_aside(seen, 0, "The probe was loose."))
+    :repair => lab.bo.send(Server.repairs.record(seen, lab.id("Encoder"), "Replaced it."))
     :close => lab.bo.send(Server.closing.close(seen, none, "It's gone."))
     :reopen => lab.bo.send(Server.closing.reopen(seen, "It's back."))
   }
@@ -59,7 +61,7 @@ test "each decision needs a second look if the fault has changed, though its sus
 }
 
 test "so does one on an open fault whose suspects have changed, though the fault hasn't" {
-  decision = each(Decision.hand_off, :order, :ask, :decline, :set_aside, :close)
+  decision = each(Decision.hand_off, :order, :ask, :decline, :set_aside, :repair, :close)
   play(() => {
     lab = lab_ready_for(decision)
     seen = lab.seen()

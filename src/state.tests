@@ -3,7 +3,7 @@
 import /share/diagnosis { Signal }
 import ./lab { report }
 import ./model/entry { Replaced }
-import ./model/fault { Closure, Finding, Handoff }
+import ./model/fault { Closure, Finding, Handoff, Outdater, Outdating, Repair }
 import ./model/ownership
 
 fn new_fault(opened_by: Str = "bo", owner: Str = "baseband") -> Fault {
@@ -360,7 +360,88 @@ test "a component isn't removed from under a finding" {
   shorter.components.retain(it => it.id != "mixer")
   expect not is_allowed("ada", measured, db => db.put_path("down", shorter))
 
-  unaffected =
-    each(found(new_fault(), "bo", :bad, "encoder"), first_set_aside(measured), closed(measured))
+  unaffected = each(
+    found(new_fault(), "bo", :bad, "encoder"),
+    first_set_aside(measured),
+    outdated(measured, 0),
+    closed(measured),
+  )
   expect is_allowed("ada", unaffected, db => db.put_path("down", shorter))
+}
+
+// ## Repairs
+
+// This outdates nothing by itself.
+fn repaired(take fault: Fault, by: Str, component: Str) -> Fault {
+  fault.repairs.push(Repair {
+    component,
+    component_name: "It",
+    description: "Replaced it.",
+    by,
+    at: Moment.epoch(),
+    finding_count: fault.findings.size,
+  })
+
+  fault
+}
+
+fn outdated(take fault: Fault, index: Size, by: Outdater = :repair(0)) -> Fault {
+  fault.findings[index].outdated = Outdating { by, handoff_count: fault.handoffs.size }
+  fault
+}
+
+fn who_may_repair(fault: Fault, component: Str) -> List<Text> {
+  everyone: List<Text> = ["ada", "bo", "ray", "mal"]
+  everyone.filter(id => who_may(fault, repaired(fault, id, component)).has(id))
+}
+
+test "a repair is never forged, changed or withdrawn" {
+  mended = repaired(new_fault(), "bo", "encoder")
+  expect who_may(new_fault(), mended) == ["bo"] and who_may(mended, new_fault()).is_empty()
+  expect who_may(mended, repaired(new_fault(), "bo", "mixer")).is_empty()
+  expect who_may(new_fault(), repaired(mended, "bo", "encoder")).is_empty()
+  expect not is_allowed("bo", db => db.faults.put(2, mended))
+
+  var misdated = copy mended
+  if each(true, false) {
+    misdated.repairs[0].at += 1h
+  } else {
+    misdated.repairs[0].finding_count = 1
+  }
+
+  expect who_may(new_fault(), misdated).is_empty()
+}
+
+test "only a suspect is repaired, by its own team or an architect" {
+  expect who_may_repair(new_fault(), "encoder") == ["ada", "bo"]
+  expect who_may_repair(new_fault(), "mixer") == ["ada"]
+  expect who_may_repair(found(new_fault(), "bo", :good, "encoder"), "encoder").is_empty()
+  expect who_may_repair(closed(new_fault()), "encoder").is_empty()
+
+  mended = repaired(new_fault(), "bo", "encoder")
+  expect who_may(new_fault(), each(closed(mended), handed(mended, "radio"))).is_empty()
+}
+
+test "a repair outdates just the bad findings that stood, and for good" {
+  was = handed(found(found(new_fault(), "bo", :good, "encoder"), "bo", :bad, "mixer"), "radio")
+  mended = repaired(was, "ray", "mixer")
+  now = outdated(mended, 1)
+  expect who_may(was, now) == ["ray"] and who_may(now, mended).is_empty()
+
+  var backdated = copy now
+  backdated.findings[1].outdated = Outdating { by: :repair(0), handoff_count: 0 }
+  wrong =
+    each(mended, outdated(now, 0), outdated(was, 1), outdated(mended, 1, :reopening), backdated)
+  expect who_may(was, wrong).is_empty()
+  expect who_may(new_fault(), outdated(found(new_fault(), "bo", :bad, "mixer"), 0)).is_empty()
+}
+
+test "a finding is never both set aside and outdated, and neither changes what it said" {
+  was = found(new_fault(), "bo", :bad, "encoder")
+  now = outdated(repaired(was, "bo", "encoder"), 0)
+  expect who_may(each(was, now, first_set_aside(was)), first_set_aside(now)).is_empty()
+
+  var reworded = copy now
+  reworded.findings[0].note = "It was nearly good."
+  expect who_may(was, now) == ["bo"] and who_may(was, reworded).is_empty()
 }

@@ -68,4 +68,5 @@ table icon_for(kind: EntryKind) -> icons.Drawing {
   :declined   => icons.ban
   :closed     => icons.check_check
   :reopened   => icons.rotate_ccw
+  :repaired   => icons.wrench
 }

@@ -25,6 +25,7 @@ pub fn Actor.set_aside_refusal(self, fault: Fault, index: Size, is_contradictory
 
   finding = fault.findings[index]
   if finding.set_aside is not none { return "That finding has already been set aside." }
+  if finding.outdated is not none { return "That finding is outdated, so it no longer counts." }
   if @is_architect { return none }
   if is_contradictory {
     return "{awaits_ruling} Only an architect can set one aside."
@@ -36,6 +37,29 @@ pub fn Actor.set_aside_refusal(self, fault: Fault, index: Size, is_contradictory
 
   if finding.by != @id {
     return "Only its author or an architect can set a finding aside."
+  }
+
+  none
+}
+
+// Why they may not record a repair of this component, or none if they may.
+pub fn Actor.repair_refusal(
+  self,
+  fault: Fault,
+  components: [Component],
+  repaired: Component,
+) -> Text? {
+  if not @is_architect and not @owns(fault) {
+    return "Only its team or an architect can record a repair on a fault."
+  }
+
+  if evidence.is_contradictory(fault, components) { return awaits_ruling }
+  if not evidence.suspects(fault, components).has(repaired) {
+    return "The findings clear {repaired.name}."
+  }
+
+  if not @is_architect and @team != repaired.team {
+    return "{repaired.name} is another team's, so hand the fault to them."
   }
 
   none

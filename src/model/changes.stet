@@ -2,7 +2,7 @@
 import ./actor { Actor }
 import ./entry { Replaced }
 import ./evidence
-import ./fault { Fault, Finding, Report, max_findings_each }
+import ./fault { Fault, Finding, Outdating, Report, max_findings_each }
 import ./ownership
 import ./signal_path { Component }
 
@@ -10,6 +10,7 @@ pub fn is_fair_start(fault: Fault, actor: Actor) -> Bool {
   fault.opened_by == actor.id
     and fault.findings.is_empty()
     and fault.handoffs.is_empty()
+    and fault.repairs.is_empty()
     and fault.request is none
     and fault.is_open()
     and (actor.is_architect or actor.team == fault.owner)
@@ -46,18 +47,21 @@ pub fn keeps_findings(was: Fault, now: Fault, components: [Component], actor: Ac
   true
 }
 
-// A new finding is in its author's name, and all that can happen to it later is to be set aside.
+// A new finding is in its author's name, and all that can happen to it later is to be set aside, or
+// else outdated. `outdates_exactly` says when it's outdated.
 fn keeps_finding(earlier: Finding?, now: Finding, is_contradictory: Bool, actor: Actor) -> Bool {
   was = earlier else return now.by == actor.id
   may_set_aside = actor.is_architect or (was.by == actor.id and not is_contradictory)
-  now == was or (may_set_aside and Finding { ..now, set_aside: none } == was)
+  now == was
+    or (may_set_aside and now.outdated is none and Finding { ..now, set_aside: none } == was)
+    or Finding { ..now, outdated: none } == was
 }
 
 // A move may have rested on any of the findings that there were then.
 pub fn keeps_grounds(was: Fault, now: Fault, actor: Actor) -> Bool {
   if actor.is_architect { return true }
   for i, finding in was.findings {
-    is_changed = now.findings.get(i) != finding
+    is_changed = now.findings.get(i)?.set_aside != finding.set_aside
     if is_changed and now.handoffs.any(handoff => i < handoff.finding_count) { return false }
   }
 
@@ -68,6 +72,43 @@ pub fn keeps_grounds(was: Fault, now: Fault, actor: Actor) -> Bool {
 pub fn limits_findings(was: Fault, now: Fault, actor: Actor) -> Bool {
   now.findings.size == was.findings.size
     or now.findings.count(it => it.by == actor.id) <= max_findings_each
+}
+
+// Repairs are only ever added, one at a time, and in their author's name.
+pub fn keeps_repairs(was: Fault, now: Fault, actor: Actor, at: Moment) -> Bool {
+  added = now.repairs.get(was.repairs.size) else return now.repairs == was.repairs
+  now.repairs == was.repairs + [added]
+    and (added.by, added.at, added.finding_count) == (actor.id, at, now.findings.size)
+}
+
+pub fn repairs_fairly(was: Fault, now: Fault, components: [Component], actor: Actor) -> Bool {
+  added = now.repairs.get(was.repairs.size) else return true
+  was.is_open()
+    and now.is_open()
+    and now.owner == was.owner
+    and evidence.suspects(was, components).any(
+      it => it.id == added.component
+        and (actor.is_architect or (actor.team == was.owner and it.team == was.owner))
+    )
+}
+
+pub fn outdates_exactly(was: Fault, now: Fault, components: [Component]) -> Bool {
+  for i, finding in now.findings {
+    if finding.outdated != outdating_due(was, now, components, i) { return false }
+  }
+
+  true
+}
+
+// A repair outdates the bad findings that stood. Every other finding stays as it was.
+fn outdating_due(was: Fault, now: Fault, components: [Component], index: Size) -> Outdating? {
+  finding = try was.findings.get(index)
+  if evidence.reading_of(finding, components) is none { return finding.outdated }
+  if now.repairs.size > was.repairs.size and finding.signal is :bad {
+    return Outdating { by: :repair(was.repairs.size), handoff_count: was.handoffs.size }
+  }
+
+  none
 }
 
 pub fn follows_evidence(was: Fault, now: Fault, components: [Component], actor: Actor) -> Bool {

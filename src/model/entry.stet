@@ -17,6 +17,7 @@ pub type EntryKind =
   | ordered
   | closed
   | reopened
+  | repaired
 
 // What a report said before an edit. A field that the edit left alone is none.
 pub data Replaced { title: Title?, site: Name?, severity: Severity?, description: Note? }

@@ -4,15 +4,18 @@ import /share/diagnosis { Reading, Stretch }
 import ./fault { Fault, Finding }
 import ./signal_path { Component, position_of }
 
-// Gives none for a finding that doesn't count: it has been set aside, or its component has gone.
+// Gives none for a finding that doesn't stand: it has been set aside or outdated, or its component
+// has gone.
 pub fn reading_of(finding: Finding, components: [Component]) -> Reading? {
   claim (result is not none)
-    == (finding.set_aside is none and any c in components { c.id == finding.component })
+    == (finding.set_aside is none
+      and finding.outdated is none
+      and any c in components { c.id == finding.component })
   claim if result is some(reading) {
     reading.signal == finding.signal and components.get(reading.position)?.id == finding.component
   }
 
-  if finding.set_aside is not none { return none }
+  if finding.set_aside is not none or finding.outdated is not none { return none }
   Reading { position: try position_of(components, finding.component), signal: finding.signal }
 }
 

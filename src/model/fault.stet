@@ -12,6 +12,12 @@ pub table Severity | title: Str {
 // What went wrong, and at which base station or test rig.
 pub data Report { title: Title, site: Name, severity: Severity, description: Note }
 
+// A repair is known by its index among the fault's repairs.
+pub type Outdater = repair(Size) | reopening
+
+// What outdated a finding, and how many times the fault had changed hands by then.
+pub data Outdating { by: Outdater, handoff_count: Size }
+
 // How the signal looked after a component. It keeps that component's name, in case it's removed.
 pub data Finding {
   component: Text,
@@ -21,6 +27,17 @@ pub data Finding {
   by: Text,
   at: Moment,
   set_aside: Reason? = none,  // why it no longer counts
+  outdated: Outdating? = none,
+}
+
+// What was done to mend a component. It keeps that component's name, in case it's removed.
+pub data Repair {
+  component: Text,
+  component_name: Name,
+  description: Reason,
+  by: Text,
+  at: Moment,
+  finding_count: Size,  // how many had been recorded before it
 }
 
 // A fault's leaving the team `from`, with what was known then. Later evidence is new or not by
@@ -49,7 +66,8 @@ pub data Fault {
   handoffs: List<Handoff> = [],  // oldest first
   request: Reason? = none,  // why its team wants the architect's order
   closure: Closure? = none,
-  revision: Int = 0,  // goes up with each change
+  revision: Int = 0,           // goes up with each change
+  repairs: List<Repair> = [],  // oldest first
 }
 
 // Every change saves the whole fault again, so nobody may make one grow without end. The limit is
