@@ -28,6 +28,7 @@ export mutation close(
         and faults.is_up_to_date(old db, was, seen)
         and (roles.is_architect(old tx.role)
           or (old db.saved_team_of(tx.user_id) == was.owner
+            and was.repairs.is_empty()
             and not evidence.is_contradictory(was, (old db).saved_components(was))
             and ((was.opened_by == old tx.user_id and was.handoffs.is_empty())
               or evidence.stretch(was, (old db).saved_components(was)).size() == 0))))

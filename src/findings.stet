@@ -11,6 +11,8 @@ import ./model/entry { Event }
 import ./model/evidence
 import ./model/evidence { Stage }
 import ./model/fault { Fault, Finding, Outdater, max_findings_each }
+import ./model/retest
+import ./model/retest { Retest }
 import ./model/signal_path { Component }
 import ./model/texts { Note, Reason }
 import ./paths
@@ -37,6 +39,7 @@ pub data Evidence {
   readings: List<Reading>,
   suspects: Stretch,
   cause: Component?,
+  retest: Retest?,  // of the latest repair
   findings: List<ListedFinding> = [],
 }
 
@@ -56,6 +59,7 @@ export query of_fault(user: User, db: State, number: Int) -> Evidence {
     readings: evidence.readings(fault, components),
     suspects: evidence.stretch(fault, components),
     cause: fault.closure?.cause,
+    retest: retest.of_latest(fault, components),
   }
 
   for index, finding in fault.findings {

@@ -4,7 +4,7 @@ import time
 import server/backend { Now, Staff, Tx, User }
 import ./faults
 import ./faults { Standing }
-import ./model/actor { awaits_ruling }
+import ./model/actor { awaits_retest, awaits_ruling }
 import ./model/entry { Event }
 import ./model/evidence
 import ./model/fault { Fault }
@@ -73,6 +73,7 @@ fn explain(obstacle: Obstacle, team_name: Str) -> Text {
   match obstacle {
     :already_theirs => "{team_name} already owns this fault."
     :contradictory => awaits_ruling
+    :awaits_retest => awaits_retest
     :owns_no_suspect => "{team_name} owns none of the suspects."
     :no_new_evidence => "{team_name} has had this fault. To go back, it needs new evidence or the architect's order. Evidence is new if it clears a suspect from when they had it, and says more than the older findings."
   }

@@ -7,6 +7,8 @@ import ./closing
 import ./faults { Standing }
 import ./findings
 import ./handoffs
+import ./model/evidence { Stage }
+import ./model/retest { Retest }
 import ./model/fault { Report, Severity }
 import ./model/texts { Name, Note, Title }
 import ./paths { ComponentDetails }
@@ -121,6 +123,10 @@ pub fn Lab.suspects(self, number: Int = 1) -> List<Text> {
 
   names
 }
+
+pub fn Lab.stage(self) -> Stage { @ada.send(Server.findings.of_fault(1)).stage }
+
+pub fn Lab.retest(self) -> Retest? { @ada.send(Server.findings.of_fault(1)).retest }
 
 pub fn Lab.seen(self, number: Int = 1) -> Seen<Standing> {
   Seen.of(@ada.send(Server.faults.heading(number)).standing)

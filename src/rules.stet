@@ -87,6 +87,16 @@ pub State is saved_state.Stored {
       tx.keeps_rule("only a suspect is repaired, by its own team or an architect", repairs_fairly)
     proved require kept_repairers
 
+    waits_for_retest = all_edits(before, after, (was, now) => {
+      changes.waits_for_retest(was, now, before.components_of(was), actor)
+    })
+
+    kept_waiting = tx.keeps_rule(
+      "until its retest, a fault takes no other repair, and only an architect moves or closes it",
+      waits_for_retest,
+    )
+    proved require kept_waiting
+
     outdates_exactly = all_edits(before, after, (was, now) => {
       changes.outdates_exactly(was, now, before.components_of(was))
     })
@@ -133,6 +143,13 @@ pub State is saved_state.Stored {
       buries_nothing,
     )
     proved require kept_suspects
+
+    closes_repaired_fairly =
+      all_edits(before, after, (was, now) => { changes.closes_repaired_fairly(was, now, actor) })
+
+    kept_fixes =
+      tx.keeps_rule("only an architect closes a fault that has a repair", closes_repaired_fairly)
+    proved require kept_fixes
 
     records_closure = all_edits(before, after, (was, now) => {
       changes.records_closure(was, now, before.components_of(was), tx.now)

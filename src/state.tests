@@ -445,3 +445,19 @@ test "a finding is never both set aside and outdated, and neither changes what i
   reworded.findings[0].note = "It was nearly good."
   expect who_may(was, now) == ["bo"] and who_may(was, reworded).is_empty()
 }
+
+test "until its retest, a fault takes no other repair, and only an architect moves or closes it" {
+  waiting = repaired(new_fault(), "bo", "encoder")
+  expect who_may_repair(waiting, "encoder").is_empty()
+  expect who_may_hand(waiting, "radio") == ["ada"] and who_may_close(waiting, "encoder") == ["ada"]
+
+  passed = found(waiting, "bo", :good, "encoder")
+  expect who_may_repair(passed, "mixer") == ["ada"]
+    and who_may_hand(passed, "radio") == ["ada", "bo"]
+}
+
+test "only an architect closes a repaired fault with a cause, or without one" {
+  mended = repaired(new_fault(), "bo", "encoder")
+  expect who_may_close(found(mended, "bo", :bad, "encoder"), "encoder") == ["ada"]
+  expect who_may_close(found(mended, "bo", :good, "mixer")) == ["ada"]
+}

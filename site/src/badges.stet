@@ -12,7 +12,7 @@ pub view StageBadge(stage: Stage) { <span class="badge {tone_of(stage)}">{stage.
 
 table tone_of(stage: Stage) -> Literal {
   :contradictory => "disputed"
-  :narrowing     => "primary"
+  :narrowing or :awaiting_retest => "primary"
   :pinpointed    => "warning"
   :all_clear     => "success"
   else           => ""

@@ -46,6 +46,7 @@ fn verdict(evidence: Evidence) -> Text {
   match evidence.stage {
     :unmeasured => "Every component is still suspect"
     :narrowing | :pinpointed => "Down to {describe(evidence.suspects, evidence.components)}"
+    :awaiting_retest => "The latest repair has to be retested"
     :all_clear => "The signal is good at the end of the path"
     :contradictory => "The findings contradict each other"
     :closed => if evidence.cause is some(cause) {

@@ -1,6 +1,7 @@
 // Who may do what to a fault.
 import ./evidence
 import ./fault { Fault }
+import ./retest
 import ./signal_path { Component }
 
 // All that the rules need to know about the person who is acting. `team` is a team's id.
@@ -18,6 +19,7 @@ pub fn Actor.may_edit_report(self, fault: Fault) -> Bool {
 }
 
 pub const awaits_ruling = "The findings contradict each other, so the architect has to rule first."
+pub const awaits_retest = "The latest repair has to be retested first."
 
 // Why they may not set aside the finding at `index`, or none if they may.
 pub fn Actor.set_aside_refusal(self, fault: Fault, index: Size, is_contradictory: Bool) -> Text? {
@@ -54,6 +56,7 @@ pub fn Actor.repair_refusal(
   }
 
   if evidence.is_contradictory(fault, components) { return awaits_ruling }
+  if retest.is_awaited(fault, components) { return awaits_retest }
   if not evidence.suspects(fault, components).has(repaired) {
     return "The findings clear {repaired.name}."
   }
@@ -74,6 +77,10 @@ pub fn Actor.close_refusal(
 ) -> Text? {
   if not @is_architect {
     if not @owns(fault) { return "Only its team or an architect can close a fault." }
+    if not fault.repairs.is_empty() {
+      return "This fault has a repair, so its team can only close it as fixed. Otherwise, use “Ask the architect”."
+    }
+
     if cause is none { return @no_cause_refusal(fault, components) }
     if evidence.is_contradictory(fault, components) { return awaits_ruling }
   }

@@ -4,6 +4,7 @@ import ./entry { Replaced }
 import ./evidence
 import ./fault { Fault, Finding, Outdating, Report, max_findings_each }
 import ./ownership
+import ./retest
 import ./signal_path { Component }
 
 pub fn is_fair_start(fault: Fault, actor: Actor) -> Bool {
@@ -92,6 +93,11 @@ pub fn repairs_fairly(was: Fault, now: Fault, components: [Component], actor: Ac
     )
 }
 
+pub fn waits_for_retest(was: Fault, now: Fault, components: [Component], actor: Actor) -> Bool {
+  if not was.is_open() or not retest.is_awaited(was, components) { return true }
+  now.repairs == was.repairs and (actor.is_architect or (now.owner == was.owner and now.is_open()))
+}
+
 pub fn outdates_exactly(was: Fault, now: Fault, components: [Component]) -> Bool {
   for i, finding in now.findings {
     if finding.outdated != outdating_due(was, now, components, i) { return false }
@@ -146,6 +152,11 @@ pub fn buries_nothing(was: Fault, now: Fault, components: [Component], actor: Ac
     or evidence.suspects(was, components).is_empty()
     or actor.is_architect
     or (actor.id == was.opened_by and actor.team == was.owner and now.handoffs.is_empty())
+}
+
+pub fn closes_repaired_fairly(was: Fault, now: Fault, actor: Actor) -> Bool {
+  (none, some(_)) = (was.closure, now.closure) else return true
+  was.repairs.is_empty() or actor.is_architect
 }
 
 // `rests_while_closed` then keeps that record as it is.

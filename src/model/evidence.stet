@@ -2,6 +2,7 @@
 import /share/diagnosis
 import /share/diagnosis { Reading, Stretch }
 import ./fault { Fault, Finding }
+import ./retest
 import ./signal_path { Component, position_of }
 
 // Gives none for a finding that doesn't stand: it has been set aside or outdated, or its component
@@ -73,12 +74,14 @@ pub table Stage | title: Str {
   narrowing     | "Narrowing"
   pinpointed    | "Pinpointed"
   all_clear     | "All clear"
+  awaiting_retest | "Awaiting retest"
   closed        | "Closed"
 }
 
 pub fn stage(fault: Fault, components: [Component]) -> Stage {
   if not fault.is_open() { return :closed }
   if is_contradictory(fault, components) { return :contradictory }
+  if retest.is_awaited(fault, components) { return :awaiting_retest }
   if readings(fault, components).is_empty() { return :unmeasured }
   match stretch(fault, components).size() {
     0 => :all_clear

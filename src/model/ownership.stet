@@ -3,9 +3,10 @@ import /share/diagnosis
 import /share/diagnosis { Stretch }
 import ./evidence
 import ./fault { Fault, Finding, Handoff }
+import ./retest
 import ./signal_path { Component, position_of }
 
-pub type Obstacle = already_theirs | contradictory | owns_no_suspect | no_new_evidence
+pub type Obstacle = already_theirs | contradictory | awaits_retest | owns_no_suspect | no_new_evidence
 
 // Why a fault's own team can't hand it to `team`, or none if they can.
 pub fn obstacle(fault: Fault, components: [Component], team: Str) -> Obstacle? {
@@ -14,15 +15,13 @@ pub fn obstacle(fault: Fault, components: [Component], team: Str) -> Obstacle? {
   }
 
   claim (result is none)
-    == (team != fault.owner and owns_a_suspect and may_return(fault, components, team))
+    == (team != fault.owner and not retest.is_awaited(fault, components) and owns_a_suspect and may_return(fault, components, team))
 
   if team == fault.owner { return :already_theirs }
+  if evidence.is_contradictory(fault, components) { return :contradictory }
+  if retest.is_awaited(fault, components) { return :awaits_retest }
   if not evidence.suspects(fault, components).any(suspect => suspect.team == team) {
-    return if evidence.is_contradictory(fault, components) {
-      :contradictory
-    } else {
-      :owns_no_suspect
-    }
+    return :owns_no_suspect
   }
 
   if may_return(fault, components, team) { none } else { :no_new_evidence }
@@ -208,7 +207,8 @@ pub proof fn a_fault_returns_with_news(fault: Fault, components: [Component], la
 }
 
 // Nor is a team stuck with a fault once it has done the work. One fresh finding that's the first to
-// clear one of those suspects lets the fault go back, if the earlier team still owns a suspect.
+// clear one of those suspects lets the fault go back, if the earlier team still owns a suspect and
+// no retest is awaited.
 pub proof fn new_evidence_lets_it_return(
   fault: Fault,
   components: [Component],
@@ -228,6 +228,7 @@ pub proof fn new_evidence_lets_it_return(
     and reading.clears(position)
     and not was_cleared(fault, components, left, position)
   require any suspect in evidence.suspects(fault, components) { suspect.team == left.from }
+  require not retest.is_awaited(fault, components)
 
   claim obstacle(fault, components, left.from) is none
 }

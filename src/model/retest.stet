@@ -1,0 +1,73 @@
+// What the findings since a fault's latest repair say about it.
+import /share/diagnosis { Reading, Signal }
+import ./evidence
+import ./fault { Fault, Repair }
+import ./signal_path { Component, position_of }
+
+pub type Retest =
+  | waiting
+  | passed
+  | failed
+  | removed  // Its component has gone.
+
+// Gives none for a fault that has no repair. Findings that would both pass and fail the repair
+// contradict each other, and until that's settled it has failed.
+pub fn of_latest(fault: Fault, components: [Component]) -> Retest? {
+  claim (result is none) == fault.repairs.is_empty()
+  claim if fault.repairs.last() is some(latest) {
+    if position_of(components, latest.component) is some(repaired) {
+      (result == :failed) == is_found_since(fault, components, :bad, 0, repaired)
+        and (result == :waiting) == not is_settled(fault, components, repaired)
+        and result != :removed
+    } else {
+      result == :removed
+    }
+  }
+
+  repair = try fault.repairs.last()
+  repaired = position_of(components, repair.component) else return :removed
+  fresh = readings_since(fault, components, repair)
+  if fresh.any(it => it.signal is :bad and it.position <= repaired) { return :failed }
+  if fresh.any(it => it.signal is :good and it.position >= repaired) { return :passed }
+  :waiting
+}
+
+pub fn is_awaited(fault: Fault, components: [Component]) -> Bool {
+  // The rules and the mutations both call this, so only this claim would notice a mistake in it.
+  claim result
+    == (fault.repairs.last() is some(latest)
+      and position_of(components, latest.component) is some(repaired)
+      and not is_settled(fault, components, repaired))
+
+  of_latest(fault, components) == :waiting
+}
+
+fn readings_since(fault: Fault, components: [Component], repair: Repair) -> List<Reading> {
+  fresh = fault.findings[min(repair.finding_count, fault.findings.size)..]
+  fresh.filter_map(finding => evidence.reading_of(finding, components))
+}
+
+// ## A retest, as NOTES.md defines it
+// These judge the functions above, so they mustn't call those or their helper.
+
+spec fn is_settled(fault: Fault, components: [Component], repaired: Int) -> Bool {
+  is_found_since(fault, components, :good, repaired, components.size - 1)
+    or is_found_since(fault, components, :bad, 0, repaired)
+}
+
+// Whether a standing finding, recorded since the latest repair, has this signal after one of the
+// components from `first` to `last`.
+spec fn is_found_since(
+  fault: Fault,
+  components: [Component],
+  signal: Signal,
+  first: Int,
+  last: Int,
+) -> Bool {
+  fault.repairs.last() is some(latest) and any i, finding in fault.findings {
+    i >= latest.finding_count
+      and finding.signal == signal
+      and evidence.reading_of(finding, components) is some(reading)
+      and first <= reading.position <= last
+  }
+}
