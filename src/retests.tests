@@ -1,6 +1,6 @@
 // What settles a repair, and what has to wait until then.
 import tasks
-import server/scenarios
+import server/scenarios { TestClient }
 import /share/diagnosis { Signal }
 import ./handoffs
 import ./lab { Lab, usual_start }
@@ -135,5 +135,51 @@ test "if a repair races with a handoff or with another repair, just one is saved
 
     expect replies.map(it => it.status()).sorted() == [200, 400]
     expect (lab.owner() == "Radio") == (lab.retest() is none)
+  })
+}
+
+// ## Going back
+
+fn needs_evidence(lab: Lab, who: TestClient, team: Str) -> Bool {
+  lab.hand_off(who, team) fails e and e.message.contains("needs new evidence")
+}
+
+test "findings that were outdated since a fault left a team count against its return" {
+  play(() => {
+    lab = Lab()
+    lab.open(lab.bo)
+    lab.record(lab.bo, :good, "Mixer")
+    lab.record(lab.tia, :bad, "Fronthaul")
+    expect lab.repair(lab.ada, "Fronthaul") fails e and e.message.contains("has to rule")
+    lab.order(lab.ada, "Transport")
+    lab.set_aside(lab.ada, 0)
+    lab.repair(lab.tia, "Fronthaul")
+    lab.record(lab.tia, :bad, "Fronthaul")
+    lab.record(lab.tia, :bad, "Mixer")
+    expect needs_evidence(lab, lab.tia, "Baseband")
+  })
+}
+
+test "those that were already outdated when it left are ignored" {
+  play(() => {
+    lab = lab_after_repair()
+    lab.order(lab.ada, "Radio")
+    expect lab.retest() == :waiting
+    lab.record(lab.ray, :bad, "Fronthaul")
+    lab.hand_off(lab.ray, "Transport")
+  })
+}
+
+test "a finding that would have let a fault go back no longer does once it's outdated" {
+  play(() => {
+    lab = Lab()
+    lab.open(lab.bo)
+    lab.hand_off(lab.bo, "Transport")
+    lab.record(lab.tia, :bad, "Fronthaul")
+    lab.repair(lab.tia, "Fronthaul")
+    lab.remove("Fronthaul")
+    expect needs_evidence(lab, lab.tia, "Baseband")
+    lab.record(lab.tia, :bad, "Mixer")
+    lab.hand_off(lab.tia, "Baseband")
   })
 }

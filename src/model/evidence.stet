@@ -16,7 +16,12 @@ pub fn reading_of(finding: Finding, components: [Component]) -> Reading? {
     reading.signal == finding.signal and components.get(reading.position)?.id == finding.component
   }
 
-  if finding.set_aside is not none or finding.outdated is not none { return none }
+  if finding.outdated is none { reading_if_not_outdated(finding, components) } else { none }
+}
+
+// What a finding would say if nothing had outdated it.
+pub fn reading_if_not_outdated(finding: Finding, components: [Component]) -> Reading? {
+  if finding.set_aside is not none { return none }
   Reading { position: try position_of(components, finding.component), signal: finding.signal }
 }
 

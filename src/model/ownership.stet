@@ -31,13 +31,14 @@ pub fn obstacle(fault: Fault, components: [Component], team: Str) -> Obstacle? {
 // that it left them.
 pub fn may_return(fault: Fault, components: [Component], team: Str) -> Bool {
   claim result == every i, handoff in fault.handoffs {
-    if is_last_from(fault, team, i) { has_new_evidence(fault, components, handoff) }
+    if is_last_from(fault, team, i) { has_new_evidence(fault, components, handoff, i) }
   }
 
-  left = fault.handoffs.last_where(handoff => handoff.from == team) else return true
-  in_doubt = left_in_doubt(fault, components, left)
+  last = fault.handoffs.find_last_where(handoff => handoff.from == team) else return true
+  left = fault.handoffs[last]
+  in_doubt = left_in_doubt(fault, components, left, last)
   fault.findings.any(
-    finding => not repeats(finding, known_at(fault, left))
+    finding => not repeats(finding, known_at(fault, left), last)
       and narrows(finding, components, in_doubt)
       and clears_a_suspect(finding, components, left)
   )
@@ -51,19 +52,30 @@ fn known_at(fault: Fault, handoff: Handoff) -> [Finding] {
   fault.findings[..min(handoff.finding_count, fault.findings.size)]
 }
 
-fn repeats(finding: Finding, known: [Finding]) -> Bool {
-  known.any(earlier => earlier.component == finding.component and earlier.signal == finding.signal)
+// A finding that was already outdated at the handoff is ignored. One that has been outdated since
+// counts as if it still stood, or else a team could repair something, measure the same again, and
+// send the fault back. Here and below, `last` is that handoff's index.
+fn is_ignored(finding: Finding, last: Int) -> Bool {
+  finding.outdated is some(outdating) and outdating.handoff_count <= last
 }
 
-// What would be suspect now if nobody had measured since the handoff. That differs from what was
-// suspect then, once an older finding has been set aside or the path has changed.
-fn left_in_doubt(fault: Fault, components: [Component], handoff: Handoff) -> Stretch {
+fn repeats(finding: Finding, known: [Finding], last: Int) -> Bool {
+  known.any(
+    earlier => earlier.component == finding.component and earlier.signal == finding.signal and not is_ignored(earlier, last)
+  )
+}
+
+// What would be suspect now if nobody had measured or repaired since the handoff. That differs from
+// what was suspect then, once an older finding has been set aside or the path has changed.
+fn left_in_doubt(fault: Fault, components: [Component], handoff: Handoff, last: Int) -> Stretch {
   claim every position: Int {
     result.has(position)
-      == (0 <= position < components.size and not was_cleared(fault, components, handoff, position))
+      == (0 <= position < components.size and not was_cleared(fault, components, handoff, last, position))
   }
 
-  readings = known_at(fault, handoff).filter_map(it => evidence.reading_of(it, components))
+  readings = known_at(fault, handoff).filter_map(it => {
+    if is_ignored(it, last) { none } else { evidence.reading_if_not_outdated(it, components) }
+  })
   diagnosis.suspects(components.size, readings)
 }
 
@@ -115,15 +127,16 @@ spec fn is_last_from(fault: Fault, team: Str, index: Int) -> Bool {
     and every later, handoff in fault.handoffs { later <= index or handoff.from != team }
 }
 
-spec fn has_new_evidence(fault: Fault, components: [Component], left: Handoff) -> Bool {
+spec fn has_new_evidence(fault: Fault, components: [Component], left: Handoff, last: Int) -> Bool {
   any i, finding in fault.findings {
     i >= left.finding_count
       and finding.set_aside is none
-      and not was_known(fault, left, finding)
+      and finding.outdated is none
+      and not was_known(fault, left, last, finding)
       and position_of(components, finding.component) is some(measured)
       and (any position in 0..components.size {
         (finding.signal is :good) == (position <= measured)
-          and not was_cleared(fault, components, left, position)
+          and not was_cleared(fault, components, left, last, position)
       })
       and (left.suspects.is_empty() or any id in left.suspects {
         position_of(components, id) is some(suspect)
@@ -132,17 +145,24 @@ spec fn has_new_evidence(fault: Fault, components: [Component], left: Handoff) -
   }
 }
 
-spec fn was_known(fault: Fault, left: Handoff, finding: Finding) -> Bool {
+// Whether nothing had outdated it until after the handoff at `last`.
+spec fn was_current(finding: Finding, last: Int) -> Bool {
+  if finding.outdated is some(outdating) { last < outdating.handoff_count } else { true }
+}
+
+spec fn was_known(fault: Fault, left: Handoff, last: Int, finding: Finding) -> Bool {
   any i, earlier in fault.findings {
     i < left.finding_count
+      and was_current(earlier, last)
       and earlier.component == finding.component
       and earlier.signal == finding.signal
   }
 }
 
-spec fn was_cleared(fault: Fault, components: [Component], left: Handoff, position: Int) -> Bool {
+spec fn was_cleared(fault: Fault, components: [Component], left: Handoff, last: Int, position: Int) -> Bool {
   any i, earlier in fault.findings {
     i < left.finding_count
+      and was_current(earlier, last)
       and earlier.set_aside is none
       and position_of(components, earlier.component) is some(measured)
       and (earlier.signal is :good) == (position <= measured)
@@ -152,7 +172,8 @@ spec fn was_cleared(fault: Fault, components: [Component], left: Handoff, positi
 // ## What this means for the people who rely on it
 
 // Once a team has let a fault go, no team can hand it back to them while every finding since then
-// has been set aside, or only repeats an older one. That covers there being none.
+// has been set aside or outdated, or only repeats one that they knew of and that wasn't outdated
+// then. That covers there being none, whatever has been repaired.
 pub proof fn a_fault_does_not_bounce(fault: Fault, components: [Component], last: Size) {
   require last < fault.handoffs.size
 
@@ -160,9 +181,10 @@ pub proof fn a_fault_does_not_bounce(fault: Fault, components: [Component], last
 
   require every later in last + 1..fault.handoffs.size { fault.handoffs[later].from != left.from }
   require every i in left.finding_count..fault.findings.size {
-    fault.findings[i].set_aside is not none or any j in 0..left.finding_count {
+    fault.findings[i].set_aside is not none or fault.findings[i].outdated is not none or any j in 0..left.finding_count {
       fault.findings[j].component == fault.findings[i].component
         and fault.findings[j].signal == fault.findings[i].signal
+        and was_current(fault.findings[j], last)
     }
   }
 
@@ -221,12 +243,12 @@ pub proof fn new_evidence_lets_it_return(
   spec left = fault.handoffs[last]
 
   require is_last_from(fault, left.from, last) and left.from != fault.owner
-  require fault.findings.has(finding) and not was_known(fault, left, finding)
+  require fault.findings.has(finding) and not was_known(fault, left, last, finding)
   require left.suspects.has(cleared)
     and position_of(components, cleared) is some(position)
     and evidence.reading_of(finding, components) is some(reading)
     and reading.clears(position)
-    and not was_cleared(fault, components, left, position)
+    and not was_cleared(fault, components, left, last, position)
   require any suspect in evidence.suspects(fault, components) { suspect.team == left.from }
   require not retest.is_awaited(fault, components)
 
