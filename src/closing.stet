@@ -6,6 +6,8 @@ import ./faults { Standing }
 import ./model/entry { Event }
 import ./model/evidence
 import ./model/fault { Closure }
+import ./model/repairing
+import ./model/retest
 import ./model/texts { Reason }
 import ./paths
 import ./roles
@@ -35,7 +37,7 @@ export mutation close(
   }
 
   claim if succeeds {
-    db.saved_fault(seen.value.number)?.closure is some(closure) and closure.cause?.id == cause
+    db.saved_fault(seen.value.number)?.closure is some(closure) and closure.cause?.id == cause and not closure.is_fixed
   }
 
   viewer = db.writer(tx)
@@ -58,10 +60,36 @@ export mutation close(
   db.save_fault(edit tx, seen.value.number, fault, Event { kind: :closed, summary, note: reason })
 }
 
+export mutation close_as_fixed(edit db: State, edit tx: Tx, seen: Seen<Standing>, reason: Reason) {
+  // The rules say what's refused. This says that all else is accepted.
+  claim succeeds
+    == (old db.saved_fault(seen.value.number) is some(was)
+      and was.closure is none
+      and faults.is_up_to_date(old db, was, seen)
+      and (roles.is_architect(old tx.role) or old db.saved_team_of(tx.user_id) == was.owner)
+      and retest.shows_fixed(was, (old db).saved_components(was)))
+
+  claim if succeeds { db.saved_fault(seen.value.number)?.closure is some(closure) and closure.is_fixed }
+
+  viewer = db.writer(tx)
+  var fault = faults.as_seen(db, viewer, seen)
+  faults.check_open(fault)
+  components = db.components(viewer, fault)
+  if viewer.actor.fixed_refusal(fault, components) is some(refusal) {
+    fail calls.forbidden(refusal)
+  }
+
+  fault.request = none
+  fault.closure = Closure { cause: none, components, at: tx.now, is_fixed: true }
+  event = Event { kind: :closed, summary: "closed it as fixed", note: reason }
+  db.save_fault(edit tx, seen.value.number, fault, event)
+}
+
 export mutation reopen(edit db: State, edit tx: Tx, seen: Seen<Standing>, reason: Reason) {
   var fault = faults.as_seen(db, db.writer(tx), seen)
   closure = fault.closure.take() else fail calls.invalid("This fault is already open.")
   fault.turn_began += tx.now - closure.at
+  if closure.is_fixed { fault = repairing.started_over(fault, closure.components) }
   event = Event { kind: :reopened, summary: "reopened it", note: reason }
   db.save_fault(edit tx, seen.value.number, fault, event)
 }

@@ -49,6 +49,7 @@ pub data FaultHeading {
   is_open: Bool,
   may_edit: Bool,
   may_close: Bool,
+  may_close_as_fixed: Bool,
   may_name_no_cause: Bool,
   causes: List<Component>,  // those that the viewer may blame
 }
@@ -69,6 +70,7 @@ export query heading(user: User, db: State, number: Int) -> FaultHeading {
     is_open: fault.is_open(),
     may_edit: actor.may_edit_report(fault),
     may_close: fault.is_open() and (may_name_no_cause or not causes.is_empty()),
+    may_close_as_fixed: fault.is_open() and actor.fixed_refusal(fault, components) is none,
     may_name_no_cause,
     causes,
   }

@@ -161,6 +161,10 @@ pub fn Lab.close(self, who: TestClient, cause: Str?, number: Int = 1) {
   who.send(Server.closing.close(@seen(number), cause.map(name => @id(name)), "It's fixed."))
 }
 
+pub fn Lab.close_as_fixed(self, who: TestClient, number: Int = 1) {
+  who.send(Server.closing.close_as_fixed(@seen(number), "It has run clean all night."))
+}
+
 pub fn Lab.reopen(self, who: TestClient, number: Int = 1) {
   who.send(Server.closing.reopen(@seen(number), "It's back."))
 }

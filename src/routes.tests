@@ -84,6 +84,7 @@ fn decide_on_fault(who: TestClient, cause: Text, next_team: Str) {
   who.send(Server.closing.reopen(seen_by(who), "No."))
   who.send(Server.repairs.record(seen_by(who), cause, "No."))
   who.send(Server.findings.record(1, cause, :good))
+  _ = who.post_call(Server.closing.close_as_fixed(seen_by(who), "No."))
   who.send(Server.handoffs.hand_off(seen_by(who), next_team))
 }
 
@@ -135,7 +136,7 @@ fn set_up_users(name: Str) -> Customer {
   filter = admin.send(Server.paths.add_component(path, ComponentDetails { name: "Filter", team }))
   admin.send(Server.paths.move_component(path, filter, mixer))
   other_team = admin.send(Server.teams.add("Other team {name}"))
-  _ = admin.send(Server.paths.add_component(path, ComponentDetails {
+  antenna = admin.send(Server.paths.add_component(path, ComponentDetails {
     name: "Antenna",
     team: other_team,
   }))
@@ -148,6 +149,8 @@ fn set_up_users(name: Str) -> Customer {
 
   mended = engineer.send(Server.faults.open(path, report("Mended by {name}")))
   engineer.send(Server.repairs.record(seen_by(engineer, mended), mixer, "Replaced it."))
+  engineer.send(Server.findings.record(mended, antenna, :good))
+  engineer.send(Server.closing.close_as_fixed(seen_by(engineer, mended), "It works."))
 
   Customer {
     people: [copy engineer, copy newcomer],

@@ -97,6 +97,10 @@ pub State is saved_state.Stored {
     )
     proved require kept_waiting
 
+    keeps_waivers = all_edits(before, after, changes.keeps_waiver)
+    kept_waivers = tx.keeps_rule("only a fixed fault's reopening waives a retest", keeps_waivers)
+    proved require kept_waivers
+
     outdates_exactly = all_edits(before, after, (was, now) => {
       changes.outdates_exactly(was, now, before.components_of(was))
     })
@@ -144,11 +148,14 @@ pub State is saved_state.Stored {
     )
     proved require kept_suspects
 
-    closes_repaired_fairly =
-      all_edits(before, after, (was, now) => { changes.closes_repaired_fairly(was, now, actor) })
+    closes_repaired_fairly = all_edits(before, after, (was, now) => {
+      changes.closes_repaired_fairly(was, now, before.components_of(was), actor)
+    })
 
-    kept_fixes =
-      tx.keeps_rule("only an architect closes a fault that has a repair", closes_repaired_fairly)
+    kept_fixes = tx.keeps_rule(
+      "a fault is fixed only by the evidence, and only an architect closes a repaired one otherwise",
+      closes_repaired_fairly,
+    )
     proved require kept_fixes
 
     records_closure = all_edits(before, after, (was, now) => {

@@ -14,15 +14,30 @@ import ./requests
 with scenarios
 
 // There's a case for each mutation that takes a Seen.
-type Decision = hand_off | order | ask | decline | set_aside | repair | close | reopen
+type Decision =
+  | hand_off
+  | order
+  | ask
+  | decline
+  | set_aside
+  | repair
+  | close
+  | close_as_fixed
+  | reopen
 
-// Baseband owns the fault, all but the Amplifier are suspect, and the decision would be allowed.
+// Baseband owns the fault, and the decision would be allowed. All but the Amplifier are suspect,
+// unless the fault is to be closed as fixed.
 fn lab_ready_for(decision: Decision) -> Lab {
   lab = Lab()
   lab.open(lab.bo)
   lab.record(lab.bo, :bad, "Mixer")
   if decision is :decline { lab.ask(lab.bo) }
   if decision is :reopen { lab.close(lab.bo, none) }
+  if decision is :close_as_fixed {
+    lab.repair(lab.bo, "Encoder")
+    lab.record(lab.bo, :good, "Amplifier")
+  }
+
   lab
 }
 
@@ -35,6 +50,7 @@ fn decide(lab: Lab, decision: Decision, seen: Seen<Standing>) {
     :set_aside => lab.bo.send(Server.findings.set_aside(seen, 0, "The probe was loose."))
     :repair => lab.bo.send(Server.repairs.record(seen, lab.id("Encoder"), "Replaced it."))
     :close => lab.bo.send(Server.closing.close(seen, none, "It's gone."))
+    :close_as_fixed => lab.bo.send(Server.closing.close_as_fixed(seen, "It's gone."))
     :reopen => lab.bo.send(Server.closing.reopen(seen, "It's back."))
   }
 }
@@ -52,6 +68,8 @@ test "each decision needs a second look if the fault has changed, though its sus
     if decision is :reopen {
       lab.reopen(lab.tia)
       lab.close(lab.bo, "Encoder")
+    } else if decision is :close_as_fixed {
+      lab.record(lab.tia, :good, "Mixer")
     } else {
       lab.record(lab.tia, :bad, "Amplifier")
     }
@@ -96,5 +114,19 @@ test "if closing races with a contradictory finding, just one of them is saved" 
 
     statuses = (replies[0].status(), replies[1].status())
     expect statuses == if lab.desk().is_empty() { (200, 400) } else { (400, 200) }
+  })
+}
+
+test "so is just one, if closing as fixed races with a bad finding" {
+  play(() => {
+    lab = lab_ready_for(:close_as_fixed)
+    seen = lab.seen()
+    replies = simulate(only: [], () => tasks.map_index(2, i => match i {
+      0 => lab.bo.post_call(Server.closing.close_as_fixed(seen, "It's gone."))
+      else => lab.ray.post_call(Server.findings.record(1, lab.id("Mixer"), :bad))
+    }))
+
+    statuses = (replies[0].status(), replies[1].status())
+    expect statuses == if lab.stage() is :fixed { (200, 400) } else { (400, 200) }
   })
 }

@@ -461,3 +461,49 @@ test "only an architect closes a repaired fault with a cause, or without one" {
   expect who_may_close(found(mended, "bo", :bad, "encoder"), "encoder") == ["ada"]
   expect who_may_close(found(mended, "bo", :good, "mixer")) == ["ada"]
 }
+
+fn fixed(fault: Fault, cause: Str = "") -> Fault {
+  var changed = closed(fault, cause)
+  if edit changed.closure is some(closure) { closure.is_fixed = true }
+  changed
+}
+
+// The encoder has been repaired, and the signal has since been good at the end of the path.
+fn retested() -> Fault {
+  found(repaired(new_fault(), "bo", "encoder"), "bo", :good, "mixer")
+}
+
+test "a fault is fixed only on a good signal at the end since its repair, and no bad one" {
+  expect who_may(retested(), fixed(retested())) == ["ada", "bo"]
+  expect who_may(retested(), fixed(retested(), "encoder")).is_empty()
+
+  all_clear = found(new_fault(), "bo", :good, "mixer")
+  fault = each(
+    all_clear,
+    repaired(all_clear, "bo", "encoder"),
+    found(repaired(new_fault(), "bo", "encoder"), "bo", :good, "encoder"),
+    found(retested(), "ray", :bad, "mixer"),
+    first_set_aside(retested()),
+  )
+  expect who_may(fault, fixed(fault)).is_empty()
+}
+
+test "only a fixed fault's reopening outdates good findings and waives a retest, and it has to" {
+  waived = Fault { ..retested(), is_retest_waived: true }
+  back = outdated(waived, 0, :reopening)
+  expect who_may(fixed(retested()), back) == ["ada", "bo", "ray"]
+  expect who_may(closed(retested()), retested()) == ["ada", "bo", "ray"]
+
+  half_done: List<Fault> = [waived, outdated(retested(), 0, :reopening)]
+  for now in half_done + [retested(), found(back, "bo", :bad, "mixer")] {
+    expect who_may(fixed(retested()), now).is_empty()
+  }
+
+  for now in half_done + [back] {
+    expect who_may(each(closed(retested()), retested()), now).is_empty()
+  }
+
+  expect who_may_repair(back, "encoder").is_empty()  // That repair would be waived too.
+  expect who_may(back, Fault { ..repaired(back, "bo", "encoder"), is_retest_waived: false })
+    == ["bo"]
+}

@@ -11,9 +11,11 @@ pub view SeverityBadge(severity: Severity) {
 pub view StageBadge(stage: Stage) { <span class="badge {tone_of(stage)}">{stage.title}</span> }
 
 table tone_of(stage: Stage) -> Literal {
-  :contradictory => "disputed"
-  :narrowing or :awaiting_retest => "primary"
-  :pinpointed    => "warning"
-  :all_clear     => "success"
-  else           => ""
+  :contradictory   => "disputed"
+  :narrowing       => "primary"
+  :pinpointed      => "warning"
+  :all_clear       => "success"
+  :awaiting_retest => "primary"
+  :fixed           => "success"
+  else             => ""
 }

@@ -17,7 +17,7 @@ pub view EvidencePanel(number: Int, evidence: Evidence) {
           <StageBadge stage={evidence.stage}/> " " <span class="advice">{advice(evidence)}</span>
         </p>
       </div>
-      if evidence.stage is not :closed {
+      if evidence.stage is not :closed | :fixed {
         <button
           class="primary end"
           on.click={@probed = suggestion(evidence)?.id else evidence.components.first()?.id}
@@ -49,6 +49,7 @@ fn verdict(evidence: Evidence) -> Text {
     :awaiting_retest => "The latest repair has to be retested"
     :all_clear => "The signal is good at the end of the path"
     :contradictory => "The findings contradict each other"
+    :fixed => "It was fixed"
     :closed => if evidence.cause is some(cause) {
       "The cause was {cause.name}"
     } else {
@@ -58,7 +59,7 @@ fn verdict(evidence: Evidence) -> Text {
 }
 
 fn advice(evidence: Evidence) -> Text {
-  if evidence.stage is :closed { return "This is the path as it was then." }
+  if evidence.stage is :closed | :fixed { return "This is the path as it was then." }
   if suggestion(evidence) is some(component) {
     return "Measure after {component.details.name} next, to halve the suspects."
   }

@@ -36,7 +36,7 @@ fn inferred(readings: [Reading], position: Size) -> Look {
 }
 
 pub view SignalChain(evidence: Evidence, on.probe: Text) {
-  live is_open = evidence.stage is not :closed
+  live is_open = evidence.stage is not :closed | :fixed
 
   <ol class="chain" aria-label="Signal path">
     for position, component in evidence.components {

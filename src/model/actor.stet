@@ -20,6 +20,7 @@ pub fn Actor.may_edit_report(self, fault: Fault) -> Bool {
 
 pub const awaits_ruling = "The findings contradict each other, so the architect has to rule first."
 pub const awaits_retest = "The latest repair has to be retested first."
+const not_theirs_to_close = "Only its team or an architect can close a fault."
 
 // Why they may not set aside the finding at `index`, or none if they may.
 pub fn Actor.set_aside_refusal(self, fault: Fault, index: Size, is_contradictory: Bool) -> Text? {
@@ -76,7 +77,7 @@ pub fn Actor.close_refusal(
   cause: Component?,
 ) -> Text? {
   if not @is_architect {
-    if not @owns(fault) { return "Only its team or an architect can close a fault." }
+    if not @owns(fault) { return not_theirs_to_close }
     if not fault.repairs.is_empty() {
       return "This fault has a repair, so its team can only close it as fixed. Otherwise, use “Ask the architect”."
     }
@@ -95,6 +96,13 @@ pub fn Actor.close_refusal(
   }
 
   none
+}
+
+// Why they may not close this fault as fixed, or none if they may.
+pub fn Actor.fixed_refusal(self, fault: Fault, components: [Component]) -> Text? {
+  if not @is_architect and not @owns(fault) { return not_theirs_to_close }
+  if retest.shows_fixed(fault, components) { return none }
+  "To be closed as fixed, a fault needs a repair, a good signal after the last component since then, and no bad finding that stands."
 }
 
 // Why an engineer on its team may not close this fault without a cause, or none if they may.

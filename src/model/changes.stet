@@ -12,6 +12,7 @@ pub fn is_fair_start(fault: Fault, actor: Actor) -> Bool {
     and fault.findings.is_empty()
     and fault.handoffs.is_empty()
     and fault.repairs.is_empty()
+    and not fault.is_retest_waived
     and fault.request is none
     and fault.is_open()
     and (actor.is_architect or actor.team == fault.owner)
@@ -98,6 +99,15 @@ pub fn waits_for_retest(was: Fault, now: Fault, components: [Component], actor: 
   now.repairs == was.repairs and (actor.is_architect or (now.owner == was.owner and now.is_open()))
 }
 
+pub fn keeps_waiver(was: Fault, now: Fault) -> Bool {
+  now.is_retest_waived
+    == (comes_back(was, now) or (was.is_retest_waived and now.repairs.size == was.repairs.size))
+}
+
+fn comes_back(was: Fault, now: Fault) -> Bool {
+  was.closure is some(closure) and closure.is_fixed and now.closure is none
+}
+
 pub fn outdates_exactly(was: Fault, now: Fault, components: [Component]) -> Bool {
   for i, finding in now.findings {
     if finding.outdated != outdating_due(was, now, components, i) { return false }
@@ -106,10 +116,12 @@ pub fn outdates_exactly(was: Fault, now: Fault, components: [Component]) -> Bool
   true
 }
 
-// A repair outdates the bad findings that stood. Every other finding stays as it was.
+// A repair outdates the bad findings that stood, and a fixed fault's reopening all that stood. Every
+// other finding stays as it was.
 fn outdating_due(was: Fault, now: Fault, components: [Component], index: Size) -> Outdating? {
   finding = try was.findings.get(index)
   if evidence.reading_of(finding, components) is none { return finding.outdated }
+  if comes_back(was, now) { return Outdating { by: :reopening, handoff_count: was.handoffs.size } }
   if now.repairs.size > was.repairs.size and finding.signal is :bad {
     return Outdating { by: :repair(was.repairs.size), handoff_count: was.handoffs.size }
   }
@@ -154,8 +166,10 @@ pub fn buries_nothing(was: Fault, now: Fault, components: [Component], actor: Ac
     or (actor.id == was.opened_by and actor.team == was.owner and now.handoffs.is_empty())
 }
 
-pub fn closes_repaired_fairly(was: Fault, now: Fault, actor: Actor) -> Bool {
-  (none, some(_)) = (was.closure, now.closure) else return true
+// `closes_fairly` says who may close a fault as fixed, as for any closing that names no cause.
+pub fn closes_repaired_fairly(was: Fault, now: Fault, components: [Component], actor: Actor) -> Bool {
+  (none, some(closure)) = (was.closure, now.closure) else return true
+  if closure.is_fixed { return closure.cause is none and retest.shows_fixed(was, components) }
   was.repairs.is_empty() or actor.is_architect
 }
 
@@ -168,6 +182,15 @@ pub fn records_closure(was: Fault, now: Fault, components: [Component], at: Mome
 pub fn rests_while_closed(was: Fault, now: Fault) -> Bool {
   was.is_open()
     or (now.owner == was.owner
-      and now.findings == was.findings
+      and (now.findings == was.findings or (comes_back(was, now) and only_outdates(was, now)))
       and (now.is_open() or now.closure == was.closure))
+}
+
+// `keeps_findings` says that this is all else that could happen to them.
+fn only_outdates(was: Fault, now: Fault) -> Bool {
+  for i, finding in was.findings {
+    if now.findings.get(i)?.set_aside != finding.set_aside { return false }
+  }
+
+  now.findings.size == was.findings.size
 }

@@ -51,7 +51,7 @@ pub data Handoff {
 }
 
 // `components` is the path as it was, so that later changes to it don't rewrite the past.
-pub data Closure { cause: Component?, components: List<Component>, at: Moment }
+pub data Closure { cause: Component?, components: List<Component>, at: Moment, is_fixed: Bool = false }
 
 // `path` is a signal path's id, and `owner` is a team's. There's no way to write a fault that has
 // no owner, or two.
@@ -68,6 +68,7 @@ pub data Fault {
   closure: Closure? = none,
   revision: Int = 0,           // goes up with each change
   repairs: List<Repair> = [],  // oldest first
+  is_retest_waived: Bool = false,  // from a fixed fault's reopening until its next repair
 }
 
 // Every change saves the whole fault again, so nobody may make one grow without end. The limit is
@@ -75,6 +76,8 @@ pub data Fault {
 pub const max_findings_each = 100
 
 pub fn Fault.is_open(self) -> Bool { @closure is none }
+
+pub fn Fault.is_fixed(self) -> Bool { @closure is some(closure) and closure.is_fixed }
 
 // How long it has been open with its present team.
 pub fn Fault.held_for(self, now: Moment) -> Duration { (@closure?.at else now) - @turn_began }

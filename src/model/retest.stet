@@ -9,22 +9,26 @@ pub type Retest =
   | passed
   | failed
   | removed  // Its component has gone.
+  | waived  // The fault was closed as fixed, and has been reopened.
 
 // Gives none for a fault that has no repair. Findings that would both pass and fail the repair
 // contradict each other, and until that's settled it has failed.
 pub fn of_latest(fault: Fault, components: [Component]) -> Retest? {
   claim (result is none) == fault.repairs.is_empty()
   claim if fault.repairs.last() is some(latest) {
-    if position_of(components, latest.component) is some(repaired) {
+    if fault.is_retest_waived {
+      result == :waived
+    } else if position_of(components, latest.component) is some(repaired) {
       (result == :failed) == is_found_since(fault, components, :bad, 0, repaired)
         and (result == :waiting) == not is_settled(fault, components, repaired)
-        and result != :removed
+        and result is some(:waiting | :passed | :failed)
     } else {
       result == :removed
     }
   }
 
   repair = try fault.repairs.last()
+  if fault.is_retest_waived { return :waived }
   repaired = position_of(components, repair.component) else return :removed
   fresh = readings_since(fault, components, repair)
   if fresh.any(it => it.signal is :bad and it.position <= repaired) { return :failed }
@@ -36,10 +40,32 @@ pub fn is_awaited(fault: Fault, components: [Component]) -> Bool {
   // The rules and the mutations both call this, so only this claim would notice a mistake in it.
   claim result
     == (fault.repairs.last() is some(latest)
+      and not fault.is_retest_waived
       and position_of(components, latest.component) is some(repaired)
       and not is_settled(fault, components, repaired))
 
   of_latest(fault, components) == :waiting
+}
+
+// Whether the findings let the fault be closed as fixed.
+pub fn shows_fixed(fault: Fault, components: [Component]) -> Bool {
+  // The rules and the mutation both call this too.
+  claim result
+    == (is_found_since(fault, components, :good, components.size - 1, components.size - 1)
+      and every finding in fault.findings {
+        finding.signal is :good or evidence.reading_of(finding, components) is none
+      })
+
+  // So nobody closes a fault as fixed to get out of a retest, a dispute or the blame.
+  claim if result {
+    not is_awaited(fault, components)
+      and not evidence.is_contradictory(fault, components)
+      and evidence.stretch(fault, components).size() == 0
+  }
+
+  repair = fault.repairs.last() else return false
+  evidence.readings(fault, components).all(it => it.signal is :good)
+    and readings_since(fault, components, repair).any(it => it.position == components.size - 1)
 }
 
 fn readings_since(fault: Fault, components: [Component], repair: Repair) -> List<Reading> {

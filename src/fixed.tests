@@ -1,0 +1,140 @@
+// Closing a fault as fixed, and what happens if it comes back.
+import server/scenarios { TestClient }
+import ./findings
+import ./history
+import ./lab { Lab, usual_start }
+import ./main { play }
+
+with scenarios
+
+fn is_not_fixed(lab: Lab, who: TestClient) -> Bool {
+  lab.close_as_fixed(who) fails e and e.message.starts_with("To be closed as fixed")
+}
+
+fn team_cannot_close(lab: Lab) -> Bool {
+  is_not_fixed(lab, lab.tia) and [none, some("Fronthaul"), some("Mixer")].all(cause => {
+    lab.close(lab.tia, cause) fails e and e.message.contains("can only close it as fixed")
+  })
+}
+
+test "a team closes a repaired fault only as fixed, once the signal is good at the very end" {
+  play(() => {
+    lab = usual_start()
+    lab.repair(lab.tia, "Fronthaul")
+    expect team_cannot_close(lab)
+    lab.record(lab.tia, :good, "Fronthaul")
+    expect lab.desk().is_empty() and lab.suspects() == ["Mixer", "Amplifier"]
+    expect team_cannot_close(lab)
+
+    lab.record(lab.tia, :good, "Amplifier")
+    expect lab.close(lab.tia, none) fails e and e.message.contains("can only close it as fixed")
+    expect lab.close_as_fixed(lab.bo) fails e and e.message.starts_with("Only its team or")
+    lab.ask(lab.tia)
+    lab.close_as_fixed(each(lab.tia, lab.ada))
+    expect lab.stage() is :fixed and lab.bo.send(Server.findings.of_fault(1)).cause is none
+    expect lab.bo.send(Server.history.list(1))[0].event.summary == "closed it as fixed"
+    expect lab.close_as_fixed(lab.ada) fails e and e.message.contains("has been closed")
+  })
+}
+
+test "not even an architect closes a fault as fixed without a repair, or on an older signal" {
+  play(() => {
+    lab = Lab()
+    lab.open(lab.bo)
+    lab.record(lab.bo, :good, "Amplifier")
+    expect is_not_fixed(lab, lab.ada)
+
+    lab.move("Encoder", before: none)
+    lab.repair(lab.bo, "Encoder")
+    lab.remove("Encoder")
+    expect lab.stage() is :all_clear and is_not_fixed(lab, lab.ada)
+    lab.record(lab.bo, :good, "Amplifier")
+    lab.close_as_fixed(lab.bo)
+  })
+}
+
+test "nor while a bad finding stands, or once the good one has been set aside" {
+  play(() => {
+    lab = usual_start()
+    lab.repair(lab.tia, "Fronthaul")
+    lab.record(lab.tia, :good, "Amplifier")
+    if each(true, false) { lab.record(lab.ray, :bad, "Mixer") } else { lab.set_aside(lab.tia, 3) }
+    expect is_not_fixed(lab, lab.ada)
+  })
+}
+
+test "an architect can close a waiting fault in the old ways, and reopening it outdates nothing" {
+  play(() => {
+    lab = usual_start()
+    lab.repair(lab.ada, "Fronthaul")
+    expect lab.set_aside(lab.ada, 1) fails e and e.message.contains("is outdated")
+    expect is_not_fixed(lab, lab.ada)
+    lab.close(lab.ada, each(none, some("Fronthaul")))
+    expect lab.stage() is :closed
+
+    lab.reopen(lab.tia)
+    expect lab.stage() is :awaiting_retest and lab.outdaters()[0] == ""
+    expect lab.suspects() == ["Fronthaul", "Mixer", "Amplifier"]
+  })
+}
+
+// Both the Encoder and the Mixer were broken. Radio closed the fault, which was never on the desk.
+pub fn lab_fixed_twice() -> Lab {
+  lab = Lab()
+  lab.open(lab.ray)
+  for step in 0..10 {
+    match step {
+      0 => lab.record(lab.ray, :good, "Scheduler")
+      1 => lab.record(lab.ray, :bad, "Encoder")
+      2 => lab.hand_off(lab.ray, "Baseband")
+      3 => lab.repair(lab.bo, "Encoder")
+      4 => lab.record(lab.bo, :good, "Fronthaul")
+      5 => lab.record(lab.bo, :bad, "Mixer")
+      6 => lab.hand_off(lab.bo, "Radio")
+      7 => lab.repair(lab.ray, "Mixer")
+      8 => lab.record(lab.ray, :good, "Amplifier")
+      else => lab.close_as_fixed(lab.ray)
+    }
+
+    expect lab.desk().is_empty()
+  }
+
+  lab
+}
+
+const by_reopening = "the fault's reopening"
+
+test "reopening a fixed fault starts the search over, but isn't evidence" {
+  play(() => {
+    lab = lab_fixed_twice()
+    lab.reopen(lab.tia)
+    expect lab.outdaters() == [
+      by_reopening,
+      "bo's repair of Encoder",
+      by_reopening,
+      "ray's repair of Mixer",
+      by_reopening,
+    ]
+    expect lab.suspects().size == 5 and lab.owner() == "Radio" and lab.retest() == :waived
+    expect is_not_fixed(lab, lab.ray)
+    expect lab.hand_off(lab.ray, "Baseband") fails e and e.message.contains("needs new evidence")
+
+    lab.record(lab.ray, :bad, "Encoder")
+    expect lab.desk().is_empty()
+    lab.hand_off(lab.ray, "Baseband")
+    lab.repair(lab.bo, "Encoder")
+    expect lab.retest() == :waiting
+  })
+}
+
+test "a fault that came back is fixed again by a fresh good signal at the end" {
+  play(() => {
+    lab = lab_fixed_twice()
+    lab.remove("Amplifier")
+    lab.reopen(lab.tia)
+    expect lab.outdaters().last() == by_reopening
+    lab.record(lab.ray, :good, "Mixer")
+    expect lab.close(lab.ray, none) fails e and e.message.contains("can only close it as fixed")
+    lab.close_as_fixed(lab.ray)
+  })
+}
