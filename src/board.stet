@@ -5,7 +5,7 @@ import server/backend { Now, User }
 import /share/diagnosis { Stretch }
 import ./model/evidence
 import ./model/evidence { Stage }
-import ./model/fault { Fault, Severity }
+import ./model/fault { Fault, Repair, Severity }
 import ./model/signal_path { Component, position_of }
 import ./state { State, Viewer }
 
@@ -28,9 +28,9 @@ pub data BoardRow {
   handoffs: Int,
   path_length: Int,
 
-  // These are the suspects, or a closed fault's cause.
-  blamed: Stretch,
-  blamed_names: Text,
+  blamed: Stretch,       // the suspects, or a closed fault's cause
+  repaired: List<Size>,  // where on its path a fixed fault was repaired
+  blamed_names: Text,    // of either
 }
 
 pub BoardRow is fields.Fields
@@ -98,6 +98,7 @@ fn board_row(db: State, viewer: Viewer, number: Int, now: Moment) -> BoardRow {
   fault = db.fault(viewer, number)
   components = db.components(viewer, fault)
   blamed = blamed_stretch(fault, components)
+  repairs = if fault.is_fixed() { fault.repairs[..] } else { fault.repairs[..0] }
   BoardRow {
     number,
     title: fault.report.title,
@@ -110,7 +111,12 @@ fn board_row(db: State, viewer: Viewer, number: Int, now: Moment) -> BoardRow {
     handoffs: fault.handoffs.size,
     path_length: components.size,
     blamed,
-    blamed_names: names_in(blamed, components),
+    repaired: repairs.filter_map(repair => position_of(components, repair.component)),
+    blamed_names: if fault.is_fixed() {
+      names_repaired(repairs, components)
+    } else {
+      names_in(blamed, components)
+    },
   }
 }
 
@@ -129,4 +135,14 @@ fn names_in(stretch: Stretch, components: [Component]) -> Text {
     1 => components[stretch.start].name
     else => "{components[stretch.start].name} to {components[stretch.end - 1].name}"
   }
+}
+
+// Names each component once, even if it was renamed between two repairs, or has been removed.
+fn names_repaired(repairs: [Repair], components: [Component]) -> Text {
+  var names = Map.of(repairs, repair => (repair.component, repair.component_name))
+  for component in components {
+    if names.has(component.id) { names[component.id] = component.name }
+  }
+
+  names.values().join(", ")
 }

@@ -1,8 +1,12 @@
+import calls { Edit }
 import test_tabs { BrowserTab, css }
-import server/scenarios { becomes_true, wait }
+import server/scenarios { becomes_true, kill, start, wait }
 import ./account { signed_in }
-import ./lab { Lab }
+import ./fixed { lab_fixed_twice }
+import ./lab { Lab, usual_start }
 import ./main { play }
+import ./model/texts { Name }
+import ./paths { ComponentDetails }
 
 with scenarios
 
@@ -89,4 +93,67 @@ test "a new server tells the architect how to begin" with test_tabs {
     tab.click("1. Add the teams")
     expect tab.is_visible("Add a team")
   })
+}
+
+// ## Repairs
+
+test "the board shows and filters the faults that await a retest, and those that are fixed"
+    with test_tabs {
+  play(() => {
+    lab = usual_start()
+    lab.open(lab.bo, "Hum")
+    lab.repair(lab.tia, "Fronthaul")
+    tab = lab.bo.open_tab("/")
+    expect column(tab, 4) == ["Awaiting retest", "Unmeasured"]
+    expect column(tab, 3) == ["Fronthaul to Amplifier", "Scheduler to Amplifier"]
+    filter_by_stage(tab, "Awaiting retest")
+    expect titles(tab) == ["No carrier"]
+
+    lab.record(lab.tia, :good, "Amplifier")
+    lab.close_as_fixed(lab.tia)
+    lab.repair(lab.bo, "Scheduler", 2)
+    lab.close(lab.ada, "Encoder", 2)
+    kill()
+    start([])
+    tab.visit("/?queue=closed")
+    expect column(tab, 4) == ["Closed", "Fixed"] and column(tab, 3) == ["Encoder", "Fronthaul"]
+    filter_by_stage(tab, "Fixed")
+    expect titles(tab) == ["No carrier"]
+  })
+}
+
+fn filter_by_stage(tab: BrowserTab, stage: Str) {
+  tab.click("Filter by Stage")
+  tab.click(stage)
+}
+
+test "a fixed fault's row names and marks each component that was repaired" with test_tabs {
+  play(() => {
+    tab = lab_fixed_twice().bo.open_tab("/?queue=closed")
+    expect column(tab, 3) == ["Encoder, Mixer"]
+    expect [1, 2, 3, 4, 5].map(n => tab.count(css(".repaired:nth-child({n})"))) == [0, 1, 0, 1, 0]
+  })
+}
+
+test "it names one once, even if it was repaired twice, renamed or removed" {
+  is_removed = each(true, false)
+  play(() => {
+    lab = usual_start()
+    lab.repair(lab.tia, "Fronthaul")
+    lab.record(lab.tia, :bad, "Fronthaul")
+    rename_fronthaul(lab, "Fronthaul", "Fiber")
+    lab.repair(lab.tia, "Fronthaul")
+    rename_fronthaul(lab, "Fiber", "Link")
+    if is_removed { lab.remove("Fronthaul") }
+    lab.record(lab.tia, :good, "Amplifier")
+    lab.close_as_fixed(lab.tia)
+    expect lab.bo.send(Server.board.rows(:closed))[0].blamed_names
+      == if is_removed { "Fiber" } else { "Link" }
+  })
+}
+
+fn rename_fronthaul(lab: Lab, from: Name, to: Name) {
+  team = lab.id("Transport")
+  change = Edit.of(ComponentDetails { name: from, team }, ComponentDetails { name: to, team })
+  _ = lab.ada.send(Server.paths.change_component(lab.path, lab.id("Fronthaul"), change))
 }
