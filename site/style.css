@@ -55,8 +55,10 @@ p > .badge { margin-inline-end: .2rem; vertical-align: baseline }
 .last-first > section:last-of-type { order: -1 }
 .buttons:not(:has(button)) { display: none }
 .findings > li { align-items: start }
-.findings > li > div { display: grid; gap: .25rem }
+:is(.findings, .repairs) > li > div { display: grid; gap: .25rem }
 .set-aside .finding { filter: grayscale(1) }
 .set-aside :is(strong, p.typed) { color: var(--muted-foreground); text-decoration: line-through }
+.outdated .finding { opacity: .7; font-style: italic }
+.outdated p.typed { color: var(--muted-foreground) }
 .comment { gap: .5rem }
 .comment textarea { width: 100%; min-height: 3.5rem }

@@ -10,7 +10,7 @@ import ./model/changes
 import ./model/entry { Event }
 import ./model/evidence
 import ./model/evidence { Stage }
-import ./model/fault { Fault, Finding, Outdater, max_findings_each }
+import ./model/fault { Fault, Finding, Outdater, Repair, max_findings_each }
 import ./model/retest
 import ./model/retest { Retest }
 import ./model/signal_path { Component }
@@ -33,13 +33,23 @@ pub data ListedFinding {
   may_set_aside: Bool,
 }
 
+pub data ListedRepair {
+  component: Text,
+  component_name: Text,
+  description: Text,
+  author: Text,
+  at: Moment,
+}
+
 pub data Evidence {
   stage: Stage,
   components: List<ListedComponent>,
   readings: List<Reading>,
   suspects: Stretch,
   cause: Component?,
-  retest: Retest?,  // of the latest repair
+  repairs: List<ListedRepair>,  // oldest first
+  repairable: List<Component>,  // those whose repair the viewer may record
+  retest: Retest?,              // of the latest repair
   findings: List<ListedFinding> = [],
 }
 
@@ -59,6 +69,10 @@ export query of_fault(user: User, db: State, number: Int) -> Evidence {
     readings: evidence.readings(fault, components),
     suspects: evidence.stretch(fault, components),
     cause: fault.closure?.cause,
+    repairs: fault.repairs.map(repair => listed_repair(db, repair)),
+    repairable: evidence.suspects(fault, components).filter(
+      it => fault.is_open() and viewer.actor.repair_refusal(fault, components, it) is none
+    ),
     retest: retest.of_latest(fault, components),
   }
 
@@ -85,6 +99,11 @@ export query of_fault(user: User, db: State, number: Int) -> Evidence {
   }
 
   shown
+}
+
+fn listed_repair(db: State, repair: Repair) -> ListedRepair {
+  Repair { component, component_name, description, by, at, .. } = repair
+  ListedRepair { component, component_name, description, author: account.name_of(db, by), at }
 }
 
 fn in_words(db: State, fault: Fault, outdater: Outdater) -> Text {

@@ -1,5 +1,6 @@
 // Recording a repair, and the findings that it outdates.
-import server/scenarios
+import test_tabs { css }
+import server/scenarios { TestClient, wait }
 import ./findings
 import ./history
 import ./lab { Lab, usual_start }
@@ -74,5 +75,81 @@ test "a finding whose component has gone didn't stand, so a repair leaves it alo
     lab.reopen(lab.tia)
     lab.repair(lab.tia, "Fronthaul")
     expect lab.outdaters() == ["", "", by_tia]
+  })
+}
+
+// ## Through the page
+
+test "a repair is recorded, listed and drawn, and its outdated findings say why" with test_tabs {
+  play(() => {
+    lab = usual_start()
+    lab.record(lab.tia, :bad, "Mixer")
+    lab.set_aside(lab.tia, 3)
+    tab = lab.tia.open_tab("/faults/1")
+    expect not tab.is_visible("Repairs")
+    tab.click("Record a repair")
+    expect tab.is_visible("This will outdate 2 bad findings. Good findings stay.")
+    tab.type("What was done?", " ")
+    tab.click("Record the repair")
+    expect tab.is_visible("New repair") and lab.retest() is none
+
+    tab.type("What was done?", "Swapped the SFP.")
+    tab.click("Record the repair")
+    expect tab.is_visible("The latest repair is waiting for its retest.")
+    expect tab.texts(css(".chain .repaired strong")) == ["Fronthaul"]
+    expect tab.texts(css(".outdated .finding")) == ["Bad after Fronthaul", "Bad after Amplifier"]
+    expect tab.texts(css(".outdater")) == ["Outdated by {by_tia}.", "Outdated by {by_tia}."]
+    expect tab.texts(css(".set-aside .finding")) == ["Bad after Mixer"]
+    expect tab.count(css(".probe-bad, .offers button")) == 0
+      and not tab.is_visible("Record a repair")
+
+    wait(10m)
+    lab.remove("Fronthaul")
+    tab.reload()
+    expect tab.texts(css(".repairs :is(strong, p, small)"))
+      == ["Fronthaul", "Swapped the SFP.", "tia, 10 minutes ago"]
+    expect tab.has_text(css(".retest"), "No retest is awaited")
+    expect tab.is_visible("Hand to Radio")
+  })
+}
+
+fn offered(who: TestClient) -> List<Text> {
+  tab = who.open_tab("/faults/1")
+  if not tab.is_visible("Record a repair") { return [] }
+  tab.click("Record a repair")
+  tab.texts(css("option:not([value=''])"))
+}
+
+test "each person is offered just the repairs that they may record" with test_tabs {
+  play(() => {
+    lab = Lab()
+    lab.open(lab.bo)
+    lab.record(lab.bo, :bad, "Fronthaul")
+    expect offered(lab.bo) == ["Scheduler", "Encoder"] and offered(lab.tia).is_empty()
+    expect offered(lab.ada) == ["Scheduler", "Encoder", "Fronthaul"]
+    lab.close(lab.bo, none)
+    expect offered(lab.ada).is_empty()
+  })
+}
+
+test "the form picks no component out of several, and nobody outdates more than they were told"
+    with test_tabs {
+  play(() => {
+    lab = Lab()
+    lab.open(lab.bo)
+    tab = lab.bo.open_tab("/faults/1")
+    tab.click("Record a repair")
+    tab.type("What was done?", "Reflashed it.")
+    tab.click("Record the repair")
+    expect tab.is_visible("This will outdate 0 bad findings. Good findings stay.")
+
+    tab.type("Repaired component", lab.id("Encoder"))
+    lab.record(lab.ray, :bad, "Mixer")
+    wait(15s)
+    tab.click("Record the repair")
+    expect tab.has_text(css("dialog"), "has changed since")
+    expect tab.is_visible("This will outdate 1 bad finding. Good findings stay.")
+    tab.click("Record the repair")
+    expect tab.texts(css(".repairs strong")) == ["Encoder"]
   })
 }

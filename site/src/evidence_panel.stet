@@ -1,13 +1,17 @@
 // What the findings say: the drawing, a sentence about it, and what to do next.
+import calls { Seen }
 import icons { Icon }
+import ../../src/faults { Standing }
 import ../../src/findings { Evidence }
 import ../../src/paths { ListedComponent }
 import ./badges { StageBadge }
 import ./finding_dialog { FindingDialog, describe }
+import ./repair_panel { RepairDialog }
 import ./signal_chain { SignalChain }
 
-pub view EvidencePanel(number: Int, evidence: Evidence) {
+pub view EvidencePanel(number: Int, evidence: Evidence, seen: Seen<Standing>) {
   var probed: Text? = none  // the component that a finding is being written for
+  var is_repairing = false
 
   <section class="card stack" aria-label="Suspects">
     <header class="row">
@@ -17,6 +21,9 @@ pub view EvidencePanel(number: Int, evidence: Evidence) {
           <StageBadge stage={evidence.stage}/> " " <span class="advice">{advice(evidence)}</span>
         </p>
       </div>
+      if not evidence.repairable.is_empty() {
+        <button on.click={@is_repairing = true}><Icon name={icons.wrench}/>"Record a repair"</button>
+      }
       if evidence.stage is not :closed | :fixed {
         <button
           class="primary end"
@@ -35,6 +42,9 @@ pub view EvidencePanel(number: Int, evidence: Evidence) {
       first_choice={component}
       on.close={@probed = none}
     />
+  }
+  if @is_repairing {
+    <RepairDialog evidence={evidence} seen={seen} on.close={@is_repairing = false}/>
   }
 }
 

@@ -12,6 +12,7 @@ import ./evidence_panel { EvidencePanel }
 import ./findings_list { FindingsList }
 import ./layout { Shell }
 import ./ownership_panel { OwnershipPanel }
+import ./repair_panel { RepairPanel }
 import ./report_forms { ReportDialog }
 import ./timeline { Timeline }
 
@@ -33,11 +34,12 @@ view FaultScreen(number: Int) at "/faults/{number}" in Shell {
       }
     </p>
   }
-  <EvidencePanel number={number} evidence={@evidence}/>
+  <EvidencePanel number={number} evidence={@evidence} seen={@decision.seen}/>
   <div class="cards roomy">
     // While the findings conflict, they matter more than the handoffs.
     <div class="stack" class.last-first={@evidence.stage is :contradictory}>
       <OwnershipPanel custody={@custody} seen={@decision.seen}/>
+      <RepairPanel evidence={@evidence}/>
       <FindingsList evidence={@evidence} seen={@decision.seen}/>
     </div>
     <Timeline number={number} entries={@entries}/>

@@ -50,7 +50,7 @@ fn forecast(evidence: Evidence, component: Str, chosen: Signal?) -> Text {
     else return "That component is no longer on this path."
   readings = evidence.readings + [Reading { position, signal }]
   if diagnosis.is_contradictory(readings) {
-    return "With this, the findings contradict each other, so the fault goes to the architect. If it has been fixed, close it instead."
+    return "With this, the findings contradict each other, so the fault goes to the architect. If something has been mended, record that repair first."
   }
 
   left = diagnosis.suspects(evidence.components.size, readings)

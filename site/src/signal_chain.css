@@ -11,6 +11,7 @@
 li:has(.wire-disputed) + li:has(.wire-disputed) .block { border: 2px dashed var(--disputed); color: var(--foreground) }
 .cause .block { border: 2px solid var(--destructive); background: var(--destructive-soft); color: var(--foreground) }
 .cause .tag { background: var(--destructive) }
+.block .repair-tag { inset-block: auto -.6rem; background: var(--primary-text) }
 
 .wire { --tone: var(--input); position: relative; display: grid; place-items: center }
 .wire::before { content: ""; position: absolute; inset-inline: 0; border: 0 solid var(--tone); border-block-start-width: 3px }
@@ -32,6 +33,7 @@ li:has(.wire-disputed) + li:has(.wire-disputed) .block { border: 2px dashed var(
   .chain li { grid-template: auto 2.75rem / 1fr; max-width: none }
   .block { min-height: 0; max-width: none; padding-block: .5rem }
   .tag { justify-self: start; margin-inline-start: .75rem }
+  .repair-tag { justify-self: end; margin-inline-end: .75rem }
   .wire::before { inset: 0 auto; border-block-start-width: 0; border-inline-start-width: 3px }
   .probe { width: 2rem; height: 2rem }
 }

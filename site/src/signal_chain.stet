@@ -42,12 +42,14 @@ pub view SignalChain(evidence: Evidence, on.probe: Text) {
     for position, component in evidence.components {
       is_suspect = @is_open and evidence.suspects.has(position)
       is_cause = evidence.cause?.id == component.id
-      <li class.suspect={is_suspect} class.cause={is_cause}>
+      is_repaired = evidence.repairs.any(repair => repair.component == component.id)
+      <li class.suspect={is_suspect} class.cause={is_cause} class.repaired={is_repaired}>
         <div class="block">
           if is_suspect { <span class="tag">"Suspect"</span> }
           if is_cause { <span class="tag">"Cause"</span> }
           <strong>{component.details.name}</strong>
           <small>{component.team_name}</small>
+          if is_repaired { <span class="tag repair-tag">"Repaired"</span> }
         </div>
         <div class="wire wire-{inferred(evidence.readings, position).name}">
           <Probe

@@ -9,7 +9,7 @@
 .timeline .entry-commented .typed { color: var(--foreground) }
 .entry-found_good .marker { --tone: var(--success) }
 .entry-found_bad .marker { --tone: var(--destructive) }
-.entry-handed_off .marker { --tone: var(--primary-text) }
+.entry-handed_off .marker, .entry-repaired .marker { --tone: var(--primary-text) }
 .entry-ordered .marker { --tone: var(--disputed) }
 
 .attachment { display: grid; justify-items: start; gap: .25rem; width: fit-content; margin-block-start: .25rem; overflow-wrap: anywhere }
