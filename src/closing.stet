@@ -37,7 +37,9 @@ export mutation close(
   }
 
   claim if succeeds {
-    db.saved_fault(seen.value.number)?.closure is some(closure) and closure.cause?.id == cause and not closure.is_fixed
+    db.saved_fault(seen.value.number)?.closure is some(closure)
+      and closure.cause?.id == cause
+      and not closure.is_fixed
   }
 
   viewer = db.writer(tx)
@@ -69,7 +71,9 @@ export mutation close_as_fixed(edit db: State, edit tx: Tx, seen: Seen<Standing>
       and (roles.is_architect(old tx.role) or old db.saved_team_of(tx.user_id) == was.owner)
       and retest.shows_fixed(was, (old db).saved_components(was)))
 
-  claim if succeeds { db.saved_fault(seen.value.number)?.closure is some(closure) and closure.is_fixed }
+  claim if succeeds {
+    db.saved_fault(seen.value.number)?.closure is some(closure) and closure.is_fixed
+  }
 
   viewer = db.writer(tx)
   var fault = faults.as_seen(db, viewer, seen)

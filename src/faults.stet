@@ -47,6 +47,7 @@ pub data FaultHeading {
   opened_by: Text,
   opened_at: Moment,
   is_open: Bool,
+  is_fixed: Bool,
   may_edit: Bool,
   may_close: Bool,
   may_close_as_fixed: Bool,
@@ -68,6 +69,7 @@ export query heading(user: User, db: State, number: Int) -> FaultHeading {
     opened_by: account.name_of(db, fault.opened_by),
     opened_at: fault.opened_at,
     is_open: fault.is_open(),
+    is_fixed: fault.is_fixed(),
     may_edit: actor.may_edit_report(fault),
     may_close: fault.is_open() and (may_name_no_cause or not causes.is_empty()),
     may_close_as_fixed: fault.is_open() and actor.fixed_refusal(fault, components) is none,

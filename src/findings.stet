@@ -50,6 +50,8 @@ pub data Evidence {
   repairs: List<ListedRepair>,  // oldest first
   repairable: List<Component>,  // those whose repair the viewer may record
   retest: Retest?,              // of the latest repair
+  retest_at: Int?,              // the position to measure after, if that repair calls for one
+  shows_fixed: Bool,
   findings: List<ListedFinding> = [],
 }
 
@@ -70,10 +72,11 @@ export query of_fault(user: User, db: State, number: Int) -> Evidence {
     suspects: evidence.stretch(fault, components),
     cause: fault.closure?.cause,
     repairs: fault.repairs.map(repair => listed_repair(db, repair)),
-    repairable: evidence.suspects(fault, components).filter(
-      it => fault.is_open() and viewer.actor.repair_refusal(fault, components, it) is none
-    ),
+    repairable: evidence.suspects(fault, components)
+      .filter(it => fault.is_open() and viewer.actor.repair_refusal(fault, components, it) is none),
     retest: retest.of_latest(fault, components),
+    retest_at: retest.next_measurement(fault, components),
+    shows_fixed: retest.shows_fixed(fault, components),
   }
 
   for index, finding in fault.findings {

@@ -1,4 +1,5 @@
 // Closing a fault as fixed, and what happens if it comes back.
+import test_tabs { BrowserTab, css }
 import server/scenarios { TestClient }
 import ./findings
 import ./history
@@ -136,5 +137,92 @@ test "a fault that came back is fixed again by a fresh good signal at the end" {
     lab.record(lab.ray, :good, "Mixer")
     expect lab.close(lab.ray, none) fails e and e.message.contains("can only close it as fixed")
     lab.close_as_fixed(lab.ray)
+  })
+}
+
+// ## Through the page
+
+// Records a finding wherever the screen suggests.
+fn measure(tab: BrowserTab, look: Str) {
+  tab.click("Record a finding")
+  tab.click(look)
+  tab.click("Record")
+}
+
+fn advice(tab: BrowserTab) -> Text { tab.texts(css(".advice")).join("") }
+
+test "the screen leads a team from its repair to closing as fixed" with test_tabs {
+  play(() => {
+    lab = usual_start()
+    lab.repair(lab.tia, "Fronthaul")
+    tab = lab.tia.open_tab("/faults/1")
+    expect tab.is_visible("Awaiting retest") and tab.has_text(css(".no-closing"), "retested")
+    expect tab.texts(css(".suspect strong")) == ["Fronthaul", "Mixer", "Amplifier"]
+    expect advice(tab) == "Measure after Fronthaul next, to retest the repair."
+
+    measure(tab, "Looked good")
+    expect tab.is_visible("The latest repair passed its retest.")
+    expect advice(tab) == "Measure after Amplifier next, to see whether the fault is fixed."
+    expect tab.name_of(css(".suggested")) == "After Amplifier: not measured"
+    expect tab.has_text(css(".no-closing"), "only as fixed")
+      and not tab.is_visible("Close as fixed")
+
+    measure(tab, "Looked good")
+    expect advice(tab) == "Nothing is suspect, so its team can close it as fixed."
+    expect tab.count(css(".no-closing, .suggested")) == 0 and not tab.is_visible("Close the fault")
+    expect not lab.bo.open_tab("/faults/1").is_visible("Close as fixed")
+    tab.click("Close as fixed")
+    tab.type("Why?", "It has run clean all night.")
+    tab.click("Close it")
+    expect tab.is_visible("It was fixed") and tab.is_disabled("After Mixer: not measured")
+    expect not tab.is_visible("Record a finding") and not tab.is_visible("Close as fixed")
+
+    tab.click("Reopen")
+    expect tab.has_text(css("dialog"), "every finding that stands will be outdated")
+    tab.type("Why?", "It's back.")
+    tab.click("Reopen it")
+    expect tab.count(css(".outdated")) == 5 and tab.count(css(".suspect")) == 5
+    expect tab.texts(css(".outdater"))[0] == "Outdated by {by_reopening}."
+    expect tab.has_text(css(".retest"), "No retest is awaited")
+    expect advice(tab) == "Measure after Encoder next, to halve the suspects."
+  })
+}
+
+test "the suggestion goes back to halving the suspects once a bad finding stands" with test_tabs {
+  has_passed = each(true, false)
+  play(() => {
+    lab = Lab()
+    lab.open(lab.bo)
+    lab.repair(lab.bo, if has_passed { "Scheduler" } else { "Encoder" })
+    tab = lab.bo.open_tab("/faults/1")
+    expect tab.name_of(css(".suggested"))
+      .starts_with(if has_passed { "After Scheduler" } else { "After Encoder" })
+    if has_passed { lab.record(lab.ray, :bad, "Amplifier") }
+    measure(tab, if has_passed { "Looked good" } else { "Looked bad" })
+    expect (tab.texts(css(".retest"))[0], advice(tab))
+      == if has_passed {
+        (
+          "The latest repair passed its retest.",
+          "Measure after Fronthaul next, to halve the suspects.",
+        )
+      } else {
+        (
+          "The latest repair failed its retest.",
+          "Measure after Scheduler next, to halve the suspects.",
+        )
+      }
+  })
+}
+
+test "a team isn't told to close a repaired fault on a signal from before the repair"
+    with test_tabs {
+  play(() => {
+    lab = usual_start()
+    lab.repair(lab.tia, "Fronthaul")
+    lab.move("Encoder", before: none)
+    lab.remove("Fronthaul")
+    tab = lab.tia.open_tab("/faults/1")
+    expect tab.is_visible("All clear")
+    expect advice(tab) == "Measure after Encoder next, to see whether the fault is fixed."
   })
 }

@@ -37,7 +37,18 @@ pub view CloseDialog(heading: FaultHeading, seen: Seen<Standing>, on.close) {
   </FormDialog>
 }
 
-pub view ReopenDialog(seen: Seen<Standing>, on.close) {
+pub view FixedDialog(seen: Seen<Standing>, on.close) {
+  <ReasonDialog
+    title="Close this fault as fixed"
+    action="Close it"
+    on.decide={await Server.closing.close_as_fixed(seen, value)}
+    on.close={on.close()}
+  >
+    <p class="muted">"Its repairs stay on the record, and no cause is named."</p>
+  </ReasonDialog>
+}
+
+pub view ReopenDialog(is_fixed: Bool, seen: Seen<Standing>, on.close) {
   <ReasonDialog
     title="Reopen this fault"
     action="Reopen it"
@@ -45,7 +56,12 @@ pub view ReopenDialog(seen: Seen<Standing>, on.close) {
     on.close={on.close()}
   >
     <p class="muted">
-      "It stays with the team that last had it. Its findings still count, unless their component has since been removed."
+      "It stays with the team that last had it. "
+      if is_fixed {
+        "It was closed as fixed, so every finding that stands will be outdated, and the search starts over."
+      } else {
+        "Its findings still count, unless their component has since been removed."
+      }
     </p>
   </ReasonDialog>
 }

@@ -7,7 +7,7 @@ import ../../src/paths { ListedComponent }
 import ./badges { StageBadge }
 import ./finding_dialog { FindingDialog, describe }
 import ./repair_panel { RepairDialog }
-import ./signal_chain { SignalChain }
+import ./signal_chain { SignalChain, suggested_position }
 
 pub view EvidencePanel(number: Int, evidence: Evidence, seen: Seen<Standing>) {
   var probed: Text? = none  // the component that a finding is being written for
@@ -49,7 +49,7 @@ pub view EvidencePanel(number: Int, evidence: Evidence, seen: Seen<Standing>) {
 }
 
 fn suggestion(evidence: Evidence) -> ListedComponent? {
-  evidence.components.get(try evidence.suspects.midpoint())
+  evidence.components.get(try suggested_position(evidence))
 }
 
 fn verdict(evidence: Evidence) -> Text {
@@ -70,13 +70,27 @@ fn verdict(evidence: Evidence) -> Text {
 
 fn advice(evidence: Evidence) -> Text {
   if evidence.stage is :closed | :fixed { return "This is the path as it was then." }
-  if suggestion(evidence) is some(component) {
-    return "Measure after {component.details.name} next, to halve the suspects."
+  if evidence.shows_fixed { return "Nothing is suspect, so its team can close it as fixed." }
+  if evidence.stage is :contradictory {
+    dispute = "A bad signal can't turn good again. It's on the architect's desk."
+    return if measuring(evidence) is some(next) { "{dispute} {next}" } else { dispute }
   }
 
-  match evidence.stage {
+  measuring(evidence) else match evidence.stage {
     :all_clear => "Nothing is suspect. Close the fault, or set aside a finding that's wrong."
-    :contradictory => "A bad signal can't turn good again. It's on the architect's desk."
     else => "It's for that component's team to fix."
   }
+}
+
+fn measuring(evidence: Evidence) -> Text? {
+  component = try suggestion(evidence)
+  aim = if evidence.retest == :waiting {
+    "retest the repair"
+  } else if evidence.retest_at is not none {
+    "see whether the fault is fixed"
+  } else {
+    "halve the suspects"
+  }
+
+  "Measure after {component.details.name} next, to {aim}."
 }

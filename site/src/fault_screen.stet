@@ -7,7 +7,7 @@ import ../../src/findings
 import ../../src/handoffs
 import ../../src/history
 import ./badges { SeverityBadge }
-import ./closing_dialogs { CloseDialog, ReopenDialog }
+import ./closing_dialogs { CloseDialog, FixedDialog, ReopenDialog }
 import ./evidence_panel { EvidencePanel }
 import ./findings_list { FindingsList }
 import ./layout { Shell }
@@ -25,10 +25,14 @@ view FaultScreen(number: Int) at "/faults/{number}" in Shell {
 
   <title>"F-{number} {@heading.report.title}"</title>
   <Heading heading={@heading} seen={@decision.seen}/>
-  if @heading.is_open and @custody.may_hand_off and not @heading.may_close {
+  if @heading.is_open and @custody.may_hand_off and not @heading.may_close and not @heading.may_close_as_fixed {
     <p class="alert no-closing">
       if @evidence.stage is :contradictory {
         "You can't close this fault while its findings conflict. Ask the architect, or hand it on once they've ruled."
+      } else if @evidence.stage is :awaiting_retest {
+        "You can't close this fault or hand it on until its repair has been retested. If you're stuck, ask the architect."
+      } else if not @evidence.repairs.is_empty() {
+        "You can close this fault only as fixed, once no bad finding stands and the signal has been good after the last component since the latest repair. If you're stuck, ask the architect."
       } else {
         "You can't close this fault, since your team owns no suspect. Hand it on, or ask the architect."
       }
@@ -46,7 +50,7 @@ view FaultScreen(number: Int) at "/faults/{number}" in Shell {
   </div>
 }
 
-type Form = report | close | reopen
+type Form = report | close | close_as_fixed | reopen
 
 view Heading(heading: FaultHeading, seen: Seen<Standing>) {
   live report = heading.report
@@ -72,6 +76,9 @@ view Heading(heading: FaultHeading, seen: Seen<Standing>) {
           <Icon name={icons.check_check}/>"Close the fault"
         </button>
       }
+      if heading.may_close_as_fixed {
+        <button on.click={@open_form = :close_as_fixed}><Icon name={icons.badge_check}/>"Close as fixed"</button>
+      }
       if not heading.is_open {
         <button on.click={@open_form = :reopen}><Icon name={icons.rotate_ccw}/>"Reopen"</button>
       }
@@ -82,7 +89,8 @@ view Heading(heading: FaultHeading, seen: Seen<Standing>) {
     match shown {
       :report => <ReportDialog heading={heading} on.close={@open_form = none}/>
       :close => <CloseDialog heading={heading} seen={seen} on.close={@open_form = none}/>
-      :reopen => <ReopenDialog seen={seen} on.close={@open_form = none}/>
+      :close_as_fixed => <FixedDialog seen={seen} on.close={@open_form = none}/>
+      :reopen => <ReopenDialog is_fixed={heading.is_fixed} seen={seen} on.close={@open_form = none}/>
     }
   }
 }

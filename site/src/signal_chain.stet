@@ -35,6 +35,10 @@ fn inferred(readings: [Reading], position: Size) -> Look {
   )
 }
 
+pub fn suggested_position(evidence: Evidence) -> Int? {
+  if evidence.retest_at is some(position) { position } else { evidence.suspects.midpoint() }
+}
+
 pub view SignalChain(evidence: Evidence, on.probe: Text) {
   live is_open = evidence.stage is not :closed | :fixed
 
@@ -56,7 +60,7 @@ pub view SignalChain(evidence: Evidence, on.probe: Text) {
             component={component}
             look={measured(evidence.readings, position)}
             disabled={not @is_open}
-            is_suggested={@is_open and evidence.suspects.midpoint() == position}
+            is_suggested={@is_open and suggested_position(evidence) == position}
             on.click={on.probe(component.id)}
           />
         </div>

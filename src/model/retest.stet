@@ -64,8 +64,24 @@ pub fn shows_fixed(fault: Fault, components: [Component]) -> Bool {
   }
 
   repair = fault.repairs.last() else return false
-  evidence.readings(fault, components).all(it => it.signal is :good)
+  is_all_good(fault, components)
     and readings_since(fault, components, repair).any(it => it.position == components.size - 1)
+}
+
+// The component that a repair calls for measuring after, in place of the middle suspect.
+pub fn next_measurement(fault: Fault, components: [Component]) -> Int? {
+  repair = try fault.repairs.last()
+  outcome = of_latest(fault, components)
+  if outcome == :waiting { return position_of(components, repair.component) }
+  if not is_all_good(fault, components) or shows_fixed(fault, components) { return none }
+
+  // After a change to the path, a signal from before the repair may be all that clears the rest.
+  is_all_clear = evidence.stretch(fault, components).size() == 0
+  if outcome == :passed or is_all_clear { components.size - 1 } else { none }
+}
+
+fn is_all_good(fault: Fault, components: [Component]) -> Bool {
+  evidence.readings(fault, components).all(it => it.signal is :good)
 }
 
 fn readings_since(fault: Fault, components: [Component], repair: Repair) -> List<Reading> {
@@ -74,7 +90,7 @@ fn readings_since(fault: Fault, components: [Component], repair: Repair) -> List
 }
 
 // ## A retest, as NOTES.md defines it
-// These judge the functions above, so they mustn't call those or their helper.
+// These judge the functions above, so they mustn't call those or their helpers.
 
 spec fn is_settled(fault: Fault, components: [Component], repaired: Int) -> Bool {
   is_found_since(fault, components, :good, repaired, components.size - 1)
