@@ -29,6 +29,8 @@ type Step =
   | ask(Person)
   | decline
   | close(Person, cause: Place?)
+  | repair(Person, Place)
+  | close_as_fixed(Person)
   | reopen(Person)
   | move(Place, to: Place)
   | give(Place, TeamIndex)
@@ -42,10 +44,17 @@ const team_names: List<Text> = ["Baseband", "Transport", "Radio"]
 // No name is used twice, even after its part has been removed.
 type Part { name: Text, team: TeamIndex }
 
-type Measurement { after: Text, is_good: Bool, is_struck: Bool = false, has_traveled: Bool = false }
+type Measurement {
+  after: Text,
+  is_good: Bool,
+  is_struck: Bool = false,
+  has_traveled: Bool = false,
+  is_outdated: Bool = false,
+  follows_latest_repair: Bool = false,
+}
 
 // What was known when a team last let the fault go.
-type Parting { measured: Size, suspects: List<Text> }
+type Parting { measured: Size, outdated: List<Bool>, suspects: List<Text> }
 
 type Model {
   path: List<Part> = [
@@ -61,6 +70,9 @@ type Model {
   partings: Map<Int, Parting> = Map(),
   wants_order: Bool = false,
   closed_with: List<Part>? = none,
+  repaired: List<Text> = [],
+  on_trial: Text? = none,  // the latest part to be repaired, unless the fault has come back since
+  is_fixed: Bool = false,
 }
 
 // ## What the rules say
@@ -73,13 +85,15 @@ fn Model.parts(self) -> List<Part> { @closed_with else @path }
 fn Model.place_of(self, name: Str) -> Size? { @parts().find_where(part => part.name == name) }
 
 fn Model.counts(self, measurement: Measurement) -> Bool {
-  not measurement.is_struck and @place_of(measurement.after) is not none
+  not measurement.is_struck
+    and not measurement.is_outdated
+    and @place_of(measurement.after) is not none
 }
 
 // Whether it would have come out the other way if the part at `broken` were the broken one.
 fn Model.rules_out(self, measurement: Measurement, broken: Int) -> Bool {
   place = @place_of(measurement.after) else return false
-  not measurement.is_struck and measurement.is_good != (place < broken)
+  @counts(measurement) and measurement.is_good != (place < broken)
 }
 
 fn Model.may_be_broken(self, place: Int) -> Bool {
@@ -93,13 +107,39 @@ fn Model.suspects(self) -> List<Part> {
 // No broken part would explain the measurements, and nor would there being none.
 fn Model.is_disputed(self) -> Bool { @suspects().is_empty() and not @may_be_broken(@parts().size) }
 
+// What the measurements since the latest repair say of it: true for a pass, and false for a
+// failure.
+fn Model.verdicts(self) -> List<Bool>? {
+  mended = try @place_of(try @on_trial)
+  @measurements.filter(it => it.follows_latest_repair and @counts(it)).filter_map(it => {
+    place = try @place_of(it.after)
+    if place == mended or it.is_good == (place > mended) { some(it.is_good) } else { none }
+  })
+}
+
+fn Model.is_waiting(self) -> Bool { @verdicts() is some(verdicts) and verdicts.is_empty() }
+
+fn Model.may_repair(self, person: Person, part: Part) -> Bool {
+  is_theirs = person == architect or (person == @owner and person == part.team)
+  @is_open() and is_theirs and @suspects().has(part) and not @is_waiting()
+}
+
+fn Model.may_close_as_fixed(self, person: Person) -> Bool {
+  standing = @measurements.filter(it => @counts(it))
+  @is_open()
+    and (person == architect or person == @owner)
+    and standing.all(it => it.is_good)
+    and standing.any(it => it.follows_latest_repair and it.after == @path.last()?.name)
+}
+
 fn Model.may_strike(self, person: Person, measurement: Measurement) -> Bool {
   is_still_theirs = person == measurer and not measurement.has_traveled and not @is_disputed()
-  @is_open() and (person == architect or is_still_theirs)
+  @is_open() and not measurement.is_outdated and (person == architect or is_still_theirs)
 }
 
 fn Model.may_close(self, person: Person, cause: Part?) -> Bool {
-  is_theirs = person == architect or (person == @owner and not @is_disputed())
+  is_theirs =
+    person == architect or (person == @owner and not @is_disputed() and @repaired.is_empty())
   is_fair = if cause is some(part) {
     @suspects().has(part) and (person == architect or person == part.team)
   } else {
@@ -110,9 +150,16 @@ fn Model.may_close(self, person: Person, cause: Part?) -> Bool {
 }
 
 fn Model.points_to(self, team: Int) -> Bool {
-  if team == @owner or not @suspects().any(part => part.team == team) { return false }
+  if team == @owner or @is_waiting() or not @suspects().any(part => part.team == team) {
+    return false
+  }
+
   parting = @partings.get(team) else return true
-  known = @measurements[..parting.measured]
+  var known = List<Measurement>()
+  for i, earlier in @measurements[..parting.measured] {
+    if not parting.outdated[i] { known.push(Measurement { ..earlier, is_outdated: false }) }
+  }
+
   places = parting.suspects.filter_map(name => @place_of(name))
   untested = List
     .filled_by(@parts().size, place => place)
@@ -166,9 +213,15 @@ fn Model.take_step(edit self, edit lab: Lab, step: Step) {
       if attempt(@wants_order, () => lab.ada.send(declining)) { @wants_order = false }
     }
     :close(person, cause) => @close(lab, person, cause.map(place => @path[place % @path.size]))
-    :reopen(person) => {
-      if attempt(not @is_open(), () => lab.reopen(client(lab, person))) { @closed_with = none }
+    :repair(person, place) => @repair(lab, person, copy @path[place % @path.size])
+    :close_as_fixed(person) => {
+      if attempt(@may_close_as_fixed(person), () => lab.close_as_fixed(client(lab, person))) {
+        @closed_with = @path
+        @is_fixed = true
+        @wants_order = false
+      }
     }
+    :reopen(person) => @reopen(lab, person)
     :move(from, to) => @move_part(lab, from % @path.size, to % @path.size)
     :give(place, team) => @give_part(lab, place % @path.size, team)
     :add(team) => @add_part(edit lab, team)
@@ -179,7 +232,11 @@ fn Model.take_step(edit self, edit lab: Lab, step: Step) {
 fn Model.measure(edit self, lab: Lab, place: Int, is_good: Bool) {
   (after, engineer) = (@path[place].name, client(lab, measurer))
   if attempt(@is_open(), () => lab.record(engineer, if is_good { :good } else { :bad }, after)) {
-    @measurements.push(Measurement { after, is_good })
+    @measurements.push(Measurement {
+      after,
+      is_good,
+      follows_latest_repair: not @repaired.is_empty(),
+    })
   }
 }
 
@@ -195,7 +252,12 @@ fn Model.strike(edit self, lab: Lab, person: Person, back: Place) {
 
 fn Model.pass_to(edit self, team: TeamIndex) {
   suspects = @suspects().map(part => part.name)
-  @partings[@owner] = Parting { measured: @measurements.size, suspects }
+  @partings[@owner] = Parting {
+    measured: @measurements.size,
+    outdated: @measurements.map(it => it.is_outdated),
+    suspects,
+  }
+
   for edit measurement in @measurements { measurement.has_traveled = true }
   @owner = team
   @wants_order = false
@@ -206,6 +268,37 @@ fn Model.close(edit self, lab: Lab, person: Person, cause: Part?) {
     @closed_with = @path
     @wants_order = false
   }
+}
+
+fn Model.repair(edit self, lab: Lab, person: Person, part: Part) {
+  if not attempt(@may_repair(person, part), () => lab.repair(client(lab, person), part.name)) {
+    return
+  }
+
+  for i in 0..@measurements.size {
+    if @counts(@measurements[i]) and not @measurements[i].is_good {
+      @measurements[i].is_outdated = true
+    }
+
+    @measurements[i].follows_latest_repair = false
+  }
+
+  @repaired.push(part.name)
+  @on_trial = part.name
+}
+
+fn Model.reopen(edit self, lab: Lab, person: Person) {
+  if not attempt(not @is_open(), () => lab.reopen(client(lab, person))) { return }
+  if @is_fixed {
+    for i in 0..@measurements.size {
+      if @counts(@measurements[i]) { @measurements[i].is_outdated = true }
+    }
+
+    @on_trial = none
+  }
+
+  @closed_with = none
+  @is_fixed = false
 }
 
 fn Model.move_part(edit self, lab: Lab, from: Int, to: Int) {
@@ -228,7 +321,7 @@ fn Model.add_part(edit self, edit lab: Lab, team: TeamIndex) {
 
 fn Model.remove_part(edit self, lab: Lab, place: Int) {
   name = @path[place].name
-  is_measured = @is_open() and @measurements.any(it => it.after == name and not it.is_struck)
+  is_measured = @is_open() and @measurements.any(it => it.after == name and @counts(it))
   if attempt(@path.size > 1 and not is_measured, () => lab.remove(name)) { _ = @path.remove(place) }
 }
 
@@ -236,15 +329,33 @@ fn Model.expect_same(self, lab: Lab) {
   expect lab.suspects() == @suspects().map(part => part.name)
 
   for person in [architect, measurer] {
-    listed = client(lab, person).send(Server.findings.of_fault(1)).findings
-    expect listed.map(it => (it.set_aside is none, it.may_set_aside))
-      == @measurements.map(it => (@counts(it), @counts(it) and @may_strike(person, it)))
+    shown = client(lab, person).send(Server.findings.of_fault(1))
+    expect shown.findings.map(
+      it => (it.set_aside is none, it.outdated_by is not none, it.may_set_aside)
+    )
+      == @measurements.map(
+        it => (
+          @counts(it) or it.is_outdated,
+          it.is_outdated,
+          @counts(it) and @may_strike(person, it),
+        )
+      )
+    expect shown.repairable.map(it => it.name)
+      == @parts().filter(part => @may_repair(person, part)).map(part => part.name)
+    expect shown.repairs.map(it => it.component_name) == @repaired
+    expect (shown.retest == :waiting) == @is_waiting()
+    expect (shown.retest == :failed) == (@verdicts() is some(verdicts) and verdicts.has(false))
+    expect (shown.retest is some(:waiting | :passed | :failed)) == (@verdicts() is not none)
+    expect (shown.stage is :awaiting_retest)
+      == (@is_open() and @is_waiting() and not @is_disputed())
+    expect (shown.stage is :fixed) == @is_fixed
   }
 
   for person in [architect, Int(@owner)] {
     heading = client(lab, person).send(Server.faults.heading(1))
     causes = @parts().filter(part => @may_close(person, part)).map(part => part.name)
     expect heading.may_close == (@may_close(person, none) or not causes.is_empty())
+    expect heading.may_close_as_fixed == @may_close_as_fixed(person)
     if @is_open() {
       expect heading.may_name_no_cause == @may_close(person, none)
       expect heading.causes.map(it => it.name) == causes
@@ -361,6 +472,36 @@ test "and on one where the path keeps changing, and the fault is closed and reop
       11..=14 => if place % model.path.size < broken { :good(place) } else { :bad(place) }
       15 | 16 => :strike(person, 0)
       17 => :order(team)
+      else => :hand_off(team)
+    }
+  })
+}
+
+// Several parts are broken, a repair of one may not work, and a fixed fault comes back.
+test "and on one where parts are repaired and retested" with scenarios {
+  set_time_limit(5m)
+  var rng = random.new(each(0..16))
+  var broken = List.filled_by(2, _ => rng.below(5))
+  compare(60, (model, _) => {
+    (place, team, person) = (rng.below(model.path.size), rng.below(3), rng.below(4))
+    if model.is_fixed { broken.push(rng.below(4)) }
+    if not model.is_open() { return :reopen(person) }
+    suspect = model.path.find_last_where(part => model.suspects().has(part)) else place
+    match rng.below(24) {
+      0..=8 => if broken.all(it => place < it) { :good(place) } else { :bad(place) }
+      9..=12 => {
+        mender = if person < 2 { model.owner } else { person }
+        if model.may_repair(mender, model.path[suspect]) and rng.below(4) > 0 {
+          broken.retain(it => it != suspect)
+        }
+
+        :repair(mender, suspect)
+      }
+      13 | 14 => :close_as_fixed(if person < 2 { model.owner } else { person })
+      15 => :close(person, if team == 0 { none } else { some(suspect) })
+      16 => :strike(person, team)
+      17 => :order(team)
+      18 => if person == 0 { :remove(place) } else { :move(place, rng.below(5)) }
       else => :hand_off(team)
     }
   })
