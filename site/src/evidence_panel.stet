@@ -22,7 +22,9 @@ pub view EvidencePanel(number: Int, evidence: Evidence, seen: Seen<Standing>) {
         </p>
       </div>
       if not evidence.repairable.is_empty() {
-        <button on.click={@is_repairing = true}><Icon name={icons.wrench}/>"Record a repair"</button>
+        <button on.click={@is_repairing = true}>
+          <Icon name={icons.wrench}/>"Record a repair"
+        </button>
       }
       if evidence.stage is not :closed | :fixed {
         <button
@@ -70,7 +72,10 @@ fn verdict(evidence: Evidence) -> Text {
 
 fn advice(evidence: Evidence) -> Text {
   if evidence.stage is :closed | :fixed { return "This is the path as it was then." }
-  if evidence.shows_fixed { return "Nothing is suspect, so its team can close it as fixed." }
+  if evidence.shows_fixed {
+    return "Nothing is suspect, so its team can close it as fixed."
+  }
+
   if evidence.stage is :contradictory {
     dispute = "A bad signal can't turn good again. It's on the architect's desk."
     return if measuring(evidence) is some(next) { "{dispute} {next}" } else { dispute }

@@ -25,7 +25,10 @@ view FaultScreen(number: Int) at "/faults/{number}" in Shell {
 
   <title>"F-{number} {@heading.report.title}"</title>
   <Heading heading={@heading} seen={@decision.seen}/>
-  if @heading.is_open and @custody.may_hand_off and not @heading.may_close and not @heading.may_close_as_fixed {
+  if @heading.is_open
+      and @custody.may_hand_off
+      and not @heading.may_close
+      and not @heading.may_close_as_fixed {
     <p class="alert no-closing">
       if @evidence.stage is :contradictory {
         "You can't close this fault while its findings conflict. Ask the architect, or hand it on once they've ruled."
@@ -77,7 +80,9 @@ view Heading(heading: FaultHeading, seen: Seen<Standing>) {
         </button>
       }
       if heading.may_close_as_fixed {
-        <button on.click={@open_form = :close_as_fixed}><Icon name={icons.badge_check}/>"Close as fixed"</button>
+        <button on.click={@open_form = :close_as_fixed}>
+          <Icon name={icons.badge_check}/>"Close as fixed"
+        </button>
       }
       if not heading.is_open {
         <button on.click={@open_form = :reopen}><Icon name={icons.rotate_ccw}/>"Reopen"</button>
@@ -90,7 +95,11 @@ view Heading(heading: FaultHeading, seen: Seen<Standing>) {
       :report => <ReportDialog heading={heading} on.close={@open_form = none}/>
       :close => <CloseDialog heading={heading} seen={seen} on.close={@open_form = none}/>
       :close_as_fixed => <FixedDialog seen={seen} on.close={@open_form = none}/>
-      :reopen => <ReopenDialog is_fixed={heading.is_fixed} seen={seen} on.close={@open_form = none}/>
+      :reopen => <ReopenDialog
+        is_fixed={heading.is_fixed}
+        seen={seen}
+        on.close={@open_form = none}
+      />
     }
   }
 }

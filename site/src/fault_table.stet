@@ -8,7 +8,10 @@ pub view FaultTable(queue: Queue, rows: List<BoardRow>) {
   live columns = [
     data_table.column("title", "Fault", cell_class: "wrap", also_shows: ["reference"]),
     data_table.column("severity", "Severity", filter: true),
-    data_table.column("blamed_names", if queue is :closed { "Cause or repairs" } else { "Suspects" }),
+    data_table.column(
+      "blamed_names",
+      if queue is :closed { "Cause or repairs" } else { "Suspects" },
+    ),
     data_table.column("stage", "Stage", filter: true),
     data_table.column("owner", "Owner", filter: true),
     data_table.column("held_for", "Held for", numeric: true, searchable: false),
@@ -54,7 +57,9 @@ view StageCell(row: BoardRow) {
 view Strip(row: BoardRow) {
   <div class="two-lines">
     <div class="strip strip-{row.stage.name}" aria-hidden="true">
-      for position in 0..row.path_length { <i class.blamed={row.blamed.has(position)} class.repaired={row.repaired.has(position)}></i> }
+      for position in 0..row.path_length {
+        <i class.blamed={row.blamed.has(position)} class.repaired={row.repaired.has(position)}></i>
+      }
     </div>
     <small class="muted">{row.blamed_names}</small>
   </div>

@@ -39,7 +39,11 @@ fn in_words(finding: ListedFinding) -> Text {
 view FindingRow(finding: ListedFinding, on.doubt) {
   live is_good = finding.signal is :good
 
-  <li class.set-aside={finding.set_aside is not none} class.outdated={finding.outdated_by is not none} class.in-conflict={finding.is_contradicted}>
+  <li
+    class.set-aside={finding.set_aside is not none}
+    class.outdated={finding.outdated_by is not none}
+    class.in-conflict={finding.is_contradicted}
+  >
     <div>
       <p class="finding">
         <span class="badge" class.success={@is_good} class.danger={not @is_good}>
@@ -50,7 +54,9 @@ view FindingRow(finding: ListedFinding, on.doubt) {
       if not finding.note.is_blank() { <p class="typed">{finding.note}</p> }
       <small>"{finding.author}, " <RelativeTime at={finding.at} is_past={true}/></small>
       if finding.set_aside is some(reason) { <small class="typed">"Set aside: {reason}"</small> }
-      if finding.outdated_by is some(cause) { <small class="outdater">"Outdated by {cause}."</small> }
+      if finding.outdated_by is some(cause) {
+        <small class="outdater">"Outdated by {cause}."</small>
+      }
     </div>
     if finding.outdated_by is not none { <span class="badge">"Outdated"</span> }
     if finding.is_contradicted { <span class="badge disputed">"In conflict"</span> }

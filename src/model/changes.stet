@@ -116,12 +116,15 @@ pub fn outdates_exactly(was: Fault, now: Fault, components: [Component]) -> Bool
   true
 }
 
-// A repair outdates the bad findings that stood, and a fixed fault's reopening all that stood. Every
-// other finding stays as it was.
+// A repair outdates the bad findings that stood, and a fixed fault's reopening all that stood.
+// Every other finding stays as it was.
 fn outdating_due(was: Fault, now: Fault, components: [Component], index: Size) -> Outdating? {
   finding = try was.findings.get(index)
   if evidence.reading_of(finding, components) is none { return finding.outdated }
-  if comes_back(was, now) { return Outdating { by: :reopening, handoff_count: was.handoffs.size } }
+  if comes_back(was, now) {
+    return Outdating { by: :reopening, handoff_count: was.handoffs.size }
+  }
+
   if now.repairs.size > was.repairs.size and finding.signal is :bad {
     return Outdating { by: :repair(was.repairs.size), handoff_count: was.handoffs.size }
   }
@@ -167,9 +170,17 @@ pub fn buries_nothing(was: Fault, now: Fault, components: [Component], actor: Ac
 }
 
 // `closes_fairly` says who may close a fault as fixed, as for any closing that names no cause.
-pub fn closes_repaired_fairly(was: Fault, now: Fault, components: [Component], actor: Actor) -> Bool {
+pub fn closes_repaired_fairly(
+  was: Fault,
+  now: Fault,
+  components: [Component],
+  actor: Actor,
+) -> Bool {
   (none, some(closure)) = (was.closure, now.closure) else return true
-  if closure.is_fixed { return closure.cause is none and retest.shows_fixed(was, components) }
+  if closure.is_fixed {
+    return closure.cause is none and retest.shows_fixed(was, components)
+  }
+
   was.repairs.is_empty() or actor.is_architect
 }
 

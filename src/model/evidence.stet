@@ -10,8 +10,8 @@ import ./signal_path { Component, position_of }
 pub fn reading_of(finding: Finding, components: [Component]) -> Reading? {
   claim (result is not none)
     == (finding.set_aside is none
-    and finding.outdated is none
-    and any c in components { c.id == finding.component })
+      and finding.outdated is none
+      and any c in components { c.id == finding.component })
   claim if result is some(reading) {
     reading.signal == finding.signal and components.get(reading.position)?.id == finding.component
   }
@@ -34,14 +34,14 @@ pub fn stretch(fault: Fault, components: [Component]) -> Stretch {
   claim every position: Int {
     result.has(position)
       == (0 <= position < components.size and every finding in fault.findings {
-      if reading_of(finding, components) is some(reading) {
-        if finding.signal is :good {
-          position > reading.position
-        } else {
-          position <= reading.position
+        if reading_of(finding, components) is some(reading) {
+          if finding.signal is :good {
+            position > reading.position
+          } else {
+            position <= reading.position
+          }
         }
-      }
-    })
+      })
   }
 
   diagnosis.suspects(components.size, readings(fault, components))
@@ -73,7 +73,7 @@ pub fn is_contradictory(fault: Fault, components: [Component]) -> Bool {
 }
 
 // How far the search for the cause has come.
-pub table Stage | title: Str {
+pub table Stage   | title: Str {
   contradictory   | "Contradictory"
   unmeasured      | "Unmeasured"
   narrowing       | "Narrowing"

@@ -51,7 +51,12 @@ pub data Handoff {
 }
 
 // `components` is the path as it was, so that later changes to it don't rewrite the past.
-pub data Closure { cause: Component?, components: List<Component>, at: Moment, is_fixed: Bool = false }
+pub data Closure {
+  cause: Component?,
+  components: List<Component>,
+  at: Moment,
+  is_fixed: Bool = false,
+}
 
 // `path` is a signal path's id, and `owner` is a team's. There's no way to write a fault that has
 // no owner, or two.
@@ -66,8 +71,8 @@ pub data Fault {
   handoffs: List<Handoff> = [],  // oldest first
   request: Reason? = none,  // why its team wants the architect's order
   closure: Closure? = none,
-  revision: Int = 0,           // goes up with each change
-  repairs: List<Repair> = [],  // oldest first
+  revision: Int = 0,               // goes up with each change
+  repairs: List<Repair> = [],      // oldest first
   is_retest_waived: Bool = false,  // from a fixed fault's reopening until its next repair
 }
 

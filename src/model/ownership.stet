@@ -6,7 +6,12 @@ import ./fault { Fault, Finding, Handoff }
 import ./retest
 import ./signal_path { Component, position_of }
 
-pub type Obstacle = already_theirs | contradictory | awaits_retest | owns_no_suspect | no_new_evidence
+pub type Obstacle =
+  | already_theirs
+  | contradictory
+  | awaits_retest
+  | owns_no_suspect
+  | no_new_evidence
 
 // Why a fault's own team can't hand it to `team`, or none if they can.
 pub fn obstacle(fault: Fault, components: [Component], team: Str) -> Obstacle? {
@@ -15,7 +20,10 @@ pub fn obstacle(fault: Fault, components: [Component], team: Str) -> Obstacle? {
   }
 
   claim (result is none)
-    == (team != fault.owner and not retest.is_awaited(fault, components) and owns_a_suspect and may_return(fault, components, team))
+    == (team != fault.owner
+      and not retest.is_awaited(fault, components)
+      and owns_a_suspect
+      and may_return(fault, components, team))
 
   if team == fault.owner { return :already_theirs }
   if evidence.is_contradictory(fault, components) { return :contradictory }
@@ -61,7 +69,9 @@ fn is_ignored(finding: Finding, last: Int) -> Bool {
 
 fn repeats(finding: Finding, known: [Finding], last: Int) -> Bool {
   known.any(
-    earlier => earlier.component == finding.component and earlier.signal == finding.signal and not is_ignored(earlier, last)
+    earlier => earlier.component == finding.component
+      and earlier.signal == finding.signal
+      and not is_ignored(earlier, last)
   )
 }
 
@@ -70,12 +80,14 @@ fn repeats(finding: Finding, known: [Finding], last: Int) -> Bool {
 fn left_in_doubt(fault: Fault, components: [Component], handoff: Handoff, last: Int) -> Stretch {
   claim every position: Int {
     result.has(position)
-      == (0 <= position < components.size and not was_cleared(fault, components, handoff, last, position))
+      == (0 <= position < components.size
+        and not was_cleared(fault, components, handoff, last, position))
   }
 
   readings = known_at(fault, handoff).filter_map(it => {
     if is_ignored(it, last) { none } else { evidence.reading_if_not_outdated(it, components) }
   })
+
   diagnosis.suspects(components.size, readings)
 }
 
@@ -159,7 +171,13 @@ spec fn was_known(fault: Fault, left: Handoff, last: Int, finding: Finding) -> B
   }
 }
 
-spec fn was_cleared(fault: Fault, components: [Component], left: Handoff, last: Int, position: Int) -> Bool {
+spec fn was_cleared(
+  fault: Fault,
+  components: [Component],
+  left: Handoff,
+  last: Int,
+  position: Int,
+) -> Bool {
   any i, earlier in fault.findings {
     i < left.finding_count
       and was_current(earlier, last)
@@ -181,11 +199,13 @@ pub proof fn a_fault_does_not_bounce(fault: Fault, components: [Component], last
 
   require every later in last + 1..fault.handoffs.size { fault.handoffs[later].from != left.from }
   require every i in left.finding_count..fault.findings.size {
-    fault.findings[i].set_aside is not none or fault.findings[i].outdated is not none or any j in 0..left.finding_count {
-      fault.findings[j].component == fault.findings[i].component
-        and fault.findings[j].signal == fault.findings[i].signal
-        and was_current(fault.findings[j], last)
-    }
+    fault.findings[i].set_aside is not none
+      or fault.findings[i].outdated is not none
+      or any j in 0..left.finding_count {
+        fault.findings[j].component == fault.findings[i].component
+          and fault.findings[j].signal == fault.findings[i].signal
+          and was_current(fault.findings[j], last)
+      }
   }
 
   claim obstacle(fault, components, left.from) is not none
