@@ -28,9 +28,9 @@ pub data BoardRow {
   handoffs: Int,
   path_length: Int,
 
-  blamed: Stretch,       // the suspects, or a closed fault's cause
-  repaired: List<Size>,  // where on its path a fixed fault was repaired
-  blamed_names: Text,    // of either
+  blamed: Stretch,      // the suspects, or a closed fault's cause
+  repaired: List<Int>,  // where on its path a fixed fault was repaired
+  blamed_names: Text,   // of either
 }
 
 pub BoardRow is fields.Fields
