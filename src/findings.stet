@@ -72,8 +72,7 @@ export query of_fault(user: User, db: State, number: Int) -> Evidence {
     suspects: evidence.stretch(fault, components),
     cause: fault.closure?.cause,
     repairs: fault.repairs.map(repair => listed_repair(db, repair)),
-    repairable: evidence.suspects(fault, components)
-      .filter(it => fault.is_open() and viewer.actor.repair_refusal(fault, components, it) is none),
+    repairable: viewer.actor.repairable(fault, components),
     retest: retest.of_latest(fault, components),
     retest_at: retest.next_measurement(fault, components),
     shows_fixed: retest.shows_fixed(fault, components),

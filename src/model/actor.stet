@@ -52,22 +52,35 @@ pub fn Actor.repair_refusal(
   components: [Component],
   repaired: Component,
 ) -> Text? {
+  if @any_repair_refusal(fault, components) is some(refusal) { return refusal }
+  if not evidence.suspects(fault, components).has(repaired) {
+    return "The findings clear {repaired.name}."
+  }
+
+  if not @may_mend(repaired) {
+    return "{repaired.name} is another team's, so hand the fault to them."
+  }
+
+  none
+}
+
+// The components whose repair they may record. This goes through the findings once for all of them.
+pub fn Actor.repairable(self, fault: Fault, components: [Component]) -> List<Component> {
+  if not fault.is_open() or @any_repair_refusal(fault, components) is not none { return [] }
+  evidence.suspects(fault, components).filter(suspect => @may_mend(suspect))
+}
+
+fn Actor.any_repair_refusal(self, fault: Fault, components: [Component]) -> Text? {
   if not @is_architect and not @owns(fault) {
     return "Only its team or an architect can record a repair on a fault."
   }
 
   if evidence.is_contradictory(fault, components) { return awaits_ruling }
   if retest.is_awaited(fault, components) { return awaits_retest }
-  if not evidence.suspects(fault, components).has(repaired) {
-    return "The findings clear {repaired.name}."
-  }
-
-  if not @is_architect and @team != repaired.team {
-    return "{repaired.name} is another team's, so hand the fault to them."
-  }
-
   none
 }
+
+fn Actor.may_mend(self, component: Component) -> Bool { @is_architect or @team == component.team }
 
 // Why they may not close this fault with this cause, or none if they may.
 pub fn Actor.close_refusal(
