@@ -56,7 +56,7 @@ Ownership:
 - A fault's screen suggests measuring after the repaired component while a retest is awaited. After a pass, while no bad finding stands, it suggests the last component. It suggests closing as fixed whenever the findings allow that.
 - On the board, "Contradictory" outranks "Awaiting retest". A "Fixed" fault's row names each repaired component once, by the name that it had when the fault was closed, or if it had been removed, when it was last repaired.
 - A team's request for an order ends when the fault moves or is closed, or when an architect declines it.
-- A decision is refused if the fault or its suspects have changed since the person saw them. A finding isn't.
+- A decision, which includes a repair, is refused if the fault or its suspects have changed since the person saw them. A finding isn't.
 - The time that a team has held a fault leaves out any time that it was closed.
 - Two teams, two paths, or two components of one path can't share a name, whatever their capitals. Two people can.
 - A team can't be removed while it has people or components, or is on a fault's record. A path that has faults can't be removed or emptied.

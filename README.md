@@ -2,7 +2,7 @@
 
 A web app that narrows down which component of a base station is to blame for a fault, and lets teams hand the fault over only where the evidence points.
 
-An architect lists the components in signal order, with the team that owns each. Engineers open faults and record whether the signal looked good or bad after a component. The app draws the stretch that's still suspect, suggests where to measure next, and offers handoffs to that stretch's teams. Contradictions, and teams that are stuck, go to the architect's desk. NOTES.md has the rules.
+An architect lists the components in signal order, with the team that owns each. Engineers open faults and record whether the signal looked good or bad after a component. The app draws the stretch that's still suspect, suggests where to measure next, and offers handoffs to that stretch's teams. A team that mends its component records the repair, retests it, and closes the fault as fixed once the signal is good at the end of the path. Contradictions, and teams that are stuck, go to the architect's desk. NOTES.md has the rules.
 
 ## Starting it
 
@@ -15,17 +15,20 @@ To check a change, run `stet prove --thorough` and `stet test --thorough --scrip
 ## Limits
 
 - Each person can record 100 findings on a fault. There are no other quotas, since an architect lets each person in and can disable them.
+- Repairs have no quota of their own, but each needs a retest before the next, unless its component is removed.
 - Some 10,000 of the longest comments stop a fault's screen from loading. So do some 8,000 edits of the longest report.
 - The app doesn't try to tell that a new fault repeats an old one. One that's opened afresh has no past, so it can go to a team that had the old one.
 
 ## What's proved
 
 For any path and any findings:
-- The suspects are exactly the components after the last good finding, up to and including the first bad one.
+- The suspects are exactly the components after the last good finding, up to and including the first bad one. Only standing findings count, so not those that are set aside or outdated.
 - If one component is broken and the findings are right, it stays a suspect and there's no contradiction. Contradictory findings leave no suspect.
-- The suggested measurement halves the suspects, rounding up, whichever way it turns out.
-- A team may hand a fault back to an earlier team exactly when that team owns a suspect and there's new evidence. That's a standing finding, made since the fault last left them, which repeats none from before then, and clears a component that no standing finding from before then clears. If anything was suspect then, it also has to clear one of those.
-- So without a fresh finding, no change to the path lets a fault be handed back. A fault is handed back only if the findings since it left have cleared something that the older ones don't. One that left with suspects is never handed back with all of them.
+- A measurement that's suggested in order to halve the suspects does so, rounding up, whichever way it turns out. What's suggested after a repair is only tested.
+- A fault awaits a retest exactly when its latest repair's component is still on the path, the fault hasn't been reopened from fixed since, and no standing finding since that repair is good at or after that component, or bad at or before it. Such a bad finding fails the repair.
+- Findings that let a fault be closed as fixed leave no suspect, no contradiction and no retest awaited.
+- A team may hand a fault back to an earlier team exactly when no retest is awaited, that team owns a suspect, and there's new evidence. That's a standing finding, made since the fault last left them, which repeats none from before then, and clears a component that no standing finding from before then clears. If anything was suspect then, it also has to clear one of those. Findings that were already outdated then are ignored, and those that were outdated since count as if they stood.
+- So without a fresh finding, no repair and no change to the path lets a fault be handed back. A fault is handed back only if the findings since it left have cleared something that the older standing ones don't. One that left with suspects is never handed back with all of them.
 
 For every mutation, including any that's added later:
 - Only an architect changes the teams, who is on them, the paths, or someone else's name. Here and below, an admin counts as an architect, and an engineer never does.
@@ -35,9 +38,13 @@ For every mutation, including any that's added later:
 - Unless an architect moves it, a fault is moved only by its own team, only to a team that owns a suspect, and to an earlier team only with new evidence.
 - Each move saves which team the fault left, how many findings it had, and exactly which components were suspect. That record never changes.
 - An open fault is judged by its path as it is now. Closing it saves the path as it is then, which stays as it is until the fault is reopened.
-- A finding is in its author's name, and is never erased or changed, except to be set aside by an architect, or by its author while there's no contradiction. Its component can't be removed while it stands on an open fault.
+- A finding is in its author's name, and is never erased or changed, except to be outdated, or else set aside by an architect, or by its author while there's no contradiction. Either is for good. Its component can't be removed while it stands on an open fault.
 - Once a fault has changed hands, only an architect sets aside a finding from before that move.
 - Nobody adds a finding to a fault on which they already have 100.
+- A repair is in its author's name, and is never changed or withdrawn. It's of a suspect on an open fault, and is recorded by an architect, or by the fault's team if they own that suspect.
+- A repair outdates exactly the bad findings that stood, and erases nothing. Reopening a fixed fault outdates exactly the findings that stood, and leaves no retest awaited until the next repair. Nothing else outdates a finding.
+- While a fault awaits a retest, nobody records another repair, and only an architect moves it or closes it.
+- A fault is closed as fixed only on a standing good signal after the last component, measured since its latest repair, with no bad finding standing. That names no cause. Only an architect closes a fault that has a repair in any other way.
 - Only a fault's team asks for an order. The request ends when the fault moves or is closed, and otherwise only an architect ends it.
 - Only its reporter, its team or an architect edits a fault's report. The edit's line of history saves, in full, what each field that changed said before, and no other field.
 - Only an architect closes a fault, or its team while there's no contradiction. Only a suspect is named as the cause, and a team names only its own. A closed fault takes no findings, and doesn't move.
@@ -48,7 +55,8 @@ For every mutation, including any that's added later:
 For particular calls:
 - A handoff or an order that the rules allow is accepted if the fault and its suspects are as the person saw them, and refused if not. The fault goes to the team that was named.
 - A finding from an architect or anyone on a team is accepted, for any component of an open fault's path, until they've recorded 100 on that fault. It's saved with the component and the signal that were sent.
-- Closing saves the cause that was named. Closing without one is accepted whenever those rules allow it and the person's screen is up to date.
+- A repair is accepted exactly when those rules allow it and the person's screen is up to date. It's saved with the component and the words that were sent, and the fault then awaits a retest.
+- Closing saves the cause that was named. Closing without one, or as fixed, is accepted whenever those rules allow it and the person's screen is up to date.
 - Setting a finding aside is accepted whenever those rules allow it and the person's screen is up to date. It changes just the finding that was named, and never moves the fault.
 - The architect's desk lists exactly the open faults that have contradictory findings or a request for an order, however the contradiction came about. Its count is never 0 while there's such a fault. The exact count is only tested.
 - A fault's screen is sent the true suspects, and its path's components in order.
@@ -62,16 +70,16 @@ For particular calls:
 
 ## What's only tested
 
-- That the other calls accept what they should, that a path is changed as was asked, and that the handoffs, the ways to close and the findings to set aside that are on offer are those that the rules allow. A plain model is compared with the server while one fault is measured, handed on, closed and reopened, and its path's components are reordered, added, removed and given to other teams.
+- That the other calls accept what they should, that a path is changed as was asked, and that the handoffs, the repairs, the ways to close and the findings to set aside that are on offer are those that the rules allow. A plain model is compared with the server while one fault is measured, repaired, handed on, closed and reopened, and its path's components are reordered, added, removed and given to other teams.
 - That visitors and newcomers see nothing, and engineers see no email addresses. Those tests play a scene twice, changing only the secret, and compare what an outsider is sent. Every table but the names is private to src/state.stet and its parts, and reading one takes a `Viewer`.
 - That the other decisions are refused from a stale screen, that names are unique, and that a team which is only in a fault's past can't be removed.
 - That the lists of faults still load when the faults are too large for one request's memory.
-- Accounts and roles, races, lost replies, crashes, the time that a team has held a fault, the board's other queues, attachments, and all that the page shows.
+- Accounts and roles, races, lost replies, crashes, the time that a team has held a fault, the board's other queues, its stages, attachments, and all that the page shows.
 
 ## Finding your way
 
 - share/diagnosis.stet works out the suspects, for both the server and the page.
-- src/model/ has the saved types, and the rules as plain functions. ownership.stet says where a fault may go.
+- src/model/ has the saved types, and the rules as plain functions. ownership.stet says where a fault may go, and retest.stet what has become of a repair.
 - src/rules.stet holds every change to those rules, and src/access.stet says who may see what. The rest of src/ is what the page calls, with its tests.
 - site/ is the page, which starts in site/src/app.stet.
 
