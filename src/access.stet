@@ -32,14 +32,37 @@ fn State.actor(self, user_id: Str, rank: Int) -> Actor {
 
 // ## Teams
 
-// The teams' names, by id.
+// The teams' names, by id. This and `team_name` include the teams that have been merged away.
 pub fn State.team_names(self, _viewer: Viewer) -> Map<Text, Name> { @teams.all().to_map() }
 
 pub fn State.team_name(self, _viewer: Viewer, id: Str) -> Name {
   @teams.get(id) else fail calls.not_found("That team has been removed.")
 }
 
-pub fn State.check_team_exists(self, viewer: Viewer, id: Str) { _ = @team_name(viewer, id) }
+// Fails for a team that has been removed or merged away, which can't be given anything.
+pub fn State.active_team_name(self, viewer: Viewer, id: Str) -> Name {
+  @check_not_merged(viewer, id)
+  @team_name(viewer, id)
+}
+
+pub fn State.check_team_is_active(self, viewer: Viewer, id: Str) {
+  _ = @active_team_name(viewer, id)
+}
+
+pub fn State.check_not_merged(self, viewer: Viewer, id: Str) {
+  into = @mergers.get(id) else return
+  fail calls.invalid("{@team_name(viewer, id)} has been merged into {@team_name(viewer, into)}.")
+}
+
+// The remaining team, if this one has been merged away.
+pub fn State.merged_into(self, _viewer: Viewer, team: Str) -> Text? { @mergers.get(team) }
+
+// The ids of the teams that it has taken in, with those that they had.
+pub fn State.taken_in(self, _viewer: Viewer, team: Str) -> List<Text> { @teams_merged_into(team) }
+
+fn State.teams_merged_into(self, team: Str) -> List<Text> {
+  @mergers.all().keys().filter(id => @mergers.get(id) == team)
+}
 
 pub fn State.team_of(self, _viewer: Viewer, user_id: Str) -> Text? { @memberships.get(user_id) }
 
@@ -73,6 +96,10 @@ pub fn State.faults_that_are(self, _viewer: Viewer, is_open: Bool) -> List<Int> 
   }
 
   @faults.all_with_key(it => it.is_open, is_open).keys()
+}
+
+pub fn State.open_faults_of(self, _viewer: Viewer, team: Str) -> List<Int> {
+  @faults.all_with_key(it => it.open_with, team).keys()
 }
 
 pub fn State.count_closed(self, _viewer: Viewer) -> Int {
@@ -128,3 +155,7 @@ pub spec fn State.saved_components(self, fault: Fault) -> List<Component> { @com
 pub spec fn State.saved_team_of(self, user_id: Str) -> Text? { @memberships.row(user_id) }
 
 pub spec fn State.has_team(self, id: Str) -> Bool { @teams.row(id) is not none }
+
+pub spec fn State.has_active_team(self, id: Str) -> Bool {
+  @has_team(id) and @mergers.row(id) is none
+}

@@ -93,7 +93,7 @@ export mutation open(
     fail calls.forbidden("A fault that you open starts with your own team.")
   }
 
-  event = Event { kind: :opened, summary: "opened it with {db.team_name(viewer, owner)}" }
+  event = Event { kind: :opened, summary: "opened it with {db.active_team_name(viewer, owner)}" }
   if db.path(viewer, path).components.is_empty() {
     fail calls.invalid("That signal path has no components yet.")
   }

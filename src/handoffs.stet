@@ -97,7 +97,7 @@ export mutation hand_off(
   viewer = db.writer(tx)
   fault = faults.as_seen(db, viewer, seen)
   faults.check_open(fault)
-  (owner_name, team_name) = (db.team_name(viewer, fault.owner), db.team_name(viewer, team))
+  (owner_name, team_name) = (db.team_name(viewer, fault.owner), db.active_team_name(viewer, team))
   if not viewer.actor.owns(fault) {
     fail calls.forbidden("{owner_name} owns this fault, so only they can hand it off.")
   }
@@ -130,7 +130,7 @@ export mutation order(
   viewer = db.writer(tx)
   fault = faults.as_seen(db, viewer, seen)
   faults.check_open(fault)
-  (owner_name, team_name) = (db.team_name(viewer, fault.owner), db.team_name(viewer, team))
+  (owner_name, team_name) = (db.team_name(viewer, fault.owner), db.active_team_name(viewer, team))
   if team == fault.owner { fail calls.invalid(explain(:already_theirs, team_name)) }
 
   event = Event {
@@ -147,11 +147,11 @@ spec fn can_move(db: State, fault: Fault, seen: Seen<Standing>, team: Str) -> Bo
   fault.closure is none
     and faults.is_up_to_date(db, fault, seen)
     and team != fault.owner
-    and db.has_team(team)
+    and db.has_active_team(team)
     and db.has_team(fault.owner)
 }
 
-fn moved(db: State, viewer: Viewer, take fault: Fault, team: Str, at: Moment) -> Fault {
+pub fn moved(db: State, viewer: Viewer, take fault: Fault, team: Str, at: Moment) -> Fault {
   fault.handoffs.push(ownership.departure(fault, db.components(viewer, fault), at))
   fault.owner = team
   fault.turn_began = at

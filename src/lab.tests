@@ -7,6 +7,7 @@ import ./closing
 import ./faults { Standing }
 import ./findings
 import ./handoffs
+import ./merging { Holdings }
 import ./model/evidence { Stage }
 import ./model/retest { Retest }
 import ./model/fault { Report, Severity }
@@ -83,6 +84,16 @@ pub fn Lab.add(edit self, component: Name, team: Str) {
 
 pub fn Lab.remove(self, component: Str) {
   @ada.send(Server.paths.remove_component(@path, @id(component)))
+}
+
+pub fn Lab.add_team(edit self, team: Name) { @ids[team] = @ada.send(Server.teams.add(team)) }
+
+pub fn Lab.holdings(self, team: Str) -> Seen<Holdings> {
+  Seen.of(@ada.send(Server.merging.preview(@id(team))))
+}
+
+pub fn Lab.merge(self, team: Str, into: Str) {
+  @ada.send(Server.merging.merge(@holdings(team), @id(into), "They share a lab now."))
 }
 
 // The numbers of the faults on the architect's desk.

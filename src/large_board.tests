@@ -34,7 +34,7 @@ test "the board still loads when its faults wouldn't all fit in one request's me
 }
 
 // There's a case for each export that goes through more than one fault.
-type Survey = rows | sizes | profiles | remove_team | remove_component
+type Survey = rows | sizes | profiles | remove_team | remove_component | merge
 
 test "so does each call that goes through the faults, whether they're open or closed" {
   set_time_limit(5m)
@@ -63,6 +63,11 @@ test "so does each call that goes through the faults, whether they're open or cl
       }
       :remove_team => lab.ada.send(Server.teams.remove(lab.ada.send(Server.teams.add("Field"))))
       :remove_component => lab.remove("Mixer")
+      :merge => {
+        lab.merge("Baseband", "Radio")
+        radio = lab.bo.send(Server.teams.profiles())[0]
+        expect (radio.team.name, radio.owned) == ("Radio", open)
+      }
     }
   })
 }

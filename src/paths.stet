@@ -155,7 +155,7 @@ fn checked_component(
   id: Str,
   details: ComponentDetails,
 ) -> Component {
-  db.check_team_exists(viewer, details.team)
+  db.check_team_is_active(viewer, details.team)
   for other in path.components {
     if other.id != id and unicode.name_key(other.name) == unicode.name_key(details.name) {
       fail calls.invalid("This path already has a component called {other.name}.")

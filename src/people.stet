@@ -100,7 +100,7 @@ export mutation set_team(_: Staff, edit db: State, edit tx: Tx, id: Text, team: 
 
 fn put_on_team(edit db: State, tx: Tx, id: Str, team: Text?) {
   if team is some(team_id) {
-    db.check_team_exists(db.writer(tx), team_id)
+    db.check_team_is_active(db.writer(tx), team_id)
     if tx.members.get(id)?.disabled == true {
       fail calls.invalid("Their account has to be enabled first.")
     }

@@ -11,6 +11,7 @@ import ./faults
 import ./findings
 import ./handoffs
 import ./history
+import ./merging
 import ./paths
 import ./people
 import ./repairs
@@ -26,6 +27,9 @@ pub fn config() -> http.Config {
   }
 }
 
+// A merge happens whole, so unlike any other call it holds many faults at once.
+const merging_options = http.Options { memory: 4 * state.max_change_bytes }
+
 // A file's add_routes serves its queries and mutations.
 pub fn add(edit router: backend.Router) {
   account.add_routes(edit router)
@@ -36,6 +40,7 @@ pub fn add(edit router: backend.Router) {
   findings.add_routes(edit router)
   handoffs.add_routes(edit router)
   history.add_routes(edit router)
+  router.with(merging_options, group => merging.add_routes(edit group))
   paths.add_routes(edit router)
   people.add_routes(edit router)
   repairs.add_routes(edit router)

@@ -113,7 +113,7 @@ const not_for_architects = """
 
 const not_for_engineers = """
   /_calls/people/* /_calls/teams/* /_calls/paths/* /_calls/handoffs/order /_calls/requests/decline
-  except /_calls/teams/list /_calls/teams/profiles /_calls/paths/list
+  /_calls/merging/* except /_calls/teams/list /_calls/teams/profiles /_calls/paths/list
   """
 
 const not_for_newcomers = """

@@ -10,7 +10,7 @@ pub State is saved_state.Stored {
 
   fn rules(before: State, after: State, edit tx: Tx) {
     // A new table won't compile until it's listed here.
-    State { names, teams, memberships, paths, faults, history } = after
+    State { names, teams, mergers, memberships, paths, faults, history } = after
     actor = before.actor(tx.user_id, tx.role)
 
     only_own_name = names.all_changes(before.names, (id, _, _) => id == tx.user_id)
@@ -21,6 +21,7 @@ pub State is saved_state.Stored {
     proved require kept_names
 
     same_setup = teams.all_changes(before.teams, (_, _, _) => false)
+      and mergers.all_changes(before.mergers, (_, _, _) => false)
       and memberships.all_changes(before.memberships, (_, _, _) => false)
       and paths.all_changes(before.paths, (_, _, _) => false)
     kept_setup =

@@ -21,11 +21,17 @@ import ./roles { Role }
 pub type UserName = Text
   where not it.is_blank() and it.char_count() <= 100, "Enter a name of up to 100 characters."
 
-data FaultIndexes { owner: store.Index<Text>, path: store.Index<Text>, is_open: store.Index<Bool> }
+data FaultIndexes {
+  owner: store.Index<Text>,
+  open_with: store.Index<Text>,  // the owner, while it's open
+  path: store.Index<Text>,
+  is_open: store.Index<Bool>,
+}
 
 FaultIndexes is store.Indexes<Int, Fault> {
   fn add_keys(edit self, _number: Int, fault: Fault) {
     @owner.add(fault.owner)
+    if fault.is_open() { @open_with.add(fault.owner) }
     @path.add(fault.path)
     @is_open.add(fault.is_open())
   }
@@ -36,6 +42,7 @@ pub type State {
   // By user id. These are shown to others, and email addresses aren't.
   pub names: store.Table<Text, UserName> = store.Table(),
   teams: store.Table<Text, Name> = store.Table(),
+  mergers: store.Table<Text, Text> = store.Table(),      // each old team's remaining team
   memberships: store.Table<Text, Text> = store.Table(),  // each user's team
   paths: store.Table<Text, SignalPath> = store.Table(),
   faults: store.Table<Int, Fault, store.InMemory, FaultIndexes> = store.Table(),  // by number
@@ -46,6 +53,9 @@ pub State is store.Tables
 
 pub const database = saved_state.Database<State>.new()
 
+// A merge saves all of a team's open faults in one change, so this is above the usual 64 MiB.
+pub const max_change_bytes = 512 << 20
+
 // Users sign in with an email address that they've shown is theirs. Their session is in a cookie.
 pub const store_options: saved_state.Options = saved_state.Options {
   members: members.Options {
@@ -53,6 +63,7 @@ pub const store_options: saved_state.Options = saved_state.Options {
     names: :confirmed_emails,
     top_role: Role.admin.rank(),  // An admin who leaves can then be removed by another.
   },
+  max_change_bytes,
 }
 
 // ## Changing rows
@@ -60,6 +71,12 @@ pub const store_options: saved_state.Options = saved_state.Options {
 
 pub fn State.put_team(edit self, id: Str, name: Name) { @teams.put(id, name) }
 pub fn State.remove_team(edit self, id: Str) { @teams.remove(id) }
+
+// The teams that `team` had taken in go with it, so a remaining team is always one step away.
+pub fn State.record_merger(edit self, team: Str, into: Str) {
+  for id in @teams_merged_into(team) { @mergers.put(id, into) }
+  @mergers.put(team, into)
+}
 
 pub fn State.set_team(edit self, user_id: Str, team: Text?) {
   if team is some(id) { @memberships.put(user_id, id) } else { @memberships.remove(user_id) }

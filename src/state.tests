@@ -32,6 +32,8 @@ fn state_with(fault: Fault) -> State {
   db
 }
 
+pub fn empty_state() -> State { State {} }
+
 fn old_title() -> Replaced {
   Replaced { title: report().title, site: none, severity: none, description: none }
 }

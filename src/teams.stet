@@ -22,7 +22,8 @@ pub data TeamProfile {
 export query list(user: User, db: State) -> List<Team> { all_teams(db, db.viewer(user)) }
 
 pub fn all_teams(db: State, viewer: Viewer) -> List<Team> {
-  db.team_names(viewer).map((id, name) => Team { id, name }).sorted_by(it => unicode.lower(it.name))
+  listed = db.team_names(viewer).map((id, name) => Team { id, name })
+  listed.filter(it => db.merged_into(viewer, it.id) is none).sorted_by(it => unicode.lower(it.name))
 }
 
 export query profiles(user: User, db: State) -> List<TeamProfile> {
@@ -73,7 +74,7 @@ export mutation add(_: Staff, edit db: State, edit tx: Tx, name: Name) -> Text {
 
 export mutation rename(_: Staff, edit db: State, edit tx: Tx, id: Text, name: Edit<Name>) -> Name {
   viewer = db.writer(tx)
-  new_name = name.over(db.team_name(viewer, id))
+  new_name = name.over(db.active_team_name(viewer, id))
   check_name_is_free(db, viewer, id, new_name)
   db.put_team(id, new_name)
   new_name
@@ -81,6 +82,11 @@ export mutation rename(_: Staff, edit db: State, edit tx: Tx, id: Text, name: Ed
 
 export mutation remove(_: Staff, edit db: State, edit tx: Tx, id: Text) {
   viewer = db.writer(tx)
+  db.check_not_merged(viewer, id)
+  if not db.taken_in(viewer, id).is_empty() {
+    fail calls.invalid("This team has taken in another, so it has to stay. You can merge it.")
+  }
+
   if not db.member_ids(viewer, id).is_empty() {
     fail calls.invalid("Move this team's people to another team first.")
   }
@@ -99,6 +105,12 @@ export mutation remove(_: Staff, edit db: State, edit tx: Tx, id: Text) {
 fn check_name_is_free(db: State, viewer: Viewer, id: Str, name: Str) {
   for other_id, other_name in db.team_names(viewer) {
     if other_id != id and unicode.name_key(other_name) == unicode.name_key(name) {
+      if db.merged_into(viewer, other_id) is some(into) {
+        fail calls.invalid(
+          "{other_name} has been merged into {db.team_name(viewer, into)}, and its name stays taken."
+        )
+      }
+
       fail calls.invalid("There's already a team called {other_name}.")
     }
   }

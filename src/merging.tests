@@ -1,0 +1,188 @@
+import calls { Edit }
+import server/saved_state
+import server/scenarios { kill, start }
+import ./faults
+import ./findings
+import ./history
+import ./lab { Lab, report }
+import ./main { play }
+import ./paths { ComponentDetails }
+import ./people { id_of }
+import ./roles { Role }
+import ./state { empty_state }
+import ./teams
+
+fn team_names(lab: Lab) -> List<Text> { lab.ada.send(Server.teams.list()).map(it => it.name) }
+
+// The newest comes first.
+fn summaries(lab: Lab, number: Int = 1) -> List<Text> {
+  lab.ada.send(Server.history.list(number)).map(it => it.event.summary)
+}
+
+// How many people, components and open faults would move.
+fn counts(lab: Lab, team: Str) -> (Int, Int, Int) {
+  moving = lab.holdings(team).value
+  (moving.people, moving.components, moving.open_faults)
+}
+
+// Transport has opened a fault, and found the signal bad after its Fronthaul.
+fn lab_with_fault() -> Lab {
+  lab = Lab()
+  lab.open(lab.tia)
+  lab.record(lab.tia, :bad, "Fronthaul")
+  lab
+}
+
+test "a merge moves the people, components and open faults, and outlasts a restart" with scenarios {
+  play(() => {
+    lab = lab_with_fault()
+    (earlier, findings_before) =
+      (summaries(lab), lab.ada.send(Server.findings.of_fault(1)).findings)
+    expect counts(lab, "Transport") == (1, 1, 1)
+    lab.merge("Transport", "Radio")
+    if each(false, true) {
+      kill()
+      start([])
+    }
+
+    radio = lab.ada.send(Server.teams.profiles())[1]
+    expect team_names(lab) == ["Baseband", "Radio"] and lab.owner() == "Radio"
+    expect radio.members == ["ray", "tia"] and radio.owned == 1
+    expect radio.components == ["Fronthaul", "Mixer", "Amplifier"]
+    expect lab.suspects() == ["Scheduler", "Encoder", "Fronthaul"]
+    expect lab.ada.send(Server.findings.of_fault(1)).findings == findings_before
+    expect summaries(lab) == ["merged Transport into Radio, which now has it"] + earlier
+    expect earlier.last() == "opened it with Transport"
+
+    newest = lab.ada.send(Server.history.list(1))[0]
+    expect (newest.author, newest.event.note) == ("ada", "They share a lab now.")
+    expect lab.ada.send(Server.handoffs.custody(1)).turns.map(it => it.team_name)
+      == ["Transport", "Radio"]
+
+    lab.hand_off(lab.tia, "Baseband")
+    expect lab.owner() == "Baseband"
+  })
+}
+
+test "components move on every path, and each counts, whatever it's called" with scenarios {
+  play(() => {
+    lab = Lab()
+    details = ComponentDetails { name: each("Switch", "Fronthaul"), team: lab.id("Transport") }
+    _ = lab.ada.send(Server.paths.add_component(lab.ada.send(Server.paths.add("Uplink")), details))
+    expect counts(lab, "Transport") == (1, 2, 0)
+    lab.merge("Transport", "Radio")
+    expect lab.ada.send(Server.paths.list())[1].components.map(it => it.team_name) == ["Radio"]
+
+    lab.open(lab.bo)
+    lab.record(lab.bo, :good, "Encoder")
+    [offer] = lab.bo.send(Server.handoffs.custody(1)).offers else panic("there's just one offer")
+    expect offer.team_name == "Radio" and offer.suspects == ["Fronthaul", "Mixer", "Amplifier"]
+    lab.hand_off(lab.bo, "Radio")
+  })
+}
+
+test "a merge leaves closed faults and other teams' faults alone" with scenarios {
+  play(() => {
+    lab = lab_with_fault()
+    lab.close(lab.tia, "Fronthaul")
+    for who in [copy lab.bo, copy lab.ray, copy lab.tia, copy lab.tia] { lab.open(who) }
+    expect counts(lab, "Transport") == (1, 1, 2)
+    lab.merge("Transport", "Radio")
+    expect [1, 2, 3, 4, 5].map(number => (lab.owner(number), summaries(lab, number).size))
+      == [("Transport", 3), ("Baseband", 1), ("Radio", 1), ("Radio", 2), ("Radio", 2)]
+    expect lab.ada.send(Server.findings.of_fault(1)).components[2].team_name == "Transport"
+  })
+}
+
+test "a merge needs an architect, a reason, and two teams that are still there" with scenarios {
+  play(() => {
+    var lab = lab_with_fault()
+    lab.add_team("Field")
+    lab.ada.send(Server.teams.remove(lab.id("Field")))
+    (seen, before) = (lab.holdings("Transport"), lab.ada.send(Server.teams.profiles()))
+    expect lab.tia.send(Server.merging.merge(seen, lab.id("Radio"), "We'd like to.")) fails e
+      and e.kind is :forbidden
+    expect lab.merge("Radio", "Radio") fails e
+      and e.message == "A team can't be merged into itself."
+    expect lab.merge("Field", "Radio") fails e and e.message == "That team has been removed."
+    expect lab.merge("Radio", "Field") fails e and e.message == "That team has been removed."
+    expect lab.ada.send(Server.teams.profiles()) == before and summaries(lab).size == 2
+
+    lab.merge("Transport", "Radio")
+    after = lab.ada.send(Server.teams.profiles())
+    expect lab.merge("Transport", "Baseband") fails e and e.message == is_gone
+    expect lab.merge("Baseband", "Transport") fails e and e.message == is_gone
+    expect lab.ada.send(Server.teams.profiles()) == after and summaries(lab).size == 3
+  })
+}
+
+const is_gone = "Transport has been merged into Radio."
+
+test "a merge ends a request for an order, but not the wait for a retest" with scenarios {
+  play(() => {
+    lab = lab_with_fault()
+    lab.repair(lab.tia, "Fronthaul")
+    lab.ask(lab.tia)
+    lab.merge("Transport", "Radio")
+    expect lab.desk().is_empty() and lab.stage() is :awaiting_retest
+    lab.record(lab.ray, :good, "Amplifier")
+    lab.close_as_fixed(lab.ray)
+    expect lab.stage() is :fixed
+  })
+}
+
+test "a team that has been merged away can't be given anything, renamed or removed" with scenarios {
+  play(() => {
+    lab = Lab()
+    lab.open(lab.bo)
+    lab.merge("Transport", "Radio")
+    (ada, gone) = (copy lab.ada, lab.id("Transport"))
+    expect ada.send(Server.people.set_team(id_of(ada, "bo"), gone)) fails e and e.message == is_gone
+    expect ada.send(Server.people.invite("Ann", "ann@example.com", :engineer, gone)) fails e
+      and e.message == is_gone
+    expect lab.give("Mixer", "Transport") fails e and e.message == is_gone
+    expect ada.send(Server.paths.add_component(lab.path, ComponentDetails {
+      name: "Switch",
+      team: gone,
+    })) fails e and e.message == is_gone
+
+    expect lab.order(ada, "Transport") fails e and e.message == is_gone
+    expect lab.hand_off(lab.bo, "Transport") fails e and e.message == is_gone
+    expect ada.send(Server.faults.open(lab.path, report(), gone)) fails e and e.message == is_gone
+    expect ada.send(Server.teams.rename(gone, Edit.of("Transport", "Haul"))) fails e
+      and e.message == is_gone
+    expect ada.send(Server.teams.remove(gone)) fails e and e.message == is_gone
+
+    is_taken = "Transport has been merged into Radio, and its name stays taken."
+    expect ada.send(Server.teams.add("transport")) fails e and e.message == is_taken
+    expect ada.send(Server.teams.rename(lab.id("Radio"), Edit.of("Radio", "Transport"))) fails e
+      and e.message == is_taken
+  })
+}
+
+test "a team that has taken another in can't be removed, but can be merged" with scenarios {
+  play(() => {
+    var lab = Lab()
+    lab.add_team("Lab")
+    lab.add_team("Field")
+    expect counts(lab, "Lab") == (0, 0, 0)
+    lab.merge("Lab", "Field")
+    expect lab.ada.send(Server.teams.remove(lab.id("Field"))) fails e
+      and e.message == "This team has taken in another, so it has to stay. You can merge it."
+
+    lab.merge("Field", "Radio")
+    expect team_names(lab) == ["Baseband", "Radio", "Transport"]
+    expect lab.merge("Lab", "Baseband") fails e and e.message == "Lab has been merged into Radio."
+  })
+}
+
+test "a disabled person whom an older release left on the team is taken off it" {
+  var db = empty_state(), tx = saved_state.fake_tx("ada", Moment.epoch(), Role.architect.rank())
+  ann = members.add_account(edit tx, "ann", members.no_password(), database).id
+  members.disable(edit tx, ann, members.allowed_by_app(), database)
+  for id in [ann, "tia"] { db.set_team(id, "transport") }
+  viewer = db.writer(tx)
+  expect holdings(db, viewer, tx.members, "transport").people == 1
+  move_people(edit db, viewer, tx.members, "transport", "radio")
+  expect db.team_of(viewer, ann) is none and db.team_of(viewer, "tia") == "radio"
+}
