@@ -57,6 +57,16 @@ pub fn State.check_not_merged(self, viewer: Viewer, id: Str) {
 // The remaining team, if this one has been merged away.
 pub fn State.merged_into(self, _viewer: Viewer, team: Str) -> Text? { @mergers.get(team) }
 
+// The team itself, or the remaining team if it has been merged away.
+pub fn State.heir(self, _viewer: Viewer, team: Str) -> Text { @heir_of(team) }
+
+fn State.heir_of(self, team: Str) -> Text {
+  // The rules and the mutations both call this, so only this claim would notice a mistake in it.
+  claim if @mergers.row(team) is some(into) { result == into } else { result == team }
+
+  @mergers.get(team) else team
+}
+
 // The ids of the teams that it has taken in, with those that they had.
 pub fn State.taken_in(self, _viewer: Viewer, team: Str) -> List<Text> { @teams_merged_into(team) }
 

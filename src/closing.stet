@@ -5,7 +5,8 @@ import ./faults
 import ./faults { Standing }
 import ./model/entry { Event }
 import ./model/evidence
-import ./model/fault { Closure }
+import ./model/fault { Closure, Fault }
+import ./model/ownership
 import ./model/repairing
 import ./model/retest
 import ./model/texts { Reason }
@@ -90,10 +91,19 @@ export mutation close_as_fixed(edit db: State, edit tx: Tx, seen: Seen<Standing>
 }
 
 export mutation reopen(edit db: State, edit tx: Tx, seen: Seen<Standing>, reason: Reason) {
-  var fault = faults.as_seen(db, db.writer(tx), seen)
-  closure = fault.closure.take() else fail calls.invalid("This fault is already open.")
-  fault.turn_began += tx.now - closure.at
+  viewer = db.writer(tx)
+  was = faults.as_seen(db, viewer, seen)
+  closure = was.closure else fail calls.invalid("This fault is already open.")
+  var fault = Fault { ..was, closure: none, turn_began: was.turn_began_as_of(tx.now) }
+  var event = Event { kind: :reopened, summary: "reopened it", note: reason }
   if closure.is_fixed { fault = repairing.started_over(fault, closure.components) }
-  event = Event { kind: :reopened, summary: "reopened it", note: reason }
+  if db.merged_into(viewer, was.owner) is some(team) {
+    (old_name, new_name) = (db.team_name(viewer, was.owner), db.active_team_name(viewer, team))
+    event.summary = "reopened it, and it went to {new_name}, which has taken in {old_name}"
+    fault.handoffs.push(ownership.departure(was, closure.components, tx.now))
+    fault.owner = team
+    fault.turn_began = tx.now
+  }
+
   db.save_fault(edit tx, seen.value.number, fault, event)
 }

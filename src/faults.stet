@@ -48,6 +48,7 @@ pub data FaultHeading {
   opened_at: Moment,
   is_open: Bool,
   is_fixed: Bool,
+  reopens_with: Text?,  // the remaining team's name, if its own has been merged away
   may_edit: Bool,
   may_close: Bool,
   may_close_as_fixed: Bool,
@@ -70,7 +71,8 @@ export query heading(user: User, db: State, number: Int) -> FaultHeading {
     opened_at: fault.opened_at,
     is_open: fault.is_open(),
     is_fixed: fault.is_fixed(),
-    may_edit: actor.may_edit_report(fault),
+    reopens_with: db.merged_into(viewer, fault.owner).map(team => db.team_name(viewer, team)),
+    may_edit: actor.may_edit_report(fault, db.heir(viewer, fault.owner)),
     may_close: fault.is_open() and (may_name_no_cause or not causes.is_empty()),
     may_close_as_fixed: fault.is_open() and actor.fixed_refusal(fault, components) is none,
     may_name_no_cause,
@@ -120,7 +122,7 @@ export mutation edit_report(
 ) -> Report {
   viewer = db.writer(tx)
   fault = db.fault(viewer, number)
-  if not viewer.actor.may_edit_report(fault) {
+  if not viewer.actor.may_edit_report(fault, db.heir(viewer, fault.owner)) {
     fail calls.forbidden("Only its reporter, its team or an architect can edit a fault's report.")
   }
 

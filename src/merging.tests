@@ -1,6 +1,7 @@
 import calls { Edit }
+import test_tabs { css }
 import server/saved_state
-import server/scenarios { kill, start }
+import server/scenarios { kill, start, wait }
 import ./faults
 import ./findings
 import ./history
@@ -185,4 +186,67 @@ test "a disabled person whom an older release left on the team is taken off it" 
   expect holdings(db, viewer, tx.members, "transport").people == 1
   move_people(edit db, viewer, tx.members, "transport", "radio")
   expect db.team_of(viewer, ann) is none and db.team_of(viewer, "tia") == "radio"
+}
+
+// ## Closed faults
+
+fn causes(lab: Lab) -> List<(Text, Int)> {
+  lab.ada.send(Server.teams.profiles()).map(it => (Text(it.team.name), it.caused))
+}
+
+test "a closed fault keeps its team until it's reopened, even after two merges"
+    with scenarios, test_tabs {
+  play(() => {
+    lab = lab_with_fault()
+    lab.record(lab.tia, :good, "Encoder")
+    lab.close(lab.tia, "Fronthaul")
+    lab.merge("Transport", "Radio")
+    expect causes(lab) == [("Baseband", 0), ("Radio", 1)]
+    lab.merge("Radio", "Baseband")
+    expect causes(lab) == [("Baseband", 1)]
+
+    tab = lab.ray.open_tab("/faults/1")
+    expect tab.is_visible("Last owned by Transport")
+    tab.click("Reopen")
+    expect tab.has_text(css("dialog"), "It goes to Baseband, which has taken in the team")
+    tab.type("Why?", "It's back.")
+    tab.click("Reopen it")
+    expect tab.is_visible("Owned by Baseband") and lab.suspects() == ["Fronthaul"]
+    expect tab.texts(css(".summary"))[0]
+      == "ray reopened it, and it went to Baseband, which has taken in Transport"
+  })
+}
+
+test "a fixed fault starts over with the remaining team, and nobody held it while it was closed"
+    with scenarios {
+  play(() => {
+    lab = lab_with_fault()
+    lab.repair(lab.tia, "Fronthaul")
+    lab.record(lab.tia, :good, "Amplifier")
+    wait(1h)
+    lab.close_as_fixed(lab.tia)
+    lab.merge("Transport", "Radio")
+    wait(5h)
+    lab.reopen(lab.bo)
+    wait(2h)
+    turns = lab.ada.send(Server.handoffs.custody(1)).turns
+    expect turns.map(it => "{it.team_name} {it.length.ms() / 60_000}")
+      == ["Transport 60", "Radio 120"]
+    expect lab.stage() is :unmeasured
+  })
+}
+
+test "the remaining team can edit the report of a fault that the old team closed" with scenarios {
+  play(() => {
+    lab = Lab()
+    _ = lab.ada.send(Server.faults.open(lab.path, report(), lab.id("Transport")))
+    lab.close(lab.tia, "Fronthaul")
+    lab.merge("Transport", "Radio")
+    editing = Server.faults.edit_report(1, Edit.of(report(), report("Hum")))
+    expect lab.bo.send(editing) fails e and e.kind is :forbidden
+
+    engineer = each(copy lab.tia, copy lab.ray)
+    expect engineer.send(Server.faults.heading(1)).may_edit
+    expect engineer.send(editing).title == "Hum" and lab.owner() == "Transport"
+  })
 }

@@ -54,7 +54,10 @@ pub State is saved_state.Stored {
       tx.keeps_rule("a fault starts with its reporter's team, and is never removed", starts_fairly)
     proved require kept_starts
 
-    keeps_reports = all_edits(before, after, (was, now) => changes.keeps_report(was, now, actor))
+    keeps_reports = all_edits(before, after, (was, now) => {
+      changes.keeps_report(was, now, before.heir_of(was.owner), actor)
+    })
+
     kept_reports = tx.keeps_rule("only the people on a fault edit its report", keeps_reports)
     proved require kept_reports
 
@@ -166,8 +169,14 @@ pub State is saved_state.Stored {
     kept_closures = tx.keeps_rule("a fault is closed with its path as it was then", records_closure)
     proved require kept_closures
 
-    rests = all_edits(before, after, changes.rests_while_closed)
-    kept_closed = tx.keeps_rule("a closed fault takes no findings, and doesn't move", rests)
+    rests = all_edits(before, after, (was, now) => {
+      changes.rests_while_closed(was, now, before.heir_of(was.owner))
+    })
+
+    kept_closed = tx.keeps_rule(
+      "a closed fault takes no findings, and moves only to the remaining team as it's reopened",
+      rests,
+    )
     proved require kept_closed
 
     // This is how a decision from a stale screen is recognized.

@@ -17,7 +17,8 @@ fn new_fault(opened_by: Str = "bo", owner: Str = "baseband") -> Fault {
   }
 }
 
-// Ada is the architect. Bo's team owns the encoder, and Ray's owns the mixer that follows it.
+// Ada is the architect. Bo's team owns the encoder, and Ray's owns the mixer that follows it. Bo's
+// has taken in Transport.
 fn state_with(fault: Fault) -> State {
   var db = State {}, path = SignalPath { name: "Downlink" }
   for (person, team, id) in [("bo", "baseband", "encoder"), ("ray", "radio", "mixer")] {
@@ -26,6 +27,8 @@ fn state_with(fault: Fault) -> State {
     path.components.push(Component { id, name: id, team })
   }
 
+  db.put_team("transport", "transport")
+  db.record_merger("transport", "baseband")
   db.put_path("down", path)
   db.faults.put(1, fault)
   db.history.put((1, "first"), entry_by("bo"))
@@ -508,4 +511,20 @@ test "only a fixed fault's reopening outdates good findings and waives a retest,
   expect who_may_repair(back, "encoder").is_empty()  // That repair would be waived too.
   expect who_may(back, Fault { ..repaired(back, "bo", "encoder"), is_retest_waived: false })
     == ["bo"]
+}
+
+// ## Merged teams
+
+test "a closed fault of an old team is the remaining team's to edit, and goes there if reopened" {
+  was = closed(new_fault("mal", "transport"))
+  expect who_may(was, Fault { ..was, report: report("Other") }) == ["ada", "bo"]
+  expect who_may(was, Fault { ..handed(was, "baseband"), closure: none }) == ["ada", "bo", "ray"]
+
+  wrong = each(
+    handed(was, "baseband"),
+    Fault { ..was, closure: none },
+    Fault { ..was, closure: none, owner: "baseband" },
+    Fault { ..handed(was, "radio"), closure: none },
+  )
+  expect who_may(was, wrong).is_empty()
 }

@@ -16,7 +16,7 @@ pub data TeamProfile {
   components: List<Text>,
   owned: Int,      // open faults
   suspected: Int,  // open faults, whoever has them, in which it owns a suspect
-  caused: Int,     // closed faults whose cause was its component at the time
+  caused: Int,     // closed faults whose cause was then its component, or that of a team it took in
 }
 
 export query list(user: User, db: State) -> List<Team> { all_teams(db, db.viewer(user)) }
@@ -33,13 +33,14 @@ export query profiles(user: User, db: State) -> List<TeamProfile> {
   suspects = open_faults.map(number => suspected_teams(db, viewer, db.fault(viewer, number)))
   closed_faults = db.faults_that_are(viewer, is_open: false)
   causes = closed_faults.filter_map(number => db.fault(viewer, number).closure?.cause)
+  blamed = causes.map(cause => db.heir(viewer, cause.team))
   all_teams(db, viewer).map(team => TeamProfile {
     team,
     members: db.member_ids(viewer, team.id).map(id => account.name_of(db, id)).sorted(),
     components: components_of(db, viewer, team.id),
     owned: owners.count(owner => owner == team.id),
     suspected: suspects.count(ids => ids.has(team.id)),
-    caused: causes.count(cause => cause.team == team.id),
+    caused: blamed.count(id => id == team.id),
   })
 }
 

@@ -48,7 +48,7 @@ pub view FixedDialog(seen: Seen<Standing>, on.close) {
   </ReasonDialog>
 }
 
-pub view ReopenDialog(is_fixed: Bool, seen: Seen<Standing>, on.close) {
+pub view ReopenDialog(heading: FaultHeading, seen: Seen<Standing>, on.close) {
   <ReasonDialog
     title="Reopen this fault"
     action="Reopen it"
@@ -56,8 +56,12 @@ pub view ReopenDialog(is_fixed: Bool, seen: Seen<Standing>, on.close) {
     on.close={on.close()}
   >
     <p class="muted">
-      "It stays with the team that last had it. "
-      if is_fixed {
+      if heading.reopens_with is some(team) {
+        "It goes to {team}, which has taken in the team that last had it. "
+      } else {
+        "It stays with the team that last had it. "
+      }
+      if heading.is_fixed {
         "It was closed as fixed, so every finding that stands will be outdated, and the search starts over."
       } else {
         "Its findings still count, unless their component has since been removed."

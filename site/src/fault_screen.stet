@@ -95,11 +95,7 @@ view Heading(heading: FaultHeading, seen: Seen<Standing>) {
       :report => <ReportDialog heading={heading} on.close={@open_form = none}/>
       :close => <CloseDialog heading={heading} seen={seen} on.close={@open_form = none}/>
       :close_as_fixed => <FixedDialog seen={seen} on.close={@open_form = none}/>
-      :reopen => <ReopenDialog
-        is_fixed={heading.is_fixed}
-        seen={seen}
-        on.close={@open_form = none}
-      />
+      :reopen => <ReopenDialog heading={heading} seen={seen} on.close={@open_form = none}/>
     }
   }
 }

@@ -11,11 +11,12 @@ pub fn Actor.is_let_in(self) -> Bool { @is_architect or @team is not none }
 
 pub fn Actor.owns(self, fault: Fault) -> Bool { @team == fault.owner }
 
-pub fn Actor.may_edit_report(self, fault: Fault) -> Bool {
+// `heir` is the fault's team, or the remaining team if that has been merged away.
+pub fn Actor.may_edit_report(self, fault: Fault, heir: Str) -> Bool {
   // The rules and the mutation both call this, so only this claim would notice a mistake in it.
-  claim result == (@is_architect or @team == fault.owner or @id == fault.opened_by)
+  claim result == (@is_architect or @team == heir or @id == fault.opened_by)
 
-  @is_architect or @owns(fault) or @id == fault.opened_by
+  @is_architect or @team == heir or @id == fault.opened_by
 }
 
 pub const awaits_ruling = "The findings contradict each other, so the architect has to rule first."

@@ -18,9 +18,11 @@ pub fn is_fair_start(fault: Fault, actor: Actor) -> Bool {
     and (actor.is_architect or actor.team == fault.owner)
 }
 
-pub fn keeps_report(was: Fault, now: Fault, actor: Actor) -> Bool {
+// Here and below, `heir` is the team that had the fault, or the remaining team if that had been
+// merged away.
+pub fn keeps_report(was: Fault, now: Fault, heir: Str, actor: Actor) -> Bool {
   (now.path, now.opened_by, now.opened_at) == (was.path, was.opened_by, was.opened_at)
-    and (now.report == was.report or actor.may_edit_report(was))
+    and (now.report == was.report or actor.may_edit_report(was, heir))
 }
 
 pub fn records_edit(was: Report, now: Report, replaced: Replaced?) -> Bool {
@@ -132,8 +134,10 @@ fn outdating_due(was: Fault, now: Fault, components: [Component], index: Size) -
   none
 }
 
+// `rests_while_closed` says where a closed fault may go.
 pub fn follows_evidence(was: Fault, now: Fault, components: [Component], actor: Actor) -> Bool {
   now.owner == was.owner
+    or not was.is_open()
     or actor.is_architect
     or (actor.team == was.owner and ownership.obstacle(was, components, now.owner) is none)
 }
@@ -190,9 +194,9 @@ pub fn records_closure(was: Fault, now: Fault, components: [Component], at: Mome
   closure.components == components and closure.at == at
 }
 
-pub fn rests_while_closed(was: Fault, now: Fault) -> Bool {
+pub fn rests_while_closed(was: Fault, now: Fault, heir: Str) -> Bool {
   was.is_open()
-    or (now.owner == was.owner
+    or (now.owner == (if now.is_open() { heir } else { was.owner[..] })
       and (now.findings == was.findings or (comes_back(was, now) and only_outdates(was, now)))
       and (now.is_open() or now.closure == was.closure))
 }

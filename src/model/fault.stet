@@ -84,5 +84,10 @@ pub fn Fault.is_open(self) -> Bool { @closure is none }
 
 pub fn Fault.is_fixed(self) -> Bool { @closure is some(closure) and closure.is_fixed }
 
+// When its team's turn began, leaving out the time that it has been closed until `now`.
+pub fn Fault.turn_began_as_of(self, now: Moment) -> Moment {
+  if @closure is some(closure) { @turn_began + (now - closure.at) } else { @turn_began }
+}
+
 // How long it has been open with its present team.
 pub fn Fault.held_for(self, now: Moment) -> Duration { (@closure?.at else now) - @turn_began }

@@ -115,7 +115,11 @@ fn clears_a_suspect(finding: Finding, components: [Component], handoff: Handoff)
 pub fn departure(fault: Fault, components: [Component], at: Moment) -> Handoff {
   // The mutations and the rule that judges them both call this, so only these would notice a slip.
   claim result.from == fault.owner and result.finding_count == fault.findings.size
-  claim result.turn_began == fault.turn_began and result.at == at
+  claim result.at == at and match fault.closure {
+    none => result.turn_began == fault.turn_began
+    some(closure) => result.turn_began == fault.turn_began + (at - closure.at)
+  }
+
   claim every id: Text {
     result.suspects.has(id) == any position, component in components {
       component.id == id and evidence.stretch(fault, components).has(position)
@@ -124,7 +128,7 @@ pub fn departure(fault: Fault, components: [Component], at: Moment) -> Handoff {
 
   Handoff {
     from: fault.owner,
-    turn_began: fault.turn_began,
+    turn_began: fault.turn_began_as_of(at),
     at,
     finding_count: fault.findings.size,
     suspects: evidence.suspects(fault, components).map(suspect => suspect.id),
