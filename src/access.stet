@@ -71,6 +71,9 @@ fn State.heir_of(self, team: Str) -> Text {
 pub fn State.taken_in(self, _viewer: Viewer, team: Str) -> List<Text> { @teams_merged_into(team) }
 
 fn State.teams_merged_into(self, team: Str) -> List<Text> {
+  // The rules and the mutations both call this, so only this claim would notice a mistake in it.
+  claim every id: Text { result.has(id) == (@mergers.row(id) == team) }
+
   @mergers.all().keys().filter(id => @mergers.get(id) == team)
 }
 
@@ -163,6 +166,8 @@ pub spec fn State.saved_fault(self, number: Int) -> Fault? { @faults.row(number)
 pub spec fn State.saved_components(self, fault: Fault) -> List<Component> { @components_of(fault) }
 
 pub spec fn State.saved_team_of(self, user_id: Str) -> Text? { @memberships.row(user_id) }
+
+pub spec fn State.saved_taken_in(self, team: Str) -> List<Text> { @teams_merged_into(team) }
 
 pub spec fn State.has_team(self, id: Str) -> Bool { @teams.row(id) is not none }
 

@@ -64,8 +64,8 @@ fn offers(db: State, viewer: Viewer, fault: Fault) -> List<Offer> {
 
   by_team.map((team, suspects) => {
     team_name = db.team_name(viewer, team)
-    refusal = ownership.obstacle(fault, components, team).map(it => explain(it, team_name))
-    Offer { team, team_name, suspects, refusal }
+    obstacle = ownership.obstacle(fault, components, team, db.taken_in(viewer, team))
+    Offer { team, team_name, suspects, refusal: obstacle.map(it => explain(it, team_name)) }
   })
 }
 
@@ -91,7 +91,12 @@ export mutation hand_off(
     == (old db.saved_fault(seen.value.number) is some(fault)
       and can_move(old db, fault, seen, team)
       and old db.saved_team_of(tx.user_id) == fault.owner
-      and ownership.obstacle(fault, (old db).saved_components(fault), team) is none)
+      and ownership.obstacle(
+        fault,
+        (old db).saved_components(fault),
+        team,
+        (old db).saved_taken_in(team),
+      ) is none)
   claim if succeeds { db.saved_fault(seen.value.number)?.owner == team }
 
   viewer = db.writer(tx)
@@ -102,7 +107,8 @@ export mutation hand_off(
     fail calls.forbidden("{owner_name} owns this fault, so only they can hand it off.")
   }
 
-  if ownership.obstacle(fault, db.components(viewer, fault), team) is some(obstacle) {
+  taken_in = db.taken_in(viewer, team)
+  if ownership.obstacle(fault, db.components(viewer, fault), team, taken_in) is some(obstacle) {
     fail calls.invalid(explain(obstacle, team_name))
   }
 

@@ -250,3 +250,36 @@ test "the remaining team can edit the report of a fault that the old team closed
     expect engineer.send(editing).title == "Hum" and lab.owner() == "Transport"
   })
 }
+
+// ## Going back
+
+test "a merge doesn't let a fault go back to the same people without new evidence" with scenarios {
+  play(() => {
+    var lab = lab_with_fault()
+    lab.hand_off(lab.tia, "Baseband")
+    lab.add_team("Field")
+    lab.merge("Transport", "Radio")
+    remaining: Text = each("Radio", "Field")
+    if remaining == "Field" { lab.merge("Radio", "Field") }
+
+    expect lab.bo.send(Server.handoffs.custody(1)).offers.map(it => it.refusal is none) == [false]
+    expect lab.hand_off(lab.bo, remaining) fails e
+      and e.message.starts_with("{remaining} has had this fault.")
+
+    lab.record(lab.bo, :good, "Encoder")
+    lab.hand_off(lab.bo, remaining)
+  })
+}
+
+test "evidence has to be newer than the last time that the fault left either team" with scenarios {
+  (first, second) = each(("Transport", "Radio"), ("Radio", "Transport"))
+  play(() => {
+    lab = Lab()
+    _ = lab.ada.send(Server.faults.open(lab.path, report(), lab.id(first)))
+    lab.order(lab.ada, second)
+    lab.record(lab.bo, :good, "Scheduler")
+    lab.order(lab.ada, "Baseband")
+    lab.merge("Transport", "Radio")
+    expect lab.hand_off(lab.bo, "Radio") fails e and e.message.starts_with("Radio has had this")
+  })
+}

@@ -114,7 +114,8 @@ pub State is saved_state.Stored {
     proved require kept_outdating
 
     follows_evidence = all_edits(before, after, (was, now) => {
-      changes.follows_evidence(was, now, before.components_of(was), actor)
+      taken_in = before.teams_merged_into(now.owner)
+      changes.follows_evidence(was, now, before.components_of(was), taken_in, actor)
     })
 
     kept_moves = tx.keeps_rule("a fault moves only by the evidence, or by order", follows_evidence)

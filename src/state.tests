@@ -528,3 +528,9 @@ test "a closed fault of an old team is the remaining team's to edit, and goes th
   )
   expect who_may(was, wrong).is_empty()
 }
+
+test "a fault goes back to an old team's remaining team only with new evidence, or by order" {
+  with_radio = handed(new_fault(owner: "transport"), "radio")
+  expect who_may_hand(with_radio, "baseband") == ["ada"]
+  expect who_may_hand(found(with_radio, "ray", :bad, "encoder"), "baseband") == ["ada", "ray"]
+}

@@ -134,12 +134,13 @@ fn outdating_due(was: Fault, now: Fault, components: [Component], index: Size) -
   none
 }
 
-// `rests_while_closed` says where a closed fault may go.
-pub fn follows_evidence(was: Fault, now: Fault, components: [Component], actor: Actor) -> Bool {
+// `rests_while_closed` says where a closed fault may go. `taken_in` is the teams that had been
+// merged into the new owner.
+pub fn follows_evidence(was: Fault, now: Fault, components: [Component], taken_in: [Text], actor: Actor) -> Bool {
   now.owner == was.owner
     or not was.is_open()
     or actor.is_architect
-    or (actor.team == was.owner and ownership.obstacle(was, components, now.owner) is none)
+    or (actor.team == was.owner and ownership.obstacle(was, components, now.owner, taken_in) is none)
 }
 
 // The rule against going back is only as good as this record of who has had the fault.

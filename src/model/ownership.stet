@@ -13,8 +13,9 @@ pub type Obstacle =
   | owns_no_suspect
   | no_new_evidence
 
-// Why a fault's own team can't hand it to `team`, or none if they can.
-pub fn obstacle(fault: Fault, components: [Component], team: Str) -> Obstacle? {
+// Why a fault's own team can't hand it to `team`, or none if they can. Here and below, `taken_in`
+// is the teams that have been merged into that one, whose past is now its own.
+pub fn obstacle(fault: Fault, components: [Component], team: Str, taken_in: [Text]) -> Obstacle? {
   spec owns_a_suspect = any position in 0..components.size {
     evidence.stretch(fault, components).has(position) and components[position].team == team
   }
@@ -23,7 +24,7 @@ pub fn obstacle(fault: Fault, components: [Component], team: Str) -> Obstacle? {
     == (team != fault.owner
       and not retest.is_awaited(fault, components)
       and owns_a_suspect
-      and may_return(fault, components, team))
+      and may_return(fault, components, team, taken_in))
 
   if team == fault.owner { return :already_theirs }
   if evidence.is_contradictory(fault, components) { return :contradictory }
@@ -32,17 +33,17 @@ pub fn obstacle(fault: Fault, components: [Component], team: Str) -> Obstacle? {
     return :owns_no_suspect
   }
 
-  if may_return(fault, components, team) { none } else { :no_new_evidence }
+  if may_return(fault, components, team, taken_in) { none } else { :no_new_evidence }
 }
 
 // This is true of a team that has never had the fault. For any other, what counts is the last time
 // that it left them.
-pub fn may_return(fault: Fault, components: [Component], team: Str) -> Bool {
+pub fn may_return(fault: Fault, components: [Component], team: Str, taken_in: [Text]) -> Bool {
   claim result == every i, handoff in fault.handoffs {
-    if is_last_from(fault, team, i) { has_new_evidence(fault, components, handoff, i) }
+    if is_last_from(fault, team, taken_in, i) { has_new_evidence(fault, components, handoff, i) }
   }
 
-  last = fault.handoffs.find_last_where(handoff => handoff.from == team) else return true
+  last = fault.handoffs.find_last_where(it => it.from == team or taken_in.has(it.from)) else return true
   left = fault.handoffs[last]
   in_doubt = left_in_doubt(fault, components, left, last)
   fault.findings.any(
@@ -138,9 +139,14 @@ pub fn departure(fault: Fault, components: [Component], at: Moment) -> Handoff {
 // ## New evidence, as NOTES.md defines it
 // These judge `may_return`, so they mustn't call its helpers.
 
-spec fn is_last_from(fault: Fault, team: Str, index: Int) -> Bool {
-  fault.handoffs.get(index)?.from == team
-    and every later, handoff in fault.handoffs { later <= index or handoff.from != team }
+spec fn is_from(handoff: Handoff, team: Str, taken_in: [Text]) -> Bool {
+  handoff.from == team or any old_team in taken_in { handoff.from == old_team }
+}
+
+spec fn is_last_from(fault: Fault, team: Str, taken_in: [Text], index: Int) -> Bool {
+  fault.handoffs.get(index) is some(left)
+    and is_from(left, team, taken_in)
+    and every later, handoff in fault.handoffs { later <= index or not is_from(handoff, team, taken_in) }
 }
 
 spec fn has_new_evidence(fault: Fault, components: [Component], left: Handoff, last: Int) -> Bool {
@@ -195,13 +201,13 @@ spec fn was_cleared(
 
 // Once a team has let a fault go, no team can hand it back to them while every finding since then
 // has been set aside or outdated, or only repeats one that they knew of and that wasn't outdated
-// then. That covers there being none, whatever has been repaired.
-pub proof fn a_fault_does_not_bounce(fault: Fault, components: [Component], last: Size) {
+// then. That covers there being none, whatever has been repaired or merged.
+pub proof fn a_fault_does_not_bounce(fault: Fault, components: [Component], team: Str, taken_in: [Text], last: Size) {
   require last < fault.handoffs.size
 
   spec left = fault.handoffs[last]
 
-  require every later in last + 1..fault.handoffs.size { fault.handoffs[later].from != left.from }
+  require is_last_from(fault, team, taken_in, last)
   require every i in left.finding_count..fault.findings.size {
     fault.findings[i].set_aside is not none
       or fault.findings[i].outdated is not none
@@ -212,19 +218,19 @@ pub proof fn a_fault_does_not_bounce(fault: Fault, components: [Component], last
       }
   }
 
-  claim obstacle(fault, components, left.from) is not none
+  claim obstacle(fault, components, team, taken_in) is not none
 }
 
 // No team gets a fault back with all the suspects that it left with, whatever has happened to the
 // path since.
-pub proof fn a_fault_returns_narrower(fault: Fault, components: [Component], last: Size) {
+pub proof fn a_fault_returns_narrower(fault: Fault, components: [Component], team: Str, taken_in: [Text], last: Size) {
   require last < fault.handoffs.size
 
   spec left = fault.handoffs[last]
 
-  require is_last_from(fault, left.from, last) and not left.suspects.is_empty()
+  require is_last_from(fault, team, taken_in, last) and not left.suspects.is_empty()
 
-  claim if obstacle(fault, components, left.from) is none {
+  claim if obstacle(fault, components, team, taken_in) is none {
     any id in left.suspects {
       position_of(components, id) is some(position)
         and not evidence.stretch(fault, components).has(position)
@@ -234,14 +240,14 @@ pub proof fn a_fault_returns_narrower(fault: Fault, components: [Component], las
 
 // No team gets a fault back just to look at the same evidence. Some component has been cleared that
 // would still be suspect if nobody had measured since it left them, however it left.
-pub proof fn a_fault_returns_with_news(fault: Fault, components: [Component], last: Size) {
+pub proof fn a_fault_returns_with_news(fault: Fault, components: [Component], team: Str, taken_in: [Text], last: Size) {
   require last < fault.handoffs.size
 
   spec left = fault.handoffs[last]
 
-  require is_last_from(fault, left.from, last)
+  require is_last_from(fault, team, taken_in, last)
 
-  claim if obstacle(fault, components, left.from) is none {
+  claim if obstacle(fault, components, team, taken_in) is none {
     any position in 0..components.size {
       not evidence.stretch(fault, components).has(position) and every i, finding in fault.findings {
         if evidence.reading_of(finding, components) is some(reading) and reading.clears(position) {
@@ -258,6 +264,8 @@ pub proof fn a_fault_returns_with_news(fault: Fault, components: [Component], la
 pub proof fn new_evidence_lets_it_return(
   fault: Fault,
   components: [Component],
+  team: Str,
+  taken_in: [Text],
   last: Size,
   finding: Finding,
   cleared: Text,
@@ -266,15 +274,15 @@ pub proof fn new_evidence_lets_it_return(
 
   spec left = fault.handoffs[last]
 
-  require is_last_from(fault, left.from, last) and left.from != fault.owner
+  require is_last_from(fault, team, taken_in, last) and team != fault.owner
   require fault.findings.has(finding) and not was_known(fault, left, last, finding)
   require left.suspects.has(cleared)
     and position_of(components, cleared) is some(position)
     and evidence.reading_of(finding, components) is some(reading)
     and reading.clears(position)
     and not was_cleared(fault, components, left, last, position)
-  require any suspect in evidence.suspects(fault, components) { suspect.team == left.from }
+  require any suspect in evidence.suspects(fault, components) { suspect.team == team }
   require not retest.is_awaited(fault, components)
 
-  claim obstacle(fault, components, left.from) is none
+  claim obstacle(fault, components, team, taken_in) is none
 }
