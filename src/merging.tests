@@ -1,7 +1,7 @@
 import calls { Edit }
-import test_tabs { css }
+import test_tabs { BrowserTab, css }
 import server/saved_state
-import server/scenarios { kill, start, wait }
+import server/scenarios { becomes_true, kill, start, wait }
 import ./faults
 import ./findings
 import ./history
@@ -281,5 +281,65 @@ test "evidence has to be newer than the last time that the fault left either tea
     lab.order(lab.ada, "Baseband")
     lab.merge("Transport", "Radio")
     expect lab.hand_off(lab.bo, "Radio") fails e and e.message.starts_with("Radio has had this")
+  })
+}
+
+// ## The Teams screen
+
+fn fill_in_merge(tab: BrowserTab, team: Str, into: Str) {
+  tab.click("Merge {team}")
+  tab.type("Merge it into", into)
+  tab.type("Why?", "They share a lab now.")
+}
+
+test "the form says what will move, and the remaining team's card says whom it took in"
+    with scenarios, test_tabs {
+  play(() => {
+    lab = lab_with_fault()
+    tab = lab.ada.open_tab("/teams")
+    fill_in_merge(tab, "Transport", "Radio")
+    expect tab.texts(css("dialog option")) == ["Choose a team", "Baseband", "Radio"]
+    expect tab.is_visible("1 person, 1 component and 1 open fault will move. This can't be undone.")
+    tab.click("Merge them")
+    expect tab.texts(css(".team h2")) == ["Baseband", "Radio"]
+    expect tab.texts(css(".taken-in")) == ["Has taken in Transport"]
+    expect not lab.tia.open_tab("/teams").is_visible("Merge Radio")
+
+    fill_in_merge(tab, "Radio", "Baseband")
+    expect tab.has_text(css(".moving"), "2 people, 3 components and 1 open fault will move.")
+    tab.click("Merge them")
+    expect tab.texts(css(".taken-in")) == ["Has taken in Radio · Transport"]
+    expect tab.texts(css(".members .name")) == ["bo", "ray", "tia"]
+    expect not tab.is_visible("Merge Baseband")
+  })
+}
+
+test "the form says if nothing will move, and still needs a reason" with scenarios, test_tabs {
+  play(() => {
+    var lab = Lab()
+    lab.add_team("Lab")
+    tab = lab.ada.open_tab("/teams")
+    fill_in_merge(tab, "Lab", "Radio")
+    expect tab.is_visible("Nothing will move. This can't be undone.")
+    tab.type("Why?", " ")
+    tab.click("Merge them")
+    expect tab.is_visible("Write a few words, up to 4,000 characters.")
+    expect team_names(lab).has("Lab")
+  })
+}
+
+test "a merge needs a second look if more would move than the form said" with scenarios, test_tabs {
+  play(() => {
+    lab = lab_with_fault()
+    (tab, stale) = (lab.ada.open_tab("/teams"), lab.holdings("Transport"))
+    fill_in_merge(tab, "Transport", "Radio")
+    lab.open(lab.tia)
+    expect lab.ada.send(Server.merging.merge(stale, lab.id("Radio"), "As agreed.")) fails e
+      and e.code == "changed_elsewhere"
+    expect becomes_true(15s, () => tab.has_text(css(".moving"), "2 open faults"))
+    tab.click("Merge them")
+    expect lab.owner(2) == "Transport"
+    tab.click("Merge them")
+    expect lab.owner(2) == "Radio"
   })
 }

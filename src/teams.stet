@@ -12,6 +12,7 @@ pub data Team { key id: Text, name: Name }
 
 pub data TeamProfile {
   team: Team,
+  taken_in: List<Name>,
   members: List<Text>,
   components: List<Text>,
   owned: Int,      // open faults
@@ -36,6 +37,9 @@ export query profiles(user: User, db: State) -> List<TeamProfile> {
   blamed = causes.map(cause => db.heir(viewer, cause.team))
   all_teams(db, viewer).map(team => TeamProfile {
     team,
+    taken_in: db.taken_in(viewer, team.id)
+      .map(id => db.team_name(viewer, id))
+      .sorted_by(name => unicode.lower(name)),
     members: db.member_ids(viewer, team.id).map(id => account.name_of(db, id)).sorted(),
     components: components_of(db, viewer, team.id),
     owned: owners.count(owner => owner == team.id),

@@ -6,10 +6,12 @@ import ../../src/account
 import ../../src/teams { Team, TeamProfile }
 import ./forms { Field, FormButtons, FormDialog, RemoveButton }
 import ./layout { Shell }
+import ./merge_dialog { MergeDialog }
 
 view TeamsScreen() at "/teams" in Shell {
   live me = await Server.account.me()
   live profiles = await Server.teams.profiles()
+  live all_teams = @profiles.map(profile => profile.team)
   var is_adding = false
 
   <title>"Teams"</title>
@@ -24,18 +26,21 @@ view TeamsScreen() at "/teams" in Shell {
   if @profiles.is_empty() { <p class="empty">"There are no teams yet."</p> }
   <div class="cards">
     for profile in @profiles key profile.team.id {
-      <TeamCard profile={profile} may_edit={@me.is_architect}/>
+      <TeamCard profile={profile} all_teams={@all_teams} may_edit={@me.is_architect}/>
     }
   </div>
   if @is_adding { <NewTeamDialog on.close={@is_adding = false}/> }
 }
 
-view TeamCard(profile: TeamProfile, may_edit: Bool) {
+view TeamCard(profile: TeamProfile, all_teams: [Team], may_edit: Bool) {
   <article class="card stack team">
     <header class="row">
       <h2>{profile.team.name}</h2>
-      if may_edit { <TeamButtons team={profile.team}/> }
+      if may_edit { <TeamButtons team={profile.team} all_teams={all_teams}/> }
     </header>
+    if not profile.taken_in.is_empty() {
+      <p class="muted typed taken-in">"Has taken in {profile.taken_in.join(" · ")}"</p>
+    }
     <dl class="figures">
       <div><dt>"Owns now"</dt><dd>"{profile.owned}"</dd></div>
       <div><dt>"Suspect in"</dt><dd>"{profile.suspected}"</dd></div>
@@ -59,17 +64,26 @@ view TeamCard(profile: TeamProfile, may_edit: Bool) {
   </article>
 }
 
-view TeamButtons(team: Team) {
+view TeamButtons(team: Team, all_teams: [Team]) {
   var is_renaming = false
+  var is_merging = false
 
   <div class="end">
     <button class="ghost icon small" aria-label="Rename {team.name}" on.click={@is_renaming = true}>
       <Icon name={icons.pencil}/>
     </button>
+    if all_teams.size > 1 {
+      <button class="ghost icon small" aria-label="Merge {team.name}" data-tip="Merge into another team" on.click={@is_merging = true}>
+        <Icon name={icons.merge}/>
+      </button>
+    }
     <RemoveButton name={team.name} on.confirm={await Server.teams.remove(team.id)}/>
   </div>
   if @is_renaming {
     <RenameDialog team={team} on.close={@is_renaming = false}/>
+  }
+  if @is_merging {
+    <MergeDialog team={team} all_teams={all_teams} on.close={@is_merging = false}/>
   }
 }
 
