@@ -1,4 +1,5 @@
 import calls { Edit }
+import tasks
 import test_tabs { BrowserTab, css }
 import server/saved_state
 import server/scenarios { becomes_true, kill, start, wait }
@@ -12,6 +13,7 @@ import ./people { id_of }
 import ./roles { Role }
 import ./state { empty_state }
 import ./teams
+import ./closing
 
 fn team_names(lab: Lab) -> List<Text> { lab.ada.send(Server.teams.list()).map(it => it.name) }
 
@@ -341,5 +343,119 @@ test "a merge needs a second look if more would move than the form said" with sc
     expect lab.owner(2) == "Transport"
     tab.click("Merge them")
     expect lab.owner(2) == "Radio"
+  })
+}
+
+type Attempt = put_on_team | invite | give | order | open | rename
+
+// Gets a screen ready to give Transport something, and returns the button that would.
+fn prepare(tab: BrowserTab, attempt: Attempt) -> Text {
+  match attempt {
+    :put_on_team => {
+      tab.visit("/people")
+      tab.click("Team of bo@example.com")
+      "Transport"
+    }
+    :invite => {
+      tab.visit("/people")
+      tab.click("Invite someone")
+      tab.type("Their name", "Ann")
+      tab.type("Their email", "ann@example.com")
+      tab.type("Their team", "Transport")
+      "Invite"
+    }
+    :give => {
+      tab.visit("/paths")
+      tab.click("Edit Mixer")
+      tab.type("Owned by", "Transport")
+      "Save"
+    }
+    :order => {
+      tab.visit("/faults/1")
+      tab.click("Order a move")
+      tab.type("Send it to", "Transport")
+      tab.type("Why?", "Have a look.")
+      "Give the order"
+    }
+    :open => {
+      tab.visit("/new-fault")
+      tab.type("What's wrong?", "Hum")
+      tab.type("Site or rig", "Rig 2")
+      tab.type("First owner", "Transport")
+      "Open the fault"
+    }
+    :rename => {
+      tab.click("Rename Transport")
+      tab.type("Name", "Haul")
+      "Save"
+    }
+  }
+}
+
+test "a screen from before the merge can't give the old team anything" with scenarios, test_tabs {
+  attempt = Attempt.all[each(0..Attempt.all.size)]
+  play(() => {
+    lab = Lab()
+    lab.open(lab.bo)
+    lab.record(lab.bo, :bad, "Encoder")  // so that the merge leaves its suspects' teams alone
+    tab = lab.ada.open_tab("/teams")
+    button = prepare(tab, attempt)
+    lab.merge("Transport", "Radio")
+    merged = lab.ada.send(Server.teams.profiles())
+    tab.click(button)
+    expect tab.is_visible(is_gone) and lab.ada.send(Server.teams.profiles()) == merged
+  })
+}
+
+// ## Races and crashes
+
+test "of two teams that are merged into each other at once, one remains" with scenarios {
+  play(() => {
+    lab = lab_with_fault()
+    merges = [("Transport", "Radio"), ("Radio", "Transport")].map(((team, into)) => {
+      Server.merging.merge(lab.holdings(team), lab.id(into), "They share a lab now.")
+    })
+
+    replies = simulate(only: [], () => tasks.map_index(2, i => lab.ada.post_call(merges[i])))
+    statuses = (replies[0].status(), replies[1].status())
+    expect statuses == if lab.owner() == "Radio" { (200, 400) } else { (400, 200) }
+    expect team_names(lab) == ["Baseband", lab.owner()]
+  })
+}
+
+test "a fault that's reopened during a merge ends up with the remaining team" with scenarios {
+  play(() => {
+    lab = lab_with_fault()
+    lab.close(lab.tia, "Fronthaul")
+    merging = Server.merging.merge(lab.holdings("Transport"), lab.id("Radio"), "As agreed.")
+    reopening = Server.closing.reopen(lab.seen(), "It's back.")
+    replies = simulate(only: [], () => tasks.map_index(2, i => match i {
+      0 => lab.ada.post_call(merging)
+      else => lab.bo.post_call(reopening)
+    }))
+
+    // If the reopening came first, the form's count of open faults was out of date.
+    statuses = (replies[0].status(), replies[1].status())
+    expect statuses == if team_names(lab).has("Transport") { (400, 200) } else { (200, 200) }
+    if statuses.0 != 200 { lab.merge("Transport", "Radio") }
+    expect lab.owner() == "Radio"
+  })
+}
+
+test "a merge is made whole and once, even if the server crashes or its disk fails" with scenarios {
+  set_time_limit(5m)
+  play(() => {
+    lab = lab_with_fault()
+    lab.open(lab.tia)
+    before = lab.ada.send(Server.teams.profiles())
+    same_call = lab.ada.with_header("idempotency-key", "merge")
+    merging = Server.merging.merge(lab.holdings("Transport"), lab.id("Radio"), "As agreed.")
+    _ = simulate(() => same_call.post_call(merging))
+    meanwhile = lab.ada.send(Server.teams.profiles())
+    same_call.send(merging)
+    after = lab.ada.send(Server.teams.profiles())
+    expect meanwhile == before or meanwhile == after
+    expect after.map(it => it.owned) == [0, 2]
+    expect (summaries(lab, 1).size, summaries(lab, 2).size) == (3, 2)
   })
 }
