@@ -59,6 +59,8 @@ fn offers(db: State, viewer: Viewer, fault: Fault) -> List<Offer> {
   components = db.components(viewer, fault)
   var by_team = Map<Text, List<Text>>()
   for suspect in evidence.suspects(fault, components) {
+    // A closed fault's path may still name a team that has been merged away.
+    if db.merged_into(viewer, suspect.team) is not none { continue }
     if suspect.team != fault.owner { by_team.get_or_insert(suspect.team, []).push(suspect.name) }
   }
 

@@ -14,7 +14,7 @@ import ./faults
 
 type Place = Int where 0 <= it <= 6  // It wraps around on a shorter path.
 type TeamIndex = Int where 0 <= it <= 2
-type Person = Int where 0 <= it <= 3  // the engineer on that team, or the architect
+type Person = Int where 0 <= it <= 3  // who began on that team, or the architect
 
 const reporter = 0
 const measurer = 1
@@ -36,6 +36,7 @@ type Step =
   | give(Place, TeamIndex)
   | add(TeamIndex)
   | remove(Place)
+  | merge(TeamIndex, into: TeamIndex)
 
 type Steps = List<Step> where it.size <= 24
 
@@ -54,7 +55,7 @@ type Measurement {
 }
 
 // What was known when a team last let the fault go.
-type Parting { measured: Size, outdated: List<Bool>, suspects: List<Text> }
+type Parting { moves_before: Int, measured: Size, outdated: List<Bool>, suspects: List<Text> }
 
 type Model {
   path: List<Part> = [
@@ -66,6 +67,8 @@ type Model {
   ],
   parts_added: Int = 0,
   owner: TeamIndex = 0,
+  moves: Int = 0,
+  became: List<TeamIndex> = [0, 1, 2],  // what each team is now, after any merges
   measurements: List<Measurement> = [],
   partings: Map<Int, Parting> = Map(),
   wants_order: Bool = false,
@@ -78,6 +81,10 @@ type Model {
 // ## What the rules say
 
 fn Model.is_open(self) -> Bool { @closed_with is none }
+
+fn Model.remains(self, team: Int) -> Bool { @became[team] == team }
+
+fn Model.is_on(self, person: Person, team: TeamIndex) -> Bool { @became.get(person) == team }
 
 // The path that the fault goes by.
 fn Model.parts(self) -> List<Part> { @closed_with else @path }
@@ -120,14 +127,14 @@ fn Model.verdicts(self) -> List<Bool>? {
 fn Model.is_waiting(self) -> Bool { @verdicts() is some(verdicts) and verdicts.is_empty() }
 
 fn Model.may_repair(self, person: Person, part: Part) -> Bool {
-  is_theirs = person == architect or (person == @owner and person == part.team)
+  is_theirs = person == architect or (@is_on(person, @owner) and @is_on(person, part.team))
   @is_open() and is_theirs and @suspects().has(part) and not @is_waiting()
 }
 
 fn Model.may_close_as_fixed(self, person: Person) -> Bool {
   standing = @measurements.filter(it => @counts(it))
   @is_open()
-    and (person == architect or person == @owner)
+    and (person == architect or @is_on(person, @owner))
     and standing.all(it => it.is_good)
     and standing.any(it => it.follows_latest_repair and it.after == @path.last()?.name)
 }
@@ -139,11 +146,11 @@ fn Model.may_strike(self, person: Person, measurement: Measurement) -> Bool {
 
 fn Model.may_close(self, person: Person, cause: Part?) -> Bool {
   is_theirs =
-    person == architect or (person == @owner and not @is_disputed() and @repaired.is_empty())
+    person == architect or (@is_on(person, @owner) and not @is_disputed() and @repaired.is_empty())
   is_fair = if cause is some(part) {
-    @suspects().has(part) and (person == architect or person == part.team)
+    @suspects().has(part) and (person == architect or @is_on(person, part.team))
   } else {
-    person == architect or @suspects().is_empty() or (person == reporter and @partings.size == 0)
+    person == architect or @suspects().is_empty() or (person == reporter and @moves == 0)
   }
 
   @is_open() and is_theirs and is_fair
@@ -154,6 +161,7 @@ fn Model.points_to(self, team: Int) -> Bool {
     return false
   }
 
+  if not @remains(team) { return false }
   parting = @partings.get(team) else return true
   var known = List<Measurement>()
   for i, earlier in @measurements[..parting.measured] {
@@ -201,11 +209,11 @@ fn Model.take_step(edit self, edit lab: Lab, step: Step) {
       }
     }
     :order(team) => {
-      is_allowed = @is_open() and team != @owner
+      is_allowed = @is_open() and team != @owner and @remains(team)
       if attempt(is_allowed, () => lab.order(lab.ada, team_names[team])) { @pass_to(team) }
     }
     :ask(person) => {
-      is_allowed = @is_open() and person == @owner and not @wants_order
+      is_allowed = @is_open() and @is_on(person, @owner) and not @wants_order
       if attempt(is_allowed, () => lab.ask(client(lab, person))) { @wants_order = true }
     }
     :decline => {
@@ -226,6 +234,7 @@ fn Model.take_step(edit self, edit lab: Lab, step: Step) {
     :give(place, team) => @give_part(lab, place % @path.size, team)
     :add(team) => @add_part(edit lab, team)
     :remove(place) => @remove_part(lab, place % @path.size)
+    :merge(team, into) => @merge(lab, team, into)
   }
 }
 
@@ -253,6 +262,7 @@ fn Model.strike(edit self, lab: Lab, person: Person, back: Place) {
 fn Model.pass_to(edit self, team: TeamIndex) {
   suspects = @suspects().map(part => part.name)
   @partings[@owner] = Parting {
+    moves_before: @moves,
     measured: @measurements.size,
     outdated: @measurements.map(it => it.is_outdated),
     suspects,
@@ -260,6 +270,7 @@ fn Model.pass_to(edit self, team: TeamIndex) {
 
   for edit measurement in @measurements { measurement.has_traveled = true }
   @owner = team
+  @moves += 1
   @wants_order = false
 }
 
@@ -299,6 +310,19 @@ fn Model.reopen(edit self, lab: Lab, person: Person) {
 
   @closed_with = none
   @is_fixed = false
+  if not @remains(@owner) { @pass_to(@became[@owner]) }
+}
+
+fn Model.merge(edit self, lab: Lab, team: TeamIndex, into: TeamIndex) {
+  is_allowed = team != into and @remains(team) and @remains(into)
+  if not attempt(is_allowed, () => lab.merge(team_names[team], team_names[into])) { return }
+  if @is_open() and @owner == team { @pass_to(into) }
+  @became = @became.map(it => if it == team { into } else { it })
+  for edit part in @path { part.team = @became[part.team] }
+
+  // They're one team, which last let the fault go when either of them did.
+  partings = [team, into].filter_map(it => @partings.get(it))
+  if partings.max_by(it => it.moves_before) is some(latest) { @partings[into] = latest }
 }
 
 fn Model.move_part(edit self, lab: Lab, from: Int, to: Int) {
@@ -308,15 +332,16 @@ fn Model.move_part(edit self, lab: Lab, from: Int, to: Int) {
 }
 
 fn Model.give_part(edit self, lab: Lab, place: Int, team: TeamIndex) {
-  lab.give(@path[place].name, team_names[team])
-  @path[place].team = team
+  name = @path[place].name
+  if attempt(@remains(team), () => lab.give(name, team_names[team])) { @path[place].team = team }
 }
 
 fn Model.add_part(edit self, edit lab: Lab, team: TeamIndex) {
   @parts_added += 1
   name = "Filter {@parts_added}"
-  lab.add(name, team_names[team])
-  @path.push(Part { name, team })
+  if attempt(@remains(team), () => lab.add(name, team_names[team])) {
+    @path.push(Part { name, team })
+  }
 }
 
 fn Model.remove_part(edit self, lab: Lab, place: Int) {
@@ -342,6 +367,7 @@ fn Model.expect_same(self, lab: Lab) {
       )
     expect shown.repairable.map(it => it.name)
       == @parts().filter(part => @may_repair(person, part)).map(part => part.name)
+    expect shown.components.map(it => it.team_name) == @parts().map(it => team_names[it.team])
     expect shown.repairs.map(it => it.component_name) == @repaired
     expect (shown.retest == :waiting) == @is_waiting()
     expect (shown.retest == :failed) == (@verdicts() is some(verdicts) and verdicts.has(false))
@@ -363,7 +389,7 @@ fn Model.expect_same(self, lab: Lab) {
   }
 
   custody = lab.ada.send(Server.handoffs.custody(1))
-  expect custody.owner_name == team_names[@owner]
+  expect custody.owner_name == team_names[@owner] and custody.turns.size == @moves + 1
   in_signal_order =
     [0, 1, 2].sorted_by(team => @suspects().find_where(it => it.team == team) else 0)
   expect custody.offers.filter(it => it.refusal is none).map(it => it.team_name)
@@ -372,7 +398,7 @@ fn Model.expect_same(self, lab: Lab) {
   // The queues are Open, My team, Architect's desk and Closed, and Bo is on the first team.
   queues = [
     @is_open(),
-    @is_open() and @owner == 0,
+    @is_open() and @is_on(0, @owner),
     @is_open() and (@is_disputed() or @wants_order),
     not @is_open(),
   ]
@@ -502,6 +528,28 @@ test "and on one where parts are repaired and retested" with scenarios {
       16 => :strike(person, team)
       17 => :order(team)
       18 => if person == 0 { :remove(place) } else { :move(place, rng.below(5)) }
+      else => :hand_off(team)
+    }
+  })
+}
+
+// The merges come once the fault has been around, and some of them while it's closed.
+test "and on one where teams are merged" with scenarios {
+  set_time_limit(5m)
+  var rng = random.new(each(0..16))
+  broken = rng.below(5)
+  compare(40, (model, taken) => {
+    (place, team, person) = (rng.below(5), rng.below(3), rng.below(4))
+    if taken % 8 == 7 { return :merge(team, rng.below(3)) }
+    if not model.is_open() { return :reopen(person) }
+    if taken % 8 == 6 and person < 2 { return :close(architect, none) }
+    match rng.below(12) {
+      0 | 1 => :order(team)
+      2 | 3 => if place < broken { :good(place) } else { :bad(place) }
+      4 => :strike(person, 0)
+      5 => :give(place, team)
+      6 => :ask(person)
+      7 => :close(person, place)
       else => :hand_off(team)
     }
   })
