@@ -167,6 +167,8 @@ pub spec fn State.saved_components(self, fault: Fault) -> List<Component> { @com
 
 pub spec fn State.saved_team_of(self, user_id: Str) -> Text? { @memberships.row(user_id) }
 
+pub spec fn State.saved_merger(self, team: Str) -> Text? { @mergers.row(team) }
+
 pub spec fn State.saved_taken_in(self, team: Str) -> List<Text> { @teams_merged_into(team) }
 
 pub spec fn State.has_team(self, id: Str) -> Bool { @teams.row(id) is not none }

@@ -103,6 +103,7 @@ export mutation reopen(edit db: State, edit tx: Tx, seen: Seen<Standing>, reason
     fault.handoffs.push(ownership.departure(was, closure.components, tx.now))
     fault.owner = team
     fault.turn_began = tx.now
+    fault.request = none
   }
 
   db.save_fault(edit tx, seen.value.number, fault, event)

@@ -115,7 +115,8 @@ export mutation hand_off(
   }
 
   event = Event { kind: :handed_off, summary: "handed it from {owner_name} to {team_name}", note }
-  db.save_fault(edit tx, seen.value.number, moved(db, viewer, fault, team, tx.now), event)
+  moved = ownership.moved(fault, db.components(viewer, fault), team, tx.now)
+  db.save_fault(edit tx, seen.value.number, moved, event)
 }
 
 // An architect can send a fault to any team, whatever the evidence says.
@@ -147,7 +148,8 @@ export mutation order(
     note: reason,
   }
 
-  db.save_fault(edit tx, seen.value.number, moved(db, viewer, fault, team, tx.now), event)
+  moved = ownership.moved(fault, db.components(viewer, fault), team, tx.now)
+  db.save_fault(edit tx, seen.value.number, moved, event)
 }
 
 // What any move needs, whether it's a handoff or an order.
@@ -157,12 +159,4 @@ spec fn can_move(db: State, fault: Fault, seen: Seen<Standing>, team: Str) -> Bo
     and team != fault.owner
     and db.has_active_team(team)
     and db.has_team(fault.owner)
-}
-
-pub fn moved(db: State, viewer: Viewer, take fault: Fault, team: Str, at: Moment) -> Fault {
-  fault.handoffs.push(ownership.departure(fault, db.components(viewer, fault), at))
-  fault.owner = team
-  fault.turn_began = at
-  fault.request = none
-  fault
 }

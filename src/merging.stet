@@ -3,7 +3,6 @@
 import calls { Seen }
 import server/backend { Staff, Tx }
 import server/members { Members }
-import ./handoffs
 import ./model/entry { Event }
 import ./model/texts { Reason }
 import ./state { database, State, Viewer }
@@ -34,6 +33,14 @@ export mutation merge(
   into: Text,
   reason: Reason,
 ) {
+  // The rules say what a merge does. This says that it's the one that was asked for.
+  claim if succeeds {
+    seen.value.team != into
+      and (old db).has_active_team(seen.value.team)
+      and (old db).has_active_team(into)
+      and db.saved_merger(seen.value.team) == into
+  }
+
   viewer = db.writer(tx)
   team = seen.value.team
   (old_name, new_name) = (db.active_team_name(viewer, team), db.active_team_name(viewer, into))
@@ -41,28 +48,5 @@ export mutation merge(
   seen.check_unchanged(holdings(db, viewer, tx.members, team))
 
   summary = "merged {old_name} into {new_name}, which now has it"
-  move_faults(edit db, edit tx, viewer, team, into, Event { kind: :ordered, summary, note: reason })
-  move_components(edit db, viewer, team, into)
-  move_people(edit db, viewer, tx.members, team, into)
-  db.record_merger(team, into)
-}
-
-fn move_faults(edit db: State, edit tx: Tx, viewer: Viewer, team: Str, into: Str, event: Event) {
-  for number in db.open_faults_of(viewer, team) {
-    fault = handoffs.moved(db, viewer, db.fault(viewer, number), into, tx.now)
-    db.save_fault(edit tx, number, fault, event)
-  }
-}
-
-fn move_components(edit db: State, viewer: Viewer, team: Str, into: Str) {
-  for id, path in db.all_paths(viewer) {
-    if path.components.any(it => it.team == team) { db.put_path(id, path.given(team, into)) }
-  }
-}
-
-// An older release may have left a disabled person on the team, and they can't be put on another.
-fn move_people(edit db: State, viewer: Viewer, accounts: Members, team: Str, into: Str) {
-  for id in db.member_ids(viewer, team) {
-    db.set_team(id, if accounts.get(id)?.disabled == true { none } else { some(into) })
-  }
+  db.merge_teams(edit tx, team, into, Event { kind: :ordered, summary, note: reason })
 }

@@ -14,6 +14,7 @@ import ./roles { Role }
 import ./state { empty_state }
 import ./teams
 import ./closing
+import ./handoffs
 
 fn team_names(lab: Lab) -> List<Text> { lab.ada.send(Server.teams.list()).map(it => it.name) }
 
@@ -186,7 +187,7 @@ test "a disabled person whom an older release left on the team is taken off it" 
   for id in [ann, "tia"] { db.set_team(id, "transport") }
   viewer = db.writer(tx)
   expect holdings(db, viewer, tx.members, "transport").people == 1
-  move_people(edit db, viewer, tx.members, "transport", "radio")
+  db.move_people(tx.members, "transport", "radio")
   expect db.team_of(viewer, ann) is none and db.team_of(viewer, "tia") == "radio"
 }
 

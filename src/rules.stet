@@ -35,6 +35,28 @@ pub State is saved_state.Stored {
     kept_enabled = tx.keeps_rule("nobody is put on a team while they're disabled", joins_enabled)
     proved require kept_enabled
 
+    stays_merged = teams.all_changes(
+      before.teams,
+      (id, name, _) => name is none or not mergers.has(id),
+    )
+      and mergers.all_changes(before.mergers, (_, old_heir, new_heir) => {
+        was = old_heir else return true
+        new_heir is not none and new_heir == mergers.get(was)
+      })
+
+    kept_mergers =
+      tx.keeps_rule("a merge isn't undone, and the old team keeps its name", stays_merged)
+    proved require kept_mergers
+
+    // The invariants say that it leaves nothing behind.
+    only_regroups = mergers.all_changes(before.mergers, (_, _, _) => false)
+      or only_moves_holdings(before, after, tx)
+    kept_merges = tx.keeps_rule(
+      "a merge only moves the old team's holdings to the remaining team",
+      only_regroups,
+    )
+    proved require kept_merges
+
     keeps_measured = paths.all_changes(before.paths, (id, old_path, new_path) => {
       (some(was), some(now)) = (old_path, new_path) else return true
       was.components.all(component => {
@@ -214,7 +236,7 @@ pub State is saved_state.Stored {
 
   // These are proved too, and a release tests them on the rows that it starts with.
   fn invariants(before: State, after: State, edit checks: saved_state.Checks) {
-    State { teams, memberships, paths, faults, .. } = after
+    State { teams, mergers, memberships, paths, faults, .. } = after
 
     owners_exist = faults.all_new_values(before.faults, fault => fault.owner, id => teams.has(id))
       and teams.all_changes(
@@ -257,7 +279,75 @@ pub State is saved_state.Stored {
 
     kept_components = checks.keeps_rule("a component's team exists", components_have_teams)
     proved require kept_components
+
+    heirs_remain = mergers.all_changes(before.mergers, (id, old_heir, new_heir) => {
+      heir = new_heir else return true
+      teams.has(heir)
+        and not mergers.has(heir)
+        and (old_heir is not none or (teams.has(id) and after.teams_merged_into(id).is_empty()))
+    })
+      and teams.all_changes(before.teams, (id, _, _) => {
+        teams.has(id) or (not mergers.has(id) and after.teams_merged_into(id).is_empty())
+      })
+
+    kept_heirs =
+      checks.keeps_rule("both teams of a merge exist, and one of them remains", heirs_remain)
+    proved require kept_heirs
+
+    gets_nothing = memberships.all_new_values(
+      before.memberships,
+      team => team,
+      id => not mergers.has(id),
+    )
+      and paths.all_changes(before.paths, (_, old_path, new_path) => {
+        now = new_path else return true
+        now.components.all(
+          it => not mergers.has(it.team) or (old_path is some(was) and was.components.has(it))
+        )
+      })
+      and faults.all_changes(before.faults, (_, old_fault, new_fault) => {
+        now = new_fault else return true
+        not now.is_open()
+          or not mergers.has(now.owner)
+          or (old_fault is some(was) and was.is_open() and was.owner == now.owner)
+      })
+
+    kept_empty =
+      checks.keeps_rule("nothing is given to a team that has been merged away", gets_nothing)
+    proved require kept_empty
+
+    keeps_nothing = mergers.all_changes(before.mergers, (id, old_heir, _) => {
+      old_heir is not none or after.holds_nothing(id)
+    })
+
+    kept_whole = checks.keeps_rule("a merge leaves nothing with the old team", keeps_nothing)
+    proved require kept_whole
   }
+}
+
+// Whether the change did no more than give what merged teams had to the teams that took them in.
+fn only_moves_holdings(before: State, after: State, tx: Tx) -> Bool {
+  State { teams, mergers, memberships, paths, faults, .. } = after
+  teams.all_changes(before.teams, (_, _, _) => false)
+    and memberships.all_changes(before.memberships, (id, old_team, new_team) => {
+      heir = mergers.get(old_team else return false) else return false
+      new_team == heir or (new_team is none and tx.members.get(id)?.disabled == true)
+    })
+    and paths.all_changes(before.paths, (_, old_path, new_path) => {
+      (some(was), some(now)) = (old_path, new_path) else return false
+      changes.only_changes_teams(was, now, (team, heir) => mergers.get(team) == heir)
+    })
+    and faults.all_changes(before.faults, (_, old_fault, new_fault) => {
+      (some(was), some(now)) = (old_fault, new_fault) else return false
+      mergers.get(was.owner) == now.owner and changes.only_moves(was, now)
+    })
+}
+
+// Whether no person, component or open fault is this team's.
+fn State.holds_nothing(self, team: Str) -> Bool {
+  not @memberships.all().values().has(team)
+    and @paths.all().values().all(path => path.components.all(it => it.team != team))
+    and @faults.all_with_key(it => it.open_with, team).keys().is_empty()
 }
 
 // Tests each fault that a change has edited, as it was and as it is now.

@@ -1,6 +1,7 @@
 // What the server saves. rules.stet has the rules that every change follows, and access.stet says
 // who may see what.
 part access
+part merger
 part rules
 
 import calls
@@ -13,6 +14,7 @@ import ./model/actor { Actor }
 import ./model/changes
 import ./model/entry { Entry, Event }
 import ./model/fault { Fault, Report }
+import ./model/ownership
 import ./model/signal_path { Component, SignalPath }
 import ./model/texts { Name }
 import ./roles
@@ -69,14 +71,9 @@ pub const store_options: saved_state.Options = saved_state.Options {
 // ## Changing rows
 // These test nothing themselves, since the rules judge whatever they do.
 
+pub fn State.add_team(edit self, id: Str, name: Name) { @teams.insert(id, name) }
 pub fn State.put_team(edit self, id: Str, name: Name) { @teams.put(id, name) }
 pub fn State.remove_team(edit self, id: Str) { @teams.remove(id) }
-
-// The teams that `team` had taken in go with it, so a remaining team is always one step away.
-pub fn State.record_merger(edit self, team: Str, into: Str) {
-  for id in @teams_merged_into(team) { @mergers.put(id, into) }
-  @mergers.put(team, into)
-}
 
 pub fn State.set_team(edit self, user_id: Str, team: Text?) {
   if team is some(id) { @memberships.put(user_id, id) } else { @memberships.remove(user_id) }

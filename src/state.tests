@@ -534,3 +534,70 @@ test "a fault goes back to an old team's remaining team only with new evidence, 
   expect who_may_hand(with_radio, "baseband") == ["ada"]
   expect who_may_hand(found(with_radio, "ray", :bad, "encoder"), "baseband") == ["ada", "ray"]
 }
+
+// Radio is merged into Baseband, while it has this fault.
+fn radios_fault() -> Fault { found(new_fault("ray", "radio"), "ada", :good, "encoder") }
+
+fn merge_radio(edit db: State) {
+  db.faults.put(1, handed(radios_fault(), "baseband"))
+  give_mixer(edit db, "baseband")
+  db.set_team("ray", "baseband")
+  db.record_merger("radio", "baseband")
+}
+
+// Whether an architect may make that merge, with this slip.
+fn may_merge_but(slip: fn(edit State)) -> Bool {
+  is_allowed("ada", radios_fault(), db => {
+    merge_radio(edit db)
+    slip(edit db)
+  })
+}
+
+test "only an architect merges teams" {
+  user_id = each("ada", "bo", "ray")
+  expect is_allowed(user_id, radios_fault(), db => merge_radio(edit db)) == (user_id == "ada")
+}
+
+test "a merge leaves nothing with the old team" {
+  expect not may_merge_but(db => db.set_team("ray", "radio"))
+  expect not may_merge_but(db => give_mixer(edit db, "radio"))
+  expect not may_merge_but(db => db.faults.put(1, radios_fault()))
+}
+
+test "a merge only moves the old team's holdings to the remaining team" {
+  moved = handed(radios_fault(), "baseband")
+  expect not may_merge_but(db => db.faults.put(1, first_set_aside(moved)))
+  expect not may_merge_but(db => db.faults.put(2, new_fault("ada")))
+  expect not may_merge_but(db => db.set_team(each("ray", "bo"), none))
+  expect not may_merge_but(db => db.put_team("baseband", "Everyone"))
+  expect not may_merge_but(db => {
+    _ = db.paths.update("down", path => path.components.reverse())
+  })
+}
+
+test "nothing is given to a team that has been merged away" {
+  expect not is_allowed("ada", db => db.set_team("ann", "transport"))
+  expect not is_allowed("ada", db => give_mixer(edit db, "transport"))
+  expect not is_allowed("ada", db => db.faults.put(2, new_fault("ada", "transport")))
+  expect who_may_hand(new_fault(), "transport").is_empty()
+}
+
+test "a merge isn't undone, and the old team keeps its name" {
+  expect not is_allowed("ada", db => db.mergers.remove("transport"))
+  expect not is_allowed("ada", db => db.mergers.put("transport", "radio"))
+  expect not is_allowed("ada", db => db.put_team("transport", "Haul"))
+  expect not is_allowed("ada", db => db.remove_team("transport"))
+}
+
+test "both teams of a merge exist, and one of them remains" {
+  expect not is_allowed("ada", db => db.mergers.put("nobody", "radio"))
+  expect not may_merge_but(db => db.mergers.put("radio", each("transport", "radio", "nobody")))
+
+  takes_transport_along = each(true, false)
+  expect takes_transport_along == is_allowed("ada", radios_fault(), db => {
+    _ = db.paths.update("down", path => { path.components[0].team = "radio" })
+    db.set_team("bo", "radio")
+    db.mergers.put("baseband", "radio")
+    if takes_transport_along { db.mergers.put("transport", "radio") }
+  })
+}

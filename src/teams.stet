@@ -73,7 +73,7 @@ fn components_of(db: State, viewer: Viewer, team: Str) -> List<Text> {
 export mutation add(_: Staff, edit db: State, edit tx: Tx, name: Name) -> Text {
   id = tx.new_id()
   check_name_is_free(db, db.writer(tx), id, name)
-  db.put_team(id, name)
+  db.add_team(id, name)
   id
 }
 

@@ -73,7 +73,12 @@ view TeamButtons(team: Team, all_teams: [Team]) {
       <Icon name={icons.pencil}/>
     </button>
     if all_teams.size > 1 {
-      <button class="ghost icon small" aria-label="Merge {team.name}" data-tip="Merge into another team" on.click={@is_merging = true}>
+      <button
+        class="ghost icon small"
+        aria-label="Merge {team.name}"
+        data-tip="Merge into another team"
+        on.click={@is_merging = true}
+      >
         <Icon name={icons.merge}/>
       </button>
     }

@@ -1,11 +1,12 @@
-// How a fault may change. rules.stet holds every change to these, whichever mutation made it.
+// How a fault or a path may change. rules.stet holds every change to these, whichever mutation made
+// it.
 import ./actor { Actor }
 import ./entry { Replaced }
 import ./evidence
 import ./fault { Fault, Finding, Outdating, Report, max_findings_each }
 import ./ownership
 import ./retest
-import ./signal_path { Component }
+import ./signal_path { Component, SignalPath }
 
 pub fn is_fair_start(fault: Fault, actor: Actor) -> Bool {
   fault.opened_by == actor.id
@@ -136,11 +137,18 @@ fn outdating_due(was: Fault, now: Fault, components: [Component], index: Size) -
 
 // `rests_while_closed` says where a closed fault may go. `taken_in` is the teams that had been
 // merged into the new owner.
-pub fn follows_evidence(was: Fault, now: Fault, components: [Component], taken_in: [Text], actor: Actor) -> Bool {
+pub fn follows_evidence(
+  was: Fault,
+  now: Fault,
+  components: [Component],
+  taken_in: [Text],
+  actor: Actor,
+) -> Bool {
   now.owner == was.owner
     or not was.is_open()
     or actor.is_architect
-    or (actor.team == was.owner and ownership.obstacle(was, components, now.owner, taken_in) is none)
+    or (actor.team == was.owner
+      and ownership.obstacle(was, components, now.owner, taken_in) is none)
 }
 
 // The rule against going back is only as good as this record of who has had the fault.
@@ -209,4 +217,42 @@ fn only_outdates(was: Fault, now: Fault) -> Bool {
   }
 
   now.findings.size == was.findings.size
+}
+
+// ## Merges
+
+// The rules above say how the fields that a move changes may change.
+pub fn only_moves(was: Fault, now: Fault) -> Bool {
+  Fault { owner, turn_began, handoffs, request, revision, .. } = now
+  was.is_open() and now == Fault { ..was, owner, turn_began, handoffs, request, revision }
+}
+
+pub fn only_changes_teams(
+  was: SignalPath,
+  now: SignalPath,
+  may_pass: fn(Str, Str) -> Bool,
+) -> Bool {
+  if now.name != was.name or now.components.size != was.components.size { return false }
+  for i, old_one in was.components {
+    new_one = now.components[i]
+    if (new_one.id, new_one.name) != (old_one.id, old_one.name) { return false }
+    if new_one.team != old_one.team and not may_pass(old_one.team, new_one.team) { return false }
+  }
+
+  true
+}
+
+// So a merge leaves the same components suspect, whether or not it moves the fault.
+pub proof fn teams_make_no_suspects(
+  was: Fault,
+  now: Fault,
+  before: [Component],
+  after: [Component],
+) {
+  require now == was or only_moves(was, now)
+  require after.size == before.size and every i in 0..before.size { after[i].id == before[i].id }
+
+  claim every position: Int {
+    evidence.stretch(now, after).has(position) == evidence.stretch(was, before).has(position)
+  }
 }

@@ -43,7 +43,8 @@ pub fn may_return(fault: Fault, components: [Component], team: Str, taken_in: [T
     if is_last_from(fault, team, taken_in, i) { has_new_evidence(fault, components, handoff, i) }
   }
 
-  last = fault.handoffs.find_last_where(it => it.from == team or taken_in.has(it.from)) else return true
+  last =
+    fault.handoffs.find_last_where(it => it.from == team or taken_in.has(it.from)) else return true
   left = fault.handoffs[last]
   in_doubt = left_in_doubt(fault, components, left, last)
   fault.findings.any(
@@ -112,6 +113,14 @@ fn clears_a_suspect(finding: Finding, components: [Component], handoff: Handoff)
     )
 }
 
+pub fn moved(take fault: Fault, components: [Component], team: Str, at: Moment) -> Fault {
+  fault.handoffs.push(departure(fault, components, at))
+  fault.owner = team
+  fault.turn_began = at
+  fault.request = none
+  fault
+}
+
 // The record of the fault's leaving its present team.
 pub fn departure(fault: Fault, components: [Component], at: Moment) -> Handoff {
   // The mutations and the rule that judges them both call this, so only these would notice a slip.
@@ -146,7 +155,9 @@ spec fn is_from(handoff: Handoff, team: Str, taken_in: [Text]) -> Bool {
 spec fn is_last_from(fault: Fault, team: Str, taken_in: [Text], index: Int) -> Bool {
   fault.handoffs.get(index) is some(left)
     and is_from(left, team, taken_in)
-    and every later, handoff in fault.handoffs { later <= index or not is_from(handoff, team, taken_in) }
+    and every later, handoff in fault.handoffs {
+      later <= index or not is_from(handoff, team, taken_in)
+    }
 }
 
 spec fn has_new_evidence(fault: Fault, components: [Component], left: Handoff, last: Int) -> Bool {
@@ -202,7 +213,13 @@ spec fn was_cleared(
 // Once a team has let a fault go, no team can hand it back to them while every finding since then
 // has been set aside or outdated, or only repeats one that they knew of and that wasn't outdated
 // then. That covers there being none, whatever has been repaired or merged.
-pub proof fn a_fault_does_not_bounce(fault: Fault, components: [Component], team: Str, taken_in: [Text], last: Size) {
+pub proof fn a_fault_does_not_bounce(
+  fault: Fault,
+  components: [Component],
+  team: Str,
+  taken_in: [Text],
+  last: Size,
+) {
   require last < fault.handoffs.size
 
   spec left = fault.handoffs[last]
@@ -223,7 +240,13 @@ pub proof fn a_fault_does_not_bounce(fault: Fault, components: [Component], team
 
 // No team gets a fault back with all the suspects that it left with, whatever has happened to the
 // path since.
-pub proof fn a_fault_returns_narrower(fault: Fault, components: [Component], team: Str, taken_in: [Text], last: Size) {
+pub proof fn a_fault_returns_narrower(
+  fault: Fault,
+  components: [Component],
+  team: Str,
+  taken_in: [Text],
+  last: Size,
+) {
   require last < fault.handoffs.size
 
   spec left = fault.handoffs[last]
@@ -240,7 +263,13 @@ pub proof fn a_fault_returns_narrower(fault: Fault, components: [Component], tea
 
 // No team gets a fault back just to look at the same evidence. Some component has been cleared that
 // would still be suspect if nobody had measured since it left them, however it left.
-pub proof fn a_fault_returns_with_news(fault: Fault, components: [Component], team: Str, taken_in: [Text], last: Size) {
+pub proof fn a_fault_returns_with_news(
+  fault: Fault,
+  components: [Component],
+  team: Str,
+  taken_in: [Text],
+  last: Size,
+) {
   require last < fault.handoffs.size
 
   spec left = fault.handoffs[last]
