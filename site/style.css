@@ -41,6 +41,7 @@ p > .badge { margin-inline-end: .2rem; vertical-align: baseline }
 .chips { display: flex; flex-wrap: wrap; gap: .5rem 1rem; margin: 0; padding: 0; list-style: none }
 .chips > li { display: flex; align-items: center; gap: .4rem; margin: 0 }
 .chips:not(:has(li)) { display: none }
+.moving, .owned:has(+ h3) { margin-block-end: 0 }
 .figures { display: grid; grid-template-columns: repeat(3, 1fr); gap: .5rem; margin: 0; padding: .6rem .85rem; border-radius: var(--radius); background: var(--muted) }
 .figures dt { font-size: .8rem; color: var(--muted-foreground) }
 .figures dd { margin: 0; font-size: 1.4rem; font-weight: 600; font-variant-numeric: tabular-nums }

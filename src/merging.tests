@@ -305,13 +305,13 @@ test "the form says what will move, and the remaining team's card says whom it t
     expect tab.is_visible("1 person, 1 component and 1 open fault will move. This can't be undone.")
     tab.click("Merge them")
     expect tab.texts(css(".team h2")) == ["Baseband", "Radio"]
-    expect tab.texts(css(".taken-in")) == ["Has taken in Transport"]
+    expect tab.texts(css(".taken-in")) == ["Transport"]
     expect not lab.tia.open_tab("/teams").is_visible("Merge Radio")
 
     fill_in_merge(tab, "Radio", "Baseband")
     expect tab.has_text(css(".moving"), "2 people, 3 components and 1 open fault will move.")
     tab.click("Merge them")
-    expect tab.texts(css(".taken-in")) == ["Has taken in Radio · Transport"]
+    expect tab.texts(css(".taken-in")) == ["Radio · Transport"]
     expect tab.texts(css(".members .name")) == ["bo", "ray", "tia"]
     expect not tab.is_visible("Merge Baseband")
   })

@@ -38,9 +38,6 @@ view TeamCard(profile: TeamProfile, all_teams: [Team], may_edit: Bool) {
       <h2>{profile.team.name}</h2>
       if may_edit { <TeamButtons team={profile.team} all_teams={all_teams}/> }
     </header>
-    if not profile.taken_in.is_empty() {
-      <p class="muted typed taken-in">"Has taken in {profile.taken_in.join(" · ")}"</p>
-    }
     <dl class="figures">
       <div><dt>"Owns now"</dt><dd>"{profile.owned}"</dd></div>
       <div><dt>"Suspect in"</dt><dd>"{profile.suspected}"</dd></div>
@@ -61,6 +58,10 @@ view TeamCard(profile: TeamProfile, all_teams: [Team], may_edit: Bool) {
         {profile.components.join(" · ")}
       }
     </p>
+    if not profile.taken_in.is_empty() {
+      <h3 class="eyebrow">"Has taken in"</h3>
+      <p class="taken-in">{profile.taken_in.join(" · ")}</p>
+    }
   </article>
 }
 
