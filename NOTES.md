@@ -66,6 +66,7 @@ Merging teams:
 - A team's request for an order ends when the fault moves or is closed, or when an architect declines it.
 - A decision, which includes a repair, is refused if the fault or its suspects have changed since the person saw them. A finding isn't.
 - A merge's form counts a component once for each path that it's on. If its counts have changed since the architect saw them, they have to look and press again.
+- A merge's reason is kept only in the history of the faults that it moves.
 - A team's "Cause of" includes the teams that it has taken in. The board's Closed tab still shows each fault under the team that last owned it, and can be filtered by that name.
 - The time that a team has held a fault leaves out any time that it was closed.
 - Two teams, two paths, or two components of one path can't share a name, whatever their capitals. Two people can.
