@@ -1,0 +1,23 @@
+# Reviews
+
+## 2027-01-08, at 880c9d5 (after merging teams)
+
+**No bug found.**
+
+Tried on the built server: six copies of one merge at once, a merge of 14,000 of the longest reports (4 s) and then a second, with a kill and a restart after each, a merge over the size limit, a path of 300 components with 400 of the longest findings, blank and look-alike names, and the rules on going back after repairs, reopening and merges. Tried on the page: forms left open while their team is merged away or their fault is closed or repaired, lost replies, reloads, a newcomer, someone taken off their team, odd addresses, sorting and filters, hostile and 10 MB attachments, a phone's width, and random clicks. Not tried: a release, a backup, and a real mail relay.
+
+### For the owner to decide
+
+Each of these was seen, and breaks no rule as it's written. The worst come first. The path is Scheduler and Encoder (Baseband's), Fronthaul (Transport's), Mixer and Amplifier (Radio's).
+
+1. **A team can shed a fault on its own word, and no architect is told.** Baseband hands Radio an unmeasured fault, which Radio may not close without a cause. Radio records good after Amplifier, and then may. If Baseband had recorded bad after Mixer, Radio records a repair of Mixer, then the same good finding, and closes it as fixed. The desk stays empty.
+2. **A fault can bounce back under a new number.** Baseband hands Radio an unmeasured fault, and Radio is refused the handoff back. Radio closes it with Mixer as the cause, opens it afresh, and hands that one to Baseband.
+3. **A reopened fault can pinpoint a component that its findings had cleared.** Add Filter between Mixer and Amplifier. Record good after Mixer and bad after Filter, and close the fault. Remove Filter, and reopen it. It's "Pinpointed" at Amplifier, though the signal was bad before it got there.
+4. **A measurement from before a repair can count as its retest.** Radio fills in "bad after Fronthaul". While that form is open, Transport records a repair of Fronthaul. Radio presses Record, and the repair has "failed". The form says nothing of the repair.
+5. **A merge can lock a fault away from the team that owns its one suspect.** Baseband records good after Fronthaul and bad after Mixer, and an architect orders the fault to Transport and back. The handoff to Radio is on offer. After Transport is merged into Radio, it's refused with "Radio has had this fault", and only an order can move it. This is NOTES.md's first open question.
+6. **A merge takes away an engineer's say over their own work.** Transport opens a fault and records a finding. After the merge its author can't set that finding aside, or close the fault without a cause, though the same people still have it. NOTES.md's second open question asks this about reopening.
+7. **One engineer can put a fault's screen out of use for good.** Its history loaded after 8,000 of the longest comments, and answered 507 after 10,000. A script posts those in seconds, and nobody can remove one.
+8. **A merge that moves no fault keeps no reason,** though the form demands one. No screen says who made it, or when.
+9. **The Closed tab's Owner filter still offers a team that has been merged away,** and doesn't count its faults as the remaining team's, though "Cause of" does. The ticket says that the old team leaves every list and choice of teams.
+10. **A merge that's too large doesn't say what to do.** With 17,000 of the longest reports and the longest reason, nothing changed, and the message was "a change can write at most 536870912 bytes (max_change_bytes), …". A short reason then got it through.
+11. **Names can mislead.** After Fronthaul is renamed eCPRI, one screen says "Down to one suspect, eCPRI" and lists "Bad after Fronthaul". And "Transport" followed by a zero-width space is accepted as a second team.
