@@ -22,64 +22,80 @@ To check a change, run `stet prove --thorough` and `stet test --thorough --scrip
 
 ## What's proved
 
-For any path and any findings:
-- The suspects are exactly the components after the last good finding, up to and including the first bad one. Only standing findings count, so not those that are set aside or outdated.
-- If one component is broken and the findings are right, it stays a suspect and there's no contradiction. Contradictory findings leave no suspect.
-- A measurement that's suggested in order to halve the suspects does so, rounding up, whichever way it turns out. What's suggested after a repair is only tested.
-- A fault awaits a retest exactly when its latest repair's component is still on the path, the fault hasn't been reopened from fixed since, and no standing finding since that repair is good at or after that component, or bad at or before it. Such a bad finding fails the repair.
-- Findings that let a fault be closed as fixed leave no suspect, no contradiction and no retest awaited.
-- A team may hand a fault back to an earlier team exactly when no retest is awaited, that team owns a suspect, and there's new evidence. That's a standing finding, made since the fault last left them, which repeats none from before then, and clears a component that no standing finding from before then clears. If anything was suspect then, it also has to clear one of those. Findings that were already outdated then are ignored, and those that were outdated since count as if they stood. A team has had whatever the teams that it took in have had.
-- So without a fresh finding, no repair, no merge and no change to the path lets a fault be handed back. A fault is handed back only if the findings since it left have cleared something that the older standing ones don't. One that left with suspects is never handed back with all of them.
+A finding *stands* until it's set aside or outdated, or its component is removed. An admin counts as an architect, and an engineer never does.
 
-For every mutation, including any that's added later:
-- Only an architect changes or merges the teams, or changes who is on them, the paths, or someone else's name. Here and below, an admin counts as an architect, and an engineer never does.
-- Nobody is put on a team while their account is disabled. That disabling takes them off their team is only tested.
-- A fault has one owner. Unless an architect opens it, it starts with its reporter's team.
+For any path and any findings:
+- The suspects are exactly the components after the last good finding, up to and including the first bad one. Only standing findings count.
+- If one component is broken and the findings are right, it stays a suspect and there's no contradiction. Contradictory findings leave no suspect.
+- Measuring after the middle suspect leaves at most half of the suspects, rounded up, whichever way it turns out.
+- The latest repair awaits a retest unless a standing finding, recorded since, settles it. Good after the repaired component or further along passes it, and bad after that component or earlier fails it, even if another finding passes it. None is awaited once that component has been removed, or the fault has been reopened after being closed as fixed.
+- Findings that let a fault be closed as fixed leave no suspect, no contradiction and no retest awaited.
+- A team may hand a fault back to an earlier team exactly when no retest is awaited, that team owns a suspect, and there's new evidence, as NOTES.md defines it. A team has had whatever the teams that it took in have had.
+- Handing a fault back always takes a finding recorded since it left, which clears something that the older standing ones don't. A repair, a merge or a change to the path is never enough. If the fault left with suspects, at least one of them has been cleared.
+
+The next four lists hold for every change that the server saves, including by code that's added later.
+
+Teams and merges:
+- Only an architect changes or merges the teams, or changes who is on them, the paths, or someone else's name.
+- Nobody is put on a team while their account is disabled.
 - A fault's team and path exist, and so do each person's team and the team of each component on a path.
-- No person, component or open fault belongs to a team that has been merged away, so no merge is ever saved in part. That team is never renamed, removed or brought back, and the remaining team is never removed.
 - A merge gives the old team's people, components and open faults to the remaining team, except that it takes a disabled person off the team. It changes no other person, component or fault, no finding, no repair, and nothing about which components are suspect.
-- Unless an architect moves it, an open fault is moved only by its own team, only to a team that owns a suspect, and to an earlier team only with new evidence.
-- Each move saves which team the fault left, how many findings it had, and exactly which components were suspect. For a move by reopening, that's as the fault was closed. That record never changes.
-- An open fault is judged by its path as it is now. Closing it saves the path as it is then, which stays as it is until the fault is reopened.
-- A finding is in its author's name, and is never erased or changed, except to be outdated, or else set aside by an architect, or by its author while there's no contradiction. Either is for good. Its component can't be removed while it stands on an open fault.
-- Once a fault has changed hands, only an architect sets aside a finding from before that move.
+- No person, component or open fault belongs to a team that has been merged away, so no merge is ever saved in part.
+- A team that has been merged away is never renamed, removed or brought back, and the remaining team is never removed.
+
+Who has a fault:
+- A fault has one owner. Unless an architect opens it, it starts with its reporter's team.
+- Only an architect or its own team moves an open fault. Its team can move it only to a team that owns a suspect, and to an earlier team only with new evidence.
+- Each move saves, for good, which team the fault left, how many findings it had, and exactly which components were suspect.
+- Only a fault's team asks for an order. The request ends when the fault moves or is closed, and otherwise only an architect ends it.
+- A closed fault takes no findings, and doesn't move. Reopening leaves it with its team, or takes it to the remaining team if its own has been merged away. That move saves the suspects as they were at the closing.
+
+Findings and repairs:
+- An open fault is judged by its path as it is now. A closed one keeps the path as it was at the closing.
+- A finding is in its author's name, and is never erased or changed, except to be set aside or outdated. Either is for good.
+- Only an architect or a finding's author sets it aside. Its author can't while there's a contradiction, or if the fault has changed hands since that finding.
+- A component can't be removed while an open fault has a standing finding after it.
 - Nobody adds a finding to a fault on which they already have 100.
 - A repair is in its author's name, and is never changed or withdrawn. It's of a suspect on an open fault, and is recorded by an architect, or by the fault's team if they own that suspect.
-- A repair outdates exactly the bad findings that stood, and erases nothing. Reopening a fixed fault outdates exactly the findings that stood, and leaves no retest awaited until the next repair. Nothing else outdates a finding.
-- While a fault awaits a retest, nobody records another repair, and only an architect moves it or closes it.
-- A fault is closed as fixed only on a standing good signal after the last component, measured since its latest repair, with no bad finding standing. That names no cause. Only an architect closes a fault that has a repair in any other way.
-- Only a fault's team asks for an order. The request ends when the fault moves or is closed, and otherwise only an architect ends it.
-- Only its reporter, its team or an architect edits a fault's report. If its team has been merged away, that's the remaining team. The edit's line of history saves, in full, what each field that changed said before, and no other field.
-- Only an architect closes a fault, or its team while there's no contradiction. Only a suspect is named as the cause, and a team names only its own. A closed fault takes no findings, and doesn't move. Reopening leaves it with its team, or takes it to the remaining team if that has been merged away.
+- A repair outdates exactly the bad findings that stood, whoever recorded them. Reopening a fixed fault outdates every finding that stood, and leaves no retest awaited until the next repair. Nothing else outdates a finding.
+- While an open fault awaits a retest, nobody records another repair, and only an architect moves it or closes it.
+
+Closing, and the record:
+- Only an architect or its own team closes a fault, and its team can't while there's a contradiction. Only a suspect is named as the cause, and a team names only its own.
 - A fault that has suspects is closed without a cause only by an architect, or by its reporter while their team has it and it has never changed hands.
-- Each change to a fault raises its revision, so a screen from before the change is never taken for an up-to-date one.
+- A fault is closed as fixed only if no bad finding stands, and a standing good one after the last component was recorded since its latest repair. That names no cause. Only an architect closes a fault that has a repair in any other way.
+- Only its reporter, its team or an architect edits a fault's report. If its team has been merged away, that's the remaining team. The edit's line of history saves, in full, what each changed field said before, and no other field.
 - Each change to a fault adds a line to its history, and no line is ever changed. What else the line says is only tested.
 
-For particular calls:
-- A handoff or an order that the rules allow is accepted if the fault and its suspects are as the person saw them, and refused if not. The fault goes to the team that was named.
-- A finding from an architect or anyone on a team is accepted, for any component of an open fault's path, until they've recorded 100 on that fault. It's saved with the component and the signal that were sent.
-- A repair is accepted exactly when those rules allow it and the person's screen is up to date. It's saved with the component and the words that were sent, and the fault then awaits a retest.
-- Closing saves the cause that was named. Closing without one, or as fixed, is accepted whenever those rules allow it and the person's screen is up to date.
-- Setting a finding aside is accepted whenever those rules allow it and the person's screen is up to date. It changes just the finding that was named, and never moves the fault.
-- A merge that's accepted is of the two teams that were named, which differ, and neither of which had been removed or merged away. That the other merges are accepted, and the form's counts, are only tested.
-- The architect's desk lists exactly the open faults that have contradictory findings or a request for an order, however the contradiction came about. Its count is never 0 while there's such a fault. The exact count is only tested.
+For particular actions:
+- A handoff, an order, a repair, setting a finding aside, and closing as fixed or without a cause are each accepted exactly when those rules allow it, and neither the fault nor its suspects have changed since the person saw them.
+- A finding from an architect or anyone on a team is accepted, for any component of an open fault's path, until they've recorded 100 on that fault.
+- What's saved is what was sent: the team of a handoff or an order, a finding's component and signal, a repair's component and words, and the cause of a closing.
+- A repair always leaves the fault awaiting a retest.
+- Setting a finding aside changes just the one that was named, and never moves the fault.
+- A merge that's accepted is of the two teams that were named, which differ, and neither of which had been removed or merged away.
+- The architect's desk lists exactly the open faults that have contradictory findings or a request for an order. Its count is never 0 while there's such a fault.
 - A fault's screen is sent the true suspects, and its path's components in order.
 
 ### Where the proofs stop
 
-- They end at what the server's functions return. That the page draws it, and that a query gives an answer and not an error, are only tested.
-- A move or a closing is judged by the findings that stood just before it. One that's set aside afterward doesn't undo it, and nothing shows that a finding is true.
-- They trust Stet's libraries to store the rows and to say who is calling. A call that's accepted can still fail to be saved, as on a full disk.
-- They cover this build's changes, and not rows that another build saved. The rules in src/rules.stet are also checked at run time, as each change is saved, but only those that say a team or a path exists, or that a merged team has nothing, are checked on older rows, when a new release starts.
+- Nothing shows that a finding is true or that a repair was made. So a team can clear the suspects and close a fault on its own word. REVIEWS.md has that case, and others that the rules allow.
+- A finding counts from when it's recorded. One that was measured before a repair or a move, and recorded after it, can count as the retest or as new evidence.
+- A move or a closing is judged by the findings that stood just before it. Setting one aside afterward doesn't undo it.
+- They take each person's role as given. That only an admin gives out roles is only tested.
+- Of what the server sends to the page, only the desk and a fault's own suspects and path are proved, and only if they load. All else is only tested, such as the owner, findings, retest and history on a fault's screen, and the suspects on the board. So is all that the page does, including where it suggests measuring.
+- They trust Stet's libraries to store the data and to say who is calling. An action that's accepted can still fail to be saved, as on a full disk.
+- They cover what this build saves. When a new release starts, older data is checked only for missing teams and paths, and for anything left with a team that has been merged away. All the rules in src/rules.stet are also checked as each change is saved.
 
 ## What's only tested
 
-- That the other calls accept what they should, that a path is changed as was asked, and that the handoffs, the repairs, the ways to close and the findings to set aside that are on offer are those that the rules allow. A plain model is compared with the server while one fault is measured, repaired, handed on, closed and reopened, its path's components are reordered, added, removed and given to other teams, and the teams are merged.
+- That the other actions accept what they should, that a path is changed as was asked, and that the handoffs, the repairs, the ways to close and the findings to set aside that are on offer are those that the rules allow. A plain model is compared with the server while one fault is measured, repaired, handed on, closed and reopened, its path's components are reordered, added, removed and given to other teams, and the teams are merged.
 - That visitors and newcomers see nothing, and engineers see no email addresses. Those tests play a scene twice, changing only the secret, and compare what an outsider is sent. Every table but the names is private to src/state.stet and its parts, and reading one takes a `Viewer`.
-- That the other decisions are refused from a stale screen, that names are unique, and that a team which is only in a fault's past can't be removed.
-- That a team which has been merged away leaves the lists and keeps its name taken, and that the remaining team's card names it and counts its causes.
+- That reopening, asking, declining and merging are refused from a screen that's out of date. Closing with a cause is too, but has no test of its own.
+- That names are unique, that a team which is only in a fault's past can't be removed, and that disabling someone takes them off their team.
+- That a merge's form has the right counts, that the old team leaves the lists and keeps its name taken, and that the remaining team's card names it and counts its causes.
 - That the lists of faults still load when the faults are too large for one request's memory.
-- Accounts and roles, races, lost replies, crashes, the time that a team has held a fault, the board's other queues, its stages, attachments, and all that the page shows.
+- Accounts, races, lost replies, crashes, the time that a team has held a fault, the desk's exact count, the board's other queues, its stages, and attachments.
 
 ## Finding your way
 
