@@ -21,3 +21,23 @@ Each of these was seen, and breaks no rule as it's written. The worst come first
 9. **The Closed tab's Owner filter still offers a team that has been merged away,** and doesn't count its faults as the remaining team's, though "Cause of" does. The ticket says that the old team leaves every list and choice of teams.
 10. **A merge that's too large doesn't say what to do.** With 17,000 of the longest reports and the longest reason, nothing changed, and the message was "a change can write at most 536870912 bytes (max_change_bytes), …". A short reason then got it through.
 11. **Names can mislead.** After Fronthaul is renamed eCPRI, one screen says "Down to one suspect, eCPRI" and lists "Bad after Fronthaul". And "Transport" followed by a zero-width space is accepted as a second team.
+
+## 2027-01-08, at c9fff98 (the same code, where the last review didn't look)
+
+**No bug found.**
+
+Tried on the server: a release, started on data from three older builds (293e830, cd5154b and 08ae8e4) and then merging it, going back to an older build, data and attachments that were cut short, changed or missing, two servers on one folder, the proxy settings, a changed ADMIN_EMAIL, an SMTP relay on loopback that refuses, defers or is down over a restart, odd addresses, a newcomer's uploads, and 12 callers at once through five kills (2,900 changes, none lost or doubled). Tried in Chromium: a session that ends under a filled form, Back after signing out, a demotion, two edits of one report, typing during a slow save, dragging components, pasting, 30 files at once, 60 teams, 300 people and 5,000 open faults. Not tried: a backup, the Dockerfile and the check that `--verify` adds, since this copy of Stet lacks their tools, and a relay with TLS or a login.
+
+### For the owner to decide
+
+Each of these was seen, and breaks no rule as it's written. The worst come first, and the path is the one above. The eleven above are still open.
+
+1. **A change to a path leaves no line in a fault's history.** Transport's fault is pinpointed at Fronthaul. An architect moves Amplifier ahead of Fronthaul by mistake, Transport hands the fault to Radio, and the architect moves it back. Radio now owns no suspect, and is refused the handoff back. The history doesn't show why the handoff was allowed.
+2. **Inviting someone again replaces their role and team, with no warning.** Invite Cy as an architect on Radio. The only way to resend that is "Invite someone", so an admin types Cy's name and address again. Cy is now an engineer on no team, who will see nothing.
+3. **An engineer can't undo a slip on another team's fault.** Transport's fault is bad after Fronthaul, and Radio records good after Amplifier on it by mistake. Radio can't set that aside, and Transport can't hand it off, until an architect rules. And if Baseband reopens Transport's fixed fault by mistake, its findings are outdated for good, and not even an architect can close it as fixed without a new finding.
+4. **The history can't tell two people with one name apart.** Someone joins as "ada", which is the architect's name, and is put on a team. Their lines then read just as hers do. Every admin that ADMIN_EMAIL adds is called "Admin", and no screen changes a name once its owner has joined.
+5. **Searching the board for a component misses faults in which it's a suspect.** With suspects from Scheduler to Mixer, "Mixer" is in the row and "Fronthaul" isn't, so a search for that finds nothing. A search is also lost on opening a fault and going Back.
+6. **Nobody can remove an attachment, and there's no quota.** A picture that's pasted into the comment box is attached at once, with no press of Comment, so a wrong one stays on show for good. One engineer's script stored 300 MB in 3 seconds.
+7. **An invitation that the relay refuses looks sent.** After a 550, inviting had succeeded, and only the server's log said that the mail was given up.
+8. **An idle board fetches all of its rows every 2 seconds.** With 5,000 open faults and nothing changing, that was 25 MB in 30 seconds for one tab, before compression.
+9. **On a slow line, a dragged component jumps back for a while.** With a delay of 3 seconds, a second drag shows the first as undone. All the moves were saved, and the list then came right.
