@@ -1,0 +1,59 @@
+// Reopening a fault after a component has been removed from its path.
+import test_tabs { css }
+import server/scenarios { kill, start }
+import ./history
+import ./lab { Lab }
+import ./main { play }
+
+with scenarios
+
+// Radio has a fault, on a path that has its Filter between the Mixer and the Amplifier.
+fn lab_with_filter() -> Lab {
+  var lab = Lab()
+  lab.add("Filter", "Radio")
+  lab.move("Filter", before: "Amplifier")
+  lab.open(lab.ray)
+  lab
+}
+
+fn newest_line(lab: Lab) -> Text { lab.ada.send(Server.history.list(1))[0].event.summary }
+
+test "the search starts afresh if a finding's component has gone, and the line names that"
+    with test_tabs {
+  play(() => {
+    lab = lab_with_filter()
+    lab.record(lab.ray, :good, "Mixer")
+    lab.record(lab.ray, :bad, "Filter")
+    lab.close(lab.ray, "Filter")
+    lab.remove("Filter")
+    lab.reopen(lab.ray)
+
+    for is_restarted in [false, true] {
+      if is_restarted {
+        kill()
+        start([])
+      }
+
+      tab = lab.ray.open_tab("/faults/1")
+      expect tab.texts(css(".verdict .badge")) == ["Unmeasured"]
+      expect tab.texts(css(".suspect strong"))
+        == ["Scheduler", "Encoder", "Fronthaul", "Mixer", "Amplifier"]
+      expect tab.texts(css(".outdated .finding")) == ["Bad after Filter", "Good after Mixer"]
+      expect tab.texts(css(".entry-reopened .summary"))
+        == ["ray reopened it. The search starts afresh, since Filter has been removed"]
+    }
+  })
+}
+
+test "the findings stand if the component that has gone had none" {
+  play(() => {
+    lab = lab_with_filter()
+    lab.record(lab.ray, :good, "Fronthaul")
+    lab.record(lab.ray, :bad, "Mixer")
+    lab.close(lab.ray, "Mixer")
+    lab.remove("Filter")
+    lab.reopen(lab.ray)
+    expect lab.outdaters() == ["", ""] and newest_line(lab) == "reopened it"
+    expect lab.stage() is :pinpointed and lab.suspects() == ["Mixer"]
+  })
+}
