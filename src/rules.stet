@@ -135,6 +135,16 @@ pub State is saved_state.Stored {
       tx.keeps_rule("just the right findings are outdated, and for good", outdates_exactly)
     proved require kept_outdating
 
+    keeps_all_or_none = all_edits(before, after, (was, now) => {
+      changes.keeps_all_or_none(was, now, before.components_of(was), after.components_of(now))
+    })
+
+    kept_together = tx.keeps_rule(
+      "a reopened fault keeps all of the findings that stood at its closing, or none",
+      keeps_all_or_none,
+    )
+    proved require kept_together
+
     follows_evidence = all_edits(before, after, (was, now) => {
       taken_in = before.teams_merged_into(now.owner)
       changes.follows_evidence(was, now, before.components_of(was), taken_in, actor)

@@ -513,6 +513,22 @@ test "only a fixed fault's reopening outdates good findings and waives a retest,
     == ["bo"]
 }
 
+// The fault was closed with a filter at the end of its path, which has since been removed.
+fn closed_with_filter(fault: Fault) -> Fault {
+  var changed = closed(fault)
+  edit closure = changed.closure else panic("it has just been closed")
+  closure.components.push(Component { id: "filter", name: "filter", team: "radio" })
+  changed
+}
+
+test "a reopened fault keeps all of the findings that stood at its closing, or none" {
+  measured = found(new_fault(), "bo", :good, "encoder")
+  expect who_may(closed_with_filter(measured), measured) == ["ada", "bo", "ray"]
+
+  narrowed = found(measured, "bo", :bad, "filter")
+  expect who_may(closed_with_filter(narrowed), narrowed).is_empty()
+}
+
 // ## Merged teams
 
 test "a closed fault of an old team is the remaining team's to edit, and goes there if reopened" {

@@ -135,6 +135,30 @@ fn outdating_due(was: Fault, now: Fault, components: [Component], index: Size) -
   none
 }
 
+// Some findings, without the rest, can blame a component that they had cleared together.
+pub fn keeps_all_or_none(was: Fault, now: Fault, before: [Component], after: [Component]) -> Bool {
+  was.is_open()
+    or not now.is_open()
+    or each_that_stood(was, now, before, after, stands: true)
+    or each_that_stood(was, now, before, after, stands: false)
+}
+
+fn each_that_stood(
+  was: Fault,
+  now: Fault,
+  before: [Component],
+  after: [Component],
+  stands: Bool,
+) -> Bool {
+  for i, finding in was.findings {
+    if evidence.reading_of(finding, before) is none { continue }
+    still_stands = now.findings.get(i) is some(kept) and evidence.reading_of(kept, after) is not none
+    if still_stands != stands { return false }
+  }
+
+  true
+}
+
 // `rests_while_closed` says where a closed fault may go. `taken_in` is the teams that had been
 // merged into the new owner.
 pub fn follows_evidence(
