@@ -28,7 +28,8 @@ Repairs:
 - The latest repair awaits a retest until a standing finding, recorded since, settles it. Good after the repaired component or further along passes it, and bad after that component or earlier fails it. This goes by the path as it is now, and nothing is awaited once that component is removed. A repair that one finding passes and another fails has failed.
 - While a fault awaits a retest, its team can't hand it off or close it, and nobody can record another repair. Asking and ordering still work, and don't end the wait.
 - A fault is closed as fixed only if it has a repair, no bad finding stands, and a standing good finding after the last component was recorded since the latest repair. That names no cause. Once a fault has a repair, only an architect can close it in any other way.
-- Reopening a fault that was closed as fixed outdates every finding that stands, good ones too, and its repairs await no retest. It needs no new repair to be closed as fixed again. Reopening any other fault outdates nothing.
+- A reopened fault keeps either all of the findings that stood at its closing, or none.
+- Reopening starts the search afresh if the fault was closed as fixed, or if a finding that stood at the closing is after a component that has since been removed. That outdates every finding that stood, good ones too, and its repairs await no retest. It needs no new repair to be closed as fixed again. The line of history names each such component, as it was called at the closing. Any other reopening outdates nothing.
 
 Ownership:
 - An open fault has exactly one owning team. It starts with the team of the engineer who opens it, or with the team that an architect picks.
@@ -71,6 +72,7 @@ Merging teams:
 - The time that a team has held a fault leaves out any time that it was closed.
 - Two teams, two paths, or two components of one path can't share a name, whatever their capitals. Two people can.
 - A team can't be removed while it has people or components, or is on a fault's record. A path that has faults can't be removed or emptied.
-- A component can't be removed while an open fault has a standing finding after it. If a fault is reopened after one has gone, the findings there no longer count.
+- A component can't be removed while an open fault has a standing finding after it.
+- A fault that an older release reopened, after a finding's component had gone, keeps its other findings.
 - An attachment is up to 10 MB, is shared just as it was uploaded, and can't be removed.
 - The app sends no mail about faults. An architect sees a count of what's on their desk on every screen.

@@ -9,6 +9,7 @@ import ./model/fault { Closure, Fault }
 import ./model/ownership
 import ./model/repairing
 import ./model/retest
+import ./model/signal_path { names_of, position_of }
 import ./model/texts { Reason }
 import ./paths
 import ./roles
@@ -96,7 +97,14 @@ export mutation reopen(edit db: State, edit tx: Tx, seen: Seen<Standing>, reason
   closure = was.closure else fail calls.invalid("This fault is already open.")
   var fault = Fault { ..was, closure: none, turn_began: was.turn_began_as_of(tx.now) }
   var event = Event { kind: :reopened, summary: "reopened it", note: reason }
-  if closure.is_fixed { fault = repairing.started_over(fault, closure.components) }
+  components = db.components(viewer, fault)
+  lost = closure.components.filter(
+    it => position_of(components, it.id) is none and was.is_measured_after(it.id)
+  )
+  if closure.is_fixed or not lost.is_empty() {
+    fault = repairing.started_over(fault, closure.components)
+  }
+
   if db.merged_into(viewer, was.owner) is some(team) {
     (old_name, new_name) = (db.team_name(viewer, was.owner), db.active_team_name(viewer, team))
     event.summary = "reopened it, and it went to {new_name}, which has taken in {old_name}"
@@ -104,6 +112,11 @@ export mutation reopen(edit db: State, edit tx: Tx, seen: Seen<Standing>, reason
     fault.owner = team
     fault.turn_began = tx.now
     fault.request = none
+  }
+
+  if not lost.is_empty() {
+    has = if lost.size == 1 { "has" } else { "have" }
+    event.summary += ". The search starts afresh, since {names_of(lost)} {has} been removed"
   }
 
   db.save_fault(edit tx, seen.value.number, fault, event)

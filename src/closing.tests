@@ -1,6 +1,5 @@
 import test_tabs { css }
 import server/scenarios { TestClient, wait }
-import ./findings
 import ./handoffs
 import ./lab { Lab }
 import ./main { play }
@@ -65,9 +64,8 @@ test "a closed fault keeps its path as it was, until it's reopened" {
     expect lab.suspects() == ["Encoder", "Fronthaul"]
 
     lab.ray.send(Server.closing.reopen(lab.seen(), "It's back."))
-    expect lab.suspects() == ["Encoder", "Mixer", "Amplifier"] and lab.owner() == "Baseband"
-    expect lab.ray.send(Server.findings.of_fault(1)).findings[1].set_aside
-      == "Its component has been removed."
+    expect lab.suspects() == ["Scheduler", "Encoder", "Mixer", "Amplifier"]
+    expect lab.owner() == "Baseband" and lab.outdaters()[1] == "the fault's reopening"
   })
 }
 
@@ -78,10 +76,10 @@ test "a finding whose component has gone isn't treated as if it still counted" w
     lab.remove("Fronthaul")
     tab = lab.tia.open_tab("/faults/1")
     tab.click("Reopen")
-    expect tab.has_text(css("dialog"), "unless their component has since been removed")
+    expect tab.has_text(css("dialog"), "has since been removed. Then they'll all be outdated")
     tab.type("Why?", "It's back.")
     tab.click("Reopen it")
-    expect tab.is_visible("Set aside: Its component has been removed.")
+    expect tab.texts(css(".outdated .finding")) == ["Bad after Fronthaul", "Good after Scheduler"]
     expect not tab.is_visible("Set aside tia's “bad after Fronthaul”")
   })
 }

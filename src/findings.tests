@@ -61,6 +61,12 @@ test "findings that arrive at the same time are all kept" {
   })
 }
 
+test "a finding that an older release left without its component is listed as not counting" {
+  shown = of_fault(backend.fake_user("bo"), state.state_with_lost_finding(), 1)
+  expect shown.findings.map(it => (it.set_aside else "", it.may_set_aside))
+    == [("", true), ("Its component has been removed.", false)]
+}
+
 // ## Through the page
 
 test "the drawing and the advice follow each finding" with test_tabs {

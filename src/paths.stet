@@ -133,10 +133,7 @@ export mutation remove_component(_: Staff, edit db: State, edit tx: Tx, path_id:
 fn check_no_findings(db: State, viewer: Viewer, path_id: Str, component: Str) {
   for number in db.faults_on_path(viewer, path_id) {
     fault = db.fault(viewer, number)
-    is_measured = fault.findings.any(
-      it => it.component == component and it.set_aside is none and it.outdated is none
-    )
-    if fault.is_open() and is_measured {
+    if fault.is_open() and fault.is_measured_after(component) {
       fail calls.invalid(
         "F-{number} has a finding after this component. Set that aside, or close the fault."
       )

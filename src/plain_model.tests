@@ -74,7 +74,7 @@ type Model {
   wants_order: Bool = false,
   closed_with: List<Part>? = none,
   repaired: List<Text> = [],
-  on_trial: Text? = none,  // the latest part to be repaired, unless the fault has come back since
+  on_trial: Text? = none,  // the latest part to be repaired, unless the search has started over
   is_fixed: Bool = false,
 }
 
@@ -300,7 +300,8 @@ fn Model.repair(edit self, lab: Lab, person: Person, part: Part) {
 
 fn Model.reopen(edit self, lab: Lab, person: Person) {
   if not attempt(not @is_open(), () => lab.reopen(client(lab, person))) { return }
-  if @is_fixed {
+  has_lost_one = @measurements.any(it => @counts(it) and @path.all(part => part.name != it.after))
+  if @is_fixed or has_lost_one {
     for i in 0..@measurements.size {
       if @counts(@measurements[i]) { @measurements[i].is_outdated = true }
     }
@@ -566,6 +567,25 @@ test "and when a part is removed while the fault is closed" with scenarios {
     :remove(each(0..5)),
     :reopen(2),
     :hand_off(0),
+  ]
+  compare(steps.size, (_, taken) => steps[taken])
+}
+
+test "and when it was closed while it awaited a retest, and its team has been merged away"
+    with scenarios {
+  set_time_limit(5m)
+  steps: List<Step> = [
+    :good(0),
+    :bad(3),
+    :hand_off(1),
+    :repair(1, 2),
+    :bad(4),
+    :close(architect, none),
+    :remove(each(0..5)),
+    :merge(1, into: 2),
+    :reopen(0),
+    :hand_off(0),
+    :repair(architect, 1),
   ]
   compare(steps.size, (_, taken) => steps[taken])
 }

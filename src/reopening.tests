@@ -57,3 +57,50 @@ test "the findings stand if the component that has gone had none" {
     expect lab.stage() is :pinpointed and lab.suspects() == ["Mixer"]
   })
 }
+
+test "or if its finding no longer stood at the closing" {
+  play(() => {
+    lab = lab_with_filter()
+    lab.record(lab.ray, :good, "Fronthaul")
+    lab.record(lab.ray, :bad, "Filter")
+    if each(true, false) { lab.set_aside(lab.ray, 1) } else { lab.repair(lab.ray, "Mixer") }
+    lab.close(lab.ada, none)
+    retest = lab.retest()
+    lab.remove("Filter")
+    lab.reopen(lab.ray)
+    expect lab.suspects() == ["Mixer", "Amplifier"] and newest_line(lab) == "reopened it"
+    expect lab.retest() == retest
+  })
+}
+
+test "after starting afresh no retest is awaited, until the next repair" with test_tabs {
+  play(() => {
+    lab = lab_with_filter()
+    lab.repair(lab.ray, "Mixer")
+    lab.record(lab.ray, :bad, "Filter")
+    expect lab.stage() is :awaiting_retest
+    lab.close(lab.ada, none)
+    lab.remove("Filter")
+    lab.reopen(lab.ray)
+    expect lab.stage() is :unmeasured
+    expect lab.ray.open_tab("/faults/1").texts(css(".retest"))
+      == ["No retest is awaited, since the search started over when the fault was reopened."]
+
+    lab.repair(lab.ray, "Mixer")
+    expect lab.stage() is :awaiting_retest
+  })
+}
+
+test "the line names each measured component that has gone, even after a fix and a merge" {
+  play(() => {
+    lab = lab_with_filter()
+    lab.repair(lab.ray, "Mixer")
+    for name in ["Filter", "Encoder", "Amplifier"] { lab.record(lab.ray, :good, name) }
+    lab.close_as_fixed(lab.ray)
+    for name in ["Scheduler", "Encoder", "Filter"] { lab.remove(name) }
+    lab.merge("Radio", "Transport")
+    lab.reopen(lab.bo)
+    expect newest_line(lab)
+      == "reopened it, and it went to Transport, which has taken in Radio. The search starts afresh, since Encoder and Filter have been removed"
+  })
+}

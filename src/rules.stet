@@ -123,12 +123,15 @@ pub State is saved_state.Stored {
     )
     proved require kept_waiting
 
-    keeps_waivers = all_edits(before, after, changes.keeps_waiver)
-    kept_waivers = tx.keeps_rule("only a fixed fault's reopening waives a retest", keeps_waivers)
+    keeps_waivers = all_edits(before, after, (was, now) => {
+      changes.keeps_waiver(was, now, after.is_afresh(was, now))
+    })
+
+    kept_waivers = tx.keeps_rule("only starting afresh waives a retest", keeps_waivers)
     proved require kept_waivers
 
     outdates_exactly = all_edits(before, after, (was, now) => {
-      changes.outdates_exactly(was, now, before.components_of(was))
+      changes.outdates_exactly(was, now, before.components_of(was), after.is_afresh(was, now))
     })
 
     kept_outdating =
@@ -203,7 +206,7 @@ pub State is saved_state.Stored {
     proved require kept_closures
 
     rests = all_edits(before, after, (was, now) => {
-      changes.rests_while_closed(was, now, before.heir_of(was.owner))
+      changes.rests_while_closed(was, now, before.heir_of(was.owner), after.is_afresh(was, now))
     })
 
     kept_closed = tx.keeps_rule(
@@ -366,6 +369,10 @@ fn all_edits(before: State, after: State, is_allowed: fn(Fault, Fault) -> Bool) 
     (some(was), some(now)) = (old_fault, new_fault) else return true
     is_allowed(was, now)
   })
+}
+
+fn State.is_afresh(self, was: Fault, now: Fault) -> Bool {
+  changes.starts_afresh(was, now, @components_of(now))
 }
 
 // This doesn't copy the fault's findings, as `get` would.

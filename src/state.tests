@@ -493,7 +493,7 @@ test "a fault is fixed only on a good signal at the end since its repair, and no
   expect who_may(fault, fixed(fault)).is_empty()
 }
 
-test "only a fixed fault's reopening outdates good findings and waives a retest, and it has to" {
+test "on the same path, just a fixed fault's reopening outdates good findings and waives a retest" {
   waived = Fault { ..retested(), is_retest_waived: true }
   back = outdated(waived, 0, :reopening)
   expect who_may(fixed(retested()), back) == ["ada", "bo", "ray"]
@@ -526,7 +526,18 @@ test "a reopened fault keeps all of the findings that stood at its closing, or n
   expect who_may(closed_with_filter(measured), measured) == ["ada", "bo", "ray"]
 
   narrowed = found(measured, "bo", :bad, "filter")
-  expect who_may(closed_with_filter(narrowed), narrowed).is_empty()
+  waived = Fault { ..narrowed, is_retest_waived: true }
+  afresh = outdated(outdated(waived, 0, :reopening), 1, :reopening)
+  expect who_may(closed_with_filter(narrowed), afresh) == ["ada", "bo", "ray"]
+
+  half_done =
+    each(narrowed, outdated(waived, 1, :reopening), Fault { ..afresh, is_retest_waived: false })
+  expect who_may(closed_with_filter(narrowed), half_done).is_empty()
+}
+
+// An older release reopened this fault with both findings as they were.
+pub fn state_with_lost_finding() -> State {
+  state_with(found(found(new_fault(), "bo", :good, "encoder"), "bo", :bad, "filter"))
 }
 
 // ## Merged teams

@@ -64,7 +64,7 @@ pub view ReopenDialog(heading: FaultHeading, seen: Seen<Standing>, on.close) {
       if heading.is_fixed {
         "It was closed as fixed, so every finding that stands will be outdated, and the search starts over."
       } else {
-        "Its findings still count, unless their component has since been removed."
+        "Its findings still count, unless one that stood is after a component that has since been removed. Then they'll all be outdated, and the search starts over."
       }
     </p>
   </ReasonDialog>

@@ -35,7 +35,7 @@ table in_words(outcome: Retest, is_closed: Bool) -> Str {
   :passed  | _     => "The latest repair passed its retest."
   :failed  | _     => "The latest repair failed its retest."
   :removed | _     => "No retest is awaited, since the latest repair's component has been removed."
-  :waived  | _     => "No retest is awaited, since the fault was reopened after it was fixed."
+  :waived  | _     => "No retest is awaited, since the search started over when the fault was reopened."
 }
 
 pub view RepairDialog(evidence: Evidence, seen: Seen<Standing>, on.close) {

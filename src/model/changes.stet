@@ -102,29 +102,41 @@ pub fn waits_for_retest(was: Fault, now: Fault, components: [Component], actor: 
   now.repairs == was.repairs and (actor.is_architect or (now.owner == was.owner and now.is_open()))
 }
 
-pub fn keeps_waiver(was: Fault, now: Fault) -> Bool {
+// Whether this is a reopening that has to start the search afresh. `after` is the path that the
+// fault is reopened on. The rules below are given the answer as `is_afresh`.
+pub fn starts_afresh(was: Fault, now: Fault, after: [Component]) -> Bool {
+  (some(closure), none) = (was.closure, now.closure) else return false
+  closure.is_fixed or was.findings.any(finding => {
+    evidence.reading_of(finding, closure.components) is not none
+      and evidence.reading_of(finding, after) is none
+  })
+}
+
+pub fn keeps_waiver(was: Fault, now: Fault, is_afresh: Bool) -> Bool {
   now.is_retest_waived
-    == (comes_back(was, now) or (was.is_retest_waived and now.repairs.size == was.repairs.size))
+    == (is_afresh or (was.is_retest_waived and now.repairs.size == was.repairs.size))
 }
 
-fn comes_back(was: Fault, now: Fault) -> Bool {
-  was.closure is some(closure) and closure.is_fixed and now.closure is none
-}
-
-pub fn outdates_exactly(was: Fault, now: Fault, components: [Component]) -> Bool {
+pub fn outdates_exactly(was: Fault, now: Fault, components: [Component], is_afresh: Bool) -> Bool {
   for i, finding in now.findings {
-    if finding.outdated != outdating_due(was, now, components, i) { return false }
+    if finding.outdated != outdating_due(was, now, components, is_afresh, i) { return false }
   }
 
   true
 }
 
-// A repair outdates the bad findings that stood, and a fixed fault's reopening all that stood.
-// Every other finding stays as it was.
-fn outdating_due(was: Fault, now: Fault, components: [Component], index: Size) -> Outdating? {
+// A repair outdates the bad findings that stood, and starting afresh all that stood. Every other
+// finding stays as it was.
+fn outdating_due(
+  was: Fault,
+  now: Fault,
+  components: [Component],
+  is_afresh: Bool,
+  index: Size,
+) -> Outdating? {
   finding = try was.findings.get(index)
   if evidence.reading_of(finding, components) is none { return finding.outdated }
-  if comes_back(was, now) {
+  if is_afresh {
     return Outdating { by: :reopening, handoff_count: was.handoffs.size }
   }
 
@@ -152,7 +164,8 @@ fn each_that_stood(
 ) -> Bool {
   for i, finding in was.findings {
     if evidence.reading_of(finding, before) is none { continue }
-    still_stands = now.findings.get(i) is some(kept) and evidence.reading_of(kept, after) is not none
+    still_stands =
+      now.findings.get(i) is some(kept) and evidence.reading_of(kept, after) is not none
     if still_stands != stands { return false }
   }
 
@@ -227,10 +240,10 @@ pub fn records_closure(was: Fault, now: Fault, components: [Component], at: Mome
   closure.components == components and closure.at == at
 }
 
-pub fn rests_while_closed(was: Fault, now: Fault, heir: Str) -> Bool {
+pub fn rests_while_closed(was: Fault, now: Fault, heir: Str, is_afresh: Bool) -> Bool {
   was.is_open()
     or (now.owner == (if now.is_open() { heir } else { was.owner[..] })
-      and (now.findings == was.findings or (comes_back(was, now) and only_outdates(was, now)))
+      and (now.findings == was.findings or (is_afresh and only_outdates(was, now)))
       and (now.is_open() or now.closure == was.closure))
 }
 

@@ -73,7 +73,7 @@ pub data Fault {
   closure: Closure? = none,
   revision: Int = 0,               // goes up with each change
   repairs: List<Repair> = [],      // oldest first
-  is_retest_waived: Bool = false,  // from a fixed fault's reopening until its next repair
+  is_retest_waived: Bool = false,  // from a reopening that starts afresh until the next repair
 }
 
 // Every change saves the whole fault again, so nobody may make one grow without end. The limit is
@@ -83,6 +83,11 @@ pub const max_findings_each = 100
 pub fn Fault.is_open(self) -> Bool { @closure is none }
 
 pub fn Fault.is_fixed(self) -> Bool { @closure is some(closure) and closure.is_fixed }
+
+// Whether it has a finding after this component that's neither set aside nor outdated.
+pub fn Fault.is_measured_after(self, component: Str) -> Bool {
+  @findings.any(it => it.component == component and it.set_aside is none and it.outdated is none)
+}
 
 // When its team's turn began, leaving out the time that it has been closed until `now`.
 pub fn Fault.turn_began_as_of(self, now: Moment) -> Moment {

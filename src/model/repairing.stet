@@ -14,7 +14,8 @@ pub fn with_repair(fault: Fault, components: [Component], repair: Repair) -> Fau
   Fault { ..fault, findings, repairs: fault.repairs + [repair], is_retest_waived: false }
 }
 
-// A fault that comes back after it was fixed may have a new cause, so the search starts over.
+// A fault that comes back after it was fixed may have a new cause, and one that has lost a
+// finding's component could be misled by the other findings. Either way, the search starts over.
 pub fn started_over(take fault: Fault, components: [Component]) -> Fault {
   outdated = Outdating { by: :reopening, handoff_count: fault.handoffs.size }
   findings = fault.findings.map(finding => {

@@ -9,7 +9,7 @@ pub type Retest =
   | passed
   | failed
   | removed  // Its component has gone.
-  | waived   // The fault was closed as fixed, and has been reopened.
+  | waived   // The fault has been reopened, and the search started afresh.
 
 // Gives none for a fault that has no repair. Findings that would both pass and fail the repair
 // contradict each other, and until that's settled it has failed.

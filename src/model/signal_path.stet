@@ -21,3 +21,10 @@ pub fn position_of(components: [Component], id: Str) -> Size? {
 
   components.find_where(component => component.id == id)
 }
+
+// As in "Encoder, Fronthaul and Mixer".
+pub fn names_of(components: [Component]) -> Text {
+  last = components.last() else return ""
+  others = components[..components.size - 1].map(it => it.name)
+  if others.is_empty() { last.name } else { "{others.join(", ")} and {last.name}" }
+}
