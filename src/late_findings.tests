@@ -1,0 +1,82 @@
+// A measurement may be older than a repair or a reopening that came while its form was open.
+import test_tabs { BrowserTab, css }
+import server/scenarios { wait }
+import ./findings
+import ./lab { Lab }
+import ./main { play }
+
+with scenarios
+
+// Ray has filled in the form, and hasn't pressed Record.
+fn filled_in(lab: Lab, look: Str, component: Str) -> BrowserTab {
+  tab = lab.ray.open_tab("/faults/1")
+  tab.click("Record a finding")
+  tab.type("Measured after", lab.id(component))
+  tab.click(look)
+  tab.type("What did you measure?", "CRC errors")
+  tab
+}
+
+fn finding_count(lab: Lab) -> Int { lab.ada.send(Server.findings.of_fault(1)).findings.size }
+
+fn tells(tab: BrowserTab, news: Str) -> Bool {
+  tab.is_visible("Nothing was saved. {news} Press Record again only if you measured after that.")
+}
+
+fn bad_after_fronthaul() -> Lab {
+  lab = Lab()
+  lab.open(lab.tia)
+  lab.record(lab.tia, :bad, "Fronthaul")
+  lab
+}
+
+test "a finding from before a repair doesn't fail it, unless its author presses again"
+    with test_tabs {
+  play(() => {
+    lab = bad_after_fronthaul()
+    tab = filled_in(lab, "Looked bad", "Fronthaul")
+    lab.repair(lab.tia, "Fronthaul")
+    wait(each(0s, 15s))  // The page behind the form may have heard of the repair, or not.
+    tab.click("Record")
+    wait(15s)
+    expect lab.stage() is :awaiting_retest and finding_count(lab) == 1
+    expect tells(tab, "Since you opened this form, Fronthaul has been repaired.")
+    expect tab.value("Measured after") == lab.id("Fronthaul")
+    expect tab.texts(css("dialog [aria-pressed=true]")) == ["Looked bad"]
+    expect tab.value("What did you measure?") == "CRC errors"
+
+    tab.click("Record")
+    expect lab.retest() == :failed and not tab.is_visible("New finding")
+    expect tab.texts(css(".findings .typed")) == ["CRC errors"]
+  })
+}
+
+test "another finding and a handoff don't hold it up" with test_tabs {
+  play(() => {
+    lab = bad_after_fronthaul()
+    tab = filled_in(lab, "Looked bad", "Fronthaul")
+    lab.record(lab.tia, :good, "Scheduler")
+    lab.hand_off(lab.tia, "Baseband")
+    wait(each(0s, 15s))
+    tab.click("Record")
+    expect finding_count(lab) == 3 and not tab.is_visible("New finding")
+  })
+}
+
+test "a reopening does" with test_tabs {
+  play(() => {
+    lab = Lab()
+    lab.open(lab.tia)
+    lab.repair(lab.tia, "Fronthaul")
+    lab.record(lab.tia, :good, "Amplifier")
+    tab = filled_in(lab, "Looked good", "Mixer")
+    lab.close_as_fixed(lab.tia)
+    wait(each(0s, 15s))
+    lab.reopen(lab.bo)
+    tab.click("Record")
+    expect finding_count(lab) == 1
+    expect tells(tab, "Since you opened this form, the fault has been reopened.")
+    tab.click("Record")
+    expect lab.suspects() == ["Amplifier"]
+  })
+}
