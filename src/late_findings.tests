@@ -2,6 +2,7 @@
 import test_tabs { BrowserTab, css }
 import server/scenarios { wait }
 import ./findings
+import ./history
 import ./lab { Lab }
 import ./main { play }
 
@@ -78,5 +79,74 @@ test "a reopening does" with test_tabs {
     expect tells(tab, "Since you opened this form, the fault has been reopened.")
     tab.click("Record")
     expect lab.suspects() == ["Amplifier"]
+  })
+}
+
+// ## Whatever happens while the form is open
+
+type Place = Int where 0 <= it <= 2
+
+type Happening =
+  | repair(Place)
+  | reopening
+  | other_finding
+  | order
+  | move
+  | comment
+  | pause  // long enough for the page to hear of all that
+  | press
+  | press_with_lost_reply
+
+type Happenings = List<Happening> where it.size <= 12
+
+test "a press saves the finding just if its author has been told of every repair and reopening" (
+  happenings: Happenings,
+) with test_tabs {
+  set_time_limit(5m)
+  play(() => {
+    lab = Lab()
+    lab.open(lab.tia)
+    var tab = filled_in(lab, "Looked bad", "Amplifier"), untold = List<Text>()
+    for happening in happenings + [:press, :press] {
+      match happening {
+        :repair(place) => {
+          // A failed retest lets the next repair be recorded, of the same component or an earlier.
+          suspects = lab.suspects()
+          repaired = suspects[min(place, suspects.size - 1)]
+          lab.repair(lab.ada, repaired)
+          lab.record(lab.tia, :bad, repaired)
+          untold.push(repaired)
+        }
+        :reopening => {
+          lab.close(lab.ada, none)
+          lab.reopen(lab.bo)
+          untold.push("reopened")
+        }
+        :other_finding => lab.record(lab.bo, :bad, "Mixer")
+        :order => lab.order(lab.ada, if lab.owner() == "Radio" { "Baseband" } else { "Radio" })
+        :move => lab.move("Mixer", before: none)
+        :comment => lab.bo.send(Server.history.comment(1, "Any news?"))
+        :pause => wait(15s)
+        :press | :press_with_lost_reply => {
+          earlier = finding_count(lab)
+          if happening is :press_with_lost_reply { tab.set_network(:lost_reply(1)) }
+          tab.click("Record")
+          wait(15s)
+          if untold.is_empty() {
+            expect finding_count(lab) == earlier + 1
+            tab.close()
+            tab = filled_in(lab, "Looked bad", "Amplifier")
+          } else {
+            expect finding_count(lab) == earlier
+            told = tab.texts(css("dialog [role=alert]")).join(" ")
+            for word in ["Scheduler", "Encoder", "Fronthaul", "reopened"] {
+              expect told.contains(word) == untold.has(word)
+            }
+
+            untold.clear()
+          }
+        }
+      }
+    }
   })
 }
