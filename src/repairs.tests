@@ -1,5 +1,6 @@
 // Recording a repair, and the findings that it outdates.
 import test_tabs { css }
+import server/saved_state
 import server/scenarios { TestClient, wait }
 import ./findings
 import ./history
@@ -68,14 +69,11 @@ test "an outdated finding can't be set aside, and doesn't keep its component on 
 }
 
 test "a finding whose component has gone didn't stand, so a repair leaves it alone" {
-  play(() => {
-    lab = usual_start()
-    lab.close(lab.ada, none)
-    lab.remove("Amplifier")
-    lab.reopen(lab.tia)
-    lab.repair(lab.tia, "Fronthaul")
-    expect lab.outdaters() == ["", "", by_tia]
-  })
+  var db = state.state_with_lost_finding()
+  var tx = saved_state.fake_tx("ada", Moment.epoch(), roles.Role.architect.rank())
+  bo = backend.fake_user("bo")
+  record(edit db, edit tx, Seen.of(faults.heading(bo, db, 1).standing), "mixer", "Replaced it.")
+  expect findings.of_fault(bo, db, 1).findings.map(it => it.outdated_by is none) == [true, true]
 }
 
 // ## Through the page
