@@ -19,6 +19,7 @@ Evidence:
 - There may be several signal paths, and each fault is on one. An open fault follows its path as it is now. A closed one keeps the path as it was.
 - Findings contradict each other if the signal is good at or after a point where it's bad, which reordering the path can also bring about. An open fault then goes to the architect's desk. Until that's settled, its team can't hand it off or close it, and only an architect can set a finding aside.
 - Nobody records a finding in another's name. A finding is never changed or erased: it's set aside, with a reason, or outdated, and stays on the record. Either is for good, and an outdated finding can't be set aside.
+- No finding is recorded after a repair or a reopening that its author hasn't been shown.
 - Once a fault has changed hands, by handoff, order or merge, only an architect can set aside a finding from before that move. Setting a finding aside never moves a fault.
 - No edit loses what a report said before. Its line of history names each field that changed, and shows in full what that said.
 
@@ -65,7 +66,8 @@ Merging teams:
 - A fault's screen suggests measuring after the repaired component while a retest is awaited. After a pass, while no bad finding stands, it suggests the last component. It suggests closing as fixed whenever the findings allow that.
 - On the board, "Contradictory" outranks "Awaiting retest". A "Fixed" fault's row names each repaired component once, by the name that it had when the fault was closed, or if it had been removed, when it was last repaired.
 - A team's request for an order ends when the fault moves or is closed, or when an architect declines it.
-- A decision, which includes a repair, is refused if the fault or its suspects have changed since the person saw them. A finding isn't.
+- A decision, which includes a repair, is refused if the fault or its suspects have changed since the person saw them.
+- A finding is refused if the fault has been repaired or reopened since its form was opened. The form says which, names each repaired component, and keeps what was entered. The next press records it, unless that has happened again. No other change holds up a finding on an open fault.
 - A merge's form counts a component once for each path that it's on. If its counts have changed since the architect saw them, they have to look and press again.
 - A merge's reason is kept only in the history of the faults that it moves.
 - A team's "Cause of" includes the teams that it has taken in. The board's Closed tab still shows each fault under the team that last owned it, and can be filtered by that name.

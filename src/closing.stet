@@ -95,7 +95,13 @@ export mutation reopen(edit db: State, edit tx: Tx, seen: Seen<Standing>, reason
   viewer = db.writer(tx)
   was = faults.as_seen(db, viewer, seen)
   closure = was.closure else fail calls.invalid("This fault is already open.")
-  var fault = Fault { ..was, closure: none, turn_began: was.turn_began_as_of(tx.now) }
+  var fault = Fault {
+    ..was,
+    closure: none,
+    turn_began: was.turn_began_as_of(tx.now),
+    reopenings: was.reopenings + 1,
+  }
+
   var event = Event { kind: :reopened, summary: "reopened it", note: reason }
   components = db.components(viewer, fault)
   lost = closure.components.filter(

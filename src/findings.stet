@@ -10,7 +10,7 @@ import ./model/changes
 import ./model/entry { Event }
 import ./model/evidence
 import ./model/evidence { Stage }
-import ./model/fault { Fault, Finding, Outdater, Repair, max_findings_each }
+import ./model/fault { Era, Fault, Finding, Outdater, Repair, max_findings_each }
 import ./model/retest
 import ./model/retest { Retest }
 import ./model/signal_path { Component }
@@ -52,6 +52,7 @@ pub data Evidence {
   retest: Retest?,              // of the latest repair
   retest_at: Int?,              // the position to measure after, if that repair calls for one
   shows_fixed: Bool,
+  era: Era,
   findings: List<ListedFinding> = [],
 }
 
@@ -76,6 +77,7 @@ export query of_fault(user: User, db: State, number: Int) -> Evidence {
     retest: retest.of_latest(fault, components),
     retest_at: retest.next_measurement(fault, components),
     shows_fixed: retest.shows_fixed(fault, components),
+    era: fault.era(),
   }
 
   for index, finding in fault.findings {
@@ -114,11 +116,12 @@ fn in_words(db: State, fault: Fault, outdater: Outdater) -> Text {
   "{account.name_of(db, repair.by)}'s repair of {repair.component_name}"
 }
 
-// A measurement is as true on a screen that's out of date, so this takes no Seen.
+// Only a repair or a reopening can make a measurement untrue, so no other change holds it up.
 export mutation record(
   edit db: State,
   edit tx: Tx,
   number: Int,
+  seen: Seen<Era>,
   component: Text,
   signal: Signal,
   note: Note = "",
@@ -126,6 +129,7 @@ export mutation record(
   claim succeeds
     == (old db.saved_fault(number) is some(was)
       and was.closure is none
+      and (seen.value.repairs, seen.value.reopenings) == (was.repairs.size, was.reopenings)
       and (old db).saved_components(was).any(it => it.id == component)
       and was.findings.count(it => it.by == old tx.user_id) < 100
       and (old db.saved_team_of(tx.user_id) is not none or roles.is_architect(old tx.role)))
@@ -143,6 +147,7 @@ export mutation record(
   viewer = db.writer(tx)
   var fault = db.fault(viewer, number)
   faults.check_open(fault)
+  seen.check_unchanged(fault.era())
   recorded = fault.findings.count(it => it.by == viewer.actor.id)
   if recorded >= max_findings_each {
     fail calls.invalid(

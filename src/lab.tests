@@ -10,7 +10,7 @@ import ./handoffs
 import ./merging { Holdings }
 import ./model/evidence { Stage }
 import ./model/retest { Retest }
-import ./model/fault { Report, Severity }
+import ./model/fault { Era, Report, Severity }
 import ./model/texts { Name, Note, Title }
 import ./paths { ComponentDetails }
 import ./people { invited }
@@ -122,7 +122,7 @@ pub fn Lab.record(
   number: Int = 1,
   note: Note = "",
 ) {
-  who.send(Server.findings.record(number, @id(component), signal, note))
+  who.send(Server.findings.record(number, @era(number), @id(component), signal, note))
 }
 
 pub fn Lab.suspects(self, number: Int = 1) -> List<Text> {
@@ -141,6 +141,10 @@ pub fn Lab.retest(self) -> Retest? { @ada.send(Server.findings.of_fault(1)).rete
 
 pub fn Lab.seen(self, number: Int = 1) -> Seen<Standing> {
   Seen.of(@ada.send(Server.faults.heading(number)).standing)
+}
+
+pub fn Lab.era(self, number: Int = 1) -> Seen<Era> {
+  Seen.of(@ada.send(Server.findings.of_fault(number)).era)
 }
 
 pub fn Lab.hand_off(self, who: TestClient, team: Str, number: Int = 1) {

@@ -1,10 +1,12 @@
 // A measurement may be older than a repair or a reopening that came while its form was open.
+import tasks
 import test_tabs { BrowserTab, css }
-import server/scenarios { wait }
+import server/scenarios { kill, start, wait }
 import ./findings
 import ./history
 import ./lab { Lab }
 import ./main { play }
+import ./repairs
 
 with scenarios
 
@@ -79,6 +81,52 @@ test "a reopening does" with test_tabs {
     expect tells(tab, "Since you opened this form, the fault has been reopened.")
     tab.click("Record")
     expect lab.suspects() == ["Amplifier"]
+  })
+}
+
+test "the form tells of all that it has missed, and then of what happens before the next press"
+    with test_tabs {
+  play(() => {
+    lab = bad_after_fronthaul()
+    tab = filled_in(lab, "Looked bad", "Fronthaul")
+    for component in ["Fronthaul", "Fronthaul", "Encoder"] {
+      lab.repair(lab.ada, component)
+      lab.record(lab.tia, :bad, component)
+    }
+
+    lab.close(lab.ada, none)
+    tab.click("Record")
+    expect tab.is_visible("This fault has been closed. Reopen it first.")
+
+    lab.reopen(lab.bo)
+    kill()
+    start([])
+    tab.click("Record")
+    expect tells(
+      tab,
+      "Since you opened this form, Fronthaul and Encoder have been repaired, and the fault has been reopened.",
+    )
+
+    lab.repair(lab.ada, "Encoder")
+    tab.click("Record")
+    expect tells(tab, "Since your last press, Encoder has been repaired.")
+    expect finding_count(lab) == 4
+    tab.click("Record")
+    expect lab.stage() is :awaiting_retest and finding_count(lab) == 5
+  })
+}
+
+test "if a finding races with a repair, just one of them is saved" {
+  play(() => {
+    lab = bad_after_fronthaul()
+    (seen, era, fronthaul) = (lab.seen(), lab.era(), lab.id("Fronthaul"))
+    replies = simulate(only: [], () => tasks.map_index(2, i => match i {
+      0 => lab.tia.post_call(Server.repairs.record(seen, fronthaul, "Replaced it."))
+      else => lab.ray.post_call(Server.findings.record(1, era, fronthaul, :bad))
+    }))
+
+    statuses = (replies[0].status(), replies[1].status())
+    expect statuses == if lab.retest() == :waiting { (200, 400) } else { (400, 200) }
   })
 }
 

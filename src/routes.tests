@@ -7,6 +7,7 @@ import ./attachments { attaching }
 import ./faults
 import ./lab { Lab, report }
 import ./main { play }
+import ./model/fault { Era }
 import ./paths { ComponentDetails }
 import ./people { id_of, invited }
 
@@ -71,7 +72,7 @@ fn ann_at(mailbox: Str, admin: TestClient, team: Str) -> TestClient {
 
 fn open_and_measure(who: TestClient, path: Str, component: Str) -> Reply {
   number = who.send(Server.faults.open(path, report()))
-  who.post_call(Server.findings.record(number, component, :bad))
+  who.post_call(Server.findings.record(number, era_of(who, number), component, :bad))
 }
 
 // two_worlds can't make up arguments for these calls by itself.
@@ -83,13 +84,17 @@ fn decide_on_fault(who: TestClient, cause: Text, next_team: Str) {
   who.send(Server.closing.close(seen_by(who), cause, "No."))
   who.send(Server.closing.reopen(seen_by(who), "No."))
   who.send(Server.repairs.record(seen_by(who), cause, "No."))
-  who.send(Server.findings.record(1, cause, :good))
+  who.send(Server.findings.record(1, era_of(who), cause, :good))
   _ = who.post_call(Server.closing.close_as_fixed(seen_by(who), "No."))
   who.send(Server.handoffs.hand_off(seen_by(who), next_team))
 }
 
 fn seen_by(who: TestClient, number: Int = 1) -> Seen<faults.Standing> {
   Seen.of(who.send(Server.faults.heading(number)).standing)
+}
+
+fn era_of(who: TestClient, number: Int = 1) -> Seen<Era> {
+  Seen.of(who.send(Server.findings.of_fault(number)).era)
 }
 
 test "someone who is on no team can't tell that there's a fault" with scenarios {
@@ -149,7 +154,7 @@ fn set_up_users(name: Str) -> Customer {
 
   mended = engineer.send(Server.faults.open(path, report("Mended by {name}")))
   engineer.send(Server.repairs.record(seen_by(engineer, mended), mixer, "Replaced it."))
-  engineer.send(Server.findings.record(mended, antenna, :good))
+  engineer.send(Server.findings.record(mended, era_of(engineer, mended), antenna, :good))
   engineer.send(Server.closing.close_as_fixed(seen_by(engineer, mended), "It works."))
 
   Customer {

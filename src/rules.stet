@@ -220,6 +220,11 @@ pub State is saved_state.Stored {
     kept_revisions = tx.keeps_rule("each change to a fault raises its revision", is_revised)
     proved require kept_revisions
 
+    // And this, with the rule on repairs, is how a finding from an earlier era is.
+    counts_reopenings = all_edits(before, after, changes.counts_reopenings)
+    kept_count = tx.keeps_rule("each reopening is counted", counts_reopenings)
+    proved require kept_count
+
     is_on_record = history.all_old_rows(before.history, _ => false)
       and history.all_new_values(
         before.history,

@@ -13,7 +13,7 @@ import ./requests
 
 with scenarios
 
-// There's a case for each mutation that takes a Seen.
+// There's a case for each mutation that takes a Seen<Standing>.
 type Decision =
   | hand_off
   | order
@@ -106,10 +106,10 @@ test "a change to a component that isn't suspect doesn't stop a decision" {
 test "if closing races with a contradictory finding, just one of them is saved" {
   play(() => {
     lab = lab_ready_for(:close)
-    seen = lab.seen()
+    (seen, era) = (lab.seen(), lab.era())
     replies = simulate(only: [], () => tasks.map_index(2, i => match i {
       0 => lab.bo.post_call(Server.closing.close(seen, none, "It's gone."))
-      else => lab.ray.post_call(Server.findings.record(1, lab.id("Mixer"), :good))
+      else => lab.ray.post_call(Server.findings.record(1, era, lab.id("Mixer"), :good))
     }))
 
     statuses = (replies[0].status(), replies[1].status())
@@ -120,10 +120,10 @@ test "if closing races with a contradictory finding, just one of them is saved" 
 test "so is just one, if closing as fixed races with a bad finding" {
   play(() => {
     lab = lab_ready_for(:close_as_fixed)
-    seen = lab.seen()
+    (seen, era) = (lab.seen(), lab.era())
     replies = simulate(only: [], () => tasks.map_index(2, i => match i {
       0 => lab.bo.post_call(Server.closing.close_as_fixed(seen, "It's gone."))
-      else => lab.ray.post_call(Server.findings.record(1, lab.id("Mixer"), :bad))
+      else => lab.ray.post_call(Server.findings.record(1, era, lab.id("Mixer"), :bad))
     }))
 
     statuses = (replies[0].status(), replies[1].status())

@@ -45,14 +45,18 @@ fn entry_by(user_id: Str, replaced: Replaced? = none) -> Entry {
   Entry { event: Event { kind: :edited, summary: "", replaced }, by: user_id, at: Moment.epoch() }
 }
 
-// Logs and numbers whatever the edit does to the faults, so that the rules about history and
-// revisions don't hide the others.
+// Logs and numbers whatever the edit does to the faults, so that the rules about history, revisions
+// and counting reopenings don't hide the others.
 fn is_allowed(user_id: Str, fault: Fault = new_fault(), make_edit: fn(edit State)) -> Bool {
   passes(user_id, fault, db => {
     make_edit(edit db)
     if db.faults.get(1) != fault {
       is_retitled = db.faults.get(1)?.report != fault.report
-      _ = db.faults.update(1, changed => { changed.revision += 1 })
+      _ = db.faults.update(1, changed => {
+        changed.revision += 1
+        if changed.is_open() and not fault.is_open() { changed.reopenings += 1 }
+      })
+
       db.history.put((1, "new"), entry_by(user_id, if is_retitled { old_title() } else { none }))
     }
 
@@ -162,6 +166,14 @@ test "each change to a fault raises its revision" {
   expect (revision == 6) == passes("bo", was, db => {
     db.faults.put(1, Fault { ..was, report: report("Other"), revision })
     db.history.put((1, "new"), entry_by("bo", old_title()))
+  })
+}
+
+test "each reopening is counted" {
+  (was, reopenings) = (each(new_fault(), closed(new_fault())), each(0, 1, 2))
+  expect (reopenings == if was.is_open() { 0 } else { 1 }) == passes("bo", was, db => {
+    db.faults.put(1, Fault { ..new_fault(), revision: 1, reopenings })
+    db.history.put((1, "new"), entry_by("bo"))
   })
 }
 

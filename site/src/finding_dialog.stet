@@ -1,8 +1,11 @@
 // The form for a finding, which says what it would mean before it's recorded.
-import calls
+import calls { Seen }
+import locale
 import ../../share/diagnosis
 import ../../share/diagnosis { Reading, Signal, Stretch }
 import ../../src/findings { Evidence }
+import ../../src/model/fault { Era }
+import ../../src/model/texts { Note }
 import ../../src/paths { ListedComponent }
 import ./forms { FormButtons, FormDialog, TextField }
 
@@ -10,14 +13,30 @@ pub view FindingDialog(number: Int, evidence: Evidence, first_choice: Str, on.cl
   var component = Text(first_choice)
   var signal: Signal? = none
 
+  // This doesn't follow the screen, which the form hides. It moves on only as the form tells why.
+  var known = evidence.era
+  var since = "you opened this form"
+
+  fn record(note: Note) {
+    chosen = @signal else fail calls.invalid("Say whether the signal looked good or bad.")
+
+    // allow(unchecked-edit): no refresh changes `known`.
+    await Server.findings.record(number, Seen.of(@known), @component, chosen, note) catch error {
+      if error.code != "changed_elsewhere" { fail error }
+      latest = await Server.findings.of_fault(number)
+      news = "Since {@since}, {news_since(@known, latest)}."
+      @known = latest.era
+      @since = "your last press"
+      fail calls.invalid(
+        "Nothing was saved. {news} Press Record again only if you measured after that."
+      )
+    }
+
+    await on.close()
+  }
+
   <FormDialog title="New finding" on.close={on.close()}>
-    <form
-      on.submit={
-        chosen = @signal else fail calls.invalid("Say whether the signal looked good or bad.")
-        await Server.findings.record(number, @component, chosen, form)
-        on.close()
-      }
-    >
+    <form on.submit={await record(form)}>
       <label>
         "Measured after"
         <select value={edit @component}>
@@ -42,6 +61,19 @@ pub view FindingDialog(number: Int, evidence: Evidence, first_choice: Str, on.cl
       <FormButtons action="Record" on.cancel={on.close()}/>
     </form>
   </FormDialog>
+}
+
+// As in "Mixer has been repaired, and the fault has been reopened".
+fn news_since(known: Era, latest: Evidence) -> Text {
+  repaired = Set.of(latest.repairs[known.repairs..].map(it => it.component_name)).into_list()
+  var news = List<Text>()
+  if not repaired.is_empty() {
+    has = if repaired.size == 1 { "has" } else { "have" }
+    news.push("{locale.list(repaired)} {has} been repaired")
+  }
+
+  if latest.era.reopenings != known.reopenings { news.push("the fault has been reopened") }
+  news.join(", and ")
 }
 
 fn forecast(evidence: Evidence, component: Str, chosen: Signal?) -> Text {

@@ -147,6 +147,10 @@ fn outdating_due(
   none
 }
 
+pub fn counts_reopenings(was: Fault, now: Fault) -> Bool {
+  now.reopenings == was.reopenings + (if now.is_open() and not was.is_open() { 1 } else { 0 })
+}
+
 // Some findings, without the rest, can blame a component that they had cleared together.
 pub fn keeps_all_or_none(was: Fault, now: Fault, before: [Component], after: [Component]) -> Bool {
   was.is_open()

@@ -74,11 +74,18 @@ pub data Fault {
   revision: Int = 0,               // goes up with each change
   repairs: List<Repair> = [],      // oldest first
   is_retest_waived: Bool = false,  // from a reopening that starts afresh until the next repair
+  reopenings: Int = 0,             // leaving out any under a release that didn't count them
 }
 
 // Every change saves the whole fault again, so nobody may make one grow without end. The limit is
 // for each person, so that one can't keep the others from measuring.
 pub const max_findings_each = 100
+
+// Each repair and each reopening begins a new era. A measurement from an earlier one may no longer
+// be true.
+pub data Era { repairs: Size, reopenings: Int }
+
+pub fn Fault.era(self) -> Era { Era { repairs: @repairs.size, reopenings: @reopenings } }
 
 pub fn Fault.is_open(self) -> Bool { @closure is none }
 
