@@ -5,8 +5,6 @@ import ./account { signed_in }
 import ./fixed { lab_fixed_twice }
 import ./lab { Lab, usual_start }
 import ./main { play }
-import ./model/texts { Name }
-import ./paths { ComponentDetails }
 
 with scenarios
 
@@ -141,19 +139,13 @@ test "it names one once, even if it was repaired twice, renamed or removed" {
     lab = usual_start()
     lab.repair(lab.tia, "Fronthaul")
     lab.record(lab.tia, :bad, "Fronthaul")
-    rename_fronthaul(lab, "Fronthaul", "Fiber")
+    lab.rename("Fronthaul", "Fiber")
     lab.repair(lab.tia, "Fronthaul")
-    rename_fronthaul(lab, "Fiber", "Link")
+    lab.rename("Fronthaul", "Link")
     if is_removed { lab.remove("Fronthaul") }
     lab.record(lab.tia, :good, "Amplifier")
     lab.close_as_fixed(lab.tia)
     expect lab.bo.send(Server.board.rows(:closed))[0].blamed_names
       == if is_removed { "Fiber" } else { "Link" }
   })
-}
-
-fn rename_fronthaul(lab: Lab, from: Name, to: Name) {
-  team = lab.id("Transport")
-  change = Edit.of(ComponentDetails { name: from, team }, ComponentDetails { name: to, team })
-  _ = lab.ada.send(Server.paths.change_component(lab.path, lab.id("Fronthaul"), change))
 }

@@ -69,10 +69,19 @@ pub fn Lab.move(self, component: Str, before: Str?) {
   @ada.send(Server.paths.move_component(@path, @id(component), before.map(name => @id(name))))
 }
 
-pub fn Lab.give(self, component: Str, team: Str) {
+pub fn Lab.give(self, component: Str, team: Str) { @change(component, team: team) }
+
+// The helpers still know it by its first name.
+pub fn Lab.rename(self, component: Str, name: Name) { @change(component, name: name) }
+
+pub fn Lab.change(self, component: Str, name: Name? = none, team: Str? = none) {
   listed = @ada.send(Server.paths.list())[0].components
   was = listed.first_where(it => it.id == @id(component))?.details else panic("not on the path")
-  change = Edit.of(was, ComponentDetails { ..was, team: @id(team) })
+  change = Edit.of(was, ComponentDetails {
+    name: name else was.name,
+    team: team.map(it => @id(it)) else was.team,
+  })
+
   _ = @ada.send(Server.paths.change_component(@path, @id(component), change))
 }
 
