@@ -7,6 +7,7 @@ import server/scenarios { TestClient }
 import ./board
 import ./findings
 import ./handoffs
+import ./history
 import ./lab { Lab }
 import ./main { play }
 import ./requests
@@ -177,6 +178,14 @@ fn Model.points_to(self, team: Int) -> Bool {
       and not known.any(earlier => earlier.after == it.after and earlier.is_good == it.is_good)
       and (parting.suspects.is_empty() or places.any(place => @rules_out(it, place)))
   })
+}
+
+// Whether a merge or a change to the path shows in the fault's history. It's none for other steps.
+fn Model.gains_line(self, earlier: Model, step: Step) -> Bool? {
+  if step is :merge(_, _) { return @moves > earlier.moves }
+  if step is not :move(_, _) | :give(_, _) | :add(_) | :remove(_) { return none }
+  @suspects().sorted_by(it => it.name) != earlier.suspects().sorted_by(it => it.name)
+    or @is_waiting() != earlier.is_waiting()
 }
 
 // ## Taking a step in both
@@ -407,6 +416,8 @@ fn Model.expect_same(self, lab: Lab) {
     == queues.map(is_there => if is_there { 1 } else { 0 })
 }
 
+fn line_count(lab: Lab) -> Int { lab.ada.send(Server.history.list(1)).size }
+
 // `choose` is given the model as it stands, and how many steps have been taken.
 fn compare(step_count: Size, choose: fn(Model, Int) -> Step) {
   play(() => {
@@ -414,8 +425,12 @@ fn compare(step_count: Size, choose: fn(Model, Int) -> Step) {
     lab.open(lab.bo)
     for taken in 0..step_count {
       step = choose(model, taken)
+      (earlier, lines) = (copy model, line_count(lab))
       model.take_step(edit lab, step)
       model.expect_same(lab)
+      if model.gains_line(earlier, step) is some(gains) {
+        expect line_count(lab) == lines + (if gains { 1 } else { 0 })
+      }
     }
   })
 }

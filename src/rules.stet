@@ -49,8 +49,8 @@ pub State is saved_state.Stored {
     proved require kept_mergers
 
     // The invariants say that it leaves nothing behind.
-    only_regroups = mergers.all_changes(before.mergers, (_, _, _) => false)
-      or only_moves_holdings(before, after, tx)
+    is_merge = not mergers.all_changes(before.mergers, (_, _, _) => false)
+    only_regroups = not is_merge or only_moves_holdings(before, after, tx)
     kept_merges = tx.keeps_rule(
       "a merge only moves the old team's holdings to the remaining team",
       only_regroups,
@@ -241,7 +241,20 @@ pub State is saved_state.Stored {
     )
     proved require kept_history
 
-    // The rule above says that an edit adds a line, and that the line stays.
+    // A fault's suspects depend on just the fault and its path. A merge changes only their owners.
+    logs_path_changes = is_merge or paths.all_changes(before.paths, (id, old_path, new_path) => {
+      (some(was), some(now)) = (old_path, new_path) else return true
+      faults.all_with_key(it => it.path, id).keys().all(number => {
+        history.count_under(number) > before.history.count_under(number)
+          or not after.is_affected(number, was.components, now.components)
+      })
+    })
+
+    kept_traces =
+      tx.keeps_rule("a change to a path is logged on each fault that it affects", logs_path_changes)
+    proved require kept_traces
+
+    // The rules above say that an edit adds a line, and that the line stays.
     records_edits = history.all_changes(before.history, (key, _, new_entry) => {
       entry = new_entry else return true
       (some(was), some(now)) = (before.report_of(key.0), after.report_of(key.0)) else return true
@@ -382,6 +395,11 @@ fn State.is_afresh(self, was: Fault, now: Fault) -> Bool {
 
 // This doesn't copy the fault's findings, as `get` would.
 fn State.report_of(self, number: Int) -> Report? { @faults.read(number, it => copy it.report) }
+
+// Nor does this.
+fn State.is_affected(self, number: Int, before: [Component], after: [Component]) -> Bool {
+  @faults.read(number, fault => path_change.affects(fault, before, after)) == true
+}
 
 // Whether an open fault has a standing finding after this component.
 fn State.is_measured(self, path: Str, component: Str) -> Bool {

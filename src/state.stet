@@ -15,6 +15,7 @@ import ./model/changes
 import ./model/entry { Entry, Event }
 import ./model/fault { Fault, Report }
 import ./model/ownership
+import ./model/path_change
 import ./model/signal_path { Component, SignalPath }
 import ./model/texts { Name }
 import ./roles

@@ -46,7 +46,7 @@ fn entry_by(user_id: Str, replaced: Replaced? = none) -> Entry {
 }
 
 // Logs and numbers whatever the edit does to the faults, so that the rules about history, revisions
-// and counting reopenings don't hide the others.
+// and counting reopenings don't hide the others. That includes what it does to their path.
 fn is_allowed(user_id: Str, fault: Fault = new_fault(), make_edit: fn(edit State)) -> Bool {
   passes(user_id, fault, db => {
     make_edit(edit db)
@@ -58,6 +58,11 @@ fn is_allowed(user_id: Str, fault: Fault = new_fault(), make_edit: fn(edit State
       })
 
       db.history.put((1, "new"), entry_by(user_id, if is_retitled { old_title() } else { none }))
+    }
+
+    if db.paths.get("down") != state_with(fault).paths.get("down")
+        and not db.history.has((1, "new")) {
+      db.history.put((1, "new"), entry_by(user_id))
     }
 
     if db.faults.has(2) { db.history.put((2, "new"), entry_by(user_id)) }
@@ -159,6 +164,25 @@ test "each change to a fault is logged, and the log is never rewritten" {
   expect not passes("ada", db => db.history.put((1, "first"), entry_by("ada")))
   expect not passes("ada", db => db.history.remove((1, "first")))
   expect not passes("ada", db => db.faults.put(2, new_fault("ada")))
+}
+
+test "a change to a path is logged on each fault that it affects" {
+  pinpointed = found(new_fault(), "bo", :bad, "encoder")
+  waiting = found(repaired(new_fault(), "ada", "encoder"), "bo", :bad, "mixer")
+  expect needs_line(pinpointed, path => path.components.reverse())
+  expect needs_line(pinpointed, path => { path.components[0].team = "radio" })
+  expect needs_line(new_fault(), path => path.components.truncate(1))
+  expect needs_line(waiting, path => path.components.reverse())
+
+  expect not needs_line(closed(pinpointed), path => path.components.reverse())
+  expect not needs_line(new_fault(), path => path.components.reverse())
+  expect not needs_line(pinpointed, path => { path.components[1].team = "baseband" })
+  expect not needs_line(pinpointed, path => { path.components[0].name = "Coder" })
+}
+
+fn needs_line(fault: Fault, change: fn(edit SignalPath)) -> Bool {
+  expect is_allowed("ada", fault, db => { _ = db.paths.update("down", change) })
+  not passes("ada", fault, db => { _ = db.paths.update("down", change) })
 }
 
 test "each change to a fault raises its revision" {
