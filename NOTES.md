@@ -17,6 +17,7 @@ Evidence:
 - A finding stands until it's set aside or outdated, or its component has gone. Only standing findings make suspects or contradictions.
 - The suspects are exactly the components after the last good finding, up to and including the first bad one. "Last" and "first" go by the signal, and not by time. With no good finding the suspects begin at the first component, and with no bad one they run to the last.
 - There may be several signal paths, and each fault is on one. An open fault follows its path as it is now. A closed one keeps the path as it was.
+- An open fault's suspects never change without a line in its history. If adding, moving, removing or reassigning a component changes its suspects, who owns one of them, or whether it awaits a retest, it gains one line, in the architect's name. The change and its lines are saved together or not at all. No other fault gains a line, a renaming adds none, and a merge adds only those of the faults that it moves.
 - Findings contradict each other if the signal is good at or after a point where it's bad, which reordering the path can also bring about. An open fault then goes to the architect's desk. Until that's settled, its team can't hand it off or close it, and only an architect can set a finding aside.
 - Nobody records a finding in another's name. A finding is never changed or erased: it's set aside, with a reason, or outdated, and stays on the record. Either is for good, and an outdated finding can't be set aside.
 - No finding is recorded after a repair or a reopening that its author hasn't been shown.
@@ -68,6 +69,7 @@ Merging teams:
 - A team's request for an order ends when the fault moves or is closed, or when an architect declines it.
 - A decision, which includes a repair, is refused if the fault or its suspects have changed since the person saw them.
 - A finding is refused if the fault has been repaired or reopened since its form was opened. The form says which, names each repaired component, and keeps what was entered. The next press records it, unless that has happened again. No other change holds up a finding on an open fault.
+- The line for a change to a path says what was done and what that changed, with the suspects before and after. More than five are given by their number and their ends. Reordering the suspects among themselves doesn't count as changing them.
 - A merge's form counts a component once for each path that it's on. If its counts have changed since the architect saw them, they have to look and press again.
 - A merge's reason is kept only in the history of the faults that it moves.
 - A team's "Cause of" includes the teams that it has taken in. The board's Closed tab still shows each fault under the team that last owned it, and can be filtered by that name.

@@ -2,6 +2,7 @@
 import server/scenarios
 import ./board { Queue }
 import ./faults
+import ./history
 import ./lab { Lab, report }
 import ./main { play, play_with_memory }
 import ./model/fault { Report }
@@ -34,7 +35,7 @@ test "the board still loads when its faults wouldn't all fit in one request's me
 }
 
 // There's a case for each export that goes through more than one fault.
-type Survey = rows | sizes | profiles | remove_team | remove_component | merge
+type Survey = rows | sizes | profiles | remove_team | remove_component | change_path | merge
 
 test "so does each call that goes through the faults, whether they're open or closed" {
   set_time_limit(5m)
@@ -63,6 +64,11 @@ test "so does each call that goes through the faults, whether they're open or cl
       }
       :remove_team => lab.ada.send(Server.teams.remove(lab.ada.send(Server.teams.add("Field"))))
       :remove_component => lab.remove("Mixer")
+      :change_path => {
+        lab.give("Mixer", "Transport")
+        newest = lab.bo.send(Server.history.list(many))[0]
+        expect (newest.event.kind is :path_changed) == is_open
+      }
       :merge => {
         lab.merge("Baseband", "Radio")
         radio = lab.bo.send(Server.teams.profiles())[0]

@@ -1,9 +1,12 @@
 // The lines that a change to a path leaves in its faults' history.
+import tasks
 import test_tabs { css }
 import server/scenarios
+import ./handoffs
 import ./history
 import ./lab { Lab }
 import ./main { play }
+import ./paths
 
 with scenarios
 
@@ -41,5 +44,117 @@ test "an open fault gains a line for each change to its suspects or their owners
       "The suspects were Amplifier and Fronthaul. The suspect is now Fronthaul.",
       "The suspect was Fronthaul. The suspects are now Amplifier and Fronthaul.",
     ]
+  })
+}
+
+fn newest_line(lab: Lab) -> Text {
+  event = lab.bo.send(Server.history.list(1))[0].event
+  "{event.summary}: {event.note}"
+}
+
+test "adding and removing are told too, and a long stretch is given by its size and its ends" {
+  play(() => {
+    var lab = Lab()
+    lab.open(lab.bo)
+    lab.add("Filter", "Radio")
+    expect newest_line(lab)
+      == "added Radio's Filter at the end of the path: The suspects were Scheduler, Encoder, Fronthaul, Mixer and Amplifier. The suspects are now the 6 from Scheduler to Filter."
+    lab.add("Antenna", "Radio")
+    lab.remove("Mixer")
+    expect newest_line(lab)
+      == "removed Mixer from the path: The suspects were the 7 from Scheduler to Antenna. The suspects are now the 6 from Scheduler to Antenna."
+    lab.change("Encoder", name: "Coder", team: "Radio")
+    expect newest_line(lab)
+      == "renamed Encoder to Coder, and gave it from Baseband to Radio: The suspects were the 6 from Scheduler to Antenna, and still are, but one has a new owner."
+  })
+}
+
+test "a line says if the change has made the findings contradict each other" {
+  play(() => {
+    lab = Lab()
+    pinpoint_fronthaul(lab, 1)
+    lab.move("Encoder", before: none)
+    expect newest_line(lab).ends_with(
+      "The suspect was Fronthaul. Nothing is suspect now, since the findings contradict each other."
+    )
+    lab.move("Encoder", before: "Fronthaul")
+    expect newest_line(lab).ends_with("Nothing was suspect. The suspect is now Fronthaul.")
+  })
+}
+
+test "it says if a retest is now awaited, or no longer is" {
+  play(() => {
+    lab = Lab()
+    lab.open(lab.bo)
+    lab.repair(lab.bo, "Encoder")
+    lab.record(lab.bo, :good, "Mixer")
+    lab.move("Encoder", before: none)
+    expect newest_line(lab)
+      .ends_with("The suspects are now Amplifier and Encoder. A retest is now awaited.")
+    lab.remove("Encoder")
+    expect newest_line(lab)
+      .ends_with("The suspect is now Amplifier. A retest is no longer awaited.")
+  })
+}
+
+// The repaired Encoder is cleared wherever it goes, since it's ahead of a good signal or past a
+// bad.
+test "that alone is enough for a line" {
+  play(() => {
+    lab = Lab()
+    lab.open(lab.bo)
+    lab.record(lab.bo, :good, "Scheduler")
+    lab.repair(lab.bo, "Encoder")
+    lab.move("Encoder", before: "Scheduler")
+    lab.record(lab.bo, :bad, "Fronthaul")
+    lab.move("Encoder", before: none)
+    expect newest_line(lab)
+      == "moved Encoder to the end of the path: The suspect was Fronthaul, and still is. A retest is no longer awaited."
+  })
+}
+
+test "no line comes of reordering the suspects, of another path, or of a change that's refused" {
+  play(() => {
+    lab = Lab()
+    lab.open(lab.bo)
+    lab.record(lab.bo, :bad, "Mixer")
+    lab.move("Fronthaul", before: "Scheduler")
+    lab.give("Amplifier", "Baseband")
+    expect lab.remove("Mixer") fails e and e.message.contains("F-1 has a finding")
+    uplink = lab.ada.send(Server.paths.add("Uplink"))
+    details = paths.ComponentDetails { name: "Antenna", team: lab.id("Radio") }
+    _ = lab.ada.send(Server.paths.add_component(uplink, details))
+    expect line_count(lab) == 2
+  })
+}
+
+test "a handoff that races with a change to the path is either refused, or comes before its line" {
+  play(() => {
+    lab = Lab()
+    pinpoint_fronthaul(lab, 1)
+    lab.move("Amplifier", before: "Fronthaul")
+    seen = lab.seen()
+    _ = simulate(only: [], () => tasks.map_index(2, i => match i {
+      0 => lab.tia.post_call(Server.handoffs.hand_off(seen, lab.id("Radio")))
+      else => lab.ada.post_call(Server.paths.move_component(lab.path, lab.id("Amplifier"), none))
+    }))
+
+    expect newest_line(lab).starts_with("moved Amplifier to the end of the path")
+    expect line_count(lab) == if lab.owner() == "Radio" { 6 } else { 5 }
+  })
+}
+
+test "a change and its lines are saved together and once, even if the server crashes or its disk fails" {
+  set_time_limit(5m)
+  play(() => {
+    lab = Lab()
+    for number in 1..=2 { pinpoint_fronthaul(lab, number) }
+    same_call = lab.ada.with_header("idempotency-key", "move")
+    moving = Server.paths.move_component(lab.path, lab.id("Amplifier"), lab.id("Fronthaul"))
+    _ = simulate(() => same_call.post_call(moving))
+    meanwhile = (lab.suspects().size, line_count(lab, 1), line_count(lab, 2))
+    expect meanwhile == (1, 3, 3) or meanwhile == (2, 4, 4)
+    same_call.send(moving)
+    expect (lab.suspects().size, line_count(lab, 1), line_count(lab, 2)) == (2, 4, 4)
   })
 }

@@ -74,7 +74,8 @@ export mutation add_component(
   var path = db.path(viewer, path_id)
   id = tx.new_id()
   path.components.push(checked_component(db, viewer, path, id, details))
-  db.put_path(path_id, path)
+  summary = "added {db.team_name(viewer, details.team)}'s {details.name} at the end of the path"
+  db.change_path(edit tx, path_id, path, summary)
   id
 }
 
@@ -89,10 +90,19 @@ export mutation change_component(
   viewer = db.writer(tx)
   var path = db.path(viewer, path_id)
   at = find_component(path.components, id)
-  details =
-    change.over(ComponentDetails { name: path.components[at].name, team: path.components[at].team })
+  was = ComponentDetails { name: path.components[at].name, team: path.components[at].team }
+  details = change.over(was)
   path.components[at] = checked_component(db, viewer, path, id, details)
-  db.put_path(path_id, path)
+
+  // A new name by itself affects no fault.
+  deed = if details.name == was.name {
+    "gave {was.name}"
+  } else {
+    "renamed {was.name} to {details.name}, and gave it"
+  }
+
+  summary = "{deed} from {db.team_name(viewer, was.team)} to {db.team_name(viewer, details.team)}"
+  db.change_path(edit tx, path_id, path, summary)
   details
 }
 
@@ -113,24 +123,37 @@ export mutation move_component(
     path.components.size
   }
 
+  place = if path.components.get(at) is some(next) {
+    "just ahead of {next.name}"
+  } else {
+    "the end of the path"
+  }
+
+  summary = "moved {moved.name} to {place}"
   path.components.insert(at, moved)
-  db.put_path(path_id, path)
+  db.change_path(edit tx, path_id, path, summary)
 }
 
 export mutation remove_component(_: Staff, edit db: State, edit tx: Tx, path_id: Text, id: Text) {
   viewer = db.writer(tx)
   var path = db.path(viewer, path_id)
   check_no_findings(db, viewer, path_id, id)
-  _ = path.components.remove(find_component(path.components, id))
+  removed = path.components.remove(find_component(path.components, id))
   if path.components.is_empty() and db.count_on_path(viewer, path_id) > 0 {
     fail calls.invalid("This path has faults on record, so it needs at least one component.")
   }
 
-  db.put_path(path_id, path)
+  db.change_path(edit tx, path_id, path, "removed {removed.name} from the path")
 }
 
 // Without its component, a finding would silently stop counting.
 fn check_no_findings(db: State, viewer: Viewer, path_id: Str, component: Str) {
+  claim every number: Int {
+    if succeeds and db.saved_fault(number) is some(saved) and saved.path == path_id {
+      not saved.is_open() or not saved.is_measured_after(component)
+    }
+  }
+
   for number in db.faults_on_path(viewer, path_id) {
     fault = db.fault(viewer, number)
     if fault.is_open() and fault.is_measured_after(component) {

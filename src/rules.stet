@@ -49,8 +49,8 @@ pub State is saved_state.Stored {
     proved require kept_mergers
 
     // The invariants say that it leaves nothing behind.
-    is_merge = not mergers.all_changes(before.mergers, (_, _, _) => false)
-    only_regroups = not is_merge or only_moves_holdings(before, after, tx)
+    only_regroups = mergers.all_changes(before.mergers, (_, _, _) => false)
+      or only_moves_holdings(before, after, tx)
     kept_merges = tx.keeps_rule(
       "a merge only moves the old team's holdings to the remaining team",
       only_regroups,
@@ -242,8 +242,12 @@ pub State is saved_state.Stored {
     proved require kept_history
 
     // A fault's suspects depend on just the fault and its path. A merge changes only their owners.
-    logs_path_changes = is_merge or paths.all_changes(before.paths, (id, old_path, new_path) => {
+    logs_path_changes = paths.all_changes(before.paths, (id, old_path, new_path) => {
       (some(was), some(now)) = (old_path, new_path) else return true
+      if changes.only_changes_teams(was, now, (team, heir) => mergers.get(team) == heir) {
+        return true
+      }
+
       faults.all_with_key(it => it.path, id).keys().all(number => {
         history.count_under(number) > before.history.count_under(number)
           or not after.is_affected(number, was.components, now.components)

@@ -2,6 +2,7 @@
 // who may see what.
 part access
 part merger
+part path_lines
 part rules
 
 import calls

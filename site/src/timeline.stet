@@ -55,18 +55,19 @@ view OldValue(field: Str, text: Str?) {
 }
 
 table icon_for(kind: EntryKind) -> icons.Drawing {
-  :opened     => icons.flag
-  :edited     => icons.pencil
-  :commented  => icons.message_square
-  :attached   => icons.paperclip
-  :found_good => icons.check
-  :found_bad  => icons.x
-  :set_aside  => icons.eraser
-  :handed_off => icons.arrow_right
-  :ordered    => icons.gavel
-  :asked      => icons.hand
-  :declined   => icons.ban
-  :closed     => icons.check_check
-  :reopened   => icons.rotate_ccw
-  :repaired   => icons.wrench
+  :opened       => icons.flag
+  :edited       => icons.pencil
+  :commented    => icons.message_square
+  :attached     => icons.paperclip
+  :found_good   => icons.check
+  :found_bad    => icons.x
+  :set_aside    => icons.eraser
+  :handed_off   => icons.arrow_right
+  :ordered      => icons.gavel
+  :asked        => icons.hand
+  :declined     => icons.ban
+  :closed       => icons.check_check
+  :reopened     => icons.rotate_ccw
+  :repaired     => icons.wrench
+  :path_changed => icons.waypoints
 }

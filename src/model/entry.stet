@@ -18,6 +18,7 @@ pub type EntryKind =
   | closed
   | reopened
   | repaired
+  | path_changed
 
 // What a report said before an edit. A field that the edit left alone is none.
 pub data Replaced { title: Title?, site: Name?, severity: Severity?, description: Note? }
