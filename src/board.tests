@@ -149,3 +149,38 @@ test "it names one once, even if it was repaired twice, renamed or removed" {
       == if is_removed { "Fiber" } else { "Link" }
   })
 }
+
+// ## Searching
+
+fn references(tab: BrowserTab) -> List<Text> {
+  tab.texts(css(".row-link + small")).map(it => Text(it.cut(' ').0))
+}
+
+fn search(tab: BrowserTab, words: Str) -> List<Text> {
+  tab.type("Search", words)
+  wait(2s)
+  references(tab)
+}
+
+test "a search finds a fault by a suspect that its row doesn't name, and is kept on going Back"
+    with test_tabs {
+  play(() => {
+    lab = Lab()
+    for number, component in ["Mixer", "Encoder"] {
+      lab.open(lab.bo)
+      lab.record(lab.bo, :bad, component, number + 1)
+    }
+
+    tab = lab.bo.open_tab("/")
+    expect search(tab, "Amplifier").is_empty()
+    expect search(tab, "fronthaul") == ["F-1"] and column(tab, 3) == ["Scheduler to Mixer"]
+
+    tab.click("No carrier")
+    expect tab.address() == "/faults/1"
+    tab.back()
+    expect tab.value("Search") == "fronthaul" and references(tab) == ["F-1"]
+
+    lab.record(lab.bo, :good, "Fronthaul")
+    expect becomes_true(15s, () => references(tab).is_empty())
+  })
+}
