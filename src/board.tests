@@ -1,6 +1,7 @@
 import calls { Edit }
 import test_tabs { BrowserTab, css }
 import server/scenarios { becomes_true, kill, start, wait }
+import /share/diagnosis { Signal }
 import ./account { signed_in }
 import ./fixed { lab_fixed_twice }
 import ./lab { Lab, usual_start }
@@ -182,5 +183,68 @@ test "a search finds a fault by a suspect that its row doesn't name, and is kept
 
     lab.record(lab.bo, :good, "Fronthaul")
     expect becomes_true(15s, () => references(tab).is_empty())
+  })
+}
+
+const component_names: List<Text> = ["Scheduler", "Encoder", "Fronthaul", "Mixer", "Amplifier"]
+
+type Place = Int where 0 <= it <= 4
+type Measured = List<(Signal, Place)> where it.size <= 2
+
+test "on each tab, a component's name finds just the open faults whose own screens suspect it" (
+  first: Measured,
+  second: Measured,
+  moved: Place,
+) with test_tabs {
+  set_time_limit(5m)
+  play(() => {
+    lab = Lab()
+    for i, measured in [first, second] {
+      lab.open(lab.bo)
+      for (signal, place) in measured { lab.record(lab.bo, signal, component_names[place], i + 1) }
+      lab.ask(lab.bo, i + 1)
+    }
+
+    lab.open(lab.bo)
+    lab.close(lab.bo, "Encoder", 3)
+    lab.move(component_names[moved], before: none)
+
+    for queue in Queue.all {
+      tab = lab.bo.open_tab("/?queue={queue.name}")
+      for name in component_names {
+        found = if queue is :closed {
+          [3].filter(_ => name == "Encoder")  // A closed fault is found by its cause.
+        } else {
+          [1, 2].filter(number => lab.suspects(number).has(name))
+        }
+
+        expect search(tab, name) == found.map(number => "F-{number}")
+      }
+
+      tab.close()
+    }
+  })
+}
+
+test "going Back shows the board as it was left, and another tab starts with no search"
+    with test_tabs {
+  play(() => {
+    tab = busy_lab().bo.open_tab("/")
+    tab.click("Architect's desk 2")
+    _ = search(tab, "Rig")
+    match each(0..3) {
+      0 => {}
+      1 => filter_by_stage(tab, "Contradictory")
+      else => tab.click("Fault")  // This sorts by the title.
+    }
+
+    tab.press("escape")
+    left = titles(tab)
+    tab.click("Dropouts")
+    tab.back()
+    expect titles(tab) == left and tab.value("Search") == "Rig"
+
+    tab.click("Open 3")
+    expect titles(tab) == ["Low power", "Dropouts", "Hum"] and tab.value("Search") == ""
   })
 }
