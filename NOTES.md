@@ -65,6 +65,7 @@ Merging teams:
 - The closing form offers only what that person may choose. If they can't close it in any way, the fault's screen tells its team why, and what to do.
 - Closing, reopening, ordering, asking, declining, setting aside and merging each need a reason.
 - A fault's screen suggests measuring after the repaired component while a retest is awaited. After a pass, while no bad finding stands, it suggests the last component. It suggests closing as fixed whenever the findings allow that.
+- A search of the board finds an open fault by the name of any of its suspects, as well as by what its row shows. Going Back keeps the search, the filters, the order and the page, and choosing another tab clears them.
 - On the board, "Contradictory" outranks "Awaiting retest". A "Fixed" fault's row names each repaired component once, by the name that it had when the fault was closed, or if it had been removed, when it was last repaired.
 - A team's request for an order ends when the fault moves or is closed, or when an architect declines it.
 - A decision, which includes a repair, is refused if the fault or its suspects have changed since the person saw them.

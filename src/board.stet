@@ -26,6 +26,7 @@ pub data BoardRow {
   owner: Text,
   held_for: time.Milliseconds,
   handoffs: Int,
+  path: Text,  // its id
   path_length: Int,
 
   blamed: Stretch,      // the suspects, or a closed fault's cause
@@ -109,6 +110,7 @@ fn board_row(db: State, viewer: Viewer, number: Int, now: Moment) -> BoardRow {
     owner: db.team_name(viewer, fault.owner),
     held_for: fault.held_for(now),
     handoffs: fault.handoffs.size,
+    path: fault.path,
     path_length: components.size,
     blamed,
     repaired: repairs.filter_map(repair => position_of(components, repair.component)),

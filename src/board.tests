@@ -195,6 +195,8 @@ test "on each tab, a component's name finds just the open faults whose own scree
   first: Measured,
   second: Measured,
   moved: Place,
+  queue: Queue,
+  sought: Place,
 ) with test_tabs {
   set_time_limit(5m)
   play(() => {
@@ -209,20 +211,15 @@ test "on each tab, a component's name finds just the open faults whose own scree
     lab.close(lab.bo, "Encoder", 3)
     lab.move(component_names[moved], before: none)
 
-    for queue in Queue.all {
-      tab = lab.bo.open_tab("/?queue={queue.name}")
-      for name in component_names {
-        found = if queue is :closed {
-          [3].filter(_ => name == "Encoder")  // A closed fault is found by its cause.
-        } else {
-          [1, 2].filter(number => lab.suspects(number).has(name))
-        }
-
-        expect search(tab, name) == found.map(number => "F-{number}")
-      }
-
-      tab.close()
+    name = component_names[sought]
+    found = if queue is :closed {
+      [3].filter(_ => name == "Encoder")  // A closed fault is found by its cause.
+    } else {
+      [1, 2].filter(number => lab.suspects(number).has(name))
     }
+
+    tab = lab.bo.open_tab("/?queue={queue.name}")
+    expect search(tab, name) == found.map(number => "F-{number}")
   })
 }
 
@@ -234,11 +231,13 @@ test "going Back shows the board as it was left, and another tab starts with no 
     _ = search(tab, "Rig")
     match each(0..3) {
       0 => {}
-      1 => filter_by_stage(tab, "Contradictory")
+      1 => {
+        filter_by_stage(tab, "Contradictory")
+        tab.press("escape")
+      }
       else => tab.click("Fault")  // This sorts by the title.
     }
 
-    tab.press("escape")
     left = titles(tab)
     tab.click("Dropouts")
     tab.back()

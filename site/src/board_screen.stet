@@ -1,5 +1,6 @@
 // The first screen, which lists the faults.
 import icons { Icon }
+import extra/data_table { Query }
 import widgets/tabs
 import ../../src/account
 import ../../src/board { Queue }
@@ -7,12 +8,29 @@ import ../../src/paths
 import ./fault_table { FaultTable }
 import ./layout { Shell }
 
-view BoardScreen(edit queue: Queue = :open) at "/" in Shell {
+// The address has the table's search, filters, order and page, so that going Back keeps them.
+view BoardScreen(
+  edit queue: Queue = :open,
+  edit search: Text = "",
+  edit filter: Text = "",
+  edit sort: Text = "",
+  edit page: Int = 1,
+  edit page_size: Int = 25,
+) at "/" in Shell {
   live me = await Server.account.me()
   live all_paths = await Server.paths.list()
   live sizes = await Server.board.sizes()
   live rows = await Server.board.rows(@queue)
   live is_set_up = @all_paths.any(path => not path.components.is_empty())
+  live query = Query {
+    search: @search,
+    filter: @filter,
+    sort: @sort,
+    page: @page,
+    page_size: @page_size,
+  }
+
+  fn show(next: Query) { (@search, @filter, @sort, @page, @page_size) = next.parts() }
 
   <header>
     <hgroup>
@@ -28,7 +46,10 @@ view BoardScreen(edit queue: Queue = :open) at "/" in Shell {
       aria-label="Queues"
       items={Queue.all}
       selected={@queue}
-      on.select={@queue = value}
+      on.select={
+        if value != @queue { show(Query {}) }
+        @queue = value
+      }
     >
       view label(tab) {
         size = @sizes.first_where(it => it.queue == tab)?.size else 0
@@ -36,7 +57,16 @@ view BoardScreen(edit queue: Queue = :open) at "/" in Shell {
         <span class="badge" class.disputed={tab is :architect and size > 0}>"{size}"</span>
       }
     </tabs.Tabs>
-    <tabs.Panel id="queues"><FaultTable key={@queue} queue={@queue} rows={@rows}/></tabs.Panel>
+    <tabs.Panel id="queues">
+      <FaultTable
+        key={@queue}
+        queue={@queue}
+        rows={@rows}
+        all_paths={@all_paths}
+        query={@query}
+        on.query={show(value)}
+      />
+    </tabs.Panel>
   } else if @me.is_architect {
     <FirstSteps/>
   } else {

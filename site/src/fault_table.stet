@@ -1,33 +1,62 @@
 // A table of faults, each with a small drawing of where on its path the blame lies.
-import extra/data_table
+import fields
+import extra/data_table { Query }
 import ../../src/board { BoardRow, Queue }
+import ../../src/paths { ListedPath }
 import ./badges { SeverityBadge, StageBadge }
 import ./turns { roughly }
 
-pub view FaultTable(queue: Queue, rows: List<BoardRow>) {
+// A row names only the ends of its suspects, but a search finds it by any of them.
+data Searchable { row: BoardRow, suspect_names: Text }
+
+Searchable is fields.Fields
+
+// The names come from the paths, so that the server needn't send them again with every row.
+fn searchable(row: BoardRow, all_paths: [ListedPath]) -> Searchable {
+  var names = List<Text>()
+  if row.stage is not :closed | :fixed
+      and all_paths.first_where(it => it.id == row.path) is some(path) {
+    for position, component in path.components {
+      if row.blamed.has(position) { names.push(component.details.name) }
+    }
+  }
+
+  Searchable { row, suspect_names: names.join(" ") }
+}
+
+pub view FaultTable(
+  queue: Queue,
+  rows: List<BoardRow>,
+  all_paths: [ListedPath],
+  query: Query,
+  on.query: Query,
+) {
   live columns = [
-    data_table.column("title", "Fault", cell_class: "wrap", also_shows: ["reference"]),
-    data_table.column("severity", "Severity", filter: true),
+    data_table.column("row.title", "Fault", cell_class: "wrap", also_shows: ["row.reference"]),
+    data_table.column("row.severity", "Severity", filter: true),
     data_table.column(
-      "blamed_names",
+      "row.blamed_names",
       if queue is :closed { "Cause or repairs" } else { "Suspects" },
+      also_shows: ["suspect_names"],
     ),
-    data_table.column("stage", "Stage", filter: true),
-    data_table.column("owner", "Owner", filter: true),
-    data_table.column("held_for", "Held for", numeric: true, searchable: false),
-    data_table.column("handoffs", "Handoffs", cell_class: "wide-only", searchable: false),
+    data_table.column("row.stage", "Stage", filter: true),
+    data_table.column("row.owner", "Owner", filter: true),
+    data_table.column("row.held_for", "Held for", numeric: true, searchable: false),
+    data_table.column("row.handoffs", "Handoffs", cell_class: "wide-only", searchable: false),
   ]
-  live table = data_table.table(rows, row => "{row.number}", @columns)
+  live records = rows.map(row => searchable(row, all_paths))
+  live table =
+    data_table.table(@records, it => "{it.row.number}", @columns, query, on.query: on.query(value))
 
   <data_table.DataTable table={@table} label="Faults" empty={when_empty(queue)}>
-    view cell(row, field) {
+    view cell(record, field) {
       match field {
-        "title" => <TitleCell row={row}/>
-        "severity" => <SeverityBadge severity={row.severity}/>
-        "blamed_names" => <Strip row={row}/>
-        "stage" => <StageCell row={row}/>
-        "held_for" => "{roughly(row.held_for)}"
-        else => "{@table.cell_text(row, field)}"
+        "row.title" => <TitleCell row={record.row}/>
+        "row.severity" => <SeverityBadge severity={record.row.severity}/>
+        "row.blamed_names" => <Strip row={record.row}/>
+        "row.stage" => <StageCell row={record.row}/>
+        "row.held_for" => "{roughly(record.row.held_for)}"
+        else => "{@table.cell_text(record, field)}"
       }
     }
   </data_table.DataTable>
