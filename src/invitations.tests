@@ -7,6 +7,7 @@ import ./main { play }
 import ./people { Person, id_of, invited }
 import ./reset
 import ./roles { Role }
+import ./teams
 
 with scenarios
 
@@ -48,5 +49,45 @@ test "“Invite someone” refuses an address that's already invited, and points
     )
 
     accept(code)
+  })
+}
+
+type Progress = waiting | expired | disabled | accepted
+
+test "no invitation changes or mails anyone who is already listed, however it's filled in" (
+  first_role: Role,
+  first_has_team: Bool,
+  progress: Progress,
+  is_by_admin: Bool,
+  role: Role,
+  has_team: Bool,
+  capitals: u16,
+) {
+  set_time_limit(5m)
+  play(() => {
+    team = signed_in("admin").send(Server.teams.add("Radio"))
+    _ = invited("ada", :architect)
+    code = invite_cy(first_role, if first_has_team { team } else { none })
+    match progress {
+      :waiting => {}
+      :expired => wait(200h)
+      :disabled => signed_in("admin").send(Server.people.set_disabled(cy_as_listed().id, true))
+      :accepted => accept(code)
+    }
+
+    var address = ""
+    for i, letter in "cy@example.com".bytes {
+      address += if (capitals >> i) & 1 == 1 {
+        "{Char(letter)}".upper_ascii()
+      } else {
+        "{Char(letter)}"
+      }
+    }
+
+    inviter = signed_in(if is_by_admin { "admin" } else { "ada" })
+    (before, since) = (inviter.send(Server.people.list()), checkpoint())
+    inviting = Server.people.invite("Cyrus", address, role, if has_team { team } else { none })
+    expect inviter.send(inviting) fails e and e.kind is :invalid | :forbidden
+    expect inviter.send(Server.people.list()) == before and mails_since(since) == 0
   })
 }
