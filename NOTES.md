@@ -55,6 +55,7 @@ Merging teams:
 
 ## Other rules
 - A person is on one team at most. Disabling their account takes them off it, and they can't be put on one until it's enabled. A disabled person whom an older release left on a team stays listed until an architect takes them off. Merging that team away takes them off too, and its form doesn't count them.
+- "Invite someone" refuses an address that's already invited, whatever its capitals. Whoever may withdraw an invitation can send it again from that person's menu. That mails a new link, ends the old one, and leaves their name, role and team as they are. A disabled account has to be enabled first.
 - One person can record 100 findings on a fault, counting any that have been set aside or outdated. There are no other quotas.
 - An engineer can set aside their own finding, unless the fault has changed hands since they recorded it, or the findings contradict each other.
 - A good signal after the last component, with no bad finding, leaves no suspect and isn't a contradiction.

@@ -16,6 +16,9 @@ import ./roles
 import ./roles { Role }
 import ./state { database, State }
 
+const is_withdrawn = "That person's invitation has been withdrawn."
+const needs_enabling = "Their account has to be enabled first."
+
 // If the role went to whoever joined first, a stranger could take over a new server. If no admin
 // can sign in, a new ADMIN_EMAIL adds another, who can then disable the old ones.
 pub fn add_first_admin() {
@@ -56,9 +59,8 @@ export query list(staff: Staff) -> List<Person> {
   })
 }
 
-// Adds a member, and mails them a link. Until they've used it, inviting them again sends a new one.
-// Checking the mail settings needs a port, which a transaction can't use. So this returns `After`,
-// and Invitation's `save` is the transaction.
+// Adds a member, and mails them a link. Checking the mail settings needs a port, which a
+// transaction can't use. So this returns `After`, and Invitation's `save` is the transaction.
 export mutation invite(
   _: Staff,
   name: UserName,
@@ -75,10 +77,44 @@ data Invitation { name: UserName, email: Text, role: Role, team: Text? }
 Invitation is backend.Change {
   fn save(self, staff: Staff, edit db: State, edit tx: Tx) {
     if @role is not :engineer { roles.check_at_least(staff.role, :admin) }
+    check_not_invited(tx.members, @email)
     member = password_reset.invite(edit tx, @email, members.as_staff(staff), database)
     members.set_role(edit tx, member.id, @role.rank(), members.as_staff(staff), database)
-    db.names.put(member.id, @name)
+    db.names.insert(member.id, @name)
     put_on_team(edit db, tx, member.id, @team)
+  }
+}
+
+// `password_reset.invite` refuses any other member's address, but takes an invitee's for a resend.
+fn check_not_invited(accounts: members.Members, email: Str) {
+  member = accounts.by_name(email) else return
+  if not member.invited { return }
+  situation = if member.disabled {
+    "That address already has an account, which is disabled. For a new link, enable it and"
+  } else {
+    "That address has already been invited. For a new link,"
+  }
+
+  fail calls.invalid("{situation} choose “Send the invitation again” from that person's menu.")
+}
+
+// Mails a new link to someone who hasn't accepted, which ends their old one.
+export mutation resend(_: Staff, id: Text) -> After<Resending, ()> {
+  account_mail.check_can_send()
+  After(Resending { id })
+}
+
+data Resending { id: Text }
+
+Resending is backend.Change {
+  fn save(self, staff: Staff, edit _db: State, edit tx: Tx) {
+    member = tx.members.get(@id) else fail calls.not_found(is_withdrawn)
+    if not member.invited {
+      fail calls.invalid("They've already accepted their invitation.")
+    }
+
+    if member.disabled { fail calls.invalid(needs_enabling) }
+    _ = password_reset.invite(edit tx, member.name, members.as_staff(staff), database)
   }
 }
 
@@ -91,19 +127,14 @@ export mutation withdraw(staff: Staff, edit db: State, edit tx: Tx, id: Text) {
 
 // Putting an engineer on a team is what lets them see the board.
 export mutation set_team(_: Staff, edit db: State, edit tx: Tx, id: Text, team: Text?) {
-  if not db.names.has(id) {
-    fail calls.not_found("That person's invitation has been withdrawn.")
-  }
-
+  if not db.names.has(id) { fail calls.not_found(is_withdrawn) }
   put_on_team(edit db, tx, id, team)
 }
 
 fn put_on_team(edit db: State, tx: Tx, id: Str, team: Text?) {
   if team is some(team_id) {
     db.check_team_is_active(db.writer(tx), team_id)
-    if tx.members.get(id)?.disabled == true {
-      fail calls.invalid("Their account has to be enabled first.")
-    }
+    if tx.members.get(id)?.disabled == true { fail calls.invalid(needs_enabling) }
   }
 
   db.set_team(id, team)

@@ -113,7 +113,7 @@ test "someone who is on no team can't tell that there's a fault" with scenarios 
 // Each list has what a role may use after `except`, so a route that's added later is refused too.
 const not_for_architects = """
   /_calls/people/* except /_calls/people/list /_calls/people/invite /_calls/people/withdraw
-  /_calls/people/set_disabled /_calls/people/set_team
+  /_calls/people/resend /_calls/people/set_disabled /_calls/people/set_team
   """
 
 const not_for_engineers = """

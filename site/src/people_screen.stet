@@ -3,6 +3,7 @@ import avatar { Avatar }
 import icons { Icon }
 import extra/data_table
 import widgets/menus
+import widgets/toasts
 import ../../src/account
 import ../../src/people { Person }
 import ../../src/roles { Role }
@@ -100,6 +101,14 @@ view AccountMenu(person: Person, is_admin: Bool) {
       if person.is_disabled { "Enable" } else { "Disable" }
     </menus.MenuItem>
     if person.is_invited {
+      <menus.MenuItem
+        on.click={
+          await Server.people.resend(person.id)
+          toasts.show("A new link is on its way to {person.email}.", kind: :success)
+        }
+      >
+        "Send the invitation again"
+      </menus.MenuItem>
       <menus.MenuItem on.click={await Server.people.withdraw(person.id)}>
         "Withdraw the invitation"
       </menus.MenuItem>
