@@ -93,8 +93,11 @@ export mutation change_component(
   was = ComponentDetails { name: path.components[at].name, team: path.components[at].team }
   details = change.over(was)
   path.components[at] = checked_component(db, viewer, path, id, details)
+  if details.team == was.team {
+    db.put_path(path_id, path)  // A new name by itself affects no fault.
+    return details
+  }
 
-  // A new name by itself affects no fault.
   deed = if details.name == was.name {
     "gave {was.name}"
   } else {

@@ -244,6 +244,7 @@ pub State is saved_state.Stored {
     // A fault's suspects depend on just the fault and its path. A merge changes only their owners.
     logs_path_changes = paths.all_changes(before.paths, (id, old_path, new_path) => {
       (some(was), some(now)) = (old_path, new_path) else return true
+      if path_change.only_renames(was.components, now.components) { return true }
       if changes.only_changes_teams(was, now, (team, heir) => mergers.get(team) == heir) {
         return true
       }

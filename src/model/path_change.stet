@@ -1,8 +1,8 @@
 // What it means for a fault when its path's components go from `before` to `after`.
 import ./evidence
-import ./fault { Fault }
+import ./fault { Fault, Finding }
 import ./retest
-import ./signal_path { Component, names_of }
+import ./signal_path { Component, names_of, position_of }
 import ./texts { Note }
 
 // Whether it changes an open fault's suspects, who owns one of them, or whether a retest is
@@ -38,6 +38,25 @@ spec fn is_suspect(fault: Fault, components: [Component], id: Str, team: Str) ->
     component.id == id
       and component.team == team
       and evidence.stretch(fault, components).has(position)
+  }
+}
+
+pub fn only_renames(before: [Component], after: [Component]) -> Bool {
+  before.map(it => (it.id, it.team)) == after.map(it => (it.id, it.team))
+}
+
+// So a renaming needn't go through the faults.
+pub proof fn renaming_affects_no_fault(fault: Fault, before: [Component], after: [Component]) {
+  require only_renames(before, after)
+  claim not affects(fault, before, after)
+
+  prove after.size == before.size and every i in 0..before.size {
+    after[i].id == before[i].id and after[i].team == before[i].team
+  }
+
+  prove every id: Text { position_of(before, id) == position_of(after, id) }
+  prove every finding: Finding {
+    evidence.reading_of(finding, before) == evidence.reading_of(finding, after)
   }
 }
 
