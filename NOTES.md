@@ -1,8 +1,7 @@
 # Notes
 
 ## Open questions
-- Has the remaining team "had" a fault that only the old team had before their merge? Today it has, since the two are one team, so the fault needs new evidence or an order to go there. Otherwise a merge would let it bounce back to the same people.
-- Has a fault changed hands when reopening takes it to the remaining team? Today it has, just as an open one has at the merge. So only an architect can then set aside its older findings, and its reporter can no longer close it without a cause.
+- Does reordering a fault's suspects among themselves change them? Today it doesn't, since the same components are suspect and the same handoffs are allowed, so the fault gains no line of history. Otherwise every move would add a line to every unmeasured fault on the path.
 
 ## Rules that always hold
 Who may do what:
@@ -21,7 +20,7 @@ Evidence:
 - Findings contradict each other if the signal is good at or after a point where it's bad, which reordering the path can also bring about. An open fault then goes to the architect's desk. Until that's settled, its team can't hand it off or close it, and only an architect can set a finding aside.
 - Nobody records a finding in another's name. A finding is never changed or erased: it's set aside, with a reason, or outdated, and stays on the record. Either is for good, and an outdated finding can't be set aside.
 - No finding is recorded after a repair or a reopening that its author hasn't been shown.
-- Once a fault has changed hands, by handoff, order or merge, only an architect can set aside a finding from before that move. Setting a finding aside never moves a fault.
+- Once a fault has changed hands, by handoff, order, merge or reopening, only an architect can set aside a finding from before that move. Setting a finding aside never moves a fault.
 - No edit loses what a report said before. Its line of history names each field that changed, and shows in full what that said.
 
 Repairs:
@@ -43,7 +42,7 @@ Ownership:
 - Every change of owner is on the record, and the record is never rewritten.
 - Only a suspect can be named as the cause, and a team can name only its own component.
 - A fault that has suspects is closed without a cause only by an architect, or by its reporter while their team has it and it has never changed hands.
-- A closed fault takes no findings and doesn't change hands. Reopening it leaves it with the team that had it, unless that team has been merged away. It then goes to the remaining team, and its history says so.
+- A closed fault takes no findings and doesn't change hands. Reopening it leaves it with the team that had it, unless that team has been merged away. It then goes to the remaining team, which is a change of hands, and its history says so.
 
 Merging teams:
 - A merge happens whole or not at all, and can't be undone. It takes two different teams, neither of which has been removed or merged away.
@@ -71,7 +70,7 @@ Merging teams:
 - A team's request for an order ends when the fault moves or is closed, or when an architect declines it.
 - A decision, which includes a repair, is refused if the fault or its suspects have changed since the person saw them.
 - A finding is refused if the fault has been repaired or reopened since its form was opened. The form says which, names each repaired component, and keeps what was entered. The next press records it, unless that has happened again. No other change holds up a finding on an open fault.
-- The line for a change to a path says what was done and what that changed, with the suspects before and after. More than five are given by their number and their ends. Reordering the suspects among themselves doesn't count as changing them.
+- The line for a change to a path says what was done and what that changed, with the suspects before and after. More than five are given by their number and their ends.
 - A merge's form counts a component once for each path that it's on. If its counts have changed since the architect saw them, they have to look and press again.
 - A merge's reason is kept only in the history of the faults that it moves.
 - A team's "Cause of" includes the teams that it has taken in. The board's Closed tab still shows each fault under the team that last owned it, and can be filtered by that name.

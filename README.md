@@ -18,6 +18,7 @@ To check a change, run `stet prove --thorough` and `stet test --thorough --scrip
 - Repairs have no quota of their own, but each needs a retest before the next, unless its component is removed.
 - Some 10,000 of the longest comments stop a fault's screen from loading. So do some 8,000 edits of the longest report.
 - A merge saves all of the old team's open faults at once, and is refused whole if they and its lines of history come to over 512 MiB. That's some 300 faults with 100 of the longest findings each, so order the largest to the remaining team first. It needs memory for several copies of them, and other changes wait for it, which took 2 seconds for half that size.
+- A change to a path's components saves a line for each fault that it affects, and other changes wait for it. That took under a second for 5,000 open faults on a path of 300 components.
 - The app doesn't try to tell that a new fault repeats an old one. One that's opened afresh has no past, so it can go to a team that had the old one.
 
 ## What's proved
@@ -28,7 +29,7 @@ For any path and any findings:
 - The suspects are exactly the components after the last good finding, up to and including the first bad one. Only standing findings count.
 - If one component is broken and the findings are right, it stays a suspect and there's no contradiction. Contradictory findings leave no suspect.
 - Measuring after the middle suspect leaves at most half of the suspects, rounded up, whichever way it turns out.
-- The latest repair awaits a retest unless a standing finding, recorded since, settles it. Good after the repaired component or further along passes it, and bad after that component or earlier fails it, even if another finding passes it. None is awaited once that component has been removed, or the fault has been reopened after being closed as fixed.
+- The latest repair awaits a retest unless a standing finding, recorded since, settles it. Good after the repaired component or further along passes it, and bad after that component or earlier fails it, even if another finding passes it. None is awaited once that component has been removed, or a reopening has started the search afresh.
 - Findings that let a fault be closed as fixed leave no suspect, no contradiction and no retest awaited.
 - A team may hand a fault back to an earlier team exactly when no retest is awaited, that team owns a suspect, and there's new evidence, as NOTES.md defines it. A team has had whatever the teams that it took in have had.
 - Handing a fault back always takes a finding recorded since it left, which clears something that the older standing ones don't. A repair, a merge or a change to the path is never enough. If the fault left with suspects, at least one of them has been cleared.
@@ -57,7 +58,8 @@ Findings and repairs:
 - A component can't be removed while an open fault has a standing finding after it.
 - Nobody adds a finding to a fault on which they already have 100.
 - A repair is in its author's name, and is never changed or withdrawn. It's of a suspect on an open fault, and is recorded by an architect, or by the fault's team if they own that suspect.
-- A repair outdates exactly the bad findings that stood, whoever recorded them. Reopening a fixed fault outdates every finding that stood, and leaves no retest awaited until the next repair. Nothing else outdates a finding.
+- A repair outdates exactly the bad findings that stood, whoever recorded them. Starting afresh outdates every finding that stood, and leaves no retest awaited until the next repair. Nothing else outdates a finding.
+- A reopening starts afresh exactly when the fault was closed as fixed, or a finding that stood at the closing is after a component that has since been removed. A reopened fault keeps either all of the findings that stood at its closing, or none.
 - While an open fault awaits a retest, nobody records another repair, and only an architect moves it or closes it.
 
 Closing, and the record:
@@ -66,12 +68,14 @@ Closing, and the record:
 - A fault is closed as fixed only if no bad finding stands, and a standing good one after the last component was recorded since its latest repair. That names no cause. Only an architect closes a fault that has a repair in any other way.
 - Only its reporter, its team or an architect edits a fault's report. If its team has been merged away, that's the remaining team. The edit's line of history saves, in full, what each changed field said before, and no other field.
 - Each change to a fault adds a line to its history, and no line is ever changed. What else the line says is only tested.
+- An open fault's suspects never change without a line in its history. Nor does its wait for a retest, or who owns a suspect, except that a merge adds lines only to the faults that it moves.
 
 For particular actions:
 - A handoff, an order, a repair, setting a finding aside, and closing as fixed or without a cause are each accepted exactly when those rules allow it, and neither the fault nor its suspects have changed since the person saw them.
-- A finding from an architect or anyone on a team is accepted, for any component of an open fault's path, until they've recorded 100 on that fault.
+- A finding from an architect or anyone on a team is accepted, for any component of an open fault's path, exactly when they've recorded fewer than 100 on that fault, and it comes with the right count of the fault's repairs and of its reopenings. That the form sends only the counts that its user has been shown is only tested.
 - What's saved is what was sent: the team of a handoff or an order, a finding's component and signal, a repair's component and words, and the cause of a closing.
 - A repair always leaves the fault awaiting a retest.
+- The function that saves a change to a path's components adds just one line to each open fault whose suspects, their owners or wait for a retest it changes, and none to any other. That each such action uses it once is only tested.
 - Setting a finding aside changes just the one that was named, and never moves the fault.
 - A merge that's accepted is of the two teams that were named, which differ, and neither of which had been removed or merged away.
 - The architect's desk lists exactly the open faults that have contradictory findings or a request for an order. Its count is never 0 while there's such a fault.
@@ -80,7 +84,7 @@ For particular actions:
 ### Where the proofs stop
 
 - Nothing shows that a finding is true or that a repair was made. So a team can clear the suspects and close a fault on its own word. REVIEWS.md has that case, and others that the rules allow.
-- A finding counts from when it's recorded. One that was measured before a repair or a move, and recorded after it, can count as the retest or as new evidence.
+- A finding counts from when it's recorded. One that was measured before a move, and recorded after it, can count as new evidence. One from before a repair counts as the retest if its author records it after being shown that repair.
 - A move or a closing is judged by the findings that stood just before it. Setting one aside afterward doesn't undo it.
 - They take each person's role as given. That only an admin gives out roles is only tested.
 - Of what the server sends to the page, only the desk and a fault's own suspects and path are proved, and only if they load. All else is only tested, such as the owner, findings, retest and history on a fault's screen, and the suspects on the board. So is all that the page does, including where it suggests measuring.
@@ -92,6 +96,9 @@ For particular actions:
 - That the other actions accept what they should, that a path is changed as was asked, and that the handoffs, the repairs, the ways to close and the findings to set aside that are on offer are those that the rules allow. A plain model is compared with the server while one fault is measured, repaired, handed on, closed and reopened, its path's components are reordered, added, removed and given to other teams, and the teams are merged.
 - That visitors and newcomers see nothing, and engineers see no email addresses. Those tests play a scene twice, changing only the secret, and compare what an outsider is sent. Every table but the names is private to src/state.stet and its parts, and reading one takes a `Viewer`.
 - That reopening, asking, declining and merging are refused from a screen that's out of date. Closing with a cause is too, but has no test of its own.
+- That a finding's form tells of each repair and reopening that it has missed, and keeps what was entered.
+- That a search of the board finds an open fault by any of its suspects, and that going Back keeps it.
+- That inviting someone changes nobody who is already listed, and that an invitation is sent again by just those who may withdraw it.
 - That names are unique, that a team which is only in a fault's past can't be removed, and that disabling someone takes them off their team.
 - That a merge's form has the right counts, that the old team leaves the lists and keeps its name taken, and that the remaining team's card names it and counts its causes.
 - That the lists of faults still load when the faults are too large for one request's memory.
@@ -100,11 +107,11 @@ For particular actions:
 ## Finding your way
 
 - share/diagnosis.stet works out the suspects, for both the server and the page.
-- src/model/ has the saved types, and the rules as plain functions. ownership.stet says where a fault may go, and retest.stet what has become of a repair.
-- src/rules.stet holds every change to those rules, and src/access.stet says who may see what. src/merger.stet is what a merge does to the tables. The rest of src/ is what the page calls, with its tests.
+- src/model/ has the saved types, and the rules as plain functions. ownership.stet says where a fault may go, retest.stet what has become of a repair, and path_change.stet what a change to its path means for a fault.
+- src/rules.stet holds every change to those rules, and src/access.stet says who may see what. src/merger.stet is what a merge does to the tables, and src/path_lines.stet what a change to a path does. The rest of src/ is what the page calls, with its tests.
 - site/ is the page, which starts in site/src/app.stet.
 
-The page uses Stet's look, data_table, sortable, uploads, icons, dialog, tabs, menus and tooltips. It leaves out zoomable, since a long path wraps and keeps every suspect in view; combobox, since the lists of teams and components fit a select; panes, since nothing needs resizing; toasts, since each result shows in place; and shortcuts, since no action is repeated often enough.
+The page uses Stet's look, data_table, sortable, uploads, icons, dialog, tabs, menus, toasts and tooltips. It leaves out zoomable, since a long path wraps and keeps every suspect in view; combobox, since the lists of teams and components fit a select; panes, since nothing needs resizing; and shortcuts, since no action is repeated often enough.
 
 ## Putting it online
 Stet's pages are experimental, and `stet doc KNOWN.pages` lists their known bugs.

@@ -1,5 +1,7 @@
 # Reviews
 
+Each review tells of the code as it was then. Since then, cases 3 and 4 of the first have been fixed, and so have 1, 2 and 5 of the second. The owner has settled the two questions behind the first's 5 and 6, which stay as they are.
+
 ## 2027-01-08, at 880c9d5 (after merging teams)
 
 **No bug found.**
