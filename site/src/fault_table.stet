@@ -11,17 +11,16 @@ data Searchable { row: BoardRow, suspect_names: Text }
 
 Searchable is fields.Fields
 
-// The names come from the paths, so that the server needn't send them again with every row.
-fn searchable(row: BoardRow, all_paths: [ListedPath]) -> Searchable {
+// These come from the paths, so that the server needn't send them again with every row.
+fn suspect_names(row: BoardRow, all_paths: [ListedPath]) -> Text {
+  if row.stage is :closed | :fixed { return "" }
+  path = all_paths.first_where(it => it.id == row.path) else return ""
   var names = List<Text>()
-  if row.stage is not :closed | :fixed
-      and all_paths.first_where(it => it.id == row.path) is some(path) {
-    for position, component in path.components {
-      if row.blamed.has(position) { names.push(component.details.name) }
-    }
+  for position, component in path.components {
+    if row.blamed.has(position) { names.push(component.details.name) }
   }
 
-  Searchable { row, suspect_names: names.join(" ") }
+  names.join(" ")
 }
 
 pub view FaultTable(
@@ -44,7 +43,12 @@ pub view FaultTable(
     data_table.column("row.held_for", "Held for", numeric: true, searchable: false),
     data_table.column("row.handoffs", "Handoffs", cell_class: "wide-only", searchable: false),
   ]
-  live records = rows.map(row => searchable(row, all_paths))
+  live is_searched = not query.search.is_empty()
+  live records = rows.map(row => Searchable {
+    row,
+    suspect_names: if @is_searched { suspect_names(row, all_paths) } else { "" },
+  })
+
   live table =
     data_table.table(@records, it => "{it.row.number}", @columns, query, on.query: on.query(value))
 
