@@ -18,7 +18,7 @@ To check a change, run `stet prove --thorough` and `stet test --thorough --scrip
 - Repairs have no quota of their own, but each needs a retest before the next, unless its component is removed.
 - Some 10,000 of the longest comments stop a fault's screen from loading. So do some 8,000 edits of the longest report.
 - A merge saves all of the old team's open faults at once, and is refused whole if they and its lines of history come to over 512 MiB. That's some 300 faults with 100 of the longest findings each, so order the largest to the remaining team first. It needs memory for several copies of them, and other changes wait for it, which took 2 seconds for half that size.
-- A change to a path's components saves a line for each fault that it affects, and other changes wait for it. That took under a second for 5,000 open faults on a path of 300 components.
+- A change to a path's components saves a line for each fault that it affects, and other changes wait for it. That took up to a second for 5,000 open faults on a path of 300 components.
 - The app doesn't try to tell that a new fault repeats an old one. One that's opened afresh has no past, so it can go to a team that had the old one.
 
 ## What's proved
