@@ -14,12 +14,19 @@ To check a change, run `stet prove --thorough` and `stet test --thorough --scrip
 
 ## Limits
 
-- Each person can record 100 findings on a fault. There are no other quotas, since an architect lets each person in and can disable them.
+- Each person can record 100 findings on a fault, counting any that have been set aside or outdated. There are no other quotas, since an architect lets each person in and can disable them.
 - Repairs have no quota of their own, but each needs a retest before the next, unless its component is removed.
 - Some 10,000 of the longest comments stop a fault's screen from loading. So do some 8,000 edits of the longest report.
 - A merge saves all of the old team's open faults at once, and is refused whole if they and its lines of history come to over 512 MiB. That's some 300 faults with 100 of the longest findings each, so order the largest to the remaining team first. It needs memory for several copies of them, and other changes wait for it, which took 2 seconds for half that size.
 - A change to a path's components saves a line for each fault that it affects, and other changes wait for it. That took up to a second for 5,000 open faults on a path of 300 components.
 - The app doesn't try to tell that a new fault repeats an old one. One that's opened afresh has no past, so it can go to a team that had the old one.
+- A team can clear the suspects and close a fault on its own word.
+- A slip on another team's fault, such as a finding that contradicts theirs, can need an architect to undo it.
+- An attachment can't be removed, and a picture that's pasted into the comment box is attached at once.
+- An invitation that the mail relay refuses looks sent. Only the server's log says that it wasn't.
+- A finding keeps its component's old name after a renaming, and look-alike names are accepted.
+- The Closed tab's filter offers teams that have been merged away.
+- An idle board keeps fetching all of its rows.
 
 ## What's proved
 
@@ -83,7 +90,7 @@ For particular actions:
 
 ### Where the proofs stop
 
-- Nothing shows that a finding is true or that a repair was made. So a team can clear the suspects and close a fault on its own word. REVIEWS.md has that case, and others that the rules allow.
+- Nothing shows that a finding is true or that a repair was made.
 - A finding counts from when it's recorded. One that was measured before a move, and recorded after it, can count as new evidence. One from before a repair counts as the retest if its author records it after being shown that repair.
 - A move or a closing is judged by the findings that stood just before it. Setting one aside afterward doesn't undo it.
 - They take each person's role as given. That only an admin gives out roles is only tested.
