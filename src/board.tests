@@ -3,32 +3,11 @@ import test_tabs { BrowserTab, css }
 import server/scenarios { becomes_true, kill, start, wait }
 import /share/diagnosis { Signal }
 import ./account { signed_in }
-import ./fixed { lab_fixed_twice }
-import ./lab { Lab, usual_start }
+import ./lab { Lab }
 import ./main { play }
+import ./scenes { busy_lab, lab_fixed_by_two_repairs, usual_start }
 
 with scenarios
-
-pub fn busy_lab() -> Lab {
-  lab = Lab()
-  lab.open(lab.bo, "Hum", :minor)
-  lab.record(lab.bo, :good, "Scheduler")
-  lab.record(lab.bo, :bad, "Fronthaul")
-
-  lab.open(lab.bo, "Dropouts")
-  lab.record(lab.bo, :good, "Mixer", 2)
-  lab.record(lab.tia, :bad, "Encoder", 2)
-
-  lab.open(lab.ray, "Low power", :critical)
-  lab.ask(lab.ray, 3)
-
-  lab.open(lab.bo, "Bad checksums")
-  lab.close(lab.bo, "Encoder", 4)
-
-  wait(2h)
-  lab.hand_off(lab.bo, "Transport")
-  lab
-}
 
 fn titles(tab: BrowserTab) -> List<Text> { tab.texts(css(".row-link")) }
 
@@ -128,7 +107,7 @@ fn filter_by_stage(tab: BrowserTab, stage: Str) {
 
 test "a fixed fault's row names and marks each component that was repaired" with test_tabs {
   play(() => {
-    tab = lab_fixed_twice().bo.open_tab("/?queue=closed")
+    tab = lab_fixed_by_two_repairs().bo.open_tab("/?queue=closed")
     expect column(tab, 3) == ["Encoder, Mixer"]
     expect [1, 2, 3, 4, 5].map(n => tab.count(css(".repaired:nth-child({n})"))) == [0, 1, 0, 1, 0]
   })

@@ -9,7 +9,7 @@ import ./teams
 with scenarios
 
 // Baseband owns the fault, and the suspects are its Encoder and Transport's Fronthaul.
-fn lab_with_fault() -> Lab {
+fn lab_with_two_suspects() -> Lab {
   lab = Lab()
   lab.open(lab.bo)
   lab.record(lab.bo, :good, "Scheduler")
@@ -19,7 +19,7 @@ fn lab_with_fault() -> Lab {
 
 test "only a suspect can be the cause, and a team can name only its own" {
   play(() => {
-    lab = lab_with_fault()
+    lab = lab_with_two_suspects()
     expect lab.close(lab.tia, "Fronthaul") fails e
       and e.message.contains("Only its team or an architect")
     expect lab.close(lab.bo, "Fronthaul") fails e
@@ -32,7 +32,7 @@ test "only a suspect can be the cause, and a team can name only its own" {
 
 test "a team can't close its way out of a contradiction" {
   play(() => {
-    lab = lab_with_fault()
+    lab = lab_with_two_suspects()
     lab.record(lab.ray, :good, "Mixer")
     expect not lab.bo.send(Server.faults.heading(1)).may_close
     expect lab.close(lab.bo, none) fails e and e.message.contains("the architect has to rule")
@@ -43,7 +43,7 @@ test "a team can't close its way out of a contradiction" {
 
 test "a closed fault takes no findings, and doesn't change hands" {
   play(() => {
-    lab = lab_with_fault()
+    lab = lab_with_two_suspects()
     expect lab.bo.send(Server.closing.reopen(lab.seen(), "Again.")) fails e
       and e.message == "This fault is already open."
     lab.close(lab.bo, none)
@@ -58,7 +58,7 @@ test "a closed fault takes no findings, and doesn't change hands" {
 
 test "a closed fault keeps its path as it was, until it's reopened" {
   play(() => {
-    lab = lab_with_fault()
+    lab = lab_with_two_suspects()
     lab.close(lab.bo, "Encoder")
     lab.ada.send(Server.paths.remove_component(lab.path, lab.id("Fronthaul")))
     expect lab.suspects() == ["Encoder", "Fronthaul"]
@@ -71,7 +71,7 @@ test "a closed fault keeps its path as it was, until it's reopened" {
 
 test "a finding whose component has gone isn't treated as if it still counted" with test_tabs {
   play(() => {
-    lab = lab_with_fault()
+    lab = lab_with_two_suspects()
     lab.close(lab.bo, none)
     lab.remove("Fronthaul")
     tab = lab.tia.open_tab("/faults/1")
@@ -87,7 +87,7 @@ test "a finding whose component has gone isn't treated as if it still counted" w
 test "a fault is closed and reopened, and the time between isn't held against its team"
     with test_tabs {
   play(() => {
-    lab = lab_with_fault()
+    lab = lab_with_two_suspects()
     wait(10m)
     bo = lab.bo.open_tab("/faults/1")
     bo.click("Close the fault")
@@ -113,7 +113,7 @@ test "a fault is closed and reopened, and the time between isn't held against it
 
 test "a team that's only on a closed fault's path can't be removed" {
   play(() => {
-    lab = lab_with_fault()
+    lab = lab_with_two_suspects()
     team = lab.ada.send(Server.teams.add("Antennas"))
     antenna = lab.ada.send(Server.paths.add_component(lab.path, paths.ComponentDetails {
       name: "Antenna",
@@ -193,7 +193,7 @@ test "a team can close another's report without a cause once nothing is suspect"
 
 test "a reporter who has left the fault's team can't withdraw it" {
   play(() => {
-    lab = lab_with_fault()
+    lab = lab_with_two_suspects()
     lab.ada.send(Server.people.set_team(id_of(lab.ada, "bo"), lab.id("Radio")))
     expect lab.close(lab.bo, none) fails e and e.message.contains("Only its team or an architect")
   })
@@ -204,7 +204,7 @@ fn notices(who: TestClient) -> List<Text> { who.open_tab("/faults/1").texts(css(
 test "a team that has no way to close its fault is told what to do, and nobody else is"
     with test_tabs {
   play(() => {
-    lab = lab_with_fault()
+    lab = lab_with_two_suspects()
     lab.hand_off(lab.bo, "Transport")
     expect notices(lab.tia).is_empty()
 

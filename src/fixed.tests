@@ -3,8 +3,9 @@ import test_tabs { BrowserTab, css }
 import server/scenarios { TestClient }
 import ./findings
 import ./history
-import ./lab { Lab, usual_start }
+import ./lab { Lab }
 import ./main { play }
+import ./scenes { lab_fixed_by_two_repairs, usual_start }
 
 with scenarios
 
@@ -79,35 +80,11 @@ test "an architect can close a waiting fault in the old ways, and reopening it o
   })
 }
 
-// Both the Encoder and the Mixer were broken. Radio closed the fault, which was never on the desk.
-pub fn lab_fixed_twice() -> Lab {
-  lab = Lab()
-  lab.open(lab.ray)
-  for step in 0..10 {
-    match step {
-      0 => lab.record(lab.ray, :good, "Scheduler")
-      1 => lab.record(lab.ray, :bad, "Encoder")
-      2 => lab.hand_off(lab.ray, "Baseband")
-      3 => lab.repair(lab.bo, "Encoder")
-      4 => lab.record(lab.bo, :good, "Fronthaul")
-      5 => lab.record(lab.bo, :bad, "Mixer")
-      6 => lab.hand_off(lab.bo, "Radio")
-      7 => lab.repair(lab.ray, "Mixer")
-      8 => lab.record(lab.ray, :good, "Amplifier")
-      else => lab.close_as_fixed(lab.ray)
-    }
-
-    expect lab.desk().is_empty()
-  }
-
-  lab
-}
-
 const by_reopening = "the fault's reopening"
 
 test "reopening a fixed fault starts the search over, but isn't evidence" {
   play(() => {
-    lab = lab_fixed_twice()
+    lab = lab_fixed_by_two_repairs()
     lab.reopen(lab.tia)
     expect lab.outdaters() == [
       by_reopening,
@@ -130,7 +107,7 @@ test "reopening a fixed fault starts the search over, but isn't evidence" {
 
 test "a fault that came back is fixed again by a fresh good signal at the end" {
   play(() => {
-    lab = lab_fixed_twice()
+    lab = lab_fixed_by_two_repairs()
     lab.remove("Amplifier")
     lab.reopen(lab.tia)
     expect lab.outdaters().last() == by_reopening

@@ -4,17 +4,10 @@ import server/scenarios { TestClient, becomes_true, wait }
 import ./lab { Lab }
 import ./main { play }
 import ./people { id_of }
+import ./scenes { lab_bad_after_mixer }
 import ./teams
 
 with scenarios
-
-// Baseband owns the fault, and each of the three teams owns a suspect.
-fn lab_with_fault() -> Lab {
-  lab = Lab()
-  lab.open(lab.bo)
-  lab.record(lab.bo, :bad, "Mixer")
-  lab
-}
 
 fn needs_evidence(lab: Lab, who: TestClient, team: Str) -> Bool {
   lab.hand_off(who, team) fails e
@@ -23,7 +16,7 @@ fn needs_evidence(lab: Lab, who: TestClient, team: Str) -> Bool {
 
 test "only its own team hands a fault off, and only to a team that owns a suspect" {
   play(() => {
-    lab = lab_with_fault()
+    lab = lab_bad_after_mixer()
     lab.record(lab.tia, :bad, "Fronthaul")
     expect lab.hand_off(lab.bo, "Radio") fails e and e.message == "Radio owns none of the suspects."
     expect lab.hand_off(lab.bo, "Baseband") fails e
@@ -37,7 +30,7 @@ test "only its own team hands a fault off, and only to a team that owns a suspec
 
 test "a fault can't go back, even by way of a third team" {
   play(() => {
-    lab = lab_with_fault()
+    lab = lab_bad_after_mixer()
     lab.hand_off(lab.bo, "Transport")
     expect needs_evidence(lab, lab.tia, "Baseband")
     lab.hand_off(lab.tia, "Radio")
@@ -47,7 +40,7 @@ test "a fault can't go back, even by way of a third team" {
 
 test "evidence is new only if it clears a suspect, and it pays for one return to a team" {
   play(() => {
-    lab = lab_with_fault()
+    lab = lab_bad_after_mixer()
     lab.hand_off(lab.bo, "Transport")
     lab.record(lab.tia, :bad, "Mixer")
     lab.record(lab.tia, :bad, "Amplifier")
@@ -64,7 +57,7 @@ test "evidence is new only if it clears a suspect, and it pays for one return to
 
 test "an architect's order needs no evidence, and can't just be bounced back" {
   play(() => {
-    lab = lab_with_fault()
+    lab = lab_bad_after_mixer()
     lab.hand_off(lab.bo, "Transport")
     lab.order(lab.ada, "Baseband")
     expect lab.owner() == "Baseband" and needs_evidence(lab, lab.bo, "Transport")
@@ -75,7 +68,7 @@ test "an architect's order needs no evidence, and can't just be bounced back" {
 
 test "a team that once had a fault stays on the record" {
   play(() => {
-    var lab = lab_with_fault()
+    var lab = lab_bad_after_mixer()
     lab.ids["Field"] = lab.ada.send(Server.teams.add("Field"))
     lab.order(lab.ada, "Field")
     lab.order(lab.ada, "Radio")
@@ -86,7 +79,7 @@ test "a team that once had a fault stays on the record" {
 
 test "someone who has changed teams no longer speaks for the old one" {
   play(() => {
-    lab = lab_with_fault()
+    lab = lab_bad_after_mixer()
     lab.ada.send(Server.people.set_team(id_of(lab.ada, "bo"), lab.id("Radio")))
     expect lab.hand_off(lab.bo, "Transport") fails e and e.kind is :forbidden
   })
@@ -94,7 +87,7 @@ test "someone who has changed teams no longer speaks for the old one" {
 
 test "a handoff that's delayed until the fault has come back is refused" {
   play(() => {
-    lab = lab_with_fault()
+    lab = lab_bad_after_mixer()
     late = Server.handoffs.hand_off(lab.seen(), lab.id("Radio"))
     lab.hand_off(lab.bo, "Transport")
     lab.order(lab.ada, "Baseband")
@@ -104,7 +97,7 @@ test "a handoff that's delayed until the fault has come back is refused" {
 
 test "of two handoffs and an order that race, exactly one is made" {
   play(() => {
-    lab = lab_with_fault()
+    lab = lab_bad_after_mixer()
     seen = lab.seen()
     replies = simulate(only: [], () => tasks.map_index(3, i => match i {
       0 => lab.bo.post_call(Server.handoffs.hand_off(seen, lab.id("Radio")))
@@ -119,7 +112,7 @@ test "of two handoffs and an order that race, exactly one is made" {
 
 test "a handoff is made once, even if the server crashes or its disk fails" {
   play(() => {
-    lab = lab_with_fault()
+    lab = lab_bad_after_mixer()
     same_call = lab.bo.with_header("idempotency-key", "handoff")
     handing_off = Server.handoffs.hand_off(lab.seen(), lab.id("Radio"))
     _ = simulate(() => same_call.post_call(handing_off))
@@ -147,7 +140,7 @@ test "closing and reopening a fault doesn't let it go back, or use up new eviden
 
 // The fault has gone from Baseband to Transport, with all but the Amplifier suspect.
 fn lab_after_handoff() -> Lab {
-  lab = lab_with_fault()
+  lab = lab_bad_after_mixer()
   lab.hand_off(lab.bo, "Transport")
   lab
 }
@@ -248,7 +241,7 @@ test "once all the suspects that it left with have been removed, a fault goes ba
 
 test "each person is offered just the moves that they may make" with test_tabs {
   play(() => {
-    lab = lab_with_fault()
+    lab = lab_bad_after_mixer()
     wait(3h)
     bo = lab.bo.open_tab("/faults/1")
     expect bo.texts(css(".offer")) == ["Transport owns Fronthaul", "Radio owns Mixer"]
@@ -286,7 +279,7 @@ test "each person is offered just the moves that they may make" with test_tabs {
 
 test "a handoff is stopped if the evidence changes while its form is open" with test_tabs {
   play(() => {
-    lab = lab_with_fault()
+    lab = lab_bad_after_mixer()
     tab = lab.bo.open_tab("/faults/1")
     tab.click("Hand to Radio")
     lab.record(lab.ray, :bad, "Fronthaul")

@@ -110,17 +110,6 @@ pub fn Lab.desk(self) -> List<Int> {
   @ada.send(Server.board.rows(:architect)).map(row => row.number)
 }
 
-// Transport has the fault, and owns its one suspect, the Fronthaul.
-pub fn usual_start() -> Lab {
-  lab = Lab()
-  lab.open(lab.bo)
-  lab.record(lab.bo, :good, "Encoder")
-  lab.record(lab.bo, :bad, "Amplifier")
-  lab.record(lab.bo, :bad, "Fronthaul")
-  lab.hand_off(lab.bo, "Transport")
-  lab
-}
-
 // The helpers below act on the first fault, unless they're given another's number.
 
 pub fn Lab.record(

@@ -7,6 +7,7 @@ import ./history
 import ./lab { Lab }
 import ./main { play }
 import ./repairs
+import ./scenes { lab_bad_after_fronthaul }
 
 with scenarios
 
@@ -26,17 +27,10 @@ fn tells(tab: BrowserTab, news: Str) -> Bool {
   tab.is_visible("Nothing was saved. {news} Press Record again only if you measured after that.")
 }
 
-fn bad_after_fronthaul() -> Lab {
-  lab = Lab()
-  lab.open(lab.tia)
-  lab.record(lab.tia, :bad, "Fronthaul")
-  lab
-}
-
 test "a finding from before a repair doesn't fail it, unless its author presses again"
     with test_tabs {
   play(() => {
-    lab = bad_after_fronthaul()
+    lab = lab_bad_after_fronthaul()
     tab = filled_in(lab, "Looked bad", "Fronthaul")
     lab.repair(lab.tia, "Fronthaul")
     wait(each(0s, 15s))  // The page behind the form may have heard of the repair, or not.
@@ -56,7 +50,7 @@ test "a finding from before a repair doesn't fail it, unless its author presses 
 
 test "another finding and a handoff don't hold it up" with test_tabs {
   play(() => {
-    lab = bad_after_fronthaul()
+    lab = lab_bad_after_fronthaul()
     tab = filled_in(lab, "Looked bad", "Fronthaul")
     lab.record(lab.tia, :good, "Scheduler")
     lab.hand_off(lab.tia, "Baseband")
@@ -87,7 +81,7 @@ test "a reopening does" with test_tabs {
 test "the form tells of all that it has missed, and then of what happens before the next press"
     with test_tabs {
   play(() => {
-    lab = bad_after_fronthaul()
+    lab = lab_bad_after_fronthaul()
     tab = filled_in(lab, "Looked bad", "Fronthaul")
     for component in ["Fronthaul", "Fronthaul", "Encoder"] {
       lab.repair(lab.ada, component)
@@ -118,7 +112,7 @@ test "the form tells of all that it has missed, and then of what happens before 
 
 test "if a finding races with a repair, just one of them is saved" {
   play(() => {
-    lab = bad_after_fronthaul()
+    lab = lab_bad_after_fronthaul()
     (seen, era, fronthaul) = (lab.seen(), lab.era(), lab.id("Fronthaul"))
     replies = simulate(only: [], () => tasks.map_index(2, i => match i {
       0 => lab.tia.post_call(Server.repairs.record(seen, fronthaul, "Replaced it."))

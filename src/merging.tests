@@ -11,6 +11,7 @@ import ./main { play }
 import ./paths { ComponentDetails }
 import ./people { id_of }
 import ./roles { Role }
+import ./scenes { lab_bad_after_fronthaul }
 import ./state { empty_state }
 import ./teams
 import ./closing
@@ -29,17 +30,9 @@ fn counts(lab: Lab, team: Str) -> (Int, Int, Int) {
   (moving.people, moving.components, moving.open_faults)
 }
 
-// Transport has opened a fault, and found the signal bad after its Fronthaul.
-fn lab_with_fault() -> Lab {
-  lab = Lab()
-  lab.open(lab.tia)
-  lab.record(lab.tia, :bad, "Fronthaul")
-  lab
-}
-
 test "a merge moves the people, components and open faults, and outlasts a restart" with scenarios {
   play(() => {
-    lab = lab_with_fault()
+    lab = lab_bad_after_fronthaul()
     (earlier, findings_before) =
       (summaries(lab), lab.ada.send(Server.findings.of_fault(1)).findings)
     expect counts(lab, "Transport") == (1, 1, 1)
@@ -87,7 +80,7 @@ test "components move on every path, and each counts, whatever it's called" with
 
 test "a merge leaves closed faults and other teams' faults alone" with scenarios {
   play(() => {
-    lab = lab_with_fault()
+    lab = lab_bad_after_fronthaul()
     lab.close(lab.tia, "Fronthaul")
     for who in [copy lab.bo, copy lab.ray, copy lab.tia, copy lab.tia] { lab.open(who) }
     expect counts(lab, "Transport") == (1, 1, 2)
@@ -100,7 +93,7 @@ test "a merge leaves closed faults and other teams' faults alone" with scenarios
 
 test "a merge needs an architect, a reason, and two teams that are still there" with scenarios {
   play(() => {
-    var lab = lab_with_fault()
+    var lab = lab_bad_after_fronthaul()
     lab.add_team("Field")
     lab.ada.send(Server.teams.remove(lab.id("Field")))
     (seen, before) = (lab.holdings("Transport"), lab.ada.send(Server.teams.profiles()))
@@ -124,7 +117,7 @@ const is_gone = "Transport has been merged into Radio."
 
 test "a merge ends a request for an order, but not the wait for a retest" with scenarios {
   play(() => {
-    lab = lab_with_fault()
+    lab = lab_bad_after_fronthaul()
     lab.repair(lab.tia, "Fronthaul")
     lab.ask(lab.tia)
     lab.merge("Transport", "Radio")
@@ -200,7 +193,7 @@ fn causes(lab: Lab) -> List<(Text, Int)> {
 test "a closed fault keeps its team until it's reopened, even after two merges"
     with scenarios, test_tabs {
   play(() => {
-    lab = lab_with_fault()
+    lab = lab_bad_after_fronthaul()
     lab.record(lab.tia, :good, "Encoder")
     lab.close(lab.tia, "Fronthaul")
     lab.merge("Transport", "Radio")
@@ -223,7 +216,7 @@ test "a closed fault keeps its team until it's reopened, even after two merges"
 test "a fixed fault starts over with the remaining team, and nobody held it while it was closed"
     with scenarios {
   play(() => {
-    lab = lab_with_fault()
+    lab = lab_bad_after_fronthaul()
     lab.repair(lab.tia, "Fronthaul")
     lab.record(lab.tia, :good, "Amplifier")
     wait(1h)
@@ -258,7 +251,7 @@ test "the remaining team can edit the report of a fault that the old team closed
 
 test "a merge doesn't let a fault go back to the same people without new evidence" with scenarios {
   play(() => {
-    var lab = lab_with_fault()
+    var lab = lab_bad_after_fronthaul()
     lab.hand_off(lab.tia, "Baseband")
     lab.add_team("Field")
     lab.merge("Transport", "Radio")
@@ -298,7 +291,7 @@ fn fill_in_merge(tab: BrowserTab, team: Str, into: Str) {
 test "the form says what will move, and the remaining team's card says whom it took in"
     with scenarios, test_tabs {
   play(() => {
-    lab = lab_with_fault()
+    lab = lab_bad_after_fronthaul()
     tab = lab.ada.open_tab("/teams")
     fill_in_merge(tab, "Transport", "Radio")
     expect tab.texts(css("dialog option")) == ["Choose a team", "Baseband", "Radio"]
@@ -333,7 +326,7 @@ test "the form says if nothing will move, and still needs a reason" with scenari
 
 test "a merge needs a second look if more would move than the form said" with scenarios, test_tabs {
   play(() => {
-    lab = lab_with_fault()
+    lab = lab_bad_after_fronthaul()
     (tab, stale) = (lab.ada.open_tab("/teams"), lab.holdings("Transport"))
     fill_in_merge(tab, "Transport", "Radio")
     lab.open(lab.tia)
@@ -412,7 +405,7 @@ test "a screen from before the merge can't give the old team anything" with scen
 
 test "of two teams that are merged into each other at once, one remains" with scenarios {
   play(() => {
-    lab = lab_with_fault()
+    lab = lab_bad_after_fronthaul()
     merges = [("Transport", "Radio"), ("Radio", "Transport")].map(((team, into)) => {
       Server.merging.merge(lab.holdings(team), lab.id(into), "They share a lab now.")
     })
@@ -426,7 +419,7 @@ test "of two teams that are merged into each other at once, one remains" with sc
 
 test "a fault that's reopened during a merge ends up with the remaining team" with scenarios {
   play(() => {
-    lab = lab_with_fault()
+    lab = lab_bad_after_fronthaul()
     lab.close(lab.tia, "Fronthaul")
     merging = Server.merging.merge(lab.holdings("Transport"), lab.id("Radio"), "As agreed.")
     reopening = Server.closing.reopen(lab.seen(), "It's back.")
@@ -446,7 +439,7 @@ test "a fault that's reopened during a merge ends up with the remaining team" wi
 test "a merge is made whole and once, even if the server crashes or its disk fails" with scenarios {
   set_time_limit(5m)
   play(() => {
-    lab = lab_with_fault()
+    lab = lab_bad_after_fronthaul()
     lab.open(lab.tia)
     before = lab.ada.send(Server.teams.profiles())
     same_call = lab.ada.with_header("idempotency-key", "merge")

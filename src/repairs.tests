@@ -4,8 +4,9 @@ import server/saved_state
 import server/scenarios { TestClient, wait }
 import ./findings
 import ./history
-import ./lab { Lab, usual_start }
+import ./lab { Lab }
 import ./main { play }
+import ./scenes { usual_start }
 
 with scenarios
 

@@ -3,11 +3,12 @@ import tasks
 import server/scenarios { TestClient }
 import /share/diagnosis { Signal }
 import ./handoffs
-import ./lab { Lab, usual_start }
+import ./lab { Lab }
 import ./main { play }
 import ./model/actor { awaits_retest }
 import ./model/retest { Retest }
 import ./repairs
+import ./scenes { usual_start }
 
 with scenarios
 

@@ -10,6 +10,7 @@ import ./lab { Lab }
 import ./main { play }
 import ./repairs
 import ./requests
+import ./scenes { lab_bad_after_mixer }
 
 with scenarios
 
@@ -28,9 +29,7 @@ type Decision =
 // Baseband owns the fault, and the decision would be allowed. All but the Amplifier are suspect,
 // unless the fault is to be closed as fixed.
 fn lab_ready_for(decision: Decision) -> Lab {
-  lab = Lab()
-  lab.open(lab.bo)
-  lab.record(lab.bo, :bad, "Mixer")
+  lab = lab_bad_after_mixer()
   if decision is :decline { lab.ask(lab.bo) }
   if decision is :reopen { lab.close(lab.bo, none) }
   if decision is :close_as_fixed {

@@ -1,9 +1,9 @@
 import test_tabs { css }
 import server/scenarios { anonymous, becomes_true }
 import ./account { joined, signed_in }
-import ./board { busy_lab }
 import ./main { play }
 import ./people { id_of }
+import ./scenes { busy_lab }
 
 test "a new server has no teams, and tells a stranger nothing" with scenarios, test_tabs {
   play(() => {
