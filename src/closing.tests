@@ -44,8 +44,7 @@ test "a team can't close its way out of a contradiction" {
 test "a closed fault takes no findings, and doesn't change hands" {
   play(() => {
     lab = lab_with_two_suspects()
-    expect lab.bo.send(Server.closing.reopen(lab.seen(), "Again.")) fails e
-      and e.message == "This fault is already open."
+    expect lab.reopen(lab.bo) fails e and e.message == "This fault is already open."
     lab.close(lab.bo, none)
     refusal = "This fault has been closed. Reopen it first."
     expect lab.record(lab.bo, :bad, "Encoder") fails e and e.message == refusal
@@ -60,10 +59,10 @@ test "a closed fault keeps its path as it was, until it's reopened" {
   play(() => {
     lab = lab_with_two_suspects()
     lab.close(lab.bo, "Encoder")
-    lab.ada.send(Server.paths.remove_component(lab.path, lab.id("Fronthaul")))
+    lab.remove("Fronthaul")
     expect lab.suspects() == ["Encoder", "Fronthaul"]
 
-    lab.ray.send(Server.closing.reopen(lab.seen(), "It's back."))
+    lab.reopen(lab.ray)
     expect lab.suspects() == ["Scheduler", "Encoder", "Mixer", "Amplifier"]
     expect lab.owner() == "Baseband" and lab.outdaters()[1] == "the fault's reopening"
   })
@@ -113,16 +112,12 @@ test "a fault is closed and reopened, and the time between isn't held against it
 
 test "a team that's only on a closed fault's path can't be removed" {
   play(() => {
-    lab = lab_with_two_suspects()
-    team = lab.ada.send(Server.teams.add("Antennas"))
-    antenna = lab.ada.send(Server.paths.add_component(lab.path, paths.ComponentDetails {
-      name: "Antenna",
-      team,
-    }))
-
+    var lab = lab_with_two_suspects()
+    lab.add_team("Antennas")
+    lab.add("Antenna", "Antennas")
     lab.close(lab.bo, none)
-    lab.ada.send(Server.paths.remove_component(lab.path, antenna))
-    expect lab.ada.send(Server.teams.remove(team)) fails e
+    lab.remove("Antenna")
+    expect lab.ada.send(Server.teams.remove(lab.id("Antennas"))) fails e
       and e.message.contains("is on a fault's record")
   })
 }

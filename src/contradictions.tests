@@ -72,7 +72,7 @@ test "a finding that's set aside isn't new evidence, and nor is recording an old
     lab.record(lab.tia, :bad, "Mixer")
     lab.record(lab.tia, :bad, "Encoder")
     lab.set_aside(lab.tia, 2)
-    expect lab.hand_off(lab.tia, "Baseband") fails e and e.message.contains("needs new evidence")
+    expect lab.needs_evidence(lab.tia, "Baseband")
   })
 }
 
@@ -81,9 +81,9 @@ test "a fault that was moved during a dispute can go back once a fresh finding n
     lab = lab_in_dispute()
     lab.order(lab.ada, "Transport")
     lab.set_aside(lab.ada, 1)
-    expect lab.hand_off(lab.tia, "Baseband") fails e and e.message.contains("needs new evidence")
+    expect lab.needs_evidence(lab.tia, "Baseband")
     lab.record(lab.tia, :bad, "Fronthaul")
-    expect lab.hand_off(lab.tia, "Baseband") fails e and e.message.contains("needs new evidence")
+    expect lab.needs_evidence(lab.tia, "Baseband")
     lab.record(lab.tia, :good, "Scheduler")
     lab.hand_off(lab.tia, "Baseband")
   })
@@ -95,7 +95,7 @@ test "an order that was given during a dispute isn't undone by a finding that ad
     lab.order(lab.ada, "Transport")
     lab.set_aside(lab.ada, 1)
     lab.record(lab.tia, :bad, "Amplifier")
-    expect lab.hand_off(lab.tia, "Baseband") fails e and e.message.contains("needs new evidence")
+    expect lab.needs_evidence(lab.tia, "Baseband")
   })
 }
 
@@ -146,7 +146,7 @@ test "an order isn't undone by swapping one's own old finding for a weaker one" 
     expect lab.set_aside(lab.ray, 1) fails e and e.message == has_changed_hands
 
     lab.record(lab.ray, :bad, "Mixer")
-    expect lab.hand_off(lab.ray, "Baseband") fails e and e.message.contains("needs new evidence")
+    expect lab.needs_evidence(lab.ray, "Baseband")
     lab.set_aside(lab.ray, 2)
     expect lab.suspects() == ["Scheduler", "Encoder"] and lab.owner() == "Radio"
   })

@@ -14,8 +14,8 @@ test "anyone's findings narrow the suspects, which follow a change to the path" 
     lab.record(lab.ray, :bad, "Mixer")
     expect lab.suspects() == ["Encoder", "Fronthaul", "Mixer"]
 
-    lab.ada.send(Server.paths.move_component(lab.path, lab.id("Amplifier"), lab.id("Encoder")))
-    lab.ada.send(Server.paths.remove_component(lab.path, lab.id("Fronthaul")))
+    lab.move("Amplifier", before: "Encoder")
+    lab.remove("Fronthaul")
     expect lab.suspects() == ["Amplifier", "Encoder", "Mixer"]
     expect lab.record(lab.tia, :good, "Fronthaul") fails e
       and e.message == "That component is no longer on this path."
@@ -27,7 +27,7 @@ test "a component can't be removed from under a finding" {
     lab = Lab()
     lab.open(lab.bo)
     lab.record(lab.ray, :bad, "Mixer")
-    expect lab.ada.send(Server.paths.remove_component(lab.path, lab.id("Mixer"))) fails e
+    expect lab.remove("Mixer") fails e
       and e.message.contains("F-1 has a finding after this component")
   })
 }

@@ -95,7 +95,7 @@ test "reopening a fixed fault starts the search over, but isn't evidence" {
     ]
     expect lab.suspects().size == 5 and lab.owner() == "Radio" and lab.retest() == :waived
     expect is_not_fixed(lab, lab.ray)
-    expect lab.hand_off(lab.ray, "Baseband") fails e and e.message.contains("needs new evidence")
+    expect lab.needs_evidence(lab.ray, "Baseband")
 
     lab.record(lab.ray, :bad, "Encoder")
     expect lab.desk().is_empty()

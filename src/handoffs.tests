@@ -9,11 +9,6 @@ import ./teams
 
 with scenarios
 
-fn needs_evidence(lab: Lab, who: TestClient, team: Str) -> Bool {
-  lab.hand_off(who, team) fails e
-    and e.message.contains("needs new evidence or the architect's order")
-}
-
 test "only its own team hands a fault off, and only to a team that owns a suspect" {
   play(() => {
     lab = lab_bad_after_mixer()
@@ -32,9 +27,9 @@ test "a fault can't go back, even by way of a third team" {
   play(() => {
     lab = lab_bad_after_mixer()
     lab.hand_off(lab.bo, "Transport")
-    expect needs_evidence(lab, lab.tia, "Baseband")
+    expect lab.needs_evidence(lab.tia, "Baseband")
     lab.hand_off(lab.tia, "Radio")
-    expect needs_evidence(lab, lab.ray, "Baseband") and needs_evidence(lab, lab.ray, "Transport")
+    expect lab.needs_evidence(lab.ray, "Baseband") and lab.needs_evidence(lab.ray, "Transport")
   })
 }
 
@@ -44,14 +39,14 @@ test "evidence is new only if it clears a suspect, and it pays for one return to
     lab.hand_off(lab.bo, "Transport")
     lab.record(lab.tia, :bad, "Mixer")
     lab.record(lab.tia, :bad, "Amplifier")
-    expect needs_evidence(lab, lab.tia, "Baseband")
+    expect lab.needs_evidence(lab.tia, "Baseband")
 
     lab.record(lab.tia, :bad, "Fronthaul")
     lab.hand_off(lab.tia, "Baseband")
-    expect needs_evidence(lab, lab.bo, "Transport")
+    expect lab.needs_evidence(lab.bo, "Transport")
     lab.record(lab.bo, :good, "Scheduler")
     lab.hand_off(lab.bo, "Transport")
-    expect needs_evidence(lab, lab.tia, "Baseband")
+    expect lab.needs_evidence(lab.tia, "Baseband")
   })
 }
 
@@ -60,7 +55,7 @@ test "an architect's order needs no evidence, and can't just be bounced back" {
     lab = lab_bad_after_mixer()
     lab.hand_off(lab.bo, "Transport")
     lab.order(lab.ada, "Baseband")
-    expect lab.owner() == "Baseband" and needs_evidence(lab, lab.bo, "Transport")
+    expect lab.owner() == "Baseband" and lab.needs_evidence(lab.bo, "Transport")
     expect lab.order(lab.ada, "Baseband") fails e
       and e.message == "Baseband already owns this fault."
   })
@@ -69,7 +64,7 @@ test "an architect's order needs no evidence, and can't just be bounced back" {
 test "a team that once had a fault stays on the record" {
   play(() => {
     var lab = lab_bad_after_mixer()
-    lab.ids["Field"] = lab.ada.send(Server.teams.add("Field"))
+    lab.add_team("Field")
     lab.order(lab.ada, "Field")
     lab.order(lab.ada, "Radio")
     expect lab.ada.send(Server.teams.remove(lab.id("Field"))) fails e
@@ -127,7 +122,7 @@ test "closing and reopening a fault doesn't let it go back, or use up new eviden
     lab = lab_after_handoff()
     lab.close(lab.tia, "Fronthaul")
     lab.reopen(lab.tia)
-    expect needs_evidence(lab, lab.tia, "Baseband")
+    expect lab.needs_evidence(lab.tia, "Baseband")
 
     lab.record(lab.tia, :bad, "Encoder")
     lab.close(lab.ada, none)
@@ -150,9 +145,9 @@ test "reordering the path isn't new evidence, even if an old finding then clears
     lab = lab_after_handoff()
     lab.move("Fronthaul", before: none)
     expect lab.suspects() == ["Scheduler", "Encoder", "Mixer"]
-    expect needs_evidence(lab, lab.tia, "Baseband")
+    expect lab.needs_evidence(lab.tia, "Baseband")
     lab.record(lab.tia, :bad, "Mixer")
-    expect needs_evidence(lab, lab.tia, "Baseband")
+    expect lab.needs_evidence(lab.tia, "Baseband")
 
     lab.record(lab.tia, :bad, "Encoder")
     lab.hand_off(lab.tia, "Baseband")
@@ -164,7 +159,7 @@ test "nor is a fresh finding that only clears what the old one then does" {
     lab = lab_after_handoff()
     lab.move("Fronthaul", before: none)
     lab.record(lab.tia, :bad, "Amplifier")
-    expect needs_evidence(lab, lab.tia, "Baseband")
+    expect lab.needs_evidence(lab.tia, "Baseband")
   })
 }
 
@@ -175,13 +170,13 @@ test "what a fresh finding clears goes by the path as it is at the try" {
     // This clears the Mixer, but only until the Mixer is ahead of it.
     lab.record(lab.tia, :bad, "Fronthaul")
     lab.move("Mixer", before: "Fronthaul")
-    expect needs_evidence(lab, lab.tia, "Baseband")
+    expect lab.needs_evidence(lab.tia, "Baseband")
 
     // This adds nothing to the finding after the Mixer, until the Mixer follows it.
     lab.record(lab.tia, :bad, "Amplifier")
-    expect needs_evidence(lab, lab.tia, "Baseband")
+    expect lab.needs_evidence(lab.tia, "Baseband")
     lab.move("Fronthaul", before: none)
-    expect needs_evidence(lab, lab.tia, "Baseband")
+    expect lab.needs_evidence(lab.tia, "Baseband")
     lab.move("Mixer", before: "Fronthaul")
     lab.hand_off(lab.tia, "Baseband")
   })
@@ -195,7 +190,7 @@ test "clearing a component that only became suspect after the handoff isn't new 
     lab.move(newcomer, before: "Scheduler")
     expect lab.suspects().first() == newcomer
     lab.record(lab.tia, :good, newcomer)
-    expect needs_evidence(lab, lab.tia, "Baseband")
+    expect lab.needs_evidence(lab.tia, "Baseband")
   })
 }
 
@@ -203,7 +198,7 @@ test "giving a suspect to an earlier team isn't new evidence" {
   play(() => {
     lab = lab_after_handoff()
     lab.give("Fronthaul", "Baseband")
-    expect lab.owner() == "Transport" and needs_evidence(lab, lab.tia, "Baseband")
+    expect lab.owner() == "Transport" and lab.needs_evidence(lab.tia, "Baseband")
 
     // This clears both of the components that Baseband had when the fault left them.
     lab.record(lab.tia, :good, "Encoder")
@@ -232,7 +227,7 @@ test "once all the suspects that it left with have been removed, a fault goes ba
     lab.add("Antenna", "Radio")
     lab.remove("Amplifier")
     lab.record(lab.ray, :bad, "Predistorter")
-    expect lab.suspects() == ["Predistorter"] and needs_evidence(lab, lab.ray, "Baseband")
+    expect lab.suspects() == ["Predistorter"] and lab.needs_evidence(lab.ray, "Baseband")
     lab.order(lab.ada, "Baseband")
   })
 }

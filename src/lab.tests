@@ -7,6 +7,7 @@ import ./closing
 import ./faults { Standing }
 import ./findings
 import ./handoffs
+import ./history { ListedEntry }
 import ./merging { Holdings }
 import ./model/evidence { Stage }
 import ./model/retest { Retest }
@@ -149,6 +150,11 @@ pub fn Lab.hand_off(self, who: TestClient, team: Str, number: Int = 1) {
   who.send(Server.handoffs.hand_off(@seen(number), @id(team)))
 }
 
+// Tries that handoff, and says whether it was refused for want of new evidence.
+pub fn Lab.needs_evidence(self, who: TestClient, team: Str) -> Bool {
+  @hand_off(who, team) fails e and e.message.contains("needs new evidence or the architect's order")
+}
+
 pub fn Lab.order(self, who: TestClient, team: Str, number: Int = 1) {
   who.send(Server.handoffs.order(@seen(number), @id(team), "Have another look."))
 }
@@ -184,4 +190,15 @@ pub fn Lab.reopen(self, who: TestClient, number: Int = 1) {
 
 pub fn Lab.ask(self, who: TestClient, number: Int = 1) {
   who.send(Server.requests.ask(@seen(number), "We're stuck."))
+}
+
+// The newest line comes first.
+pub fn Lab.lines(self, number: Int = 1) -> List<ListedEntry> {
+  @ada.send(Server.history.list(number))
+}
+
+pub fn Lab.line_count(self, number: Int = 1) -> Int { @lines(number).size }
+
+pub fn Lab.summaries(self, number: Int = 1) -> List<Text> {
+  @lines(number).map(it => it.event.summary)
 }

@@ -5,7 +5,6 @@ import server/saved_state
 import server/scenarios { becomes_true, kill, start, wait }
 import ./faults
 import ./findings
-import ./history
 import ./lab { Lab, report }
 import ./main { play }
 import ./paths { ComponentDetails }
@@ -19,11 +18,6 @@ import ./handoffs
 
 fn team_names(lab: Lab) -> List<Text> { lab.ada.send(Server.teams.list()).map(it => it.name) }
 
-// The newest comes first.
-fn summaries(lab: Lab, number: Int = 1) -> List<Text> {
-  lab.ada.send(Server.history.list(number)).map(it => it.event.summary)
-}
-
 // How many people, components and open faults would move.
 fn counts(lab: Lab, team: Str) -> (Int, Int, Int) {
   moving = lab.holdings(team).value
@@ -34,7 +28,7 @@ test "a merge moves the people, components and open faults, and outlasts a resta
   play(() => {
     lab = lab_bad_after_fronthaul()
     (earlier, findings_before) =
-      (summaries(lab), lab.ada.send(Server.findings.of_fault(1)).findings)
+      (lab.summaries(), lab.ada.send(Server.findings.of_fault(1)).findings)
     expect counts(lab, "Transport") == (1, 1, 1)
     lab.merge("Transport", "Radio")
     if each(false, true) {
@@ -48,10 +42,10 @@ test "a merge moves the people, components and open faults, and outlasts a resta
     expect radio.components == ["Fronthaul", "Mixer", "Amplifier"]
     expect lab.suspects() == ["Scheduler", "Encoder", "Fronthaul"]
     expect lab.ada.send(Server.findings.of_fault(1)).findings == findings_before
-    expect summaries(lab) == ["merged Transport into Radio, which now has it"] + earlier
+    expect lab.summaries() == ["merged Transport into Radio, which now has it"] + earlier
     expect earlier.last() == "opened it with Transport"
 
-    newest = lab.ada.send(Server.history.list(1))[0]
+    newest = lab.lines()[0]
     expect (newest.author, newest.event.note) == ("ada", "They share a lab now.")
     expect lab.ada.send(Server.handoffs.custody(1)).turns.map(it => it.team_name)
       == ["Transport", "Radio"]
@@ -85,7 +79,7 @@ test "a merge leaves closed faults and other teams' faults alone" with scenarios
     for who in [copy lab.bo, copy lab.ray, copy lab.tia, copy lab.tia] { lab.open(who) }
     expect counts(lab, "Transport") == (1, 1, 2)
     lab.merge("Transport", "Radio")
-    expect [1, 2, 3, 4, 5].map(number => (lab.owner(number), summaries(lab, number).size))
+    expect [1, 2, 3, 4, 5].map(number => (lab.owner(number), lab.line_count(number)))
       == [("Transport", 3), ("Baseband", 1), ("Radio", 1), ("Radio", 2), ("Radio", 2)]
     expect lab.ada.send(Server.findings.of_fault(1)).components[2].team_name == "Transport"
   })
@@ -103,13 +97,13 @@ test "a merge needs an architect, a reason, and two teams that are still there" 
       and e.message == "A team can't be merged into itself."
     expect lab.merge("Field", "Radio") fails e and e.message == "That team has been removed."
     expect lab.merge("Radio", "Field") fails e and e.message == "That team has been removed."
-    expect lab.ada.send(Server.teams.profiles()) == before and summaries(lab).size == 2
+    expect lab.ada.send(Server.teams.profiles()) == before and lab.line_count() == 2
 
     lab.merge("Transport", "Radio")
     after = lab.ada.send(Server.teams.profiles())
     expect lab.merge("Transport", "Baseband") fails e and e.message == is_gone
     expect lab.merge("Baseband", "Transport") fails e and e.message == is_gone
-    expect lab.ada.send(Server.teams.profiles()) == after and summaries(lab).size == 3
+    expect lab.ada.send(Server.teams.profiles()) == after and lab.line_count() == 3
   })
 }
 
@@ -450,6 +444,6 @@ test "a merge is made whole and once, even if the server crashes or its disk fai
     after = lab.ada.send(Server.teams.profiles())
     expect meanwhile == before or meanwhile == after
     expect after.map(it => it.owned) == [0, 2]
-    expect (summaries(lab, 1).size, summaries(lab, 2).size) == (3, 2)
+    expect (lab.line_count(1), lab.line_count(2)) == (3, 2)
   })
 }

@@ -3,14 +3,11 @@ import tasks
 import test_tabs { css }
 import server/scenarios
 import ./handoffs
-import ./history
 import ./lab { Lab }
 import ./main { play }
 import ./paths
 
 with scenarios
-
-fn line_count(lab: Lab, number: Int = 1) -> Int { lab.bo.send(Server.history.list(number)).size }
 
 fn pinpoint_fronthaul(lab: Lab, number: Int) {
   lab.open(lab.tia)
@@ -30,7 +27,7 @@ test "an open fault gains a line for each change to its suspects or their owners
     lab.move("Amplifier", before: none)
     lab.give("Fronthaul", "Radio")
     lab.rename("Fronthaul", "eCPRI")
-    expect [1, 2, 3].map(number => line_count(lab, number)) == [6, 4, 2]
+    expect [1, 2, 3].map(number => lab.line_count(number)) == [6, 4, 2]
     expect lab.owner() == "Transport"
 
     tab = lab.tia.open_tab("/faults/1")
@@ -47,8 +44,8 @@ test "an open fault gains a line for each change to its suspects or their owners
   })
 }
 
-fn newest_line(lab: Lab) -> Text {
-  event = lab.bo.send(Server.history.list(1))[0].event
+fn newest_summary_and_note(lab: Lab) -> Text {
+  event = lab.lines()[0].event
   "{event.summary}: {event.note}"
 }
 
@@ -57,14 +54,14 @@ test "adding and removing are told too, and a long stretch is given by its size 
     var lab = Lab()
     lab.open(lab.bo)
     lab.add("Filter", "Radio")
-    expect newest_line(lab)
+    expect newest_summary_and_note(lab)
       == "added Radio's Filter at the end of the path: The suspects were Scheduler, Encoder, Fronthaul, Mixer and Amplifier. The suspects are now the 6 from Scheduler to Filter."
     lab.add("Antenna", "Radio")
     lab.remove("Mixer")
-    expect newest_line(lab)
+    expect newest_summary_and_note(lab)
       == "removed Mixer from the path: The suspects were the 7 from Scheduler to Antenna. The suspects are now the 6 from Scheduler to Antenna."
     lab.change("Encoder", name: "Coder", team: "Radio")
-    expect newest_line(lab)
+    expect newest_summary_and_note(lab)
       == "renamed Encoder to Coder, and gave it from Baseband to Radio: The suspects were the 6 from Scheduler to Antenna, and still are, but one has a new owner."
   })
 }
@@ -74,11 +71,12 @@ test "a line says if the change has made the findings contradict each other" {
     lab = Lab()
     pinpoint_fronthaul(lab, 1)
     lab.move("Encoder", before: none)
-    expect newest_line(lab).ends_with(
+    expect newest_summary_and_note(lab).ends_with(
       "The suspect was Fronthaul. Nothing is suspect now, since the findings contradict each other."
     )
     lab.move("Encoder", before: "Fronthaul")
-    expect newest_line(lab).ends_with("Nothing was suspect. The suspect is now Fronthaul.")
+    expect newest_summary_and_note(lab)
+      .ends_with("Nothing was suspect. The suspect is now Fronthaul.")
   })
 }
 
@@ -89,10 +87,10 @@ test "it says if a retest is now awaited, or no longer is" {
     lab.repair(lab.bo, "Encoder")
     lab.record(lab.bo, :good, "Mixer")
     lab.move("Encoder", before: none)
-    expect newest_line(lab)
+    expect newest_summary_and_note(lab)
       .ends_with("The suspects are now Amplifier and Encoder. A retest is now awaited.")
     lab.remove("Encoder")
-    expect newest_line(lab)
+    expect newest_summary_and_note(lab)
       .ends_with("The suspect is now Amplifier. A retest is no longer awaited.")
   })
 }
@@ -108,7 +106,7 @@ test "that alone is enough for a line" {
     lab.move("Encoder", before: "Scheduler")
     lab.record(lab.bo, :bad, "Fronthaul")
     lab.move("Encoder", before: none)
-    expect newest_line(lab)
+    expect newest_summary_and_note(lab)
       == "moved Encoder to the end of the path: The suspect was Fronthaul, and still is. A retest is no longer awaited."
   })
 }
@@ -124,7 +122,7 @@ test "no line comes of reordering the suspects, of another path, or of a change 
     uplink = lab.ada.send(Server.paths.add("Uplink"))
     details = paths.ComponentDetails { name: "Antenna", team: lab.id("Radio") }
     _ = lab.ada.send(Server.paths.add_component(uplink, details))
-    expect line_count(lab) == 2
+    expect lab.line_count() == 2
   })
 }
 
@@ -139,8 +137,8 @@ test "a handoff that races with a change to the path is either refused, or comes
       else => lab.ada.post_call(Server.paths.move_component(lab.path, lab.id("Amplifier"), none))
     }))
 
-    expect newest_line(lab).starts_with("moved Amplifier to the end of the path")
-    expect line_count(lab) == if lab.owner() == "Radio" { 6 } else { 5 }
+    expect newest_summary_and_note(lab).starts_with("moved Amplifier to the end of the path")
+    expect lab.line_count() == if lab.owner() == "Radio" { 6 } else { 5 }
   })
 }
 
@@ -152,9 +150,9 @@ test "a change and its lines are saved together and once, even if the server cra
     same_call = lab.ada.with_header("idempotency-key", "move")
     moving = Server.paths.move_component(lab.path, lab.id("Amplifier"), lab.id("Fronthaul"))
     _ = simulate(() => same_call.post_call(moving))
-    meanwhile = (lab.suspects().size, line_count(lab, 1), line_count(lab, 2))
+    meanwhile = (lab.suspects().size, lab.line_count(1), lab.line_count(2))
     expect meanwhile == (1, 3, 3) or meanwhile == (2, 4, 4)
     same_call.send(moving)
-    expect (lab.suspects().size, line_count(lab, 1), line_count(lab, 2)) == (2, 4, 4)
+    expect (lab.suspects().size, lab.line_count(1), lab.line_count(2)) == (2, 4, 4)
   })
 }

@@ -7,7 +7,6 @@ import server/scenarios { TestClient }
 import ./board
 import ./findings
 import ./handoffs
-import ./history
 import ./lab { Lab }
 import ./main { play }
 import ./requests
@@ -416,8 +415,6 @@ fn Model.expect_same(self, lab: Lab) {
     == queues.map(is_there => if is_there { 1 } else { 0 })
 }
 
-fn line_count(lab: Lab) -> Int { lab.ada.send(Server.history.list(1)).size }
-
 // `choose` is given the model as it stands, and how many steps have been taken.
 fn compare(step_count: Size, choose: fn(Model, Int) -> Step) {
   play(() => {
@@ -425,11 +422,11 @@ fn compare(step_count: Size, choose: fn(Model, Int) -> Step) {
     lab.open(lab.bo)
     for taken in 0..step_count {
       step = choose(model, taken)
-      (earlier, lines) = (copy model, line_count(lab))
+      (earlier, lines) = (copy model, lab.line_count())
       model.take_step(edit lab, step)
       model.expect_same(lab)
       if model.gains_line(earlier, step) is some(gains) {
-        expect line_count(lab) == lines + (if gains { 1 } else { 0 })
+        expect lab.line_count() == lines + (if gains { 1 } else { 0 })
       }
     }
   })

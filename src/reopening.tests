@@ -1,7 +1,6 @@
 // Reopening a fault after a component has been removed from its path.
 import test_tabs { css }
 import server/scenarios { kill, start }
-import ./history
 import ./lab { Lab }
 import ./main { play }
 
@@ -15,8 +14,6 @@ fn lab_with_filter() -> Lab {
   lab.open(lab.ray)
   lab
 }
-
-fn newest_line(lab: Lab) -> Text { lab.ada.send(Server.history.list(1))[0].event.summary }
 
 test "the search starts afresh if a finding's component has gone, and the line names that"
     with test_tabs {
@@ -53,7 +50,7 @@ test "the findings stand if the component that has gone had none" {
     lab.close(lab.ray, "Mixer")
     lab.remove("Filter")
     lab.reopen(lab.ray)
-    expect lab.outdaters() == ["", ""] and newest_line(lab) == "reopened it"
+    expect lab.outdaters() == ["", ""] and lab.summaries()[0] == "reopened it"
     expect lab.stage() is :pinpointed and lab.suspects() == ["Mixer"]
   })
 }
@@ -68,7 +65,7 @@ test "or if its finding no longer stood at the closing" {
     retest = lab.retest()
     lab.remove("Filter")
     lab.reopen(lab.ray)
-    expect lab.suspects() == ["Mixer", "Amplifier"] and newest_line(lab) == "reopened it"
+    expect lab.suspects() == ["Mixer", "Amplifier"] and lab.summaries()[0] == "reopened it"
     expect lab.retest() == retest
   })
 }
@@ -100,7 +97,7 @@ test "the line names each measured component that has gone, even after a fix and
     for name in ["Scheduler", "Encoder", "Filter"] { lab.remove(name) }
     lab.merge("Radio", "Transport")
     lab.reopen(lab.bo)
-    expect newest_line(lab)
+    expect lab.summaries()[0]
       == "reopened it, and it went to Transport, which has taken in Radio. The search starts afresh, since Encoder and Filter have been removed"
   })
 }

@@ -67,7 +67,7 @@ test "a failed repair waits again if the finding that failed it is set aside" {
 
     lab.record(lab.tia, :bad, "Fronthaul")
     expect lab.retest() == :failed and lab.suspects() == ["Encoder", "Fronthaul"]
-    expect lab.hand_off(lab.tia, "Baseband") fails e and e.message.contains("needs new evidence")
+    expect lab.needs_evidence(lab.tia, "Baseband")
     expect lab.close(lab.tia, "Fronthaul") fails e and e.message.contains("only close it as fixed")
 
     lab.set_aside(lab.tia, 3)
@@ -141,10 +141,6 @@ test "if a repair races with a handoff or with another repair, just one is saved
 
 // ## Going back
 
-fn needs_evidence(lab: Lab, who: TestClient, team: Str) -> Bool {
-  lab.hand_off(who, team) fails e and e.message.contains("needs new evidence")
-}
-
 test "findings that were outdated since a fault left a team count against its return" {
   play(() => {
     lab = Lab()
@@ -157,7 +153,7 @@ test "findings that were outdated since a fault left a team count against its re
     lab.repair(lab.tia, "Fronthaul")
     lab.record(lab.tia, :bad, "Fronthaul")
     lab.record(lab.tia, :bad, "Mixer")
-    expect needs_evidence(lab, lab.tia, "Baseband")
+    expect lab.needs_evidence(lab.tia, "Baseband")
   })
 }
 
@@ -179,7 +175,7 @@ test "a finding that would have let a fault go back no longer does once it's out
     lab.record(lab.tia, :bad, "Fronthaul")
     lab.repair(lab.tia, "Fronthaul")
     lab.remove("Fronthaul")
-    expect needs_evidence(lab, lab.tia, "Baseband")
+    expect lab.needs_evidence(lab.tia, "Baseband")
     lab.record(lab.tia, :bad, "Mixer")
     lab.hand_off(lab.tia, "Baseband")
   })
