@@ -113,7 +113,7 @@ test "a fixed fault's row names and marks each component that was repaired" with
   })
 }
 
-test "it names one once, even if it was repaired twice, renamed or removed" {
+test "a fixed fault's row names a component once, even if it was repaired twice, renamed or removed" {
   is_removed = each(true, false)
   play(() => {
     lab = usual_start()

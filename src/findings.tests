@@ -106,7 +106,7 @@ test "the drawing and the advice follow each finding" with test_tabs {
   })
 }
 
-test "the form warns of a finding that adds nothing, or contradicts another" with test_tabs {
+test "a finding's form warns if it would add nothing, or contradict another" with test_tabs {
   play(() => {
     lab = Lab()
     lab.open(lab.bo)

@@ -55,7 +55,7 @@ test "not even an architect closes a fault as fixed without a repair, or on an o
   })
 }
 
-test "nor while a bad finding stands, or once the good one has been set aside" {
+test "a fault can't be closed as fixed while a bad finding stands, or on a good one that's set aside" {
   play(() => {
     lab = usual_start()
     lab.repair(lab.tia, "Fronthaul")
@@ -65,7 +65,7 @@ test "nor while a bad finding stands, or once the good one has been set aside" {
   })
 }
 
-test "an architect can close a waiting fault in the old ways, and reopening it outdates nothing" {
+test "an architect can close a fault that awaits a retest, and reopening it outdates nothing" {
   play(() => {
     lab = usual_start()
     lab.repair(lab.ada, "Fronthaul")
@@ -82,7 +82,7 @@ test "an architect can close a waiting fault in the old ways, and reopening it o
 
 const by_reopening = "the fault's reopening"
 
-test "reopening a fixed fault starts the search over, but isn't evidence" {
+test "reopening a fixed fault starts the search afresh, but isn't evidence" {
   play(() => {
     lab = lab_fixed_by_two_repairs()
     lab.reopen(lab.tia)

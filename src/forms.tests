@@ -101,7 +101,7 @@ test "if “No cause found” stops being a choice, a cause isn't picked in its 
   })
 }
 
-test "nor is one picked in place of any other choice that a team has lost" with test_tabs {
+test "the closing form picks no cause in place of any choice that a team has lost" with test_tabs {
   play(() => {
     lab = Lab()
     lab.open(lab.bo)

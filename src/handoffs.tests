@@ -154,7 +154,7 @@ test "reordering the path isn't new evidence, even if an old finding then clears
   })
 }
 
-test "nor is a fresh finding that only clears what the old one then does" {
+test "a fresh finding isn't new evidence if, after a reordering, an old one clears as much" {
   play(() => {
     lab = lab_after_handoff()
     lab.move("Fronthaul", before: none)

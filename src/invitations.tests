@@ -97,7 +97,8 @@ test "no invitation changes or mails anyone who is already listed, however it's 
 
 const resend = "Send the invitation again"
 
-test "sending it again mails a new link, and leaves their name, role and team" with test_tabs {
+test "sending an invitation again mails a new link, and leaves the person's name, role and team"
+    with test_tabs {
   play(() => {
     lab = Lab()
     old_code = invite_cy(:architect, lab.id("Radio"))
@@ -135,7 +136,7 @@ test "just those who may withdraw an invitation may send it again" {
   })
 }
 
-test "once it's withdrawn, the address can be invited afresh" {
+test "once an invitation is withdrawn, the address can be invited afresh" {
   play(() => {
     lab = Lab()
     _ = invite_cy(:architect)
@@ -145,7 +146,8 @@ test "once it's withdrawn, the address can be invited afresh" {
   })
 }
 
-test "a menu that's out of date mails nothing, and says why" with test_tabs {
+test "sending an invitation again from a menu that's out of date mails nothing, and says why"
+    with test_tabs {
   play(() => {
     (admin, code) = (signed_in("admin"), invite_cy(:engineer))
     id = cy_as_listed().id

@@ -37,7 +37,7 @@ test "the board still loads when its faults wouldn't all fit in one request's me
 // There's a case for each export that goes through more than one fault.
 type Survey = rows | sizes | profiles | remove_team | remove_component | change_path | merge
 
-test "so does each call that goes through the faults, whether they're open or closed" {
+test "each call that goes through the faults, open or closed, works when they outgrow its memory" {
   set_time_limit(5m)
   (survey, is_open) = (Survey.all[each(0..Survey.all.size)], each(true, false))
   play_with_memory(little, () => {

@@ -48,7 +48,8 @@ test "a finding from before a repair doesn't fail it, unless its author presses 
   })
 }
 
-test "another finding and a handoff don't hold it up" with test_tabs {
+test "a finding isn't held up by another finding or a handoff that came while its form was open"
+    with test_tabs {
   play(() => {
     lab = lab_bad_after_fronthaul()
     tab = filled_in(lab, "Looked bad", "Fronthaul")
@@ -60,7 +61,8 @@ test "another finding and a handoff don't hold it up" with test_tabs {
   })
 }
 
-test "a reopening does" with test_tabs {
+test "a finding from before a reopening isn't saved, unless its author presses again"
+    with test_tabs {
   play(() => {
     lab = Lab()
     lab.open(lab.tia)
@@ -78,7 +80,7 @@ test "a reopening does" with test_tabs {
   })
 }
 
-test "the form tells of all that it has missed, and then of what happens before the next press"
+test "a finding's form tells of all that it has missed, and then of what comes before the next press"
     with test_tabs {
   play(() => {
     lab = lab_bad_after_fronthaul()

@@ -55,7 +55,8 @@ test "a merge moves the people, components and open faults, and outlasts a resta
   })
 }
 
-test "components move on every path, and each counts, whatever it's called" with scenarios {
+test "a merge moves the components on every path, and counts each, whatever it's called"
+    with scenarios {
   play(() => {
     lab = Lab()
     details = ComponentDetails { name: each("Switch", "Fronthaul"), team: lab.id("Transport") }
@@ -261,7 +262,8 @@ test "a merge doesn't let a fault go back to the same people without new evidenc
   })
 }
 
-test "evidence has to be newer than the last time that the fault left either team" with scenarios {
+test "after a merge, evidence has to be newer than the last time that the fault left either team"
+    with scenarios {
   (first, second) = each(("Transport", "Radio"), ("Radio", "Transport"))
   play(() => {
     lab = Lab()
@@ -282,7 +284,7 @@ fn fill_in_merge(tab: BrowserTab, team: Str, into: Str) {
   tab.type("Why?", "They share a lab now.")
 }
 
-test "the form says what will move, and the remaining team's card says whom it took in"
+test "a merge's form says what will move, and the remaining team's card says whom it took in"
     with scenarios, test_tabs {
   play(() => {
     lab = lab_bad_after_fronthaul()
@@ -304,7 +306,8 @@ test "the form says what will move, and the remaining team's card says whom it t
   })
 }
 
-test "the form says if nothing will move, and still needs a reason" with scenarios, test_tabs {
+test "a merge's form says if nothing will move, and still needs a reason"
+    with scenarios, test_tabs {
   play(() => {
     var lab = Lab()
     lab.add_team("Lab")

@@ -49,7 +49,7 @@ fn newest_summary_and_note(lab: Lab) -> Text {
   "{event.summary}: {event.note}"
 }
 
-test "adding and removing are told too, and a long stretch is given by its size and its ends" {
+test "adding or removing a suspect leaves a line, which gives a long stretch by its size and ends" {
   play(() => {
     var lab = Lab()
     lab.open(lab.bo)
@@ -66,7 +66,7 @@ test "adding and removing are told too, and a long stretch is given by its size 
   })
 }
 
-test "a line says if the change has made the findings contradict each other" {
+test "a line says if a change to the path has made the findings contradict each other" {
   play(() => {
     lab = Lab()
     pinpoint_fronthaul(lab, 1)
@@ -80,7 +80,7 @@ test "a line says if the change has made the findings contradict each other" {
   })
 }
 
-test "it says if a retest is now awaited, or no longer is" {
+test "the line for a change to the path says if a retest is now awaited, or no longer is" {
   play(() => {
     lab = Lab()
     lab.open(lab.bo)
@@ -97,7 +97,7 @@ test "it says if a retest is now awaited, or no longer is" {
 
 // The repaired Encoder is cleared wherever it goes, since it's ahead of a good signal or past a
 // bad.
-test "that alone is enough for a line" {
+test "a change to the path that only ends the wait for a retest still leaves a line" {
   play(() => {
     lab = Lab()
     lab.open(lab.bo)
@@ -142,7 +142,7 @@ test "a handoff that races with a change to the path is either refused, or comes
   })
 }
 
-test "a change and its lines are saved together and once, even if the server crashes or its disk fails" {
+test "a change to a path and its lines are saved together and once, despite a crash or a disk failure" {
   set_time_limit(5m)
   play(() => {
     lab = Lab()

@@ -107,7 +107,7 @@ test "someone who is disabled can't be put on a team until they're enabled"
   })
 }
 
-test "nor does inviting them again put them on one" with scenarios {
+test "inviting a disabled person again doesn't put them on a team" with scenarios {
   play(() => {
     lab = Lab()
     inviting = Server.people.invite("cy", "cy@example.com", :engineer, lab.id("Radio"))
@@ -118,7 +118,8 @@ test "nor does inviting them again put them on one" with scenarios {
   })
 }
 
-test "nor does a move to another team that races with disabling them" with scenarios {
+test "someone who is disabled while they're being moved to another team ends up on none"
+    with scenarios {
   play(() => {
     lab = Lab()
     tia = id_of(lab.ada, "tia")

@@ -440,7 +440,7 @@ test "the server agrees with a plain model" (steps: Steps) with scenarios {
 }
 
 // Arbitrary findings soon contradict each other, and then every handoff is refused. These are true.
-test "they also agree on a long search, with many tries at a handoff" with scenarios {
+test "the plain model agrees on a long search, with many tries at a handoff" with scenarios {
   set_time_limit(5m)
   var rng = random.new(each(0..12))
   broken = rng.below(5)
@@ -455,7 +455,7 @@ test "they also agree on a long search, with many tries at a handoff" with scena
   })
 }
 
-test "and on one where an engineer keeps trying to take findings back" with scenarios {
+test "the plain model agrees while an engineer keeps trying to take findings back" with scenarios {
   set_time_limit(5m)
   var rng = random.new(each(0..12))
   broken = rng.below(5)
@@ -471,7 +471,7 @@ test "and on one where an engineer keeps trying to take findings back" with scen
 }
 
 // These findings are true too, and sometimes nothing is broken.
-test "and on one where the teams keep trying to be rid of the fault" with scenarios {
+test "the plain model agrees while the teams keep trying to be rid of the fault" with scenarios {
   set_time_limit(5m)
   seed = each(0..12)
   var rng = random.new(seed)
@@ -491,7 +491,7 @@ test "and on one where the teams keep trying to be rid of the fault" with scenar
 }
 
 // Each finding fits those before it, so any contradiction here comes from a change to the path.
-test "and on one where the path keeps changing, and the fault is closed and reopened"
+test "the plain model agrees while the path keeps changing, and the fault is closed and reopened"
     with scenarios {
   set_time_limit(5m)
   var rng = random.new(each(0..12))
@@ -517,7 +517,7 @@ test "and on one where the path keeps changing, and the fault is closed and reop
 }
 
 // Several parts are broken, a repair of one may not work, and a fixed fault comes back.
-test "and on one where parts are repaired and retested" with scenarios {
+test "the plain model agrees while parts are repaired and retested" with scenarios {
   set_time_limit(5m)
   var rng = random.new(each(0..16))
   var broken = List.filled_by(2, _ => rng.below(5))
@@ -547,7 +547,7 @@ test "and on one where parts are repaired and retested" with scenarios {
 }
 
 // The merges come once the fault has been around, and some of them while it's closed.
-test "and on one where teams are merged" with scenarios {
+test "the plain model agrees while teams are merged" with scenarios {
   set_time_limit(5m)
   var rng = random.new(each(0..16))
   broken = rng.below(5)
@@ -569,7 +569,7 @@ test "and on one where teams are merged" with scenarios {
 }
 
 // Random steps seldom remove a measured part in the short time that the fault is closed.
-test "and when a part is removed while the fault is closed" with scenarios {
+test "the plain model agrees when a part is removed while the fault is closed" with scenarios {
   set_time_limit(5m)
   steps: List<Step> = [
     :good(0),
@@ -583,7 +583,7 @@ test "and when a part is removed while the fault is closed" with scenarios {
   compare(steps.size, (_, taken) => steps[taken])
 }
 
-test "and when it was closed while it awaited a retest, and its team has been merged away"
+test "the plain model agrees on reopening a fault that awaited a retest, after its team's merge"
     with scenarios {
   set_time_limit(5m)
   steps: List<Step> = [

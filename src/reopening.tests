@@ -15,7 +15,7 @@ fn lab_with_filter() -> Lab {
   lab
 }
 
-test "the search starts afresh if a finding's component has gone, and the line names that"
+test "a reopening starts afresh if a finding's component has gone, and its line names that"
     with test_tabs {
   play(() => {
     lab = lab_with_filter()
@@ -42,7 +42,7 @@ test "the search starts afresh if a finding's component has gone, and the line n
   })
 }
 
-test "the findings stand if the component that has gone had none" {
+test "a reopened fault keeps its findings if the component that has gone had none" {
   play(() => {
     lab = lab_with_filter()
     lab.record(lab.ray, :good, "Fronthaul")
@@ -55,7 +55,7 @@ test "the findings stand if the component that has gone had none" {
   })
 }
 
-test "or if its finding no longer stood at the closing" {
+test "a reopened fault keeps its findings if the one whose component has gone no longer stood" {
   play(() => {
     lab = lab_with_filter()
     lab.record(lab.ray, :good, "Fronthaul")
@@ -88,7 +88,7 @@ test "after starting afresh no retest is awaited, until the next repair" with te
   })
 }
 
-test "the line names each measured component that has gone, even after a fix and a merge" {
+test "a reopening's line names each measured component that has gone, even after a fix and a merge" {
   play(() => {
     lab = lab_with_filter()
     lab.repair(lab.ray, "Mixer")

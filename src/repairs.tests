@@ -131,7 +131,7 @@ test "each person is offered just the repairs that they may record" with test_ta
   })
 }
 
-test "the form picks no component out of several, and nobody outdates more than they were told"
+test "a repair's form picks no component out of several, and nobody outdates more than they were told"
     with test_tabs {
   play(() => {
     lab = Lab()

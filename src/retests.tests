@@ -157,7 +157,7 @@ test "findings that were outdated since a fault left a team count against its re
   })
 }
 
-test "those that were already outdated when it left are ignored" {
+test "findings that were already outdated when a fault left a team don't count against its return" {
   play(() => {
     lab = lab_after_repair()
     lab.order(lab.ada, "Radio")

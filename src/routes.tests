@@ -35,8 +35,9 @@ test "only an architect can tell what a member's email address is" with scenario
   })
 }
 
-// In that test nobody else ever sees Ann, so it would miss an address that's shown beside her name.
-test "nor can an engineer tell a teammate's address from their work on a fault" with scenarios {
+// In the test above nobody else ever sees Ann, so it would miss an address that's shown beside her
+// name.
+test "an engineer can't tell a teammate's address from their work on a fault" with scenarios {
   set_time_limit(5m)
   two_worlds.run(
     play,

@@ -77,7 +77,7 @@ test "each decision needs a second look if the fault has changed, though its sus
   })
 }
 
-test "so does one on an open fault whose suspects have changed, though the fault hasn't" {
+test "a decision on an open fault needs a second look if only its suspects have changed" {
   decision = each(Decision.hand_off, :order, :ask, :decline, :set_aside, :repair, :close)
   play(() => {
     lab = lab_ready_for(decision)
@@ -116,7 +116,7 @@ test "if closing races with a contradictory finding, just one of them is saved" 
   })
 }
 
-test "so is just one, if closing as fixed races with a bad finding" {
+test "if closing as fixed races with a bad finding, just one of them is saved" {
   play(() => {
     lab = lab_ready_for(:close_as_fixed)
     (seen, era) = (lab.seen(), lab.era())
