@@ -102,7 +102,7 @@ For particular actions:
 
 - That the other actions accept what they should, that a path is changed as was asked, and that the handoffs, the repairs, the ways to close and the findings to set aside that are on offer are those that the rules allow. A plain model is compared with the server while one fault is measured, repaired, handed on, closed and reopened, its path's components are reordered, added, removed and given to other teams, and the teams are merged.
 - That visitors and newcomers see nothing, and engineers see no email addresses. Those tests play a scene twice, changing only the secret, and compare what an outsider is sent. Every table but the names is private to src/state.stet and its parts, and reading one takes a `Viewer`.
-- That reopening, asking, declining and merging are refused from a screen that's out of date. Closing with a cause is too, but has no test of its own.
+- That closing with a cause, reopening, asking, declining and merging are refused from a screen that's out of date.
 - That a finding's form tells of each repair and reopening that it has missed, and keeps what was entered.
 - That a search of the board finds an open fault by any of its suspects, and that going Back keeps it.
 - That inviting someone changes nobody who is already listed, and that an invitation is sent again by just those who may withdraw it.

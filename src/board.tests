@@ -5,7 +5,7 @@ import /share/diagnosis { Signal }
 import ./account { signed_in }
 import ./lab { Lab }
 import ./main { play }
-import ./scenes { busy_lab, lab_fixed_by_two_repairs, usual_start }
+import ./scenes { busy_lab, lab_bad_after_mixer, lab_fixed_by_two_repairs, usual_start }
 
 with scenarios
 
@@ -165,6 +165,15 @@ test "a search finds a fault by a suspect that its row doesn't name, and is kept
   })
 }
 
+test "a search finds a fault by a suspect's new name, and not by its old one" with test_tabs {
+  play(() => {
+    lab = lab_bad_after_mixer()
+    lab.rename("Fronthaul", "eCPRI")
+    tab = lab.bo.open_tab("/")
+    expect search(tab, "eCPRI") == ["F-1"] and search(tab, "Fronthaul").is_empty()
+  })
+}
+
 const component_names: List<Text> = ["Scheduler", "Encoder", "Fronthaul", "Mixer", "Amplifier"]
 
 type Place = Int where 0 <= it <= 4
@@ -224,5 +233,21 @@ test "going Back shows the board as it was left, and another tab starts with no 
 
     tab.click("Open 3")
     expect titles(tab) == ["Low power", "Dropouts", "Hum"] and tab.value("Search") == ""
+  })
+}
+
+test "going Back shows the page of the board that was left" with test_tabs {
+  play(() => {
+    lab = Lab()
+    for number in 1..=30 { lab.open(lab.bo, "Hum {number}") }
+    second_page: List<Text> = ["F-26", "F-27", "F-28", "F-29", "F-30"]
+    tab = lab.bo.open_tab("/")
+    tab.click("Next page")
+    expect references(tab) == second_page
+
+    tab.click("Hum 28")
+    expect tab.address() == "/faults/28"
+    tab.back()
+    expect references(tab) == second_page
   })
 }

@@ -1,6 +1,8 @@
+import calls { Edit }
 import test_tabs { css }
 import server/scenarios { TestClient, wait }
 import ./handoffs
+import ./history
 import ./lab { Lab }
 import ./main { play }
 import ./people { id_of, invited }
@@ -107,6 +109,25 @@ test "a fault is closed and reopened, and the time between isn't held against it
     expect ray.texts(css(".suspect strong")) == ["Encoder", "Fronthaul"]
     expect ray.texts(css(".turns li")) == ["Baseband 10 min"]
       and not ray.is_visible("Close the fault")
+  })
+}
+
+test "a closed fault takes comments, and shows its team's new name everywhere but in its history"
+    with test_tabs {
+  play(() => {
+    lab = Lab()
+    lab.open(lab.bo)
+    lab.record(lab.bo, :bad, "Encoder")
+    lab.close(lab.bo, "Encoder")
+    lab.ray.send(Server.history.comment(1, "We saw that too."))
+    expect lab.line_count() == 4 and lab.summaries()[0] == "commented" and lab.stage() is :closed
+
+    _ = lab.ada.send(Server.teams.rename(lab.id("Baseband"), Edit.of("Baseband", "Digital")))
+    tab = lab.ray.open_tab("/faults/1")
+    expect tab.is_visible("Last owned by Digital")
+    expect tab.texts(css(".timeline .summary")).last() == "bo opened it with Baseband"
+    tab.visit("/?queue=closed")
+    expect tab.texts(css("tbody td:nth-child(5)")) == ["Digital"]
   })
 }
 

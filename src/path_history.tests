@@ -66,6 +66,20 @@ test "adding or removing a suspect leaves a line, which gives a long stretch by 
   })
 }
 
+test "each suspect's removal leaves a line, but a path's last component can't be removed" {
+  play(() => {
+    lab = Lab()
+    lab.open(lab.ray)
+    for component in ["Scheduler", "Encoder", "Fronthaul", "Mixer"] { lab.remove(component) }
+    expect lab.line_count() == 5
+    expect lab.lines()[0].event.note
+      == "The suspects were Mixer and Amplifier. The suspect is now Amplifier."
+    expect lab.remove("Amplifier") fails e
+      and e.message == "This path has faults on record, so it needs at least one component."
+    expect lab.line_count() == 5
+  })
+}
+
 test "a line says if a change to the path has made the findings contradict each other" {
   play(() => {
     lab = Lab()

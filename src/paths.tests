@@ -57,6 +57,25 @@ test "two paths can't share a name, but one can change its own capitals" with sc
   })
 }
 
+test "the form for a new path keeps a name that's taken, and a path with no faults can be removed"
+    with scenarios, test_tabs {
+  play(() => {
+    tab = Lab().ada.open_tab("/paths")
+    tab.click("Add a path")
+    tab.type("Name", "downlink")
+    tab.click("Add")
+    expect tab.is_visible("There's already a path called Downlink.")
+      and tab.value("Name") == "downlink"
+
+    tab.type("Name", "Uplink")
+    tab.click("Add")
+    expect tab.texts(css(".path h2")) == ["Downlink", "Uplink"]
+    tab.click("Remove Uplink")
+    tab.click("Remove")
+    expect tab.texts(css(".path h2")) == ["Downlink"]
+  })
+}
+
 test "a component can't be given another's name, or a team that isn't there" with scenarios {
   play(() => {
     lab = Lab()

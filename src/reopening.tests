@@ -1,4 +1,4 @@
-// Reopening a fault after a component has been removed from its path.
+// Reopening a fault after a component has been renamed, or removed from its path.
 import test_tabs { css }
 import server/scenarios { kill, start }
 import ./lab { Lab }
@@ -99,5 +99,43 @@ test "a reopening's line names each measured component that has gone, even after
     lab.reopen(lab.bo)
     expect lab.summaries()[0]
       == "reopened it, and it went to Transport, which has taken in Radio. The search starts afresh, since Encoder and Filter have been removed"
+  })
+}
+
+test "a renamed component keeps its old name as a cause and in a finding, but not as a suspect"
+    with test_tabs {
+  play(() => {
+    lab = Lab()
+    lab.open(lab.tia)
+    lab.record(lab.tia, :good, "Encoder")
+    lab.record(lab.tia, :bad, "Fronthaul")
+    lab.close(lab.tia, "Fronthaul")
+    lab.rename("Fronthaul", "eCPRI")
+    expect lab.bo.open_tab("/faults/1").is_visible("The cause was Fronthaul")
+
+    lab.reopen(lab.bo)
+    tab = lab.bo.open_tab("/faults/1")
+    expect tab.is_visible("Down to one suspect, eCPRI")
+    expect tab.texts(css(".finding")) == ["Bad after Fronthaul", "Good after Encoder"]
+    expect tab.count(css(".outdated, .set-aside")) == 0
+  })
+}
+
+test "a reopening's line calls a removed component what it was called at the closing"
+    with test_tabs {
+  play(() => {
+    lab = Lab()
+    lab.open(lab.ray)
+    lab.record(lab.ray, :good, "Fronthaul")
+    lab.record(lab.ray, :bad, "Mixer")
+    lab.close(lab.ray, "Mixer")
+    lab.rename("Mixer", "Upconverter")
+    lab.remove("Mixer")
+    lab.reopen(lab.ray)
+    tab = lab.ray.open_tab("/faults/1")
+    expect tab.texts(css(".verdict .badge")) == ["Unmeasured"]
+    expect tab.texts(css(".suspect strong")) == ["Scheduler", "Encoder", "Fronthaul", "Amplifier"]
+    expect lab.summaries()[0]
+      == "reopened it. The search starts afresh, since Mixer has been removed"
   })
 }

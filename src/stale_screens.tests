@@ -1,7 +1,8 @@
 // A decision is refused if the fault or its suspects have changed since the person saw them.
 import calls { Seen }
 import tasks
-import server/scenarios
+import test_tabs { css }
+import server/scenarios { wait }
 import ./closing
 import ./faults { Standing }
 import ./findings
@@ -89,6 +90,25 @@ test "a decision on an open fault needs a second look if only its suspects have 
     }
 
     expect_second_look(lab, decision, seen)
+  })
+}
+
+test "closing with a cause needs a second look if the fault has changed" with test_tabs {
+  play(() => {
+    lab = lab_bad_after_mixer()
+    tab = lab.bo.open_tab("/faults/1")
+    tab.click("Close the fault")
+    tab.type("Cause", lab.id("Encoder"))
+    tab.type("What was done?", "Rolled back the firmware.")
+    closing = Server.closing.close(lab.seen(), lab.id("Encoder"), "Rolled back the firmware.")
+
+    lab.record(lab.tia, :bad, "Amplifier")
+    expect lab.bo.send(closing) fails e and e.code == "changed_elsewhere"
+    wait(15s)
+    tab.click("Close it")
+    expect tab.has_text(css("dialog"), "has changed since") and lab.stage() is :narrowing
+    tab.click("Close it")
+    expect tab.is_visible("The cause was Encoder")
   })
 }
 
