@@ -1,5 +1,9 @@
 // How a fault or a path may change. rules.stet holds every change to these, whichever mutation made
-// it.
+// it, and has the same headings.
+//
+// `was` and `now` are a fault before and after the change, and `components` is its path before.
+// `heir` is the team that had it, or the remaining team if that had been merged away. `is_afresh`
+// is what `starts_afresh` says of the change.
 import ./actor { Actor }
 import ./entry { Replaced }
 import ./evidence
@@ -7,6 +11,8 @@ import ./fault { Fault, Finding, Outdating, Report, max_findings_each }
 import ./ownership
 import ./retest
 import ./signal_path { Component, SignalPath }
+
+// ## Opening a fault, and its report
 
 pub fn is_fair_start(fault: Fault, actor: Actor) -> Bool {
   fault.opened_by == actor.id
@@ -19,8 +25,6 @@ pub fn is_fair_start(fault: Fault, actor: Actor) -> Bool {
     and (actor.is_architect or actor.team == fault.owner)
 }
 
-// Here and below, `heir` is the team that had the fault, or the remaining team if that had been
-// merged away.
 pub fn keeps_report(was: Fault, now: Fault, heir: Str, actor: Actor) -> Bool {
   (now.path, now.opened_by, now.opened_at) == (was.path, was.opened_by, was.opened_at)
     and (now.report == was.report or actor.may_edit_report(was, heir))
@@ -41,6 +45,8 @@ pub fn records_edit(was: Report, now: Report, replaced: Replaced?) -> Bool {
 fn restores<T: Equal>(kept: T?, was: T, now: T) -> Bool {
   if kept is some(value) { value == was and now != was } else { now == was }
 }
+
+// ## Findings
 
 pub fn keeps_findings(was: Fault, now: Fault, components: [Component], actor: Actor) -> Bool {
   if now.findings.size < was.findings.size { return false }
@@ -79,44 +85,6 @@ pub fn limits_findings(was: Fault, now: Fault, actor: Actor) -> Bool {
     or now.findings.count(it => it.by == actor.id) <= max_findings_each
 }
 
-// Repairs are only ever added, one at a time, and in their author's name.
-pub fn keeps_repairs(was: Fault, now: Fault, actor: Actor, at: Moment) -> Bool {
-  added = now.repairs.get(was.repairs.size) else return now.repairs == was.repairs
-  now.repairs == was.repairs + [added]
-    and (added.by, added.at, added.finding_count) == (actor.id, at, now.findings.size)
-}
-
-pub fn repairs_fairly(was: Fault, now: Fault, components: [Component], actor: Actor) -> Bool {
-  added = now.repairs.get(was.repairs.size) else return true
-  was.is_open()
-    and now.is_open()
-    and now.owner == was.owner
-    and evidence.suspects(was, components).any(
-      it => it.id == added.component
-        and (actor.is_architect or (actor.team == was.owner and it.team == was.owner))
-    )
-}
-
-pub fn waits_for_retest(was: Fault, now: Fault, components: [Component], actor: Actor) -> Bool {
-  if not was.is_open() or not retest.is_awaited(was, components) { return true }
-  now.repairs == was.repairs and (actor.is_architect or (now.owner == was.owner and now.is_open()))
-}
-
-// Whether this is a reopening that has to start the search afresh. `after` is the path that the
-// fault is reopened on. The rules below are given the answer as `is_afresh`.
-pub fn starts_afresh(was: Fault, now: Fault, after: [Component]) -> Bool {
-  (some(closure), none) = (was.closure, now.closure) else return false
-  closure.is_fixed or was.findings.any(finding => {
-    evidence.reading_of(finding, closure.components) is not none
-      and evidence.reading_of(finding, after) is none
-  })
-}
-
-pub fn keeps_waiver(was: Fault, now: Fault, is_afresh: Bool) -> Bool {
-  now.is_retest_waived
-    == (is_afresh or (was.is_retest_waived and now.repairs.size == was.repairs.size))
-}
-
 pub fn outdates_exactly(was: Fault, now: Fault, components: [Component], is_afresh: Bool) -> Bool {
   for i, finding in now.findings {
     if finding.outdated != outdating_due(was, now, components, is_afresh, i) { return false }
@@ -147,34 +115,37 @@ fn outdating_due(
   none
 }
 
-pub fn counts_reopenings(was: Fault, now: Fault) -> Bool {
-  now.reopenings == was.reopenings + (if now.is_open() and not was.is_open() { 1 } else { 0 })
+// ## Repairs and retests
+
+// Repairs are only ever added, one at a time, and in their author's name.
+pub fn keeps_repairs(was: Fault, now: Fault, actor: Actor, at: Moment) -> Bool {
+  added = now.repairs.get(was.repairs.size) else return now.repairs == was.repairs
+  now.repairs == was.repairs + [added]
+    and (added.by, added.at, added.finding_count) == (actor.id, at, now.findings.size)
 }
 
-// Some findings, without the rest, can blame a component that they had cleared together.
-pub fn keeps_all_or_none(was: Fault, now: Fault, before: [Component], after: [Component]) -> Bool {
+pub fn repairs_fairly(was: Fault, now: Fault, components: [Component], actor: Actor) -> Bool {
+  added = now.repairs.get(was.repairs.size) else return true
   was.is_open()
-    or not now.is_open()
-    or each_that_stood(was, now, before, after, stands: true)
-    or each_that_stood(was, now, before, after, stands: false)
+    and now.is_open()
+    and now.owner == was.owner
+    and evidence.suspects(was, components).any(
+      it => it.id == added.component
+        and (actor.is_architect or (actor.team == was.owner and it.team == was.owner))
+    )
 }
 
-fn each_that_stood(
-  was: Fault,
-  now: Fault,
-  before: [Component],
-  after: [Component],
-  stands: Bool,
-) -> Bool {
-  for i, finding in was.findings {
-    if evidence.reading_of(finding, before) is none { continue }
-    still_stands =
-      now.findings.get(i) is some(kept) and evidence.reading_of(kept, after) is not none
-    if still_stands != stands { return false }
-  }
-
-  true
+pub fn waits_for_retest(was: Fault, now: Fault, components: [Component], actor: Actor) -> Bool {
+  if not was.is_open() or not retest.is_awaited(was, components) { return true }
+  now.repairs == was.repairs and (actor.is_architect or (now.owner == was.owner and now.is_open()))
 }
+
+pub fn keeps_waiver(was: Fault, now: Fault, is_afresh: Bool) -> Bool {
+  now.is_retest_waived
+    == (is_afresh or (was.is_retest_waived and now.repairs.size == was.repairs.size))
+}
+
+// ## Who has a fault
 
 // `rests_while_closed` says where a closed fault may go. `taken_in` is the teams that had been
 // merged into the new owner.
@@ -205,6 +176,8 @@ pub fn keeps_request(was: Fault, now: Fault, actor: Actor) -> Bool {
   if now.request == was.request { return true }
   if now.request is none { actor.is_architect } else { now.is_open() and actor.team == now.owner }
 }
+
+// ## Closing
 
 pub fn closes_fairly(was: Fault, now: Fault, components: [Component], actor: Actor) -> Bool {
   (none, some(closure)) = (was.closure, now.closure) else return true
@@ -244,6 +217,18 @@ pub fn records_closure(was: Fault, now: Fault, components: [Component], at: Mome
   closure.components == components and closure.at == at
 }
 
+// ## Closed faults, and reopening
+
+// Whether this is a reopening that has to start the search afresh. `after` is the path that the
+// fault is reopened on.
+pub fn starts_afresh(was: Fault, now: Fault, after: [Component]) -> Bool {
+  (some(closure), none) = (was.closure, now.closure) else return false
+  closure.is_fixed or was.findings.any(finding => {
+    evidence.reading_of(finding, closure.components) is not none
+      and evidence.reading_of(finding, after) is none
+  })
+}
+
 pub fn rests_while_closed(was: Fault, now: Fault, heir: Str, is_afresh: Bool) -> Bool {
   was.is_open()
     or (now.owner == (if now.is_open() { heir } else { was.owner[..] })
@@ -260,9 +245,38 @@ fn only_outdates(was: Fault, now: Fault) -> Bool {
   now.findings.size == was.findings.size
 }
 
+// Some findings, without the rest, can blame a component that they had cleared together.
+pub fn keeps_all_or_none(was: Fault, now: Fault, before: [Component], after: [Component]) -> Bool {
+  was.is_open()
+    or not now.is_open()
+    or each_that_stood(was, now, before, after, stands: true)
+    or each_that_stood(was, now, before, after, stands: false)
+}
+
+fn each_that_stood(
+  was: Fault,
+  now: Fault,
+  before: [Component],
+  after: [Component],
+  stands: Bool,
+) -> Bool {
+  for i, finding in was.findings {
+    if evidence.reading_of(finding, before) is none { continue }
+    still_stands =
+      now.findings.get(i) is some(kept) and evidence.reading_of(kept, after) is not none
+    if still_stands != stands { return false }
+  }
+
+  true
+}
+
+pub fn counts_reopenings(was: Fault, now: Fault) -> Bool {
+  now.reopenings == was.reopenings + (if now.is_open() and not was.is_open() { 1 } else { 0 })
+}
+
 // ## Merges
 
-// The rules above say how the fields that a move changes may change.
+// `records_handoffs` and `keeps_request` say how a move changes `handoffs` and `request`.
 pub fn only_moves(was: Fault, now: Fault) -> Bool {
   Fault { owner, turn_began, handoffs, request, revision, .. } = now
   was.is_open() and now == Fault { ..was, owner, turn_began, handoffs, request, revision }
