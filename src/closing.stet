@@ -5,15 +5,14 @@ import ./faults
 import ./faults { Standing }
 import ./model/entry { Event }
 import ./model/evidence
-import ./model/fault { Closure, Fault }
-import ./model/ownership
-import ./model/repairing
+import ./model/fault { Closure }
+import ./model/reopening
 import ./model/retest
-import ./model/signal_path { names_of, position_of }
+import ./model/signal_path { Component, names_of }
 import ./model/texts { Reason }
 import ./paths
 import ./roles
-import ./state { State }
+import ./state { State, Viewer }
 
 // `cause` is the id of the component to blame. A duplicate, or a fault that can't be reproduced,
 // has none.
@@ -93,37 +92,27 @@ export mutation close_as_fixed(edit db: State, edit tx: Tx, seen: Seen<Standing>
 
 export mutation reopen(edit db: State, edit tx: Tx, seen: Seen<Standing>, reason: Reason) {
   viewer = db.writer(tx)
-  was = faults.as_seen(db, viewer, seen)
-  closure = was.closure else fail calls.invalid("This fault is already open.")
-  var fault = Fault {
-    ..was,
-    closure: none,
-    turn_began: was.turn_began_as_of(tx.now),
-    reopenings: was.reopenings + 1,
-  }
+  fault = faults.as_seen(db, viewer, seen)
+  closure = fault.closure else fail calls.invalid("This fault is already open.")
+  lost = reopening.lost_components(fault, closure, db.path(viewer, fault.path).components)
+  new_owner = db.merged_into(viewer, fault.owner)
+  summary = "reopened it{news_of_move(db, viewer, fault.owner, new_owner)}{news_of_lost(lost)}"
+  reopened = reopening.reopened(fault, closure, lost, new_owner, tx.now)
+  db.save_fault(edit tx, seen.value.number, reopened, Event {
+    kind: :reopened,
+    summary,
+    note: reason,
+  })
+}
 
-  var event = Event { kind: :reopened, summary: "reopened it", note: reason }
-  components = db.components(viewer, fault)
-  lost = closure.components.filter(
-    it => position_of(components, it.id) is none and was.is_measured_after(it.id)
-  )
-  if closure.is_fixed or not lost.is_empty() {
-    fault = repairing.started_over(fault, closure.components)
-  }
+fn news_of_move(db: State, viewer: Viewer, old_owner: Str, new_owner: Text?) -> Text {
+  team = new_owner else return ""
+  (old_name, new_name) = (db.team_name(viewer, old_owner), db.active_team_name(viewer, team))
+  ", and it went to {new_name}, which has taken in {old_name}"
+}
 
-  if db.merged_into(viewer, was.owner) is some(team) {
-    (old_name, new_name) = (db.team_name(viewer, was.owner), db.active_team_name(viewer, team))
-    event.summary = "reopened it, and it went to {new_name}, which has taken in {old_name}"
-    fault.handoffs.push(ownership.departure(was, closure.components, tx.now))
-    fault.owner = team
-    fault.turn_began = tx.now
-    fault.request = none
-  }
-
-  if not lost.is_empty() {
-    has = if lost.size == 1 { "has" } else { "have" }
-    event.summary += ". The search starts afresh, since {names_of(lost)} {has} been removed"
-  }
-
-  db.save_fault(edit tx, seen.value.number, fault, event)
+fn news_of_lost(lost: [Component]) -> Text {
+  if lost.is_empty() { return "" }
+  has = if lost.size == 1 { "has" } else { "have" }
+  ". The search starts afresh, since {names_of(lost)} {has} been removed"
 }

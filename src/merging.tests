@@ -208,7 +208,7 @@ test "a closed fault keeps its team until it's reopened, even after two merges"
   })
 }
 
-test "a fixed fault starts over with the remaining team, and nobody held it while it was closed"
+test "a fixed fault starts afresh with the remaining team, and nobody held it while it was closed"
     with scenarios {
   play(() => {
     lab = lab_bad_after_fronthaul()

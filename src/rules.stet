@@ -179,7 +179,7 @@ fn finding_rules(before: State, after: State, actor: Actor, edit tx: Tx) {
   outdates_exactly = tx.keeps_rule(
     "just the right findings are outdated, and for good",
     all_edits(before, after, (was, now) => {
-      changes.outdates_exactly(was, now, before.components_of(was), after.is_afresh(was, now))
+      changes.outdates_exactly(was, now, before.components_of(was), after.starts_afresh(was, now))
     }),
   )
   proved require outdates_exactly
@@ -237,7 +237,7 @@ fn repair_rules(before: State, after: State, actor: Actor, edit tx: Tx) {
     all_edits(
       before,
       after,
-      (was, now) => changes.keeps_waiver(was, now, after.is_afresh(was, now)),
+      (was, now) => changes.keeps_waiver(was, now, after.starts_afresh(was, now)),
     ),
   )
   proved require waives_retest_fairly
@@ -312,7 +312,7 @@ fn reopening_rules(before: State, after: State, edit tx: Tx) {
   rests_while_closed = tx.keeps_rule(
     "a closed fault takes no findings, and moves only to the remaining team as it's reopened",
     all_edits(before, after, (was, now) => {
-      changes.rests_while_closed(was, now, before.heir_of(was.owner), after.is_afresh(was, now))
+      changes.rests_while_closed(was, now, before.heir_of(was.owner), after.starts_afresh(was, now))
     }),
   )
   proved require rests_while_closed
@@ -331,7 +331,7 @@ fn reopening_rules(before: State, after: State, edit tx: Tx) {
   proved require counts_reopenings
 }
 
-fn State.is_afresh(self, was: Fault, now: Fault) -> Bool {
+fn State.starts_afresh(self, was: Fault, now: Fault) -> Bool {
   changes.starts_afresh(was, now, @components_of(now))
 }
 

@@ -2,8 +2,8 @@
 // it, and has the same headings.
 //
 // `was` and `now` are a fault before and after the change, and `components` is its path before.
-// `heir` is the team that had it, or the remaining team if that had been merged away. `is_afresh`
-// is what `starts_afresh` says of the change.
+// `heir` is the team that had it, or the remaining team if that had been merged away. A
+// parameter called `starts_afresh` is what that function says of the change.
 import ./actor { Actor }
 import ./entry { Replaced }
 import ./evidence
@@ -85,9 +85,14 @@ pub fn limits_findings(was: Fault, now: Fault, actor: Actor) -> Bool {
     or now.findings.count(it => it.by == actor.id) <= max_findings_each
 }
 
-pub fn outdates_exactly(was: Fault, now: Fault, components: [Component], is_afresh: Bool) -> Bool {
+pub fn outdates_exactly(
+  was: Fault,
+  now: Fault,
+  components: [Component],
+  starts_afresh: Bool,
+) -> Bool {
   for i, finding in now.findings {
-    if finding.outdated != outdating_due(was, now, components, is_afresh, i) { return false }
+    if finding.outdated != outdating_due(was, now, components, starts_afresh, i) { return false }
   }
 
   true
@@ -99,12 +104,12 @@ fn outdating_due(
   was: Fault,
   now: Fault,
   components: [Component],
-  is_afresh: Bool,
+  starts_afresh: Bool,
   index: Size,
 ) -> Outdating? {
   finding = try was.findings.get(index)
   if evidence.reading_of(finding, components) is none { return finding.outdated }
-  if is_afresh {
+  if starts_afresh {
     return Outdating { by: :reopening, handoff_count: was.handoffs.size }
   }
 
@@ -140,9 +145,9 @@ pub fn waits_for_retest(was: Fault, now: Fault, components: [Component], actor: 
   now.repairs == was.repairs and (actor.is_architect or (now.owner == was.owner and now.is_open()))
 }
 
-pub fn keeps_waiver(was: Fault, now: Fault, is_afresh: Bool) -> Bool {
+pub fn keeps_waiver(was: Fault, now: Fault, starts_afresh: Bool) -> Bool {
   now.is_retest_waived
-    == (is_afresh or (was.is_retest_waived and now.repairs.size == was.repairs.size))
+    == (starts_afresh or (was.is_retest_waived and now.repairs.size == was.repairs.size))
 }
 
 // ## Who has a fault
@@ -229,10 +234,10 @@ pub fn starts_afresh(was: Fault, now: Fault, after: [Component]) -> Bool {
   })
 }
 
-pub fn rests_while_closed(was: Fault, now: Fault, heir: Str, is_afresh: Bool) -> Bool {
+pub fn rests_while_closed(was: Fault, now: Fault, heir: Str, starts_afresh: Bool) -> Bool {
   was.is_open()
     or (now.owner == (if now.is_open() { heir } else { was.owner[..] })
-      and (now.findings == was.findings or (is_afresh and only_outdates(was, now)))
+      and (now.findings == was.findings or (starts_afresh and only_outdates(was, now)))
       and (now.is_open() or now.closure == was.closure))
 }
 

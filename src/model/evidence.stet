@@ -1,7 +1,7 @@
 // What a fault's findings say about the components of its path.
 import /share/diagnosis
 import /share/diagnosis { Reading, Stretch }
-import ./fault { Fault, Finding }
+import ./fault { Fault, Finding, Outdater, Outdating }
 import ./retest
 import ./signal_path { Component, position_of }
 
@@ -27,6 +27,20 @@ pub fn reading_if_not_outdated(finding: Finding, components: [Component]) -> Rea
 
 pub fn readings(fault: Fault, components: [Component]) -> List<Reading> {
   fault.findings.filter_map(finding => reading_of(finding, components))
+}
+
+// The fault's findings, once `by` has outdated each standing one that it applies to.
+pub fn with_outdated(
+  fault: Fault,
+  components: [Component],
+  by: Outdater,
+  applies_to: fn(Reading) -> Bool,
+) -> List<Finding> {
+  outdated = Outdating { by, handoff_count: fault.handoffs.size }
+  fault.findings.map(finding => {
+    is_outdated = reading_of(finding, components) is some(reading) and applies_to(reading)
+    if is_outdated { Finding { ..finding, outdated } } else { finding }
+  })
 }
 
 pub fn stretch(fault: Fault, components: [Component]) -> Stretch {
