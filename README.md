@@ -115,7 +115,7 @@ For particular actions:
 
 - share/diagnosis.stet works out the suspects, for both the server and the page.
 - src/model/ has the saved types, and the rules as plain functions. ownership.stet says where a fault may go, retest.stet what has become of a repair, and path_change.stet what a change to its path means for a fault.
-- src/rules.stet holds every change to those rules, and src/access.stet says who may see what. src/merger.stet is what a merge does to the tables, and src/path_lines.stet what a change to a path does. The rest of src/ is what the page calls, with its tests.
+- src/rules.stet holds every change to those rules, and src/access.stet says who may see what. src/saving_merges.stet is what a merge does to the tables, and src/saving_path_changes.stet what a change to a path does. The rest of src/ is what the page calls, with its tests.
 - site/ is the page, which starts in site/src/app.stet.
 
 The page uses Stet's look, data_table, sortable, uploads, icons, dialog, tabs, menus, toasts and tooltips. It leaves out zoomable, since a long path wraps and keeps every suspect in view; combobox, since the lists of teams and components fit a select; panes, since nothing needs resizing; and shortcuts, since no action is repeated often enough.

@@ -55,7 +55,7 @@ pub fn State.check_not_merged(self, viewer: Viewer, id: Str) {
 }
 
 // The remaining team, if this one has been merged away.
-pub fn State.merged_into(self, _viewer: Viewer, team: Str) -> Text? { @mergers.get(team) }
+pub fn State.remaining_team(self, _viewer: Viewer, team: Str) -> Text? { @mergers.get(team) }
 
 // The team itself, or the remaining team if it has been merged away.
 pub fn State.heir(self, _viewer: Viewer, team: Str) -> Text { @heir_of(team) }
@@ -68,9 +68,9 @@ fn State.heir_of(self, team: Str) -> Text {
 }
 
 // The ids of the teams that it has taken in, with those that they had.
-pub fn State.taken_in(self, _viewer: Viewer, team: Str) -> List<Text> { @teams_merged_into(team) }
+pub fn State.taken_in(self, _viewer: Viewer, team: Str) -> List<Text> { @taken_in_by(team) }
 
-fn State.teams_merged_into(self, team: Str) -> List<Text> {
+fn State.taken_in_by(self, team: Str) -> List<Text> {
   // The rules and the mutations both call this, so only this claim would notice a mistake in it.
   claim every id: Text { result.has(id) == (@mergers.row(id) == team) }
 
@@ -169,7 +169,7 @@ pub spec fn State.saved_team_of(self, user_id: Str) -> Text? { @memberships.row(
 
 pub spec fn State.saved_merger(self, team: Str) -> Text? { @mergers.row(team) }
 
-pub spec fn State.saved_taken_in(self, team: Str) -> List<Text> { @teams_merged_into(team) }
+pub spec fn State.saved_taken_in(self, team: Str) -> List<Text> { @taken_in_by(team) }
 
 pub spec fn State.has_team(self, id: Str) -> Bool { @teams.row(id) is not none }
 

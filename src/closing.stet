@@ -2,7 +2,7 @@
 import calls { Seen }
 import server/backend { Tx }
 import ./faults
-import ./faults { Standing }
+import ./faults { Snapshot }
 import ./model/entry { Event }
 import ./model/evidence
 import ./model/fault { Closure }
@@ -19,7 +19,7 @@ import ./state { State, Viewer }
 export mutation close(
   edit db: State,
   edit tx: Tx,
-  seen: Seen<Standing>,
+  seen: Seen<Snapshot>,
   cause: Text?,
   reason: Reason,
 ) {
@@ -63,7 +63,7 @@ export mutation close(
   db.save_fault(edit tx, seen.value.number, fault, Event { kind: :closed, summary, note: reason })
 }
 
-export mutation close_as_fixed(edit db: State, edit tx: Tx, seen: Seen<Standing>, reason: Reason) {
+export mutation close_as_fixed(edit db: State, edit tx: Tx, seen: Seen<Snapshot>, reason: Reason) {
   // The rules say what's refused. This says that all else is accepted.
   claim succeeds
     == (old db.saved_fault(seen.value.number) is some(was)
@@ -90,12 +90,12 @@ export mutation close_as_fixed(edit db: State, edit tx: Tx, seen: Seen<Standing>
   db.save_fault(edit tx, seen.value.number, fault, event)
 }
 
-export mutation reopen(edit db: State, edit tx: Tx, seen: Seen<Standing>, reason: Reason) {
+export mutation reopen(edit db: State, edit tx: Tx, seen: Seen<Snapshot>, reason: Reason) {
   viewer = db.writer(tx)
   fault = faults.as_seen(db, viewer, seen)
   closure = fault.closure else fail calls.invalid("This fault is already open.")
   lost = reopening.lost_components(fault, closure, db.path(viewer, fault.path).components)
-  new_owner = db.merged_into(viewer, fault.owner)
+  new_owner = db.remaining_team(viewer, fault.owner)
   summary = "reopened it{news_of_move(db, viewer, fault.owner, new_owner)}{news_of_lost(lost)}"
   reopened = reopening.reopened(fault, closure, lost, new_owner, tx.now)
   db.save_fault(edit tx, seen.value.number, reopened, Event {

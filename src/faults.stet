@@ -10,10 +10,10 @@ import ./state { State, Viewer }
 
 // A fault as someone saw it when they decided on it. The suspects are here because a change to the
 // path can alter them, and leave the fault's revision as it was.
-pub data Standing { number: Int, revision: Int, suspects: List<Component> }
+pub data Snapshot { number: Int, revision: Int, suspects: List<Component> }
 
-fn standing(db: State, viewer: Viewer, number: Int, fault: Fault) -> Standing {
-  Standing {
+fn snapshot(db: State, viewer: Viewer, number: Int, fault: Fault) -> Snapshot {
+  Snapshot {
     number,
     revision: fault.revision,
     suspects: evidence.suspects(fault, db.components(viewer, fault)),
@@ -21,14 +21,14 @@ fn standing(db: State, viewer: Viewer, number: Int, fault: Fault) -> Standing {
 }
 
 // Returns the fault that someone is deciding on, unless it has changed since they saw it.
-pub fn as_seen(db: State, viewer: Viewer, seen: Seen<Standing>) -> Fault {
+pub fn as_seen(db: State, viewer: Viewer, seen: Seen<Snapshot>) -> Fault {
   fault = db.fault(viewer, seen.value.number)
-  seen.check_unchanged(standing(db, viewer, seen.value.number, fault))
+  seen.check_unchanged(snapshot(db, viewer, seen.value.number, fault))
   fault
 }
 
 // Whether `seen` shows this fault and its suspects as they are now.
-pub spec fn is_up_to_date(db: State, fault: Fault, seen: Seen<Standing>) -> Bool {
+pub spec fn is_up_to_date(db: State, fault: Fault, seen: Seen<Snapshot>) -> Bool {
   seen.value.revision == fault.revision
     and seen.value.suspects == evidence.suspects(fault, db.saved_components(fault))
 }
@@ -41,7 +41,7 @@ pub fn check_open(fault: Fault) {
 
 pub data FaultHeading {
   number: Int,
-  standing: Standing,
+  standing: Snapshot,  // what a decision sends back as seen, and nothing to do with findings
   report: Report,
   path_name: Text,
   opened_by: Text,
@@ -64,14 +64,14 @@ export query heading(user: User, db: State, number: Int) -> FaultHeading {
   may_name_no_cause = actor.close_refusal(fault, components, none) is none
   FaultHeading {
     number,
-    standing: standing(db, viewer, number, fault),
+    standing: snapshot(db, viewer, number, fault),
     report: fault.report,
     path_name: db.path(viewer, fault.path).name,
     opened_by: account.name_of(db, fault.opened_by),
     opened_at: fault.opened_at,
     is_open: fault.is_open(),
     is_fixed: fault.is_fixed(),
-    reopens_with: db.merged_into(viewer, fault.owner).map(team => db.team_name(viewer, team)),
+    reopens_with: db.remaining_team(viewer, fault.owner).map(team => db.team_name(viewer, team)),
     may_edit: actor.may_edit_report(fault, db.heir(viewer, fault.owner)),
     may_close: fault.is_open() and (may_name_no_cause or not causes.is_empty()),
     may_close_as_fixed: fault.is_open() and actor.fixed_refusal(fault, components) is none,

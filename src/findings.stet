@@ -4,7 +4,7 @@ import server/backend { Tx, User }
 import /share/diagnosis { Reading, Signal, Stretch }
 import ./account
 import ./faults
-import ./faults { Standing }
+import ./faults { Snapshot }
 import ./model/actor { Actor }
 import ./model/changes
 import ./model/entry { Event }
@@ -27,7 +27,10 @@ pub data ListedFinding {
   note: Text,
   author: Text,
   at: Moment,
-  set_aside: Text?,    // why it no longer counts, unless it's outdated
+
+  // Why it no longer counts, unless it's outdated. That's the reason it was set aside for, or else,
+  // though nobody has set it aside, that its component has been removed.
+  set_aside: Text?,
   outdated_by: Text?,  // as in "Tia's repair of Fronthaul"
   is_contradicted: Bool,
   may_set_aside: Bool,
@@ -174,7 +177,7 @@ export mutation record(
 export mutation set_aside(
   edit db: State,
   edit tx: Tx,
-  seen: Seen<Standing>,
+  seen: Seen<Snapshot>,
   index: Int,
   reason: Reason,
 ) {

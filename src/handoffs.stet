@@ -3,7 +3,7 @@ import calls { Seen }
 import time
 import server/backend { Now, Staff, Tx, User }
 import ./faults
-import ./faults { Standing }
+import ./faults { Snapshot }
 import ./model/actor { awaits_retest, awaits_ruling }
 import ./model/entry { Event }
 import ./model/evidence
@@ -27,6 +27,9 @@ pub data Custody {
   offers: List<Offer>,
   request: Text?,
   is_open: Bool,
+
+  // This says only that the viewer's team owns the fault, even a closed one. Each offer's `refusal`
+  // says whether it can go to that team.
   may_hand_off: Bool,
   may_order: Bool,
 }
@@ -60,7 +63,7 @@ fn offers(db: State, viewer: Viewer, fault: Fault) -> List<Offer> {
   var by_team = Map<Text, List<Text>>()
   for suspect in evidence.suspects(fault, components) {
     // A closed fault's path may still name a team that has been merged away.
-    if db.merged_into(viewer, suspect.team) is not none { continue }
+    if db.remaining_team(viewer, suspect.team) is not none { continue }
     if suspect.team != fault.owner { by_team.get_or_insert(suspect.team, []).push(suspect.name) }
   }
 
@@ -84,7 +87,7 @@ fn explain(obstacle: Obstacle, team_name: Str) -> Text {
 export mutation hand_off(
   edit db: State,
   edit tx: Tx,
-  seen: Seen<Standing>,
+  seen: Seen<Snapshot>,
   team: Text,
   note: Note = "",
 ) {
@@ -124,7 +127,7 @@ export mutation order(
   _: Staff,
   edit db: State,
   edit tx: Tx,
-  seen: Seen<Standing>,
+  seen: Seen<Snapshot>,
   team: Text,
   reason: Reason,
 ) {
@@ -153,7 +156,7 @@ export mutation order(
 }
 
 // What any move needs, whether it's a handoff or an order.
-spec fn can_move(db: State, fault: Fault, seen: Seen<Standing>, team: Str) -> Bool {
+spec fn can_move(db: State, fault: Fault, seen: Seen<Snapshot>, team: Str) -> Bool {
   fault.closure is none
     and faults.is_up_to_date(db, fault, seen)
     and team != fault.owner

@@ -4,7 +4,7 @@ import server/scenarios { TestClient }
 import /share/diagnosis { Signal }
 import ./board
 import ./closing
-import ./faults { Standing }
+import ./faults { Snapshot }
 import ./findings
 import ./handoffs
 import ./history { ListedEntry }
@@ -138,7 +138,7 @@ pub fn Lab.stage(self) -> Stage { @ada.send(Server.findings.of_fault(1)).stage }
 
 pub fn Lab.retest(self) -> Retest? { @ada.send(Server.findings.of_fault(1)).retest }
 
-pub fn Lab.seen(self, number: Int = 1) -> Seen<Standing> {
+pub fn Lab.seen(self, number: Int = 1) -> Seen<Snapshot> {
   Seen.of(@ada.send(Server.faults.heading(number)).standing)
 }
 

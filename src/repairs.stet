@@ -2,7 +2,7 @@
 import calls { Seen }
 import server/backend { Tx }
 import ./faults
-import ./faults { Standing }
+import ./faults { Snapshot }
 import ./model/entry { Event }
 import ./model/evidence
 import ./model/fault { Fault, Repair }
@@ -17,7 +17,7 @@ import ./state { State }
 export mutation record(
   edit db: State,
   edit tx: Tx,
-  seen: Seen<Standing>,
+  seen: Seen<Snapshot>,
   component: Text,
   description: Reason,
 ) {

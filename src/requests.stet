@@ -3,12 +3,12 @@
 import calls { Seen }
 import server/backend { Staff, Tx }
 import ./faults
-import ./faults { Standing }
+import ./faults { Snapshot }
 import ./model/entry { Event }
 import ./model/texts { Reason }
 import ./state { State }
 
-export mutation ask(edit db: State, edit tx: Tx, seen: Seen<Standing>, reason: Reason) {
+export mutation ask(edit db: State, edit tx: Tx, seen: Seen<Snapshot>, reason: Reason) {
   viewer = db.writer(tx)
   var fault = faults.as_seen(db, viewer, seen)
   faults.check_open(fault)
@@ -26,7 +26,7 @@ export mutation decline(
   _: Staff,
   edit db: State,
   edit tx: Tx,
-  seen: Seen<Standing>,
+  seen: Seen<Snapshot>,
   reason: Reason,
 ) {
   var fault = faults.as_seen(db, db.writer(tx), seen)

@@ -90,7 +90,7 @@ fn decide_on_fault(who: TestClient, cause: Text, next_team: Str) {
   who.send(Server.handoffs.hand_off(seen_by(who), next_team))
 }
 
-fn seen_by(who: TestClient, number: Int = 1) -> Seen<faults.Standing> {
+fn seen_by(who: TestClient, number: Int = 1) -> Seen<faults.Snapshot> {
   Seen.of(who.send(Server.faults.heading(number)).standing)
 }
 

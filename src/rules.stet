@@ -249,7 +249,7 @@ fn ownership_rules(before: State, after: State, actor: Actor, edit tx: Tx) {
   follows_evidence = tx.keeps_rule(
     "a fault moves only by the evidence, or by order",
     all_edits(before, after, (was, now) => {
-      taken_in = before.teams_merged_into(now.owner)
+      taken_in = before.taken_in_by(now.owner)
       changes.follows_evidence(was, now, before.components_of(was), taken_in, actor)
     }),
   )
@@ -419,10 +419,10 @@ fn merge_invariants(before: State, after: State, edit checks: saved_state.Checks
       heir = new_heir else return true
       teams.has(heir)
         and not mergers.has(heir)
-        and (old_heir is not none or (teams.has(id) and after.teams_merged_into(id).is_empty()))
+        and (old_heir is not none or (teams.has(id) and after.taken_in_by(id).is_empty()))
     })
       and teams.all_changes(before.teams, (id, _, _) => {
-        teams.has(id) or (not mergers.has(id) and after.teams_merged_into(id).is_empty())
+        teams.has(id) or (not mergers.has(id) and after.taken_in_by(id).is_empty())
       }),
   )
   proved require heirs_remain

@@ -4,7 +4,7 @@ import tasks
 import test_tabs { css }
 import server/scenarios { wait }
 import ./closing
-import ./faults { Standing }
+import ./faults { Snapshot }
 import ./findings
 import ./handoffs
 import ./lab { Lab }
@@ -15,7 +15,7 @@ import ./scenes { lab_bad_after_mixer }
 
 with scenarios
 
-// There's a case for each mutation that takes a Seen<Standing>.
+// There's a case for each mutation that takes a Seen<Snapshot>.
 type Decision =
   | hand_off
   | order
@@ -41,7 +41,7 @@ fn lab_ready_for(decision: Decision) -> Lab {
   lab
 }
 
-fn decide(lab: Lab, decision: Decision, seen: Seen<Standing>) {
+fn decide(lab: Lab, decision: Decision, seen: Seen<Snapshot>) {
   match decision {
     :hand_off => lab.bo.send(Server.handoffs.hand_off(seen, lab.id("Radio")))
     :order => lab.ada.send(Server.handoffs.order(seen, lab.id("Radio"), "Have a look."))
@@ -55,7 +55,7 @@ fn decide(lab: Lab, decision: Decision, seen: Seen<Standing>) {
   }
 }
 
-fn expect_second_look(lab: Lab, decision: Decision, stale: Seen<Standing>) {
+fn expect_second_look(lab: Lab, decision: Decision, stale: Seen<Snapshot>) {
   expect decide(lab, decision, stale) fails e and e.code == "changed_elsewhere"
   decide(lab, decision, lab.seen())
 }

@@ -1,9 +1,9 @@
 // What the server saves. rules.stet has the rules that every change follows, and access.stet says
 // who may see what.
 part access
-part merger
-part path_lines
 part rules
+part saving_merges
+part saving_path_changes
 
 import calls
 import server/backend { Staff, User }
@@ -108,3 +108,6 @@ pub fn State.log(
 ) {
   @history.insert((number, tx.new_id()), Entry { event, by: tx.user_id, at: tx.now, file })
 }
+
+// How many lines a fault's history has, for the claims about what a change logs.
+spec fn State.line_count(self, number: Int) -> Int { @history.count_in(:under(number)) }

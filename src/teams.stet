@@ -24,7 +24,9 @@ export query list(user: User, db: State) -> List<Team> { all_teams(db, db.viewer
 
 pub fn all_teams(db: State, viewer: Viewer) -> List<Team> {
   listed = db.team_names(viewer).map((id, name) => Team { id, name })
-  listed.filter(it => db.merged_into(viewer, it.id) is none).sorted_by(it => unicode.lower(it.name))
+  listed
+    .filter(it => db.remaining_team(viewer, it.id) is none)
+    .sorted_by(it => unicode.lower(it.name))
 }
 
 export query profiles(user: User, db: State) -> List<TeamProfile> {
@@ -41,7 +43,7 @@ export query profiles(user: User, db: State) -> List<TeamProfile> {
       .map(id => db.team_name(viewer, id))
       .sorted_by(name => unicode.lower(name)),
     members: db.member_ids(viewer, team.id).map(id => account.name_of(db, id)).sorted(),
-    components: components_of(db, viewer, team.id),
+    components: component_names(db, viewer, team.id),
     owned: owners.count(owner => owner == team.id),
     suspected: suspects.count(ids => ids.has(team.id)),
     caused: blamed.count(id => id == team.id),
@@ -53,7 +55,7 @@ fn suspected_teams(db: State, viewer: Viewer, fault: Fault) -> List<Text> {
 }
 
 // A component that's on several paths, as an antenna is, is named once.
-fn components_of(db: State, viewer: Viewer, team: Str) -> List<Text> {
+fn component_names(db: State, viewer: Viewer, team: Str) -> List<Text> {
   claim if result.is_empty() {
     every _, path in db.all_paths(viewer) {
       every it in path.components { it.team != team }
@@ -96,7 +98,7 @@ export mutation remove(_: Staff, edit db: State, edit tx: Tx, id: Text) {
     fail calls.invalid("Move this team's people to another team first.")
   }
 
-  if not components_of(db, viewer, id).is_empty() {
+  if not component_names(db, viewer, id).is_empty() {
     fail calls.invalid("Give this team's components to another team first.")
   }
 
@@ -110,7 +112,7 @@ export mutation remove(_: Staff, edit db: State, edit tx: Tx, id: Text) {
 fn check_name_is_free(db: State, viewer: Viewer, id: Str, name: Str) {
   for other_id, other_name in db.team_names(viewer) {
     if other_id != id and unicode.name_key(other_name) == unicode.name_key(name) {
-      if db.merged_into(viewer, other_id) is some(into) {
+      if db.remaining_team(viewer, other_id) is some(into) {
         fail calls.invalid(
           "{other_name} has been merged into {db.team_name(viewer, into)}, and its name stays taken."
         )

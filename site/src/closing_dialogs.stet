@@ -1,10 +1,10 @@
 // Closing a fault, and reopening it.
 import calls { Seen }
 import ../../src/closing
-import ../../src/faults { FaultHeading, Standing }
+import ../../src/faults { FaultHeading, Snapshot }
 import ./forms { FormButtons, FormDialog, ReasonDialog, TextField }
 
-pub view CloseDialog(heading: FaultHeading, seen: Seen<Standing>, on.close) {
+pub view CloseDialog(heading: FaultHeading, seen: Seen<Snapshot>, on.close) {
   // With several to choose from, none is blamed by default. This is a var so that it doesn't follow
   // the findings that arrive while the form is open.
   var first_choice = if heading.causes is [only] { only.id } else { "" }
@@ -37,7 +37,7 @@ pub view CloseDialog(heading: FaultHeading, seen: Seen<Standing>, on.close) {
   </FormDialog>
 }
 
-pub view FixedDialog(seen: Seen<Standing>, on.close) {
+pub view FixedDialog(seen: Seen<Snapshot>, on.close) {
   <ReasonDialog
     title="Close this fault as fixed"
     action="Close it"
@@ -48,7 +48,7 @@ pub view FixedDialog(seen: Seen<Standing>, on.close) {
   </ReasonDialog>
 }
 
-pub view ReopenDialog(heading: FaultHeading, seen: Seen<Standing>, on.close) {
+pub view ReopenDialog(heading: FaultHeading, seen: Seen<Snapshot>, on.close) {
   <ReasonDialog
     title="Reopen this fault"
     action="Reopen it"

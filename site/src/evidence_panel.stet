@@ -1,7 +1,7 @@
 // What the findings say: the drawing, a sentence about it, and what to do next.
 import calls { Seen }
 import icons { Icon }
-import ../../src/faults { Standing }
+import ../../src/faults { Snapshot }
 import ../../src/findings { Evidence }
 import ../../src/paths { ListedComponent }
 import ./badges { StageBadge }
@@ -9,7 +9,7 @@ import ./finding_dialog { FindingDialog, describe }
 import ./repair_panel { RepairDialog }
 import ./signal_chain { SignalChain, suggested_position }
 
-pub view EvidencePanel(number: Int, evidence: Evidence, seen: Seen<Standing>) {
+pub view EvidencePanel(number: Int, evidence: Evidence, seen: Seen<Snapshot>) {
   var probed: Text? = none  // the component that a finding is being written for
   var is_repairing = false
 

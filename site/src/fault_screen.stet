@@ -2,7 +2,7 @@
 import calls { Seen }
 import icons { Icon }
 import widgets/relative_time { RelativeTime }
-import ../../src/faults { FaultHeading, Standing }
+import ../../src/faults { FaultHeading, Snapshot }
 import ../../src/findings
 import ../../src/handoffs
 import ../../src/history
@@ -55,7 +55,7 @@ view FaultScreen(number: Int) at "/faults/{number}" in Shell {
 
 type Form = report | close | close_as_fixed | reopen
 
-view Heading(heading: FaultHeading, seen: Seen<Standing>) {
+view Heading(heading: FaultHeading, seen: Seen<Snapshot>) {
   live report = heading.report
   var open_form: Form? = none
 

@@ -1,11 +1,11 @@
 // Each finding on a fault, newest first.
 import calls { Seen }
 import widgets/relative_time { RelativeTime }
-import ../../src/faults { Standing }
+import ../../src/faults { Snapshot }
 import ../../src/findings { Evidence, ListedFinding }
 import ./forms { ReasonDialog }
 
-pub view FindingsList(evidence: Evidence, seen: Seen<Standing>) {
+pub view FindingsList(evidence: Evidence, seen: Seen<Snapshot>) {
   var doubted: ListedFinding? = none
 
   <section class="card stack" aria-label="Findings">

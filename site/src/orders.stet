@@ -1,13 +1,13 @@
 // Asking the architect for an order, and giving one.
 import calls { Seen }
 import icons { Icon }
-import ../../src/faults { Standing }
+import ../../src/faults { Snapshot }
 import ../../src/handoffs { Custody }
 import ../../src/requests
 import ../../src/teams
 import ./forms { ReasonDialog }
 
-view OrderButton(custody: Custody, seen: Seen<Standing>) {
+view OrderButton(custody: Custody, seen: Seen<Snapshot>) {
   live all_teams = Server.teams.list()
   var is_ordering = false
   var team = ""
@@ -43,7 +43,7 @@ view OrderButton(custody: Custody, seen: Seen<Standing>) {
 type Form = ask | decline
 
 // A request for an order, if there's one, and what the viewer can do about orders.
-pub view Orders(custody: Custody, seen: Seen<Standing>) {
+pub view Orders(custody: Custody, seen: Seen<Snapshot>) {
   var open_form: Form? = none
 
   <div class="row buttons">

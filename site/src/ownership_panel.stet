@@ -1,13 +1,13 @@
 // Who owns a fault, who has had it, and where it can go next.
 import calls { Seen }
 import icons { Icon }
-import ../../src/faults { Standing }
+import ../../src/faults { Snapshot }
 import ../../src/handoffs { Custody, Offer }
 import ./forms { FormButtons, FormDialog, TextField }
 import ./orders { Orders }
 import ./turns { Turns }
 
-pub view OwnershipPanel(custody: Custody, seen: Seen<Standing>) {
+pub view OwnershipPanel(custody: Custody, seen: Seen<Snapshot>) {
   <section class="card stack" aria-label="Ownership">
     <h2>
       if custody.is_open {
@@ -29,7 +29,7 @@ pub view OwnershipPanel(custody: Custody, seen: Seen<Standing>) {
   </section>
 }
 
-view Offers(custody: Custody, seen: Seen<Standing>) {
+view Offers(custody: Custody, seen: Seen<Snapshot>) {
   var chosen: Offer? = none
 
   <h3 class="eyebrow">"Where the evidence points"</h3>
@@ -38,7 +38,7 @@ view Offers(custody: Custody, seen: Seen<Standing>) {
   } else {
     <ul class="list offers">
       for offer in custody.offers {
-        <OfferRow offer={offer} may_hand_off={custody.may_hand_off} on.choose={@chosen = offer}/>
+        <OfferRow offer={offer} is_ours={custody.may_hand_off} on.choose={@chosen = offer}/>
       }
     </ul>
   }
@@ -47,7 +47,7 @@ view Offers(custody: Custody, seen: Seen<Standing>) {
   }
 }
 
-view OfferRow(offer: Offer, may_hand_off: Bool, on.choose) {
+view OfferRow(offer: Offer, is_ours: Bool, on.choose) {
   <li>
     <div>
       <span class="offer">
@@ -57,7 +57,7 @@ view OfferRow(offer: Offer, may_hand_off: Bool, on.choose) {
     </div>
     if offer.refusal is not none {
       <Icon name={icons.lock} class="muted"/>
-    } else if may_hand_off {
+    } else if is_ours {
       <button on.click={on.choose()}>
         "Hand to {offer.team_name}"<Icon name={icons.arrow_right}/>
       </button>
@@ -65,7 +65,7 @@ view OfferRow(offer: Offer, may_hand_off: Bool, on.choose) {
   </li>
 }
 
-view HandoffDialog(offer: Offer, seen: Seen<Standing>, on.close) {
+view HandoffDialog(offer: Offer, seen: Seen<Snapshot>, on.close) {
   <FormDialog title="Hand this fault to {offer.team_name}?" on.close={on.close()}>
     <form
       on.submit={

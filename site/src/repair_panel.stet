@@ -1,7 +1,7 @@
 // A fault's repairs, and the form for another.
 import calls { Seen }
 import widgets/relative_time { RelativeTime }
-import ../../src/faults { Standing }
+import ../../src/faults { Snapshot }
 import ../../src/findings { Evidence }
 import ../../src/model/retest { Retest }
 import ../../src/repairs
@@ -38,7 +38,7 @@ table in_words(outcome: Retest, is_closed: Bool) -> Str {
   :waived  | _     => "No retest is awaited, since the search started over when the fault was reopened."
 }
 
-pub view RepairDialog(evidence: Evidence, seen: Seen<Standing>, on.close) {
+pub view RepairDialog(evidence: Evidence, seen: Seen<Snapshot>, on.close) {
   // With several to choose from, none is picked by default.
   var component = if evidence.repairable is [only] { only.id } else { "" }
   live bad_count = evidence.readings.count(it => it.signal is :bad)

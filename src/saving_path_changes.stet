@@ -1,5 +1,5 @@
-// What changing a path's components does to the tables. Most of the claims here are what the proofs
-// of rules.stet need to know about this loop.
+// What changing a path's components does to the tables. model/path_change.stet says which faults it
+// affects. Most of the claims here are what the proofs of rules.stet need to know about this loop.
 part of state
 
 // Saves the path, with a line in the history of each fault that's affected. `summary` says what was

@@ -1,11 +1,11 @@
-// What merging `team` into `into` does to the tables. The claims here are what the proofs of
-// rules.stet need to know about these loops.
+// What merging `team` into `into` does to the tables, once merging.stet has accepted the call. The
+// claims here are what the proofs of rules.stet need to know about these loops.
 part of state
 
 pub fn State.merge_teams(edit self, edit tx: Tx, team: Str, into: Str, event: Event) {
   require team != into
   claim @holds_nothing(team)
-  claim if @teams_merged_into(team) returns left { left.is_empty() }
+  claim if @taken_in_by(team) returns left { left.is_empty() }
   claim only_moves_holdings(old self, self, tx)
 
   @move_faults(edit tx, team, into, event)
@@ -73,8 +73,6 @@ spec fn State.has_moved(self, before: State, number: Int, into: Str, at: Moment)
     and now.handoffs == was.handoffs + [ownership.departure(was, before.components_of(was), at)]
     and @line_count(number) > before.line_count(number)
 }
-
-spec fn State.line_count(self, number: Int) -> Int { @history.count_in(:under(number)) }
 
 spec fn State.has_only_logged(self, before: State, event: Event, by: Str) -> Bool {
   every id: (Int, Text) {
@@ -160,6 +158,6 @@ fn State.record_merger(edit self, team: Str, into: Str) {
     }
   }
 
-  for id in @teams_merged_into(team) { @mergers.put(id, into) }
+  for id in @taken_in_by(team) { @mergers.put(id, into) }
   @mergers.put(team, into)
 }
