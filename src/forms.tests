@@ -125,3 +125,23 @@ test "the closing form picks no cause in place of any choice that a team has los
     expect tab.is_visible("Close this fault") and tab.is_visible("Owned by Baseband")
   })
 }
+
+test "renaming a team or a path asks what to keep if someone else has renamed it meanwhile"
+    with test_tabs {
+  (screen, name) = each(("/teams", "Radio"), ("/paths", "Downlink"))
+  play(() => {
+    ada = Lab().ada
+    (tab, other) = (ada.open_tab(screen), ada.open_tab(screen, browser: "phone"))
+    tab.click("Rename {name}")
+    tab.type("Name", "Mine")
+    other.click("Rename {name}")
+    other.type("Name", "Theirs")
+    other.click("Save")
+
+    tab.click("Save")
+    expect tab.has_text(css("dialog"), "This changed to “Theirs” while you were editing.")
+    tab.click("Keep mine")
+    tab.click("Save")
+    expect tab.texts(css("h2")).has("Mine") and tab.count(css("dialog")) == 0
+  })
+}

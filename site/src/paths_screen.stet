@@ -1,12 +1,12 @@
 // The signal paths. Everyone can read them, and an architect can change them.
-import editing { Draft }
 import icons { Icon }
 import ../../src/account
 import ../../src/paths { ListedPath }
 import ../../src/teams { Team }
 import ./component_list { ComponentEditor, ComponentList }
-import ./forms { Field, FormButtons, FormDialog, RemoveButton }
+import ./forms { RemoveButton }
 import ./layout { Shell }
+import ./name_dialogs { AddDialog, RenameDialog }
 
 view PathsScreen() at "/paths" in Shell {
   live me = await Server.account.me()
@@ -34,7 +34,14 @@ view PathsScreen() at "/paths" in Shell {
       <PathCard path={path} all_teams={@all_teams} may_edit={@me.is_architect}/>
     }
   </div>
-  if @is_adding { <NewPathDialog on.close={@is_adding = false}/> }
+  if @is_adding {
+    <AddDialog
+      title="New signal path"
+      placeholder="Downlink"
+      on.add={_ = await Server.paths.add(value)}
+      on.close={@is_adding = false}
+    />
+  }
 }
 
 view PathCard(path: ListedPath, all_teams: [Team], may_edit: Bool) {
@@ -62,38 +69,12 @@ view PathButtons(path: ListedPath) {
     <RemoveButton name={path.name} on.confirm={await Server.paths.remove(path.id)}/>
   </div>
   if @is_renaming {
-    <RenameDialog path={path} on.close={@is_renaming = false}/>
+    <RenameDialog
+      title="Rename the path"
+      id={path.id}
+      name={path.name}
+      on.rename={await Server.paths.rename(path.id, value)}
+      on.close={@is_renaming = false}
+    />
   }
-}
-
-view NewPathDialog(on.close) {
-  <FormDialog title="New signal path" on.close={on.close()}>
-    <form
-      on.submit={
-        _ = await Server.paths.add(form)
-        on.close()
-      }
-    >
-      <Field label="Name" name="name" placeholder="Downlink" required autofocus/>
-      <FormButtons action="Add" on.cancel={on.close()}/>
-    </form>
-  </FormDialog>
-}
-
-view RenameDialog(path: ListedPath, on.close) {
-  var draft = Draft.of(path.name)
-
-  <FormDialog title="Rename the path" on.close={on.close()}>
-    <form
-      edits={edit @draft}
-      key={path.id}
-      on.submit={
-        await Server.paths.rename(path.id, form)
-        on.close()
-      }
-    >
-      <Field label="Name" value={edit @draft} required autofocus/>
-      <FormButtons action="Save" on.cancel={on.close()}/>
-    </form>
-  </FormDialog>
 }

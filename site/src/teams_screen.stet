@@ -1,12 +1,12 @@
 // The engineering teams, and who is on each.
 import avatar { Avatar }
-import editing { Draft }
 import icons { Icon }
 import ../../src/account
 import ../../src/teams { Team, TeamProfile }
-import ./forms { Field, FormButtons, FormDialog, RemoveButton }
+import ./forms { RemoveButton }
 import ./layout { Shell }
 import ./merge_dialog { MergeDialog }
+import ./name_dialogs { AddDialog, RenameDialog }
 
 view TeamsScreen() at "/teams" in Shell {
   live me = await Server.account.me()
@@ -29,7 +29,14 @@ view TeamsScreen() at "/teams" in Shell {
       <TeamCard profile={profile} all_teams={@all_teams} may_edit={@me.is_architect}/>
     }
   </div>
-  if @is_adding { <NewTeamDialog on.close={@is_adding = false}/> }
+  if @is_adding {
+    <AddDialog
+      title="New team"
+      placeholder="Baseband"
+      on.add={_ = await Server.teams.add(value)}
+      on.close={@is_adding = false}
+    />
+  }
 }
 
 view TeamCard(profile: TeamProfile, all_teams: [Team], may_edit: Bool) {
@@ -86,41 +93,15 @@ view TeamButtons(team: Team, all_teams: [Team]) {
     <RemoveButton name={team.name} on.confirm={await Server.teams.remove(team.id)}/>
   </div>
   if @is_renaming {
-    <RenameDialog team={team} on.close={@is_renaming = false}/>
+    <RenameDialog
+      title="Rename the team"
+      id={team.id}
+      name={team.name}
+      on.rename={await Server.teams.rename(team.id, value)}
+      on.close={@is_renaming = false}
+    />
   }
   if @is_merging {
     <MergeDialog team={team} all_teams={all_teams} on.close={@is_merging = false}/>
   }
-}
-
-view NewTeamDialog(on.close) {
-  <FormDialog title="New team" on.close={on.close()}>
-    <form
-      on.submit={
-        _ = await Server.teams.add(form)
-        on.close()
-      }
-    >
-      <Field label="Name" name="name" placeholder="Baseband" required autofocus/>
-      <FormButtons action="Add" on.cancel={on.close()}/>
-    </form>
-  </FormDialog>
-}
-
-view RenameDialog(team: Team, on.close) {
-  var draft = Draft.of(team.name)
-
-  <FormDialog title="Rename the team" on.close={on.close()}>
-    <form
-      edits={edit @draft}
-      key={team.id}
-      on.submit={
-        await Server.teams.rename(team.id, form)
-        on.close()
-      }
-    >
-      <Field label="Name" value={edit @draft} required autofocus/>
-      <FormButtons action="Save" on.cancel={on.close()}/>
-    </form>
-  </FormDialog>
 }
