@@ -5,9 +5,11 @@ import ../../src/faults { Snapshot }
 import ../../src/findings { Evidence }
 import ../../src/paths { ListedComponent }
 import ./badges { StageBadge }
-import ./finding_dialog { FindingDialog, describe }
+import ./finding_dialog { FindingDialog }
 import ./repair_panel { RepairDialog }
 import ./signal_chain { SignalChain, suggested_position }
+import ./stages { is_closed }
+import ./suspects { describe_suspects }
 
 pub view EvidencePanel(number: Int, evidence: Evidence, seen: Seen<Snapshot>) {
   var probed: Text? = none  // the component that a finding is being written for
@@ -26,7 +28,7 @@ pub view EvidencePanel(number: Int, evidence: Evidence, seen: Seen<Snapshot>) {
           <Icon name={icons.wrench}/>"Record a repair"
         </button>
       }
-      if evidence.stage is not :closed | :fixed {
+      if not is_closed(evidence.stage) {
         <button
           class="primary end"
           on.click={@probed = suggestion(evidence)?.id else evidence.components.first()?.id}
@@ -57,7 +59,8 @@ fn suggestion(evidence: Evidence) -> ListedComponent? {
 fn verdict(evidence: Evidence) -> Text {
   match evidence.stage {
     :unmeasured => "Every component is still suspect"
-    :narrowing | :pinpointed => "Down to {describe(evidence.suspects, evidence.components)}"
+    :narrowing | :pinpointed =>
+      "Down to {describe_suspects(evidence.suspects, evidence.components)}"
     :awaiting_retest => "The latest repair has to be retested"
     :all_clear => "The signal is good at the end of the path"
     :contradictory => "The findings contradict each other"
@@ -71,7 +74,7 @@ fn verdict(evidence: Evidence) -> Text {
 }
 
 fn advice(evidence: Evidence) -> Text {
-  if evidence.stage is :closed | :fixed { return "This is the path as it was then." }
+  if is_closed(evidence.stage) { return "This is the path as it was then." }
   if evidence.shows_fixed {
     return "Nothing is suspect, so its team can close it as fixed."
   }

@@ -8,6 +8,7 @@ import ../../src/handoffs
 import ../../src/history
 import ./badges { SeverityBadge }
 import ./closing_dialogs { CloseDialog, FixedDialog, ReopenDialog }
+import ./closing_notice { ClosingNotice }
 import ./evidence_panel { EvidencePanel }
 import ./findings_list { FindingsList }
 import ./layout { Shell }
@@ -25,22 +26,7 @@ view FaultScreen(number: Int) at "/faults/{number}" in Shell {
 
   <title>"F-{number} {@heading.report.title}"</title>
   <Heading heading={@heading} seen={@decision.seen}/>
-  if @heading.is_open
-      and @custody.may_hand_off
-      and not @heading.may_close
-      and not @heading.may_close_as_fixed {
-    <p class="alert no-closing">
-      if @evidence.stage is :contradictory {
-        "You can't close this fault while its findings conflict. Ask the architect, or hand it on once they've ruled."
-      } else if @evidence.stage is :awaiting_retest {
-        "You can't close this fault or hand it on until its repair has been retested. If you're stuck, ask the architect."
-      } else if not @evidence.repairs.is_empty() {
-        "You can close this fault only as fixed, once no bad finding stands and the signal has been good after the last component since the latest repair. If you're stuck, ask the architect."
-      } else {
-        "You can't close this fault, since your team owns no suspect. Hand it on, or ask the architect."
-      }
-    </p>
-  }
+  <ClosingNotice heading={@heading} evidence={@evidence} is_ours={@custody.may_hand_off}/>
   <EvidencePanel number={number} evidence={@evidence} seen={@decision.seen}/>
   <div class="cards roomy">
     // While the findings conflict, they matter more than the handoffs.

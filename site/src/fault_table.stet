@@ -4,6 +4,7 @@ import extra/data_table { Query }
 import ../../src/board { BoardRow, Queue }
 import ../../src/paths { ListedPath }
 import ./badges { SeverityBadge, StageBadge }
+import ./stages { is_closed }
 import ./turns { roughly }
 
 // A row names only the ends of its suspects, but a search finds it by any of them.
@@ -13,7 +14,7 @@ Searchable is fields.Fields
 
 // These come from the paths, so that the server needn't send them again with every row.
 fn suspect_names(row: BoardRow, all_paths: [ListedPath]) -> Text {
-  if row.stage is :closed | :fixed { return "" }
+  if is_closed(row.stage) { return "" }
   path = all_paths.first_where(it => it.id == row.path) else return ""
   var names = List<Text>()
   for position, component in path.components {

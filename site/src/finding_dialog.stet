@@ -2,12 +2,12 @@
 import calls { Seen }
 import locale
 import ../../share/diagnosis
-import ../../share/diagnosis { Reading, Signal, Stretch }
+import ../../share/diagnosis { Reading, Signal }
 import ../../src/findings { Evidence }
 import ../../src/model/fault { Era }
 import ../../src/model/texts { Note }
-import ../../src/paths { ListedComponent }
 import ./forms { FormButtons, FormDialog, TextField }
+import ./suspects { describe_suspects }
 
 pub view FindingDialog(number: Int, evidence: Evidence, first_choice: Str, on.close) {
   var component = Text(first_choice)
@@ -90,17 +90,5 @@ fn forecast(evidence: Evidence, component: Str, chosen: Signal?) -> Text {
     return "This agrees with what's known, and clears no suspect."
   }
 
-  "This leaves {describe(left, evidence.components)}."
-}
-
-// As in "3 suspects, from Encoder to Mixer".
-pub fn describe(suspects: Stretch, components: [ListedComponent]) -> Text {
-  if suspects.size() == 0 { return "no suspects" }
-  (first, last) =
-    (components[suspects.start].details.name, components[suspects.end - 1].details.name)
-  match suspects.size() {
-    1 => "one suspect, {first}"
-    2 => "2 suspects, {first} and {last}"
-    else => "{suspects.size()} suspects, from {first} to {last}"
-  }
+  "This leaves {describe_suspects(left, evidence.components)}."
 }

@@ -6,6 +6,7 @@ import ../../src/findings { Evidence }
 import ../../src/model/retest { Retest }
 import ../../src/repairs
 import ./forms { ReasonDialog }
+import ./stages
 
 pub view RepairPanel(evidence: Evidence) {
   outcome = evidence.retest else return
@@ -13,7 +14,7 @@ pub view RepairPanel(evidence: Evidence) {
   <section class="card stack" aria-label="Repairs">
     <h2>"Repairs"</h2>
     <p class="alert retest" class.success={outcome is :passed} class.danger={outcome is :failed}>
-      {in_words(outcome, is_closed: evidence.stage is :closed)}
+      {in_words(outcome, is_closed: stages.is_closed(evidence.stage))}
     </p>
     <ul class="list repairs">
       for i, repair in reverse evidence.repairs key i {

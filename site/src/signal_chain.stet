@@ -4,6 +4,7 @@ import icons { Icon }
 import ../../share/diagnosis { Reading }
 import ../../src/findings { Evidence }
 import ../../src/paths { ListedComponent }
+import ./stages { is_closed }
 
 table Look | words: Str {
   unknown  | "not measured"
@@ -40,7 +41,7 @@ pub fn suggested_position(evidence: Evidence) -> Int? {
 }
 
 pub view SignalChain(evidence: Evidence, on.probe: Text) {
-  live is_open = evidence.stage is not :closed | :fixed
+  live is_open = not is_closed(evidence.stage)
 
   <ol class="chain" aria-label="Signal path">
     for position, component in evidence.components {
