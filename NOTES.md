@@ -49,12 +49,13 @@
 - A merge happens whole or not at all, and can't be undone. It takes two different teams, neither of which has been removed or merged away.
 - The old team's people, its components on every path and its open faults go to the remaining team, and none of those ever belongs to a team that has been merged away. Each fault moves as if by the architect's order, with a line of history that names both teams and gives the reason. No other fault gains a line.
 - A merge changes no finding, no repair, no closed fault, no earlier line of history, and nothing about which components are suspect.
-- A team that has been merged away is in no list or choice of teams, and can't be renamed or removed. Its name stays taken, and each fault's past still shows it.
+- A team that has been merged away is in no list or choice of teams but the Closed tab's filter, and can't be renamed or removed. Its name stays taken, and each fault's past still shows it.
 - A team that has taken others in can't be removed. If it's merged in its turn, the remaining team has taken in all of them.
 
 ## Other rules
 
 ### People, teams and paths
+- Admins can demote or disable each other.
 - A person is on one team at most. Disabling their account takes them off it, and they can't be put on one until it's enabled. If an older release left a disabled person on a team, merging that team away takes them off, and its form doesn't count them.
 - "Invite someone" refuses an address that's already invited, whatever its capitals. Whoever may withdraw an invitation can send it again from that person's menu, unless the account is disabled. That mails a new link, ends the old one, and leaves their name, role and team as they are.
 - Two teams, two paths, or two components of one path can't share a name, whatever their capitals. Two people can.
