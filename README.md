@@ -6,11 +6,11 @@ An architect lists the components in the order that the signal passes through th
 
 ## From an empty server to a closed fault
 
-Start the server from this folder. It needs Stet, and Node 22.15 or later.
+Start the server from this folder, and wait for it to say "ready 8080".
 
-    ADMIN_EMAIL=you@example.com ADMIN_PASSWORD=a-long-password stet run --watch
+    ADMIN_EMAIL=you@example.com ADMIN_PASSWORD=a-long-password stet run
 
-1. Open http://127.0.0.1:8081, and sign in with that address and password. You're an admin, which is an architect who also gives out roles. The screen says "Set up the board".
+1. Open http://127.0.0.1:8080, and sign in with that address and password. You're an admin, which is an architect who also gives out roles. The screen says "Set up the board".
 2. Under **Teams**, use **Add a team** to add Baseband and then Radio.
 3. Under **Paths**, use **Add a path** to add Downlink. Give it four components in this order: Scheduler and Encoder, owned by Baseband, and then Mixer and Amplifier, owned by Radio.
 4. Under **People**, use **Invite someone** to invite Bo, at bo@example.com, to Baseband. Then invite Ray, at ray@example.com, to Radio. The terminal prints each invitation, with a link.
@@ -41,7 +41,7 @@ In place of naming a cause, Ray could have recorded a repair of Mixer, retested 
 
 ## What's proved
 
-The words here mean what they do in NOTES.md, and an admin counts as an architect. To check it all, run `stet prove --thorough` and `stet test --thorough --scripts`. A few of the tests use Chromium.
+The words here mean what they do in NOTES.md, and an admin counts as an architect. To check it all, run `stet prove --thorough` and `stet test --thorough --scripts`. The tests need Node 22.15 or later, and a few use Chromium.
 
 These hold for any path and any findings:
 - The suspects are exactly the components after the last good standing finding, up to and including the first bad one. If one component is broken and the findings are right, it stays a suspect.
@@ -87,7 +87,7 @@ All that the page does is only tested, including the example above, where it sug
 - src/model/ has the saved types, and the rules as plain functions. ownership.stet says where a fault may go, retest.stet what has become of a repair, reopening.stet what reopening does, and path_change.stet what a change to its path means for a fault.
 - src/rules.stet holds every change to those rules as it's saved, and src/access.stet says who may see what. src/saving_merges.stet is what a merge does to the tables, and src/saving_path_changes.stet what a change to a path does. The rest of src/ is what the page calls, with its tests.
 - src/lab.tests has the tests' cast and helpers, and src/scenes.tests the starting points that they share.
-- site/ is the page, which starts in site/src/app.stet.
+- site/ is the page, which starts in site/src/app.stet. While you work on it, `stet run --watch` serves it at http://127.0.0.1:8081. That needs Node too.
 
 The page uses Stet's look, data_table, sortable, uploads, icons, dialog, tabs, menus, toasts and tooltips. It leaves out zoomable, since a long path wraps and keeps every suspect in view; combobox, since the lists of teams and components fit a select; panes, since nothing needs resizing; and shortcuts, since no action is repeated often enough.
 
